@@ -1,0 +1,37 @@
+# Notes
+
+## Open questions
+The brief is silent on these. Each says what the app does today.
+
+- **Do the four Sundays start at posting or at consent?** At posting, since only news may restart them. A request that waits a fortnight for the visitor is read out twice, and one that's never asked about drops off unread.
+- **Does "the full story" cover news that comes later?** Yes. It shows at once, and the latest is read on Sunday. The visitor can remove any reply.
+- **Can a request come back after it has dropped off?** Yes, with news from its writer or a visitor. The old consent may be months old by then, so the person is asked again.
+- **Who answers for a child, or for someone too ill to be asked?** That's left to the visitor, who can write down whom they asked.
+- **Where is the chapel?** In Britain. Days begin and end by the clocks in London.
+
+## Who may see and do what
+Nobody joins without an invitation, and nobody sees anything without signing in.
+
+- **A member** posts requests, reads the board and Sunday's list, and replies where the full story is shared.
+- **A request's writer** always sees it and its replies. They can change, close or delete it.
+- **A pastoral visitor** sees every request, and can do all that its writer can. Only visitors record what the person said, and only they see the visitors' notes. They can invite members, and disable them. There may be several.
+- **A steward** looks after the accounts and gives out the roles. On the board, a steward is an ordinary member.
+
+## Rules that always hold
+1. Until consent is recorded, only the writer and the pastoral visitors see a request, or can tell that there is one. The same goes if the person says that nothing may be shared.
+2. With first-name consent, everyone else gets the first name alone: no surname, story, replies, dates or writer.
+3. Only a pastoral visitor records consent. Nobody else can set aside a "nothing".
+4. Nobody's story is shared in words that they weren't asked about. Changing the name or the story takes a request off the board until they're asked again.
+5. Sunday's list says only what any member may read, whoever prints it.
+6. A request drops off after four Sundays without news, and never sooner unless it's closed or deleted.
+7. Only news restarts the four Sundays. Encouragement, a prayer, consent, an edit and a visitor's note never do.
+8. Nobody posts or replies in someone else's name, or replies to a story that they may not read.
+9. Only its writer or a visitor changes, closes or deletes a request. Only its author or a visitor removes a reply.
+10. How to reach the person is for the writer and the visitors alone, whatever the consent.
+
+## Other rules that you'd notice
+- The four Sundays are those after the day of the posting or the news, so news on a Sunday doesn't use one up. A request stays through the whole of its fourth Sunday.
+- A request is "about to drop off" from the Monday before its fourth Sunday.
+- Once a request has dropped off or been closed, only its writer and the visitors see it.
+- A first name is one word, so that a surname can't slip in with it. Mary Ann is written Mary-Ann.
+- A visitor may record consent for a request that they wrote, since a small chapel may have only one.
