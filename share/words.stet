@@ -1,0 +1,29 @@
+// What people write. A form shows the message that follows each `where`.
+
+import unicode
+
+// This is all that's shared under first-name consent, so it has no room for anything more.
+pub type FirstName = Text
+  where is_one_name(it.trim()), "Enter just a first name, as one word. Write Mary Ann as Mary-Ann."
+
+pub type Surname = Text where it.char_count() <= 60, "Keep the surname to 60 characters."
+
+pub type StoryText = Text
+  where not it.is_blank() and it.char_count() <= 2_000,
+    "Say what we're praying for, in up to 2,000 characters."
+
+// What a request's writer fills in.
+pub data Details { first_name: FirstName, surname: Surname, story: StoryText }
+
+fn is_one_name(text: Str) -> Bool {
+  if not 1 <= text.char_count() <= 30 { return false }
+  for letter in text.chars {
+    if not (unicode.is_letter(letter)
+        or unicode.mark_category(letter) is not none
+        or letter is '-' | '\'' | '’') {
+      return false
+    }
+  }
+
+  true
+}
