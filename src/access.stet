@@ -1,24 +1,102 @@
 // Who may see and do what. Queries and mutations get their rows from these functions, and don't
 // test the user themselves.
+import calls
 import server/backend { User }
 import server/private_rows
 import ./roles
 import ./state { Request, State, Story }
+import ./sundays { Day }
 
-// Who is looking. Only this module can make one.
-pub check Viewer { id: Text, is_visitor: Bool }
+// Who is looking, and when. Only this module can make one.
+pub check Viewer { member_id: Text?, pub readonly is_visitor: Bool, pub readonly today: Day }
 
-pub fn viewer(user: User) -> Viewer {
-  Viewer { id: user.id, is_visitor: roles.is_visitor(user.role) }
+pub fn viewer(user: User, now: Moment) -> Viewer {
+  // A steward outranks a visitor, but isn't one.
+  claim result.member_id == user.id and result.is_visitor == (user.role == 1)
+
+  Viewer { member_id: user.id, is_visitor: roles.is_visitor(user.role), today: sundays.day_of(now) }
 }
 
-// The viewer's own requests, with their ids.
-pub fn own_requests(db: State, viewer: Viewer) -> List<(Text, Request)> {
-  db.requests.all().to_list().filter(((_, request)) => request.writer_id == viewer.id)
+pub fn Viewer.wrote(self, request: Request) -> Bool { @member_id == request.writer_id }
+
+// ## How much of a request someone sees
+
+pub type Sight = nothing | first_name | full_story | everything
+
+pub fn sight(viewer: Viewer, request: Request) -> Sight {
+  claim (result is :everything) == is_trusted(viewer, request)
+  claim (result is :full_story | :everything) == may_know_story(viewer, request)
+  claim (result is not :nothing) == may_know_name(viewer, request)
+
+  if viewer.is_visitor or viewer.wrote(request) { return :everything }
+  if not request.is_current(viewer.today) { return :nothing }
+  match request.consent {
+    :full_story => :full_story
+    :first_name => :first_name
+    :not_asked | :nothing => :nothing
+  }
 }
+
+// These three say the same again in the brief's terms, for the claims. They share no code with
+// `sight`, so that one slip can't change both.
+spec fn is_trusted(viewer: Viewer, request: Request) -> Bool {
+  viewer.is_visitor or viewer.member_id == request.writer_id
+}
+
+spec fn may_know_story(viewer: Viewer, request: Request) -> Bool {
+  is_trusted(viewer, request)
+    or (request.consent is :full_story and request.is_current(viewer.today))
+}
+
+spec fn may_know_name(viewer: Viewer, request: Request) -> Bool {
+  may_know_story(viewer, request)
+    or (request.consent is :first_name and request.is_current(viewer.today))
+}
+
+// ## What they may do with it
+
+pub type Action = read | visit
+
+// Returns why someone who can see a request may not do `action` to it, or none if they may. The
+// first row that matches wins.
+table refusal(action: Action, seen: Sight, is_visitor: Bool) -> Str? {
+  _      | _                          | true => none
+  :visit | _                          | _    => "Only a pastoral visitor can do that."
+  :read  | :full_story or :everything | _    => none
+  :read  | _                          | _    => "Only a first name is shared for that request."
+}
+
+// The page asks this too, so it offers only what the server would allow.
+pub fn may(viewer: Viewer, request: Request, action: Action) -> Bool {
+  seen = sight(viewer, request)
+  seen is not :nothing and refusal(action, seen, viewer.is_visitor) is none
+}
+
+// A hidden request is refused in the same words as one that never was.
+const not_here = "That request isn't on the board."
+
+// Returns the request if the viewer may do `action` to it. Otherwise the page shows why not.
+pub fn request(db: State, viewer: Viewer, id: Str, action: Action) -> Request {
+  saved = db.requests.get(id) else fail calls.not_found(not_here)
+  seen = sight(viewer, saved)
+  if seen is :nothing { fail calls.not_found(not_here) }
+  if refusal(action, seen, viewer.is_visitor) is some(reason) { fail calls.forbidden(reason) }
+  saved
+}
+
+// The requests that the viewer may know of, with their ids, newest first.
+pub fn requests(db: State, viewer: Viewer) -> List<(Text, Request)> {
+  known = db.requests.all().to_list().filter(((_, saved)) => sight(viewer, saved) is not :nothing)
+  known.sorted_by(((_, saved)) => saved.posted_at).reversed()
+}
+
+// ## Looking inside the private rows
 
 pub fn story(db: State, viewer: Viewer, id: Str) -> Story? {
-  request = try db.requests.get(id)
-  if request.writer_id != viewer.id and not viewer.is_visitor { return none }
+  claim if result is not none {
+    db.requests.row(id) is some(it) and may_know_story(viewer, it)
+  }
+
+  if sight(viewer, try db.requests.get(id)) is :nothing | :first_name { return none }
   (try db.stories.get(id)).read(private_rows.read_as(id))
 }

@@ -2,6 +2,7 @@ import server/access_test { Customer }
 import server/scenarios { anonymous }
 import server/two_worlds
 import ./account { joined, signed_in }
+import ./chapel { agreed }
 import ./main { play }
 import ./people { invited }
 
@@ -45,10 +46,11 @@ fn set_up_users(name: Str) -> Customer {
   expect signed_out.post("/_calls/sign_out", "").status() == 204
   ((visitor, _), (leaver, leaver_id)) =
     (invited("visitor-{name}", :visitor), invited("left-{name}", :visitor))
+  _ = agreed(user, visitor, name, :nothing)
   Customer {
     people: [user],
     staff: [copy steward, copy visitor],  // They may see every user's data.
-    staff_only: ["/_calls/people/*"],
+    staff_only: ["/_calls/people/*", "/_calls/visiting/*"],
     refused: [(signed_out, "/_calls/account/me"), (visitor, only_for_stewards)],
     leavers: [(leaver, steward.new_call(Server.people.set_disabled(leaver_id, true)))],
   }

@@ -1,9 +1,10 @@
-// Posting a request, and reading one's own.
+// Posting a request, and reading one.
 import codec
-import server/backend { After, Tx, User }
+import server/backend { After, Now, Tx, User }
 import server/private_rows { Private }
 import ../share/words { Details }
 import ./access
+import ./shown { Summary, Version }
 import ./state { Request, State, Story }
 
 // Returns the request's id. That's random, since the gaps between counted ids would tell a member
@@ -22,14 +23,21 @@ Posting is backend.Change {
   }
 }
 
-pub data Summary { key id: Text, name: Text }
+export query mine(user: User, now: Now, db: State) -> List<Summary> {
+  viewer = access.viewer(user, now)
+  written = access.requests(db, viewer).filter(((_, request)) => viewer.wrote(request))
+  written.filter_map(((id, request)) => shown.summary(db, viewer, id, request))
+}
 
-export query mine(user: User, db: State) -> List<Summary> {
-  viewer = access.viewer(user)
-  access.own_requests(db, viewer)
-    .sorted_by(((_, request)) => request.posted_at)
-    .reversed()
-    .filter_map(((id, _)) => {
-      Summary { id, name: (try access.story(db, viewer, id)).full_name() }
-    })
+// All that's on a request's own screen.
+pub data Thread { request: Summary, version: Version, may_visit: Bool }
+
+export query thread(user: User, now: Now, db: State, id: Text) -> Thread {
+  viewer = access.viewer(user, now)
+  request = access.request(db, viewer, id, :read)
+  Thread {
+    request: shown.summary(db, viewer, id, request) else panic("they may read it"),
+    version: Version { id, revision: request.revision },
+    may_visit: access.may(viewer, request, :visit),
+  }
 }

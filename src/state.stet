@@ -4,16 +4,28 @@ import server/members
 import server/private_rows { Private }
 import server/saved_state
 import server/store
+import ../share/consent { Consent }
 import ../share/words { FirstName, StoryText, Surname }
 import ./roles { Role }
 import ./rules
+import ./sundays { Day }
 
 // A form shows the message that follows each `where`.
 pub type UserName = Text
   where not it.is_blank() and it.char_count() <= 100, "Enter a name of up to 100 characters."
 
 // A request has none of its own words. Those are in the private tables.
-pub data Request { writer_id: Text, posted_at: Moment }
+pub data Request {
+  writer_id: Text,
+  posted_at: Moment,
+  consent: Consent = :not_asked,
+  revision: Int = 0,  // This goes up with every change that could alter someone's decision.
+}
+
+// The day from which its four Sundays are counted.
+pub fn Request.heard_on(self) -> Day { sundays.day_of(@posted_at) }
+
+pub fn Request.is_current(self, today: Day) -> Bool { sundays.left(@heard_on(), today) > 0 }
 
 // All that the person concerned is asked about.
 pub data Story { first_name: FirstName, surname: Surname, text: StoryText }
@@ -71,5 +83,11 @@ pub State is saved_state.Stored {
       rules.requests_are_signed(before, after, tx),
     )
     proved require kept_writers
+
+    kept_consent = tx.keeps_rule(
+      "only a pastoral visitor records consent",
+      rules.only_visitors_record_consent(before, after, tx),
+    )
+    proved require kept_consent
   }
 }

@@ -48,3 +48,16 @@ test "a request keeps the name and the date that it was posted with" {
 
   expect not is_allowed("ann", db => db.requests.put("tom", anns))
 }
+
+fn set_consent(edit db: State, answer: Consent) {
+  _ = db.requests.update("tom", request => { request.consent = answer })
+}
+
+test "only a pastoral visitor records consent" {
+  answer: Consent = each(:full_story, :first_name, :nothing)
+  expect is_allowed("vi", db => set_consent(edit db, answer))
+  expect not is_allowed(each("ann", "bo", "stu"), db => set_consent(edit db, answer))
+
+  ready_made = Request { writer_id: "ann", posted_at: now, consent: answer }
+  expect not is_allowed("ann", db => db.requests.put("new", ready_made))
+}

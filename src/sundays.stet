@@ -16,6 +16,8 @@ pub fn date_of(day: Int) -> time.Date {
   time.Date.from_day_number(Day.of(day) else panic("the year 9999 is over"))
 }
 
+pub fn date_at(moment: Moment) -> time.Date { date_of(day_of(moment)) }
+
 spec fn is_sunday(day: Int) -> Bool { day.floor_mod(7) == 3 }
 
 // The Sunday whose list is being made on this day, which on a Sunday is the day itself.

@@ -1,0 +1,37 @@
+// The people and the steps that the scenes share. A scene starts on Monday 1 March 2027.
+import calls { Seen }
+import server/scenarios { TestClient, move_clock }
+import ../share/consent { Consent }
+import ../share/words { Details }
+import ./people { invited }
+import ./requests { Thread }
+import ./visiting
+
+// Ann writes the requests, Bo is another member, and Vi is the pastoral visitor.
+pub fn ann_bo_and_vi() -> (TestClient, TestClient, TestClient) {
+  (invited("ann").0, invited("bo").0, invited("vi", :visitor).0)
+}
+
+pub fn about(first_name: Str, story: Str = "Has a new hip.") -> Details {
+  Details { first_name, surname: "Pugh", story }
+}
+
+// Returns the new request's id.
+pub fn post(writer: TestClient, first_name: Str) -> Text {
+  writer.send(Server.requests.post(about(first_name)))
+}
+
+pub fn thread(reader: TestClient, id: Str) -> Thread { reader.send(Server.requests.thread(id)) }
+
+pub fn record(visitor: TestClient, id: Str, answer: Consent) {
+  visitor.send(Server.visiting.record_consent(Seen.of(thread(visitor, id).version), answer))
+}
+
+// Posts a request and records the person's answer.
+pub fn agreed(writer: TestClient, visitor: TestClient, first_name: Str, answer: Consent) -> Text {
+  id = post(writer, first_name)
+  record(visitor, id, answer)
+  id
+}
+
+pub fn skip_days(days: Int) { move_clock(24h * days) }

@@ -1,0 +1,68 @@
+import server/scenarios { anonymous }
+import ./account { signed_in }
+import ./chapel { agreed, ann_bo_and_vi, post, record, skip_days, thread }
+import ./main { play }
+
+with scenarios
+
+test "until consent is recorded, only the writer and the visitor can open a request" {
+  play(() => {
+    (ann, bo, vi) = ann_bo_and_vi()
+    tom = post(ann, "Tom")
+    expect thread(ann, tom).request.name == "Tom Pugh" and thread(vi, tom).request.writer == "ann"
+    for outsider in [bo, signed_in("steward")] {
+      expect thread(outsider, tom) fails e and e.message == "That request isn't on the board."
+    }
+
+    expect thread(anonymous(), tom) fails e and e.kind is :signed_out
+  })
+}
+
+test "the person can change their mind, and the story follows their latest answer" {
+  play(() => {
+    (ann, bo, vi) = ann_bo_and_vi()
+    tom = agreed(ann, vi, "Tom", :full_story)
+    expect thread(bo, tom).request.story == "Has a new hip."
+    record(vi, tom, :first_name)
+    expect thread(bo, tom) fails e and e.message == "Only a first name is shared for that request."
+    record(vi, tom, :nothing)
+    expect thread(bo, tom) fails e and e.kind is :not_found
+    expect thread(ann, tom).request.consent is :nothing
+  })
+}
+
+test "nobody but a visitor records consent, not even the writer or a steward" {
+  play(() => {
+    (ann, bo, vi) = ann_bo_and_vi()
+    tom = agreed(ann, vi, "Tom", :first_name)
+    widening = Server.visiting.record_consent(Seen.of(thread(vi, tom).version), :full_story)
+    for other in [ann, bo, signed_in("steward")] {
+      expect other.send(widening) fails e and e.message == "Only a pastoral visitor can do that."
+    }
+  })
+}
+
+test "a screen that's out of date can't share a story, but can always hide one" {
+  play(() => {
+    (ann, _, vi) = ann_bo_and_vi()
+    tom = post(ann, "Tom")
+    stale = Seen.of(thread(vi, tom).version)
+    record(vi, tom, :first_name)
+    expect vi.send(Server.visiting.record_consent(stale, :full_story)) fails e
+      and e.message == changed_meanwhile
+    vi.send(Server.visiting.record_consent(stale, :nothing))
+    expect thread(vi, tom).request.consent is :nothing
+  })
+}
+
+test "consent doesn't restart the four Sundays" {
+  play(() => {
+    (ann, bo, vi) = ann_bo_and_vi()
+    tom = post(ann, "Tom")
+    skip_days(27)
+    record(vi, tom, :full_story)
+    expect thread(bo, tom).request.standing.sundays_left == 1
+    skip_days(1)
+    expect thread(bo, tom) fails e and e.kind is :not_found
+  })
+}
