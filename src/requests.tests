@@ -1,6 +1,7 @@
 import test_tabs { css }
 import server/scenarios
 import ./account { joined }
+import ./chapel { agreed, ann_bo_and_vi, post, skip_days }
 import ./main { play }
 
 test "a member asks for prayer, and only they find it under their own" with scenarios, test_tabs {
@@ -13,7 +14,28 @@ test "a member asks for prayer, and only they find it under their own" with scen
     tab.type("First name", "Tom")
     tab.type("Surname", "Pugh")
     tab.click("Send to the pastoral visitor")
-    expect tab.texts(css("main li")) == ["Tom Pugh"]
+    expect tab.is_visible("Only ann and the pastoral visitors, until Tom has been asked.")
+    tab.click("Mine")
+    expect tab.texts(css("#current h3")) == ["Tom Pugh"]
     expect joined("bo").send(Server.requests.mine()).is_empty()
+  })
+}
+
+test "a writer sees each request's consent and Sundays, newest first" with scenarios, test_tabs {
+  play(() => {
+    (ann, _, vi) = ann_bo_and_vi()
+    _ = agreed(ann, vi, "Tom", :full_story)
+    skip_days(7)
+    _ = agreed(ann, vi, "Una", :first_name)
+    skip_days(14)
+    _ = post(ann, "Wyn")
+    skip_days(7)
+
+    tab = ann.open_tab("/")
+    expect tab.texts(css("#current h3")) == ["Wyn Pugh", "Una Pugh"]
+    expect tab.texts(css("#current .badge")) == ["Not asked yet", "First name only"]
+    expect tab.texts(css("#current .candles")) == ["3 Sundays left", "Last Sunday is 4 April"]
+    expect tab.count(css("#current .lit")) == 3 + 1
+    expect tab.texts(css("#past .candles")) == ["Dropped off after 28 March 2027"]
   })
 }

@@ -1,4 +1,5 @@
-import server/scenarios { anonymous }
+import test_tabs { css }
+import server/scenarios { anonymous, becomes_true }
 import ./account { signed_in }
 import ./chapel { agreed, ann_bo_and_vi, post, record, skip_days, thread }
 import ./main { play }
@@ -64,5 +65,26 @@ test "consent doesn't restart the four Sundays" {
     expect thread(bo, tom).request.standing.sundays_left == 1
     skip_days(1)
     expect thread(bo, tom) fails e and e.kind is :not_found
+  })
+}
+
+test "when the visitor records a change of mind, the story leaves a member's open screen"
+    with test_tabs {
+  play(() => {
+    (ann, bo, vi) = ann_bo_and_vi()
+    address = "/requests/{post(ann, "Tom")}"
+    desk = vi.open_tab(address)
+    desk.click("Record their answer")
+    expect desk.texts(css("aside .badge")) == ["Not asked yet"]
+    desk.click("Full story")
+    desk.click("Record their answer")
+    expect desk.texts(css("aside .badge")) == ["Full story"]
+
+    pew = bo.open_tab(address)
+    expect pew.is_visible("Has a new hip.") and not pew.is_visible("Record their answer")
+    desk.click("First name only")
+    desk.click("Record their answer")
+    expect becomes_true(5s, () => pew.is_visible("Only a first name is shared for that request."))
+    expect not pew.screen().contains("hip")
   })
 }

@@ -9,8 +9,8 @@ view NewRequestScreen() at "/new" in Shell {
   <form
     class="card"
     on.submit={
-      _ = await Server.requests.post(form)
-      router.push("/")
+      id = await Server.requests.post(form)
+      router.push("/requests/{id}")
     }
   >
     <Field label="First name" name="first_name" required/>

@@ -1,0 +1,42 @@
+// Where a visitor records what the person said.
+import calls
+import widgets/toasts
+import ../../share/consent { Consent }
+import ../../src/requests { Thread }
+import ../../src/visiting
+
+pub view ConsentForm(thread: Thread) {
+  live decision = calls.deciding_on(thread.version)
+  live name = thread.request.first_name
+  live is_first_time = thread.request.consent is :not_asked
+
+  <form
+    class="card"
+    key={thread.request.id}
+    on.submit={
+      await Server.visiting.record_consent(@decision.seen, form)
+      form.reset()
+      toasts.show("Their answer has been recorded.", kind: :success)
+    }
+  >
+    <fieldset name="answer" class="choices">
+      <legend>
+        if @is_first_time { "What did {@name} say?" } else { "Has {@name} had a change of mind?" }
+      </legend>
+      <Choice answer={:full_story}>
+        "Members see the name, story and replies. The story and latest news are read on Sunday."
+      </Choice>
+      <Choice answer={:first_name}>"Members see and hear “{@name}”, and no more."</Choice>
+      <Choice answer={:nothing}>"It stays off the board and off Sunday's list."</Choice>
+    </fieldset>
+    <button class.primary={@is_first_time}>"Record their answer"</button>
+  </form>
+}
+
+// None is ticked to begin with, so that nothing is shared by a slip.
+view Choice(answer: Consent, children: view()) {
+  <label class="choice">
+    <input type="radio" name="answer" value={answer.name} aria-label={answer.label()} required/>
+    <span><strong>{answer.label()}</strong><small>children()</small></span>
+  </label>
+}

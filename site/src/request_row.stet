@@ -1,0 +1,18 @@
+// A request in a list, for its writer or a visitor.
+import ../../share/dates
+import ../../src/shown { Summary }
+import ./badges { Candles, ConsentBadge }
+
+pub view RequestRow(request: Summary) {
+  <li class="request-row">
+    <div>
+      <h3><a href="/requests/{request.id}">{request.name}</a></h3>
+      <p class="excerpt">{request.story}</p>
+      <small>"Asked by {request.writer} on {dates.in_full(request.posted_on)}"</small>
+    </div>
+    <div class="signs">
+      <ConsentBadge consent={request.consent}/>
+      <Candles standing={request.standing}/>
+    </div>
+  </li>
+}

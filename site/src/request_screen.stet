@@ -1,0 +1,50 @@
+// One request, for someone who may read its story.
+import ../../share/dates
+import ../../src/requests
+import ../../src/shown { Summary }
+import ./badges { Candles, ConsentBadge }
+import ./consent_form { ConsentForm }
+import ./layout { Shell }
+
+view RequestScreen(id: Text) at "/requests/{id}" in Shell {
+  live thread = await Server.requests.thread(id)
+  live request = @thread.request
+
+  // A name in the title would stay in the browser's history after consent had been taken back.
+  <title>"A prayer request"</title>
+  <div class="with-aside">
+    <article class="stack">
+      <hgroup>
+        <h1>{@request.name}</h1>
+        <p>"Asked by {@request.writer} on {dates.in_full(@request.posted_on)}"</p>
+      </hgroup>
+      <p class="story">{@request.story}</p>
+    </article>
+    <aside class="stack">
+      <Audience request={@request}/>
+      if @thread.may_visit and @request.standing.is_current() { <ConsentForm thread={@thread}/> }
+    </aside>
+  </div>
+}
+
+view Audience(request: Summary) {
+  <section class="card stack" aria-label="Who can see this">
+    <div class="row spread">
+      <h2>"Who can see this"</h2>
+      <ConsentBadge consent={request.consent}/>
+    </div>
+    <p id="audience">{audience(request)}</p>
+    <Candles standing={request.standing}/>
+  </section>
+}
+
+fn audience(request: Summary) -> Text {
+  (name, few) = (request.first_name, "{request.writer} and the pastoral visitors")
+  if not request.standing.is_current() { return "It's off the board, so only {few}." }
+  match request.consent {
+    :not_asked => "Only {few}, until {name} has been asked."
+    :full_story => "Every member. {name} is happy for the story to be told here and on Sunday."
+    :first_name => "Members see just “{name}”. The story and replies are only for {few}."
+    :nothing => "Only {few}. {name} would rather that nothing were said."
+  }
+}
