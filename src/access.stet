@@ -17,6 +17,13 @@ pub fn viewer(user: User, now: Moment) -> Viewer {
   Viewer { member_id: user.id, is_visitor: roles.is_visitor(user.role), today: sundays.day_of(now) }
 }
 
+// The chapel as a whole, which has written nothing and isn't a visitor.
+pub fn congregation(now: Moment) -> Viewer {
+  claim result.member_id is none and not result.is_visitor
+
+  Viewer { member_id: none, is_visitor: false, today: sundays.day_of(now) }
+}
+
 pub fn Viewer.wrote(self, request: Request) -> Bool { @member_id == request.writer_id }
 
 // ## How much of a request someone sees
@@ -91,6 +98,16 @@ pub fn requests(db: State, viewer: Viewer) -> List<(Text, Request)> {
 }
 
 // ## Looking inside the private rows
+
+pub fn first_name(db: State, viewer: Viewer, id: Str) -> Text? {
+  claim if result is not none {
+    db.requests.row(id) is some(it) and may_know_name(viewer, it)
+  }
+
+  if sight(viewer, try db.requests.get(id)) is :nothing { return none }
+  stored = try db.stories.get(id)
+  Text((try stored.read(private_rows.read_as(id))).first_name.trim())
+}
 
 pub fn story(db: State, viewer: Viewer, id: Str) -> Story? {
   claim if result is not none {

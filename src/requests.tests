@@ -31,7 +31,7 @@ test "a writer sees each request's consent and Sundays, newest first" with scena
     _ = post(ann, "Wyn")
     skip_days(7)
 
-    tab = ann.open_tab("/")
+    tab = ann.open_tab("/mine")
     expect tab.texts(css("#current h3")) == ["Wyn Pugh", "Una Pugh"]
     expect tab.texts(css("#current .badge")) == ["Not asked yet", "First name only"]
     expect tab.texts(css("#current .candles")) == ["3 Sundays left", "Last Sunday is 4 April"]

@@ -38,5 +38,10 @@ pub fn summary(db: State, viewer: Viewer, id: Str, request: Request) -> Summary?
   }
 }
 
+// Every request whose story the viewer may read, newest first.
+pub fn summaries(db: State, viewer: Viewer) -> List<Summary> {
+  access.requests(db, viewer).filter_map(((id, request)) => summary(db, viewer, id, request))
+}
+
 // What a decision about a request is made on. If the revision has moved on, so has the request.
 pub data Version { id: Text, revision: Int }

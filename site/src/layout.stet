@@ -34,7 +34,8 @@ pub view Shell(children: view()) in Layout {
     <header>
       <a class="brand" href="/"><Icon name={icons.church}/>"Chapel Prayer List"</a>
       <nav>
-        <a href="/" aria-current={current_if("")}><Icon name={icons.pen_line}/>"Mine"</a>
+        <a href="/" aria-current={current_if("")}><Icon name={icons.hand_heart}/>"Board"</a>
+        <a href="/mine" aria-current={current_if("mine")}><Icon name={icons.pen_line}/>"Mine"</a>
         if @me.role is not :member {
           <a href="/people" aria-current={current_if("people")}>
             <Icon name={icons.users}/>"People"

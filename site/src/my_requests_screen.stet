@@ -4,7 +4,7 @@ import ../../src/requests
 import ./layout { Shell }
 import ./request_row { RequestRow }
 
-view MyRequestsScreen() at "/" in Shell {
+view MyRequestsScreen() at "/mine" in Shell {
   live mine = await Server.requests.mine()
   live current = @mine.filter(request => request.standing.is_current())
   live past = @mine.filter(request => not request.standing.is_current())

@@ -1,0 +1,11 @@
+.requests { gap: 1rem }
+.story-card h2 { font-size: 1.5rem; overflow-wrap: anywhere }
+.story-card h2 a { color: inherit; text-decoration: none }
+.story-card h2 a:hover { color: var(--primary-text); text-decoration: underline }
+.story-card .story { font-size: 1.15rem }
+hgroup p { font-size: .9rem }
+header hgroup p { font-size: 1rem }
+
+.names { border-top: 4px solid var(--primary) }
+.names li { justify-content: space-between }
+.name { font: 1.3rem var(--font-heading); overflow-wrap: anywhere }

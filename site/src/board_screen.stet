@@ -1,0 +1,59 @@
+// The first screen: everyone whom the chapel is praying for.
+import icons { Icon }
+import ../../src/board
+import ../../src/board { NameOnly }
+import ../../src/shown { Summary }
+import ./badges { Candles }
+import ./layout { Shell }
+
+view BoardScreen() at "/" in Shell {
+  live shared = await Server.board.current()
+
+  <title>"The prayer board"</title>
+  <header>
+    <hgroup>
+      <h1>"The prayer board"</h1>
+      <p>"Everyone here has been asked, and has chosen how much is said."</p>
+    </hgroup>
+    <a class="button primary" href="/new"><Icon name={icons.plus}/>"Ask for prayer"</a>
+  </header>
+  if @shared.stories.is_empty() and @shared.names.is_empty() {
+    <p class="empty">
+      "Nobody is on the board just now. If someone is on your heart, ask for prayer."
+    </p>
+  }
+  <div
+    class="board"
+    class.with-aside={not @shared.stories.is_empty() and not @shared.names.is_empty()}
+  >
+    <ul class="requests">
+      for request in @shared.stories { <StoryCard request={request}/> }
+    </ul>
+    if not @shared.names.is_empty() { <Names names={@shared.names}/> }
+  </div>
+}
+
+view StoryCard(request: Summary) {
+  <li class="card stack story-card">
+    <hgroup>
+      <h2><a href="/requests/{request.id}">{request.name}</a></h2>
+      <p>"Asked by {request.writer}"</p>
+    </hgroup>
+    <p class="story">{request.story}</p>
+    <footer class="row spread">
+      <Candles standing={request.standing}/>
+    </footer>
+  </li>
+}
+
+view Names(names: List<NameOnly>) {
+  <aside class="card stack names" aria-label="By name alone">
+    <hgroup>
+      <h2>"By name alone"</h2>
+      <p>"They'd be glad of our prayers, and would like the rest kept private."</p>
+    </hgroup>
+    <ul class="list">
+      for person in names { <li><span class="name">{person.first_name}</span></li> }
+    </ul>
+  </aside>
+}
