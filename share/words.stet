@@ -15,6 +15,11 @@ pub type StoryText = Text
 // What a request's writer fills in.
 pub data Details { first_name: FirstName, surname: Surname, story: StoryText }
 
+pub type ReplyKind = encouragement | news
+
+pub type ReplyText = Text
+  where not it.is_blank() and it.char_count() <= 1_000, "Write a reply of up to 1,000 characters."
+
 fn is_one_name(text: Str) -> Bool {
   if not 1 <= text.char_count() <= 30 { return false }
   for letter in text.chars {

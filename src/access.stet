@@ -4,7 +4,7 @@ import calls
 import server/backend { User }
 import server/private_rows
 import ./roles
-import ./state { Request, State, Story }
+import ./state { Reply, Request, State, Story }
 import ./sundays { Day }
 
 // Who is looking, and when. Only this module can make one.
@@ -62,6 +62,7 @@ spec fn may_know_name(viewer: Viewer, request: Request) -> Bool {
 
 // ## What they may do with it
 
+// Whoever may read a story may reply to it.
 pub type Action = read | visit
 
 // Returns why someone who can see a request may not do `action` to it, or none if they may. The
@@ -91,6 +92,16 @@ pub fn request(db: State, viewer: Viewer, id: Str, action: Action) -> Request {
   saved
 }
 
+pub fn may_remove(viewer: Viewer, reply: Reply) -> Bool {
+  viewer.is_visitor or viewer.member_id == reply.author_id
+}
+
+pub fn check_may_remove(viewer: Viewer, reply: Reply) {
+  if not may_remove(viewer, reply) {
+    fail calls.forbidden("Only its author or a pastoral visitor can remove a reply.")
+  }
+}
+
 // The requests that the viewer may know of, with their ids, newest first.
 pub fn requests(db: State, viewer: Viewer) -> List<(Text, Request)> {
   known = db.requests.all().to_list().filter(((_, saved)) => sight(viewer, saved) is not :nothing)
@@ -116,4 +127,13 @@ pub fn story(db: State, viewer: Viewer, id: Str) -> Story? {
 
   if sight(viewer, try db.requests.get(id)) is :nothing | :first_name { return none }
   (try db.stories.get(id)).read(private_rows.read_as(id))
+}
+
+pub fn reply(db: State, viewer: Viewer, id: Str, number: Int) -> Reply? {
+  claim if result is not none {
+    db.requests.row(id) is some(it) and may_know_story(viewer, it)
+  }
+
+  if sight(viewer, try db.requests.get(id)) is :nothing | :first_name { return none }
+  (try db.replies.get((id, number))).read(private_rows.read_as(id))
 }

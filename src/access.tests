@@ -47,7 +47,8 @@ fn set_up_users(name: Str) -> Customer {
   expect signed_out.post("/_calls/sign_out", "").status() == 204
   ((visitor, _), (leaver, leaver_id)) =
     (invited("visitor-{name}", :visitor), invited("left-{name}", :visitor))
-  _ = agreed(user, visitor, name, :nothing)
+  id = agreed(user, visitor, name, :nothing)
+  chapel.reply(user, id, :news, "News from {name}")
   Customer {
     people: [user],
     staff: [copy steward, copy visitor],  // They may see every user's data.

@@ -2,8 +2,9 @@
 import calls { Seen }
 import server/scenarios { TestClient, move_clock }
 import ../share/consent { Consent }
-import ../share/words { Details }
+import ../share/words { Details, ReplyKind }
 import ./people { invited }
+import ./replies
 import ./requests { Thread }
 import ./visiting
 
@@ -32,6 +33,14 @@ pub fn agreed(writer: TestClient, visitor: TestClient, first_name: Str, answer: 
   id = post(writer, first_name)
   record(visitor, id, answer)
   id
+}
+
+pub fn reply(author: TestClient, id: Str, kind: ReplyKind, text: Str) {
+  author.send(Server.replies.add(id, Seen.of(thread(author, id).request.consent), kind, text))
+}
+
+pub fn sundays_left(reader: TestClient, id: Str) -> Int {
+  thread(reader, id).request.standing.sundays_left
 }
 
 pub fn skip_days(days: Int) { move_clock(24h * days) }

@@ -1,12 +1,15 @@
 // Each of these plays a scene twice, changing only a secret. It then has outsiders try every query
 // and mutation, including any that's added later, and fails if they're sent anything different.
+import calls { ExportCall, Seen }
 import server/scenarios { Reply, TestClient, anonymous }
 import server/two_worlds
-import ../share/words { Details }
+import ../share/consent { Consent }
+import ../share/words { Details, ReplyKind }
 import ./account { signed_in }
-import ./chapel { about, agreed, ann_bo_and_vi, record }
+import ./chapel { about, agreed, ann_bo_and_vi, record, skip_days }
 import ./main { play }
 import ./requests
+import ./replies
 
 with scenarios
 
@@ -15,11 +18,15 @@ test "a member or a steward can't tell that a request is waiting for consent" {
   two_worlds.run(play, worlds => {
     (ann, bo, vi) = ann_bo_and_vi()
     _ = agreed(ann, vi, "Una", :full_story)
-    _ = worlds.secretly(
+    outsiders = [bo, signed_in("steward"), anonymous()]
+    posted = worlds.secretly(
       owner: ann,
-      outsiders: [bo, signed_in("steward"), anonymous()],
+      outsiders: outsiders,
       () => ann.post_call(Server.requests.post(about("Tom"))),
     )
+
+    tom = Server.requests.post(about("Tom")).result_in(posted.body) else panic("it was posted")
+    for outsider in outsiders { _ = outsider.post_call(replying(tom, :news)) }
   })
 }
 
@@ -47,6 +54,34 @@ test "under first-name consent, a member can't tell the surname, the story or wh
       () => post_by_name_only(vi, vi, another_tom),
     )
   })
+}
+
+test "under first-name consent, a member can't tell that there has been news" {
+  set_time_limit(5m)
+  two_worlds.run(play, worlds => {
+    (ann, bo, vi) = ann_bo_and_vi()
+    tom = agreed(ann, vi, "Tom", :first_name)
+    _ = worlds.secretly(owner: ann, outsiders: [bo], () => ann.post_call(replying(tom, :news)))
+  })
+}
+
+test "nor can they tell that its four Sundays have been restarted" {
+  set_time_limit(5m)
+  two_worlds.run(play, worlds => {
+    (ann, bo, vi) = ann_bo_and_vi()
+    (tom, _) = (agreed(ann, vi, "Tom", :first_name), agreed(ann, vi, "Una", :first_name))
+    skip_days(8)
+    _ = worlds.secretly_either(
+      owner: ann,
+      outsiders: [bo],
+      () => ann.post_call(replying(tom, :news)),
+      () => ann.post_call(replying(tom, :encouragement)),
+    )
+  })
+}
+
+fn replying(id: Str, kind: ReplyKind) -> ExportCall<()> {
+  Server.replies.add(id, Seen.of(Consent.first_name), kind, "He's home.")
 }
 
 fn post_by_name_only(writer: TestClient, visitor: TestClient, details: Details) -> Reply {

@@ -4,7 +4,7 @@ import server/backend { After, Now, Tx, User }
 import server/private_rows { Private }
 import ../share/words { Details }
 import ./access
-import ./shown { Summary, Version }
+import ./shown { ShownReply, Summary, Version }
 import ./state { Request, State, Story }
 
 // Returns the request's id. That's random, since the gaps between counted ids would tell a member
@@ -30,13 +30,14 @@ export query mine(user: User, now: Now, db: State) -> List<Summary> {
 }
 
 // All that's on a request's own screen.
-pub data Thread { request: Summary, version: Version, may_visit: Bool }
+pub data Thread { request: Summary, replies: List<ShownReply>, version: Version, may_visit: Bool }
 
 export query thread(user: User, now: Now, db: State, id: Text) -> Thread {
   viewer = access.viewer(user, now)
   request = access.request(db, viewer, id, :read)
   Thread {
     request: shown.summary(db, viewer, id, request) else panic("they may read it"),
+    replies: shown.replies(db, viewer, id),
     version: Version { id, revision: request.revision },
     may_visit: access.may(viewer, request, :visit),
   }

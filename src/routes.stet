@@ -5,6 +5,7 @@ import ./account
 import ./account_mail
 import ./board
 import ./people
+import ./replies
 import ./requests
 import ./reset
 import ./state { database }
@@ -22,6 +23,7 @@ pub fn add(edit router: backend.Router) {
   account.add_routes(edit router)
   board.add_routes(edit router)
   people.add_routes(edit router)
+  replies.add_routes(edit router)
   requests.add_routes(edit router)
   reset.add_routes(edit router)
   visiting.add_routes(edit router)

@@ -1,8 +1,10 @@
 // What every change to the saved data must keep to. `State.rules` runs each of these on the data as
 // it was before the change and as it is after. A row is none before it's added and once it's gone.
+import server/private_rows { Private }
 import server/saved_state { Tx }
 import ./roles
-import ./state { State }
+import ./state { News, Reply, Request, State }
+import ./sundays
 
 pub fn requests_are_signed(before: State, after: State, tx: Tx) -> Bool {
   after.requests.all_changes(before.requests, (_, old_request, new_request) => {
@@ -13,9 +15,62 @@ pub fn requests_are_signed(before: State, after: State, tx: Tx) -> Bool {
   })
 }
 
+// Anyone else can only cause a "yes" to be set aside, so that the person is asked again.
 pub fn only_visitors_record_consent(before: State, after: State, tx: Tx) -> Bool {
   after.requests.all_changes(before.requests, (_, old_request, new_request) => {
     request = new_request else return true
-    roles.is_visitor(tx.role) or request.consent == (old_request?.consent else :not_asked)
+    was = old_request?.consent else :not_asked
+    is_set_aside = was.is_shared() and request.consent is :not_asked
+    roles.is_visitor(tx.role) or request.consent == was or is_set_aside
   })
+}
+
+// A reply is never edited. It goes if its author or a visitor removes it, or with its request.
+pub fn replies_are_signed(before: State, after: State, tx: Tx) -> Bool {
+  after.replies.all_changes(before.replies, ((id, _), old_reply, new_reply) => {
+    if old_reply is some(stored) {
+      may_remove = opened(id, stored)?.author_id == tx.user_id or roles.is_visitor(tx.role)
+      return new_reply is none and (may_remove or not after.requests.has(id))
+    }
+
+    reply = opened(id, new_reply else return true) else return false
+    request = before.requests.get(id) else return false
+    is_open_to_all = request.consent is :full_story and is_current(request, tx)
+    reply.author_id == tx.user_id
+      and reply.at == tx.now
+      and (is_open_to_all or looks_after(request, tx))
+  })
+}
+
+// The Sundays are counted from the posting, whose date is fixed, or else from `latest_news`.
+pub fn only_news_restarts(before: State, after: State) -> Bool {
+  after.requests.all_changes(before.requests, (id, old_request, new_request) => {
+    request = new_request else return true
+    news = request.latest_news else return true
+    if old_request is some(previous) and previous.latest_news == news { return true }
+    stored = after.replies.get((id, news.number)) else return false
+    opened(id, stored) is some(reply) and reply.kind is :news and reply.at == news.at
+  })
+}
+
+pub fn news_restarts(before: State, after: State, tx: Tx) -> Bool {
+  after.replies.all_changes(before.replies, ((id, number), _, new_reply) => {
+    reply = opened(id, new_reply else return true) else return false
+    if reply.kind is not :news { return true }
+    (some(previous), some(request)) =
+      (before.requests.get(id), after.requests.get(id)) else return false
+    request.latest_news == News { number, at: tx.now }
+      and (is_current(previous, tx) or not request.consent.is_shared())
+  })
+}
+
+fn looks_after(request: Request, tx: Tx) -> Bool {
+  request.writer_id == tx.user_id or roles.is_visitor(tx.role)
+}
+
+fn is_current(request: Request, tx: Tx) -> Bool { request.is_current(sundays.day_of(tx.now)) }
+
+// Returns none if the reply has been saved under another request than its own.
+fn opened(request_id: Str, stored: Private<Reply>) -> Reply? {
+  stored.read(private_rows.read_as(request_id))
 }

@@ -3,6 +3,7 @@
 import time
 import ../share/consent { Consent }
 import ../share/standing { Standing }
+import ../share/words { ReplyKind }
 import ./access { Viewer }
 import ./account
 import ./state { Request, State }
@@ -18,6 +19,8 @@ pub data Summary {
   posted_on: time.Date,
   consent: Consent,
   standing: Standing,
+  latest_news: ShownReply?,
+  reply_count: Int,
 }
 
 // Returns none if the viewer may not read the story.
@@ -35,12 +38,44 @@ pub fn summary(db: State, viewer: Viewer, id: Str, request: Request) -> Summary?
       sundays_left: sundays.left(request.heard_on(), viewer.today),
       last_sunday: sundays.date_of(sundays.last_sunday(request.heard_on())),
     },
+    latest_news: if request.latest_news is some(news) {
+      reply(db, viewer, id, news.number)
+    } else {
+      none
+    },
+    reply_count: db.replies.count_under(id),
   }
 }
 
 // Every request whose story the viewer may read, newest first.
 pub fn summaries(db: State, viewer: Viewer) -> List<Summary> {
   access.requests(db, viewer).filter_map(((id, request)) => summary(db, viewer, id, request))
+}
+
+pub data ShownReply {
+  key number: Int,
+  kind: ReplyKind,
+  author: Text,
+  text: Text,
+  written_on: time.Date,
+  may_remove: Bool,
+}
+
+fn reply(db: State, viewer: Viewer, id: Str, number: Int) -> ShownReply? {
+  saved = try access.reply(db, viewer, id, number)
+  ShownReply {
+    number,
+    kind: saved.kind,
+    author: account.name_of(db, saved.author_id),
+    text: saved.text.trim(),
+    written_on: sundays.date_at(saved.at),
+    may_remove: access.may_remove(viewer, saved),
+  }
+}
+
+// The oldest comes first.
+pub fn replies(db: State, viewer: Viewer, id: Str) -> List<ShownReply> {
+  db.replies.all().under(id).keys().filter_map(((_, number)) => reply(db, viewer, id, number))
 }
 
 // What a decision about a request is made on. If the revision has moved on, so has the request.

@@ -5,7 +5,7 @@ import server/private_rows { Private }
 import server/saved_state
 import server/store
 import ../share/consent { Consent }
-import ../share/words { FirstName, StoryText, Surname }
+import ../share/words { FirstName, ReplyKind, ReplyText, StoryText, Surname }
 import ./roles { Role }
 import ./rules
 import ./sundays { Day }
@@ -19,13 +19,22 @@ pub data Request {
   writer_id: Text,
   posted_at: Moment,
   consent: Consent = :not_asked,
+  latest_news: News? = none,
   revision: Int = 0,  // This goes up with every change that could alter someone's decision.
 }
 
+// Which of a request's replies is its latest news, and when that came.
+pub data News { number: Int, at: Moment }
+
 // The day from which its four Sundays are counted.
-pub fn Request.heard_on(self) -> Day { sundays.day_of(@posted_at) }
+pub fn Request.heard_on(self) -> Day { sundays.day_of(@latest_news?.at else @posted_at) }
 
 pub fn Request.is_current(self, today: Day) -> Bool { sundays.left(@heard_on(), today) > 0 }
+
+// Sets aside a "yes" that may no longer hold. A "nothing" stands, so that nobody is pestered.
+pub fn Request.ask_again(edit self) {
+  if @consent.is_shared() { @consent = :not_asked }
+}
 
 // All that the person concerned is asked about.
 pub data Story { first_name: FirstName, surname: Surname, text: StoryText }
@@ -36,12 +45,17 @@ pub fn Story.new(details: words.Details) -> Story {
 
 pub fn Story.full_name(self) -> Text { Text("{@first_name.trim()} {@surname.trim()}".trim()) }
 
+pub data Reply { author_id: Text, kind: ReplyKind, text: ReplyText, at: Moment }
+
 // The owner of each private row is its request's id. Only access.stet can look inside one.
 pub type State {
   // By user id. Show these to others, and not email addresses.
   pub names: store.Table<Text, UserName> = store.Table(),
   pub requests: store.Table<Text, Request> = store.Table(),
   pub stories: store.Table<Text, Private<Story>> = store.Table(),
+
+  // By request and number. A reply's number is the revision that it brought the request to.
+  pub replies: store.Table<(Text, Int), Private<Reply>> = store.Table(),
 }
 
 pub State is store.Tables
@@ -70,7 +84,7 @@ pub State is saved_state.Stored {
   // nothing is saved. `stet prove` shows that no change breaks one that has a `proved require`.
   fn rules(before: State, after: State, edit tx: saved_state.Tx) {
     // A new table won't compile until it's listed here, as a reminder to give it a rule.
-    State { names, requests: _, stories: _ } = after
+    State { names, requests: _, stories: _, replies: _ } = after
 
     only_own_name = names.all_changes(before.names, (member_id, _, _) => member_id == tx.user_id)
     tx.guard_rule(
@@ -89,5 +103,21 @@ pub State is saved_state.Stored {
       rules.only_visitors_record_consent(before, after, tx),
     )
     proved require kept_consent
+
+    kept_replies = tx.keeps_rule(
+      "a reply is in its author's name, and on a story that they may read",
+      rules.replies_are_signed(before, after, tx),
+    )
+    proved require kept_replies
+
+    kept_sundays =
+      tx.keeps_rule("only news restarts the four Sundays", rules.only_news_restarts(before, after))
+    proved require kept_sundays
+
+    kept_news = tx.keeps_rule(
+      "news restarts the four Sundays, and a request that it brings back is asked about again",
+      rules.news_restarts(before, after, tx),
+    )
+    proved require kept_news
   }
 }

@@ -1,0 +1,62 @@
+// Encouragement and news.
+import calls { Seen }
+import server/backend { Tx, User }
+import server/private_rows { Private }
+import ../share/consent { Consent }
+import ../share/words { ReplyKind, ReplyText }
+import ./access
+import ./access { Viewer }
+import ./state { News, Reply, State }
+
+// `audience` is the consent that the author was shown as they wrote.
+export mutation add(
+  user: User,
+  edit db: State,
+  edit tx: Tx,
+  id: Text,
+  audience: Seen<Consent>,
+  kind: ReplyKind,
+  text: ReplyText,
+) {
+  viewer = access.viewer(user, tx.now)
+  var request = access.request(db, viewer, id, :read)
+  if request.consent is :full_story {
+    audience.check_unchanged(request.consent, message: now_public)
+  }
+
+  request.revision += 1
+  if kind is :news {
+    if not request.is_current(viewer.today) { request.ask_again() }
+    request.latest_news = News { number: request.revision, at: tx.now }
+  }
+
+  reply = Reply { author_id: user.id, kind, text, at: tx.now }
+  db.replies.insert((id, request.revision), Private(id, reply))
+  db.requests.put(id, request)
+}
+
+const now_public =
+  "Every member can now read the replies here. Send yours again if that's all right."
+
+// A reply never changes and its number is never used again, so this needs no Seen.
+export mutation remove(user: User, edit db: State, edit tx: Tx, id: Text, number: Int) {
+  viewer = access.viewer(user, tx.now)
+  var request = access.request(db, viewer, id, :read)
+  reply = access.reply(db, viewer, id, number) else return
+  access.check_may_remove(viewer, reply)
+
+  db.replies.remove((id, number))
+  if request.latest_news?.number == number { request.latest_news = latest_news(db, viewer, id) }
+  request.revision += 1
+  db.requests.put(id, request)
+}
+
+fn latest_news(db: State, viewer: Viewer, id: Str) -> News? {
+  for (_, number) in db.replies.all().under(id).reversed().keys() {
+    if access.reply(db, viewer, id, number) is some(reply) and reply.kind is :news {
+      return News { number, at: reply.at }
+    }
+  }
+
+  none
+}

@@ -1,0 +1,120 @@
+import tasks
+import server/scenarios { kill, start }
+import ./chapel { agreed, ann_bo_and_vi, post, record, reply, skip_days, sundays_left, thread }
+import ./main { play }
+import ./board
+import ./visiting
+
+with scenarios
+
+test "encouragement never restarts the four Sundays, whoever sends it" {
+  play(() => {
+    (ann, bo, vi) = ann_bo_and_vi()
+    tom = agreed(ann, vi, "Tom", :full_story)
+    skip_days(27)
+    for author in [copy ann, copy bo, vi] { reply(author, tom, :encouragement, "Thinking of you.") }
+    expect sundays_left(bo, tom) == 1
+    skip_days(1)
+    reply(ann, tom, :encouragement, "Still thinking of you.")
+    expect sundays_left(ann, tom) == 0
+  })
+}
+
+test "any member's news on the last Sunday brings four more" {
+  play(() => {
+    (ann, bo, vi) = ann_bo_and_vi()
+    tom = agreed(ann, vi, "Tom", :full_story)
+    skip_days(27)
+    reply(bo, tom, :news, "He's home.")
+    skip_days(28)
+    expect sundays_left(bo, tom) == 1
+    skip_days(1)
+    late = Server.replies.add(tom, Seen.of(Consent.full_story), :news, "He's walking.")
+    expect bo.send(late) fails e and e.message == "That request isn't on the board."
+  })
+}
+
+test "news brings back a request that has dropped off, and the person is asked again" {
+  play(() => {
+    (ann, bo, vi) = ann_bo_and_vi()
+    (tom, sid) = (agreed(ann, vi, "Tom", :full_story), agreed(ann, vi, "Sid", :nothing))
+    skip_days(60)
+    for id in [copy tom, copy sid] { reply(ann, id, :news, "He's had a fall.") }
+    expect sundays_left(ann, tom) == 4 and thread(ann, tom).request.consent is :not_asked
+    expect thread(ann, sid).request.consent is :nothing
+    expect thread(bo, tom) fails e and e.kind is :not_found
+  })
+}
+
+test "under first-name consent, only the writer and the visitor reply" {
+  play(() => {
+    (ann, bo, vi) = ann_bo_and_vi()
+    una = agreed(ann, vi, "Una", :first_name)
+    skip_days(21)
+    news = Server.replies.add(una, Seen.of(Consent.first_name), :news, "She's better.")
+    expect bo.send(news) fails e and e.kind is :forbidden
+    vi.send(news)
+    skip_days(21)
+    expect bo.send(Server.board.current()).names.size == 1
+  })
+}
+
+test "words that were written in private aren't shared without a second look" {
+  play(() => {
+    (ann, _, vi) = ann_bo_and_vi()
+    tom = post(ann, "Tom")
+    unread = Seen.of(thread(vi, tom).version)
+    reply(ann, tom, :news, "It's worse than he says.")
+    expect vi.send(Server.visiting.record_consent(unread, :full_story)) fails _
+
+    record(vi, tom, :full_story)
+    aside = Server.replies.add(tom, Seen.of(Consent.not_asked), :news, "Between ourselves…")
+    expect ann.send(aside) fails e and e.message == now_public
+  })
+}
+
+test "removing the latest news goes back to the news before it, and then to the posting" {
+  play(() => {
+    (ann, bo, vi) = ann_bo_and_vi()
+    tom = agreed(ann, vi, "Tom", :full_story)
+    for kind in [ReplyKind.news, :encouragement, :news] {
+      skip_days(7)
+      reply(bo, tom, kind, "Hello")
+    }
+
+    numbers = thread(bo, tom).replies.map(it => it.number)
+    expect ann.send(Server.replies.remove(tom, numbers[2])) fails e and e.kind is :forbidden
+    bo.send(Server.replies.remove(tom, numbers[2]))
+    expect sundays_left(bo, tom) == 2
+    vi.send(Server.replies.remove(tom, numbers[0]))
+    expect sundays_left(bo, tom) == 1
+  })
+}
+
+test "replies that are sent at the same moment are all kept" {
+  play(() => {
+    simulate(only: [], () => {
+      (ann, bo, vi) = ann_bo_and_vi()
+      tom = agreed(ann, vi, "Tom", :full_story)
+      authors = [ann, copy bo, vi]
+      news = Server.replies.add(tom, Seen.of(Consent.full_story), :news, "He's home.")
+      _ = tasks.map_index(authors.size, i => authors[i].post_call(news))
+      expect thread(bo, tom).replies.map(it => it.author).sorted() == ["ann", "bo", "vi"]
+    })
+  })
+}
+
+test "news is saved once, even if the server crashes or its disk fails" {
+  play(() => {
+    (ann, bo, vi) = ann_bo_and_vi()
+    tom = agreed(ann, vi, "Tom", :full_story)
+    skip_days(14)
+    same_call = bo.with_header("idempotency-key", "the-news")
+    news = Server.replies.add(tom, Seen.of(Consent.full_story), :news, "He's home.")
+    _ = simulate(() => same_call.post_call(news))
+    same_call.send(news)
+    kill()
+    start([])
+    expect thread(ann, tom).replies.size == 1 and sundays_left(ann, tom) == 4
+  })
+}
