@@ -1,5 +1,6 @@
 import tasks
-import server/scenarios { kill, start }
+import test_tabs { css }
+import server/scenarios { kill, start, wait }
 import ./chapel { agreed, ann_bo_and_vi, post, record, reply, skip_days, sundays_left, thread }
 import ./main { play }
 import ./board
@@ -116,5 +117,57 @@ test "news is saved once, even if the server crashes or its disk fails" {
     kill()
     start([])
     expect thread(ann, tom).replies.size == 1 and sundays_left(ann, tom) == 4
+  })
+}
+
+// ## Through the page
+
+test "a member encourages, brings news, and takes the news back" with test_tabs {
+  play(() => {
+    (ann, bo, vi) = ann_bo_and_vi()
+    _ = agreed(ann, vi, "Tom", :full_story)
+    skip_days(14)
+    tab = bo.open_tab("/")
+    tab.click("Reply")
+    tab.type("Your reply", "Get well soon.")
+    tab.click("Send encouragement")
+    expect tab.texts(css(".candles")) == ["2 Sundays left"]
+    tab.type("Your reply", "He's home.")
+    tab.click("Share news")
+    expect tab.texts(css(".candles")) == ["4 Sundays left"]
+    expect tab.texts(css(".replies p")) == ["Get well soon.", "He's home."]
+    expect tab.texts(css(".replies .news p")) == ["He's home."]
+
+    tab.click("Board")
+    expect tab.is_visible("News from bo, 15 March")
+    expect tab.texts(css(".latest-news p")) == ["He's home."]
+    tab.click("2 replies")
+    tab.click("Remove “He's home.”")
+    tab.click("Remove")
+    expect tab.texts(css(".candles")) == ["2 Sundays left"]
+  })
+}
+
+test "the form says who will read a reply, and others' replies can't be removed" with test_tabs {
+  play(() => {
+    (ann, _, vi) = ann_bo_and_vi()
+    (tom, una) = (agreed(ann, vi, "Tom", :full_story), agreed(ann, vi, "Una", :first_name))
+    reply(vi, tom, :news, "He's home.")
+    tab = ann.open_tab("/requests/{tom}")
+    expect tab.has_text(css("#readers"), "Every member") and tab.count(css(".replies button")) == 0
+    tab.visit("/requests/{una}")
+    expect tab.has_text(css("#readers"), "This stays private")
+  })
+}
+
+test "a reply is added once, whatever the network does" with test_tabs {
+  play(() => {
+    (ann, _, _) = ann_bo_and_vi()
+    tab = ann.open_tab("/requests/{post(ann, "Tom")}")
+    tab.type("Your reply", "He's home.")
+    tab.set_network(each(:lost_request(1), :lost_reply(1)), only: "/_calls/replies/add")
+    tab.click("Share news")
+    wait(45s)
+    expect tab.texts(css(".replies p")) == ["He's home."] and tab.value("Your reply") == ""
   })
 }

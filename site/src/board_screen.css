@@ -9,3 +9,7 @@ header hgroup p { font-size: 1rem }
 .names { border-top: 4px solid var(--primary) }
 .names li { justify-content: space-between }
 .name { font: 1.3rem var(--font-heading); overflow-wrap: anywhere }
+
+.latest-news { display: grid; gap: .15rem; padding: .7rem 1rem; border-radius: var(--radius); background: var(--amber-wash) }
+.latest-news small { color: var(--amber-text); font-weight: 600 }
+.latest-news p { white-space: pre-line; overflow-wrap: anywhere }

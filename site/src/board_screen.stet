@@ -1,5 +1,6 @@
 // The first screen: everyone whom the chapel is praying for.
 import icons { Icon }
+import ../../share/dates
 import ../../src/board
 import ../../src/board { NameOnly }
 import ../../src/shown { Summary }
@@ -40,8 +41,24 @@ view StoryCard(request: Summary) {
       <p>"Asked by {request.writer}"</p>
     </hgroup>
     <p class="story">{request.story}</p>
+    if request.latest_news is some(news) {
+      <div class="latest-news">
+        <small>"News from {news.author}, {dates.day_and_month(news.written_on)}"</small>
+        <p>{news.text}</p>
+      </div>
+    }
     <footer class="row spread">
       <Candles standing={request.standing}/>
+      <div class="row">
+        <a class="button ghost" href="/requests/{request.id}">
+          <Icon name={icons.message_circle}/>
+          if request.reply_count == 0 {
+            "Reply"
+          } else {
+            {request.reply_count.with_noun("reply", "replies")}
+          }
+        </a>
+      </div>
     </footer>
   </li>
 }

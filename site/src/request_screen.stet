@@ -4,6 +4,7 @@ import ../../src/requests
 import ../../src/shown { Summary }
 import ./badges { Candles, ConsentBadge }
 import ./consent_form { ConsentForm }
+import ./conversation { Conversation }
 import ./layout { Shell }
 
 view RequestScreen(id: Text) at "/requests/{id}" in Shell {
@@ -19,6 +20,7 @@ view RequestScreen(id: Text) at "/requests/{id}" in Shell {
         <p>"Asked by {@request.writer} on {dates.in_full(@request.posted_on)}"</p>
       </hgroup>
       <p class="story">{@request.story}</p>
+      <Conversation thread={@thread}/>
     </article>
     <aside class="stack">
       <Audience request={@request}/>

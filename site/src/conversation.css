@@ -1,0 +1,12 @@
+h2 { margin-top: 1.25rem; padding-top: 1.5rem; border-top: 1px solid var(--border) }
+
+.replies { display: grid; gap: .25rem; margin: 0; padding: 0; list-style: none; outline: 0 }
+.replies:empty { display: none }
+.replies li { display: flex; align-items: start; gap: .75rem; padding: .75rem; border-radius: var(--radius) }
+.replies li.news { background: var(--amber-wash) }
+.replies li > div { flex: 1; min-width: 0; display: grid; gap: .2rem }
+.replies .row { --gap: .15rem .6rem }
+.replies p { white-space: pre-line; overflow-wrap: anywhere }
+
+.kinds { display: grid; gap: 1rem; grid-template-columns: repeat(auto-fit, minmax(14rem, 1fr)) }
+.kinds > div { display: grid; gap: .35rem; align-content: start }

@@ -1,0 +1,110 @@
+// The replies to a request, and the form for adding one.
+import avatar { Avatar }
+import calls
+import icons { Icon }
+import widgets/dialog
+import ../../share/dates
+import ../../src/replies
+import ../../src/requests { Thread }
+import ../../src/shown { ShownReply, Summary }
+
+pub view Conversation(thread: Thread) {
+  <h2>"News and encouragement"</h2>
+  if thread.replies.is_empty() { <p class="muted">"Nobody has replied yet."</p> }
+  <ol class="replies" tabindex="-1">
+    for reply in thread.replies { <ReplyRow id={thread.request.id} reply={reply}/> }
+  </ol>
+  <ReplyForm request={thread.request}/>
+}
+
+view ReplyRow(id: Text, reply: ShownReply) {
+  live is_news = reply.kind is :news
+
+  action remove() {
+    skip if running
+
+    detail = if @is_news { news_warning } else { "" }
+    if await dialog.confirm(
+      "Remove this reply?",
+      detail: detail,
+      accept: "Remove",
+      is_destructive: true,
+    ) {
+      await Server.replies.remove(id, reply.number)
+    }
+  }
+
+  <li class.news={@is_news}>
+    <Avatar name={reply.author}/>
+    <div>
+      <div class="row">
+        <strong>{reply.author}</strong>
+        if @is_news {
+          <span class="badge warning"><Icon name={icons.flame}/>"News"</span>
+        }
+        <small class="muted">{dates.in_full(reply.written_on)}</small>
+      </div>
+      <p>{reply.text}</p>
+    </div>
+    if reply.may_remove {
+      <button
+        class="ghost icon small"
+        aria-label="Remove “{reply.text.first_bytes(40)}”"
+        on.click={remove()}
+      >
+        <Icon name={icons.x}/>
+      </button>
+    }
+  </li>
+}
+
+const news_warning =
+  "The four Sundays will be counted as if this news had never come, so the request may drop off."
+
+// The two kinds have a button each, so that neither can be sent by default.
+view ReplyForm(request: Summary) {
+  live audience = calls.deciding_on(request.consent)
+
+  <form
+    class="card"
+    key={request.id}
+    on.submit={
+      await Server.replies.add(request.id, @audience.seen, form)
+      form.reset()
+    }
+  >
+    <label>
+      "Your reply"
+      <textarea name="text" rows="3" required></textarea>
+    </label>
+    <small id="readers" class="muted">{readers(request)}</small>
+    <div class="kinds">
+      <div>
+        <button name="kind" value="encouragement">
+          <Icon name={icons.heart}/>"Send encouragement"
+        </button>
+        <small class="muted">"A kind word. The Sundays stay as they are."</small>
+      </div>
+      <div>
+        <button name="kind" value="news"><Icon name={icons.flame}/>"Share news"</button>
+        <small class="muted">{effect_of_news(request)}</small>
+      </div>
+    </div>
+  </form>
+}
+
+fn readers(request: Summary) -> Text {
+  if request.consent is :full_story and request.standing.is_current() {
+    "Every member can read this, and the latest news is read aloud on Sunday."
+  } else {
+    "This stays private, unless {request.first_name} later agrees to share the full story."
+  }
+}
+
+fn effect_of_news(request: Summary) -> Text {
+  if request.standing.is_current() or request.consent is :nothing {
+    "How things are now. The four Sundays start again."
+  } else {
+    "Brings the request back, and {request.first_name} is asked again."
+  }
+}
