@@ -56,3 +56,8 @@ h1, h3, .story, .excerpt { overflow-wrap: anywhere }
 .sign-in-again > .row { order: -1 }
 .sign-in-again::backdrop { background: var(--paper) }
 fieldset[name=code] { display: contents }
+
+@media print {
+  body, .shell { background: none }
+  .shell > header { display: none }
+}

@@ -1,5 +1,5 @@
-// The board. It's the same for everyone, so that a writer or a visitor can't mistake what only they
-// can see for what the chapel has been told.
+// The board, from which Sunday's list is also made. It's the same for everyone, so that a writer or
+// a visitor can't mistake what only they can see for what the chapel has been told.
 import text_search
 import time
 import server/backend { Now, User }
@@ -12,11 +12,17 @@ import ./sundays
 // All that a member is told under first-name consent.
 pub data NameOnly { key id: Text, first_name: Text }
 
-pub data Board { sunday: time.Date, stories: List<Summary>, names: List<NameOnly> }
+pub data Board {
+  today: time.Date,
+  sunday: time.Date,
+  stories: List<Summary>,
+  names: List<NameOnly>,
+}
 
 export query current(_user: User, now: Now, db: State) -> Board {
   chapel = access.congregation(now)
   Board {
+    today: sundays.date_of(chapel.today),
     sunday: sundays.date_of(sundays.coming_sunday(chapel.today)),
     stories: shown.summaries(db, chapel),
     names: names_only(db, chapel),

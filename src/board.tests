@@ -1,7 +1,7 @@
 import test_tabs { css }
-import server/scenarios
+import server/scenarios { becomes_true }
 import ./account { joined, signed_in }
-import ./chapel { agreed, ann_bo_and_vi, post, skip_days }
+import ./chapel { agreed, ann_bo_and_vi, post, record, reply, skip_days }
 import ./main { play }
 
 with scenarios
@@ -40,5 +40,45 @@ test "stories and first names stay through the fourth Sunday, and are gone on Mo
     skip_days(1)
     on_monday = vi.send(Server.board.current())
     expect on_monday.stories.is_empty() and on_monday.names.is_empty()
+  })
+}
+
+test "Sunday's list says what each person chose, even on the visitor's copy" with test_tabs {
+  play(() => {
+    (ann, bo, vi) = ann_bo_and_vi()
+    _ = agreed(ann, vi, "Old", :full_story)
+    skip_days(28)
+    (tom, una) = (agreed(ann, vi, "Tom", :full_story), agreed(ann, vi, "Una", :first_name))
+    _ = (agreed(ann, vi, "Di", :first_name), agreed(ann, vi, "Sid", :nothing), post(vi, "Wyn"))
+    reply(ann, una, :news, "She's worse.")
+    reply(ann, tom, :news, "He's on the ward.")
+    reply(bo, tom, :news, "He's home.")
+    reply(bo, tom, :encouragement, "Well done.")
+
+    tab = vi.open_tab("/sunday")
+    expect tab.texts(css(".sheet p")) == [
+      "Sunday 4 April 2027",
+      "We pray for Tom Pugh.",
+      "Has a new hip.",
+      "News from 29 March: He's home.",
+      "We remember by name Di and Una.",
+      "Please say these names only, even if you know more.",
+      "We pray for all whose needs are known to God alone.",
+      "Lord, in your mercy, hear our prayer.",
+    ]
+    expect tab.has_text(css(".sheet footer"), "As it stood on 29 March.")
+  })
+}
+
+test "a list that's open in the pulpit follows a change of mind" with test_tabs {
+  play(() => {
+    (ann, bo, vi) = ann_bo_and_vi()
+    tom = agreed(ann, vi, "Tom", :full_story)
+    skip_days(6)
+    tab = bo.open_tab("/sunday")
+    expect tab.is_visible("Sunday 7 March 2027") and tab.has_text(css("footer"), "today's list")
+    record(vi, tom, :first_name)
+    expect becomes_true(5s, () => tab.is_visible("We remember by name Tom."))
+    expect not tab.screen().contains("Pugh")
   })
 }

@@ -11,6 +11,7 @@ import ./people_screen
 import ./request_screen
 import ./reset_screens
 import ./sign_in { SignInForm }
+import ./sunday_screen
 
 // Families share their computers, so a half-written request mustn't outlast a sign-out.
 const config = site.Config { erase_unsent_at_sign_out: true }

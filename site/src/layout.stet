@@ -36,6 +36,9 @@ pub view Shell(children: view()) in Layout {
       <a class="brand" href="/"><Icon name={icons.church}/>"Chapel Prayer List"</a>
       <nav>
         <a href="/" aria-current={current_if("")}><Icon name={icons.hand_heart}/>"Board"</a>
+        <a href="/sunday" aria-current={current_if("sunday")}>
+          <Icon name={icons.book_open}/>"Sunday"
+        </a>
         <a href="/mine" aria-current={current_if("mine")}><Icon name={icons.pen_line}/>"Mine"</a>
         if @me.role is not :member {
           <a href="/people" aria-current={current_if("people")}>
