@@ -12,8 +12,11 @@ pub type StoryText = Text
   where not it.is_blank() and it.char_count() <= 2_000,
     "Say what we're praying for, in up to 2,000 characters."
 
+// How the visitor can reach the person.
+pub type Contact = Text where it.char_count() <= 500, "Keep this to 500 characters."
+
 // What a request's writer fills in.
-pub data Details { first_name: FirstName, surname: Surname, story: StoryText }
+pub data Details { first_name: FirstName, surname: Surname, story: StoryText, contact: Contact }
 
 pub type ReplyKind = encouragement | news
 

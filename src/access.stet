@@ -3,6 +3,7 @@
 import calls
 import server/backend { User }
 import server/private_rows
+import ../share/words { Contact }
 import ./roles
 import ./state { Reply, Request, State, Story }
 import ./sundays { Day }
@@ -44,34 +45,40 @@ pub fn sight(viewer: Viewer, request: Request) -> Sight {
   }
 }
 
-// These three say the same again in the brief's terms, for the claims. They share no code with
+// These say the same again in the brief's terms, for the claims. They share no code with
 // `sight`, so that one slip can't change both.
 spec fn is_trusted(viewer: Viewer, request: Request) -> Bool {
   viewer.is_visitor or viewer.member_id == request.writer_id
 }
 
+spec fn is_in_time(viewer: Viewer, request: Request) -> Bool {
+  heard_at = if request.latest_news is some(news) { news.at } else { request.posted_at }
+  not request.is_closed and viewer.today <= sundays.last_sunday(sundays.day_of(heard_at))
+}
+
 spec fn may_know_story(viewer: Viewer, request: Request) -> Bool {
-  is_trusted(viewer, request)
-    or (request.consent is :full_story and request.is_current(viewer.today))
+  is_trusted(viewer, request) or (request.consent is :full_story and is_in_time(viewer, request))
 }
 
 spec fn may_know_name(viewer: Viewer, request: Request) -> Bool {
   may_know_story(viewer, request)
-    or (request.consent is :first_name and request.is_current(viewer.today))
+    or (request.consent is :first_name and is_in_time(viewer, request))
 }
 
 // ## What they may do with it
 
 // Whoever may read a story may reply to it.
-pub type Action = read | visit
+pub type Action = read | manage | visit
 
 // Returns why someone who can see a request may not do `action` to it, or none if they may. The
 // first row that matches wins.
 table refusal(action: Action, seen: Sight, is_visitor: Bool) -> Str? {
-  _      | _                          | true => none
-  :visit | _                          | _    => "Only a pastoral visitor can do that."
-  :read  | :full_story or :everything | _    => none
-  :read  | _                          | _    => "Only a first name is shared for that request."
+  _       | _                          | true => none
+  :visit  | _                          | _    => "Only a pastoral visitor can do that."
+  :manage | :everything                | _    => none
+  :manage | _                          | _    => "Only its writer or a pastoral visitor can do that."
+  :read   | :full_story or :everything | _    => none
+  :read   | _                          | _    => "Only a first name is shared for that request."
 }
 
 // The page asks this too, so it offers only what the server would allow.
@@ -127,6 +134,13 @@ pub fn story(db: State, viewer: Viewer, id: Str) -> Story? {
 
   if sight(viewer, try db.requests.get(id)) is :nothing | :first_name { return none }
   (try db.stories.get(id)).read(private_rows.read_as(id))
+}
+
+pub fn contact(db: State, viewer: Viewer, id: Str) -> Contact? {
+  claim if result is not none { db.requests.row(id) is some(it) and is_trusted(viewer, it) }
+
+  if sight(viewer, try db.requests.get(id)) is not :everything { return none }
+  (try db.contacts.get(id)).read(private_rows.read_as(id))
 }
 
 pub fn reply(db: State, viewer: Viewer, id: Str, number: Int) -> Reply? {

@@ -1,3 +1,4 @@
+import calls { Edit, Seen }
 import server/access_test { Customer }
 import server/scenarios { anonymous }
 import server/two_worlds
@@ -5,6 +6,7 @@ import ./account { joined, signed_in }
 import ./chapel { agreed }
 import ./main { play }
 import ./people { invited }
+import ./managing
 
 // This fails if a user can see or change what's another's, or use what's only for staff. It finds
 // each export by itself, so it covers any that's added later. If the app is meant to share
@@ -49,6 +51,11 @@ fn set_up_users(name: Str) -> Customer {
     (invited("visitor-{name}", :visitor), invited("left-{name}", :visitor))
   id = agreed(user, visitor, name, :nothing)
   chapel.reply(user, id, :news, "News from {name}")
+  details = chapel.about(name)
+  _ = user.send(Server.managing.change(id, Edit.of(details, details)))
+  spare = chapel.post(user, name)
+  user.send(Server.managing.close(Seen.of(chapel.thread(user, spare).version)))
+  user.send(Server.managing.delete(Seen.of(chapel.thread(user, spare).version)))
   Customer {
     people: [user],
     staff: [copy steward, copy visitor],  // They may see every user's data.

@@ -14,7 +14,7 @@ pub fn ann_bo_and_vi() -> (TestClient, TestClient, TestClient) {
 }
 
 pub fn about(first_name: Str, story: Str = "Has a new hip.") -> Details {
-  Details { first_name, surname: "Pugh", story }
+  Details { first_name, surname: "Pugh", story, contact: "Ring the farm." }
 }
 
 // Returns the new request's id.

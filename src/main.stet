@@ -22,6 +22,7 @@ import ./state { database }
 claim never uses private_rows.read_as except [
   access.first_name,
   access.story,
+  access.contact,
   access.reply,
   state.State.rules,
 ]

@@ -19,6 +19,7 @@ Posting is backend.Change {
   fn save(self, user: User, edit db: State, edit tx: Tx) -> Text {
     db.requests.insert(@id, Request { writer_id: user.id, posted_at: tx.now })
     db.stories.insert(@id, Private(@id, Story(@details)))
+    db.contacts.insert(@id, Private(@id, @details.contact))
     @id
   }
 }
@@ -30,7 +31,14 @@ export query mine(user: User, now: Now, db: State) -> List<Summary> {
 }
 
 // All that's on a request's own screen.
-pub data Thread { request: Summary, replies: List<ShownReply>, version: Version, may_visit: Bool }
+pub data Thread {
+  request: Summary,
+  replies: List<ShownReply>,
+  version: Version,
+  contact: Text?,
+  may_manage: Bool,
+  may_visit: Bool,
+}
 
 export query thread(user: User, now: Now, db: State, id: Text) -> Thread {
   viewer = access.viewer(user, now)
@@ -39,6 +47,8 @@ export query thread(user: User, now: Now, db: State, id: Text) -> Thread {
     request: shown.summary(db, viewer, id, request) else panic("they may read it"),
     replies: shown.replies(db, viewer, id),
     version: Version { id, revision: request.revision },
+    contact: access.contact(db, viewer, id),
+    may_manage: access.may(viewer, request, :manage),
     may_visit: access.may(viewer, request, :visit),
   }
 }

@@ -25,6 +25,37 @@ pub fn only_visitors_record_consent(before: State, after: State, tx: Tx) -> Bool
   })
 }
 
+pub fn new_words_are_not_shared(before: State, after: State) -> Bool {
+  after.stories.all_changes(before.stories, (id, _, _) => {
+    request = after.requests.get(id) else return true
+    not request.consent.is_shared()
+  })
+}
+
+// All that another member can do to a request's own row is bring news of it.
+pub fn only_its_keepers_change_a_request(before: State, after: State, tx: Tx) -> Bool {
+  after.stories.all_changes(before.stories, (id, _, _) => is_keeper(before, after, id, tx))
+    and after.contacts.all_changes(before.contacts, (id, _, _) => is_keeper(before, after, id, tx))
+    and after.requests.all_changes(before.requests, (_, old_request, new_request) => {
+      previous = old_request else return true
+      if looks_after(previous, tx) { return true }
+      request = new_request else return false
+      request.is_closed == previous.is_closed and request.consent == previous.consent
+    })
+}
+
+fn is_keeper(before: State, after: State, id: Str, tx: Tx) -> Bool {
+  if before.requests.get(id) is some(request) { return looks_after(request, tx) }
+  after.requests.get(id) is some(posted) and looks_after(posted, tx)
+}
+
+pub fn nothing_is_left(before: State, after: State) -> Bool {
+  after.requests.all_changes(before.requests, (id, _, new_request) => {
+    if new_request is not none { return true }
+    not after.stories.has(id) and not after.contacts.has(id) and after.replies.count_under(id) == 0
+  })
+}
+
 // A reply is never edited. It goes if its author or a visitor removes it, or with its request.
 pub fn replies_are_signed(before: State, after: State, tx: Tx) -> Bool {
   after.replies.all_changes(before.replies, ((id, _), old_reply, new_reply) => {
@@ -60,6 +91,7 @@ pub fn news_restarts(before: State, after: State, tx: Tx) -> Bool {
     (some(previous), some(request)) =
       (before.requests.get(id), after.requests.get(id)) else return false
     request.latest_news == News { number, at: tx.now }
+      and not request.is_closed
       and (is_current(previous, tx) or not request.consent.is_shared())
   })
 }

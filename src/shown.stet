@@ -35,8 +35,9 @@ pub fn summary(db: State, viewer: Viewer, id: Str, request: Request) -> Summary?
     posted_on: sundays.date_at(request.posted_at),
     consent: request.consent,
     standing: Standing {
-      sundays_left: sundays.left(request.heard_on(), viewer.today),
+      sundays_left: request.sundays_left(viewer.today),
       last_sunday: sundays.date_of(sundays.last_sunday(request.heard_on())),
+      is_closed: request.is_closed,
     },
     latest_news: if request.latest_news is some(news) {
       reply(db, viewer, id, news.number)

@@ -5,7 +5,7 @@ import server/private_rows { Private }
 import server/saved_state
 import server/store
 import ../share/consent { Consent }
-import ../share/words { FirstName, ReplyKind, ReplyText, StoryText, Surname }
+import ../share/words { Contact, FirstName, ReplyKind, ReplyText, StoryText, Surname }
 import ./roles { Role }
 import ./rules
 import ./sundays { Day }
@@ -20,6 +20,7 @@ pub data Request {
   posted_at: Moment,
   consent: Consent = :not_asked,
   latest_news: News? = none,
+  is_closed: Bool = false,
   revision: Int = 0,  // This goes up with every change that could alter someone's decision.
 }
 
@@ -29,7 +30,11 @@ pub data News { number: Int, at: Moment }
 // The day from which its four Sundays are counted.
 pub fn Request.heard_on(self) -> Day { sundays.day_of(@latest_news?.at else @posted_at) }
 
-pub fn Request.is_current(self, today: Day) -> Bool { sundays.left(@heard_on(), today) > 0 }
+pub fn Request.sundays_left(self, today: Day) -> Int {
+  if @is_closed { 0 } else { sundays.left(@heard_on(), today) }
+}
+
+pub fn Request.is_current(self, today: Day) -> Bool { @sundays_left(today) > 0 }
 
 // Sets aside a "yes" that may no longer hold. A "nothing" stands, so that nobody is pestered.
 pub fn Request.ask_again(edit self) {
@@ -53,6 +58,7 @@ pub type State {
   pub names: store.Table<Text, UserName> = store.Table(),
   pub requests: store.Table<Text, Request> = store.Table(),
   pub stories: store.Table<Text, Private<Story>> = store.Table(),
+  pub contacts: store.Table<Text, Private<Contact>> = store.Table(),
 
   // By request and number. A reply's number is the revision that it brought the request to.
   pub replies: store.Table<(Text, Int), Private<Reply>> = store.Table(),
@@ -84,7 +90,7 @@ pub State is saved_state.Stored {
   // nothing is saved. `stet prove` shows that no change breaks one that has a `proved require`.
   fn rules(before: State, after: State, edit tx: saved_state.Tx) {
     // A new table won't compile until it's listed here, as a reminder to give it a rule.
-    State { names, requests: _, stories: _, replies: _ } = after
+    State { names, requests: _, stories: _, contacts: _, replies: _ } = after
 
     only_own_name = names.all_changes(before.names, (member_id, _, _) => member_id == tx.user_id)
     tx.guard_rule(
@@ -103,6 +109,20 @@ pub State is saved_state.Stored {
       rules.only_visitors_record_consent(before, after, tx),
     )
     proved require kept_consent
+
+    kept_wording = tx.keeps_rule(
+      "nobody's story is shared in words that they weren't asked about",
+      rules.new_words_are_not_shared(before, after),
+    )
+    proved require kept_wording
+
+    kept_keepers = tx.keeps_rule(
+      "only its writer or a visitor changes, closes or deletes a request",
+      rules.only_its_keepers_change_a_request(before, after, tx),
+    )
+    proved require kept_keepers
+
+    tx.guard_rule("a deleted request leaves nothing behind", rules.nothing_is_left(before, after))
 
     kept_replies = tx.keeps_rule(
       "a reply is in its author's name, and on a story that they may read",

@@ -126,3 +126,38 @@ test "a request that news brings back is asked about again" {
     set_consent(edit db, :not_asked)
   })
 }
+
+fn reword(edit db: State) {
+  db.stories.put("tom", Private("tom", Story { first_name: "Tom", surname: "", text: "Worse" }))
+}
+
+test "nobody's story is shared in words that they weren't asked about" {
+  shared = sample_state(each(:full_story, :first_name))
+  expect not is_allowed(each("ann", "vi"), before: shared, db => reword(edit db))
+  expect is_allowed("ann", before: shared, db => {
+    reword(edit db)
+    set_consent(edit db, :not_asked)
+  })
+}
+
+fn erase(edit db: State) {
+  db.requests.remove("tom")
+  db.stories.remove("tom")
+  db.replies.remove(("tom", 1))
+}
+
+test "only its writer or a visitor changes, closes or deletes a request" {
+  (user_id, expected) = each(("ann", true), ("vi", true), ("bo", false), ("stu", false))
+  expect is_allowed(user_id, db => reword(edit db)) == expected
+  expect is_allowed(user_id, db => db.contacts.put("tom", Private("tom", "Ring"))) == expected
+  expect is_allowed(user_id, db => _ = db.requests.update("tom", it => { it.is_closed = true }))
+    == expected
+  expect is_allowed(user_id, db => erase(edit db)) == expected
+}
+
+test "a deleted request leaves nothing behind" {
+  expect not is_allowed("ann", db => {
+    db.requests.remove("tom")
+    if each(true, false) { db.stories.remove("tom") } else { db.replies.remove(("tom", 1)) }
+  })
+}

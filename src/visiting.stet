@@ -14,7 +14,12 @@ export mutation record_consent(
   answer: Consent,
 ) {
   id = seen.value.id
-  var request = access.request(db, access.viewer(user, now), id, :visit)
+  viewer = access.viewer(user, now)
+  var request = access.request(db, viewer, id, :visit)
+  if not request.is_current(viewer.today) {
+    fail calls.invalid("This request is off the board. Share news first, to bring it back.")
+  }
+
   if answer is :not_asked {
     fail calls.invalid("Choose what they said.", field: "answer")
   }

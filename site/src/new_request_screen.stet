@@ -16,6 +16,7 @@ view NewRequestScreen() at "/new" in Shell {
     <Field label="First name" name="first_name" required/>
     <Field label="Surname" name="surname"/>
     <label>"What shall we pray for?" <textarea name="story" required></textarea></label>
+    <Field label="How can the visitor reach them?" name="contact"/>
     <button class="primary">"Send to the pastoral visitor"</button>
   </form>
 }

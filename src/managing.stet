@@ -1,0 +1,70 @@
+// What a request's writer or a visitor can do to it once it's posted.
+import calls { Edit, Seen }
+import server/backend { Now, Tx, User }
+import server/private_rows { Private }
+import ../share/consent { Consent }
+import ../share/words { Details }
+import ./access { Viewer }
+import ./shown { Version }
+import ./state { State, Story }
+
+pub data Editable { details: Details, consent: Consent }
+
+export query editable(user: User, now: Now, db: State, id: Text) -> Editable {
+  viewer = access.viewer(user, now)
+  request = access.request(db, viewer, id, :manage)
+  Editable { details: saved_details(db, viewer, id), consent: request.consent }
+}
+
+fn saved_details(db: State, viewer: Viewer, id: Str) -> Details {
+  Story { first_name, surname, text } = access.story(db, viewer, id) else panic("they manage it")
+  Details { first_name, surname, story: text, contact: access.contact(db, viewer, id) else "" }
+}
+
+export mutation change(
+  user: User,
+  edit db: State,
+  edit tx: Tx,
+  id: Text,
+  typed: Edit<Details>,
+) -> Details {
+  viewer = access.viewer(user, tx.now)
+  var request = access.request(db, viewer, id, :manage)
+  saved = saved_details(db, viewer, id)
+  details = typed.over(saved)
+  db.contacts.put(id, Private(id, details.contact))
+
+  // The person agreed to the old words, and not to these.
+  if Story(details) != Story(saved) {
+    request.ask_again()
+    request.revision += 1
+    db.requests.put(id, request)
+    db.stories.put(id, Private(id, Story(details)))
+  }
+
+  details
+}
+
+export mutation close(user: User, edit db: State, edit tx: Tx, seen: Seen<Version>) {
+  id = seen.value.id
+  viewer = access.viewer(user, tx.now)
+  var request = access.request(db, viewer, id, :manage)
+  if not request.is_current(viewer.today) {
+    fail calls.invalid("That request is already off the board.")
+  }
+
+  seen.check_unchanged(Version { id, revision: request.revision })
+  request.is_closed = true
+  request.revision += 1
+  db.requests.put(id, request)
+}
+
+export mutation delete(user: User, edit db: State, edit tx: Tx, seen: Seen<Version>) {
+  id = seen.value.id
+  request = access.request(db, access.viewer(user, tx.now), id, :manage)
+  seen.check_unchanged(Version { id, revision: request.revision })
+  db.requests.remove(id)
+  db.stories.remove(id)
+  db.contacts.remove(id)
+  _ = db.replies.remove_range(:under(id))
+}

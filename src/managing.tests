@@ -1,0 +1,107 @@
+import tasks
+import server/scenarios { TestClient, stored_rows }
+import ./account { signed_in }
+import ./chapel {
+  about, agreed, ann_bo_and_vi, post, record, reply, skip_days, sundays_left, thread,
+}
+import ./main { play }
+import ./visiting
+import ./board
+
+with scenarios
+
+fn change_to(editor: TestClient, id: Str, details: Details) {
+  saved = editor.send(Server.managing.editable(id)).details
+  _ = editor.send(Server.managing.change(id, Edit.of(saved, details)))
+}
+
+test "new words take a request off the board, and don't restart its Sundays" {
+  play(() => {
+    (ann, bo, vi) = ann_bo_and_vi()
+    tom = agreed(ann, vi, "Tom", each(:full_story, :first_name))
+    skip_days(14)
+    change_to(ann, tom, each(about("Tom", "Has cancer."), about("Tim")))
+    expect thread(bo, tom) fails e and e.kind is :not_found
+    expect thread(ann, tom).request.consent is :not_asked and sundays_left(ann, tom) == 2
+  })
+}
+
+test "a new phone number needs no new consent, and members never get it" {
+  play(() => {
+    (ann, bo, vi) = ann_bo_and_vi()
+    tom = agreed(ann, vi, "Tom", :full_story)
+    change_to(ann, tom, Details { ..about("Tom"), contact: "Ring Ward 4." })
+    expect thread(vi, tom).contact == "Ring Ward 4." and thread(bo, tom).contact is none
+  })
+}
+
+test "rewording doesn't set aside a request for nothing to be shared" {
+  play(() => {
+    (ann, _, vi) = ann_bo_and_vi()
+    sid = agreed(ann, vi, "Sid", :nothing)
+    change_to(ann, sid, about("Sid", "Is a bit low."))
+    expect thread(ann, sid).request.consent is :nothing
+  })
+}
+
+test "if an edit and consent cross, the new words aren't shared" {
+  play(() => {
+    simulate(only: [], () => {
+      (ann, bo, vi) = ann_bo_and_vi()
+      tom = post(ann, "Tom")
+      crossing = [
+        vi.new_call(Server.visiting.record_consent(Seen.of(thread(vi, tom).version), :full_story)),
+        ann.new_call(
+          Server.managing.change(tom, Edit.of(about("Tom"), about("Tom", "Has cancer.")))
+        ),
+      ]
+
+      _ = tasks.map_index(2, i => crossing[i].send())
+      expect thread(ann, tom).request.story == "Has cancer."
+      expect bo.send(Server.board.current()).stories.is_empty()
+    })
+  })
+}
+
+test "another member or a steward can't change, close or delete a request" {
+  play(() => {
+    (ann, bo, vi) = ann_bo_and_vi()
+    tom = agreed(ann, vi, "Tom", :full_story)
+    for other in [bo, signed_in("steward")] {
+      seen = Seen.of(thread(other, tom).version)
+      rewording = Server.managing.change(tom, Edit.of(about("Tom"), about("Tim")))
+      expect other.send(Server.managing.editable(tom)) fails e and e.kind is :forbidden
+      expect other.send(rewording) fails e and e.kind is :forbidden
+      expect other.send(Server.managing.close(seen)) fails e and e.kind is :forbidden
+      expect other.send(Server.managing.delete(seen)) fails e and e.kind is :forbidden
+    }
+  })
+}
+
+test "a closed request leaves the board, and only news brings it back" {
+  play(() => {
+    (ann, bo, vi) = ann_bo_and_vi()
+    tom = agreed(ann, vi, "Tom", :full_story)
+    ann.send(Server.managing.close(Seen.of(thread(ann, tom).version)))
+    expect thread(bo, tom) fails e and e.kind is :not_found
+    expect record(vi, tom, :full_story) fails e and e.message.contains("Share news first")
+    reply(ann, tom, :encouragement, "Thank you all.")
+    expect thread(ann, tom).request.standing.is_closed
+    reply(ann, tom, :news, "He's back in hospital.")
+    expect sundays_left(ann, tom) == 4 and thread(ann, tom).request.consent is :not_asked
+  })
+}
+
+test "deleting takes the replies too, but not from a screen that hasn't shown them" {
+  play(() => {
+    (ann, bo, vi) = ann_bo_and_vi()
+    (tom, una) = (agreed(ann, vi, "Tom", :full_story), post(ann, "Una"))
+    reply(ann, una, :news, "She's better.")
+    stale = Seen.of(thread(ann, tom).version)
+    reply(bo, tom, :news, "He's home.")
+    expect ann.send(Server.managing.delete(stale)) fails e and e.code == "changed_elsewhere"
+    ann.send(Server.managing.delete(Seen.of(thread(ann, tom).version)))
+    expect thread(vi, tom) fails e and e.kind is :not_found
+    expect stored_rows("replies").size == 1 and thread(ann, una).replies.size == 1
+  })
+}
