@@ -29,6 +29,9 @@ h1, h3, .story, .excerpt { overflow-wrap: anywhere }
 @media (width > 60rem) { .with-aside { grid-template-columns: minmax(0, 1fr) 23rem } }
 
 .story { font: 1.25rem/1.55 var(--font-heading); white-space: pre-line }
+.contact { display: flex; align-items: start; gap: .6rem; overflow-wrap: anywhere }
+.contact svg { flex: none; margin-top: .25rem; color: var(--primary-text) }
+.contact small { display: block; color: var(--muted-foreground) }
 .excerpt { display: -webkit-box; -webkit-box-orient: vertical; -webkit-line-clamp: 2; overflow: hidden }
 
 .requests { display: grid; gap: .75rem; margin: 0; padding: 0; list-style: none }

@@ -1,4 +1,5 @@
 import tasks
+import test_tabs { css }
 import server/scenarios { TestClient, stored_rows }
 import ./account { signed_in }
 import ./chapel {
@@ -7,6 +8,7 @@ import ./chapel {
 import ./main { play }
 import ./visiting
 import ./board
+import ./requests
 
 with scenarios
 
@@ -103,5 +105,47 @@ test "deleting takes the replies too, but not from a screen that hasn't shown th
     ann.send(Server.managing.delete(Seen.of(thread(ann, tom).version)))
     expect thread(vi, tom) fails e and e.kind is :not_found
     expect stored_rows("replies").size == 1 and thread(ann, una).replies.size == 1
+  })
+}
+
+// ## Through the page
+
+test "a writer rewords a request, closes it and deletes it" with test_tabs {
+  play(() => {
+    (ann, bo, vi) = ann_bo_and_vi()
+    address = "/requests/{agreed(ann, vi, "Tom", :full_story)}"
+    expect not bo.open_tab(address).is_visible("Manage")
+
+    tab = ann.open_tab(address)
+    expect tab.has_text(css(".contact"), "Ring the farm.")
+    tab.click("Manage")
+    tab.click("Change the wording")
+    expect tab.has_text(css(".alert"), "Tom agreed to these words.")
+    tab.type("What shall we pray for?", "Has two new hips.")
+    tab.click("Save")
+    expect tab.is_visible("Has two new hips.") and tab.is_visible("Not asked yet")
+
+    tab.click("Manage")
+    tab.click("Close the request")
+    tab.click("Close it")
+    expect tab.texts(css(".candles")) == ["Closed"] and tab.count(css(".lit")) == 0
+
+    tab.click("Manage")
+    tab.click("Delete the request")
+    tab.click("Delete it")
+    expect tab.address() == "/" and ann.send(Server.requests.mine()).is_empty()
+  })
+}
+
+test "the writer's edit doesn't silently undo the visitor's" with test_tabs {
+  play(() => {
+    (ann, _, vi) = ann_bo_and_vi()
+    tom = post(ann, "Tom")
+    tab = ann.open_tab("/requests/{tom}/edit")
+    tab.type("What shall we pray for?", "Has a new left hip.")
+    change_to(vi, tom, about("Tom", "Has had an operation."))
+    tab.click("Save")
+    expect tab.has_text(css("body"), "while you were editing")
+    expect thread(vi, tom).request.story == "Has had an operation."
   })
 }

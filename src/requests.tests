@@ -7,12 +7,12 @@ import ./main { play }
 test "a member asks for prayer, and only they find it under their own" with scenarios, test_tabs {
   play(() => {
     tab = joined("ann").open_tab("/new")
-    tab.type("First name", "Tom Pugh")
+    tab.type("Their first name", "Tom Pugh")
     tab.type("What shall we pray for?", "He has a new hip.")
     tab.click("Send to the pastoral visitor")
     expect tab.is_visible("Enter just a first name, as one word. Write Mary Ann as Mary-Ann.")
-    tab.type("First name", "Tom")
-    tab.type("Surname", "Pugh")
+    tab.type("Their first name", "Tom")
+    tab.type("Surname (optional)", "Pugh")
     tab.click("Send to the pastoral visitor")
     expect tab.is_visible("Only ann and the pastoral visitors, until Tom has been asked.")
     tab.click("Mine")

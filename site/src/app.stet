@@ -6,8 +6,8 @@ import ./layout { Layout }
 import ./account_screen
 import ./board_screen
 import ./my_requests_screen
-import ./new_request_screen
 import ./people_screen
+import ./request_forms
 import ./request_screen
 import ./reset_screens
 import ./sign_in { SignInForm }

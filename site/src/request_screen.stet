@@ -1,4 +1,5 @@
 // One request, for someone who may read its story.
+import icons { Icon }
 import ../../share/dates
 import ../../src/requests
 import ../../src/shown { Summary }
@@ -6,6 +7,7 @@ import ./badges { Candles, ConsentBadge }
 import ./consent_form { ConsentForm }
 import ./conversation { Conversation }
 import ./layout { Shell }
+import ./request_menu { RequestMenu }
 
 view RequestScreen(id: Text) at "/requests/{id}" in Shell {
   live thread = await Server.requests.thread(id)
@@ -15,11 +17,20 @@ view RequestScreen(id: Text) at "/requests/{id}" in Shell {
   <title>"A prayer request"</title>
   <div class="with-aside">
     <article class="stack">
-      <hgroup>
-        <h1>{@request.name}</h1>
-        <p>"Asked by {@request.writer} on {dates.in_full(@request.posted_on)}"</p>
-      </hgroup>
+      <div class="row spread">
+        <hgroup>
+          <h1>{@request.name}</h1>
+          <p>"Asked by {@request.writer} on {dates.in_full(@request.posted_on)}"</p>
+        </hgroup>
+        if @thread.may_manage { <RequestMenu thread={@thread}/> }
+      </div>
       <p class="story">{@request.story}</p>
+      if @thread.contact is some(contact) and not contact.is_blank() {
+        <p class="contact">
+          <Icon name={icons.phone}/>
+          <span>{contact} <small>"Only for the writer and the visitors"</small></span>
+        </p>
+      }
       <Conversation thread={@thread}/>
     </article>
     <aside class="stack">
