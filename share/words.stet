@@ -23,6 +23,8 @@ pub type ReplyKind = encouragement | news
 pub type ReplyText = Text
   where not it.is_blank() and it.char_count() <= 1_000, "Write a reply of up to 1,000 characters."
 
+pub type Note = Text where it.char_count() <= 500, "Keep the note to 500 characters."
+
 fn is_one_name(text: Str) -> Bool {
   if not 1 <= text.char_count() <= 30 { return false }
   for letter in text.chars {

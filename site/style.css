@@ -45,6 +45,10 @@ h1, h3, .story, .excerpt { overflow-wrap: anywhere }
 .request-row small { color: var(--muted-foreground) }
 .signs { flex: 0 1 16rem; display: flex; flex-direction: column; align-items: start; gap: .6rem }
 
+.visit { display: grid; gap: .1rem; overflow-wrap: anywhere }
+.visit small { color: var(--muted-foreground) }
+#visits:empty { display: none }
+
 .choices { display: grid; gap: .5rem; padding: 0; border: 0 }
 .choice { display: flex; align-items: start; gap: .75rem; padding: .65rem .8rem; border: 1px solid var(--border); border-radius: var(--radius); cursor: pointer }
 .choice:has(:checked) { border-color: var(--primary); background: color-mix(in srgb, var(--primary) 7%, transparent) }

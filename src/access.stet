@@ -5,7 +5,7 @@ import server/backend { User }
 import server/private_rows
 import ../share/words { Contact }
 import ./roles
-import ./state { Reply, Request, State, Story }
+import ./state { Reply, Request, State, Story, Visit }
 import ./sundays { Day }
 
 // Who is looking, and when. Only this module can make one.
@@ -150,4 +150,14 @@ pub fn reply(db: State, viewer: Viewer, id: Str, number: Int) -> Reply? {
 
   if sight(viewer, try db.requests.get(id)) is :nothing | :first_name { return none }
   (try db.replies.get((id, number))).read(private_rows.read_as(id))
+}
+
+// The visitors' notes on a request, with their numbers, newest first.
+pub fn visits(db: State, viewer: Viewer, id: Str) -> List<(Int, Visit)> {
+  claim viewer.is_visitor or result.is_empty()
+
+  if not viewer.is_visitor { return [] }
+  reader = private_rows.read_as(id)
+  rows = db.visits.all().under(id).reversed().to_list()
+  rows.filter_map((((_, number), stored)) => (number, copy try stored.read(reader)))
 }

@@ -25,7 +25,7 @@ pub fn post(writer: TestClient, first_name: Str) -> Text {
 pub fn thread(reader: TestClient, id: Str) -> Thread { reader.send(Server.requests.thread(id)) }
 
 pub fn record(visitor: TestClient, id: Str, answer: Consent) {
-  visitor.send(Server.visiting.record_consent(Seen.of(thread(visitor, id).version), answer))
+  visitor.send(Server.visiting.record_consent(Seen.of(thread(visitor, id).version), answer, ""))
 }
 
 // Posts a request and records the person's answer.

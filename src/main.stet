@@ -24,6 +24,7 @@ claim never uses private_rows.read_as except [
   access.story,
   access.contact,
   access.reply,
+  access.visits,
   state.State.rules,
 ]
 

@@ -52,7 +52,9 @@ test "if an edit and consent cross, the new words aren't shared" {
       (ann, bo, vi) = ann_bo_and_vi()
       tom = post(ann, "Tom")
       crossing = [
-        vi.new_call(Server.visiting.record_consent(Seen.of(thread(vi, tom).version), :full_story)),
+        vi.new_call(
+          Server.visiting.record_consent(Seen.of(thread(vi, tom).version), :full_story, "")
+        ),
         ann.new_call(
           Server.managing.change(tom, Edit.of(about("Tom"), about("Tom", "Has cancer.")))
         ),

@@ -10,6 +10,7 @@ import ./chapel { about, agreed, ann_bo_and_vi, record, skip_days }
 import ./main { play }
 import ./requests
 import ./replies
+import ./visiting
 
 with scenarios
 
@@ -77,6 +78,16 @@ test "nor can they tell that its four Sundays have been restarted" {
       () => ann.post_call(replying(tom, :news)),
       () => ann.post_call(replying(tom, :encouragement)),
     )
+  })
+}
+
+test "not even its writer can tell that a visitor has made a note on a request" {
+  set_time_limit(5m)
+  two_worlds.run(play, worlds => {
+    (ann, bo, vi) = ann_bo_and_vi()
+    tom = agreed(ann, vi, "Tom", :full_story)
+    noting = Server.visiting.add_note(tom, "He's frightened.")
+    _ = worlds.secretly(owner: vi, outsiders: [ann, bo], () => vi.post_call(noting))
   })
 }
 

@@ -66,7 +66,7 @@ test "words that were written in private aren't shared without a second look" {
     tom = post(ann, "Tom")
     unread = Seen.of(thread(vi, tom).version)
     reply(ann, tom, :news, "It's worse than he says.")
-    expect vi.send(Server.visiting.record_consent(unread, :full_story)) fails _
+    expect vi.send(Server.visiting.record_consent(unread, :full_story, "")) fails _
 
     record(vi, tom, :full_story)
     aside = Server.replies.add(tom, Seen.of(Consent.not_asked), :news, "Between ourselves…")

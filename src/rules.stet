@@ -52,7 +52,16 @@ fn is_keeper(before: State, after: State, id: Str, tx: Tx) -> Bool {
 pub fn nothing_is_left(before: State, after: State) -> Bool {
   after.requests.all_changes(before.requests, (id, _, new_request) => {
     if new_request is not none { return true }
-    not after.stories.has(id) and not after.contacts.has(id) and after.replies.count_under(id) == 0
+    not after.stories.has(id)
+      and not after.contacts.has(id)
+      and after.replies.count_under(id) == 0
+      and after.visits.count_under(id) == 0
+  })
+}
+
+pub fn notes_are_kept(before: State, after: State, tx: Tx) -> Bool {
+  after.visits.all_changes(before.visits, ((id, _), old_visit, _) => {
+    if old_visit is none { roles.is_visitor(tx.role) } else { not after.requests.has(id) }
   })
 }
 

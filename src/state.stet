@@ -5,7 +5,7 @@ import server/private_rows { Private }
 import server/saved_state
 import server/store
 import ../share/consent { Consent }
-import ../share/words { Contact, FirstName, ReplyKind, ReplyText, StoryText, Surname }
+import ../share/words { Contact, FirstName, Note, ReplyKind, ReplyText, StoryText, Surname }
 import ./roles { Role }
 import ./rules
 import ./sundays { Day }
@@ -52,6 +52,9 @@ pub fn Story.full_name(self) -> Text { Text("{@first_name.trim()} {@surname.trim
 
 pub data Reply { author_id: Text, kind: ReplyKind, text: ReplyText, at: Moment }
 
+// A line in the visitors' notes. It has an answer if that's when consent was recorded.
+pub data Visit { visitor_id: Text, at: Moment, answer: Consent?, note: Note }
+
 // The owner of each private row is its request's id. Only access.stet can look inside one.
 pub type State {
   // By user id. Show these to others, and not email addresses.
@@ -62,6 +65,9 @@ pub type State {
 
   // By request and number. A reply's number is the revision that it brought the request to.
   pub replies: store.Table<(Text, Int), Private<Reply>> = store.Table(),
+
+  // By request and number, counting from 0.
+  pub visits: store.Table<(Text, Int), Private<Visit>> = store.Table(),
 }
 
 pub State is store.Tables
@@ -90,7 +96,7 @@ pub State is saved_state.Stored {
   // nothing is saved. `stet prove` shows that no change breaks one that has a `proved require`.
   fn rules(before: State, after: State, edit tx: saved_state.Tx) {
     // A new table won't compile until it's listed here, as a reminder to give it a rule.
-    State { names, requests: _, stories: _, contacts: _, replies: _ } = after
+    State { names, requests: _, stories: _, contacts: _, replies: _, visits: _ } = after
 
     only_own_name = names.all_changes(before.names, (member_id, _, _) => member_id == tx.user_id)
     tx.guard_rule(
@@ -109,6 +115,11 @@ pub State is saved_state.Stored {
       rules.only_visitors_record_consent(before, after, tx),
     )
     proved require kept_consent
+
+    tx.guard_rule(
+      "only a visitor adds to the notes, and nobody rewrites them",
+      rules.notes_are_kept(before, after, tx),
+    )
 
     kept_wording = tx.keeps_rule(
       "nobody's story is shared in words that they weren't asked about",

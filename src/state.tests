@@ -161,3 +161,13 @@ test "a deleted request leaves nothing behind" {
     if each(true, false) { db.stories.remove("tom") } else { db.replies.remove(("tom", 1)) }
   })
 }
+
+test "only a visitor adds to the notes, and nobody rewrites them" {
+  visit = Private("tom", Visit { visitor_id: "vi", at: now, answer: none, note: "Rang" })
+  expect is_allowed("vi", db => db.visits.put(("tom", 0), visit))
+  expect not is_allowed(each("ann", "stu"), db => db.visits.put(("tom", 0), visit))
+
+  var noted = sample_state()
+  noted.visits.put(("tom", 0), visit)
+  expect not is_allowed("vi", before: noted, db => db.visits.remove(("tom", 0)))
+}

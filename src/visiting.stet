@@ -1,20 +1,26 @@
-// The pastoral visitor's work.
+// Recording what the person said, and the notes that visitors keep for one another.
 import calls { Seen }
-import server/backend { Now, User }
+import time
+import server/backend { Now, Tx, User }
+import server/private_rows { Private }
 import ../share/consent { Consent }
-import ./access
+import ../share/words { Note }
+import ./access { Viewer }
+import ./account
 import ./shown { Version }
-import ./state { State }
+import ./state { State, Visit }
+import ./sundays
 
 export mutation record_consent(
   user: User,
-  now: Now,
   edit db: State,
+  edit tx: Tx,
   seen: Seen<Version>,
   answer: Consent,
+  note: Note,
 ) {
   id = seen.value.id
-  viewer = access.viewer(user, now)
+  viewer = access.viewer(user, tx.now)
   var request = access.request(db, viewer, id, :visit)
   if not request.is_current(viewer.today) {
     fail calls.invalid("This request is off the board. Share news first, to bring it back.")
@@ -33,6 +39,41 @@ export mutation record_consent(
   request.consent = answer
   request.revision += 1
   db.requests.put(id, request)
+  add_visit(edit db, id, Visit { visitor_id: user.id, at: tx.now, answer, note })
 }
 
 const changed_meanwhile = "This request has just changed. Please read it again before you share it."
+
+export mutation add_note(user: User, edit db: State, edit tx: Tx, id: Text, note: Note) {
+  _ = access.request(db, access.viewer(user, tx.now), id, :visit)
+  if note.is_blank() { fail calls.invalid("Write a note first.", field: "note") }
+  add_visit(edit db, id, Visit { visitor_id: user.id, at: tx.now, answer: none, note })
+}
+
+fn add_visit(edit db: State, id: Str, visit: Visit) {
+  db.visits.insert((id, db.visits.count_under(id)), Private(id, visit))
+}
+
+pub data ShownVisit {
+  key number: Int,
+  visitor: Text,
+  made_on: time.Date,
+  answer: Consent?,
+  note: Text,
+}
+
+export query log(user: User, now: Now, db: State, id: Text) -> List<ShownVisit> {
+  viewer = access.viewer(user, now)
+  _ = access.request(db, viewer, id, :visit)
+  shown_visits(db, viewer, id)
+}
+
+pub fn shown_visits(db: State, viewer: Viewer, id: Str) -> List<ShownVisit> {
+  access.visits(db, viewer, id).map(((number, visit)) => ShownVisit {
+    number,
+    visitor: account.name_of(db, visit.visitor_id),
+    made_on: sundays.date_at(visit.at),
+    answer: visit.answer,
+    note: visit.note.trim(),
+  })
+}

@@ -3,6 +3,7 @@ import server/scenarios { anonymous, becomes_true }
 import ./account { signed_in }
 import ./chapel { agreed, ann_bo_and_vi, post, record, skip_days, thread }
 import ./main { play }
+import ./people { invited }
 
 with scenarios
 
@@ -36,7 +37,7 @@ test "nobody but a visitor records consent, not even the writer or a steward" {
   play(() => {
     (ann, bo, vi) = ann_bo_and_vi()
     tom = agreed(ann, vi, "Tom", :first_name)
-    widening = Server.visiting.record_consent(Seen.of(thread(vi, tom).version), :full_story)
+    widening = Server.visiting.record_consent(Seen.of(thread(vi, tom).version), :full_story, "")
     for other in [ann, bo, signed_in("steward")] {
       expect other.send(widening) fails e and e.message == "Only a pastoral visitor can do that."
     }
@@ -49,9 +50,9 @@ test "a screen that's out of date can't share a story, but can always hide one" 
     tom = post(ann, "Tom")
     stale = Seen.of(thread(vi, tom).version)
     record(vi, tom, :first_name)
-    expect vi.send(Server.visiting.record_consent(stale, :full_story)) fails e
+    expect vi.send(Server.visiting.record_consent(stale, :full_story, "")) fails e
       and e.message == changed_meanwhile
-    vi.send(Server.visiting.record_consent(stale, :nothing))
+    vi.send(Server.visiting.record_consent(stale, :nothing, ""))
     expect thread(vi, tom).request.consent is :nothing
   })
 }
@@ -86,5 +87,33 @@ test "when the visitor records a change of mind, the story leaves a member's ope
     desk.click("Record their answer")
     expect becomes_true(5s, () => pew.is_visible("Only a first name is shared for that request."))
     expect not pew.screen().contains("hip")
+  })
+}
+
+test "visitors share their notes, which restart nothing" with test_tabs {
+  play(() => {
+    (ann, _, vi) = ann_bo_and_vi()
+    tom = agreed(ann, vi, "Tom", :first_name)
+    skip_days(21)
+    tab = invited("wyn", :visitor).0.open_tab("/requests/{tom}")
+    tab.type("Add a note", "Rang, no answer.")
+    tab.click("Save the note")
+    expect tab.texts(css("#visits :is(strong, p, small)"))
+      == ["Rang, no answer.", "wyn, 22 March 2027", "Recorded: First name only", "vi, 1 March 2027"]
+    expect tab.texts(css(".candles")) == ["Last Sunday is 28 March"]
+
+    for other in [ann, signed_in("steward")] {
+      expect other.send(Server.visiting.log(tom)) fails e and e.kind is :forbidden
+      expect other.send(Server.visiting.add_note(tom, "Hello")) fails e and e.kind is :forbidden
+    }
+  })
+}
+
+test "a visitor who stands down sees only what a member does" {
+  play(() => {
+    ((ann, _), (vi, vi_id)) = (invited("ann"), invited("vi", :visitor))
+    tom = agreed(ann, vi, "Tom", :nothing)
+    signed_in("steward").send(Server.people.set_role(vi_id, :member))
+    expect thread(vi, tom) fails e and e.kind is :not_found
   })
 }

@@ -4,6 +4,7 @@ import widgets/toasts
 import ../../share/consent { Consent }
 import ../../src/requests { Thread }
 import ../../src/visiting
+import ./layout { Field }
 
 pub view ConsentForm(thread: Thread) {
   live decision = calls.deciding_on(thread.version)
@@ -29,6 +30,7 @@ pub view ConsentForm(thread: Thread) {
       <Choice answer={:first_name}>"Members see and hear “{@name}”, and no more."</Choice>
       <Choice answer={:nothing}>"It stays off the board and off Sunday's list."</Choice>
     </fieldset>
+    <Field label="Who you asked, or how (optional)" name="note" autocomplete="off"/>
     <button class.primary={@is_first_time}>"Record their answer"</button>
   </form>
 }

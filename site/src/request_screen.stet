@@ -8,6 +8,7 @@ import ./consent_form { ConsentForm }
 import ./conversation { Conversation }
 import ./layout { Shell }
 import ./request_menu { RequestMenu }
+import ./visit_log { VisitLog }
 
 view RequestScreen(id: Text) at "/requests/{id}" in Shell {
   live thread = await Server.requests.thread(id)
@@ -36,6 +37,7 @@ view RequestScreen(id: Text) at "/requests/{id}" in Shell {
     <aside class="stack">
       <Audience request={@request}/>
       if @thread.may_visit and @request.standing.is_current() { <ConsentForm thread={@thread}/> }
+      if @thread.may_visit { <VisitLog id={id}/> }
     </aside>
   </div>
 }
