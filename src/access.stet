@@ -18,6 +18,12 @@ pub fn viewer(user: User, now: Moment) -> Viewer {
   Viewer { member_id: user.id, is_visitor: roles.is_visitor(user.role), today: sundays.day_of(now) }
 }
 
+// The same, for what's only for visitors.
+pub fn visitor(user: User, now: Moment) -> Viewer {
+  if not roles.is_visitor(user.role) { fail calls.forbidden("That's only for pastoral visitors.") }
+  viewer(user, now)
+}
+
 // The chapel as a whole, which has written nothing and isn't a visitor.
 pub fn congregation(now: Moment) -> Viewer {
   claim result.member_id is none and not result.is_visitor

@@ -59,7 +59,7 @@ fn set_up_users(name: Str) -> Customer {
   Customer {
     people: [user],
     staff: [copy steward, copy visitor],  // They may see every user's data.
-    staff_only: ["/_calls/people/*", "/_calls/visiting/*"],
+    staff_only: ["/_calls/people/*", "/_calls/visiting/*", "/_calls/desk/*"],
     refused: [(signed_out, "/_calls/account/me"), (visitor, only_for_stewards)],
     leavers: [(leaver, steward.new_call(Server.people.set_disabled(leaver_id, true)))],
   }

@@ -4,6 +4,7 @@ import server/http
 import ./account
 import ./account_mail
 import ./board
+import ./desk
 import ./managing
 import ./people
 import ./replies
@@ -23,6 +24,7 @@ pub fn config() -> http.Config {
 pub fn add(edit router: backend.Router) {
   account.add_routes(edit router)
   board.add_routes(edit router)
+  desk.add_routes(edit router)
   managing.add_routes(edit router)
   people.add_routes(edit router)
   replies.add_routes(edit router)

@@ -5,8 +5,10 @@ import site
 import ./layout { Layout }
 import ./account_screen
 import ./board_screen
+import ./desk_screen
 import ./my_requests_screen
 import ./people_screen
+import ./register_screen
 import ./request_forms
 import ./request_screen
 import ./reset_screens

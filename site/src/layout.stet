@@ -5,6 +5,7 @@ import router
 import widgets/dialog
 import widgets/toasts
 import ../../src/account
+import ../../src/desk
 import ./sign_in { SignInAgain }
 
 // Goes around every screen.
@@ -40,6 +41,7 @@ pub view Shell(children: view()) in Layout {
           <Icon name={icons.book_open}/>"Sunday"
         </a>
         <a href="/mine" aria-current={current_if("mine")}><Icon name={icons.pen_line}/>"Mine"</a>
+        if @me.role is :visitor { <VisitingLink/> }
         if @me.role is not :member {
           <a href="/people" aria-current={current_if("people")}>
             <Icon name={icons.users}/>"People"
@@ -54,6 +56,15 @@ pub view Shell(children: view()) in Layout {
   </div>
   <dialog.ConfirmDialog/>
   <toasts.ToastList/>
+}
+
+view VisitingLink() {
+  live waiting = Server.desk.count()
+
+  <a href="/visiting" aria-current={current_if("visiting")}>
+    <Icon name={icons.phone}/>"Visiting"
+    if @waiting is some(count) and count > 0 { <span class="badge warning">"{count}"</span> }
+  </a>
 }
 
 fn current_if(section: Str) -> Literal? {

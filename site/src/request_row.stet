@@ -3,12 +3,13 @@ import ../../share/dates
 import ../../src/shown { Summary }
 import ./badges { Candles, ConsentBadge }
 
-pub view RequestRow(request: Summary) {
+pub view RequestRow(request: Summary, children: view()) {
   <li class="request-row">
     <div>
       <h3><a href="/requests/{request.id}">{request.name}</a></h3>
       <p class="excerpt">{request.story}</p>
       <small>"Asked by {request.writer} on {dates.in_full(request.posted_on)}"</small>
+      children()
     </div>
     <div class="signs">
       <ConsentBadge consent={request.consent}/>

@@ -1,0 +1,3 @@
+.all-done { display: flex; align-items: center; gap: .5rem; color: var(--muted-foreground) }
+.contact { margin-top: .35rem }
+blockquote { margin: .35rem 0 0; padding: 0 0 0 .8rem; border-inline-start: 3px solid var(--flame); color: inherit }
