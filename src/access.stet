@@ -74,12 +74,13 @@ spec fn may_know_name(viewer: Viewer, request: Request) -> Bool {
 // ## What they may do with it
 
 // Whoever may read a story may reply to it.
-pub type Action = read | manage | visit
+pub type Action = pray | read | manage | visit
 
 // Returns why someone who can see a request may not do `action` to it, or none if they may. The
 // first row that matches wins.
 table refusal(action: Action, seen: Sight, is_visitor: Bool) -> Str? {
   _       | _                          | true => none
+  :pray   | _                          | _    => none
   :visit  | _                          | _    => "Only a pastoral visitor can do that."
   :manage | :everything                | _    => none
   :manage | _                          | _    => "Only its writer or a pastoral visitor can do that."

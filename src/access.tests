@@ -7,6 +7,7 @@ import ./chapel { agreed }
 import ./main { play }
 import ./people { invited }
 import ./managing
+import ./prayers
 
 // This fails if a user can see or change what's another's, or use what's only for staff. It finds
 // each export by itself, so it covers any that's added later. If the app is meant to share
@@ -51,6 +52,7 @@ fn set_up_users(name: Str) -> Customer {
     (invited("visitor-{name}", :visitor), invited("left-{name}", :visitor))
   id = agreed(user, visitor, name, :nothing)
   chapel.reply(user, id, :news, "News from {name}")
+  user.send(Server.prayers.set_prayed(id, true))
   details = chapel.about(name)
   _ = user.send(Server.managing.change(id, Edit.of(details, details)))
   spare = chapel.post(user, name)

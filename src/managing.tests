@@ -9,6 +9,7 @@ import ./main { play }
 import ./visiting
 import ./board
 import ./requests
+import ./prayers
 
 with scenarios
 
@@ -103,6 +104,7 @@ test "deleting takes the replies too, but not from a screen that hasn't shown th
     reply(ann, una, :news, "She's better.")
     stale = Seen.of(thread(ann, tom).version)
     reply(bo, tom, :news, "He's home.")
+    bo.send(Server.prayers.set_prayed(tom, true))
     expect ann.send(Server.managing.delete(stale)) fails e and e.code == "changed_elsewhere"
     ann.send(Server.managing.delete(Seen.of(thread(ann, tom).version)))
     expect thread(vi, tom) fails e and e.kind is :not_found

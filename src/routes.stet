@@ -7,6 +7,7 @@ import ./board
 import ./desk
 import ./managing
 import ./people
+import ./prayers
 import ./replies
 import ./requests
 import ./reset
@@ -27,6 +28,7 @@ pub fn add(edit router: backend.Router) {
   desk.add_routes(edit router)
   managing.add_routes(edit router)
   people.add_routes(edit router)
+  prayers.add_routes(edit router)
   replies.add_routes(edit router)
   requests.add_routes(edit router)
   reset.add_routes(edit router)

@@ -56,12 +56,19 @@ pub fn nothing_is_left(before: State, after: State) -> Bool {
       and not after.contacts.has(id)
       and after.replies.count_under(id) == 0
       and after.visits.count_under(id) == 0
+      and after.prayers.count_under(id) == 0
   })
 }
 
 pub fn notes_are_kept(before: State, after: State, tx: Tx) -> Bool {
   after.visits.all_changes(before.visits, ((id, _), old_visit, _) => {
     if old_visit is none { roles.is_visitor(tx.role) } else { not after.requests.has(id) }
+  })
+}
+
+pub fn prayers_are_signed(before: State, after: State, tx: Tx) -> Bool {
+  after.prayers.all_changes(before.prayers, ((id, member_id), _, _) => {
+    member_id == tx.user_id or not after.requests.has(id)
   })
 }
 

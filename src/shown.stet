@@ -21,11 +21,13 @@ pub data Summary {
   standing: Standing,
   latest_news: ShownReply?,
   reply_count: Int,
+  prayed_count: Int,  // this week
 }
 
 // Returns none if the viewer may not read the story.
 pub fn summary(db: State, viewer: Viewer, id: Str, request: Request) -> Summary? {
   story = try access.story(db, viewer, id)
+  this_week = sundays.coming_sunday(viewer.today)
   Summary {
     id,
     first_name: story.first_name.trim(),
@@ -45,6 +47,7 @@ pub fn summary(db: State, viewer: Viewer, id: Str, request: Request) -> Summary?
       none
     },
     reply_count: db.replies.count_under(id),
+    prayed_count: db.prayers.all().under(id).values().count(it => it == this_week),
   }
 }
 

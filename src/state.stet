@@ -68,6 +68,9 @@ pub type State {
 
   // By request and number, counting from 0.
   pub visits: store.Table<(Text, Int), Private<Visit>> = store.Table(),
+
+  // By request and member: the Sunday that ends the week in which they last prayed.
+  pub prayers: store.Table<(Text, Text), Int> = store.Table(),
 }
 
 pub State is store.Tables
@@ -96,7 +99,7 @@ pub State is saved_state.Stored {
   // nothing is saved. `stet prove` shows that no change breaks one that has a `proved require`.
   fn rules(before: State, after: State, edit tx: saved_state.Tx) {
     // A new table won't compile until it's listed here, as a reminder to give it a rule.
-    State { names, requests: _, stories: _, contacts: _, replies: _, visits: _ } = after
+    State { names, requests: _, stories: _, contacts: _, replies: _, visits: _, prayers: _ } = after
 
     only_own_name = names.all_changes(before.names, (member_id, _, _) => member_id == tx.user_id)
     tx.guard_rule(
@@ -119,6 +122,11 @@ pub State is saved_state.Stored {
     tx.guard_rule(
       "only a visitor adds to the notes, and nobody rewrites them",
       rules.notes_are_kept(before, after, tx),
+    )
+
+    tx.guard_rule(
+      "nobody prays in someone else's name",
+      rules.prayers_are_signed(before, after, tx),
     )
 
     kept_wording = tx.keeps_rule(

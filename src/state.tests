@@ -171,3 +171,8 @@ test "only a visitor adds to the notes, and nobody rewrites them" {
   noted.visits.put(("tom", 0), visit)
   expect not is_allowed("vi", before: noted, db => db.visits.remove(("tom", 0)))
 }
+
+test "nobody prays in someone else's name" {
+  expect is_allowed("ann", db => db.prayers.put(("tom", "ann"), 3))
+  expect not is_allowed("vi", db => db.prayers.put(("tom", "ann"), 3))
+}

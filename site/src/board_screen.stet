@@ -6,6 +6,7 @@ import ../../src/board { NameOnly }
 import ../../src/shown { Summary }
 import ./badges { Candles }
 import ./layout { Shell }
+import ./prayed { PrayedButton, PrayedCount }
 
 view BoardScreen() at "/" in Shell {
   live shared = await Server.board.current()
@@ -50,6 +51,8 @@ view StoryCard(request: Summary) {
     <footer class="row spread">
       <Candles standing={request.standing}/>
       <div class="row">
+        <PrayedCount count={request.prayed_count}/>
+        <PrayedButton id={request.id} name={request.name}/>
         <a class="button ghost" href="/requests/{request.id}">
           <Icon name={icons.message_circle}/>
           if request.reply_count == 0 {
@@ -70,7 +73,12 @@ view Names(names: List<NameOnly>) {
       <p>"They'd be glad of our prayers, and would like the rest kept private."</p>
     </hgroup>
     <ul class="list">
-      for person in names { <li><span class="name">{person.first_name}</span></li> }
+      for person in names {
+        <li>
+          <span class="name">{person.first_name}</span>
+          <PrayedButton id={person.id} name={person.first_name}/>
+        </li>
+      }
     </ul>
   </aside>
 }

@@ -7,6 +7,7 @@ import ./badges { Candles, ConsentBadge }
 import ./consent_form { ConsentForm }
 import ./conversation { Conversation }
 import ./layout { Shell }
+import ./prayed { PrayedButton, PrayedCount }
 import ./request_menu { RequestMenu }
 import ./visit_log { VisitLog }
 
@@ -32,6 +33,10 @@ view RequestScreen(id: Text) at "/requests/{id}" in Shell {
           <span>{contact} <small>"Only for the writer and the visitors"</small></span>
         </p>
       }
+      <div class="row">
+        <PrayedButton id={id} name={@request.name}/>
+        <PrayedCount count={@request.prayed_count}/>
+      </div>
       <Conversation thread={@thread}/>
     </article>
     <aside class="stack">
