@@ -8,6 +8,7 @@ import ./desk
 import ./managing
 import ./people
 import ./prayers
+import ./reminders
 import ./replies
 import ./requests
 import ./reset
@@ -36,6 +37,8 @@ pub fn add(edit router: backend.Router) {
   backend.add_sign_out(edit router, database)
   router.background(() => account_mail.send_codes(database))
   router.background(() => account_mail.send_links(database))
+  router.background(() => reminders.queue_each_morning())
+  router.background(() => reminders.send_queued())
 }
 
 // Says who sent each request.

@@ -7,7 +7,7 @@ pub type Day = time.DayNumber
 
 pub const allowance = 4
 
-const chapel_zone = tzdata.load("Europe/London") else panic("London is in the database")
+pub const chapel_zone = tzdata.load("Europe/London") else panic("London is in the database")
 
 // The day that it is at the chapel.
 pub fn day_of(moment: Moment) -> Day { chapel_zone.to_local(moment).date.day_number() }

@@ -1,0 +1,82 @@
+// A morning email that tells the visitors when they're needed. It has numbers and no names, since
+// mail gets forwarded and can't be taken back.
+import error
+import smtp
+import server/jobs
+import server/mail
+import server/members { Member }
+import server/saved_state { Tx }
+import ./desk
+import ./mail_settings { Mailer }
+import ./roles
+import ./state { database, State }
+import ./sundays { Day }
+
+// Each job holds a visitor's id.
+data Reminders {}
+
+Reminders is jobs.Queue { name = "reminders" }
+
+pub fn queue_each_morning() {
+  jobs.daily(database, "remind visitors", sundays.chapel_zone, queue_if_needed, hour: 8)
+}
+
+fn queue_if_needed(edit db: State, edit tx: Tx) {
+  if reasons(db, sundays.day_of(tx.now)).is_empty() { return }
+  for visitor in tx.members.list().items.filter(is_serving) {
+    if Reminders {}.count_for(tx, visitor.id) == 0 {
+      Reminders {}.add(edit tx, visitor.id, visitor.id)
+    }
+  }
+}
+
+fn is_serving(member: Member) -> Bool {
+  roles.is_visitor(member.role) and not member.disabled and not member.invited
+}
+
+// Someone who is waiting to be asked is mentioned every day. Those who are about to drop off are
+// mentioned on Monday, which leaves a week for calling, and again on Friday.
+fn reasons(db: State, today: Day) -> List<Text> {
+  requests = db.requests.all().values()
+  to_ask = requests.count(request => desk.needs_asking(request, today))
+  to_call = requests.count(request => desk.is_about_to_drop(request, today))
+
+  var lines = List<Text>()
+  if to_ask > 0 {
+    lines.push("{to_ask.with_noun("request is", "requests are")} waiting for consent.")
+  }
+
+  if to_call > 0 and sundays.date_of(today).weekday() is 1 | 5 {
+    lines.push(
+      "{to_call.with_noun("request", "requests")} will drop off after Sunday without news."
+    )
+  }
+
+  lines
+}
+
+// Sends the reminders until the server stops. account_mail.stet logs any fault in the settings.
+pub fn send_queued() {
+  mailer = mail_settings.mailer() catch _ { return }
+  site_url = mail_settings.site_url() catch _ { return }
+  Reminders {}.run_calls(database, :one_peer, job => send(mailer, site_url, job.value))
+}
+
+// If this fails, it's called again later, so it looks afresh at who they are and what there is.
+fn send(mailer: Mailer, site_url: Href, visitor_id: Str) {
+  visitor = database.members().get(visitor_id) else return
+  lines = reasons(database.state(), sundays.day_of(Clock.now()))
+  if lines.is_empty() or not is_serving(visitor) { return }
+
+  address = smtp.Address.parse_international(visitor.name)
+    else fail jobs.give_up(error.other("a visitor's address isn't valid"))
+  link: Href = "{site_url}/visiting"
+  message = smtp.Mail {
+    sender: smtp.Mailbox { name: "The Chapel Prayer List", address: mailer.sender },
+    to: [smtp.Mailbox { name: "", address }],
+    subject: "The prayer list needs a visitor",
+    text: "{lines.join("\n")}\n\nSee who they are at {link}\n",
+  }
+
+  with mail.Transport = mailer.relay { jobs.require_sent(mail.try_send("", message)) }
+}

@@ -1,0 +1,47 @@
+import server/scenarios { checkpoint, wait }
+import ./account { signed_in }
+import ./chapel { agreed, ann_bo_and_vi, post, record, skip_days }
+import ./main { play }
+import ./people { invited }
+
+with scenarios
+
+// Lets a day go by, and returns the emails that were sent to vi in it. Nobody else may get any.
+fn next_days_mail() -> List<Text> {
+  since = checkpoint()
+  skip_days(1)
+  wait(1m)
+  to_vi = since.outgoing_calls("MAIL vi@example.com")
+  expect since.outgoing_calls("MAIL").size == to_vi.size
+  to_vi.map(sent => sent.body.lines().filter(line => not line.is_blank()).join(" "))
+}
+
+test "the visitors are told each morning, with no names, until everyone has been asked" {
+  play(() => {
+    (ann, _, vi) = ann_bo_and_vi()
+    signed_in("steward").send(Server.people.set_disabled(invited("left", :visitor).1, true))
+    (tom, una) = (post(ann, "Tom"), post(ann, "Una"))
+    expect next_days_mail()
+      == ["2 requests are waiting for consent. See who they are at https://app.example/visiting"]
+    record(vi, tom, :full_story)
+    expect next_days_mail()[0].starts_with("1 request is waiting")
+    record(vi, una, :nothing)
+    expect next_days_mail().is_empty()
+  })
+}
+
+test "they're warned on the Monday and the Friday before a request drops off" {
+  play(() => {
+    (ann, _, vi) = ann_bo_and_vi()
+    _ = agreed(ann, vi, "Tom", :first_name)
+    var warned_on = List<Int>()
+    for day_of_march in 2..=31 {
+      if next_days_mail() is [text] {
+        expect text.starts_with("1 request will drop off after Sunday without news.")
+        warned_on.push(day_of_march)
+      }
+    }
+
+    expect warned_on == [22, 26]
+  })
+}
