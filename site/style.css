@@ -57,6 +57,9 @@ h1, h3, .story, .excerpt { overflow-wrap: anywhere }
 .choice small { color: var(--muted-foreground); font-weight: 400 }
 
 .sign-in { width: 100%; max-width: 24rem; margin-inline: auto }
+.sign-in hgroup { justify-items: center; text-align: center }
+.sign-in hgroup svg { width: 3rem; height: 3rem; margin-inline: auto; color: var(--primary-text); stroke-width: 1.25 }
+.sign-in h1 { font-size: 1.7rem }
 .signed-out { visibility: hidden }
 .sign-in-again { width: 26rem; border: 0; background: none; box-shadow: none }
 .sign-in-again[open] { display: grid; gap: 1rem }

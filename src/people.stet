@@ -4,6 +4,7 @@
 //
 // Nothing here sets a password or an address, since whoever can do that can sign in as anyone, and
 // read what's private to them. People choose their own passwords, by a link that's mailed to them.
+import calls { Edit }
 import server/backend { After, Staff, Tx }
 import server/members
 import server/password_reset
@@ -28,7 +29,7 @@ pub fn add_first_steward() {
 
 pub data Person {
   key id: Text,
-  name: Text,
+  name: UserName,
   email: Text,
   role: Role,
   is_invited: Bool,
@@ -39,7 +40,7 @@ pub data Person {
 export query list(staff: Staff) -> List<Person> {
   database.members().list().items.map(member => Person {
     id: member.id,
-    name: account.name_of(database.state(), member.id),
+    name: database.state().names.get(member.id) else "No name",
     email: member.name,
     role: roles.with_rank(member.role),
     is_invited: member.invited,
@@ -74,6 +75,14 @@ Invitation is backend.Change {
 export mutation withdraw(staff: Staff, edit db: State, edit tx: Tx, id: Text) {
   members.withdraw_invitation(edit tx, id, members.as_staff(staff), database)
   db.names.remove(id)
+}
+
+// Members can't do this for themselves, or one could write under another's name.
+export mutation rename(staff: Staff, edit db: State, id: Text, name: Edit<UserName>) -> UserName {
+  roles.check_steward(staff.role)
+  new_name = name.over(db.names.get(id) else fail calls.not_found("They're no longer listed."))
+  db.names.put(id, new_name)
+  new_name
 }
 
 export mutation set_role(staff: Staff, edit _db: State, edit tx: Tx, id: Text, role: Role) {

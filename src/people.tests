@@ -1,4 +1,4 @@
-import test_tabs { open_tab }
+import test_tabs { css }
 import server/scenarios { TestClient, anonymous, checkpoint }
 import ./account { mailed_code, signed_in }
 import ./main { play }
@@ -24,17 +24,22 @@ test "a steward invites someone as a visitor, demotes them, and disables them"
   play(() => {
     (office, since) = (signed_in("steward").open_tab("/account"), checkpoint())
     office.click("People")
+    expect office.has_text(css(".alert"), "There's no pastoral visitor yet.")
+    office.click("Invite someone")
     office.type("Their name", "ann")
     office.type("Their email", "ann@example.com")
-    office.type("Their role", "visitor")
+    office.type("Their role", "Pastoral visitor")
     office.click("Invite")
     anonymous().send(Server.reset.set_password(mailed_code("ann", since), "a-password"))
 
     ann = signed_in("ann")
     expect ann.send(Server.people.list()).size == 2
-    office.click("Make ann@example.com member")
+    office.click("Manage ann")
+    office.click("Make a member")
+    office.click("Change their role")
     expect ann.send(Server.people.list()) fails e and e.kind is :forbidden
-    office.click("Disable ann@example.com")
+    office.click("Manage ann")
+    office.click("Disable the account")
     expect ann.send(Server.people.list()) fails e and e.kind is :signed_out
   })
 }
@@ -56,5 +61,22 @@ test "a steward can disable another, even the first, but not themselves" with sc
     ann.send(Server.people.set_disabled(id_of(ann, "steward"), true))
     expect first.send(Server.people.list()) fails e and e.kind is :signed_out
     expect ann.send(Server.people.set_disabled(ann_id, true)) fails e and e.kind is :forbidden
+  })
+}
+
+test "a steward can change a name, and a visitor can't" with scenarios, test_tabs {
+  play(() => {
+    (vi, vi_id) = invited("vi", :visitor)
+    expect vi.send(Server.people.rename(vi_id, Edit.of("vi", "ann"))) fails e
+      and e.kind is :forbidden
+    office = signed_in("steward").open_tab("/people")
+    office.click("Manage Chapel steward")
+    office.click("Change the name")
+    office.type("Their name", "Stu")
+    office.click("Save")
+    expect office.texts(css("tbody :is(td, th)")) == [
+      "Stu", "steward@example.com", "Steward", "Joined", "",
+      "vi", "vi@example.com", "Pastoral visitor", "Joined", "",
+    ]
   })
 }

@@ -19,5 +19,5 @@ pub fn with_rank(rank: Int) -> Role {
 pub fn is_visitor(rank: Int) -> Bool { rank == Role.visitor.rank() }
 
 pub fn check_steward(rank: Int) {
-  if rank < Role.steward.rank() { fail calls.forbidden("Only a steward can give out roles.") }
+  if rank < Role.steward.rank() { fail calls.forbidden("Only a steward can do that.") }
 }
