@@ -12,7 +12,7 @@ pub fn Standing.label(self) -> Text {
   match @sundays_left {
     0 if @is_closed => "Closed"
     0 => "Dropped off after {dates.in_full(@last_sunday)}"
-    1 => "Last Sunday is {dates.day_and_month(@last_sunday)}"
+    1 => "Drops off after {dates.day_and_month(@last_sunday)}"
     else => "{@sundays_left} Sundays left"
   }
 }

@@ -34,7 +34,7 @@ test "a writer sees each request's consent and Sundays, newest first" with scena
     tab = ann.open_tab("/mine")
     expect tab.texts(css("#current h3")) == ["Wyn Pugh", "Una Pugh"]
     expect tab.texts(css("#current .badge")) == ["Not asked yet", "First name only"]
-    expect tab.texts(css("#current .candles")) == ["3 Sundays left", "Last Sunday is 4 April"]
+    expect tab.texts(css("#current .candles")) == ["3 Sundays left", "Drops off after 4 April"]
     expect tab.count(css("#current .lit")) == 3 + 1
     expect tab.texts(css("#past .candles")) == ["Dropped off after 28 March 2027"]
   })

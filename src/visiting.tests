@@ -100,7 +100,7 @@ test "visitors share their notes, which restart nothing" with test_tabs {
     tab.click("Save the note")
     expect tab.texts(css("#visits :is(strong, p, small)"))
       == ["Rang, no answer.", "wyn, 22 March 2027", "Recorded: First name only", "vi, 1 March 2027"]
-    expect tab.texts(css(".candles")) == ["Last Sunday is 28 March"]
+    expect tab.texts(css(".candles")) == ["Drops off after 28 March"]
 
     for other in [ann, signed_in("steward")] {
       expect other.send(Server.visiting.log(tom)) fails e and e.kind is :forbidden

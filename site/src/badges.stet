@@ -18,8 +18,9 @@ pub view Candles(standing: Standing) {
   </span>
 }
 
-pub view ConsentBadge(consent: Consent) {
-  <span class="badge" class.warning={consent is :not_asked} class.success={consent.is_shared()}>
+// It loses its color once the request is off the board, since nothing is being shared then.
+pub view ConsentBadge(consent: Consent, is_current: Bool) {
+  <span class="badge {if is_current { tone(consent) } else { "" }}">
     match consent {
       :not_asked => <Icon name={icons.hourglass}/>
       :full_story => <Icon name={icons.book_open}/>
@@ -28,4 +29,11 @@ pub view ConsentBadge(consent: Consent) {
     }
     {consent.label()}
   </span>
+}
+
+table tone(consent: Consent) -> Literal {
+  :not_asked  => "warning"
+  :full_story => "success"
+  :first_name => "primary"
+  :nothing    => ""
 }

@@ -1,4 +1,6 @@
 .requests { gap: 1rem }
+.story-card footer { justify-content: start; margin: 0; padding: 0 }
+.top { align-items: start }
 .story-card h2 { font-size: 1.5rem; overflow-wrap: anywhere }
 .story-card h2 a { color: inherit; text-decoration: none }
 .story-card h2 a:hover { color: var(--primary-text); text-decoration: underline }
@@ -6,7 +8,6 @@
 hgroup p { font-size: .9rem }
 header hgroup p { font-size: 1rem }
 
-.names { border-top: 4px solid var(--primary) }
 .names li { justify-content: space-between }
 .name { font: 1.3rem var(--font-heading); overflow-wrap: anywhere }
 

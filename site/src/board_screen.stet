@@ -37,10 +37,13 @@ view BoardScreen() at "/" in Shell {
 
 view StoryCard(request: Summary) {
   <li class="card stack story-card">
-    <hgroup>
-      <h2><a href="/requests/{request.id}">{request.name}</a></h2>
-      <p>"Asked by {request.writer}"</p>
-    </hgroup>
+    <div class="row spread top">
+      <hgroup>
+        <h2><a href="/requests/{request.id}">{request.name}</a></h2>
+        <p>"Asked by {request.writer}"</p>
+      </hgroup>
+      <Candles standing={request.standing}/>
+    </div>
     <p class="story">{request.story}</p>
     if request.latest_news is some(news) {
       <div class="latest-news">
@@ -48,20 +51,17 @@ view StoryCard(request: Summary) {
         <p>{news.text}</p>
       </div>
     }
-    <footer class="row spread">
-      <Candles standing={request.standing}/>
-      <div class="row">
-        <PrayedCount count={request.prayed_count}/>
-        <PrayedButton id={request.id} name={request.name}/>
-        <a class="button ghost" href="/requests/{request.id}">
-          <Icon name={icons.message_circle}/>
-          if request.reply_count == 0 {
-            "Reply"
-          } else {
-            {request.reply_count.with_noun("reply", "replies")}
-          }
-        </a>
-      </div>
+    <footer class="row">
+      <PrayedButton id={request.id} name={request.name}/>
+      <a class="button" href="/requests/{request.id}">
+        <Icon name={icons.message_circle}/>
+        if request.reply_count == 0 {
+          "Reply"
+        } else {
+          "{request.reply_count.with_noun("reply", "replies")}"
+        }
+      </a>
+      <PrayedCount count={request.prayed_count}/>
     </footer>
   </li>
 }

@@ -30,6 +30,11 @@ pub view ConsentForm(thread: Thread) {
       <Choice answer={:first_name}>"Members see and hear “{@name}”, and no more."</Choice>
       <Choice answer={:nothing}>"It stays off the board and off Sunday's list."</Choice>
     </fieldset>
+    if not thread.replies.is_empty() and thread.request.consent is not :full_story {
+      <p class="alert warning">
+        "The full story includes the replies so far, so please read those first."
+      </p>
+    }
     <Field label="Who you asked, or how (optional)" name="note" autocomplete="off"/>
     <button class.primary={@is_first_time}>"Record their answer"</button>
   </form>

@@ -1,10 +1,11 @@
-h2 { margin-top: 1.25rem; padding-top: 1.5rem; border-top: 1px solid var(--border) }
+h2 { padding-top: 1.5rem; border-top: 1px solid var(--border) }
 
 .replies { display: grid; gap: .25rem; margin: 0; padding: 0; list-style: none; outline: 0 }
 .replies:empty { display: none }
 .replies li { display: flex; align-items: start; gap: .75rem; padding: .75rem; border-radius: var(--radius) }
 .replies li.news { background: var(--amber-wash) }
 .replies li > div { flex: 1; min-width: 0; display: grid; gap: .2rem }
+.replies .label { display: inline-flex; align-items: center; gap: .2rem; color: var(--amber-text); font-weight: 600 }
 .replies .row { --gap: .15rem .6rem }
 .replies p { white-space: pre-line; overflow-wrap: anywhere }
 

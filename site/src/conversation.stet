@@ -9,12 +9,14 @@ import ../../src/requests { Thread }
 import ../../src/shown { ShownReply, Summary }
 
 pub view Conversation(thread: Thread) {
-  <h2>"News and encouragement"</h2>
-  if thread.replies.is_empty() { <p class="muted">"Nobody has replied yet."</p> }
-  <ol class="replies" tabindex="-1">
-    for reply in thread.replies { <ReplyRow id={thread.request.id} reply={reply}/> }
-  </ol>
-  <ReplyForm request={thread.request}/>
+  <section class="stack">
+    <h2>"News and encouragement"</h2>
+    if thread.replies.is_empty() { <p class="muted">"Nobody has replied yet."</p> }
+    <ol class="replies" tabindex="-1">
+      for reply in thread.replies { <ReplyRow id={thread.request.id} reply={reply}/> }
+    </ol>
+    <ReplyForm request={thread.request}/>
+  </section>
 }
 
 view ReplyRow(id: Text, reply: ShownReply) {
@@ -40,7 +42,7 @@ view ReplyRow(id: Text, reply: ShownReply) {
       <div class="row">
         <strong>{reply.author}</strong>
         if @is_news {
-          <span class="badge warning"><Icon name={icons.flame}/>"News"</span>
+          <span class="label"><Icon name={icons.flame}/>"News"</span>
         }
         <small class="muted">{dates.in_full(reply.written_on)}</small>
       </div>

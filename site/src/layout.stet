@@ -34,7 +34,9 @@ pub view Shell(children: view()) in Layout {
 
   <div class="shell">
     <header>
-      <a class="brand" href="/"><Icon name={icons.church}/>"Chapel Prayer List"</a>
+      <a class="brand" href="/" aria-label="Chapel Prayer List">
+        <Icon name={icons.church}/><span>"Chapel Prayer List"</span>
+      </a>
       <nav>
         <a href="/" aria-current={current_if("")}><Icon name={icons.hand_heart}/>"Board"</a>
         <a href="/sunday" aria-current={current_if("sunday")}>
@@ -49,7 +51,7 @@ pub view Shell(children: view()) in Layout {
         }
       </nav>
       <a class="account" href="/account" aria-label="Your account">
-        <Avatar name={@me.name}/><span class="wide-only">{@me.name}</span>
+        <Avatar name={@me.name}/><span class="name">{@me.name}</span>
       </a>
     </header>
     <main class="flow">children()</main>
@@ -63,7 +65,7 @@ view VisitingLink() {
 
   <a href="/visiting" aria-current={current_if("visiting")}>
     <Icon name={icons.phone}/>"Visiting"
-    if @waiting is some(count) and count > 0 { <span class="badge warning">"{count}"</span> }
+    if @waiting is some(count) and count > 0 { <span class="badge">"{count}"</span> }
   </a>
 }
 

@@ -104,7 +104,7 @@ view RequestFields(edit details: Draft<Details>) {
         value={edit @details.contact}
         autocomplete="off"
       />
-      <small>"A phone number, a ward or a good time to call. Members never see this."</small>
+      <small>"A phone number, a ward or a good time to call. Other members never see this."</small>
     </label>
   </div>
 }

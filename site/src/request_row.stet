@@ -12,7 +12,7 @@ pub view RequestRow(request: Summary, children: view()) {
       children()
     </div>
     <div class="signs">
-      <ConsentBadge consent={request.consent}/>
+      <ConsentBadge consent={request.consent} is_current={request.standing.is_current()}/>
       <Candles standing={request.standing}/>
     </div>
   </li>

@@ -37,13 +37,13 @@ view RequestScreen(id: Text) at "/requests/{id}" in Shell {
         <PrayedButton id={id} name={@request.name}/>
         <PrayedCount count={@request.prayed_count}/>
       </div>
-      <Conversation thread={@thread}/>
     </article>
     <aside class="stack">
       <Audience request={@request}/>
       if @thread.may_visit and @request.standing.is_current() { <ConsentForm thread={@thread}/> }
       if @thread.may_visit { <VisitLog id={id}/> }
     </aside>
+    <Conversation thread={@thread}/>
   </div>
 }
 
@@ -51,7 +51,7 @@ view Audience(request: Summary) {
   <section class="card stack" aria-label="Who can see this">
     <div class="row spread">
       <h2>"Who can see this"</h2>
-      <ConsentBadge consent={request.consent}/>
+      <ConsentBadge consent={request.consent} is_current={request.standing.is_current()}/>
     </div>
     <p id="audience">{audience(request)}</p>
     <Candles standing={request.standing}/>

@@ -6,6 +6,7 @@
 .sheet h1 { font-size: 1.7em }
 .sheet hgroup p { font-size: 1em }
 
+.sheet p { max-width: none }
 .petition { display: grid; gap: .3em; break-inside: avoid; white-space: pre-line }
 
 /* A service book prints in red what's to be done and not said. */
