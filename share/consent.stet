@@ -1,7 +1,12 @@
 // How much the person being prayed for has agreed may be said.
 pub type Consent = not_asked | full_story | first_name | nothing
 
-pub fn Consent.is_shared(self) -> Bool { self is :full_story | :first_name }
+pub fn Consent.is_shared(self) -> Bool {
+  // The rules and the mutations both call this, so only this claim would notice a slip in it.
+  claim result == (self is not :not_asked and self is not :nothing)
+
+  self is :full_story | :first_name
+}
 
 pub table Consent.label(self) -> Str {
   :not_asked  => "Not asked yet"

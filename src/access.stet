@@ -14,6 +14,7 @@ pub check Viewer { member_id: Text?, pub readonly is_visitor: Bool, pub readonly
 pub fn viewer(user: User, now: Moment) -> Viewer {
   // A steward outranks a visitor, but isn't one.
   claim result.member_id == user.id and result.is_visitor == (user.role == 1)
+  claim result.today == sundays.day_of(now)
 
   Viewer { member_id: user.id, is_visitor: roles.is_visitor(user.role), today: sundays.day_of(now) }
 }
@@ -27,6 +28,7 @@ pub fn visitor(user: User, now: Moment) -> Viewer {
 // The chapel as a whole, which has written nothing and isn't a visitor.
 pub fn congregation(now: Moment) -> Viewer {
   claim result.member_id is none and not result.is_visitor
+  claim result.today == sundays.day_of(now)
 
   Viewer { member_id: none, is_visitor: false, today: sundays.day_of(now) }
 }
@@ -99,6 +101,14 @@ const not_here = "That request isn't on the board."
 
 // Returns the request if the viewer may do `action` to it. Otherwise the page shows why not.
 pub fn request(db: State, viewer: Viewer, id: Str, action: Action) -> Request {
+  claim succeeds
+    == (db.requests.row(id) is some(it) and match action {
+      :pray => may_know_name(viewer, it)
+      :read => may_know_story(viewer, it)
+      :manage => is_trusted(viewer, it)
+      :visit => viewer.is_visitor
+    })
+
   saved = db.requests.get(id) else fail calls.not_found(not_here)
   seen = sight(viewer, saved)
   if seen is :nothing { fail calls.not_found(not_here) }

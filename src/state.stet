@@ -119,15 +119,17 @@ pub State is saved_state.Stored {
     )
     proved require kept_consent
 
-    tx.guard_rule(
+    kept_notes = tx.keeps_rule(
       "only a visitor adds to the notes, and nobody rewrites them",
       rules.notes_are_kept(before, after, tx),
     )
+    proved require kept_notes
 
-    tx.guard_rule(
+    kept_prayers = tx.keeps_rule(
       "nobody prays in someone else's name",
       rules.prayers_are_signed(before, after, tx),
     )
+    proved require kept_prayers
 
     kept_wording = tx.keeps_rule(
       "nobody's story is shared in words that they weren't asked about",
@@ -141,7 +143,9 @@ pub State is saved_state.Stored {
     )
     proved require kept_keepers
 
-    tx.guard_rule("a deleted request leaves nothing behind", rules.nothing_is_left(before, after))
+    kept_tidy =
+      tx.keeps_rule("a deleted request leaves nothing behind", rules.nothing_is_left(before, after))
+    proved require kept_tidy
 
     kept_replies = tx.keeps_rule(
       "a reply is in its author's name, and on a story that they may read",
