@@ -12,6 +12,7 @@ test "the desk says whom to ask, and who is about to drop off" with test_tabs {
   play(() => {
     (ann, bo, vi) = ann_bo_and_vi()
     _ = agreed(ann, vi, "Gone", :full_story)
+    ann.send(Server.managing.close(Seen.of(thread(ann, post(ann, "Done")).version)))
     skip_days(7)
     (tom, di) = (agreed(ann, vi, "Tom", :full_story), agreed(ann, vi, "Di", :full_story))
     _ = (agreed(ann, vi, "Una", :first_name), post(bo, "Wyn"))

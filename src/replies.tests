@@ -78,16 +78,17 @@ test "removing the latest news goes back to the news before it, and then to the 
   play(() => {
     (ann, bo, vi) = ann_bo_and_vi()
     tom = agreed(ann, vi, "Tom", :full_story)
+    reply(bo, tom, :news, "The first")
     for kind in [ReplyKind.news, :encouragement, :news] {
       skip_days(7)
       reply(bo, tom, kind, "Hello")
     }
 
     numbers = thread(bo, tom).replies.map(it => it.number)
-    expect ann.send(Server.replies.remove(tom, numbers[2])) fails e and e.kind is :forbidden
-    bo.send(Server.replies.remove(tom, numbers[2]))
+    expect ann.send(Server.replies.remove(tom, numbers[3])) fails e and e.kind is :forbidden
+    bo.send(Server.replies.remove(tom, numbers[3]))
     expect sundays_left(bo, tom) == 2
-    vi.send(Server.replies.remove(tom, numbers[0]))
+    for number in numbers[..2] { vi.send(Server.replies.remove(tom, number)) }
     expect sundays_left(bo, tom) == 1
   })
 }
@@ -126,6 +127,7 @@ test "a member encourages, brings news, and takes the news back" with test_tabs 
   play(() => {
     (ann, bo, vi) = ann_bo_and_vi()
     _ = agreed(ann, vi, "Tom", :full_story)
+    reply(ann, post(ann, "Una"), :news, "This is another request's.")
     skip_days(14)
     tab = bo.open_tab("/")
     tab.click("Reply")

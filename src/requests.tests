@@ -23,12 +23,12 @@ test "a member asks for prayer, and only they find it under their own" with scen
 
 test "a writer sees each request's consent and Sundays, newest first" with scenarios, test_tabs {
   play(() => {
-    (ann, _, vi) = ann_bo_and_vi()
+    (ann, bo, vi) = ann_bo_and_vi()
     _ = agreed(ann, vi, "Tom", :full_story)
     skip_days(7)
     _ = agreed(ann, vi, "Una", :first_name)
     skip_days(14)
-    _ = post(ann, "Wyn")
+    _ = (post(ann, "Wyn"), agreed(bo, vi, "Di", :full_story))
     skip_days(7)
 
     tab = ann.open_tab("/mine")
@@ -37,5 +37,20 @@ test "a writer sees each request's consent and Sundays, newest first" with scena
     expect tab.texts(css("#current .candles")) == ["3 Sundays left", "Drops off after 4 April"]
     expect tab.count(css("#current .lit")) == 3 + 1
     expect tab.texts(css("#past .candles")) == ["Dropped off after 28 March 2027"]
+  })
+}
+
+test "the server itself refuses a first name that says more" with scenarios {
+  play(() => {
+    ann = joined("ann")
+    for (first_name, is_accepted) in [
+      ("Siân", true), (" Mary-Ann ", true), ("D’Arcy", true),
+      ("Tom Pugh", false), ("Tom,cancer", false), ("Tom\u{a0}Pugh", false), (" ", false),
+    ] {
+      details =
+        "\{\"first_name\":\"{first_name}\",\"surname\":\"\",\"story\":\"Ill\",\"contact\":\"\"}"
+      answer = ann.post("/_calls/requests/post", "\{\"details\":{details}}")
+      expect (answer.status() == 200) == is_accepted
+    }
   })
 }
