@@ -15,7 +15,7 @@ Nobody joins without an invitation, and nobody sees anything without signing in.
 - **A member** posts requests, reads the board and Sunday's list, and replies where the full story is shared.
 - **A request's writer** always sees it and its replies. They can change, close or delete it.
 - **A pastoral visitor** sees every request, and can do all that its writer can. Only visitors record what the person said, and only they see the visitors' notes. They can invite members, and disable them. There may be several.
-- **A steward** looks after the accounts and gives out the roles. On the board, a steward is an ordinary member.
+- **A steward** looks after the accounts and gives out the roles. Only a steward can change a name. On the board, a steward is an ordinary member.
 
 ## Rules that always hold
 1. Until consent is recorded, only the writer and the pastoral visitors see a request, or can tell that there is one. The same goes if the person says that nothing may be shared.
@@ -23,7 +23,7 @@ Nobody joins without an invitation, and nobody sees anything without signing in.
 3. Only a pastoral visitor records consent. Nobody else can set aside a "nothing".
 4. Nobody's story is shared in words that they weren't asked about. Changing the name or the story takes a request off the board until they're asked again.
 5. Sunday's list says only what any member may read, whoever prints it.
-6. A request drops off after four Sundays without news, and never sooner unless it's closed or deleted.
+6. A request drops off after four Sundays without news, and never sooner unless it's closed or deleted. News that has been removed doesn't count.
 7. Only news restarts the four Sundays. Encouragement, a prayer, consent, an edit and a visitor's note never do.
 8. Nobody posts or replies in someone else's name, or replies to a story that they may not read.
 9. Only its writer or a visitor changes, closes or deletes a request. Only its author or a visitor removes a reply.
@@ -35,3 +35,11 @@ Nobody joins without an invitation, and nobody sees anything without signing in.
 - Once a request has dropped off or been closed, only its writer and the visitors see it.
 - A first name is one word, so that a surname can't slip in with it. Mary Ann is written Mary-Ann.
 - A visitor may record consent for a request that they wrote, since a small chapel may have only one.
+- Consent can't be recorded for a request that's off the board. News has to bring it back first.
+- Replies that were written in private are shown to everyone if the person later agrees to the full story. The reply form says so, and a "yes" is refused if the request has changed since the visitor saw it.
+- The board and Sunday's list are the same for everyone. Stories come newest first, and first names in alphabetical order. Sunday's list has each story and its latest news, and no encouragement.
+- "I've prayed" lasts until Sunday is over. Those who can read the story see how many have, and never who.
+- The visitor's lists include requests that aren't shared, and keep one that has dropped off for a fortnight.
+- Visitors get an email at 8 on each morning that someone is waiting to be asked, and on Monday and Friday if a request is about to drop off. It has no names.
+- Deleting a request removes its replies and the visitors' notes too. Nothing is deleted just by being old.
+- A sign-in lasts six months, or three without a visit.
