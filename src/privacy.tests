@@ -8,6 +8,7 @@ import ../share/words { Details, ReplyKind }
 import ./account { signed_in }
 import ./chapel { about, agreed, ann_bo_and_vi, record, skip_days }
 import ./main { play }
+import ./people { invited }
 import ./requests
 import ./replies
 import ./visiting
@@ -59,9 +60,11 @@ test "under first-name consent, a member can't tell the surname, the story or wh
 
 test "under first-name consent, a member can't tell that there has been news" {
   set_time_limit(5m)
+  days = each(0, 8, 27)
   two_worlds.run(play, worlds => {
     (ann, bo, vi) = ann_bo_and_vi()
-    tom = agreed(ann, vi, "Tom", :first_name)
+    (tom, _) = (agreed(ann, vi, "Tom", :first_name), agreed(ann, vi, "Una", :first_name))
+    skip_days_and_save(days)
     _ = worlds.secretly(owner: ann, outsiders: [bo], () => ann.post_call(replying(tom, :news)))
   })
 }
@@ -89,6 +92,14 @@ test "not even its writer can tell that a visitor has made a note on a request" 
     noting = Server.visiting.add_note(tom, "He's frightened.")
     _ = worlds.secretly(owner: vi, outsiders: [ann, bo], () => vi.post_call(noting))
   })
+}
+
+// The store keeps each mutation's idempotency key for a day, and a sign-in uses the simulation's
+// random numbers differently when none is left. So if the secret were the day's only mutation, a
+// new session's cookie would differ between the worlds, whatever the secret was.
+fn skip_days_and_save(days: Int) {
+  skip_days(days)
+  _ = invited("newcomer")
 }
 
 fn replying(id: Str, kind: ReplyKind) -> ExportCall<()> {
