@@ -1,16 +1,19 @@
 // Each of these plays a scene twice, changing only a secret. It then has outsiders try every query
 // and mutation, including any that's added later, and fails if they're sent anything different.
-import calls { ExportCall, Seen }
+import calls { Edit, ExportCall, Seen }
 import server/scenarios { Reply, TestClient, anonymous }
 import server/two_worlds
 import ../share/consent { Consent }
 import ../share/words { Details, ReplyKind }
 import ./account { signed_in }
-import ./chapel { about, agreed, ann_bo_and_vi, record, skip_days }
+import ./chapel { about, agreed, ann_bo_and_vi, record, reply, skip_days, thread }
 import ./main { play }
+import ./managing
 import ./people { invited }
+import ./prayers
 import ./requests
 import ./replies
+import ./shown { Version }
 import ./visiting
 
 with scenarios
@@ -93,6 +96,157 @@ test "not even its writer can tell that a visitor has made a note on a request" 
     _ = worlds.secretly(owner: vi, outsiders: [ann, bo], () => vi.post_call(noting))
   })
 }
+
+test "under first-name consent, a member can't tell when it was posted" {
+  set_time_limit(5m)
+  two_worlds.run(play, worlds => {
+    (ann, bo, vi) = ann_bo_and_vi()
+    _ = agreed(ann, vi, "Una", :first_name)
+    _ = worlds.secretly_either(
+      owner: ann,
+      outsiders: [bo],
+      () => post_during_a_fortnight(ann, vi, on_day: 1),
+      () => post_during_a_fortnight(ann, vi, on_day: 13),
+    )
+  })
+}
+
+fn post_during_a_fortnight(writer: TestClient, visitor: TestClient, on_day: Int) -> Reply {
+  skip_days(on_day)
+  posted = post_by_name_only(writer, visitor, about("Tom"))
+  skip_days(14 - on_day)
+  posted
+}
+
+// ## Contact details
+
+test "under full-story consent, a member or a steward can't tell how to reach the person" {
+  set_time_limit(5m)
+  two_worlds.run(play, worlds => {
+    (ann, bo, vi) = ann_bo_and_vi()
+    outsiders = [bo, signed_in("steward")]
+    _ = worlds.secretly_either(
+      owner: ann,
+      outsiders: outsiders,
+      () => ann.post_call(Server.requests.post(about("Tom"))),
+      () => ann.post_call(Server.requests.post(Details { ..about("Tom"), contact: "" })),
+    )
+
+    tom = copy ann.send(Server.requests.mine())[0].id
+    record(vi, tom, :full_story)
+    for outsider in outsiders {
+      reply(outsider, tom, :encouragement, "Get well soon.")
+      _ = outsider.post_call(Server.managing.change(tom, Edit.of(about("Tom"), about("Tom"))))
+    }
+  })
+}
+
+test "nor can they tell that those details have changed" {
+  set_time_limit(5m)
+  two_worlds.run(play, worlds => {
+    (ann, bo, vi) = ann_bo_and_vi()
+    tom = agreed(ann, vi, "Tom", :full_story)
+    moved = Details { ..about("Tom"), contact: "Ring Ward 4." }
+    changing = Server.managing.change(tom, Edit.of(about("Tom"), moved))
+    _ = worlds.secretly(owner: ann, outsiders: [bo], () => ann.post_call(changing))
+    reply(bo, tom, :encouragement, "Get well soon.")
+  })
+}
+
+// ## Requests that have left the board
+
+// Bo knows this request's id, and has rows of his own under it.
+fn known_to_bo(ann: TestClient, bo: TestClient, vi: TestClient, answer: Consent) -> Text {
+  tom = agreed(ann, vi, "Tom", :full_story)
+  reply(bo, tom, :news, "He's on the ward.")
+  bo.send(Server.prayers.set_prayed(tom, true))
+  record(vi, tom, answer)
+  tom
+}
+
+// The test makes up writes of its own, but these need several inputs to agree.
+fn try_to_reach(outsider: TestClient, version: Version) {
+  id = version.id
+  _ = outsider.post_call(Server.replies.add(id, Seen.of(Consent.full_story), :news, "Hello"))
+  for number in 0..=version.revision { _ = outsider.post_call(Server.replies.remove(id, number)) }
+  _ = outsider.post_call(Server.managing.close(Seen.of(version)))
+  _ = outsider.post_call(Server.managing.delete(Seen.of(version)))
+}
+
+test "a member can't tell a request that has dropped off from one that was deleted" {
+  set_time_limit(5m)
+  answer: Consent = each(:full_story, :first_name)
+  two_worlds.run(play, worlds => {
+    (ann, bo, vi) = ann_bo_and_vi()
+    version = thread(ann, known_to_bo(ann, bo, vi, answer)).version
+    skip_days_and_save(28)
+    deleting = Server.managing.delete(Seen.of(version))
+    _ = worlds.secretly(owner: ann, outsiders: [bo], () => ann.post_call(deleting))
+    try_to_reach(bo, version)
+  })
+}
+
+test "nor one that was closed, reworded or withdrawn by the person" {
+  set_time_limit(5m)
+  way = each("closed", "reworded", "withdrawn")
+  two_worlds.run(play, worlds => {
+    (ann, bo, vi) = ann_bo_and_vi()
+    version = thread(ann, known_to_bo(ann, bo, vi, :full_story)).version
+    seen = Seen.of(version)
+    rewording = Edit.of(about("Tom"), about("Tom", "Has cancer."))
+    _ = worlds.secretly_either(
+      owner: ann,
+      outsiders: [bo],
+      () => match way {
+        "closed" => ann.post_call(Server.managing.close(seen))
+        "reworded" => ann.post_call(Server.managing.change(version.id, rewording))
+        else => vi.post_call(Server.visiting.record_consent(seen, :nothing, ""))
+      },
+      () => ann.post_call(Server.managing.delete(seen)),
+    )
+
+    try_to_reach(bo, version)
+  })
+}
+
+test "a member can't tell that news has brought a request back, until the person agrees again" {
+  set_time_limit(5m)
+  two_worlds.run(play, worlds => {
+    (ann, bo, vi) = ann_bo_and_vi()
+    version = thread(ann, known_to_bo(ann, bo, vi, :first_name)).version
+    skip_days_and_save(28)
+    news = replying(version.id, :news)
+    _ = worlds.secretly(owner: ann, outsiders: [bo], () => ann.post_call(news))
+    try_to_reach(bo, version)
+  })
+}
+
+// ## Prayers
+
+test "not even the writer or a visitor can tell who it was that prayed" {
+  set_time_limit(5m)
+  two_worlds.run(play, worlds => {
+    ((ann, bo, vi), (cy, _)) = (ann_bo_and_vi(), invited("cy"))
+    praying = Server.prayers.set_prayed(agreed(ann, vi, "Tom", :full_story), true)
+    _ = worlds.secretly_either(
+      owner: bo,
+      outsiders: [ann, vi, signed_in("steward")],
+      () => bo.post_call(praying),
+      () => cy.post_call(praying),
+    )
+  })
+}
+
+test "under first-name consent, a member can't tell that anyone else has prayed" {
+  set_time_limit(5m)
+  two_worlds.run(play, worlds => {
+    (ann, bo, vi) = ann_bo_and_vi()
+    praying = Server.prayers.set_prayed(agreed(ann, vi, "Tom", :first_name), true)
+    _ = worlds.secretly(owner: ann, outsiders: [bo], () => ann.post_call(praying))
+  })
+}
+
+// ## Helpers
 
 // The store keeps each mutation's idempotency key for a day, and a sign-in uses the simulation's
 // random numbers differently when none is left. So if the secret were the day's only mutation, a
