@@ -33,94 +33,104 @@ table role_of(user_id: Str) -> Role {
   else  => :member
 }
 
-// Returns whether the rules let `user_id` make this edit.
-fn is_allowed(user_id: Str, before: State = sample_state(), make_edit: fn(edit State)) -> Bool {
+// Returns the first rule that this edit by `user_id` breaks. The tests say which one they expect,
+// or another rule's refusal could hide that this one had been weakened.
+fn broken_rule(user_id: Str, before: State = sample_state(), make_edit: fn(edit State)) -> Text? {
   var after = copy before, tx = saved_state.fake_tx(user_id, now, role_of(user_id).rank())
   make_edit(edit after)
   saved_state.run_rules(before, after, edit tx)
-  tx.broken_rule is none
+  Text((try tx.broken_rule).text())
+}
+
+fn is_allowed(user_id: Str, before: State = sample_state(), make_edit: fn(edit State)) -> Bool {
+  broken_rule(user_id, before: before, make_edit) is none
 }
 
 test "only a steward or a visitor can set someone else's name" {
+  rule = "only a steward or a visitor can set someone else's name"
   expect is_allowed(each("ann", "vi", "stu"), db => db.names.put("ann", "Ann"))
-  expect not is_allowed("bo", db => db.names.put("ann", "Ann"))
+  expect broken_rule("bo", db => db.names.put("ann", "Ann")) == rule
 }
 
 test "a request keeps the name and the date that it was posted with" {
+  rule = "a request keeps the name and the date that it was posted with"
   anns = Request { writer_id: "ann", posted_at: now }
+  postdated = Request { ..anns, posted_at: now + 1h }
   expect is_allowed("ann", db => db.requests.put("new", anns))
-  expect not is_allowed("bo", db => db.requests.put("new", anns))
-  expect not is_allowed("ann", db => db.requests.put("new", Request {
-    ..anns,
-    posted_at: now + 1h,
-  }))
-
-  expect not is_allowed("ann", db => db.requests.put("tom", anns))
+  expect broken_rule("bo", db => db.requests.put("new", anns)) == rule
+  expect broken_rule("ann", db => db.requests.put("new", postdated)) == rule
+  expect broken_rule("ann", db => db.requests.put("tom", anns)) == rule
+  expect broken_rule("vi", db => change(edit db, it => { it.writer_id = "bo" })) == rule
 }
+
+fn change(edit db: State, make_edit: fn(edit Request)) { _ = db.requests.update("tom", make_edit) }
 
 fn set_consent(edit db: State, answer: Consent) {
-  _ = db.requests.update("tom", request => { request.consent = answer })
+  change(edit db, it => { it.consent = answer })
 }
+
+const consent_rule = "only a pastoral visitor records consent"
 
 test "only a pastoral visitor records consent" {
   answer: Consent = each(:full_story, :first_name, :nothing)
   expect is_allowed("vi", db => set_consent(edit db, answer))
-  expect not is_allowed(each("ann", "bo", "stu"), db => set_consent(edit db, answer))
+  expect broken_rule(each("ann", "bo", "stu"), db => set_consent(edit db, answer)) == consent_rule
 
   ready_made = Request { writer_id: "ann", posted_at: now, consent: answer }
-  expect not is_allowed("ann", db => db.requests.put("new", ready_made))
+  expect broken_rule("ann", db => db.requests.put("new", ready_made)) == consent_rule
+}
+
+fn writer_changes(from: Consent, to: Consent) -> Text? {
+  broken_rule("ann", before: sample_state(from), db => set_consent(edit db, to))
 }
 
 test "anyone else can only set aside a yes" {
-  expect is_allowed(
-    "ann",
-    before: sample_state(:full_story),
-    db => set_consent(edit db, :not_asked),
-  )
-  expect not is_allowed(
-    "ann",
-    before: sample_state(:nothing),
-    db => set_consent(edit db, :not_asked),
-  )
-  expect not is_allowed(
-    "ann",
-    before: sample_state(:first_name),
-    db => set_consent(edit db, :full_story),
-  )
+  expect writer_changes(:full_story, :not_asked) is none
+  expect writer_changes(:nothing, :not_asked) == consent_rule
+  expect writer_changes(:first_name, :full_story) == consent_rule
 }
 
-fn may_reply(user_id: Str, author_id: Str, before: State) -> Bool {
-  is_allowed(user_id, before: before, db => add_reply(edit db, 2, author_id, :encouragement))
+fn replying(user_id: Str, author_id: Str, before: State) -> Text? {
+  broken_rule(user_id, before: before, db => add_reply(edit db, 2, author_id, :encouragement))
 }
+
+const reply_rule = "a reply is in its author's name, and on a story that they may read"
 
 test "a reply is in its author's name, and on a story that they may read" {
-  expect may_reply("bo", "bo", sample_state(:full_story))
-  expect may_reply("ann", "ann", sample_state()) and may_reply("vi", "vi", sample_state())
-  expect not may_reply("vi", "bo", sample_state(:full_story))
-  expect not may_reply("bo", "bo", sample_state(each(:not_asked, :first_name, :nothing)))
-  expect not may_reply("bo", "bo", sample_state(:full_story, days_ago: 30))
+  expect replying("bo", "bo", sample_state(:full_story)) is none
+  expect replying("ann", "ann", sample_state()) is none
+  expect replying("vi", "vi", sample_state()) is none
+  expect replying("vi", "bo", sample_state(:full_story)) == reply_rule
+  expect replying("bo", "bo", sample_state(each(:not_asked, :first_name, :nothing))) == reply_rule
+  expect replying("bo", "bo", sample_state(:full_story, days_ago: 30)) == reply_rule
 }
 
+fn remove_reply(edit db: State, number: Int) { db.replies.remove(("tom", number)) }
+
 test "a reply is never edited, and only its author or a visitor removes it" {
-  expect not is_allowed("bo", db => add_reply(edit db, 1, "bo", :news))
-  expect is_allowed(each("bo", "vi"), db => db.replies.remove(("tom", 1)))
-  expect not is_allowed(each("ann", "stu"), db => db.replies.remove(("tom", 1)))
+  expect broken_rule("bo", db => add_reply(edit db, 1, "bo", :news)) == reply_rule
+  expect is_allowed(each("bo", "vi"), db => remove_reply(edit db, 1))
+  expect broken_rule(each("ann", "stu"), db => remove_reply(edit db, 1)) == reply_rule
 }
 
 fn restart_with(edit db: State, kind: ReplyKind) {
   add_reply(edit db, 2, "ann", kind)
-  _ = db.requests.update("tom", request => { request.latest_news = News { number: 2, at: now } })
+  change(edit db, it => { it.latest_news = News { number: 2, at: now } })
 }
+
+const news_rule =
+  "news restarts the four Sundays, and a request that it brings back is asked about again"
 
 test "news restarts the four Sundays, and nothing else does" {
   expect is_allowed("ann", db => restart_with(edit db, :news))
-  expect not is_allowed("ann", db => restart_with(edit db, :encouragement))
-  expect not is_allowed("ann", db => add_reply(edit db, 2, "ann", :news))
+  expect broken_rule("ann", db => restart_with(edit db, :encouragement))
+    == "only news restarts the four Sundays"
+  expect broken_rule("ann", db => add_reply(edit db, 2, "ann", :news)) == news_rule
 }
 
 test "a request that news brings back is asked about again" {
   lapsed = sample_state(:full_story, days_ago: 30)
-  expect not is_allowed("ann", before: lapsed, db => restart_with(edit db, :news))
+  expect broken_rule("ann", before: lapsed, db => restart_with(edit db, :news)) == news_rule
   expect is_allowed("ann", before: lapsed, db => {
     restart_with(edit db, :news)
     set_consent(edit db, :not_asked)
@@ -133,7 +143,8 @@ fn reword(edit db: State) {
 
 test "nobody's story is shared in words that they weren't asked about" {
   shared = sample_state(each(:full_story, :first_name))
-  expect not is_allowed(each("ann", "vi"), before: shared, db => reword(edit db))
+  expect broken_rule(each("ann", "vi"), before: shared, db => reword(edit db))
+    == "nobody's story is shared in words that they weren't asked about"
   expect is_allowed("ann", before: shared, db => {
     reword(edit db)
     set_consent(edit db, :not_asked)
@@ -147,32 +158,57 @@ fn erase(edit db: State) {
 }
 
 test "only its writer or a visitor changes, closes or deletes a request" {
-  (user_id, expected) = each(("ann", true), ("vi", true), ("bo", false), ("stu", false))
-  expect is_allowed(user_id, db => reword(edit db)) == expected
-  expect is_allowed(user_id, db => db.contacts.put("tom", Private("tom", "Ring"))) == expected
-  expect is_allowed(user_id, db => _ = db.requests.update("tom", it => { it.is_closed = true }))
-    == expected
-  expect is_allowed(user_id, db => erase(edit db)) == expected
+  rule = "only its writer or a visitor changes, closes or deletes a request"
+  user_id = each("ann", "vi", "bo", "stu")
+  expected: Text? = if user_id is "ann" | "vi" { none } else { rule }
+  shared = sample_state(:full_story)
+  expect broken_rule(user_id, db => reword(edit db)) == expected
+  expect broken_rule(user_id, db => db.contacts.put("tom", Private("tom", "Ring"))) == expected
+  expect broken_rule(user_id, db => change(edit db, it => { it.is_closed = true })) == expected
+  expect broken_rule(user_id, before: shared, db => set_consent(edit db, :not_asked)) == expected
+  expect broken_rule(user_id, db => erase(edit db)) == expected
 }
+
+const visit = Visit { visitor_id: "vi", at: now, answer: none, note: "Rang" }
 
 test "a deleted request leaves nothing behind" {
-  expect not is_allowed("ann", db => {
+  var full = sample_state()
+  full.contacts.put("tom", Private("tom", "Ring"))
+  full.visits.put(("tom", 0), Private("tom", visit))
+  full.prayers.put(("tom", "bo"), 3)
+  left_behind = each("story", "contact", "reply", "note", "prayer", "nothing")
+  broken = broken_rule("ann", before: full, db => {
     db.requests.remove("tom")
-    if each(true, false) { db.stories.remove("tom") } else { db.replies.remove(("tom", 1)) }
+    if left_behind != "story" { db.stories.remove("tom") }
+    if left_behind != "contact" { db.contacts.remove("tom") }
+    if left_behind != "reply" { db.replies.remove(("tom", 1)) }
+    if left_behind != "note" { db.visits.remove(("tom", 0)) }
+    if left_behind != "prayer" { db.prayers.remove(("tom", "bo")) }
   })
+
+  expect if left_behind == "nothing" {
+    broken is none
+  } else {
+    broken == "a deleted request leaves nothing behind"
+  }
 }
 
+fn write_note(edit db: State, note: Visit) { db.visits.put(("tom", 0), Private("tom", note)) }
+
 test "only a visitor adds to the notes, and nobody rewrites them" {
-  visit = Private("tom", Visit { visitor_id: "vi", at: now, answer: none, note: "Rang" })
-  expect is_allowed("vi", db => db.visits.put(("tom", 0), visit))
-  expect not is_allowed(each("ann", "stu"), db => db.visits.put(("tom", 0), visit))
+  rule = "only a visitor adds to the notes, and nobody rewrites them"
+  expect is_allowed("vi", db => write_note(edit db, visit))
+  expect broken_rule(each("ann", "stu"), db => write_note(edit db, visit)) == rule
 
   var noted = sample_state()
-  noted.visits.put(("tom", 0), visit)
-  expect not is_allowed("vi", before: noted, db => db.visits.remove(("tom", 0)))
+  write_note(edit noted, visit)
+  rewritten = Visit { ..visit, note: "Called in" }
+  expect broken_rule("vi", before: noted, db => db.visits.remove(("tom", 0))) == rule
+  expect broken_rule("vi", before: noted, db => write_note(edit db, rewritten)) == rule
 }
 
 test "nobody prays in someone else's name" {
   expect is_allowed("ann", db => db.prayers.put(("tom", "ann"), 3))
-  expect not is_allowed("vi", db => db.prayers.put(("tom", "ann"), 3))
+  expect broken_rule("vi", db => db.prayers.put(("tom", "ann"), 3))
+    == "nobody prays in someone else's name"
 }
