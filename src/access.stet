@@ -64,7 +64,7 @@ spec fn is_in_time(viewer: Viewer, request: Request) -> Bool {
   not request.is_closed and viewer.today <= sundays.last_sunday(sundays.day_of(heard_at))
 }
 
-spec fn may_know_story(viewer: Viewer, request: Request) -> Bool {
+pub spec fn may_know_story(viewer: Viewer, request: Request) -> Bool {
   is_trusted(viewer, request) or (request.consent is :full_story and is_in_time(viewer, request))
 }
 

@@ -26,6 +26,7 @@ claim never uses private_rows.read_as except [
   access.reply,
   access.visits,
   state.State.rules,
+  state.State.invariants,
 ]
 
 fn main() {

@@ -6,6 +6,7 @@ import ../share/consent { Consent }
 import ../share/words { ReplyKind, ReplyText }
 import ./access
 import ./access { Viewer }
+import ./invariants { news_at }
 import ./state { News, Reply, State }
 
 // `audience` is the consent that the author was shown as they wrote.
@@ -53,7 +54,15 @@ export mutation remove(user: User, edit db: State, edit tx: Tx, id: Text, number
 }
 
 fn latest_news(db: State, viewer: Viewer, id: Str) -> News? {
-  for (_, number) in db.replies.all().under(id).reversed().keys() {
+  proved require db.requests.row(id) is some(it) and access.may_know_story(viewer, it)
+  claim if result is some(latest) { news_at(db, id, latest.number) == latest.at }
+  claim every number: Int {
+    news_at(db, id, number) is none or (result is some(latest) and number <= latest.number)
+  }
+
+  keys = db.replies.keys_in(:under(id))
+  for at, (_, number) in reverse keys {
+    invariant every later in at + 1..keys.size { news_at(db, id, keys[later].1) is none }
     if access.reply(db, viewer, id, number) is some(reply) and reply.kind is :news {
       return News { number, at: reply.at }
     }

@@ -112,6 +112,15 @@ pub fn news_restarts(before: State, after: State, tx: Tx) -> Bool {
   })
 }
 
+// Whatever the counting does, nobody is taken off the list early by accident or by a stranger.
+pub fn nothing_drops_early(before: State, after: State, tx: Tx) -> Bool {
+  after.requests.all_changes(before.requests, (id, old_request, new_request) => {
+    (some(previous), some(request)) = (old_request, new_request) else return true
+    if not is_current(previous, tx) or is_current(request, tx) or request.is_closed { return true }
+    previous.latest_news is some(news) and not after.replies.has((id, news.number))
+  })
+}
+
 fn looks_after(request: Request, tx: Tx) -> Bool {
   request.writer_id == tx.user_id or roles.is_visitor(tx.role)
 }
@@ -119,6 +128,6 @@ fn looks_after(request: Request, tx: Tx) -> Bool {
 fn is_current(request: Request, tx: Tx) -> Bool { request.is_current(sundays.day_of(tx.now)) }
 
 // Returns none if the reply has been saved under another request than its own.
-fn opened(request_id: Str, stored: Private<Reply>) -> Reply? {
+pub fn opened(request_id: Str, stored: Private<Reply>) -> Reply? {
   stored.read(private_rows.read_as(request_id))
 }

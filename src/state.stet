@@ -6,6 +6,7 @@ import server/saved_state
 import server/store
 import ../share/consent { Consent }
 import ../share/words { Contact, FirstName, Note, ReplyKind, ReplyText, StoryText, Surname }
+import ./invariants
 import ./roles { Role }
 import ./rules
 import ./sundays { Day }
@@ -162,5 +163,24 @@ pub State is saved_state.Stored {
       rules.news_restarts(before, after, tx),
     )
     proved require kept_news
+
+    kept_on_board = tx.keeps_rule(
+      "a request only leaves early if it's closed or deleted, or its latest news is removed",
+      rules.nothing_drops_early(before, after, tx),
+    )
+    proved require kept_on_board
+  }
+
+  // These run after every change too, and a new release won't start on rows that break them.
+  fn invariants(before: State, after: State, edit checks: saved_state.Checks) {
+    checks.guard_rule(
+      "the four Sundays are counted from the latest news that's still there",
+      invariants.latest_news_is_right(before, after)
+        and (before.requests.size() > 0 or invariants.all_latest_news_is_right(after)),
+    )
+
+    proved require if invariants.are_sound(before) and checks.have_passed() {
+      invariants.are_sound(after)
+    }
   }
 }

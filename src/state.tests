@@ -22,8 +22,25 @@ fn sample_state(consent: Consent = :not_asked, days_ago: Int = 1) -> State {
   sample
 }
 
-fn add_reply(edit db: State, number: Int, author_id: Str, kind: ReplyKind) {
-  db.replies.put(("tom", number), Private("tom", Reply { author_id, kind, text: "Hello", at: now }))
+// The request is 40 days old, and would have dropped off but for Bo's news, in replies 2 and 3.
+fn state_with_news() -> State {
+  var sample = sample_state(:full_story, days_ago: 40)
+  add_reply(edit sample, 2, "bo", :news, at: earlier_news.at)
+  add_reply(edit sample, 3, "bo", :news, at: last_news.at)
+  count_from(edit sample, last_news)
+  sample
+}
+
+const earlier_news = News { number: 2, at: now - 24h * 10 }
+const last_news = News { number: 3, at: now - 24h }
+
+fn add_reply(edit db: State, number: Int, author_id: Str, kind: ReplyKind, at: Moment = now) {
+  db.replies.put(("tom", number), Private("tom", Reply { author_id, kind, text: "Hello", at }))
+  change(edit db, it => { it.revision = number })
+}
+
+fn count_from(edit db: State, news: News?) {
+  change(edit db, it => { it.latest_news = news })
 }
 
 // Vi is the visitor, Stu is the steward, and the rest are members.
@@ -115,7 +132,7 @@ test "a reply is never edited, and only its author or a visitor removes it" {
 
 fn restart_with(edit db: State, kind: ReplyKind) {
   add_reply(edit db, 2, "ann", kind)
-  change(edit db, it => { it.latest_news = News { number: 2, at: now } })
+  count_from(edit db, News { number: 2, at: now })
 }
 
 const news_rule =
@@ -135,6 +152,43 @@ test "a request that news brings back is asked about again" {
     restart_with(edit db, :news)
     set_consent(edit db, :not_asked)
   })
+}
+
+const latest_news_rule = "the four Sundays are counted from the latest news that's still there"
+
+test "news that's still there can't be set aside, even by a visitor" {
+  (user_id, newsy) = (each("ann", "bo", "cy", "vi"), state_with_news())
+  expect broken_rule(user_id, before: newsy, db => count_from(edit db, none))
+    == "a request only leaves early if it's closed or deleted, or its latest news is removed"
+  expect broken_rule(user_id, before: newsy, db => count_from(edit db, earlier_news))
+    == latest_news_rule
+}
+
+fn removing_the_last_news(then_from: News?) -> Text? {
+  broken_rule("bo", before: state_with_news(), db => {
+    remove_reply(edit db, 3)
+    count_from(edit db, then_from)
+  })
+}
+
+test "news that has been removed doesn't count, and the news before it does" {
+  expect removing_the_last_news(then_from: earlier_news) is none
+  expect removing_the_last_news(then_from: last_news) == latest_news_rule
+  expect removing_the_last_news(then_from: none) == latest_news_rule
+  expect is_allowed("bo", before: state_with_news(), db => remove_reply(edit db, 2))
+}
+
+test "a start checks the latest news of every request" {
+  var saved = state_with_news()
+  expect invariants.all_latest_news_is_right(saved)
+  match each("gone", "overlooked", "misdated", "past the revision") {
+    "gone" => saved.replies.remove(("tom", 3))
+    "overlooked" => count_from(edit saved, earlier_news)
+    "misdated" => count_from(edit saved, News { ..last_news, at: now })
+    else => change(edit saved, it => { it.revision = 2 })
+  }
+
+  expect not invariants.all_latest_news_is_right(saved)
 }
 
 fn reword(edit db: State) {
