@@ -48,7 +48,11 @@ export mutation remove(user: User, edit db: State, edit tx: Tx, id: Text, number
   access.check_may_remove(viewer, reply)
 
   db.replies.remove((id, number))
+  was_current = request.is_current(viewer.today)
   if request.latest_news?.number == number { request.latest_news = latest_news(db, viewer, id) }
+
+  // If the clock was once fast, what it goes back to may have a later date.
+  if not was_current and request.is_current(viewer.today) { request.ask_again() }
   request.revision += 1
   db.requests.put(id, request)
 }
@@ -63,6 +67,7 @@ fn latest_news(db: State, viewer: Viewer, id: Str) -> News? {
   keys = db.replies.keys_in(:under(id))
   for at, (_, number) in reverse keys {
     invariant every later in at + 1..keys.size { news_at(db, id, keys[later].1) is none }
+
     if access.reply(db, viewer, id, number) is some(reply) and reply.kind is :news {
       return News { number, at: reply.at }
     }

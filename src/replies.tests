@@ -93,6 +93,22 @@ test "removing the latest news goes back to the news before it, and then to the 
   })
 }
 
+test "removing news can't share a request again, even if older news came while the clock was fast" {
+  play(() => {
+    (ann, bo, vi) = ann_bo_and_vi()
+    tom = agreed(ann, vi, "Tom", :full_story)
+    skip_days(21)
+    reply(ann, tom, :news, "He's on the ward.")
+    skip_days(-21)
+    reply(ann, tom, :news, "He's home.")
+    skip_days(28)
+    expect thread(bo, tom) fails e and e.kind is :not_found
+    ann.send(Server.replies.remove(tom, thread(ann, tom).replies[1].number))
+    expect thread(bo, tom) fails e and e.kind is :not_found
+    expect thread(ann, tom).request.consent is :not_asked
+  })
+}
+
 test "replies that are sent at the same moment are all kept" {
   play(() => {
     simulate(only: [], () => {

@@ -112,6 +112,22 @@ pub fn news_restarts(before: State, after: State, tx: Tx) -> Bool {
   })
 }
 
+pub fn only_news_reopens(before: State, after: State) -> Bool {
+  after.requests.all_changes(before.requests, (id, old_request, new_request) => {
+    (some(previous), some(request)) = (old_request, new_request) else return true
+    if request.is_closed or not previous.is_closed { return true }
+    request.latest_news is some(news) and not before.replies.has((id, news.number))
+  })
+}
+
+// However a request comes back, it isn't on the strength of a "yes" that may be months old.
+pub fn old_consent_is_not_revived(before: State, after: State, tx: Tx) -> Bool {
+  after.requests.all_changes(before.requests, (_, old_request, new_request) => {
+    (some(previous), some(request)) = (old_request, new_request) else return true
+    is_current(previous, tx) or not is_current(request, tx) or not request.consent.is_shared()
+  })
+}
+
 // Whatever the counting does, nobody is taken off the list early by accident or by a stranger.
 pub fn nothing_drops_early(before: State, after: State, tx: Tx) -> Bool {
   after.requests.all_changes(before.requests, (id, old_request, new_request) => {

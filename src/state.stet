@@ -169,6 +169,16 @@ pub State is saved_state.Stored {
       rules.nothing_drops_early(before, after, tx),
     )
     proved require kept_on_board
+
+    kept_closed =
+      tx.keeps_rule("only new news reopens a request", rules.only_news_reopens(before, after))
+    proved require kept_closed
+
+    kept_off_board = tx.keeps_rule(
+      "a request that has left the board isn't shared again without asking",
+      rules.old_consent_is_not_revived(before, after, tx),
+    )
+    proved require kept_off_board
   }
 
   // These run after every change too, and a new release won't start on rows that break them.

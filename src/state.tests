@@ -178,6 +178,41 @@ test "news that has been removed doesn't count, and the news before it does" {
   expect is_allowed("bo", before: state_with_news(), db => remove_reply(edit db, 2))
 }
 
+fn reopen(edit db: State) {
+  change(edit db, it => { it.is_closed = false })
+}
+
+test "only new news reopens a request, and then the person is asked again" {
+  var closed = each(sample_state(:full_story), sample_state(:not_asked), state_with_news())
+  change(edit closed, it => { it.is_closed = true })
+  expect broken_rule(each("ann", "vi"), before: closed, db => reopen(edit db))
+    == "only new news reopens a request"
+
+  keeps_consent = each(true, false)
+  broken = broken_rule("ann", before: closed, db => {
+    reopen(edit db)
+    add_reply(edit db, 9, "ann", :news)
+    count_from(edit db, News { number: 9, at: now })
+    if not keeps_consent { set_consent(edit db, :not_asked) }
+  })
+
+  was_shared = closed.requests.get("tom")?.consent == :full_story
+  expect if keeps_consent and was_shared { broken == news_rule } else { broken is none }
+}
+
+test "a request that has left the board isn't shared again without asking" {
+  // The latest news was dated long ago, by a clock that was wrong.
+  var lapsed = state_with_news()
+  add_reply(edit lapsed, 4, "ann", :news, at: now - 24h * 35)
+  count_from(edit lapsed, News { number: 4, at: now - 24h * 35 })
+  broken = broken_rule("ann", before: lapsed, db => {
+    remove_reply(edit db, 4)
+    count_from(edit db, last_news)
+  })
+
+  expect broken == "a request that has left the board isn't shared again without asking"
+}
+
 test "a start checks the latest news of every request" {
   var saved = state_with_news()
   expect invariants.all_latest_news_is_right(saved)
