@@ -19,6 +19,15 @@ export mutation add(
   kind: ReplyKind,
   text: ReplyText,
 ) {
+  spec found = old db.requests.row(id)
+  claim if succeeds and kind is :encouragement {
+    db.requests.row(id)?.latest_news == found?.latest_news
+  }
+  claim if succeeds and kind is :news { db.requests.row(id)?.latest_news?.at == tx.now }
+
+  // Words that were meant to be private aren't put straight on the board.
+  claim if succeeds and found?.consent == :full_story { audience.value is :full_story }
+
   viewer = access.viewer(user, tx.now)
   var request = access.request(db, viewer, id, :read)
   if request.consent is :full_story {

@@ -3,7 +3,7 @@
 import server/private_rows { Private }
 import server/saved_state { Tx }
 import ./roles
-import ./state { News, Reply, Request, State }
+import ./state { News, Request, State }
 import ./sundays
 
 pub fn requests_are_signed(before: State, after: State, tx: Tx) -> Bool {
@@ -23,6 +23,35 @@ pub fn only_visitors_record_consent(before: State, after: State, tx: Tx) -> Bool
     is_set_aside = was.is_shared() and request.consent is :not_asked
     roles.is_visitor(tx.role) or request.consent == was or is_set_aside
   })
+}
+
+// So that nothing else that a visitor does can record an answer in passing.
+pub fn answers_are_noted(before: State, after: State, tx: Tx) -> Bool {
+  after.requests.all_changes(before.requests, (id, old_request, new_request) => {
+    request = new_request else return true
+    if request.consent is :not_asked or request.consent == old_request?.consent { return true }
+    key = (copy id, before.visits.count_under(id))
+    stored = after.visits.get(key) else return false
+    is_current(request, tx)
+      and not before.visits.has(key)
+      and opened(id, stored)?.answer == request.consent
+  })
+}
+
+// A "yes" is refused unless the revision is the one that the visitor saw, so it mustn't stand still.
+pub fn changes_raise_the_revision(before: State, after: State) -> Bool {
+  after.requests.all_changes(before.requests, (id, _, _) => is_revised(before, after, id))
+    and after.stories.all_changes(before.stories, (id, _, _) => is_revised(before, after, id))
+    and after.replies.all_changes(before.replies, ((id, number), old_reply, _) => {
+      is_revised(before, after, id)
+        and (old_reply is not none or number > (before.requests.get(id)?.revision else 0))
+    })
+}
+
+fn is_revised(before: State, after: State, id: Str) -> Bool {
+  (some(previous), some(request)) =
+    (before.requests.get(id), after.requests.get(id)) else return true
+  request.revision > previous.revision
 }
 
 pub fn new_words_are_not_shared(before: State, after: State) -> Bool {
@@ -61,8 +90,10 @@ pub fn nothing_is_left(before: State, after: State) -> Bool {
 }
 
 pub fn notes_are_kept(before: State, after: State, tx: Tx) -> Bool {
-  after.visits.all_changes(before.visits, ((id, _), old_visit, _) => {
-    if old_visit is none { roles.is_visitor(tx.role) } else { not after.requests.has(id) }
+  after.visits.all_changes(before.visits, ((id, _), old_visit, new_visit) => {
+    if old_visit is not none { return not after.requests.has(id) }
+    visit = opened(id, new_visit else return true) else return false
+    roles.is_visitor(tx.role) and visit.visitor_id == tx.user_id and visit.at == tx.now
   })
 }
 
@@ -143,7 +174,7 @@ fn looks_after(request: Request, tx: Tx) -> Bool {
 
 fn is_current(request: Request, tx: Tx) -> Bool { request.is_current(sundays.day_of(tx.now)) }
 
-// Returns none if the reply has been saved under another request than its own.
-pub fn opened(request_id: Str, stored: Private<Reply>) -> Reply? {
+// Returns none if the row has been saved under another request than its own.
+pub fn opened<T: Copy + Owned>(request_id: Str, stored: Private<T>) -> T? {
   stored.read(private_rows.read_as(request_id))
 }

@@ -121,7 +121,7 @@ pub State is saved_state.Stored {
     proved require kept_consent
 
     kept_notes = tx.keeps_rule(
-      "only a visitor adds to the notes, and nobody rewrites them",
+      "only a visitor adds to the notes, in their own name, and nobody rewrites them",
       rules.notes_are_kept(before, after, tx),
     )
     proved require kept_notes
@@ -179,6 +179,18 @@ pub State is saved_state.Stored {
       rules.old_consent_is_not_revived(before, after, tx),
     )
     proved require kept_off_board
+
+    kept_answers = tx.keeps_rule(
+      "an answer goes in the notes, and is only recorded for a request that's current",
+      rules.answers_are_noted(before, after, tx),
+    )
+    proved require kept_answers
+
+    kept_revisions = tx.keeps_rule(
+      "a change to a request, its story or its replies raises its revision",
+      rules.changes_raise_the_revision(before, after),
+    )
+    proved require kept_revisions
   }
 
   // These run after every change too, and a new release won't start on rows that break them.

@@ -80,7 +80,12 @@ test "a request keeps the name and the date that it was posted with" {
   expect broken_rule("vi", db => change(edit db, it => { it.writer_id = "bo" })) == rule
 }
 
-fn change(edit db: State, make_edit: fn(edit Request)) { _ = db.requests.update("tom", make_edit) }
+fn change(edit db: State, make_edit: fn(edit Request)) {
+  _ = db.requests.update("tom", request => {
+    request.revision += 1
+    make_edit(edit request)
+  })
+}
 
 fn set_consent(edit db: State, answer: Consent) {
   change(edit db, it => { it.consent = answer })
@@ -90,11 +95,56 @@ const consent_rule = "only a pastoral visitor records consent"
 
 test "only a pastoral visitor records consent" {
   answer: Consent = each(:full_story, :first_name, :nothing)
-  expect is_allowed("vi", db => set_consent(edit db, answer))
+  expect is_allowed("vi", db => record(edit db, answer))
   expect broken_rule(each("ann", "bo", "stu"), db => set_consent(edit db, answer)) == consent_rule
 
   ready_made = Request { writer_id: "ann", posted_at: now, consent: answer }
   expect broken_rule("ann", db => db.requests.put("new", ready_made)) == consent_rule
+}
+
+fn record(edit db: State, answer: Consent) {
+  set_consent(edit db, answer)
+  write_note(edit db, Visit { ..visit, answer })
+}
+
+test "an answer goes in the notes, and is only recorded for a request that's current" {
+  rule = "an answer goes in the notes, and is only recorded for a request that's current"
+  answer: Consent = each(:full_story, :nothing)
+  lapsed = sample_state(days_ago: 30)
+  expect broken_rule("vi", db => set_consent(edit db, answer)) == rule
+  expect broken_rule("vi", before: lapsed, db => record(edit db, answer)) == rule
+
+  misnoted = broken_rule("vi", db => {
+    record(edit db, :first_name)
+    set_consent(edit db, answer)
+  })
+
+  expect misnoted == rule
+}
+
+test "a change to a request, its story or its replies raises its revision" {
+  rule = "a change to a request, its story or its replies raises its revision"
+  what = each("request", "story", "new reply", "old reply")
+  unrevised = broken_rule("vi", db => {
+    match what {
+      "request" => change(edit db, it => { it.is_closed = true })
+      "story" => reword(edit db)
+      "new reply" => add_reply(edit db, 2, "vi", :encouragement)
+      else => remove_reply(edit db, 1)
+    }
+
+    change(edit db, it => { it.revision = 1 })
+  })
+
+  expect unrevised == rule
+
+  // A reply can't be slipped in among the earlier ones, either.
+  slipped_in = broken_rule("vi", db => {
+    add_reply(edit db, 0, "vi", :encouragement)
+    change(edit db, it => { it.revision = 2 })
+  })
+
+  expect slipped_in == rule
 }
 
 fn writer_changes(from: Consent, to: Consent) -> Text? {
@@ -122,7 +172,10 @@ test "a reply is in its author's name, and on a story that they may read" {
   expect replying("bo", "bo", sample_state(:full_story, days_ago: 30)) == reply_rule
 }
 
-fn remove_reply(edit db: State, number: Int) { db.replies.remove(("tom", number)) }
+fn remove_reply(edit db: State, number: Int) {
+  db.replies.remove(("tom", number))
+  change(edit db, _ => {})
+}
 
 test "a reply is never edited, and only its author or a visitor removes it" {
   expect broken_rule("bo", db => add_reply(edit db, 1, "bo", :news)) == reply_rule
@@ -228,6 +281,7 @@ test "a start checks the latest news of every request" {
 
 fn reword(edit db: State) {
   db.stories.put("tom", Private("tom", Story { first_name: "Tom", surname: "", text: "Worse" }))
+  change(edit db, _ => {})
 }
 
 test "nobody's story is shared in words that they weren't asked about" {
@@ -284,10 +338,13 @@ test "a deleted request leaves nothing behind" {
 
 fn write_note(edit db: State, note: Visit) { db.visits.put(("tom", 0), Private("tom", note)) }
 
-test "only a visitor adds to the notes, and nobody rewrites them" {
-  rule = "only a visitor adds to the notes, and nobody rewrites them"
+test "only a visitor adds to the notes, in their own name, and nobody rewrites them" {
+  rule = "only a visitor adds to the notes, in their own name, and nobody rewrites them"
   expect is_allowed("vi", db => write_note(edit db, visit))
-  expect broken_rule(each("ann", "stu"), db => write_note(edit db, visit)) == rule
+  other = each("ann", "stu")
+  expect broken_rule(other, db => write_note(edit db, Visit { ..visit, visitor_id: other })) == rule
+  expect broken_rule("vi", db => write_note(edit db, Visit { ..visit, visitor_id: other })) == rule
+  expect broken_rule("vi", db => write_note(edit db, Visit { ..visit, at: now - 24h })) == rule
 
   var noted = sample_state()
   write_note(edit noted, visit)

@@ -19,6 +19,15 @@ export mutation record_consent(
   answer: Consent,
   note: Note,
 ) {
+  spec found = old db.requests.row(seen.value.id)
+  claim if succeeds { db.requests.row(seen.value.id)?.consent == answer }
+
+  // A "yes" is only for what the visitor saw, and a "no" is never held up.
+  claim if succeeds and answer is not :nothing { found?.revision == seen.value.revision }
+  claim if user.role == 1 and answer is :nothing {
+    succeeds == (found is some(it) and it.is_current(sundays.day_of(old tx.now)))
+  }
+
   id = seen.value.id
   viewer = access.viewer(user, tx.now)
   var request = access.request(db, viewer, id, :visit)
