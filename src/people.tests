@@ -80,3 +80,21 @@ test "a steward can change a name, and a visitor can't" with scenarios, test_tab
     ]
   })
 }
+
+test "a visitor can correct or withdraw an invitation, but can't rename someone who has joined"
+    with scenarios {
+  play(() => {
+    ((vi, _), (ann, _)) = (invited("vi", :visitor), invited("ann"))
+    for name in ["Si", "Cy"] {
+      vi.send(Server.people.invite(name, "cy@example.com", :member))
+    }
+
+    expect vi.send(Server.people.list()).count(it => it.name == "Cy") == 1
+    vi.send(Server.people.withdraw(id_of(vi, "cy")))
+    expect vi.send(Server.people.list()).size == 3
+
+    expect vi.send(Server.people.invite("Bo", "ann@example.com", :member)) fails e
+      and e.code == "taken"
+    expect ann.send(Server.account.me()).name == "ann"
+  })
+}

@@ -3,8 +3,19 @@
 import server/private_rows { Private }
 import server/saved_state { Tx }
 import ./roles
+import ./roles { Role }
 import ./state { News, Request, State }
 import ./sundays
+
+// Whoever could change their name could write under another's. A visitor may still correct or
+// withdraw an invitation that hasn't been accepted.
+pub fn only_stewards_rename(before: State, after: State, tx: Tx) -> Bool {
+  after.names.all_changes(before.names, (member_id, old_name, new_name) => {
+    if old_name is none or tx.role >= Role.steward.rank() { return true }
+    member = tx.members.get(member_id)
+    roles.is_visitor(tx.role) and if new_name is none { member is none } else { member?.invited == true }
+  })
+}
 
 pub fn requests_are_signed(before: State, after: State, tx: Tx) -> Bool {
   after.requests.all_changes(before.requests, (_, old_request, new_request) => {

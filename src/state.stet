@@ -108,6 +108,8 @@ pub State is saved_state.Stored {
       only_own_name or tx.role >= Role.visitor.rank(),
     )
 
+    tx.guard_rule("only a steward changes a name", rules.only_stewards_rename(before, after, tx))
+
     kept_writers = tx.keeps_rule(
       "a request keeps the name and the date that it was posted with",
       rules.requests_are_signed(before, after, tx),

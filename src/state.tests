@@ -69,6 +69,15 @@ test "only a steward or a visitor can set someone else's name" {
   expect broken_rule("bo", db => db.names.put("ann", "Ann")) == rule
 }
 
+test "only a steward changes a name" {
+  rule = "only a steward changes a name"
+  var named = sample_state()
+  named.names.put("ann", "Ann")
+  expect is_allowed("stu", before: named, db => db.names.put("ann", "Bo"))
+  expect broken_rule(each("ann", "vi"), before: named, db => db.names.put("ann", "Bo")) == rule
+  expect broken_rule("ann", before: named, db => db.names.remove("ann")) == rule
+}
+
 test "a request keeps the name and the date that it was posted with" {
   rule = "a request keeps the name and the date that it was posted with"
   anns = Request { writer_id: "ann", posted_at: now }
