@@ -5,6 +5,7 @@ import server/backend { User }
 import server/private_rows
 import ../share/words { Contact }
 import ./roles
+import ./rules
 import ./state { Reply, Request, State, Story, Visit }
 import ./sundays { Day }
 
@@ -59,18 +60,19 @@ spec fn is_trusted(viewer: Viewer, request: Request) -> Bool {
   viewer.is_visitor or viewer.member_id == request.writer_id
 }
 
-spec fn is_in_time(viewer: Viewer, request: Request) -> Bool {
+pub spec fn is_in_time(request: Request, today: Day) -> Bool {
   heard_at = if request.latest_news is some(news) { news.at } else { request.posted_at }
-  not request.is_closed and viewer.today <= sundays.last_sunday(sundays.day_of(heard_at))
+  not request.is_closed and today <= sundays.last_sunday(sundays.day_of(heard_at))
 }
 
 pub spec fn may_know_story(viewer: Viewer, request: Request) -> Bool {
-  is_trusted(viewer, request) or (request.consent is :full_story and is_in_time(viewer, request))
+  is_trusted(viewer, request)
+    or (request.consent is :full_story and is_in_time(request, viewer.today))
 }
 
-spec fn may_know_name(viewer: Viewer, request: Request) -> Bool {
+pub spec fn may_know_name(viewer: Viewer, request: Request) -> Bool {
   may_know_story(viewer, request)
-    or (request.consent is :first_name and is_in_time(viewer, request))
+    or (request.consent is :first_name and is_in_time(request, viewer.today))
 }
 
 // ## What they may do with it
@@ -128,11 +130,23 @@ pub fn check_may_remove(viewer: Viewer, reply: Reply) {
 
 // The requests that the viewer may know of, with their ids, newest first.
 pub fn requests(db: State, viewer: Viewer) -> List<(Text, Request)> {
+  claim every (id, saved) in result {
+    db.requests.row(id) == saved and may_know_name(viewer, saved)
+  }
+
+  claim every id: Text {
+    if db.requests.row(id) is some(saved) and may_know_name(viewer, saved) {
+      result.any(it => it.0 == id)
+    }
+  }
+
   known = db.requests.all().to_list().filter(((_, saved)) => sight(viewer, saved) is not :nothing)
   known.sorted_by(((_, saved)) => saved.posted_at).reversed()
 }
 
 // ## Looking inside the private rows
+
+pub spec fn saved_story(db: State, id: Str) -> Story? { rules.opened(id, try db.stories.row(id)) }
 
 pub fn first_name(db: State, viewer: Viewer, id: Str) -> Text? {
   claim if result is not none {

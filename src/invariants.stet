@@ -38,9 +38,10 @@ pub fn latest_news_is_right(before: State, after: State) -> Bool {
   after.requests.all_changes(before.requests, (id, _, _) => {
     has_its_news(after, id)
       and after.replies.all().under(id).keys().all(key => is_accounted_for(after, key))
-  }) and after.replies.all_changes(before.replies, (key, _, _) => {
-    has_its_news(after, key.0) and is_accounted_for(after, key)
   })
+    and after.replies.all_changes(before.replies, (key, _, _) => {
+      has_its_news(after, key.0) and is_accounted_for(after, key)
+    })
 }
 
 // The same for every row, which is what a start needs.

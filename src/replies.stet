@@ -23,6 +23,7 @@ export mutation add(
   claim if succeeds and kind is :encouragement {
     db.requests.row(id)?.latest_news == found?.latest_news
   }
+
   claim if succeeds and kind is :news { db.requests.row(id)?.latest_news?.at == tx.now }
 
   // Words that were meant to be private aren't put straight on the board.

@@ -13,7 +13,8 @@ pub fn only_stewards_rename(before: State, after: State, tx: Tx) -> Bool {
   after.names.all_changes(before.names, (member_id, old_name, new_name) => {
     if old_name is none or tx.role >= Role.steward.rank() { return true }
     member = tx.members.get(member_id)
-    roles.is_visitor(tx.role) and if new_name is none { member is none } else { member?.invited == true }
+    roles.is_visitor(tx.role)
+      and if new_name is none { member is none } else { member?.invited == true }
   })
 }
 
@@ -49,7 +50,8 @@ pub fn answers_are_noted(before: State, after: State, tx: Tx) -> Bool {
   })
 }
 
-// A "yes" is refused unless the revision is the one that the visitor saw, so it mustn't stand still.
+// A "yes" is refused unless the revision is the one that the visitor saw, so it mustn't stand
+// still.
 pub fn changes_raise_the_revision(before: State, after: State) -> Bool {
   after.requests.all_changes(before.requests, (id, _, _) => is_revised(before, after, id))
     and after.stories.all_changes(before.stories, (id, _, _) => is_revised(before, after, id))
