@@ -16,6 +16,15 @@ export mutation set_prayed(user: User, edit db: State, edit tx: Tx, id: Text, ha
 
 // The ids of the requests that this member has prayed for this week.
 export query mine(user: User, now: Now, db: State) -> List<Text> {
+  spec today = sundays.day_of(now)
+  claim succeeds and every id in result {
+    db.prayers.row((id, user.id)) is not none
+      and db.requests.row(id) is some(request)
+      and (user.role == 1
+        or request.writer_id == user.id
+        or (request.consent.is_shared() and access.is_in_time(request, today)))
+  }
+
   viewer = access.viewer(user, now)
   this_week = sundays.coming_sunday(viewer.today)
   ids = access.requests(db, viewer).map(((id, _)) => id)

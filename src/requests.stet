@@ -17,6 +17,13 @@ data Posting { id: Text, details: Details }
 
 Posting is backend.Change {
   fn save(self, user: User, edit db: State, edit tx: Tx) -> Text {
+    // The contact details don't get into the story, where members might read them.
+    claim succeeds
+      and access.saved_story(db, result) is some(story)
+      and story.first_name == @details.first_name
+      and story.surname == @details.surname
+      and story.text == @details.story
+
     db.requests.insert(@id, Request { writer_id: user.id, posted_at: tx.now })
     db.stories.insert(@id, Private(@id, Story(@details)))
     db.contacts.insert(@id, Private(@id, @details.contact))
@@ -25,6 +32,8 @@ Posting is backend.Change {
 }
 
 export query mine(user: User, now: Now, db: State) -> List<Summary> {
+  claim succeeds and every own in result { db.requests.row(own.id)?.writer_id == user.id }
+
   viewer = access.viewer(user, now)
   written = access.requests(db, viewer).filter(((_, request)) => viewer.wrote(request))
   written.filter_map(((id, request)) => shown.summary(db, viewer, id, request))
