@@ -39,6 +39,22 @@ fn has_just_dropped(request: Request, today: Day) -> Bool {
 }
 
 export query errands(user: User, now: Now, db: State) -> Desk {
+  spec today = sundays.day_of(now)
+  claim succeeds == (user.role == 1)
+
+  // Nobody waits to be asked, or reaches their last week, without being on the visitor's list.
+  claim if succeeds {
+    every id: Text {
+      if db.requests.row(id) is some(request)
+          and access.saved_story(db, id) is not none
+          and access.is_in_time(request, today) {
+        (request.consent is not :not_asked or result.to_ask.any(it => it.request.id == id))
+          and (today + 7 <= sundays.last_sunday(request.heard_on())
+            or result.about_to_drop.any(it => it.request.id == id))
+      }
+    }
+  }
+
   visitor = access.visitor(user, now)
   Desk {
     sunday: sundays.date_of(sundays.coming_sunday(visitor.today)),
@@ -49,7 +65,20 @@ export query errands(user: User, now: Now, db: State) -> Desk {
 }
 
 // The oldest comes first.
-fn errands_where(db: State, visitor: Viewer, is_wanted: fn(Request, Day) -> Bool) -> List<Errand> {
+fn errands_where(
+  db: State,
+  visitor: Viewer,
+  is_wanted: pure fn(Request, Day) -> Bool,
+) -> List<Errand> {
+  proved require visitor.is_visitor
+  claim every id: Text {
+    if db.requests.row(id) is some(request)
+        and access.saved_story(db, id) is not none
+        and is_wanted(request, visitor.today) {
+      result.any(it => it.request.id == id)
+    }
+  }
+
   wanted = access.requests(db, visitor).filter(((_, request)) => is_wanted(request, visitor.today))
   wanted.reversed().filter_map(((id, request)) => Errand {
     request: try shown.summary(db, visitor, id, request),
