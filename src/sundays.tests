@@ -40,3 +40,18 @@ test "the count agrees with crossing Sundays off a calendar" (heard: u16, days_l
 
   expect left(heard, today) == max(0, 4 - gone)
 }
+
+// The proofs take `day_of` on trust, so this works it out from the law: summer time runs from 1 am
+// GMT on the last Sunday in March to the same on the last Sunday in October.
+test "each day begins at midnight in London, for a century" {
+  for year in 2027..2127 {
+    (spring, autumn) = (last_sunday_by("{year}-03-31"), last_sunday_by("{year}-10-31"))
+    for number in day("{year}-01-01")..=day("{year}-12-31") {
+      summer_time = if spring < number <= autumn { 1h } else { 0s }
+      midnight = Moment.epoch() + 24h * number - summer_time
+      expect day_of(midnight) == number and day_of(midnight - 1ms) == number - 1
+    }
+  }
+}
+
+fn last_sunday_by(date: Str) -> Int { day(date) - date_of(day(date)).weekday() % 7 }
