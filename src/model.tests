@@ -1,0 +1,192 @@
+// Plays generated histories on the real server and on a plain model of NOTES.md, which shares no
+// code with it. They have to agree on what's accepted, and on what everyone then sees.
+import calls { Edit, Seen }
+import server/scenarios { TestClient, kill, start }
+import ../share/consent { Consent }
+import ../share/words { ReplyKind }
+import ./account { signed_in }
+import ./board
+import ./chapel { about, agreed, ann_bo_and_vi, skip_days, thread }
+import ./desk
+import ./main { play }
+import ./managing
+import ./replies
+import ./requests { Thread }
+import ./visiting
+
+with scenarios
+
+type Person = ann | bo | vi | steward
+type Answer = Consent where it is not :not_asked
+type Deed = answer(Answer) | reply(ReplyKind) | unsay_first | unsay_last | reword | close | delete
+
+table Pause   | days: Int {
+  a_day       | 1
+  six_days    | 6
+  three_weeks | 21
+}
+
+// Ann writes the only request, so that every step bears on the ones before it.
+type Step = act(Person, Deed) | pause(Pause) | crash
+type Steps = List<Step> where it.size <= 24
+
+data Said { author: Person, kind: ReplyKind, text: Text, day: Int }
+
+// Day 0 is the Monday on which it was posted.
+data Model {
+  consent: Consent,
+  story: Text = "Has a new hip.",
+  replies: List<Said> = [],
+  is_closed: Bool = false,
+  is_deleted: Bool = false,
+  today: Int = 0,
+}
+
+fn Model.latest_news(self) -> Said? { @replies.last_where(it => it.kind is :news) }
+
+fn Model.sundays_left(self) -> Int {
+  if @is_closed or @is_deleted { return 0 }
+  var left = 4
+  for day in (@latest_news()?.day else 0) + 1..@today {
+    if day % 7 == 6 and left > 0 { left -= 1 }
+  }
+
+  left
+}
+
+fn Model.is_on_board_as(self, consent: Consent) -> Bool {
+  @consent == consent and @sundays_left() > 0
+}
+
+fn Model.may_read(self, person: Person) -> Bool {
+  not @is_deleted and (person is :ann | :vi or @is_on_board_as(:full_story))
+}
+
+fn Model.ask_again(edit self) {
+  if @consent is not :nothing { @consent = :not_asked }
+}
+
+// Returns whether it's accepted.
+fn Model.act(edit self, person: Person, deed: Deed, text: Str) -> Bool {
+  if not @may_read(person) { return false }
+  if deed is :reword | :close | :delete and person is :bo | :steward { return false }
+  is_current = @sundays_left() > 0
+  match deed {
+    :answer(answer) if person is :vi and is_current => @consent = answer
+    :reply(kind) => {
+      if kind is :news and not is_current { @ask_again() }
+      if kind is :news { @is_closed = false }
+      @replies.push(Said { author: person, kind, text, day: @today })
+    }
+    :unsay_first | :unsay_last => if not @replies.is_empty() {
+      at = if deed is :unsay_first { 0 } else { @replies.size - 1 }
+      if person is not :vi and person != @replies[at].author { return false }
+      _ = @replies.remove(at)
+    }
+    :reword => {
+      @story = text
+      @ask_again()
+    }
+    :close if is_current => @is_closed = true
+    :delete => @is_deleted = true
+    :answer(_) | :close => return false
+  }
+
+  true
+}
+
+// Each call is made as if from an up-to-date screen, whether or not this person could have one.
+fn is_accepted(client: TestClient, shown: Thread, deed: Deed, text: Str) -> Bool {
+  (id, seen) = (shown.version.id, Seen.of(shown.version))
+  wording = Edit.of(about("Tom", shown.request.story), about("Tom", text))
+  answer = match deed {
+    :answer(said) => client.post_call(Server.visiting.record_consent(seen, said, ""))
+    :reply(kind) =>
+      client.post_call(Server.replies.add(id, Seen.of(shown.request.consent), kind, text))
+    :unsay_first =>
+      client.post_call(Server.replies.remove(id, shown.replies.first()?.number else 0))
+    :unsay_last => client.post_call(Server.replies.remove(id, shown.replies.last()?.number else 0))
+    :reword => client.post_call(Server.managing.change(id, wording))
+    :close => client.post_call(Server.managing.close(seen))
+    :delete => client.post_call(Server.managing.delete(seen))
+  }
+
+  expect answer.status() < 500
+  answer.status() == 200
+}
+
+fn expect_to_see(model: Model, person: Person, client: TestClient, id: Str) {
+  shared = client.send(Server.board.current())
+  stories = shared.stories.map(it => (it.story, it.latest_news?.text))
+  expect stories.size == Int(model.is_on_board_as(:full_story))
+  expect stories.all(it => it == (model.story, model.latest_news()?.text))
+  expect shared.names.size == Int(model.is_on_board_as(:first_name))
+
+  if not model.may_read(person) {
+    expect thread(client, id) fails e
+      and e.kind == if model.is_on_board_as(:first_name) { :forbidden } else { :not_found }
+    return
+  }
+
+  shown = thread(client, id)
+  expect (shown.request.story, shown.request.consent) == (model.story, model.consent)
+  expect shown.request.standing.sundays_left == model.sundays_left()
+  expect shown.replies.map(it => it.text) == model.replies.map(it => it.text)
+  expect (shown.contact is not none) == (person is :ann | :vi)
+  if person is :vi {
+    errands = client.send(Server.desk.errands())
+    expect errands.to_ask.size == Int(model.is_on_board_as(:not_asked))
+    expect errands.about_to_drop.size == Int(model.sundays_left() == 1)
+  }
+}
+
+fn everyone() -> List<TestClient> { Person.all.map(person => signed_in(person.name)) }
+
+fn play_history(first_answer: Answer, steps: [Step]) {
+  play(() => {
+    (ann, _, vi) = ann_bo_and_vi()
+    tom = agreed(ann, vi, "Tom", first_answer)
+    var model = Model { consent: first_answer }, clients = everyone(), shown = thread(vi, tom)
+    for number, step in steps {
+      text: Text = "Step {number}"
+      match step {
+        :act(person, deed) => expect is_accepted(clients[Int(person)], shown, deed, text)
+          == model.act(person, deed, text)
+        :pause(pause) => {
+          skip_days(pause.days)
+          model.today += pause.days
+          clients = everyone()  // A long history would outlast a sign-in.
+        }
+        :crash => {
+          kill()
+          start([])
+        }
+      }
+
+      for reader in Person.all { expect_to_see(model, reader, clients[Int(reader)], tom) }
+      if not model.is_deleted { shown = thread(clients[Int(Person.vi)], tom) }
+    }
+  })
+}
+
+test "the server agrees with a plain model" (first_answer: Answer, steps: Steps) {
+  set_time_limit(5m)
+  play_history(first_answer, steps)
+}
+
+test "a request is closed, brought back by news, agreed to again, and loses that news" {
+  play_history(each(:full_story, :first_name, :nothing), [
+    :pause(:three_weeks),
+    :act(:bo, :reply(:news)),
+    :act(:ann, :close),
+    :pause(:three_weeks),
+    :act(:ann, :reply(:news)),
+    :act(:vi, :answer(:full_story)),
+    :pause(:six_days),
+    :act(:bo, :unsay_last),
+    :act(:ann, :unsay_last),
+    :crash,
+    :act(:vi, :unsay_first),
+    :act(:ann, :reply(:encouragement)),
+  ])
+}
