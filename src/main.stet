@@ -19,7 +19,7 @@ import ./secrets
 import ./state { database }
 
 // Only these can look inside a private row. Each one in access.stet has a claim about whom it does
-// that for, and the rules show nothing to anyone.
+// that for, and the rules and invariants show nothing to anyone.
 claim never uses private_rows.read_as except [
   access.first_name,
   access.story,

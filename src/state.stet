@@ -167,7 +167,7 @@ pub State is saved_state.Stored {
     proved require kept_news
 
     kept_on_board = tx.keeps_rule(
-      "a request only leaves early if it's closed or deleted, or its latest news is removed",
+      "a request only drops off early if it's closed or deleted, or its latest news is removed",
       rules.nothing_drops_early(before, after, tx),
     )
     proved require kept_on_board

@@ -221,7 +221,7 @@ const latest_news_rule = "the four Sundays are counted from the latest news that
 test "news that's still there can't be set aside, even by a visitor" {
   (user_id, newsy) = (each("ann", "bo", "cy", "vi"), state_with_news())
   expect broken_rule(user_id, before: newsy, db => count_from(edit db, none))
-    == "a request only leaves early if it's closed or deleted, or its latest news is removed"
+    == "a request only drops off early if it's closed or deleted, or its latest news is removed"
   expect broken_rule(user_id, before: newsy, db => count_from(edit db, earlier_news))
     == latest_news_rule
 }
