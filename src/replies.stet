@@ -74,10 +74,7 @@ fn latest_news(db: State, viewer: Viewer, id: Str) -> News? {
     news_at(db, id, number) is none or (result is some(latest) and number <= latest.number)
   }
 
-  keys = db.replies.keys_in(:under(id))
-  for at, (_, number) in reverse keys {
-    invariant every later in at + 1..keys.size { news_at(db, id, keys[later].1) is none }
-
+  for (_, number) in reverse db.replies.keys_in(:under(id)) {
     if access.reply(db, viewer, id, number) is some(reply) and reply.kind is :news {
       return News { number, at: reply.at }
     }
