@@ -6,6 +6,8 @@ The brief is silent on these. Each says what the app does today.
 - **Do the four Sundays start at posting or at consent?** At posting, since only news may restart them. A request that waits a fortnight for the visitor is read out twice, and one that's never asked about drops off unread.
 - **Does "the full story" cover news that comes later?** Yes. It shows at once, and the latest is read on Sunday. The visitor can remove any reply.
 - **Can a request come back after it has dropped off?** Yes, with news from its writer or a visitor. The old consent may be months old by then, so the person is asked again.
+- **If the news that reopened a closed request is removed, does it close again?** No. It stays open, and its Sundays are counted as if that news had never come.
+- **May a first name's time on the board be seen?** It has to be. A member who watches can tell when a name appears, and that there has been news if it stays past four Sundays, though never what the news is.
 - **Who answers for a child, or for someone too ill to be asked?** That's left to the visitor, who can write down whom they asked.
 - **Where is the chapel?** In Britain. Days begin and end by the clocks in London.
 
@@ -15,7 +17,7 @@ Nobody joins without an invitation, and nobody sees anything without signing in.
 - **A member** posts requests, reads the board and Sunday's list, and replies where the full story is shared.
 - **A request's writer** always sees it and its replies. They can change, close or delete it.
 - **A pastoral visitor** sees every request, and can do all that its writer can. Only visitors record what the person said, and only they see the visitors' notes. They can invite members, and disable them. There may be several.
-- **A steward** looks after the accounts and gives out the roles. Only a steward can change a name. On the board, a steward is an ordinary member.
+- **A steward** looks after the accounts and gives out the roles. Only a steward can change a name, though a visitor can correct one by inviting again someone who hasn't yet accepted. On the board, a steward is an ordinary member.
 
 ## Rules that always hold
 1. Until consent is recorded, only the writer and the pastoral visitors see a request, or can tell that there is one. The same goes if the person says that nothing may be shared.
@@ -28,6 +30,7 @@ Nobody joins without an invitation, and nobody sees anything without signing in.
 8. Nobody posts or replies in someone else's name, or replies to a story that they may not read.
 9. Only its writer or a visitor changes, closes or deletes a request. Only its author or a visitor removes a reply.
 10. How to reach the person is for the writer and the visitors alone, whatever the consent.
+11. Only news reopens a closed request. One that has been closed or has dropped off isn't shared again until the person has been asked again.
 
 ## Other rules that you'd notice
 - The four Sundays are those after the day of the posting or the news, so news on a Sunday doesn't use one up. A request stays through the whole of its fourth Sunday.

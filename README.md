@@ -12,29 +12,55 @@ It's written in Stet, and needs Node 22.15 or later to run this way.
 Open http://127.0.0.1:8080 and sign in with those, as the steward. Under People, invite a pastoral visitor and some members. Until mail is set up, their links are printed in the terminal. The server also starts with no settings, but then nobody can sign in.
 
 ## What's proved
-`stet prove` shows these of the server.
+`stet prove` shows these of the server. They take on trust Stet's store, that its sign-in says truly who is calling, and the date in London, which is only tested. None is about the page.
 
-- Only a pastoral visitor records consent. The writer can only cause a "yes" to be asked for again.
-- A story or a reply can be read by its request's writer and the visitors, and by others only while the request is current with full-story consent. A first name needs one of the two consents. Contact details are only for the writer and the visitors, and the notes only for visitors. This is proved of the only functions that can read those words for a query. That each query passes them the real caller is only tested.
-- A change to the name or the story never leaves a request shared. Nor does news that brings one back.
-- News always restarts the four Sundays, and they're only ever counted from the posting or from a news reply. Going back to the right one when news is removed is only tested.
-- A request drops off exactly when four whole Sundays have passed, and counts as about to for just the week before. Working out the date in London, and filling the visitor's lists, are only tested.
+**Consent**
+- Only a pastoral visitor records consent, only for a request that's current, and always with a line in the notes in their own name. The writer can only cause a "yes" to be asked for again.
+- The answer that's saved is the one that the visitor gave. A "yes" is refused if the story, the replies or the consent have changed since they saw the request. A "nothing" is always accepted for a current one.
+- A change to the name or the story never leaves a request shared.
+- A reply that was written under any other consent is refused if the full story is now shared.
+
+**Who sees what**
+- A story or a reply can be read by its request's writer and the visitors, and by others only while the request is current with full-story consent. A first name needs one of the two consents. Contact details are only for the writer and the visitors, and the notes only for visitors. This is proved of the only functions that can read those words for a query.
+- The list that every screen's list is made from has exactly the requests that the viewer may know of.
+- The board, from which Sunday's list is printed, has every current request that was agreed to and no other, whoever asks. Each has its own saved story, or under first-name consent its own first name, and any news beside it is its own latest. That news is shown whenever there is some, the other details on a story's card, and the order are only tested.
+- A member's own requests are all theirs, and their list of prayers names no hidden request.
+- Contact details make no difference to any answer or refusal that another member or a steward gets. Nor do the notes, even for the writer. Nor does a story that isn't shared in full, apart from an agreed first name, though that proof leaves out the board and a member's own requests, which have the claims above.
+- Opening a hidden request, its edit form or its notes is refused exactly as if it had never been posted.
+
+Those last two cover the queries that src/secrets.stet lists, which today are all that read a request. They don't cover what a mutation answers.
+
+**The four Sundays**
+- They're always counted from the latest news that's still there, or from the posting if there's none. News always restarts them, and encouragement never does.
+- A request drops off exactly when four whole Sundays have passed. No change ends it sooner, except closing it, deleting it or removing its latest news.
+- Only new news reopens a closed request. No change brings back a closed or dropped request with its "yes" still standing. A server's clock that's set back can.
+- A request counts as about to drop off for just its last week. The visitor's desk lists every one of those, and every one that's waiting to be asked about. That it lists no others, and those that have just dropped off, are only tested.
+
+**Who does what**
 - Nobody posts, replies or prays from another's account, or replies to a story that they may not read.
 - Only its writer or a visitor changes, closes or deletes a request, and deleting one removes all its rows. Only its author or a visitor removes a single reply.
+
+The claims about the board and the desk take it that each request has its story. Posting is proved to save one, but that none is lost later is only tested.
+
+## What's checked as it runs
+- Only a steward changes a name, though a visitor may correct an invitation. This isn't proved, but a change that breaks it is refused.
+- The proved rules about changes are checked again at each change.
+- A new release won't start on saved rows whose latest news is wrong. The other rules aren't checked on rows that an earlier release saved.
 
 ## What's only tested
 `stet test` runs the real page against the real server, as several people.
 
-- A member or a steward can't tell that a hidden request exists, or learn more than a first name where that's the consent. src/privacy.tests plays each scene with the secret and without it, and compares all that they're sent.
-- All that the screens show, including Sunday's list, and the emails.
+- That nothing else gives a secret away, such as a count, an order or a mutation's refusal. src/privacy.tests plays each scene with the secret and without it, and compares all that outsiders are sent. Its secrets are a request that's waiting, refused, reworded, closed, dropped off or brought back; the surname, story, writer, date, news and prayers under first-name consent; contact details; the notes; and who prayed. It doesn't compare how long a reply takes.
+- That what should be accepted is, and that nobody is asked again needlessly. src/model.tests compares generated histories of a request with a plain model.
+- All that the screens show, including the wording of Sunday's list, and the emails.
 - Accounts, screens that are out of date, people acting at once, lost replies, crashes and restarts.
 
 ## Whom you have to trust
 - A steward can't read private requests, but chooses the visitors, and so could invite a second account of their own as one. Stewards can also demote or disable each other.
-- Whoever runs the server can read its files. A deleted request may stay in those, and in backups, for a time.
+- Whoever runs the server can read its files, which also say who prayed. A deleted request may stay in those, and in backups, for a time.
 
 ## Finding your way
-- src/ is the server. Start with state.stet (what's saved), rules.stet (how it may change), access.stet (who sees what) and sundays.stet (the counting).
+- src/ is the server. Start with state.stet (what's saved), rules.stet (how it may change), invariants.stet (how its rows agree), access.stet (who sees what) and sundays.stet (the counting).
 - site/ is the page, which starts in site/src/app.stet. share/ is what both use.
 - The page uses Stet's look, icons, avatars, dialogs, menus, toasts and data table. It leaves out tabs, so that a visitor sees all their lists at once, and relative times, since the chapel counts in dates and Sundays. It has no tooltips, since hints are written out for people on tablets.
 
