@@ -189,3 +189,20 @@ test "a reply is added once, whatever the network does" with test_tabs {
     expect tab.texts(css(".replies p")) == ["He's home."] and tab.value("Your reply") == ""
   })
 }
+
+test "a private reply to a dropped request isn't shared if it's agreed to again meanwhile"
+    with test_tabs {
+  play(() => {
+    (ann, bo, vi) = ann_bo_and_vi()
+    tom = agreed(ann, vi, "Tom", :full_story)
+    skip_days(28)
+    tab = ann.open_tab("/requests/{tom}")
+    expect tab.has_text(css("#readers"), "This stays private")
+    tab.type("Your reply", "Between ourselves…")
+    reply(vi, tom, :news, "He's home.")
+    record(vi, tom, :full_story)
+    wait(3s)
+    tab.click("Share news")
+    expect thread(bo, tom).replies.map(it => it.text) == ["He's home."]
+  })
+}
