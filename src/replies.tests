@@ -4,6 +4,7 @@ import server/scenarios { kill, start, wait }
 import ./chapel { agreed, ann_bo_and_vi, post, record, reply, skip_days, sundays_left, thread }
 import ./main { play }
 import ./board
+import ./managing
 import ./visiting
 
 with scenarios
@@ -204,5 +205,47 @@ test "a private reply to a dropped request isn't shared if it's agreed to again 
     wait(3s)
     tab.click("Share news")
     expect thread(bo, tom).replies.map(it => it.text) == ["He's home."]
+  })
+}
+
+test "whatever was typed under “This stays private” needs a second look before it's shared"
+    with test_tabs {
+  set_time_limit(2m)
+  (answer, since) = each(
+    (Consent.nothing, "current"),
+    (Consent.first_name, "current"),
+    (Consent.first_name, "dropped"),
+    (Consent.full_story, "dropped"),
+    (Consent.full_story, "closed"),
+  )
+  page = each("following", "offline", "reloaded")
+  play(() => {
+    (ann, bo, vi) = ann_bo_and_vi()
+    tom = agreed(ann, vi, "Tom", answer)
+    if since == "dropped" { skip_days(28) }
+    if since == "closed" {
+      vi.send(Server.managing.close(Seen.of(thread(vi, tom).version)))
+    }
+
+    tab = ann.open_tab("/requests/{tom}")
+    expect tab.has_text(css("#readers"), "This stays private")
+    tab.type("Your reply", "Between ourselves…")
+
+    if page == "offline" { tab.set_network(:offline) }
+    reply(vi, tom, :news, "He's home.")
+    record(vi, tom, :full_story)
+    wait(3s)
+    tab.set_network(:ok)
+    if page == "reloaded" { tab.reload() }
+    tab.click("Share news")
+    wait(10s)
+    expect thread(bo, tom).replies.map(it => it.text) == ["He's home."]
+
+    // Her words aren't lost, and now that she knows who reads them, she can send them.
+    expect tab.screen().contains("Between ourselves…")
+    expect tab.has_text(css("#readers"), "Every member")
+    tab.type("Your reply", "On second thoughts…")
+    tab.click("Share news")
+    expect thread(bo, tom).replies.map(it => it.text) == ["He's home.", "On second thoughts…"]
   })
 }
