@@ -39,7 +39,7 @@ Nobody joins without an invitation, and nobody sees anything without signing in.
 - A first name is one word, so that a surname can't slip in with it. Mary Ann is written Mary-Ann.
 - A visitor may record consent for a request that they wrote, since a small chapel may have only one.
 - Consent can't be recorded for a request that's off the board. News has to bring it back first.
-- Replies that were written in private are shown to everyone if the person later agrees to the full story. The reply form says so, and a "yes" is refused if the request has changed since the visitor saw it.
+- Replies that were written in private are shown to everyone if the person later agrees to the full story. The reply form says so, and one that's still being typed then has to be sent again. A "yes" is refused if the request has changed since the visitor saw it.
 - The board and Sunday's list are the same for everyone. Stories come newest first, and first names in alphabetical order. Sunday's list has each story and its latest news, and no encouragement.
 - "I've prayed" lasts until Sunday is over. Those who can read the story see how many have, and never who.
 - The visitor's lists include requests that aren't shared, and keep one that has dropped off for a fortnight.

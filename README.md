@@ -18,7 +18,7 @@ Open http://127.0.0.1:8080 and sign in with those, as the steward. Under People,
 - Only a pastoral visitor records consent, only for a request that's current, and always with a line in the notes in their own name. The writer can only cause a "yes" to be asked for again.
 - The answer that's saved is the one that the visitor gave. A "yes" is refused if the story, the replies or the consent have changed since they saw the request. A "nothing" is always accepted for a current one.
 - A change to the name or the story never leaves a request shared.
-- A reply that was written under any other consent is refused if the full story is now shared.
+- A reply is refused if every member could read it and the page says that it was written to be private. That the page says so truly is only tested.
 
 **Who sees what**
 - A story or a reply can be read by its request's writer and the visitors, and by others only while the request is current with full-story consent. A first name needs one of the two consents. Contact details are only for the writer and the visitors, and the notes only for visitors. This is proved of the only functions that can read those words for a query.

@@ -54,6 +54,20 @@ pub fn sight(viewer: Viewer, request: Request) -> Sight {
   }
 }
 
+// Who can read a request's story and its replies.
+pub type Readers = writer_and_visitors | every_member
+
+pub fn readers(request: Request, now: Moment) -> Readers {
+  claim (result is :every_member)
+    == (request.consent is :full_story and is_in_time(request, sundays.day_of(now)))
+
+  if sight(congregation(now), request) is :full_story {
+    :every_member
+  } else {
+    :writer_and_visitors
+  }
+}
+
 // These say the same again in the brief's terms, for the claims. They share no code with
 // `sight`, so that one slip can't change both.
 spec fn is_trusted(viewer: Viewer, request: Request) -> Bool {

@@ -36,7 +36,7 @@ pub fn agreed(writer: TestClient, visitor: TestClient, first_name: Str, answer: 
 }
 
 pub fn reply(author: TestClient, id: Str, kind: ReplyKind, text: Str) {
-  author.send(Server.replies.add(id, Seen.of(thread(author, id).request.consent), kind, text))
+  author.send(Server.replies.add(id, Seen.of(thread(author, id).readers), kind, text))
 }
 
 pub fn sundays_left(reader: TestClient, id: Str) -> Int {

@@ -101,8 +101,7 @@ fn is_accepted(client: TestClient, shown: Thread, deed: Deed, text: Str) -> Bool
   wording = Edit.of(about("Tom", shown.request.story), about("Tom", text))
   answer = match deed {
     :answer(said) => client.post_call(Server.visiting.record_consent(seen, said, ""))
-    :reply(kind) =>
-      client.post_call(Server.replies.add(id, Seen.of(shown.request.consent), kind, text))
+    :reply(kind) => client.post_call(Server.replies.add(id, Seen.of(shown.readers), kind, text))
     :unsay_first =>
       client.post_call(Server.replies.remove(id, shown.replies.first()?.number else 0))
     :unsay_last => client.post_call(Server.replies.remove(id, shown.replies.last()?.number else 0))
@@ -133,6 +132,7 @@ fn expect_to_see(model: Model, person: Person, client: TestClient, id: Str) {
   expect shown.request.standing.sundays_left == model.sundays_left()
   expect shown.replies.map(it => it.text) == model.replies.map(it => it.text)
   expect (shown.contact is not none) == (person is :ann | :vi)
+  expect (shown.readers is :every_member) == model.is_on_board_as(:full_story)
   if person is :vi {
     errands = client.send(Server.desk.errands())
     expect errands.to_ask.size == Int(model.is_on_board_as(:not_asked))

@@ -5,6 +5,7 @@ import server/scenarios { Reply, TestClient, anonymous }
 import server/two_worlds
 import ../share/consent { Consent }
 import ../share/words { Details, ReplyKind }
+import ./access { Readers }
 import ./account { signed_in }
 import ./chapel { about, agreed, ann_bo_and_vi, record, reply, skip_days, thread }
 import ./main { play }
@@ -167,7 +168,7 @@ fn known_to_bo(ann: TestClient, bo: TestClient, vi: TestClient, answer: Consent)
 // The test makes up writes of its own, but these need several inputs to agree.
 fn try_to_reach(outsider: TestClient, version: Version) {
   id = version.id
-  _ = outsider.post_call(Server.replies.add(id, Seen.of(Consent.full_story), :news, "Hello"))
+  _ = outsider.post_call(Server.replies.add(id, Seen.of(Readers.every_member), :news, "Hello"))
   for number in 0..=version.revision { _ = outsider.post_call(Server.replies.remove(id, number)) }
   _ = outsider.post_call(Server.managing.close(Seen.of(version)))
   _ = outsider.post_call(Server.managing.delete(Seen.of(version)))
@@ -257,7 +258,7 @@ fn skip_days_and_save(days: Int) {
 }
 
 fn replying(id: Str, kind: ReplyKind) -> ExportCall<()> {
-  Server.replies.add(id, Seen.of(Consent.first_name), kind, "He's home.")
+  Server.replies.add(id, Seen.of(Readers.writer_and_visitors), kind, "He's home.")
 }
 
 fn post_by_name_only(writer: TestClient, visitor: TestClient, details: Details) -> Reply {

@@ -2,20 +2,20 @@
 import calls { Seen }
 import server/backend { Tx, User }
 import server/private_rows { Private }
-import ../share/consent { Consent }
 import ../share/words { ReplyKind, ReplyText }
 import ./access
-import ./access { Viewer }
+import ./access { Readers, Viewer }
 import ./invariants { news_at }
 import ./state { News, Reply, State }
+import ./sundays
 
-// `audience` is the consent that the author was shown as they wrote.
+// `audience` is who the author was told would read it.
 export mutation add(
   user: User,
   edit db: State,
   edit tx: Tx,
   id: Text,
-  audience: Seen<Consent>,
+  audience: Seen<Readers>,
   kind: ReplyKind,
   text: ReplyText,
 ) {
@@ -27,12 +27,14 @@ export mutation add(
   claim if succeeds and kind is :news { db.requests.row(id)?.latest_news?.at == tx.now }
 
   // Words that were meant to be private aren't put straight on the board.
-  claim if succeeds and found?.consent == :full_story { audience.value is :full_story }
+  claim if succeeds and db.requests.row(id) is some(saved) and saved.consent is :full_story {
+    audience.value is :every_member or not access.is_in_time(saved, sundays.day_of(tx.now))
+  }
 
   viewer = access.viewer(user, tx.now)
   var request = access.request(db, viewer, id, :read)
-  if request.consent is :full_story {
-    audience.check_unchanged(request.consent, message: now_public)
+  if access.readers(request, tx.now) is :every_member {
+    audience.check_unchanged(:every_member, message: now_public)
   }
 
   request.revision += 1

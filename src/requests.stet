@@ -3,7 +3,7 @@ import codec
 import server/backend { After, Now, Tx, User }
 import server/private_rows { Private }
 import ../share/words { Details }
-import ./access
+import ./access { Readers }
 import ./shown { ShownReply, Summary, Version }
 import ./state { Request, State, Story }
 
@@ -43,6 +43,7 @@ export query mine(user: User, now: Now, db: State) -> List<Summary> {
 pub data Thread {
   request: Summary,
   replies: List<ShownReply>,
+  readers: Readers,
   version: Version,
   contact: Text?,
   may_manage: Bool,
@@ -55,6 +56,7 @@ export query thread(user: User, now: Now, db: State, id: Text) -> Thread {
   Thread {
     request: shown.summary(db, viewer, id, request) else panic("they may read it"),
     replies: shown.replies(db, viewer, id),
+    readers: access.readers(request, now),
     version: Version { id, revision: request.revision },
     contact: access.contact(db, viewer, id),
     may_manage: access.may(viewer, request, :manage),

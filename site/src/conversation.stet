@@ -4,6 +4,7 @@ import calls
 import icons { Icon }
 import widgets/dialog
 import ../../share/dates
+import ../../src/access { Readers }
 import ../../src/replies
 import ../../src/requests { Thread }
 import ../../src/shown { ShownReply, Summary }
@@ -15,7 +16,7 @@ pub view Conversation(thread: Thread) {
     <ol class="replies" tabindex="-1">
       for reply in thread.replies { <ReplyRow id={thread.request.id} reply={reply}/> }
     </ol>
-    <ReplyForm request={thread.request}/>
+    <ReplyForm request={thread.request} readers={thread.readers}/>
   </section>
 }
 
@@ -64,12 +65,16 @@ const news_warning =
   "The four Sundays will be counted as if this news had never come, so the request may drop off."
 
 // The two kinds have a button each, so that neither can be sent by default.
-view ReplyForm(request: Summary) {
-  live audience = calls.deciding_on(request.consent)
+view ReplyForm(request: Summary, readers: Readers) {
+  live audience = calls.deciding_on(readers)
+
+  // A reload forgets the decision. With this in the key, words that were typed for other readers
+  // are then quoted, and not put back ready to send.
+  var first_readers = readers
 
   <form
     class="card"
-    key={request.id}
+    key={(request.id, @first_readers)}
     on.submit={
       await Server.replies.add(request.id, @audience.seen, form)
       form.reset()
@@ -79,7 +84,7 @@ view ReplyForm(request: Summary) {
       "Your reply"
       <textarea name="text" rows="3" required></textarea>
     </label>
-    <small id="readers" class="muted">{readers(request)}</small>
+    <small id="readers" class="muted">{who_reads(readers, request.first_name)}</small>
     <div class="kinds">
       <div>
         <button name="kind" value="encouragement">
@@ -95,11 +100,11 @@ view ReplyForm(request: Summary) {
   </form>
 }
 
-fn readers(request: Summary) -> Text {
-  if request.consent is :full_story and request.standing.is_current() {
+fn who_reads(readers: Readers, first_name: Str) -> Text {
+  if readers is :every_member {
     "Every member can read this, and the latest news is read aloud on Sunday."
   } else {
-    "This stays private, unless {request.first_name} later agrees to share the full story."
+    "This stays private, unless {first_name} later agrees to share the full story."
   }
 }
 
