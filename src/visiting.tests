@@ -1,7 +1,7 @@
 import test_tabs { css }
-import server/scenarios { anonymous, becomes_true }
+import server/scenarios { anonymous, becomes_true, wait }
 import ./account { signed_in }
-import ./chapel { agreed, ann_bo_and_vi, post, record, skip_days, thread }
+import ./chapel { agreed, ann_bo_and_vi, post, record, reply, skip_days, thread }
 import ./main { play }
 import ./people { invited }
 
@@ -115,5 +115,18 @@ test "a visitor who stands down sees only what a member does" {
     tom = agreed(ann, vi, "Tom", :nothing)
     signed_in("steward").send(Server.people.set_role(vi_id, :member))
     expect thread(vi, tom) fails e and e.kind is :not_found
+  })
+}
+
+test "someone's encouragement doesn't hold up a request for nothing to be shared" with test_tabs {
+  play(() => {
+    (ann, bo, vi) = ann_bo_and_vi()
+    tom = agreed(ann, vi, "Tom", :full_story)
+    tab = vi.open_tab("/requests/{tom}")
+    reply(bo, tom, :encouragement, "Get well soon.")
+    wait(3s)
+    tab.click("Nothing shared")
+    tab.click("Record their answer")
+    expect thread(bo, tom) fails e and e.kind is :not_found
   })
 }
