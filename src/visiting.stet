@@ -24,7 +24,7 @@ export mutation record_consent(
 
   // A "yes" is only for what the visitor saw, and a "no" is never held up.
   claim if succeeds and answer is not :nothing { found?.revision == seen.value.revision }
-  claim if user.role == 1 and answer is :nothing {
+  claim if user.role == 1 and says_less(answer, found?.consent) {
     succeeds == (found is some(it) and it.is_current(sundays.day_of(old tx.now)))
   }
 
@@ -49,6 +49,10 @@ export mutation record_consent(
   request.revision += 1
   db.requests.put(id, request)
   add_visit(edit db, id, Visit { visitor_id: user.id, at: tx.now, answer, note })
+}
+
+spec fn says_less(answer: Consent, was: Consent?) -> Bool {
+  answer is :nothing or (answer is :first_name and was == :full_story)
 }
 
 const changed_meanwhile = "This request has just changed. Please read it again before you share it."

@@ -130,3 +130,26 @@ test "someone's encouragement doesn't hold up a request for nothing to be shared
     expect thread(bo, tom) fails e and e.kind is :not_found
   })
 }
+
+test "after a change that the visitor may have missed, only an answer that shares less is saved"
+    with test_tabs {
+  set_time_limit(2m)
+  was: Consent = each(:not_asked, :full_story, :first_name, :nothing)
+  (answer, is_following) = (each(Consent.full_story, :first_name, :nothing), each(true, false))
+  play(() => {
+    (ann, _, vi) = ann_bo_and_vi()
+    tom = post(ann, "Tom")
+    if was is not :not_asked { record(vi, tom, was) }
+    tab = vi.open_tab("/requests/{tom}")
+    if not is_following { tab.set_network(:offline) }
+    reply(ann, tom, :encouragement, "Get well soon.")
+    wait(3s)
+    tab.set_network(:ok)
+    tab.click(answer.label())
+    tab.click("Record their answer")
+    wait(10s)
+
+    shares_less = answer is :nothing or (was, answer) == (:full_story, :first_name)
+    expect thread(vi, tom).request.consent == if shares_less { answer } else { was }
+  })
+}
