@@ -16,7 +16,7 @@ Open http://127.0.0.1:8080 and sign in with those, as the steward. Under People,
 
 **Consent**
 - Only a pastoral visitor records consent, only for a request that's current, and always with a line in the notes in their own name. The writer can only cause a "yes" to be asked for again.
-- The answer that's saved is the one that the visitor gave. A "yes" is refused if the story, the replies or the consent have changed since they saw the request. A "nothing" is always accepted for a current one.
+- The answer that's saved is the one that the visitor gave. For a current request, a "nothing" is always accepted, and so is a first name in place of the full story. Any other "yes" is refused if the story, the replies or the consent have changed since they saw the request.
 - A change to the name or the story never leaves a request shared.
 - A reply is refused if every member could read it and the page says that it was written to be private. That the page says so truly is only tested.
 

@@ -8,6 +8,11 @@ pub fn Consent.is_shared(self) -> Bool {
   self is :full_story | :first_name
 }
 
+// An answer like this can't share anything new, so it never waits for the visitor to look again.
+pub fn Consent.takes_back(self, current: Consent) -> Bool {
+  self is :nothing or (self is :first_name and current is :full_story)
+}
+
 pub table Consent.label(self) -> Str {
   :not_asked  => "Not asked yet"
   :full_story => "Full story"

@@ -22,8 +22,11 @@ export mutation record_consent(
   spec found = old db.requests.row(seen.value.id)
   claim if succeeds { db.requests.row(seen.value.id)?.consent == answer }
 
-  // A "yes" is only for what the visitor saw, and a "no" is never held up.
-  claim if succeeds and answer is not :nothing { found?.revision == seen.value.revision }
+  // A "yes" is only for what the visitor saw, and a wish to say less is never held up.
+  claim if succeeds and not says_less(answer, found?.consent) {
+    found?.revision == seen.value.revision
+  }
+
   claim if user.role == 1 and says_less(answer, found?.consent) {
     succeeds == (found is some(it) and it.is_current(sundays.day_of(old tx.now)))
   }
@@ -39,9 +42,8 @@ export mutation record_consent(
     fail calls.invalid("Choose what they said.", field: "answer")
   }
 
-  // Consent is for what the visitor had in front of them. But a "no" can't share anything, so it
-  // never has to wait.
-  if answer.is_shared() {
+  // Consent is for what the visitor had in front of them.
+  if not answer.takes_back(request.consent) {
     seen.check_unchanged(Version { id, revision: request.revision }, message: changed_meanwhile)
   }
 
@@ -51,6 +53,7 @@ export mutation record_consent(
   add_visit(edit db, id, Visit { visitor_id: user.id, at: tx.now, answer, note })
 }
 
+// This doesn't ask `takes_back`, or one slip there would change both the code and its claims.
 spec fn says_less(answer: Consent, was: Consent?) -> Bool {
   answer is :nothing or (answer is :first_name and was == :full_story)
 }

@@ -1,7 +1,8 @@
 // Where a visitor records what the person said.
-import calls
+import calls { Seen }
 import widgets/toasts
 import ../../share/consent { Consent }
+import ../../share/words { Note }
 import ../../src/requests { Thread }
 import ../../src/visiting
 import ./layout { Field }
@@ -11,11 +12,22 @@ pub view ConsentForm(thread: Thread) {
   live name = thread.request.first_name
   live is_first_time = thread.request.consent is :not_asked
 
+  fn record(answer: Consent, note: Note) {
+    seen = if answer.takes_back(thread.request.consent) {
+      // allow(unchecked-edit): stopping this answer would leave a withdrawn story on the board.
+      Seen.of(thread.version)
+    } else {
+      @decision.seen
+    }
+
+    await Server.visiting.record_consent(seen, answer, note)
+  }
+
   <form
     class="card"
     key={thread.request.id}
     on.submit={
-      await Server.visiting.record_consent(@decision.seen, form)
+      await record(form)
       form.reset()
       toasts.show("Their answer has been recorded.", kind: :success)
     }
