@@ -5,6 +5,7 @@ import ./account { signed_in }
 import ./chapel { agreed, ann_bo_and_vi, post, reply, skip_days, thread }
 import ./main { play }
 import ./managing
+import ./replies
 
 with scenarios
 
@@ -46,6 +47,21 @@ test "the warning lasts from Monday to Sunday, and the reminder for a fortnight 
       skip_days(days)
       found = vi.send(Server.desk.errands())
       expect (found.about_to_drop.size, found.just_dropped.size) == (about_to_drop, just_dropped)
+    }
+  })
+}
+
+test "a request that drops off because its news is removed stays on the desk for a fortnight" {
+  play(() => {
+    (ann, bo, vi) = ann_bo_and_vi()
+    tom = agreed(ann, vi, "Tom", :full_story)
+    skip_days(27)
+    reply(bo, tom, :news, "He's home.")
+    skip_days(18)
+    bo.send(Server.replies.remove(tom, thread(bo, tom).replies[0].number))
+    for (days, just_dropped) in [(0, 1), (13, 1), (1, 0)] {
+      skip_days(days)
+      expect vi.send(Server.desk.errands()).just_dropped.size == just_dropped
     }
   })
 }
