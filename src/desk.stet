@@ -34,7 +34,7 @@ pub fn is_about_to_drop(request: Request, today: Day) -> Bool {
 }
 
 // These stay on the desk for a fortnight, in case the visitor was away.
-fn has_just_dropped(request: Request, today: Day) -> Bool {
+pub fn has_just_dropped(request: Request, today: Day) -> Bool {
   not request.is_closed and 0 < today - sundays.last_sunday(request.heard_on()) <= 14
 }
 
@@ -51,6 +51,16 @@ export query errands(user: User, now: Now, db: State) -> Desk {
         (request.consent is not :not_asked or result.to_ask.any(it => it.request.id == id))
           and (today + 7 <= sundays.last_sunday(request.heard_on())
             or result.about_to_drop.any(it => it.request.id == id))
+      }
+    }
+  }
+
+  claim if succeeds {
+    every id: Text {
+      if db.requests.row(id) is some(request)
+          and access.saved_story(db, id) is not none
+          and has_just_dropped(request, today) {
+        result.just_dropped.any(it => it.request.id == id)
       }
     }
   }

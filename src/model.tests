@@ -40,6 +40,7 @@ data Model {
   is_closed: Bool = false,
   is_deleted: Bool = false,
   today: Int = 0,
+  dropped_on: Int = 0,  // the day on which it last went from current to not
 }
 
 fn Model.latest_news(self) -> Said? { @replies.last_where(it => it.kind is :news) }
@@ -60,6 +61,16 @@ fn Model.is_on_board_as(self, consent: Consent) -> Bool {
 
 fn Model.may_read(self, person: Person) -> Bool {
   not @is_deleted and (person is :ann | :vi or @is_on_board_as(:full_story))
+}
+
+fn Model.pass_a_day(edit self) {
+  was_current = @sundays_left() > 0
+  @today += 1
+  if was_current and @sundays_left() == 0 { @dropped_on = @today }
+}
+
+fn Model.has_just_dropped(self) -> Bool {
+  @sundays_left() == 0 and not @is_closed and @today < @dropped_on + 14
 }
 
 fn Model.ask_again(edit self) {
@@ -92,6 +103,7 @@ fn Model.act(edit self, person: Person, deed: Deed, text: Str) -> Bool {
     :answer(_) | :close => return false
   }
 
+  if is_current and @sundays_left() == 0 { @dropped_on = @today }
   true
 }
 
@@ -137,6 +149,7 @@ fn expect_to_see(model: Model, person: Person, client: TestClient, id: Str) {
     errands = client.send(Server.desk.errands())
     expect errands.to_ask.size == Int(model.is_on_board_as(:not_asked))
     expect errands.about_to_drop.size == Int(model.sundays_left() == 1)
+    expect errands.just_dropped.size == Int(model.has_just_dropped())
   }
 }
 
@@ -154,7 +167,7 @@ fn play_history(first_answer: Answer, steps: [Step]) {
           == model.act(person, deed, text)
         :pause(pause) => {
           skip_days(pause.days)
-          model.today += pause.days
+          for _ in 0..pause.days { model.pass_a_day() }
           clients = everyone()  // A long history would outlast a sign-in.
         }
         :crash => {

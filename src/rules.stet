@@ -2,6 +2,7 @@
 // it was before the change and as it is after. A row is none before it's added and once it's gone.
 import server/private_rows { Private }
 import server/saved_state { Tx }
+import ./desk
 import ./roles
 import ./roles { Role }
 import ./state { News, Request, State }
@@ -179,6 +180,21 @@ pub fn nothing_drops_early(before: State, after: State, tx: Tx) -> Bool {
     if not is_current(previous, tx) or is_current(request, tx) or request.is_closed { return true }
     previous.latest_news is some(news) and not after.replies.has((id, news.number))
   })
+}
+
+// Removing news can end a request with no last week in which to call, or put its last Sunday long
+// ago. The visitor still has to hear that it has gone.
+pub fn nothing_slips_away(before: State, after: State, tx: Tx) -> Bool {
+  after.requests.all_changes(before.requests, (_, old_request, new_request) => {
+    (some(previous), some(request)) = (old_request, new_request) else return true
+    not is_current_or_just_dropped(previous, tx)
+      or is_current_or_just_dropped(request, tx)
+      or request.is_closed
+  })
+}
+
+fn is_current_or_just_dropped(request: Request, tx: Tx) -> Bool {
+  is_current(request, tx) or desk.has_just_dropped(request, sundays.day_of(tx.now))
 }
 
 fn looks_after(request: Request, tx: Tx) -> Bool {

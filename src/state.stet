@@ -172,6 +172,12 @@ pub State is saved_state.Stored {
     )
     proved require kept_on_board
 
+    kept_in_sight = tx.keeps_rule(
+      "however a request drops off, it's kept on the visitor's desk",
+      rules.nothing_slips_away(before, after, tx),
+    )
+    proved require kept_in_sight
+
     kept_closed =
       tx.keeps_rule("only new news reopens a request", rules.only_news_reopens(before, after))
     proved require kept_closed
