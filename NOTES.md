@@ -42,7 +42,7 @@ Nobody joins without an invitation, and nobody sees anything without signing in.
 - Replies that were written in private are shown to everyone if the person later agrees to the full story. The reply form says so, and one that's still being typed then has to be sent again. A "yes" is refused if the request has changed since the visitor saw it.
 - The board and Sunday's list are the same for everyone. Stories come newest first, and first names in alphabetical order. Sunday's list has each story and its latest news, and no encouragement.
 - "I've prayed" lasts until Sunday is over. Those who can read the story see how many have, and never who.
-- The visitor's lists include requests that aren't shared, and keep one that has dropped off for a fortnight.
+- The visitor's lists include requests that aren't shared, and keep one that has dropped off for a fortnight from the day that it went, even if that was because its news was removed.
 - Visitors get an email at 8 on each morning that someone is waiting to be asked, and on Monday and Friday if a request is about to drop off. It has no names.
 - Deleting a request removes its replies and the visitors' notes too. Nothing is deleted just by being old.
 - A sign-in lasts six months, or three without a visit.

@@ -34,7 +34,7 @@ Those last two cover the queries that src/secrets.stet lists, which today are al
 - They're always counted from the latest news that's still there, or from the posting if there's none. News always restarts them, and encouragement never does.
 - A request drops off exactly when four whole Sundays have passed. No change ends it sooner, except closing it, deleting it or removing its latest news.
 - Only new news reopens a closed request. No change brings back a closed or dropped request with its "yes" still standing. A server's clock that's set back can.
-- A request counts as about to drop off for just its last week. The visitor's desk lists every one of those, and every one that's waiting to be asked about. That it lists no others, and those that have just dropped off, are only tested.
+- A request counts as about to drop off for just its last week. The visitor's desk lists every one of those, and every one that's waiting to be asked about. One that drops off because its news is removed goes on the desk's list of those that have just dropped off. That the desk lists no others, and keeps those for a fortnight, is only tested.
 
 **Who does what**
 - Nobody posts, replies or prays from another's account, or replies to a story that they may not read.

@@ -35,7 +35,7 @@ pub fn is_about_to_drop(request: Request, today: Day) -> Bool {
 
 // These stay on the desk for a fortnight, in case the visitor was away.
 pub fn has_just_dropped(request: Request, today: Day) -> Bool {
-  not request.is_closed and 0 < today - sundays.last_sunday(request.heard_on()) <= 14
+  not request.is_closed and not request.is_current(today) and today - request.last_day() <= 14
 }
 
 export query errands(user: User, now: Now, db: State) -> Desk {

@@ -61,7 +61,10 @@ export mutation remove(user: User, edit db: State, edit tx: Tx, id: Text, number
 
   db.replies.remove((id, number))
   was_current = request.is_current(viewer.today)
-  if request.latest_news?.number == number { request.latest_news = latest_news(db, viewer, id) }
+  if request.latest_news?.number == number {
+    request.kept_until = min(request.last_day(), viewer.today - 1)
+    request.latest_news = latest_news(db, viewer, id)
+  }
 
   // If the clock was once fast, what it goes back to may have a later date.
   if not was_current and request.is_current(viewer.today) { request.ask_again() }

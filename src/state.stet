@@ -22,7 +22,8 @@ pub data Request {
   consent: Consent = :not_asked,
   latest_news: News? = none,
   is_closed: Bool = false,
-  revision: Int = 0,  // This goes up with every change that could alter someone's decision.
+  revision: Int = 0,        // This goes up with every change that could alter someone's decision.
+  kept_until: Int? = none,  // the last day on which news that has been removed had it current
 }
 
 // Which of a request's replies is its latest news, and when that came.
@@ -36,6 +37,12 @@ pub fn Request.sundays_left(self, today: Day) -> Int {
 }
 
 pub fn Request.is_current(self, today: Day) -> Bool { @sundays_left(today) > 0 }
+
+// For one that has dropped off, the last day on which it was current.
+pub fn Request.last_day(self) -> Int {
+  last_sunday = sundays.last_sunday(@heard_on())
+  max(last_sunday, @kept_until else last_sunday)
+}
 
 // Sets aside a "yes" that may no longer hold. A "nothing" stands, so that nobody is pestered.
 pub fn Request.ask_again(edit self) {

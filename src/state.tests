@@ -240,6 +240,24 @@ test "news that has been removed doesn't count, and the news before it does" {
   expect is_allowed("bo", before: state_with_news(), db => remove_reply(edit db, 2))
 }
 
+test "however a request drops off, it's kept on the visitor's desk" {
+  var old_story = sample_state(:full_story, days_ago: 60)
+  add_reply(edit old_story, 2, "bo", :news, at: earlier_news.at)
+  count_from(edit old_story, earlier_news)
+  is_kept = each(true, false)
+  broken = broken_rule("bo", before: old_story, db => {
+    remove_reply(edit db, 2)
+    count_from(edit db, none)
+    if is_kept {
+      change(edit db, it => { it.kept_until = sundays.day_of(now) - 1 })
+    }
+  })
+
+  expect if is_kept { broken is none } else { broken == desk_rule }
+}
+
+const desk_rule = "however a request drops off, it's kept on the visitor's desk"
+
 fn reopen(edit db: State) {
   change(edit db, it => { it.is_closed = false })
 }
