@@ -38,6 +38,15 @@ test "a new phone number needs no new consent, and members never get it" {
   })
 }
 
+test "a stray space after a name doesn't take a request off the board" {
+  play(() => {
+    (ann, bo, vi) = ann_bo_and_vi()
+    tom = agreed(ann, vi, "Tom", :full_story)
+    change_to(ann, tom, Details { ..about("Tom "), contact: "Ring Ward 4." })
+    expect thread(bo, tom).request.name == "Tom Pugh"
+  })
+}
+
 test "rewording doesn't set aside a request for nothing to be shared" {
   play(() => {
     (ann, _, vi) = ann_bo_and_vi()

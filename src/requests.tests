@@ -3,6 +3,7 @@ import server/scenarios
 import ./account { joined }
 import ./chapel { agreed, ann_bo_and_vi, post, skip_days }
 import ./main { play }
+import ./managing
 
 test "a member asks for prayer, and only they find it under their own" with scenarios, test_tabs {
   play(() => {
@@ -52,5 +53,13 @@ test "the server itself refuses a first name that says more" with scenarios {
       answer = ann.post("/_calls/requests/post", "\{\"details\":{details}}")
       expect (answer.status() == 200) == is_accepted
     }
+  })
+}
+
+test "a first name can't carry a megabyte of spaces into the store" with scenarios {
+  play(() => {
+    ann = joined("ann")
+    tom = post(ann, "Tom" + " ".repeat(1_000_000))
+    expect ann.send(Server.managing.editable(tom)).details.first_name.size == 3
   })
 }
