@@ -1,9 +1,14 @@
+import calls { Edit, Seen }
+import json
 import test_tabs { css }
-import server/scenarios
+import server/scenarios { Call, stored_rows }
 import ./account { joined }
-import ./chapel { agreed, ann_bo_and_vi, post, skip_days }
+import ./chapel { about, agreed, ann_bo_and_vi, post, skip_days, thread }
 import ./main { play }
 import ./managing
+import ./people
+import ./replies
+import ./visiting
 
 test "a member asks for prayer, and only they find it under their own" with scenarios, test_tabs {
   play(() => {
@@ -61,5 +66,33 @@ test "a first name can't carry a megabyte of spaces into the store" with scenari
     ann = joined("ann")
     tom = post(ann, "Tom" + " ".repeat(1_000_000))
     expect ann.send(Server.managing.editable(tom)).details.first_name.size == 3
+  })
+}
+
+test "however a text is padded, no call saves more than a few pages of it" with scenarios {
+  (spaces, is_in_front) = (each(" ", "\n", "\u{a0}").repeat(20_000), each(true, false))
+  play(() => {
+    (ann, _, vi) = ann_bo_and_vi()
+    tom = post(ann, "Tom")
+    (shown, wording) = (thread(vi, tom), about("Tom"))
+    calls = [
+      vi.new_call(Server.requests.post(Details { ..wording, first_name: "Word" })),
+      vi.new_call(Server.requests.post(Details { ..wording, surname: "Word" })),
+      vi.new_call(Server.requests.post(Details { ..wording, contact: "Word" })),
+      vi.new_call(Server.requests.post(about("Tom", "Word"))),
+      vi.new_call(Server.visiting.record_consent(Seen.of(shown.version), :nothing, "Word")),
+      vi.new_call(Server.visiting.add_note(tom, "Word")),
+      vi.new_call(Server.replies.add(tom, Seen.of(shown.readers), :news, "Word")),
+      vi.new_call(Server.managing.change(tom, Edit.of(about("Tom"), about("Word")))),
+      vi.new_call(Server.people.invite("Word", "cy@example.com", :member)),
+    ]
+
+    padded = json.encode(if is_in_front { "{spaces}Word" } else { "Word{spaces}" })
+    for call in calls {
+      expect call.body.contains(`"Word"`)
+      expect Call { ..call, body: call.body.replace(`"Word"`, padded) }.send().status() is 200 | 400
+    }
+
+    expect stored_rows().all(row => row.value.size < 10_000)
   })
 }

@@ -75,6 +75,23 @@ pub fn new_words_are_not_shared(before: State, after: State) -> Bool {
   })
 }
 
+// Nobody is taken off the board and asked again about words that read as they did.
+pub fn consent_is_not_lost(before: State, after: State, tx: Tx) -> Bool {
+  after.requests.all_changes(before.requests, (id, old_request, new_request) => {
+    (some(previous), some(request)) = (old_request, new_request) else return true
+    if previous.consent is :not_asked or request.consent is not :not_asked { return true }
+    not is_current(previous, tx) or not reads_the_same(before, after, id)
+  })
+}
+
+fn reads_the_same(before: State, after: State, id: Str) -> Bool {
+  (some(old_row), some(new_row)) = (before.stories.get(id), after.stories.get(id)) else return true
+  (some(was), some(story)) = (opened(id, old_row), opened(id, new_row)) else return true
+  was.first_name.trim() == story.first_name.trim()
+    and was.surname.trim() == story.surname.trim()
+    and was.text.trim() == story.text.trim()
+}
+
 // All that another member can do to a request's own row is bring news of it.
 pub fn only_its_keepers_change_a_request(before: State, after: State, tx: Tx) -> Bool {
   after.stories.all_changes(before.stories, (id, _, _) => is_keeper(before, after, id, tx))

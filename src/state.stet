@@ -147,6 +147,12 @@ pub State is saved_state.Stored {
     )
     proved require kept_wording
 
+    kept_yes = tx.keeps_rule(
+      "a yes is only set aside for new words, or once the request has left the board",
+      rules.consent_is_not_lost(before, after, tx),
+    )
+    proved require kept_yes
+
     kept_keepers = tx.keeps_rule(
       "only its writer or a visitor changes, closes or deletes a request",
       rules.only_its_keepers_change_a_request(before, after, tx),

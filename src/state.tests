@@ -156,8 +156,9 @@ test "a change to a request, its story or its replies raises its revision" {
   expect slipped_in == rule
 }
 
+// The request has dropped off, so there's a reason to ask again.
 fn writer_changes(from: Consent, to: Consent) -> Text? {
-  broken_rule("ann", before: sample_state(from), db => set_consent(edit db, to))
+  broken_rule("ann", before: sample_state(from, days_ago: 30), db => set_consent(edit db, to))
 }
 
 test "anyone else can only set aside a yes" {
@@ -321,6 +322,19 @@ test "nobody's story is shared in words that they weren't asked about" {
   })
 }
 
+test "a yes is only set aside for new words, or once the request has left the board" {
+  rule = "a yes is only set aside for new words, or once the request has left the board"
+  (user_id, shared) = (each("ann", "vi"), sample_state(each(:full_story, :first_name)))
+  expect broken_rule(user_id, before: shared, db => set_consent(edit db, :not_asked)) == rule
+
+  respaced = broken_rule(user_id, before: shared, db => {
+    db.stories.put("tom", Private("tom", Story { first_name: "Tom ", surname: " ", text: "Ill\n" }))
+    set_consent(edit db, :not_asked)
+  })
+
+  expect respaced == rule
+}
+
 fn erase(edit db: State) {
   db.requests.remove("tom")
   db.stories.remove("tom")
@@ -331,11 +345,11 @@ test "only its writer or a visitor changes, closes or deletes a request" {
   rule = "only its writer or a visitor changes, closes or deletes a request"
   user_id = each("ann", "vi", "bo", "stu")
   expected: Text? = if user_id is "ann" | "vi" { none } else { rule }
-  shared = sample_state(:full_story)
+  lapsed = sample_state(:full_story, days_ago: 30)
   expect broken_rule(user_id, db => reword(edit db)) == expected
   expect broken_rule(user_id, db => db.contacts.put("tom", Private("tom", "Ring"))) == expected
   expect broken_rule(user_id, db => change(edit db, it => { it.is_closed = true })) == expected
-  expect broken_rule(user_id, before: shared, db => set_consent(edit db, :not_asked)) == expected
+  expect broken_rule(user_id, before: lapsed, db => set_consent(edit db, :not_asked)) == expected
   expect broken_rule(user_id, db => erase(edit db)) == expected
 }
 
