@@ -17,7 +17,7 @@ Open http://127.0.0.1:8080 and sign in with those, as the steward. Under People,
 **Consent**
 - Only a pastoral visitor records consent, only for a request that's current, and always with a line in the notes in their own name. The writer can only cause a "yes" to be asked for again.
 - The answer that's saved is the one that the visitor gave. For a current request, a "nothing" is always accepted, and so is a first name in place of the full story. Any other "yes" is refused if the story, the replies or the consent have changed since they saw the request.
-- A change to the name or the story never leaves a request shared.
+- A change to the name or the story never leaves a request shared. While a request is current, nothing else has the person asked again, and spaces round the words don't count as a change.
 - A reply is refused if every member could read it and the page says that it was written to be private. That the page says so truly is only tested.
 
 **Who sees what**
@@ -51,7 +51,7 @@ The claims about the board and the desk take it that each request has its story.
 `stet test` runs the real page against the real server, as several people.
 
 - That nothing else gives a secret away, such as a count, an order or a mutation's refusal. src/privacy.tests plays each scene with the secret and without it, and compares all that outsiders are sent. Its secrets are a request that's waiting, refused, reworded, closed, dropped off or brought back; the surname, story, writer, date, news and prayers under first-name consent; contact details; the notes; and who prayed. It doesn't compare how long a reply takes.
-- That what should be accepted is, and that nobody is asked again needlessly. src/model.tests compares generated histories of a request with a plain model.
+- That what should be accepted is. src/model.tests compares generated histories of a request with a plain model.
 - All that the screens show, including the wording of Sunday's list, and the emails.
 - Accounts, screens that are out of date, people acting at once, lost replies, crashes and restarts.
 

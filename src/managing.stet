@@ -17,6 +17,11 @@ export query editable(user: User, now: Now, db: State, id: Text) -> Editable {
 }
 
 fn saved_details(db: State, viewer: Viewer, id: Str) -> Details {
+  claim access.saved_story(db, id) is some(story)
+    and result.first_name.trim() == story.first_name.trim()
+    and result.surname.trim() == story.surname.trim()
+    and result.story.trim() == story.text.trim()
+
   Story { first_name, surname, text } = access.story(db, viewer, id) else panic("they manage it")
   Details { first_name, surname, story: text, contact: access.contact(db, viewer, id) else "" }
 }
@@ -35,14 +40,22 @@ export mutation change(
   db.contacts.put(id, Private(id, details.contact))
 
   // The person agreed to the old words, and not to these.
-  if Story(details) != Story(saved) {
+  story = Story(details)
+  if story != Story(saved) {
+    prove story.first_name.trim() != saved.first_name.trim()
+      or story.surname.trim() != saved.surname.trim()
+      or story.text.trim() != saved.story.trim()
     request.ask_again()
     request.revision += 1
     db.requests.put(id, request)
-    db.stories.put(id, Private(id, Story(details)))
+    db.stories.put(id, Private(id, story))
+    prove access.saved_story(db, id) is some(new_story)
+      and new_story.first_name.trim() == Story(details).first_name.trim()
+      and new_story.surname.trim() == Story(details).surname.trim()
+      and new_story.text.trim() == Story(details).text.trim()
   }
 
-  details
+  saved_details(db, viewer, id)
 }
 
 export mutation close(user: User, edit db: State, edit tx: Tx, seen: Seen<Version>) {

@@ -20,9 +20,9 @@ Posting is backend.Change {
     // The contact details don't get into the story, where members might read them.
     claim succeeds
       and access.saved_story(db, result) is some(story)
-      and story.first_name == @details.first_name
-      and story.surname == @details.surname
-      and story.text == @details.story
+      and story.first_name == @details.first_name.trim()
+      and story.surname == @details.surname.trim()
+      and story.text == @details.story.trim()
 
     db.requests.insert(@id, Request { writer_id: user.id, posted_at: tx.now })
     db.stories.insert(@id, Private(@id, Story(@details)))
