@@ -1,4 +1,4 @@
-import server/scenarios { checkpoint, wait }
+import server/scenarios { checkpoint, set_peer, wait }
 import ./account { signed_in }
 import ./chapel { agreed, ann_bo_and_vi, post, record, skip_days }
 import ./main { play }
@@ -43,5 +43,18 @@ test "they're warned on the Monday and the Friday before a request drops off" {
     }
 
     expect warned_on == [22, 26]
+  })
+}
+
+test "Friday's warning still arrives if the mail relay is down until Saturday" {
+  play(() => {
+    (ann, _, vi) = ann_bo_and_vi()
+    _ = agreed(ann, vi, "Tom", :first_name)
+    skip_days(24)
+    wait(1m)
+    set_peer("smtp", :down)
+    expect next_days_mail().is_empty()
+    set_peer("smtp", :ok)
+    expect next_days_mail() is [text] and text.starts_with("1 request will drop off")
   })
 }
