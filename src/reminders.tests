@@ -58,3 +58,36 @@ test "Friday's warning still arrives if the mail relay is down until Saturday" {
     expect next_days_mail() is [text] and text.starts_with("1 request will drop off")
   })
 }
+
+test "an outage only delays a warning, whichever days it covers, and adds none" {
+  set_time_limit(2m)
+  (first_day, days, is_someone_waiting) = (each(21..=26), each(1, 2), each(true, false))
+  play(() => {
+    (ann, _, vi) = ann_bo_and_vi()
+    _ = agreed(ann, vi, "Tom", :first_name)
+    skip_days(19)
+    if is_someone_waiting { _ = post(ann, "Una") }
+    wait(1m)
+
+    var is_owed = false
+    for day_of_march in 21..=28 {
+      is_down = first_day <= day_of_march < first_day + days
+      is_owed = is_owed or day_of_march is 22 | 26
+      if is_down { set_peer("smtp", :down, optional: true) }  // Some days have no mail.
+      since = checkpoint()
+      skip_days(1)
+      wait(1m)
+
+      // It comes back after the morning's mail was due, in time for the next try.
+      if day_of_march == first_day + days {
+        set_peer("smtp", :ok, optional: true)
+        wait(15m)
+      }
+
+      sent = since.outgoing_calls("MAIL vi@example.com")
+      warnings = sent.count(it => it.contains("1 request will drop off"))
+      expect warnings == Int(is_owed and not is_down)
+      is_owed = is_owed and is_down
+    }
+  })
+}
