@@ -43,6 +43,6 @@ Nobody joins without an invitation, and nobody sees anything without signing in.
 - The board and Sunday's list are the same for everyone. Stories come newest first, and first names in alphabetical order. Sunday's list has each story and its latest news, and no encouragement.
 - "I've prayed" lasts until Sunday is over. Those who can read the story see how many have, and never who.
 - The visitor's lists include requests that aren't shared, and keep one that has dropped off for a fortnight from the day that it went, even if that was because its news was removed.
-- Visitors get an email at 8 on each morning that someone is waiting to be asked, and on Monday and Friday if a request is about to drop off. It has no names.
+- Visitors get an email at 8 on each morning that someone is waiting to be asked, and on Monday and Friday if a request is about to drop off. It has no names. One that the mail relay can't take is tried for three days, but a day on which the server itself is off has none.
 - Deleting a request removes its replies and the visitors' notes too. Nothing is deleted just by being old.
 - A sign-in lasts six months, or three without a visit.

@@ -22,7 +22,8 @@ pub fn queue_each_morning() {
 }
 
 fn queue_if_needed(edit db: State, edit tx: Tx) {
-  if reasons(db, sundays.day_of(tx.now)).is_empty() { return }
+  today = sundays.day_of(tx.now)
+  if reasons(db, today, today).is_empty() { return }
   for visitor in tx.members.list().items.filter(is_serving) {
     if Reminders {}.count_for(tx, visitor.id) == 0 {
       Reminders {}.add(edit tx, visitor.id, visitor.id)
@@ -35,8 +36,9 @@ fn is_serving(member: Member) -> Bool {
 }
 
 // Someone who is waiting to be asked is mentioned every day. Those who are about to drop off are
-// mentioned on Monday, which leaves a week for calling, and again on Friday.
-fn reasons(db: State, today: Day) -> List<Text> {
+// mentioned on Monday, which leaves a week for calling, and again on Friday. A mail that has been
+// held up since `due_on` stands in for those of the days between.
+fn reasons(db: State, due_on: Day, today: Day) -> List<Text> {
   requests = db.requests.all().values()
   to_ask = requests.count(request => desk.needs_asking(request, today))
   to_call = requests.count(request => desk.is_about_to_drop(request, today))
@@ -46,7 +48,7 @@ fn reasons(db: State, today: Day) -> List<Text> {
     lines.push("{to_ask.with_noun("request is", "requests are")} waiting for consent.")
   }
 
-  if to_call > 0 and sundays.date_of(today).weekday() is 1 | 5 {
+  if to_call > 0 and has_warning_day(due_on, today) {
     lines.push(
       "{to_call.with_noun("request", "requests")} will drop off after Sunday without news."
     )
@@ -55,17 +57,25 @@ fn reasons(db: State, today: Day) -> List<Text> {
   lines
 }
 
+fn has_warning_day(first: Day, last: Day) -> Bool {
+  for day in first..=last {
+    if sundays.date_of(day).weekday() is 1 | 5 { return true }
+  }
+
+  false
+}
+
 // Sends the reminders until the server stops. account_mail.stet logs any fault in the settings.
 pub fn send_queued() {
   mailer = mail_settings.mailer() catch _ { return }
   site_url = mail_settings.site_url() catch _ { return }
-  Reminders {}.run_calls(database, :one_peer, job => send(mailer, site_url, job.value))
+  Reminders {}.run_calls(database, :one_peer, job => send(mailer, site_url, job))
 }
 
 // If this fails, it's called again later, so it looks afresh at who they are and what there is.
-fn send(mailer: Mailer, site_url: Href, visitor_id: Str) {
-  visitor = database.members().get(visitor_id) else return
-  lines = reasons(database.state(), sundays.day_of(Clock.now()))
+fn send(mailer: Mailer, site_url: Href, job: jobs.Job<Text>) {
+  visitor = database.members().get(job.value) else return
+  lines = reasons(database.state(), sundays.day_of(job.added_at), sundays.day_of(Clock.now()))
   if lines.is_empty() or not is_serving(visitor) { return }
 
   address = smtp.Address.parse_international(visitor.name)
