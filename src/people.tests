@@ -1,5 +1,5 @@
 import test_tabs { css }
-import server/scenarios { TestClient, anonymous, checkpoint }
+import server/scenarios { TestClient, anonymous, checkpoint, move_clock }
 import ./account { mailed_code, signed_in }
 import ./main { play }
 import ./people
@@ -96,5 +96,15 @@ test "a visitor can correct or withdraw an invitation, but can't rename someone 
     expect vi.send(Server.people.invite("Bo", "ann@example.com", :member)) fails e
       and e.code == "taken"
     expect ann.send(Server.account.me()).name == "ann"
+  })
+}
+
+test "the steward is still warned once the only visitor's invitation has expired"
+    with scenarios, test_tabs {
+  play(() => {
+    steward = signed_in("steward")
+    steward.send(Server.people.invite("vi", "vi@example.com", :visitor))
+    move_clock(24h * 30)
+    expect steward.open_tab("/people").count(css(".alert")) == 1
   })
 }
