@@ -1,6 +1,7 @@
 import test_tabs { css }
 import server/scenarios { TestClient, anonymous, checkpoint, move_clock }
 import ./account { mailed_code, signed_in }
+import ./desk
 import ./main { play }
 import ./people
 import ./reset
@@ -106,5 +107,28 @@ test "the steward is still warned once the only visitor's invitation has expired
     steward.send(Server.people.invite("vi", "vi@example.com", :visitor))
     move_clock(24h * 30)
     expect steward.open_tab("/people").count(css(".alert")) == 1
+  })
+}
+
+test "the steward is warned exactly when nobody could open the visitor's desk"
+    with scenarios, test_tabs {
+  (role, has_accepted) = (each(Role.member, :visitor, :steward), each(true, false))
+  is_disabled = each(true, false)
+  play(() => {
+    steward = signed_in("steward")
+    if has_accepted {
+      _ = invited("vi", role)
+    } else {
+      steward.send(Server.people.invite("vi", "vi@example.com", role))
+    }
+
+    if is_disabled {
+      steward.send(Server.people.set_disabled(id_of(steward, "vi"), true))
+    }
+
+    login = anonymous().post_call(Server.account.sign_in("vi@example.com", "a-password"))
+    can_visit =
+      login.status() == 200 and signed_in("vi").post_call(Server.desk.count()).status() == 200
+    expect steward.open_tab("/people").count(css(".alert")) == Int(not can_visit)
   })
 }
