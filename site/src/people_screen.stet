@@ -55,9 +55,9 @@ view PeopleScreen() at "/people" in Shell {
       <Icon name={icons.user_plus}/>"Invite someone"
     </button>
   </header>
-  if not @everyone.any(it => it.role is :visitor and not it.is_disabled) {
+  if not @everyone.any(it => it.role is :visitor and not it.is_disabled and not it.is_invited) {
     <p class="alert warning">
-      "There's no pastoral visitor yet. Nothing can reach the board until one records consent."
+      "There's no pastoral visitor yet. Nothing can reach the board until one has joined, and records consent."
     </p>
   }
   <DataTable table={@table} label="People">
