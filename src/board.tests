@@ -3,6 +3,7 @@ import server/scenarios { becomes_true }
 import ./account { joined, signed_in }
 import ./chapel { agreed, ann_bo_and_vi, post, record, reply, skip_days }
 import ./main { play }
+import ./people { invited }
 
 with scenarios
 
@@ -80,5 +81,19 @@ test "a list that's open in the pulpit follows a change of mind" with test_tabs 
     record(vi, tom, :first_name)
     expect becomes_true(5s, () => tab.is_visible("We remember by name Tom."))
     expect not tab.screen().contains("Pugh")
+  })
+}
+
+test "the board leaves the screen of a member who has been disabled" with test_tabs {
+  play(() => {
+    ((ann, _, vi), (cy, cy_id)) = (ann_bo_and_vi(), invited("cy"))
+    _ = agreed(ann, vi, "Tom", :full_story)
+    tab = cy.open_tab("/")
+    expect tab.is_visible("Tom Pugh")
+    vi.send(Server.people.set_disabled(cy_id, true))
+    expect becomes_true(5s, () => tab.is_visible("Your session has ended."))
+    expect not tab.screen().contains("Pugh")
+    tab.click("Start afresh")
+    expect tab.is_visible("Sign in") and not tab.is_visible("Your session has ended.")
   })
 }

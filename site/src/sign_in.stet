@@ -90,7 +90,7 @@ pub view SignInAgain() {
     // This follows the form so that it doesn't get the focus, where a typed space would press it.
     <div class="row">
       <p>"Your session has ended."</p>
-      <button class="end" on.click={Nav.reload()}>"Continue as a visitor"</button>
+      <button class="end" on.click={Nav.reload()}>"Start afresh"</button>
     </div>
   </dialog>
 }
