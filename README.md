@@ -40,7 +40,7 @@ Those last two cover the queries that src/secrets.stet lists, which today are al
 - Nobody posts, replies or prays from another's account, or replies to a story that they may not read.
 - Only its writer or a visitor changes, closes or deletes a request, and deleting one removes all its rows. Only its author or a visitor removes a single reply.
 
-The claims about the board and the desk take it that each request has its story. Posting is proved to save one, but that none is lost later is only tested.
+The claims about the board and the desk take it that each request has its story. It's proved that each is posted with one, and that no change loses it.
 
 ## What's checked as it runs
 - Only a steward changes a name, though a visitor may correct an invitation. This isn't proved, but a change that breaks it is refused.

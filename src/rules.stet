@@ -109,6 +109,18 @@ fn is_keeper(before: State, after: State, id: Str, tx: Tx) -> Bool {
   after.requests.get(id) is some(posted) and looks_after(posted, tx)
 }
 
+// The board and the desk pass over a request that has no story, so it would vanish from both.
+pub fn stories_are_kept(before: State, after: State) -> Bool {
+  after.stories.all_changes(before.stories, (id, _, _) => has_its_story(after, id))
+    and after.requests.all_changes(before.requests, (id, old_request, _) => {
+      old_request is not none or has_its_story(after, id)
+    })
+}
+
+fn has_its_story(db: State, id: Str) -> Bool {
+  not db.requests.has(id) or (db.stories.get(id) is some(stored) and opened(id, stored) is not none)
+}
+
 pub fn nothing_is_left(before: State, after: State) -> Bool {
   after.requests.all_changes(before.requests, (id, _, new_request) => {
     if new_request is not none { return true }

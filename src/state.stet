@@ -173,6 +173,10 @@ pub State is saved_state.Stored {
     )
     proved require kept_keepers
 
+    kept_stories =
+      tx.keeps_rule("a request always has its story", rules.stories_are_kept(before, after))
+    proved require kept_stories
+
     kept_tidy =
       tx.keeps_rule("a deleted request leaves nothing behind", rules.nothing_is_left(before, after))
     proved require kept_tidy

@@ -82,7 +82,11 @@ test "a request keeps the name and the date that it was posted with" {
   rule = "a request keeps the name and the date that it was posted with"
   anns = Request { writer_id: "ann", posted_at: now }
   postdated = Request { ..anns, posted_at: now + 1h }
-  expect is_allowed("ann", db => db.requests.put("new", anns))
+  expect is_allowed("ann", db => {
+    db.requests.put("new", anns)
+    db.stories.put("new", Private("new", Story { first_name: "Una", surname: "", text: "Ill" }))
+  })
+
   expect broken_rule("bo", db => db.requests.put("new", anns)) == rule
   expect broken_rule("ann", db => db.requests.put("new", postdated)) == rule
   expect broken_rule("ann", db => db.requests.put("tom", anns)) == rule
@@ -351,6 +355,22 @@ test "only its writer or a visitor changes, closes or deletes a request" {
   expect broken_rule(user_id, db => change(edit db, it => { it.is_closed = true })) == expected
   expect broken_rule(user_id, before: lapsed, db => set_consent(edit db, :not_asked)) == expected
   expect broken_rule(user_id, db => erase(edit db)) == expected
+}
+
+test "a request always has its story" {
+  (user_id, how) = (each("ann", "vi"), each("never saved", "removed", "misfiled"))
+  broken = broken_rule(user_id, db => {
+    story = Story { first_name: "Tom", surname: "", text: "Ill" }
+    match how {
+      "never saved" => db.requests.put("new", Request { writer_id: user_id, posted_at: now })
+      "removed" => db.stories.remove("tom")
+      else => db.stories.put("tom", Private("una", story))
+    }
+
+    change(edit db, _ => {})
+  })
+
+  expect broken == "a request always has its story"
 }
 
 const visit = Visit { visitor_id: "vi", at: now, answer: none, note: "Rang" }
