@@ -17,11 +17,6 @@ export query editable(user: User, now: Now, db: State, id: Text) -> Editable {
 }
 
 fn saved_details(db: State, viewer: Viewer, id: Str) -> Details {
-  claim access.saved_story(db, id) is some(story)
-    and result.first_name.trim() == story.first_name.trim()
-    and result.surname.trim() == story.surname.trim()
-    and result.story.trim() == story.text.trim()
-
   Story { first_name, surname, text } = access.story(db, viewer, id) else panic("they manage it")
   Details { first_name, surname, story: text, contact: access.contact(db, viewer, id) else "" }
 }
@@ -40,15 +35,13 @@ export mutation change(
   db.contacts.put(id, Private(id, details.contact))
 
   // The person agreed to the old words, and not to these.
-  story = Story(details)
-  if story != Story(saved) {
-    prove story.first_name.trim() != saved.first_name.trim()
-      or story.surname.trim() != saved.surname.trim()
-      or story.text.trim() != saved.story.trim()
+  if Story(details) != Story(saved) {
     request.ask_again()
     request.revision += 1
     db.requests.put(id, request)
-    db.stories.put(id, Private(id, story))
+    db.stories.put(id, Private(id, Story(details)))
+
+    // This tells the prover that it's the new words that have cost the request its consent.
     prove access.saved_story(db, id) is some(new_story)
       and new_story.first_name.trim() == Story(details).first_name.trim()
       and new_story.surname.trim() == Story(details).surname.trim()

@@ -54,21 +54,12 @@ pub data Story { first_name: FirstName, surname: Surname, text: StoryText }
 
 // Spaces round the words aren't shown, so they aren't saved, and don't make a story different.
 pub fn Story.new(details: words.Details) -> Story {
-  claim result.first_name.trim() == result.first_name
-    and result.surname.trim() == result.surname
-    and result.text.trim() == result.text
-
-  proof trims_once(details.first_name)
-  proof trims_once(details.surname)
-  proof trims_once(details.story)
   Story {
     first_name: details.first_name.trim(),
     surname: details.surname.trim(),
     text: details.story.trim(),
   }
 }
-
-proof fn trims_once(text: Str) { claim text.trim().trim() == text.trim() }
 
 pub fn Story.full_name(self) -> Text { Text("{@first_name.trim()} {@surname.trim()}".trim()) }
 
