@@ -52,7 +52,8 @@ The claims about the board and the desk take it that each request has its story.
 
 - That nothing else gives a secret away, such as a count, an order or a mutation's refusal. src/privacy.tests plays each scene with the secret and without it, and compares all that outsiders are sent. Its secrets are a request that's waiting, refused, reworded, closed, dropped off or brought back; the surname, story, writer, date, news and prayers under first-name consent; contact details; the notes; and who prayed. It doesn't compare how long a reply takes.
 - That what should be accepted is. src/model.tests compares generated histories of a request with a plain model.
-- All that the screens show, including the wording of Sunday's list, and the emails.
+- All that the screens show, including the wording of Sunday's list, and the emails, even when the mail relay is down.
+- That no call can save an overlong text.
 - Accounts, screens that are out of date, people acting at once, lost replies, crashes and restarts.
 
 ## Whom you have to trust
