@@ -1,8 +1,9 @@
 // The people and the steps that the scenes share. A scene starts on Monday 1 March 2027.
-import calls { Seen }
+import calls { Edit, Seen }
 import server/scenarios { TestClient, move_clock }
 import ../share/consent { Consent }
 import ../share/words { Details, ReplyKind }
+import ./managing
 import ./people { invited }
 import ./replies
 import ./requests { Thread }
@@ -37,6 +38,11 @@ pub fn agreed(writer: TestClient, visitor: TestClient, first_name: Str, answer: 
 
 pub fn reply(author: TestClient, id: Str, kind: ReplyKind, text: Str) {
   author.send(Server.replies.add(id, Seen.of(thread(author, id).readers), kind, text))
+}
+
+pub fn reword(editor: TestClient, id: Str, story: Str) {
+  saved = editor.send(Server.managing.editable(id)).details
+  _ = editor.send(Server.managing.change(id, Edit.of(saved, Details { ..saved, story })))
 }
 
 pub fn sundays_left(reader: TestClient, id: Str) -> Int {

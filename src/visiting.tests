@@ -1,7 +1,7 @@
 import test_tabs { css }
 import server/scenarios { anonymous, becomes_true, wait }
 import ./account { signed_in }
-import ./chapel { agreed, ann_bo_and_vi, post, record, reply, skip_days, thread }
+import ./chapel { agreed, ann_bo_and_vi, post, record, reply, reword, skip_days, thread }
 import ./main { play }
 import ./people { invited }
 
@@ -151,5 +151,27 @@ test "after a change that the visitor may have missed, only an answer that share
 
     shares_less = answer is :nothing or (was, answer) == (:full_story, :first_name)
     expect thread(vi, tom).request.consent == if shares_less { answer } else { was }
+  })
+}
+
+const note_field = "Who you asked, or how (optional)"
+
+test "a reload doesn't turn a yes to the old words into a yes to the new" with test_tabs {
+  play(() => {
+    (ann, bo, vi) = ann_bo_and_vi()
+    tom = post(ann, "Tom")
+    tab = vi.open_tab("/requests/{tom}")
+    tab.click("Full story")
+    tab.type(note_field, "Rang him at home.")
+    reword(ann, tom, "Has cancer.")
+    tab.reload()
+    expect not tab.is_checked("Full story") and tab.screen().contains("Rang him at home.")
+    tab.click("Record their answer")
+    expect tab.texts(css("aside .badge")) == ["Not asked yet"]
+    expect thread(bo, tom) fails e and e.kind is :not_found
+
+    tab.click("Full story")
+    tab.click("Record their answer")
+    expect thread(bo, tom).request.story == "Has cancer."
   })
 }
