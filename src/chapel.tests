@@ -1,5 +1,6 @@
 // The people and the steps that the scenes share. A scene starts on Monday 1 March 2027.
 import calls { Edit, Seen }
+import test_tabs { BrowserTab }
 import server/scenarios { TestClient, move_clock }
 import ../share/consent { Consent }
 import ../share/words { Details, ReplyKind }
@@ -50,3 +51,29 @@ pub fn sundays_left(reader: TestClient, id: Str) -> Int {
 }
 
 pub fn skip_days(days: Int) { move_clock(24h * days) }
+
+// Each way in which a screen starts afresh, and Stet may put back what was typed on it.
+pub type Reopening = reload | two_reloads | back | address | new_tab
+
+// Returns the tab that then shows the screen.
+pub fn reopened(client: TestClient, tab: BrowserTab, how: Reopening) -> BrowserTab {
+  address = tab.address()
+  match how {
+    :reload => tab.reload()
+    :two_reloads => for _ in 0..2 { tab.reload() }
+    :back => {
+      tab.click("Board")
+      tab.back()
+    }
+    :address => {
+      tab.click("Board")
+      tab.visit(address)
+    }
+    :new_tab => {
+      tab.close()
+      return client.open_tab(address)
+    }
+  }
+
+  tab
+}

@@ -1,7 +1,9 @@
 import test_tabs { css }
 import server/scenarios { anonymous, becomes_true, wait }
 import ./account { signed_in }
-import ./chapel { agreed, ann_bo_and_vi, post, record, reply, reword, skip_days, thread }
+import ./chapel {
+  Reopening, agreed, ann_bo_and_vi, post, record, reopened, reply, reword, skip_days, thread,
+}
 import ./main { play }
 import ./people { invited }
 
@@ -173,5 +175,67 @@ test "a reload doesn't turn a yes to the old words into a yes to the new" with t
     tab.click("Full story")
     tab.click("Record their answer")
     expect thread(bo, tom).request.story == "Has cancer."
+  })
+}
+
+test "however the screen is opened again, no answer is ticked, and the note can still be read"
+    with test_tabs {
+  set_time_limit(2m)
+  (how, answer) = (each(Reopening.all), each(Consent.full_story, :first_name, :nothing))
+  change = each("none", "story", "reply")
+  play(() => {
+    (ann, _, vi) = ann_bo_and_vi()
+    tom = post(ann, "Tom")
+    first_tab = vi.open_tab("/requests/{tom}")
+    first_tab.click(answer.label())
+    first_tab.type(note_field, "Rang him at home.")
+    if change == "story" { reword(ann, tom, "Has cancer.") }
+    if change == "reply" { reply(ann, tom, :news, "It's worse than he says.") }
+    wait(3s)
+
+    tab = reopened(vi, first_tab, how)
+    expect tab.count(css("input:checked")) == 0
+    tab.click("Record their answer")
+    expect thread(vi, tom).request.consent is :not_asked
+    expect tab.screen().contains("Rang him at home.")
+  })
+}
+
+test "whatever the visitor does meanwhile, a tick for the old words needs a second look"
+    with test_tabs {
+  set_time_limit(5m)
+  (pause, errand) = (each(3s, 11m), each("none", "prayer", "note", "reply", "new tick"))
+  is_following = each(true, false)
+  play(() => {
+    (ann, _, vi) = ann_bo_and_vi()
+    tom = post(ann, "Tom")
+    tab = vi.open_tab("/requests/{tom}")
+    tab.click("Full story")
+    if not is_following { tab.set_network(:offline) }
+    reword(ann, tom, "Has cancer.")
+    wait(pause)
+    tab.set_network(:ok)
+    match errand {
+      "prayer" => tab.click("I've prayed for Tom Pugh")
+      "note" => {
+        tab.type("Add a note", "Rang him.")
+        tab.click("Save the note")
+      }
+      "reply" => {
+        tab.type("Your reply", "Get well soon.")
+        tab.click("Send encouragement")
+      }
+      "new tick" => {
+        tab.click("First name only")
+        tab.click("Full story")
+      }
+      else => {}
+    }
+
+    tab.click("Record their answer")
+    wait(10s)
+    expect thread(vi, tom).request.consent is :not_asked and tab.is_visible("Has cancer.")
+    tab.click("Record their answer")
+    expect thread(vi, tom).request.consent is :full_story
   })
 }
