@@ -24,6 +24,7 @@ Nobody joins without an invitation, and nobody sees anything without signing in.
 10. How to reach the person is for the writer and the visitors alone, whatever the consent.
 11. Only news reopens a closed request. One that has been closed or has dropped off isn't shared again until the person has been asked again.
 12. Only a steward enables a disabled account, whoever disabled it.
+13. A reload never lets anything be shared that would have needed a second look without it.
 
 ## Other rules that you'd notice
 - The four Sundays are those after the day of the posting or the news, so news on a Sunday doesn't use one up. A request stays through the whole of its fourth Sunday.
@@ -34,6 +35,7 @@ Nobody joins without an invitation, and nobody sees anything without signing in.
 - For a closed or dropped request, a visitor can record "Nothing shared", and no other answer. That doesn't reopen it, or change its Sundays or its fortnight on the desk, and later news leaves it standing. A "yes" has to wait until news has brought the request back.
 - Replies that were written in private are shown to everyone if the person later agrees to the full story. The reply form says so, and one that's still being typed then has to be sent again.
 - A "yes" is refused if the request has changed since the visitor saw it. An answer that shares less never is.
+- After a reload, or on coming back to a request, no answer is ticked. The words of its note are quoted in a notice.
 - A member can only remove their reply while they can read the story.
 - The board and Sunday's list are the same for everyone. Stories come newest first, and first names in alphabetical order. Sunday's list has each story and its latest news, and no encouragement.
 - "I've prayed" lasts until Sunday is over. Those who can read the story see how many have, and never who.

@@ -1,14 +1,25 @@
 // Where a visitor records what the person said.
 import calls { Seen }
+import page
 import widgets/toasts
 import ../../share/consent { Consent }
 import ../../share/words { Note }
 import ../../src/requests { Thread }
+import ../../src/shown { Summary }
 import ../../src/visiting
 import ./layout { Field }
 
 pub view ConsentForm(thread: Thread) {
-  live decision = calls.deciding_on(thread.version)
+  // A reload or Back forgets what a tick was for. With this in the form's key, the tick isn't put
+  // back, and the note is quoted.
+  var opening = page.uuid()
+
+  // A decision lets an old change lapse, so this holds it to the words that were ticked.
+  var ticked_for: Thread? = none
+  live decision = calls.deciding_on(
+    if @ticked_for is some(heard) and not reads_alike(heard.request, thread.request) { heard.version } else { thread.version }
+  )
+
   live name = thread.request.first_name
   live is_first_time = thread.request.consent is :not_asked
 
@@ -20,19 +31,24 @@ pub view ConsentForm(thread: Thread) {
       @decision.seen
     }
 
-    await Server.visiting.record_consent(seen, answer, note)
+    await Server.visiting.record_consent(seen, answer, note) catch refusal {
+      if refusal.code == "changed_elsewhere" { @ticked_for = thread }
+      fail refusal
+    }
+
+    @ticked_for = none
   }
 
   <form
     class="card"
-    key={thread.request.id}
+    key={(thread.request.id, @opening)}
     on.submit={
       await record(form)
       form.reset()
       toasts.show("Their answer has been recorded.", kind: :success)
     }
   >
-    <fieldset name="answer" class="choices">
+    <fieldset name="answer" class="choices" on.change={if @ticked_for is none { @ticked_for = thread }}>
       <legend>
         if @is_first_time { "What did {@name} say?" } else { "Has {@name} had a change of mind?" }
       </legend>
@@ -51,6 +67,8 @@ pub view ConsentForm(thread: Thread) {
     <button class.primary={@is_first_time}>"Record their answer"</button>
   </form>
 }
+
+fn reads_alike(a: Summary, b: Summary) -> Bool { a.name == b.name and a.story == b.story }
 
 // None is ticked to begin with, so that nothing is shared by a slip.
 view Choice(answer: Consent, children: view()) {
