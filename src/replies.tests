@@ -251,3 +251,25 @@ test "whatever was typed under “This stays private” needs a second look befo
     expect thread(bo, tom).replies.map(it => it.text) == ["He's home.", "On second thoughts…"]
   })
 }
+
+test "a reload doesn't share a private reply when its readers have changed and changed back"
+    with test_tabs {
+  button = each("Share news", "Send encouragement")
+  play(() => {
+    (ann, bo, vi) = ann_bo_and_vi()
+    tom = agreed(ann, vi, "Tom", :full_story)
+    tab = ann.open_tab("/requests/{tom}")
+    record(vi, tom, :first_name)
+    wait(3s)
+    expect tab.has_text(css("#readers"), "This stays private")
+    tab.type("Your reply", "Between ourselves")
+    record(vi, tom, :full_story)
+    tab.reload()
+    tab.click(button)
+    expect thread(bo, tom).replies.is_empty() and tab.screen().contains("Between ourselves")
+
+    tab.type("Your reply", "He's home.")
+    tab.click(button)
+    expect thread(bo, tom).replies.map(it => it.text) == ["He's home."]
+  })
+}
