@@ -2,7 +2,9 @@ import tasks
 import test_tabs { css }
 import server/scenarios { kill, start, wait }
 import ../share/consent { Consent }
-import ./chapel { agreed, ann_bo_and_vi, post, record, reply, skip_days, sundays_left, thread }
+import ./chapel {
+  Reopening, agreed, ann_bo_and_vi, post, record, reopened, reply, skip_days, sundays_left, thread,
+}
 import ./main { play }
 import ./board
 import ./managing
@@ -271,5 +273,60 @@ test "a reload doesn't share a private reply when its readers have changed and c
     tab.type("Your reply", "He's home.")
     tab.click(button)
     expect thread(bo, tom).replies.map(it => it.text) == ["He's home."]
+  })
+}
+
+test "private words need a second look, however often the readers change or the screen reopens"
+    with test_tabs {
+  set_time_limit(5m)
+  (changes_before, changes_after) = (each(1, 2, 0), each(1, 3))
+  ways: List<Reopening?> = [none] + Reopening.all.map(it => some(it))
+  (way, reopened_after) = (each(ways), each(1..=changes_after))
+  play(() => {
+    (ann, bo, vi) = ann_bo_and_vi()
+    answers = [Consent.first_name, :full_story]
+    tom = agreed(ann, vi, "Tom", answers[changes_before % 2])
+    var tab = ann.open_tab("/requests/{tom}")
+    for change in reverse 0..changes_before {
+      record(vi, tom, answers[change % 2])
+      wait(3s)
+    }
+
+    expect tab.has_text(css("#readers"), "This stays private")
+    tab.type("Your reply", "Between ourselves")
+    for change in 1..=changes_after {
+      record(vi, tom, answers[change % 2])
+      wait(3s)
+      if way is some(how) and change == reopened_after { tab = reopened(ann, tab, how) }
+    }
+
+    tab.click("Share news")
+    expect thread(bo, tom).replies.is_empty() and tab.screen().contains("Between ourselves")
+    tab.type("Your reply", "He's home.")
+    tab.click("Share news")
+
+    // A screen that was reopened early has seen changes of its own, which stop its first reply.
+    if way is not none and reopened_after < changes_after {
+      expect thread(bo, tom).replies.is_empty()
+      tab.click("Share news")
+    }
+
+    expect thread(bo, tom).replies.map(it => it.text) == ["He's home."]
+  })
+}
+
+test "private words need a second look even if their author recorded the full story"
+    with test_tabs {
+  play(() => {
+    (ann, bo, vi) = ann_bo_and_vi()
+    tom = agreed(ann, vi, "Tom", each(:first_name, :nothing))
+    tab = vi.open_tab("/requests/{tom}")
+    tab.type("Your reply", "Between ourselves")
+    tab.click("Full story")
+    tab.click("Record their answer")
+    tab.click("Share news")
+    expect thread(bo, tom).replies.is_empty() and tab.is_visible(now_public)
+    tab.click("Share news")
+    expect thread(bo, tom).replies.map(it => it.text) == ["Between ourselves"]
   })
 }
