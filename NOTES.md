@@ -33,7 +33,7 @@ Nobody joins without an invitation, and nobody sees anything without signing in.
 - A first name is one word, so that a surname can't slip in with it. Mary Ann is written Mary-Ann.
 - A visitor may record consent for a request that they wrote, since a small chapel may have only one.
 - For a closed or dropped request, a visitor can record "Nothing shared", and no other answer. That doesn't reopen it, or change its Sundays or its fortnight on the desk, and later news leaves it standing. A "yes" has to wait until news has brought the request back.
-- Replies that were written in private are shown to everyone if the person later agrees to the full story. The reply form says so, and one that's still being typed then has to be sent again.
+- Replies that were written in private are shown to everyone if the person later agrees to the full story. The reply form says so. Words typed under "This stays private" and not yet sent then need a second look, however often the readers have changed, and whoever changed them.
 - A "yes" is refused if the request has changed since the visitor saw it. An answer that shares less never is.
 - After a reload, or on coming back to a request, no answer is ticked. The words of its note are quoted in a notice.
 - A member can only remove their reply while they can read the story.

@@ -11,6 +11,9 @@ It's written in Stet, and needs Node 22.15 or later to run this way.
 
 Open http://127.0.0.1:8080 and sign in with those, as the steward. Under People, invite a pastoral visitor and some members. Until mail is set up, their links are printed in the terminal. The server also starts with no settings, but then nobody can sign in.
 
+## Worth knowing
+- After a reload, or on coming back to a request, the page can't tell whom an unsent reply was written for. So it shows the words in a notice, and never puts them back ready to send. Copy them before you dismiss that or leave the screen. The note with a visitor's answer is shown in the same way, and no answer is ticked.
+
 ## What's proved
 `stet prove` shows these of the server. They take on trust Stet's store, that its sign-in says truly who is calling, and the date in London, which is only tested. None is about the page.
 

@@ -2,6 +2,7 @@
 import avatar { Avatar }
 import calls
 import icons { Icon }
+import page
 import widgets/dialog
 import ../../share/dates
 import ../../src/access { Readers }
@@ -66,23 +67,31 @@ const news_warning =
 
 // The two kinds have a button each, so that neither can be sent by default.
 view ReplyForm(request: Summary, readers: Readers) {
-  live audience = calls.deciding_on(readers)
+  // After a reload or Back, the page can't tell whom any words were for. With this in the form's
+  // key, they're quoted, and never put back ready to send.
+  var opening = page.uuid()
 
-  // A reload forgets the decision. With this in the key, words that were typed for other readers
-  // are then quoted, and not put back ready to send.
-  var first_readers = readers
+  // Words that were typed in private are sent as private, until a refusal has prompted a second look.
+  var has_private_words = false
+  live audience =
+    calls.deciding_on(if @has_private_words { Readers.writer_and_visitors } else { readers })
 
   <form
     class="card"
-    key={(request.id, @first_readers)}
+    key={(request.id, @opening)}
     on.submit={
-      await Server.replies.add(request.id, @audience.seen, form)
+      await Server.replies.add(request.id, @audience.seen, form) catch refusal {
+        if refusal.code == "changed_elsewhere" and readers is :every_member { @has_private_words = false }
+        fail refusal
+      }
+
+      @has_private_words = false
       form.reset()
     }
   >
     <label>
       "Your reply"
-      <textarea name="text" rows="3" required></textarea>
+      <textarea name="text" rows="3" required on.input={if readers is :writer_and_visitors { @has_private_words = true }}></textarea>
     </label>
     <small id="readers" class="muted">{who_reads(readers, request.first_name)}</small>
     <div class="kinds">
