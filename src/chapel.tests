@@ -46,6 +46,10 @@ pub fn reword(editor: TestClient, id: Str, story: Str) {
   _ = editor.send(Server.managing.change(id, Edit.of(saved, Details { ..saved, story })))
 }
 
+pub fn close_request(keeper: TestClient, id: Str) {
+  keeper.send(Server.managing.close(Seen.of(thread(keeper, id).version)))
+}
+
 pub fn sundays_left(reader: TestClient, id: Str) -> Int {
   thread(reader, id).request.standing.sundays_left
 }
