@@ -30,14 +30,14 @@ table Pause   | days: Int {
 type Step = act(Person, Deed) | pause(Pause) | crash
 type Steps = List<Step> where it.size <= 24
 
-data Said { author: Person, kind: ReplyKind, text: Text, day: Int }
+data Said { author: Person, kind: ReplyKind, text: Text, day: Int, closings_before: Int }
 
 // Day 0 is the Monday on which it was posted.
 data Model {
   consent: Consent,
   story: Text = "Has a new hip.",
   replies: List<Said> = [],
-  is_closed: Bool = false,
+  closings: Int = 0,
   is_deleted: Bool = false,
   today: Int = 0,
   dropped_on: Int = 0,  // the day on which it last went from current to not
@@ -45,8 +45,12 @@ data Model {
 
 fn Model.latest_news(self) -> Said? { @replies.last_where(it => it.kind is :news) }
 
+fn Model.is_closed(self) -> Bool {
+  @closings > 0 and not @replies.any(it => it.kind is :news and it.closings_before == @closings)
+}
+
 fn Model.sundays_left(self) -> Int {
-  if @is_closed or @is_deleted { return 0 }
+  if @is_closed() or @is_deleted { return 0 }
   var left = 4
   for day in (@latest_news()?.day else 0) + 1..@today {
     if day % 7 == 6 and left > 0 { left -= 1 }
@@ -70,7 +74,7 @@ fn Model.pass_a_day(edit self) {
 }
 
 fn Model.has_just_dropped(self) -> Bool {
-  @sundays_left() == 0 and not @is_closed and @today < @dropped_on + 14
+  @sundays_left() == 0 and not @is_closed() and @today < @dropped_on + 14
 }
 
 fn Model.ask_again(edit self) {
@@ -86,8 +90,7 @@ fn Model.act(edit self, person: Person, deed: Deed, text: Str) -> Bool {
     :answer(answer) if person is :vi and is_current => @consent = answer
     :reply(kind) => {
       if kind is :news and not is_current { @ask_again() }
-      if kind is :news { @is_closed = false }
-      @replies.push(Said { author: person, kind, text, day: @today })
+      @replies.push(Said { author: person, kind, text, day: @today, closings_before: @closings })
     }
     :unsay_first | :unsay_last => if not @replies.is_empty() {
       at = if deed is :unsay_first { 0 } else { @replies.size - 1 }
@@ -98,7 +101,7 @@ fn Model.act(edit self, person: Person, deed: Deed, text: Str) -> Bool {
       @story = text
       @ask_again()
     }
-    :close if is_current => @is_closed = true
+    :close if is_current => @closings += 1
     :delete => @is_deleted = true
     :answer(_) | :close => return false
   }
@@ -142,6 +145,7 @@ fn expect_to_see(model: Model, person: Person, client: TestClient, id: Str) {
   shown = thread(client, id)
   expect (shown.request.story, shown.request.consent) == (model.story, model.consent)
   expect shown.request.standing.sundays_left == model.sundays_left()
+  expect shown.request.standing.is_closed == model.is_closed()
   expect shown.replies.map(it => it.text) == model.replies.map(it => it.text)
   expect (shown.contact is not none) == (person is :ann | :vi)
   expect (shown.readers is :every_member) == model.is_on_board_as(:full_story)
@@ -202,4 +206,16 @@ test "a request is closed, brought back by news, agreed to again, and loses that
     :act(:vi, :unsay_first),
     :act(:ann, :reply(:encouragement)),
   ])
+}
+
+// A generated history seldom closes a request twice.
+test "the model agrees on every short run of closings, replies and removals" {
+  set_time_limit(5m)
+  var steps: List<Step> = [:act(:bo, :reply(:news)), :act(:vi, :close), :act(:ann, :reply(:news))]
+  for _ in 0..3 {
+    deed: Deed = each(:close, :reply(:news), :reply(:encouragement), :unsay_first, :unsay_last)
+    steps.push(:act(:vi, deed))
+  }
+
+  play_history(:full_story, steps)
 }

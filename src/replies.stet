@@ -40,6 +40,7 @@ export mutation add(
   request.revision += 1
   if kind is :news {
     if not request.is_current(viewer.today) { request.ask_again() }
+    if request.is_closed { request.reopened_by = request.revision }
     request.is_closed = false
     request.latest_news = News { number: request.revision, at: tx.now }
   }

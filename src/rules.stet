@@ -194,6 +194,32 @@ pub fn only_news_reopens(before: State, after: State) -> Bool {
   })
 }
 
+// Replies are numbered in order, so the news since a closing is that from `reopened_by` on.
+pub fn closings_stand(before: State, after: State) -> Bool {
+  after.requests.all_changes(before.requests, (_, old_request, new_request) => {
+    request = new_request else return true
+    previous = old_request else return request.reopened_by is none
+    if previous.is_closed and not request.is_closed {
+      return request.latest_news is some(news) and request.reopened_by == news.number
+    }
+
+    has_new_news = request.latest_news is some(latest) and latest.number > previous.revision
+    request.reopened_by == previous.reopened_by
+      and (has_new_news or not is_open_without_news(request) or is_open_without_news(previous))
+  })
+}
+
+fn is_open_without_news(request: Request) -> Bool {
+  not request.is_closed and has_lost_its_news(request)
+}
+
+// Whether it has been reopened, and all the news from then on has gone.
+fn has_lost_its_news(request: Request) -> Bool {
+  first = request.reopened_by else return false
+  latest = request.latest_news else return true
+  latest.number < first
+}
+
 // However a request comes back, it isn't on the strength of a "yes" that may be months old.
 pub fn old_consent_is_not_revived(before: State, after: State, tx: Tx) -> Bool {
   after.requests.all_changes(before.requests, (_, old_request, new_request) => {

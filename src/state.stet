@@ -22,8 +22,9 @@ pub data Request {
   consent: Consent = :not_asked,
   latest_news: News? = none,
   is_closed: Bool = false,
-  revision: Int = 0,        // This goes up with every change that could alter someone's decision.
-  kept_until: Int? = none,  // the last day on which news that has been removed had it current
+  revision: Int = 0,         // This goes up with every change that could alter someone's decision.
+  kept_until: Int? = none,   // the last day on which news that has been removed had it current
+  reopened_by: Int? = none,  // the number of the news that last reopened it, which may have gone
 }
 
 // Which of a request's replies is its latest news, and when that came.
@@ -203,6 +204,12 @@ pub State is saved_state.Stored {
     kept_closed =
       tx.keeps_rule("only new news reopens a request", rules.only_news_reopens(before, after))
     proved require kept_closed
+
+    kept_closing = tx.keeps_rule(
+      "a request that has been closed is open only while news since then is still there",
+      rules.closings_stand(before, after),
+    )
+    proved require kept_closing
 
     kept_off_board = tx.keeps_rule(
       "a request that has left the board isn't shared again without asking",

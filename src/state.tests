@@ -278,11 +278,50 @@ test "only new news reopens a request, and then the person is asked again" {
     reopen(edit db)
     add_reply(edit db, 9, "ann", :news)
     count_from(edit db, News { number: 9, at: now })
+    change(edit db, it => { it.reopened_by = 9 })
     if not keeps_consent { set_consent(edit db, :not_asked) }
   })
 
   was_shared = closed.requests.get("tom")?.consent == :full_story
   expect if keeps_consent and was_shared { broken == news_rule } else { broken is none }
+}
+
+const closing_rule =
+  "a request that has been closed is open only while news since then is still there"
+
+// It was closed, and then reopened by this one of Bo's two pieces of news.
+fn reopened_by(news: News) -> State {
+  var sample = state_with_news()
+  change(edit sample, it => { it.reopened_by = news.number })
+  sample
+}
+
+fn remove_the_last_news(edit db: State) {
+  remove_reply(edit db, 3)
+  count_from(edit db, earlier_news)
+}
+
+test "a request that has been closed is open only while news since then is still there" {
+  (user_id, reopened) = (each("bo", "vi"), reopened_by(last_news))
+  expect broken_rule(user_id, before: reopened, db => remove_the_last_news(edit db)) == closing_rule
+  expect is_allowed(user_id, before: reopened_by(earlier_news), db => remove_the_last_news(edit db))
+}
+
+test "a closing can't be forgotten, either at the reopening or later" {
+  forgotten = broken_rule("vi", before: reopened_by(last_news), db => {
+    change(edit db, it => { it.reopened_by = none })
+  })
+
+  expect forgotten == closing_rule
+
+  var closed = sample_state()
+  _ = closed.requests.update("tom", it => { it.is_closed = true })
+  unmarked = broken_rule("ann", before: closed, db => {
+    reopen(edit db)
+    restart_with(edit db, :news)
+  })
+
+  expect unmarked == closing_rule
 }
 
 test "a request that has left the board isn't shared again without asking" {
