@@ -22,7 +22,7 @@ Nobody joins without an invitation, and nobody sees anything without signing in.
 8. Nobody posts or replies in someone else's name, or replies to a story that they may not read.
 9. Only its writer or a visitor changes, closes or deletes a request. Only its author or a visitor removes a reply.
 10. How to reach the person is for the writer and the visitors alone, whatever the consent.
-11. Only news reopens a closed request. One that has been closed or has dropped off isn't shared again until the person has been asked again.
+11. Only news reopens a closed request, and it's open only while some news shared since its latest closing is still there. One that has been closed or has dropped off isn't shared again until the person has been asked again.
 12. Only a steward enables a disabled account, whoever disabled it.
 13. A reload never lets anything be shared that would have needed a second look without it.
 
@@ -30,6 +30,7 @@ Nobody joins without an invitation, and nobody sees anything without signing in.
 - The four Sundays are those after the day of the posting or the news, so news on a Sunday doesn't use one up. A request stays through the whole of its fourth Sunday.
 - A request is "about to drop off" from the Monday before its fourth Sunday.
 - Once a request has dropped off or been closed, only its writer and the visitors see it.
+- When the last news since a closing is removed, by anyone, the request is closed again and on none of the desk's three lists. A "yes" that was set aside doesn't return. The warning before news is removed says that it may close again. A request that was reopened before the app kept track of this stays open.
 - A first name is one word, so that a surname can't slip in with it. Mary Ann is written Mary-Ann.
 - A visitor may record consent for a request that they wrote, since a small chapel may have only one.
 - For a closed or dropped request, a visitor can record "Nothing shared", and no other answer. That doesn't reopen it, or change its Sundays or its fortnight on the desk, and later news leaves it standing. A "yes" has to wait until news has brought the request back.

@@ -55,6 +55,16 @@ const now_public =
 
 // A reply never changes and its number is never used again, so this needs no Seen.
 export mutation remove(user: User, edit db: State, edit tx: Tx, id: Text, number: Int) {
+  // It closes only a request that had been reopened, and has no news left from then on.
+  spec found = old db.requests.row(id)
+  claim if succeeds
+      and found is some(was)
+      and not was.is_closed
+      and db.requests.row(id)?.is_closed == true {
+    was.reopened_by is some(first)
+      and every later: Int { later < first or news_at(db, id, later) is none }
+  }
+
   viewer = access.viewer(user, tx.now)
   var request = access.request(db, viewer, id, :read)
   reply = access.reply(db, viewer, id, number) else return
@@ -65,6 +75,12 @@ export mutation remove(user: User, edit db: State, edit tx: Tx, id: Text, number
   if request.latest_news?.number == number {
     request.kept_until = min(request.last_day(), viewer.today - 1)
     request.latest_news = latest_news(db, viewer, id)
+
+    // With no news left from since it was last closed, that closing stands.
+    if request.reopened_by is some(first)
+        and not (request.latest_news is some(news) and news.number >= first) {
+      request.is_closed = true
+    }
   }
 
   // If the clock was once fast, what it goes back to may have a later date.

@@ -166,6 +166,7 @@ test "a member encourages, brings news, and takes the news back" with test_tabs 
     expect tab.texts(css(".latest-news p")) == ["He's home."]
     tab.click("2 replies")
     tab.click("Remove “He's home.”")
+    expect tab.has_text(css("dialog"), "If it has been closed before, it may close again.")
     tab.click("Remove")
     expect tab.texts(css(".candles")) == ["2 Sundays left"]
   })

@@ -92,7 +92,8 @@ fn reads_the_same(before: State, after: State, id: Str) -> Bool {
     and was.text.trim() == story.text.trim()
 }
 
-// All that another member can do to a request's own row is bring news of it.
+// All that another member can do to a request's own row is bring news of it or remove that, which
+// may leave an old closing to stand.
 pub fn only_its_keepers_change_a_request(before: State, after: State, tx: Tx) -> Bool {
   after.stories.all_changes(before.stories, (id, _, _) => is_keeper(before, after, id, tx))
     and after.contacts.all_changes(before.contacts, (id, _, _) => is_keeper(before, after, id, tx))
@@ -100,7 +101,8 @@ pub fn only_its_keepers_change_a_request(before: State, after: State, tx: Tx) ->
       previous = old_request else return true
       if looks_after(previous, tx) { return true }
       request = new_request else return false
-      request.is_closed == previous.is_closed and request.consent == previous.consent
+      is_closed_again = request.is_closed and has_lost_its_news(request)
+      (request.is_closed == previous.is_closed or is_closed_again) and request.consent == previous.consent
     })
 }
 

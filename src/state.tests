@@ -307,6 +307,24 @@ test "a request that has been closed is open only while news since then is still
   expect is_allowed(user_id, before: reopened_by(earlier_news), db => remove_the_last_news(edit db))
 }
 
+test "another member's removal closes a request only if an old closing then stands" {
+  (before, stands) = each(
+    (reopened_by(last_news), true),
+    (reopened_by(earlier_news), false),
+    (state_with_news(), false),
+  )
+  broken = broken_rule("bo", before: before, db => {
+    remove_the_last_news(edit db)
+    change(edit db, it => { it.is_closed = true })
+  })
+
+  expect if stands {
+    broken is none
+  } else {
+    broken == "only its writer or a visitor changes, closes or deletes a request"
+  }
+}
+
 test "a closing can't be forgotten, either at the reopening or later" {
   forgotten = broken_rule("vi", before: reopened_by(last_news), db => {
     change(edit db, it => { it.reopened_by = none })

@@ -63,7 +63,7 @@ view ReplyRow(id: Text, reply: ShownReply) {
 }
 
 const news_warning =
-  "The four Sundays will be counted as if this news had never come, so the request may drop off."
+  "The four Sundays will be counted as if this news had never come, so the request may drop off. If it has been closed before, it may close again."
 
 // The two kinds have a button each, so that neither can be sent by default.
 view ReplyForm(request: Summary, readers: Readers) {
