@@ -87,7 +87,7 @@ fn Model.act(edit self, person: Person, deed: Deed, text: Str) -> Bool {
   if deed is :reword | :close | :delete and person is :bo | :steward { return false }
   is_current = @sundays_left() > 0
   match deed {
-    :answer(answer) if person is :vi and is_current => @consent = answer
+    :answer(answer) if person is :vi and (is_current or answer is :nothing) => @consent = answer
     :reply(kind) => {
       if kind is :news and not is_current { @ask_again() }
       @replies.push(Said { author: person, kind, text, day: @today, closings_before: @closings })

@@ -45,7 +45,7 @@ pub fn answers_are_noted(before: State, after: State, tx: Tx) -> Bool {
     if request.consent is :not_asked or request.consent == old_request?.consent { return true }
     key = (copy id, before.visits.count_under(id))
     stored = after.visits.get(key) else return false
-    is_current(request, tx)
+    (request.consent is :nothing or is_current(request, tx))
       and not before.visits.has(key)
       and opened(id, stored)?.answer == request.consent
   })

@@ -218,7 +218,7 @@ pub State is saved_state.Stored {
     proved require kept_off_board
 
     kept_answers = tx.keeps_rule(
-      "an answer goes in the notes, and is only recorded for a request that's current",
+      "an answer goes in the notes, and a yes is only recorded for a request that's current",
       rules.answers_are_noted(before, after, tx),
     )
     proved require kept_answers

@@ -120,15 +120,16 @@ fn record(edit db: State, answer: Consent) {
   write_note(edit db, Visit { ..visit, answer })
 }
 
-test "an answer goes in the notes, and is only recorded for a request that's current" {
-  rule = "an answer goes in the notes, and is only recorded for a request that's current"
-  answer: Consent = each(:full_story, :nothing)
+test "an answer goes in the notes, and a yes is only recorded for a request that's current" {
+  rule = "an answer goes in the notes, and a yes is only recorded for a request that's current"
+  answer: Consent = each(:full_story, :first_name, :nothing)
   lapsed = sample_state(days_ago: 30)
   expect broken_rule("vi", db => set_consent(edit db, answer)) == rule
-  expect broken_rule("vi", before: lapsed, db => record(edit db, answer)) == rule
+  late = broken_rule("vi", before: lapsed, db => record(edit db, answer))
+  expect if answer is :nothing { late is none } else { late == rule }
 
   misnoted = broken_rule("vi", db => {
-    record(edit db, :first_name)
+    record(edit db, if answer is :first_name { :full_story } else { :first_name })
     set_consent(edit db, answer)
   })
 

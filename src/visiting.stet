@@ -8,7 +8,7 @@ import ../share/words { Note }
 import ./access { Viewer }
 import ./account
 import ./shown { Version }
-import ./state { State, Visit }
+import ./state { Request, State, Visit }
 import ./sundays
 
 export mutation record_consent(
@@ -22,19 +22,25 @@ export mutation record_consent(
   spec found = old db.requests.row(seen.value.id)
   claim if succeeds { db.requests.row(seen.value.id)?.consent == answer }
 
+  // An answer doesn't reopen a request, or change its Sundays or its fortnight on the desk.
+  claim if succeeds and db.requests.row(seen.value.id) is some(saved) {
+    found is some(was) and saved == Request { ..was, consent: answer, revision: saved.revision }
+  }
+
   // A "yes" is only for what the visitor saw, and a wish to say less is never held up.
   claim if succeeds and not says_less(answer, found?.consent) {
     found?.revision == seen.value.revision
   }
 
   claim if user.role == 1 and says_less(answer, found?.consent) {
-    succeeds == (found is some(it) and it.is_current(sundays.day_of(old tx.now)))
+    succeeds
+      == (found is some(it) and (answer is :nothing or it.is_current(sundays.day_of(old tx.now))))
   }
 
   id = seen.value.id
   viewer = access.viewer(user, tx.now)
   var request = access.request(db, viewer, id, :visit)
-  if not request.is_current(viewer.today) {
+  if answer is not :nothing and not request.is_current(viewer.today) {
     fail calls.invalid("This request is off the board. Share news first, to bring it back.")
   }
 

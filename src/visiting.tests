@@ -2,8 +2,10 @@ import test_tabs { css }
 import server/scenarios { anonymous, becomes_true, wait }
 import ./account { signed_in }
 import ./chapel {
-  Reopening, agreed, ann_bo_and_vi, post, record, reopened, reply, reword, skip_days, thread,
+  Reopening, agreed, ann_bo_and_vi, close_request, post, record, reopened, reply, reword, skip_days,
+  thread,
 }
+import ./desk
 import ./main { play }
 import ./people { invited }
 
@@ -76,17 +78,17 @@ test "when the visitor records a change of mind, the story leaves a member's ope
   play(() => {
     (ann, bo, vi) = ann_bo_and_vi()
     address = "/requests/{post(ann, "Tom")}"
-    desk = vi.open_tab(address)
-    desk.click("Record their answer")
-    expect desk.texts(css("aside .badge")) == ["Not asked yet"]
-    desk.click("Full story")
-    desk.click("Record their answer")
-    expect desk.texts(css("aside .badge")) == ["Full story"]
+    office = vi.open_tab(address)
+    office.click("Record their answer")
+    expect office.texts(css("aside .badge")) == ["Not asked yet"]
+    office.click("Full story")
+    office.click("Record their answer")
+    expect office.texts(css("aside .badge")) == ["Full story"]
 
     pew = bo.open_tab(address)
     expect pew.is_visible("Has a new hip.") and not pew.is_visible("Record their answer")
-    desk.click("First name only")
-    desk.click("Record their answer")
+    office.click("First name only")
+    office.click("Record their answer")
     expect becomes_true(5s, () => pew.is_visible("Only a first name is shared for that request."))
     expect not pew.screen().contains("hip")
   })
@@ -237,5 +239,68 @@ test "whatever the visitor does meanwhile, a tick for the old words needs a seco
     expect thread(vi, tom).request.consent is :not_asked and tab.is_visible("Has cancer.")
     tab.click("Record their answer")
     expect thread(vi, tom).request.consent is :full_story
+  })
+}
+
+// ## A request that's off the board
+
+test "a dropped request takes a nothing and no yes, and keeps its fortnight on the desk" {
+  has_news = each(true, false)
+  play(() => {
+    (ann, _, vi) = ann_bo_and_vi()
+    tom = agreed(ann, vi, "Tom", :full_story)
+    skip_days(28)
+    for yes in [Consent.full_story, :first_name] {
+      expect record(vi, tom, yes) fails e and e.message.contains("off the board")
+    }
+
+    record(vi, tom, :nothing)
+    expect vi.send(Server.visiting.log(tom)) is [latest, _] and latest.answer == :nothing
+
+    if has_news {
+      skip_days(1)
+      reply(ann, tom, :news, "He's home.")
+      request = thread(ann, tom).request
+      expect "{request.standing.last_sunday}" == "2027-04-25" and request.consent is :nothing
+      expect vi.send(Server.desk.errands()).to_ask.is_empty()
+    } else {
+      for (days, just_dropped) in [(13, 1), (1, 0)] {
+        skip_days(days)
+        expect vi.send(Server.desk.errands()).just_dropped.size == just_dropped
+      }
+    }
+  })
+}
+
+test "only a visitor records a nothing for a closed request, which stays closed" {
+  play(() => {
+    (ann, _, vi) = ann_bo_and_vi()
+    tom = agreed(ann, vi, "Tom", :full_story)
+    skip_days(1)
+    close_request(ann, tom)
+    recording = Server.visiting.record_consent(Seen.of(thread(vi, tom).version), :nothing, "")
+    expect ann.send(recording) fails e and e.kind is :forbidden
+    expect signed_in("steward").send(recording) fails e and e.kind is :not_found
+    vi.send(recording)
+    request = thread(ann, tom).request
+    expect request.consent is :nothing and request.standing.is_closed
+  })
+}
+
+test "the page of a closed or dropped request offers “Nothing shared” alone" with test_tabs {
+  is_closed = each(true, false)
+  play(() => {
+    (ann, _, vi) = ann_bo_and_vi()
+    tom = agreed(ann, vi, "Tom", :first_name)
+    reply(ann, tom, :encouragement, "Get well soon.")
+    if is_closed { close_request(ann, tom) } else { skip_days(28) }
+    tab = vi.open_tab("/requests/{tom}")
+    expect tab.texts(css(".choice strong")) == ["Nothing shared"] and tab.count(css(".alert")) == 0
+    tab.click("Nothing shared")
+    tab.type(note_field, "Rang him at home.")
+    tab.click("Record their answer")
+    expect tab.texts(css("aside .badge")) == ["Nothing shared"]
+    expect tab.texts(css("#visits :is(strong, p)"))
+      == ["Recorded: Nothing shared", "Rang him at home.", "Recorded: First name only"]
   })
 }

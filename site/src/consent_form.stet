@@ -21,6 +21,7 @@ pub view ConsentForm(thread: Thread) {
   )
 
   live name = thread.request.first_name
+  live is_current = thread.request.standing.is_current()
   live is_first_time = thread.request.consent is :not_asked
 
   fn record(answer: Consent, note: Note) {
@@ -52,19 +53,21 @@ pub view ConsentForm(thread: Thread) {
       <legend>
         if @is_first_time { "What did {@name} say?" } else { "Has {@name} had a change of mind?" }
       </legend>
-      <Choice answer={:full_story}>
-        "Members see the name, story and replies. The story and latest news are read on Sunday."
-      </Choice>
-      <Choice answer={:first_name}>"Members see and hear “{@name}”, and no more."</Choice>
+      if @is_current {
+        <Choice answer={:full_story}>
+          "Members see the name, story and replies. The story and latest news are read on Sunday."
+        </Choice>
+        <Choice answer={:first_name}>"Members see and hear “{@name}”, and no more."</Choice>
+      }
       <Choice answer={:nothing}>"It stays off the board and off Sunday's list."</Choice>
     </fieldset>
-    if not thread.replies.is_empty() and thread.request.consent is not :full_story {
+    if @is_current and not thread.replies.is_empty() and thread.request.consent is not :full_story {
       <p class="alert warning">
         "The full story includes the replies so far, so please read those first."
       </p>
     }
     <Field label="Who you asked, or how (optional)" name="note" autocomplete="off"/>
-    <button class.primary={@is_first_time}>"Record their answer"</button>
+    <button class.primary={@is_first_time and @is_current}>"Record their answer"</button>
   </form>
 }
 

@@ -40,8 +40,10 @@ view RequestScreen(id: Text) at "/requests/{id}" in Shell {
     </article>
     <aside class="stack">
       <Audience request={@request}/>
-      if @thread.may_visit and @request.standing.is_current() { <ConsentForm thread={@thread}/> }
-      if @thread.may_visit { <VisitLog id={id}/> }
+      if @thread.may_visit {
+        <ConsentForm thread={@thread}/>
+        <VisitLog id={id}/>
+      }
     </aside>
     <Conversation thread={@thread}/>
   </div>
