@@ -13,6 +13,7 @@ Open http://127.0.0.1:8080 and sign in with those, as the steward. Under People,
 
 ## Worth knowing
 - After a reload, or on coming back to a request, the page can't tell whom an unsent reply was written for. So it shows the words in a notice, and never puts them back ready to send. Copy them before you dismiss that or leave the screen. The note with a visitor's answer is shown in the same way, and no answer is ticked.
+- Two requests about the same person aren't matched. A "nothing" stands for its own request, so if another is posted, it's up to the visitor to notice before asking again.
 
 ## What's proved
 `stet prove` shows these of the server. They take on trust Stet's store, that its sign-in says truly who is calling, and the date in London, which is only tested. None is about the page.

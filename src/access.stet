@@ -3,6 +3,7 @@
 import calls
 import server/backend { User }
 import server/private_rows
+import ../share/consent { Consent }
 import ../share/words { Contact }
 import ./roles
 import ./rules
@@ -92,24 +93,25 @@ pub spec fn may_know_name(viewer: Viewer, request: Request) -> Bool {
 // ## What they may do with it
 
 // Whoever may read a story may reply to it.
-pub type Action = pray | read | manage | visit
+pub type Action = pray | read | manage | delete | visit
 
 // Returns why someone who can see a request may not do `action` to it, or none if they may. The
 // first row that matches wins.
-table refusal(action: Action, seen: Sight, is_visitor: Bool) -> Str? {
-  _       | _                          | true => none
-  :pray   | _                          | _    => none
-  :visit  | _                          | _    => "Only a pastoral visitor can do that."
-  :manage | :everything                | _    => none
-  :manage | _                          | _    => "Only its writer or a pastoral visitor can do that."
-  :read   | :full_story or :everything | _    => none
-  :read   | _                          | _    => "Only a first name is shared for that request."
+table refusal(action: Action, seen: Sight, consent: Consent, is_visitor: Bool) -> Str? {
+  _                  | _                          | _        | true => none
+  :pray              | _                          | _        | _    => none
+  :visit             | _                          | _        | _    => "Only a pastoral visitor can do that."
+  :delete            | :everything                | :nothing | _    => "They'd rather that nothing were shared, so ask a pastoral visitor to delete this."
+  :manage or :delete | :everything                | _        | _    => none
+  :manage or :delete | _                          | _        | _    => "Only its writer or a pastoral visitor can do that."
+  :read              | :full_story or :everything | _        | _    => none
+  :read              | _                          | _        | _    => "Only a first name is shared for that request."
 }
 
 // The page asks this too, so it offers only what the server would allow.
 pub fn may(viewer: Viewer, request: Request, action: Action) -> Bool {
   seen = sight(viewer, request)
-  seen is not :nothing and refusal(action, seen, viewer.is_visitor) is none
+  seen is not :nothing and refusal(action, seen, request.consent, viewer.is_visitor) is none
 }
 
 // A hidden request is refused in the same words as one that never was.
@@ -122,13 +124,17 @@ pub fn request(db: State, viewer: Viewer, id: Str, action: Action) -> Request {
       :pray => may_know_name(viewer, it)
       :read => may_know_story(viewer, it)
       :manage => is_trusted(viewer, it)
+      :delete => viewer.is_visitor or (is_trusted(viewer, it) and it.consent is not :nothing)
       :visit => viewer.is_visitor
     })
 
   saved = db.requests.get(id) else fail calls.not_found(not_here)
   seen = sight(viewer, saved)
   if seen is :nothing { fail calls.not_found(not_here) }
-  if refusal(action, seen, viewer.is_visitor) is some(reason) { fail calls.forbidden(reason) }
+  if refusal(action, seen, saved.consent, viewer.is_visitor) is some(reason) {
+    fail calls.forbidden(reason)
+  }
+
   saved
 }
 

@@ -67,7 +67,7 @@ export mutation close(user: User, edit db: State, edit tx: Tx, seen: Seen<Versio
 
 export mutation delete(user: User, edit db: State, edit tx: Tx, seen: Seen<Version>) {
   id = seen.value.id
-  request = access.request(db, access.viewer(user, tx.now), id, :manage)
+  request = access.request(db, access.viewer(user, tx.now), id, :delete)
   seen.check_unchanged(Version { id, revision: request.revision })
   db.requests.remove(id)
   db.stories.remove(id)

@@ -3,7 +3,8 @@ import test_tabs { css }
 import server/scenarios { TestClient, stored_rows }
 import ./account { signed_in }
 import ./chapel {
-  about, agreed, ann_bo_and_vi, post, record, reply, skip_days, sundays_left, thread,
+  about, agreed, ann_bo_and_vi, close_request, post, record, reply, reword, skip_days, sundays_left,
+  thread,
 }
 import ./main { play }
 import ./visiting
@@ -121,6 +122,58 @@ test "deleting takes the replies too, but not from a screen that hasn't shown th
   })
 }
 
+test "while a nothing stands, only a visitor can delete the request" {
+  play(() => {
+    (ann, bo, vi) = ann_bo_and_vi()
+    tom = post(ann, "Tom")
+    vi.send(Server.visiting.record_consent(Seen.of(thread(vi, tom).version), :nothing, "Rang him."))
+    for step in 0..3 {
+      if step == 1 { reword(ann, tom, "Is a bit low.") }
+      if step == 2 { close_request(ann, tom) }
+      deleting = Server.managing.delete(Seen.of(thread(ann, tom).version))
+      expect ann.send(deleting) fails e and e.message.contains("ask a pastoral visitor")
+      for other in [copy bo, signed_in("steward")] {
+        expect other.send(deleting) fails e and e.message == "That request isn't on the board."
+      }
+    }
+
+    expect thread(vi, tom).request.consent is :nothing
+    expect vi.send(Server.visiting.log(tom)).map(it => it.note) == ["Rang him."]
+    vi.send(Server.managing.delete(Seen.of(thread(vi, tom).version)))
+    expect thread(vi, tom) fails e and e.kind is :not_found
+    expect stored_rows("visits").is_empty() and stored_rows("stories").is_empty()
+  })
+}
+
+test "a writer can delete under any other consent, and under a nothing if they're a visitor" {
+  consent = each(Consent.all)
+  play(() => {
+    (ann, _, vi) = ann_bo_and_vi()
+    writer = if consent is :nothing { vi } else { ann }
+    tom = post(writer, "Tom")
+    if consent is not :not_asked { record(vi, tom, consent) }
+    writer.send(Server.managing.delete(Seen.of(thread(writer, tom).version)))
+    expect thread(vi, tom) fails e and e.kind is :not_found
+  })
+}
+
+test "if a nothing and the writer's delete cross, just one of them is saved" {
+  play(() => {
+    (ann, _, vi) = ann_bo_and_vi()
+    seen = Seen.of(thread(vi, post(ann, "Tom")).version)
+    simulate(only: [], () => {
+      crossing = [
+        vi.new_call(Server.visiting.record_consent(seen, :nothing, "")),
+        ann.new_call(Server.managing.delete(seen)),
+      ]
+
+      are_saved = tasks.map_index(2, i => crossing[i].send().status() == 200)
+      expect are_saved[0] != are_saved[1]
+      expect ann.send(Server.requests.mine()).size == Int(are_saved[0])
+    })
+  })
+}
+
 // ## Through the page
 
 test "a writer rewords a request, closes it and deletes it" with test_tabs {
@@ -160,5 +213,21 @@ test "the writer's edit doesn't silently undo the visitor's" with test_tabs {
     tab.click("Save")
     expect tab.has_text(css("body"), "while you were editing")
     expect thread(vi, tom).request.story == "Has had an operation."
+  })
+}
+
+test "under a nothing, the writer is told to ask a visitor, who is offered deleting"
+    with test_tabs {
+  play(() => {
+    (ann, _, vi) = ann_bo_and_vi()
+    address = "/requests/{agreed(ann, vi, "Tom", :nothing)}"
+    for (keeper, last) in [
+      (ann, "To delete it, ask a pastoral visitor"),
+      (vi, "Delete the request"),
+    ] {
+      tab = keeper.open_tab(address)
+      tab.click("Manage")
+      expect tab.texts(css("[role=menuitem]")) == ["Change the wording", "Close the request", last]
+    }
   })
 }

@@ -102,8 +102,8 @@ fn Model.act(edit self, person: Person, deed: Deed, text: Str) -> Bool {
       @ask_again()
     }
     :close if is_current => @closings += 1
-    :delete => @is_deleted = true
-    :answer(_) | :close => return false
+    :delete if person is :vi or @consent is not :nothing => @is_deleted = true
+    :answer(_) | :close | :delete => return false
   }
 
   if is_current and @sundays_left() == 0 { @dropped_on = @today }

@@ -47,6 +47,7 @@ pub data Thread {
   version: Version,
   contact: Text?,
   may_manage: Bool,
+  may_delete: Bool,
   may_visit: Bool,
 }
 
@@ -60,6 +61,7 @@ export query thread(user: User, now: Now, db: State, id: Text) -> Thread {
     version: Version { id, revision: request.revision },
     contact: access.contact(db, viewer, id),
     may_manage: access.may(viewer, request, :manage),
+    may_delete: access.may(viewer, request, :delete),
     may_visit: access.may(viewer, request, :visit),
   }
 }

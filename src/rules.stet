@@ -38,6 +38,13 @@ pub fn only_visitors_record_consent(before: State, after: State, tx: Tx) -> Bool
   })
 }
 
+// Deleting the request would wipe the answer, and the person might then be asked all over again.
+pub fn only_visitors_erase_a_nothing(before: State, after: State, tx: Tx) -> Bool {
+  after.requests.all_changes(before.requests, (_, old_request, new_request) => {
+    old_request?.consent != :nothing or new_request?.consent == :nothing or roles.is_visitor(tx.role)
+  })
+}
+
 // So that nothing else that a visitor does can record an answer in passing.
 pub fn answers_are_noted(before: State, after: State, tx: Tx) -> Bool {
   after.requests.all_changes(before.requests, (id, old_request, new_request) => {

@@ -135,6 +135,12 @@ pub State is saved_state.Stored {
     )
     proved require kept_consent
 
+    kept_nothing = tx.keeps_rule(
+      "only a pastoral visitor sets aside or erases a nothing",
+      rules.only_visitors_erase_a_nothing(before, after, tx),
+    )
+    proved require kept_nothing
+
     kept_notes = tx.keeps_rule(
       "only a visitor adds to the notes, in their own name, and nobody rewrites them",
       rules.notes_are_kept(before, after, tx),

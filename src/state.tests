@@ -415,6 +415,13 @@ test "only its writer or a visitor changes, closes or deletes a request" {
   expect broken_rule(user_id, db => erase(edit db)) == expected
 }
 
+test "only a pastoral visitor sets aside or erases a nothing" {
+  refused = sample_state(:nothing, days_ago: each(1, 30))
+  expect is_allowed("vi", before: refused, db => erase(edit db))
+  expect broken_rule(each("ann", "bo", "stu"), before: refused, db => erase(edit db))
+    == "only a pastoral visitor sets aside or erases a nothing"
+}
+
 test "a request always has its story" {
   (user_id, how) = (each("ann", "vi"), each("never saved", "removed", "misfiled"))
   broken = broken_rule(user_id, db => {

@@ -43,6 +43,10 @@ pub view RequestMenu(thread: Thread) {
     if thread.request.standing.is_current() {
       <menus.MenuItem on.click={close()}>"Close the request"</menus.MenuItem>
     }
-    <menus.MenuItem on.click={delete()}>"Delete the request"</menus.MenuItem>
+    if thread.may_delete {
+      <menus.MenuItem on.click={delete()}>"Delete the request"</menus.MenuItem>
+    } else {
+      <menus.MenuItem disabled>"To delete it, ask a pastoral visitor"</menus.MenuItem>
+    }
   </menus.Menu>
 }
