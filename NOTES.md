@@ -1,7 +1,9 @@
 # Notes
 
 ## Open questions
-There are none at present.
+The brief is silent on this. It says what the app does today.
+
+- **May a visitor withdraw an invitation that has been disabled?** No, only a steward may, since the visitor could then invite the same address afresh, which would come to enabling it. Nothing stops a visitor from inviting a disabled person at another address.
 
 ## Who may see and do what
 Nobody joins without an invitation, and nobody sees anything without signing in.

@@ -45,10 +45,11 @@ export query list(staff: Staff) -> List<Person> {
     role: roles.with_rank(member.role),
     is_invited: member.invited,
     is_disabled: member.disabled,
-    may_change: member.role < staff.role
-      or (member.role == staff.role
-        and staff.role >= Role.steward.rank()
-        and member.id != staff.id),
+    may_change: if staff.role >= Role.steward.rank() {
+      member.role <= staff.role and member.id != staff.id
+    } else {
+      member.role < staff.role and not member.disabled
+    },
   })
 }
 
@@ -73,6 +74,8 @@ Invitation is backend.Change {
 
 // Removes someone who hasn't accepted, which ends their link and frees their address.
 export mutation withdraw(staff: Staff, edit db: State, edit tx: Tx, id: Text) {
+  // Otherwise a visitor could undo the disabling, by inviting them afresh.
+  if tx.members.get(id)?.disabled == true { roles.check_steward(staff.role) }
   members.withdraw_invitation(edit tx, id, members.as_staff(staff), database)
   db.names.remove(id)
 }
@@ -98,9 +101,13 @@ export mutation set_disabled(
   id: Text,
   is_disabled: Bool,
 ) {
+  // A steward, whose rank is 5, may have had grave reasons.
+  claim if succeeds and not is_disabled { staff.role >= 5 }
+
   if is_disabled {
     members.disable(edit tx, id, members.as_staff(staff), database)
   } else {
+    roles.check_steward(staff.role)
     members.enable(edit tx, id, members.as_staff(staff), database)
   }
 }

@@ -132,3 +132,40 @@ test "the steward is warned exactly when nobody could open the visitor's desk"
     expect steward.open_tab("/people").count(css(".alert")) == Int(not can_visit)
   })
 }
+
+fn can_sign_in(name: Str) -> Bool {
+  anonymous().post_call(Server.account.sign_in("{name}@example.com", "a-password")).status() == 200
+}
+
+test "only a steward enables an account, whoever disabled it" with scenarios, test_tabs {
+  is_by_the_steward = each(true, false)
+  play(() => {
+    ((_, ann_id), (vi, _), steward) =
+      (invited("ann"), invited("vi", :visitor), signed_in("steward"))
+    tab = (if is_by_the_steward { steward } else { vi }).open_tab("/people")
+    tab.click("Manage ann")
+    tab.click("Disable the account")
+    expect not vi.open_tab("/people").is_visible("Manage ann")
+    expect vi.send(Server.people.set_disabled(ann_id, false)) fails e and e.kind is :forbidden
+    expect not can_sign_in("ann")
+
+    office = steward.open_tab("/people")
+    office.click("Manage ann")
+    office.click("Enable the account")
+    expect can_sign_in("ann")
+  })
+}
+
+test "a visitor can't get round that by withdrawing a disabled invitation and sending another"
+    with scenarios {
+  play(() => {
+    ((vi, _), steward) = (invited("vi", :visitor), signed_in("steward"))
+    inviting = Server.people.invite("cy", "cy@example.com", :member)
+    vi.send(inviting)
+    cy_id = id_of(vi, "cy")
+    steward.send(Server.people.set_disabled(cy_id, true))
+    expect vi.send(Server.people.withdraw(cy_id)) fails e and e.kind is :forbidden
+    expect vi.send(inviting) fails e and e.code == "taken"
+    steward.send(Server.people.withdraw(cy_id))
+  })
+}
