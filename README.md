@@ -19,8 +19,10 @@ Open http://127.0.0.1:8080 and sign in with those, as the steward. Under People,
 `stet prove` shows these of the server. They take on trust Stet's store, that its sign-in says truly who is calling, and the date in London, which is only tested. None is about the page.
 
 **Consent**
-- Only a pastoral visitor records consent, only for a request that's current, and always with a line in the notes in their own name. The writer can only cause a "yes" to be asked for again.
-- The answer that's saved is the one that the visitor gave. For a current request, a "nothing" is always accepted, and so is a first name in place of the full story. Any other "yes" is refused if the story, the replies or the consent have changed since they saw the request.
+- Only a pastoral visitor records consent, and always with a line in the notes in their own name. A "yes" is only recorded for a request that's current. The writer can only cause a "yes" to be asked for again.
+- Only a pastoral visitor sets aside a "nothing", or deletes a request while one stands.
+- The answer that's saved is the one that the visitor gave. It never reopens a request, or changes its Sundays or its fortnight on the desk.
+- A "nothing" is always accepted, even for a closed or dropped request. For a current one, so is a first name in place of the full story. Any other "yes" is refused if the story, the replies or the consent have changed from those that the page says it's for. That the page says so truly is only tested.
 - A change to the name or the story never leaves a request shared. While a request is current, nothing else has the person asked again, and spaces round the words don't count as a change.
 - A reply is refused if every member could read it and the page says that it was written to be private. That the page says so truly is only tested.
 
@@ -37,12 +39,14 @@ Those last two cover the queries that src/secrets.stet lists, which today are al
 **The four Sundays**
 - They're always counted from the latest news that's still there, or from the posting if there's none. News always restarts them, and encouragement never does.
 - A request drops off exactly when four whole Sundays have passed. No change ends it sooner, except closing it, deleting it or removing its latest news.
-- Only new news reopens a closed request. No change brings back a closed or dropped request with its "yes" still standing. A server's clock that's set back can.
+- Only new news reopens a closed request, and it's closed again once all the news since its latest closing has gone. Removing a reply closes no other request. That leaves out a request that an earlier release reopened, which stays open.
+- No change brings back a closed or dropped request with its "yes" still standing. A server's clock that's set back can.
 - A request counts as about to drop off for just its last week. The visitor's desk lists every one of those, and every one that's waiting to be asked about. One that drops off because its news is removed goes on the desk's list of those that have just dropped off. That the desk lists no others, and keeps those for a fortnight, is only tested.
 
 **Who does what**
 - Nobody posts, replies or prays from another's account, or replies to a story that they may not read.
-- Only its writer or a visitor changes, closes or deletes a request, and deleting one removes all its rows. Only its author or a visitor removes a single reply.
+- Only its writer or a visitor changes, closes or deletes a request, though an old closing stands whoever removes the news. Deleting one removes all its rows. Only its author or a visitor removes a single reply.
+- Only a steward enables a disabled account. That a visitor can't get round this with a new invitation to the same address is only tested.
 
 The claims about the board and the desk take it that each request has its story. It's proved that each is posted with one, and that no change loses it.
 
@@ -58,7 +62,7 @@ The claims about the board and the desk take it that each request has its story.
 - That what should be accepted is. src/model.tests compares generated histories of a request with a plain model.
 - All that the screens show, including the wording of Sunday's list, and the emails, even when the mail relay is down.
 - That no call can save an overlong text.
-- Accounts, screens that are out of date, people acting at once, lost replies, crashes and restarts.
+- Accounts, screens that are out of date or reloaded, people acting at once, lost replies, crashes and restarts.
 
 ## Whom you have to trust
 - A steward can't read private requests, but chooses the visitors, and so could invite a second account of their own as one. Stewards can also demote or disable each other.
