@@ -41,7 +41,9 @@ pub fn only_visitors_record_consent(before: State, after: State, tx: Tx) -> Bool
 // Deleting the request would wipe the answer, and the person might then be asked all over again.
 pub fn only_visitors_erase_a_nothing(before: State, after: State, tx: Tx) -> Bool {
   after.requests.all_changes(before.requests, (_, old_request, new_request) => {
-    old_request?.consent != :nothing or new_request?.consent == :nothing or roles.is_visitor(tx.role)
+    old_request?.consent != :nothing
+      or new_request?.consent == :nothing
+      or roles.is_visitor(tx.role)
   })
 }
 
@@ -109,7 +111,8 @@ pub fn only_its_keepers_change_a_request(before: State, after: State, tx: Tx) ->
       if looks_after(previous, tx) { return true }
       request = new_request else return false
       is_closed_again = request.is_closed and has_lost_its_news(request)
-      (request.is_closed == previous.is_closed or is_closed_again) and request.consent == previous.consent
+      (request.is_closed == previous.is_closed or is_closed_again)
+        and request.consent == previous.consent
     })
 }
 

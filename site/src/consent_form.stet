@@ -14,10 +14,15 @@ pub view ConsentForm(thread: Thread) {
   // back, and the note is quoted.
   var opening = page.uuid()
 
-  // A decision lets an old change lapse, so this holds it to the words that were ticked.
+  // `deciding_on` can forget a change after ten minutes. So once the words are different, a tick is
+  // sent with its own version, until a refusal has prompted a second look.
   var ticked_for: Thread? = none
   live decision = calls.deciding_on(
-    if @ticked_for is some(heard) and not reads_alike(heard.request, thread.request) { heard.version } else { thread.version }
+    if @ticked_for is some(heard) and not reads_alike(heard.request, thread.request) {
+      heard.version
+    } else {
+      thread.version
+    }
   )
 
   live name = thread.request.first_name
@@ -49,7 +54,11 @@ pub view ConsentForm(thread: Thread) {
       toasts.show("Their answer has been recorded.", kind: :success)
     }
   >
-    <fieldset name="answer" class="choices" on.change={if @ticked_for is none { @ticked_for = thread }}>
+    <fieldset
+      name="answer"
+      class="choices"
+      on.change={if @ticked_for is none { @ticked_for = thread }}
+    >
       <legend>
         if @is_first_time { "What did {@name} say?" } else { "Has {@name} had a change of mind?" }
       </legend>

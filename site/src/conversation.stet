@@ -62,8 +62,7 @@ view ReplyRow(id: Text, reply: ShownReply) {
   </li>
 }
 
-const news_warning =
-  "The four Sundays will be counted as if this news had never come, so the request may drop off. If it has been closed before, it may close again."
+const news_warning = "The four Sundays will be counted as if this news had never come, so the request may drop off. If it has been closed before, it may close again."
 
 // The two kinds have a button each, so that neither can be sent by default.
 view ReplyForm(request: Summary, readers: Readers) {
@@ -71,7 +70,8 @@ view ReplyForm(request: Summary, readers: Readers) {
   // key, they're quoted, and never put back ready to send.
   var opening = page.uuid()
 
-  // Words that were typed in private are sent as private, until a refusal has prompted a second look.
+  // Words that were typed in private are sent as private, until a refusal has prompted a second
+  // look.
   var has_private_words = false
   live audience =
     calls.deciding_on(if @has_private_words { Readers.writer_and_visitors } else { readers })
@@ -81,7 +81,10 @@ view ReplyForm(request: Summary, readers: Readers) {
     key={(request.id, @opening)}
     on.submit={
       await Server.replies.add(request.id, @audience.seen, form) catch refusal {
-        if refusal.code == "changed_elsewhere" and readers is :every_member { @has_private_words = false }
+        if refusal.code == "changed_elsewhere" and readers is :every_member {
+          @has_private_words = false
+        }
+
         fail refusal
       }
 
@@ -91,7 +94,12 @@ view ReplyForm(request: Summary, readers: Readers) {
   >
     <label>
       "Your reply"
-      <textarea name="text" rows="3" required on.input={if readers is :writer_and_visitors { @has_private_words = true }}></textarea>
+      <textarea
+        name="text"
+        rows="3"
+        required
+        on.input={if readers is :writer_and_visitors { @has_private_words = true }}
+      ></textarea>
     </label>
     <small id="readers" class="muted">{who_reads(readers, request.first_name)}</small>
     <div class="kinds">
