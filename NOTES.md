@@ -1,16 +1,17 @@
 # Notes
 
 ## Open questions
-The brief is silent on this. It says what the app does today.
+The brief and the tickets are silent on these. Each says what the app does today.
 
-- **May a visitor withdraw an invitation that has been disabled?** No, only a steward may, since the visitor could then invite the same address afresh, which would come to enabling it. Nothing stops a visitor from inviting a disabled person at another address.
+- **Should the visitors' notes quote the words for Sunday, or the news that was decided on?** They don't, since a note is never rewritten, and those words have to be able to go for good. A line says that the words were recorded or cleared, or gives the author and the date of the news.
+- **Should adding the check hold back news that's already there?** It doesn't, even for news that was written before the person was first asked. A visitor can keep any piece private, before or after recording "Full story".
 
 ## Who may see and do what
 Nobody joins without an invitation, and nobody sees anything without signing in.
 
 - **A member** posts requests, reads the board and Sunday's list, and replies where the full story is shared.
 - **A request's writer** always sees it and its replies. They can change or close it. They can delete it too, unless a "nothing" stands, when they're told to ask a visitor.
-- **A pastoral visitor** sees every request, and can do all that its writer can. Only visitors record what the person said, and only they see the visitors' notes. They can invite members, and disable them. There may be several.
+- **A pastoral visitor** sees every request, and can do all that its writer can. Only visitors record what the person said, about the story, its news and the words for Sunday, and only they see the visitors' notes. They can invite members, and disable them. There may be several.
 - **A steward** looks after the accounts and gives out the roles. Only a steward can change a name, though a visitor can correct one by inviting again someone who hasn't yet accepted. On the board, a steward is an ordinary member.
 
 ## Rules that always hold
@@ -20,36 +21,53 @@ Nobody joins without an invitation, and nobody sees anything without signing in.
 4. Nobody's story is shared in words that they weren't asked about. Changing the name or the story takes a request off the board until they're asked again.
 5. Sunday's list says only what any member may read, whoever prints it.
 6. A request drops off after four Sundays without news, and never sooner unless it's closed or deleted. News that has been removed doesn't count.
-7. Only news restarts the four Sundays. Encouragement, a prayer, consent, an edit and a visitor's note never do.
+7. Only news restarts the four Sundays, when it's written, even if it's waiting or private. Encouragement, a prayer, consent, a decision on news, words for Sunday, an edit and a visitor's note never do.
 8. Nobody posts or replies in someone else's name, or replies to a story that they may not read.
 9. Only its writer or a visitor changes, closes or deletes a request. Only its author or a visitor removes a reply.
 10. How to reach the person is for the writer and the visitors alone, whatever the consent.
 11. Only news reopens a closed request, and it's open only while some news shared since its latest closing is still there. One that has been closed or has dropped off isn't shared again until the person has been asked again.
-12. Only a steward enables a disabled account, whoever disabled it.
+12. Only a steward enables a disabled account, whoever disabled it, or withdraws a disabled invitation.
 13. A reload never lets anything be shared that would have needed a second look without it.
+14. News that's waiting or private reaches nobody but the visitors, the request's writer and its author, until a visitor shares that very piece. Others get no text, author or count, and nor does its author once they can't read the story.
+15. Only a pastoral visitor sets or lifts the check, decides on news, or records words for Sunday.
+16. Words for Sunday reach the chapel only under the full-story consent that they were agreed with.
 
 ## Other rules that you'd notice
 - The four Sundays are those after the day of the posting or the news, so news on a Sunday doesn't use one up. A request stays through the whole of its fourth Sunday.
 - A request is "about to drop off" from the Monday before its fourth Sunday.
 - Once a request has dropped off or been closed, only its writer and the visitors see it.
-- When the last news since a closing is removed, by anyone, the request is closed again and on none of the desk's three lists. A "yes" that was set aside doesn't return. The warning before news is removed says that it may close again. A request that was reopened before the app kept track of this stays open.
+- When the last news since a closing is removed, by anyone, the request is closed again and on none of the desk's lists. A "yes" that was set aside doesn't return. The warning before news is removed says that it may close again. A request that was reopened before the app kept track of this stays open.
 - A first name is one word, so that a surname can't slip in with it. Mary Ann is written Mary-Ann.
 - A visitor may record consent for a request that they wrote, since a small chapel may have only one.
 - For a closed or dropped request, a visitor can record "Nothing shared", and no other answer. That doesn't reopen it, or change its Sundays or its fortnight on the desk, and later news leaves it standing. A "yes" has to wait until news has brought the request back.
-- Replies that were written in private are shown to everyone if the person later agrees to the full story. The reply form says so. Words typed under "This stays private" and not yet sent then need a second look, however often the readers have changed, and whoever changed them.
+- Replies that were written in private are shown to everyone if the person later agrees to the full story, apart from news that's waiting or private. The reply form says so. Words typed under "This stays private" and not yet sent then need a second look, however often the readers have changed, and whoever changed them.
 - A "yes" is refused if the request has changed since the visitor saw it. An answer that shares less never is.
 - After a reload, or on coming back to a request, no answer is ticked. The words of its note are quoted in a notice.
 - A member can only remove their reply while they can read the story.
-- The board and Sunday's list are the same for everyone. Stories come newest first, and first names in alphabetical order. Sunday's list has each story and its latest news, and no encouragement.
+- The board and Sunday's list are the same for everyone. Stories come newest first, and first names in alphabetical order. On a phone, the board has the first names before the stories. Both give the latest-written news that's shared, with the date on which it was written. Sunday's list has no encouragement.
 - "I've prayed" lasts until Sunday is over. Those who can read the story see how many have, and never who.
 - The visitor's lists include requests that aren't shared, and keep one that has dropped off for a fortnight from the day that it went, even if that was because its news was removed.
-- Visitors get an email at 8 on each morning that someone is waiting to be asked, and on Monday and Friday if a request is about to drop off. It has no names. One that the mail relay can't take is tried for three days.
+- Visitors get an email at 8 on each morning that someone is waiting to be asked or has news to check, and on Monday and Friday if a request is about to drop off. It has the numbers of requests, and no names. One that the mail relay can't take is tried for three days.
 - Deleting a request removes its replies and the visitors' notes too. Nothing is deleted just by being old.
 - A sign-in lasts six months, or three without a visit.
 
+### Checking news first
+- With "Full story", the visitor has to choose "News can go straight up" or "Check news first", and neither is ticked beforehand. The choice lasts through rewording, closing and other answers, until the next "Full story". A request that has never had the choice has no check.
+- Adding the check to a current full story shares less, so it's never refused.
+- Under the check, all new news waits, even a visitor's, and encouragement doesn't. The reply form says so. Words typed then need a second look as news if the check has since been lifted.
+- A visitor records "Share it" or "Keep it private" for each piece. That goes in the notes, and can be changed. No later "Full story" releases a piece.
+- "Keep it private" is accepted for any news that's still there, even without the check or off the board. "Share it" needs a current full story, and is refused if the request has changed since the visitor saw it.
+- Waiting or private news is marked as such. It brings a request back, and is removed, like any other. Someone who can't see it and tries to remove it is answered as for a reply that never was, though they may notice that the Sundays or the request changed.
+- The desk's "News to check" has the current full-story requests with waiting news, oldest request first, with that news and the contact details. The visitor's count has each request once, however many lists it's on.
+
+### Words for Sunday
+- For a current full story, a visitor can record up to 300 characters, agreed with the person. Sunday's list reads them in place of the story. The board keeps the story, and whoever can read that sees the words on its page.
+- A visitor can change them, or clear them by leaving them blank. Each change goes in the notes, and is refused if the request has changed since the visitor saw it. Saving the same words again isn't a change.
+- They're gone for good once "Full story" is set aside or gives way to a lesser answer. They outlast another "Full story", and a change to the contact details.
+
 ### Settled by the owner
 - The Sundays count from the posting, and not from consent. A request that's never asked about drops off unread.
-- The full story covers later news. Any member's news shows at once, and the latest is read on Sunday.
+- Unless news is checked first, the full story covers later news, and any member's shows at once.
 - News from its writer or a visitor brings back a request, and a "yes" is asked for again.
 - Removing news may end a request at once, with no week's warning.
 - Posting has no limit.
@@ -58,3 +76,4 @@ Nobody joins without an invitation, and nobody sees anything without signing in.
 - The visitor decides who answers for a child, or for someone too ill to be asked.
 - A day on which the server is off needs no email.
 - A member who reads a story may tell how often it has changed.
+- Only a steward withdraws a disabled invitation, though a visitor can still invite that person at another address.
