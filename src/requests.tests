@@ -96,3 +96,14 @@ test "however a text is padded, no call saves more than a few pages of it" with 
     expect stored_rows().all(row => row.value.size < 10_000)
   })
 }
+
+test "each screen says who posted a request" with scenarios, test_tabs {
+  play(() => {
+    (ann, _, vi) = ann_bo_and_vi()
+    (_, una) = (agreed(ann, vi, "Tom", :full_story), post(ann, "Una"))
+    expect ann.open_tab("/").is_visible("Posted by ann")
+    expect ann.open_tab("/requests/{una}").is_visible("Posted by ann on 1 March 2027")
+    expect vi.open_tab("/visiting").is_visible("Posted by ann on 1 March 2027")
+    expect vi.open_tab("/visiting/register").has_text(css("thead"), "Posted by")
+  })
+}

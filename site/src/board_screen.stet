@@ -40,7 +40,7 @@ view StoryCard(request: Summary) {
     <div class="row spread top">
       <hgroup>
         <h2><a href="/requests/{request.id}">{request.name}</a></h2>
-        <p>"Asked by {request.writer}"</p>
+        <p>"Posted by {request.writer}"</p>
       </hgroup>
       <Candles standing={request.standing}/>
     </div>

@@ -28,7 +28,7 @@ view RegisterScreen() at "/visiting/register" in Shell {
   live requests = await Server.desk.register()
   live columns = [
     data_table.column("name", "For"),
-    data_table.column("writer", "Asked by"),
+    data_table.column("writer", "Posted by"),
     data_table.column("posted_on", "Posted"),
     data_table.column("consent", "Consent", filter: true),
     data_table.column("status", "Status", filter: true),

@@ -8,7 +8,7 @@ pub view RequestRow(request: Summary, children: view()) {
     <div>
       <h3><a href="/requests/{request.id}">{request.name}</a></h3>
       <p class="excerpt">{request.story}</p>
-      <small>"Asked by {request.writer} on {dates.in_full(request.posted_on)}"</small>
+      <small>"Posted by {request.writer} on {dates.in_full(request.posted_on)}"</small>
       children()
     </div>
     <div class="signs">

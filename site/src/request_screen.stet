@@ -22,7 +22,7 @@ view RequestScreen(id: Text) at "/requests/{id}" in Shell {
       <div class="row spread">
         <hgroup>
           <h1>{@request.name}</h1>
-          <p>"Asked by {@request.writer} on {dates.in_full(@request.posted_on)}"</p>
+          <p>"Posted by {@request.writer} on {dates.in_full(@request.posted_on)}"</p>
         </hgroup>
         if @thread.may_manage { <RequestMenu thread={@thread}/> }
       </div>
