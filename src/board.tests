@@ -24,6 +24,14 @@ test "the board shows everyone the same, which is what each person agreed to" wi
   })
 }
 
+test "the first names come before the stories, so that they're seen on a phone" with test_tabs {
+  play(() => {
+    (ann, bo, vi) = ann_bo_and_vi()
+    _ = (agreed(ann, vi, "Tom", :full_story), agreed(ann, vi, "Una", :first_name))
+    expect bo.open_tab("/").texts(css(".board h2")) == ["By name alone", "Tom Pugh"]
+  })
+}
+
 test "an empty board says so" with test_tabs {
   play(() => {
     expect joined("bo").open_tab("/").has_text(css(".empty"), "Nobody is on the board just now.")

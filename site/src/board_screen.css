@@ -8,6 +8,8 @@
 hgroup p { font-size: .9rem }
 header hgroup p { font-size: 1rem }
 
+/* The first names come before the stories, unless there's room for them at the side. */
+@media (width > 60rem) { .with-aside .names { grid-area: 1 / 2 } }
 .names li { justify-content: space-between }
 .name { font: 1.3rem var(--font-heading); overflow-wrap: anywhere }
 

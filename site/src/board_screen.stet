@@ -28,10 +28,10 @@ view BoardScreen() at "/" in Shell {
     class="board"
     class.with-aside={not @shared.stories.is_empty() and not @shared.names.is_empty()}
   >
+    if not @shared.names.is_empty() { <Names names={@shared.names}/> }
     <ul class="requests">
       for request in @shared.stories { <StoryCard request={request}/> }
     </ul>
-    if not @shared.names.is_empty() { <Names names={@shared.names}/> }
   </div>
 }
 
