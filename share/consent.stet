@@ -9,8 +9,13 @@ pub fn Consent.is_shared(self) -> Bool {
 }
 
 // An answer like this can't share anything new, so it never waits for the visitor to look again.
-pub fn Consent.takes_back(self, current: Consent) -> Bool {
-  self is :nothing or (self is :first_name and current is :full_story)
+pub fn Consent.takes_back(self, news_rule: NewsRule?, current: Consent) -> Bool {
+  match self {
+    :nothing => true
+    :first_name => current is :full_story
+    :full_story => current is :full_story and news_rule == :check_first
+    :not_asked => false
+  }
 }
 
 pub table Consent.label(self) -> Str {
@@ -18,4 +23,12 @@ pub table Consent.label(self) -> Str {
   :full_story => "Full story"
   :first_name => "First name only"
   :nothing    => "Nothing shared"
+}
+
+// What someone who agrees to the full story wants done with later news.
+pub type NewsRule = straight_up | check_first
+
+pub table NewsRule.label(self) -> Str {
+  :straight_up => "News can go straight up"
+  :check_first => "Check news first"
 }

@@ -59,6 +59,7 @@ nav .badge { padding-inline: .45em; border-radius: 1em; background: var(--primar
 #visits:empty { display: none }
 
 .choices { display: grid; gap: .5rem; padding: 0; border: 0 }
+.choices.nested { margin-inline-start: 1.5rem }
 .choice { display: flex; align-items: start; gap: .75rem; padding: .65rem .8rem; border: 1px solid var(--border); border-radius: var(--radius); cursor: pointer }
 .choice:has(:checked) { border-color: var(--primary); background: color-mix(in srgb, var(--primary) 7%, transparent) }
 .choice input { flex: none; margin-top: .2rem }

@@ -2,7 +2,7 @@
 import calls { Edit, Seen }
 import test_tabs { BrowserTab }
 import server/scenarios { TestClient, move_clock }
-import ../share/consent { Consent }
+import ../share/consent { Consent, NewsRule }
 import ../share/words { Details, ReplyKind }
 import ./managing
 import ./people { invited }
@@ -26,8 +26,15 @@ pub fn post(writer: TestClient, first_name: Str) -> Text {
 
 pub fn thread(reader: TestClient, id: Str) -> Thread { reader.send(Server.requests.thread(id)) }
 
-pub fn record(visitor: TestClient, id: Str, answer: Consent) {
-  visitor.send(Server.visiting.record_consent(Seen.of(thread(visitor, id).version), answer, ""))
+pub fn record(visitor: TestClient, id: Str, answer: Consent, news_rule: NewsRule = :straight_up) {
+  seen = Seen.of(thread(visitor, id).version)
+  visitor.send(Server.visiting.record_consent(seen, answer, "", news_rule: news_rule))
+}
+
+// Ticks an answer on a visitor's screen, and for the full story lets news go straight up.
+pub fn tick(tab: BrowserTab, answer: Consent) {
+  tab.click(answer.label())
+  if answer is :full_story { tab.click("News can go straight up") }
 }
 
 // Posts a request and records the person's answer.

@@ -64,7 +64,12 @@ test "if an edit and consent cross, the new words aren't shared" {
       tom = post(ann, "Tom")
       crossing = [
         vi.new_call(
-          Server.visiting.record_consent(Seen.of(thread(vi, tom).version), :full_story, "")
+          Server.visiting.record_consent(
+            Seen.of(thread(vi, tom).version),
+            :full_story,
+            "",
+            news_rule: :straight_up,
+          )
         ),
         ann.new_call(
           Server.managing.change(tom, Edit.of(about("Tom"), about("Tom", "Has cancer.")))

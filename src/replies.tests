@@ -4,6 +4,7 @@ import server/scenarios { kill, start, wait }
 import ../share/consent { Consent }
 import ./chapel {
   Reopening, agreed, ann_bo_and_vi, post, record, reopened, reply, skip_days, sundays_left, thread,
+  tick,
 }
 import ./main { play }
 import ./board
@@ -70,7 +71,9 @@ test "words that were written in private aren't shared without a second look" {
     tom = post(ann, "Tom")
     unread = Seen.of(thread(vi, tom).version)
     reply(ann, tom, :news, "It's worse than he says.")
-    expect vi.send(Server.visiting.record_consent(unread, :full_story, "")) fails _
+    expect vi.send(
+      Server.visiting.record_consent(unread, :full_story, "", news_rule: :straight_up)
+    ) fails _
 
     record(vi, tom, :full_story)
     aside =
@@ -323,7 +326,7 @@ test "private words need a second look even if their author recorded the full st
     tom = agreed(ann, vi, "Tom", each(:first_name, :nothing))
     tab = vi.open_tab("/requests/{tom}")
     tab.type("Your reply", "Between ourselves")
-    tab.click("Full story")
+    tick(tab, :full_story)
     tab.click("Record their answer")
     tab.click("Share news")
     expect thread(bo, tom).replies.is_empty() and tab.is_visible(now_public)

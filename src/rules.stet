@@ -5,7 +5,7 @@ import server/saved_state { Tx }
 import ./desk
 import ./roles
 import ./roles { Role }
-import ./state { News, Request, State }
+import ./state { News, Request, State, Visit }
 import ./sundays
 
 // Whoever could change their name could write under another's. A visitor may still correct or
@@ -52,11 +52,28 @@ pub fn answers_are_noted(before: State, after: State, tx: Tx) -> Bool {
   after.requests.all_changes(before.requests, (id, old_request, new_request) => {
     request = new_request else return true
     if request.consent is :not_asked or request.consent == old_request?.consent { return true }
-    key = (copy id, before.visits.count_under(id))
-    stored = after.visits.get(key) else return false
     (request.consent is :nothing or is_current(request, tx))
-      and not before.visits.has(key)
-      and opened(id, stored)?.answer == request.consent
+      and new_note(before, after, id)?.answer == request.consent
+  })
+}
+
+// The line that this change adds to a request's notes.
+fn new_note(before: State, after: State, id: Str) -> Visit? {
+  key = (Text(id), before.visits.count_under(id))
+  if before.visits.has(key) { return none }
+  opened(id, try after.visits.get(key))
+}
+
+// So the check outlasts a rewording, a closing and any other answer.
+pub fn only_visitors_set_the_check(before: State, after: State, tx: Tx) -> Bool {
+  after.requests.all_changes(before.requests, (id, old_request, new_request) => {
+    request = new_request else return true
+    if request.news_rule == (old_request?.news_rule else :straight_up) { return true }
+    roles.is_visitor(tx.role)
+      and is_open_to_all(request, tx)
+      and new_note(before, after, id) is some(note)
+      and note.answer == :full_story
+      and note.detail == :news_rule(request.news_rule)
   })
 }
 
@@ -168,10 +185,9 @@ pub fn replies_are_signed(before: State, after: State, tx: Tx) -> Bool {
 
     reply = opened(id, new_reply else return true) else return false
     request = before.requests.get(id) else return false
-    is_open_to_all = request.consent is :full_story and is_current(request, tx)
     reply.author_id == tx.user_id
       and reply.at == tx.now
-      and (is_open_to_all or looks_after(request, tx))
+      and (is_open_to_all(request, tx) or looks_after(request, tx))
   })
 }
 
@@ -269,6 +285,10 @@ fn looks_after(request: Request, tx: Tx) -> Bool {
 }
 
 fn is_current(request: Request, tx: Tx) -> Bool { request.is_current(sundays.day_of(tx.now)) }
+
+fn is_open_to_all(request: Request, tx: Tx) -> Bool {
+  request.consent is :full_story and is_current(request, tx)
+}
 
 // Returns none if the row has been saved under another request than its own.
 pub fn opened<T: Copy + Owned>(request_id: Str, stored: Private<T>) -> T? {

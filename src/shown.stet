@@ -1,7 +1,7 @@
 // A request as the page is given it. These types are kept apart from the saved ones, so that a
 // field that's saved is never sent by accident.
 import time
-import ../share/consent { Consent }
+import ../share/consent { Consent, NewsRule }
 import ../share/standing { Standing }
 import ../share/words { ReplyKind }
 import ./access { Viewer }
@@ -18,6 +18,7 @@ pub data Summary {
   writer: Text,
   posted_on: time.Date,
   consent: Consent,
+  news_rule: NewsRule,
   standing: Standing,
   latest_news: ShownReply?,
   reply_count: Int,
@@ -36,6 +37,7 @@ pub fn summary(db: State, viewer: Viewer, id: Str, request: Request) -> Summary?
     writer: account.name_of(db, request.writer_id),
     posted_on: sundays.date_at(request.posted_at),
     consent: request.consent,
+    news_rule: request.news_rule,
     standing: Standing {
       sundays_left: request.sundays_left(viewer.today),
       last_sunday: sundays.date_of(sundays.last_sunday(request.heard_on())),

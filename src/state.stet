@@ -4,7 +4,7 @@ import server/members
 import server/private_rows { Private }
 import server/saved_state
 import server/store
-import ../share/consent { Consent }
+import ../share/consent { Consent, NewsRule }
 import ../share/words { Contact, FirstName, Note, ReplyKind, ReplyText, StoryText, Surname }
 import ./invariants
 import ./roles { Role }
@@ -25,6 +25,9 @@ pub data Request {
   revision: Int = 0,         // This goes up with every change that could alter someone's decision.
   kept_until: Int? = none,   // the last day on which news that has been removed had it current
   reopened_by: Int? = none,  // the number of the news that last reopened it, which may have gone
+
+  // This is chosen with each "Full story", and lasts until the next, whatever the consent.
+  news_rule: NewsRule = :straight_up,
 }
 
 // Which of a request's replies is its latest news, and when that came.
@@ -67,7 +70,16 @@ pub fn Story.full_name(self) -> Text { Text("{@first_name.trim()} {@surname.trim
 pub data Reply { author_id: Text, kind: ReplyKind, text: ReplyText, at: Moment }
 
 // A line in the visitors' notes. It has an answer if that's when consent was recorded.
-pub data Visit { visitor_id: Text, at: Moment, answer: Consent?, note: Note }
+pub data Visit {
+  visitor_id: Text,
+  at: Moment,
+  answer: Consent?,
+  note: Note,
+  detail: Detail? = none,
+}
+
+// What else a line in the notes records.
+pub type Detail = news_rule(NewsRule)
 
 // The owner of each private row is its request's id. Only access.stet can look inside one.
 pub type State {
@@ -234,6 +246,12 @@ pub State is saved_state.Stored {
       rules.changes_raise_the_revision(before, after),
     )
     proved require kept_revisions
+
+    kept_check = tx.keeps_rule(
+      "only a pastoral visitor sets or lifts the check, with a full story that goes in the notes",
+      rules.only_visitors_set_the_check(before, after, tx),
+    )
+    proved require kept_check
   }
 
   // These run after every change too, and a new release won't start on rows that break them.

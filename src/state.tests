@@ -484,3 +484,33 @@ test "nobody prays in someone else's name" {
   expect broken_rule("vi", db => db.prayers.put(("tom", "ann"), 3))
     == "nobody prays in someone else's name"
 }
+
+// ## Checking news first
+
+fn set_rule(edit db: State, rule: NewsRule) {
+  change(edit db, it => { it.news_rule = rule })
+}
+
+fn record_rule(edit db: State, rule: NewsRule) {
+  set_rule(edit db, rule)
+  write_note(edit db, Visit { ..visit, answer: :full_story, detail: :news_rule(rule) })
+}
+
+test "only a pastoral visitor sets or lifts the check, with a full story that goes in the notes" {
+  rule = "only a pastoral visitor sets or lifts the check, with a full story that goes in the notes"
+  (was, chosen) = each((NewsRule.straight_up, NewsRule.check_first), (:check_first, :straight_up))
+  var shared = sample_state(:full_story), by_name = sample_state(:first_name)
+  set_rule(edit shared, was)
+  set_rule(edit by_name, was)
+  expect is_allowed("vi", before: shared, db => record_rule(edit db, chosen))
+  expect broken_rule("vi", before: by_name, db => record_rule(edit db, chosen)) == rule
+  user_id = each("ann", "bo", "stu", "vi")
+  expect broken_rule(user_id, before: shared, db => set_rule(edit db, chosen)) == rule
+
+  misnoted = broken_rule("vi", before: shared, db => {
+    record_rule(edit db, was)
+    set_rule(edit db, chosen)
+  })
+
+  expect misnoted == rule
+}

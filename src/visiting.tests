@@ -3,7 +3,7 @@ import server/scenarios { anonymous, becomes_true, wait }
 import ./account { signed_in }
 import ./chapel {
   Reopening, agreed, ann_bo_and_vi, close_request, post, record, reopened, reply, reword, skip_days,
-  thread,
+  thread, tick,
 }
 import ./desk
 import ./main { play }
@@ -41,7 +41,12 @@ test "nobody but a visitor records consent, not even the writer or a steward" {
   play(() => {
     (ann, bo, vi) = ann_bo_and_vi()
     tom = agreed(ann, vi, "Tom", :first_name)
-    widening = Server.visiting.record_consent(Seen.of(thread(vi, tom).version), :full_story, "")
+    widening = Server.visiting.record_consent(
+      Seen.of(thread(vi, tom).version),
+      :full_story,
+      "",
+      news_rule: :straight_up,
+    )
     for other in [ann, bo, signed_in("steward")] {
       expect other.send(widening) fails e and e.message == "Only a pastoral visitor can do that."
     }
@@ -54,8 +59,9 @@ test "a screen that's out of date can't share a story, but can always hide one" 
     tom = post(ann, "Tom")
     stale = Seen.of(thread(vi, tom).version)
     record(vi, tom, :first_name)
-    expect vi.send(Server.visiting.record_consent(stale, :full_story, "")) fails e
-      and e.message == changed_meanwhile
+    expect vi.send(
+      Server.visiting.record_consent(stale, :full_story, "", news_rule: :straight_up)
+    ) fails e and e.message == changed_meanwhile
     vi.send(Server.visiting.record_consent(stale, :nothing, ""))
     expect thread(vi, tom).request.consent is :nothing
   })
@@ -81,7 +87,7 @@ test "when the visitor records a change of mind, the story leaves a member's ope
     office = vi.open_tab(address)
     office.click("Record their answer")
     expect office.texts(css("aside .badge")) == ["Not asked yet"]
-    office.click("Full story")
+    tick(office, :full_story)
     office.click("Record their answer")
     expect office.texts(css("aside .badge")) == ["Full story"]
 
@@ -149,7 +155,7 @@ test "after a change that the visitor may have missed, only an answer that share
     reply(ann, tom, :encouragement, "Get well soon.")
     wait(3s)
     tab.set_network(:ok)
-    tab.click(answer.label())
+    tick(tab, answer)
     tab.click("Record their answer")
     wait(10s)
 
@@ -165,7 +171,7 @@ test "a reload doesn't turn a yes to the old words into a yes to the new" with t
     (ann, bo, vi) = ann_bo_and_vi()
     tom = post(ann, "Tom")
     tab = vi.open_tab("/requests/{tom}")
-    tab.click("Full story")
+    tick(tab, :full_story)
     tab.type(note_field, "Rang him at home.")
     reword(ann, tom, "Has cancer.")
     tab.reload()
@@ -174,7 +180,7 @@ test "a reload doesn't turn a yes to the old words into a yes to the new" with t
     expect tab.texts(css("aside .badge")) == ["Not asked yet"]
     expect thread(bo, tom) fails e and e.kind is :not_found
 
-    tab.click("Full story")
+    tick(tab, :full_story)
     tab.click("Record their answer")
     expect thread(bo, tom).request.story == "Has cancer."
   })
@@ -189,7 +195,7 @@ test "however the screen is opened again, no answer is ticked, and the note can 
     (ann, _, vi) = ann_bo_and_vi()
     tom = post(ann, "Tom")
     first_tab = vi.open_tab("/requests/{tom}")
-    first_tab.click(answer.label())
+    tick(first_tab, answer)
     first_tab.type(note_field, "Rang him at home.")
     if change == "story" { reword(ann, tom, "Has cancer.") }
     if change == "reply" { reply(ann, tom, :news, "It's worse than he says.") }
@@ -212,7 +218,7 @@ test "whatever the visitor does meanwhile, a tick for the old words needs a seco
     (ann, _, vi) = ann_bo_and_vi()
     tom = post(ann, "Tom")
     tab = vi.open_tab("/requests/{tom}")
-    tab.click("Full story")
+    tick(tab, :full_story)
     if not is_following { tab.set_network(:offline) }
     reword(ann, tom, "Has cancer.")
     wait(pause)
@@ -229,7 +235,7 @@ test "whatever the visitor does meanwhile, a tick for the old words needs a seco
       }
       "new tick" => {
         tab.click("First name only")
-        tab.click("Full story")
+        tick(tab, :full_story)
       }
       else => {}
     }
@@ -239,6 +245,89 @@ test "whatever the visitor does meanwhile, a tick for the old words needs a seco
     expect thread(vi, tom).request.consent is :not_asked and tab.is_visible("Has cancer.")
     tab.click("Record their answer")
     expect thread(vi, tom).request.consent is :full_story
+  })
+}
+
+// ## Whether news is checked first
+
+test "the full story needs a choice about news, and neither is ticked beforehand" with test_tabs {
+  rule = each(NewsRule.all)
+  play(() => {
+    (ann, _, vi) = ann_bo_and_vi()
+    tom = agreed(ann, vi, "Tom", :first_name)
+    tab = vi.open_tab("/requests/{tom}")
+    for was in [Consent.first_name, :full_story] {
+      expect tab.count(css("input[name=news_rule]")) == 0
+      tab.click("Full story")
+      expect tab.count(css("input:checked")) == 1
+      tab.click("Record their answer")
+      expect tab.is_visible(no_news_rule) and thread(vi, tom).request.consent == was
+      tab.click(rule.label())
+      tab.click("Record their answer")
+    }
+
+    expect thread(vi, tom).request.news_rule == rule
+    expect tab.texts(css("#visits li:first-child :is(strong, span)"))
+      == ["Recorded: Full story", rule.label()]
+    expect tab.is_visible("News is checked with Tom before it's shared.") == (rule is :check_first)
+  })
+}
+
+test "the check lasts through rewording, closing and other answers, until the next full story" {
+  play(() => {
+    (ann, _, vi) = ann_bo_and_vi()
+    tom = post(ann, "Tom")
+    record(vi, tom, :first_name, news_rule: :check_first)
+    expect thread(vi, tom).request.news_rule is :straight_up
+    record(vi, tom, :full_story, news_rule: :check_first)
+    reword(ann, tom, "Has two new hips.")
+    for answer in [Consent.first_name, :nothing] { record(vi, tom, answer) }
+    close_request(ann, tom)
+    reply(ann, tom, :news, "He's home.")
+    expect thread(vi, tom).request.news_rule is :check_first
+    record(vi, tom, :full_story)
+    expect thread(vi, tom).request.news_rule is :straight_up
+  })
+}
+
+test "a screen that's out of date can add the check to a full story, but can't lift it"
+    with test_tabs {
+  set_time_limit(2m)
+  (was, rule) = (each(Consent.full_story, :first_name), each(NewsRule.all))
+  is_following = each(true, false)
+  play(() => {
+    (ann, _, vi) = ann_bo_and_vi()
+    tom = agreed(ann, vi, "Tom", was)
+    tab = vi.open_tab("/requests/{tom}")
+    if not is_following { tab.set_network(:offline) }
+    reply(ann, tom, :encouragement, "Get well soon.")
+    wait(3s)
+    tab.set_network(:ok)
+    tab.click("Full story")
+    tab.click(rule.label())
+    tab.click("Record their answer")
+    wait(10s)
+
+    is_accepted = was is :full_story and rule is :check_first
+    expect vi.send(Server.visiting.log(tom)).size == 1 + Int(is_accepted)
+    expect (thread(vi, tom).request.news_rule is :check_first) == is_accepted
+  })
+}
+
+test "an old tick doesn't lift a check that another visitor has added since" with test_tabs {
+  play(() => {
+    (ann, _, vi) = ann_bo_and_vi()
+    tom = post(ann, "Tom")
+    tab = vi.open_tab("/requests/{tom}")
+    tick(tab, :full_story)
+    record(invited("wyn", :visitor).0, tom, :full_story, news_rule: :check_first)
+    wait(11m)
+    tab.type("Your reply", "Get well soon.")
+    for _ in 0..2 { tab.click("Send encouragement") }
+    tab.click("Record their answer")
+    expect thread(vi, tom).request.news_rule is :check_first
+    tab.click("Record their answer")
+    expect thread(vi, tom).request.news_rule is :straight_up
   })
 }
 

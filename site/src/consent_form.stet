@@ -2,7 +2,7 @@
 import calls { Seen }
 import page
 import widgets/toasts
-import ../../share/consent { Consent }
+import ../../share/consent { Consent, NewsRule }
 import ../../share/words { Note }
 import ../../src/requests { Thread }
 import ../../src/shown { Summary }
@@ -14,8 +14,8 @@ pub view ConsentForm(thread: Thread) {
   // back, and the note is quoted.
   var opening = page.uuid()
 
-  // `deciding_on` can forget a change after ten minutes. So once the words are different, a tick is
-  // sent with its own version, until a refusal has prompted a second look.
+  // `deciding_on` can forget a change after ten minutes. So once the words or the check are
+  // different, a tick is sent with its own version, until a refusal has prompted a second look.
   var ticked_for: Thread? = none
   live decision = calls.deciding_on(
     if @ticked_for is some(heard) and not reads_alike(heard.request, thread.request) {
@@ -25,24 +25,26 @@ pub view ConsentForm(thread: Thread) {
     }
   )
 
+  var is_full_story_ticked = false
   live name = thread.request.first_name
   live is_current = thread.request.standing.is_current()
   live is_first_time = thread.request.consent is :not_asked
 
-  fn record(answer: Consent, note: Note) {
-    seen = if answer.takes_back(thread.request.consent) {
+  fn record(answer: Consent, note: Note, news_rule: NewsRule?) {
+    seen = if answer.takes_back(news_rule, thread.request.consent) {
       // allow(unchecked-edit): stopping this answer would leave a withdrawn story on the board.
       Seen.of(thread.version)
     } else {
       @decision.seen
     }
 
-    await Server.visiting.record_consent(seen, answer, note) catch refusal {
+    await Server.visiting.record_consent(seen, answer, note, news_rule: news_rule) catch refusal {
       if refusal.code == "changed_elsewhere" { @ticked_for = thread }
       fail refusal
     }
 
     @ticked_for = none
+    @is_full_story_ticked = false
   }
 
   <form
@@ -63,12 +65,13 @@ pub view ConsentForm(thread: Thread) {
         if @is_first_time { "What did {@name} say?" } else { "Has {@name} had a change of mind?" }
       </legend>
       if @is_current {
-        <Choice answer={:full_story}>
+        <Choice answer={:full_story} on.tick={@is_full_story_ticked = true}>
           "Members see the name, story and replies. The story and latest news are read on Sunday."
         </Choice>
-        <Choice answer={:first_name}>"Members see and hear “{@name}”, and no more."</Choice>
+        if @is_full_story_ticked { <NewsChoices name={@name}/> }
+        <Choice answer={:first_name} on.tick={@is_full_story_ticked = false}>"Members see and hear “{@name}”, and no more."</Choice>
       }
-      <Choice answer={:nothing}>"It stays off the board and off Sunday's list."</Choice>
+      <Choice answer={:nothing} on.tick={@is_full_story_ticked = false}>"It stays off the board and off Sunday's list."</Choice>
     </fieldset>
     if @is_current and not thread.replies.is_empty() and thread.request.consent is not :full_story {
       <p class="alert warning">
@@ -80,12 +83,34 @@ pub view ConsentForm(thread: Thread) {
   </form>
 }
 
-fn reads_alike(a: Summary, b: Summary) -> Bool { a.name == b.name and a.story == b.story }
+fn reads_alike(a: Summary, b: Summary) -> Bool {
+  a.name == b.name and a.story == b.story and a.news_rule == b.news_rule
+}
 
 // None is ticked to begin with, so that nothing is shared by a slip.
-view Choice(answer: Consent, children: view()) {
+view Choice(answer: Consent, children: view(), on.tick) {
   <label class="choice">
-    <input type="radio" name="answer" value={answer.name} aria-label={answer.label()} required/>
+    <input type="radio" name="answer" value={answer.name} aria-label={answer.label()} required on.change={on.tick()}/>
     <span><strong>{answer.label()}</strong><small>children()</small></span>
   </label>
+}
+
+// Neither is ticked to begin with, even if one was chosen last time.
+view NewsChoices(name: Str) {
+  <fieldset name="news_rule" class="choices nested" aria-label="Later news">
+    for rule in NewsRule.all {
+      <label class="choice">
+        <input type="radio" name="news_rule" value={rule.name} aria-label={rule.label()}/>
+        <span>
+          <strong>{rule.label()}</strong>
+          <small>
+            match rule {
+              :straight_up => "Any member's news is shown at once."
+              :check_first => "New news waits until a visitor has asked {name} about it."
+            }
+          </small>
+        </span>
+      </label>
+    }
+  </fieldset>
 }

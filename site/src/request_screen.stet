@@ -56,6 +56,9 @@ view Audience(request: Summary) {
       <ConsentBadge consent={request.consent} is_current={request.standing.is_current()}/>
     </div>
     <p id="audience">{audience(request)}</p>
+    if request.news_rule is :check_first {
+      <p id="check">"News is checked with {request.first_name} before it's shared."</p>
+    }
     <Candles standing={request.standing}/>
   </section>
 }

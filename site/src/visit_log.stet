@@ -36,6 +36,11 @@ pub view VisitLog(id: Text) {
 pub view VisitText(visit: ShownVisit) {
   <div class="visit">
     if visit.answer is some(answer) { <strong>"Recorded: {answer.label()}"</strong> }
+    if visit.detail is some(detail) {
+      match detail {
+        :news_rule(rule) => <span>{rule.label()}</span>
+      }
+    }
     if not visit.note.is_empty() { <p>{visit.note}</p> }
     <small>"{visit.visitor}, {dates.in_full(visit.made_on)}"</small>
   </div>
