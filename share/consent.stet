@@ -32,3 +32,6 @@ pub table NewsRule.label(self) -> Str {
   :straight_up => "News can go straight up"
   :check_first => "Check news first"
 }
+
+// Why a piece of news isn't shared with the story.
+pub type Hold = waiting | kept_private

@@ -5,9 +5,10 @@ import server/backend { User }
 import server/private_rows
 import ../share/consent { Consent }
 import ../share/words { Contact }
+import ./invariants { news_at }
 import ./roles
 import ./rules
-import ./state { Reply, Request, State, Story, Visit }
+import ./state { News, Reply, Request, State, Story, Visit }
 import ./sundays { Day }
 
 // Who is looking, and when. Only this module can make one.
@@ -194,13 +195,40 @@ pub fn contact(db: State, viewer: Viewer, id: Str) -> Contact? {
   (try db.contacts.get(id)).read(private_rows.read_as(id))
 }
 
+// Returns none for news that's held back from the viewer, as for a reply that never was.
 pub fn reply(db: State, viewer: Viewer, id: Str, number: Int) -> Reply? {
-  claim if result is not none {
-    db.requests.row(id) is some(it) and may_know_story(viewer, it)
+  claim if result is some(found) {
+    db.requests.row(id) is some(it)
+      and may_know_story(viewer, it)
+      and (db.holds.row((id, number)) is none
+        or is_trusted(viewer, it)
+        or viewer.member_id == found.author_id)
   }
 
-  if sight(viewer, try db.requests.get(id)) is :nothing | :first_name { return none }
-  (try db.replies.get((id, number))).read(private_rows.read_as(id))
+  seen = sight(viewer, try db.requests.get(id))
+  if seen is :nothing | :first_name { return none }
+  saved = try (try db.replies.get((id, number))).read(private_rows.read_as(id))
+  is_hidden = db.holds.has((id, number)) and seen is not :everything and viewer.member_id != saved.author_id
+  if is_hidden { none } else { saved }
+}
+
+// What the Sundays are counted from. That may be news that's held back from the viewer, so this
+// gives neither its words nor its author.
+pub fn latest_news(db: State, viewer: Viewer, id: Str) -> News? {
+  proved require db.requests.row(id) is some(it) and may_know_story(viewer, it)
+  claim if result is some(latest) { news_at(db, id, latest.number) == latest.at }
+  claim every number: Int {
+    news_at(db, id, number) is none or (result is some(latest) and number <= latest.number)
+  }
+
+  reader = private_rows.read_as(id)
+  for key in reverse db.replies.keys_in(:under(id)) {
+    if db.replies.get(key) is some(stored) and stored.read(reader) is some(saved) and saved.kind is :news {
+      return News { number: key.1, at: saved.at }
+    }
+  }
+
+  none
 }
 
 // The visitors' notes on a request, with their numbers, newest first.

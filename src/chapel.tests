@@ -1,6 +1,6 @@
 // The people and the steps that the scenes share. A scene starts on Monday 1 March 2027.
 import calls { Edit, Seen }
-import test_tabs { BrowserTab }
+import test_tabs { BrowserTab, css }
 import server/scenarios { TestClient, move_clock }
 import ../share/consent { Consent, NewsRule }
 import ../share/words { Details, ReplyKind }
@@ -44,6 +44,13 @@ pub fn agreed(writer: TestClient, visitor: TestClient, first_name: Str, answer: 
   id
 }
 
+// Ann posts for Tom, who agrees to the full story if news is checked first.
+pub fn checked(ann: TestClient, vi: TestClient) -> Text {
+  id = ann.send(Server.requests.post(about("Tom", "Goes in on Thursday for a new hip.")))
+  record(vi, id, :full_story, news_rule: :check_first)
+  id
+}
+
 pub fn reply(author: TestClient, id: Str, kind: ReplyKind, text: Str) {
   author.send(Server.replies.add(id, Seen.of(thread(author, id).readers), kind, text))
 }
@@ -59,6 +66,15 @@ pub fn close_request(keeper: TestClient, id: Str) {
 
 pub fn sundays_left(reader: TestClient, id: Str) -> Int {
   thread(reader, id).request.standing.sundays_left
+}
+
+pub fn last_sunday(reader: TestClient, id: Str) -> Text {
+  "{thread(reader, id).request.standing.last_sunday}"
+}
+
+// What Sunday's list says of the people whose full story is shared.
+pub fn read_on_sunday(reader: TestClient) -> List<Text> {
+  reader.open_tab("/sunday").texts(css(".petition p"))
 }
 
 pub fn skip_days(days: Int) { move_clock(24h * days) }

@@ -26,6 +26,7 @@ claim never uses private_rows.read_as except [
   access.story,
   access.contact,
   access.reply,
+  access.latest_news,
   access.visits,
   state.State.rules,
   state.State.invariants,

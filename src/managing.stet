@@ -73,6 +73,7 @@ export mutation delete(user: User, edit db: State, edit tx: Tx, seen: Seen<Versi
   db.stories.remove(id)
   db.contacts.remove(id)
   _ = db.replies.remove_range(:under(id))
+  _ = db.holds.remove_range(:under(id))
   _ = db.visits.remove_range(:under(id))
   _ = db.prayers.remove_range(:under(id))
 }

@@ -7,7 +7,7 @@ import ../share/consent { Consent }
 import ../share/words { Details, ReplyKind }
 import ./access { Readers }
 import ./account { signed_in }
-import ./chapel { about, agreed, ann_bo_and_vi, record, reply, skip_days, thread }
+import ./chapel { about, agreed, ann_bo_and_vi, checked, record, reply, skip_days, thread }
 import ./main { play }
 import ./managing
 import ./people { invited }
@@ -222,6 +222,30 @@ test "a member can't tell that news has brought a request back, until the person
   })
 }
 
+// ## News that's waiting or private
+
+// Both worlds have one change, on the day of the posting, since anyone may notice a change or new
+// Sundays.
+test "another member or a steward can't tell waiting news from any other change" {
+  set_time_limit(5m)
+  two_worlds.run(play, worlds => {
+    ((ann, bo, vi), (cy, _)) = (ann_bo_and_vi(), invited("cy"))
+    tom = checked(ann, vi)
+    seen = Seen.of(thread(vi, tom).version)
+    _ = worlds.secretly_either(
+      owner: bo,
+      outsiders: [copy cy, signed_in("steward")],
+      () => bo.post_call(replying_to_all(tom, "I hear it has spread.")),
+      () => vi.post_call(
+        Server.visiting.record_consent(seen, :full_story, "", news_rule: :check_first)
+      ),
+    )
+
+    record(vi, tom, :full_story, news_rule: :straight_up)
+    try_to_reach(cy, thread(vi, tom).version)
+  })
+}
+
 // ## Prayers
 
 test "not even the writer or a visitor can tell who it was that prayed" {
@@ -259,6 +283,10 @@ fn skip_days_and_save(days: Int) {
 
 fn replying(id: Str, kind: ReplyKind) -> ExportCall<()> {
   Server.replies.add(id, Seen.of(Readers.writer_and_visitors), kind, "He's home.")
+}
+
+fn replying_to_all(id: Str, text: Str) -> ExportCall<()> {
+  Server.replies.add(id, Seen.of(Readers.every_member), :news, text)
 }
 
 fn post_by_name_only(writer: TestClient, visitor: TestClient, details: Details) -> Reply {

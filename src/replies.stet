@@ -4,7 +4,7 @@ import server/backend { Tx, User }
 import server/private_rows { Private }
 import ../share/words { ReplyKind, ReplyText }
 import ./access
-import ./access { Readers, Viewer }
+import ./access { Readers }
 import ./invariants { news_at }
 import ./state { News, Reply, State }
 import ./sundays
@@ -43,6 +43,7 @@ export mutation add(
     if request.is_closed { request.reopened_by = request.revision }
     request.is_closed = false
     request.latest_news = News { number: request.revision, at: tx.now }
+    if request.news_rule is :check_first { db.holds.put((id, request.revision), :waiting) }
   }
 
   reply = Reply { author_id: user.id, kind, text, at: tx.now }
@@ -71,10 +72,11 @@ export mutation remove(user: User, edit db: State, edit tx: Tx, id: Text, number
   access.check_may_remove(viewer, reply)
 
   db.replies.remove((id, number))
+  db.holds.remove((id, number))
   was_current = request.is_current(viewer.today)
   if request.latest_news?.number == number {
     request.kept_until = min(request.last_day(), viewer.today - 1)
-    request.latest_news = latest_news(db, viewer, id)
+    request.latest_news = access.latest_news(db, viewer, id)
 
     // With no news left from since it was last closed, that closing stands.
     if request.reopened_by is some(first)
@@ -87,20 +89,4 @@ export mutation remove(user: User, edit db: State, edit tx: Tx, id: Text, number
   if not was_current and request.is_current(viewer.today) { request.ask_again() }
   request.revision += 1
   db.requests.put(id, request)
-}
-
-fn latest_news(db: State, viewer: Viewer, id: Str) -> News? {
-  proved require db.requests.row(id) is some(it) and access.may_know_story(viewer, it)
-  claim if result is some(latest) { news_at(db, id, latest.number) == latest.at }
-  claim every number: Int {
-    news_at(db, id, number) is none or (result is some(latest) and number <= latest.number)
-  }
-
-  for (_, number) in reverse db.replies.keys_in(:under(id)) {
-    if access.reply(db, viewer, id, number) is some(reply) and reply.kind is :news {
-      return News { number, at: reply.at }
-    }
-  }
-
-  none
 }

@@ -156,6 +156,7 @@ pub fn nothing_is_left(before: State, after: State) -> Bool {
     not after.stories.has(id)
       and not after.contacts.has(id)
       and after.replies.count_under(id) == 0
+      and after.holds.count_under(id) == 0
       and after.visits.count_under(id) == 0
       and after.prayers.count_under(id) == 0
   })
@@ -188,6 +189,27 @@ pub fn replies_are_signed(before: State, after: State, tx: Tx) -> Bool {
     reply.author_id == tx.user_id
       and reply.at == tx.now
       and (is_open_to_all(request, tx) or looks_after(request, tx))
+  })
+}
+
+// A hold also goes with its reply, so that it's never counted once that has gone.
+pub fn checked_news_waits(before: State, after: State) -> Bool {
+  after.replies.all_changes(before.replies, (key, _, new_reply) => {
+    stored = new_reply else return not after.holds.has(key)
+    is_checked = before.requests.get(key.0)?.news_rule == :check_first
+    if is_checked and opened(key.0, stored)?.kind == :news {
+      after.holds.get(key) == :waiting
+    } else {
+      not after.holds.has(key)
+    }
+  })
+}
+
+// A hold only comes with a new reply, and only goes with it.
+pub fn holds_are_kept(before: State, after: State) -> Bool {
+  after.holds.all_changes(before.holds, (key, _, new_hold) => {
+    if not after.replies.has(key) { return new_hold is none }
+    not before.replies.has(key)
   })
 }
 

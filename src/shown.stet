@@ -1,7 +1,7 @@
 // A request as the page is given it. These types are kept apart from the saved ones, so that a
 // field that's saved is never sent by accident.
 import time
-import ../share/consent { Consent, NewsRule }
+import ../share/consent { Consent, Hold, NewsRule }
 import ../share/standing { Standing }
 import ../share/words { ReplyKind }
 import ./access { Viewer }
@@ -20,7 +20,7 @@ pub data Summary {
   consent: Consent,
   news_rule: NewsRule,
   standing: Standing,
-  latest_news: ShownReply?,
+  latest_news: ShownReply?,  // of the news that's shared, whoever is looking
   reply_count: Int,
   prayed_count: Int,  // this week
 }
@@ -43,14 +43,28 @@ pub fn summary(db: State, viewer: Viewer, id: Str, request: Request) -> Summary?
       last_sunday: sundays.date_of(sundays.last_sunday(request.heard_on())),
       is_closed: request.is_closed,
     },
-    latest_news: if request.latest_news is some(news) {
-      reply(db, viewer, id, news.number)
-    } else {
-      none
-    },
-    reply_count: db.replies.count_under(id),
+    latest_news: latest_shared_news(db, viewer, id, request),
+    reply_count: reply_count(db, viewer, id),
     prayed_count: db.prayers.all().under(id).values().count(it => it == this_week),
   }
+}
+
+fn latest_shared_news(db: State, viewer: Viewer, id: Str, request: Request) -> ShownReply? {
+  latest = try request.latest_news
+  if not db.holds.has((id, latest.number)) { return reply(db, viewer, id, latest.number) }
+
+  keys = db.replies.keys_in(:under(id))
+  shared = try keys.last_where(key => {
+    not db.holds.has(key) and access.reply(db, viewer, id, key.1)?.kind == :news
+  })
+
+  reply(db, viewer, id, shared.1)
+}
+
+// News that's held back from the viewer isn't counted.
+fn reply_count(db: State, viewer: Viewer, id: Str) -> Int {
+  held = db.holds.keys_in(:under(id))
+  db.replies.count_under(id) - held.count(key => access.reply(db, viewer, id, key.1) is none)
 }
 
 // Every request whose story the viewer may read, newest first.
@@ -64,6 +78,7 @@ pub data ShownReply {
   author: Text,
   text: Text,
   written_on: time.Date,
+  hold: Hold?,
   may_remove: Bool,
 }
 
@@ -75,6 +90,7 @@ fn reply(db: State, viewer: Viewer, id: Str, number: Int) -> ShownReply? {
     author: account.name_of(db, saved.author_id),
     text: saved.text.trim(),
     written_on: sundays.date_at(saved.at),
+    hold: db.holds.get((id, number)),
     may_remove: access.may_remove(viewer, saved),
   }
 }

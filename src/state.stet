@@ -4,7 +4,7 @@ import server/members
 import server/private_rows { Private }
 import server/saved_state
 import server/store
-import ../share/consent { Consent, NewsRule }
+import ../share/consent { Consent, Hold, NewsRule }
 import ../share/words { Contact, FirstName, Note, ReplyKind, ReplyText, StoryText, Surname }
 import ./invariants
 import ./roles { Role }
@@ -30,7 +30,7 @@ pub data Request {
   news_rule: NewsRule = :straight_up,
 }
 
-// Which of a request's replies is its latest news, and when that came.
+// Which of a request's replies is its latest news, whether or not it's shared, and when that came.
 pub data News { number: Int, at: Moment }
 
 // The day from which its four Sundays are counted.
@@ -92,6 +92,9 @@ pub type State {
   // By request and number. A reply's number is the revision that it brought the request to.
   pub replies: store.Table<(Text, Int), Private<Reply>> = store.Table(),
 
+  // By the reply's key. Any reply that has no row here is shared along with its story.
+  pub holds: store.Table<(Text, Int), Hold> = store.Table(),
+
   // By request and number, counting from 0.
   pub visits: store.Table<(Text, Int), Private<Visit>> = store.Table(),
 
@@ -125,7 +128,16 @@ pub State is saved_state.Stored {
   // nothing is saved. `stet prove` shows that no change breaks one that has a `proved require`.
   fn rules(before: State, after: State, edit tx: saved_state.Tx) {
     // A new table won't compile until it's listed here, as a reminder to give it a rule.
-    State { names, requests: _, stories: _, contacts: _, replies: _, visits: _, prayers: _ } = after
+    State {
+      names,
+      requests: _,
+      stories: _,
+      contacts: _,
+      replies: _,
+      holds: _,
+      visits: _,
+      prayers: _,
+    } = after
 
     only_own_name = names.all_changes(before.names, (member_id, _, _) => member_id == tx.user_id)
     tx.guard_rule(
@@ -252,6 +264,18 @@ pub State is saved_state.Stored {
       rules.only_visitors_set_the_check(before, after, tx),
     )
     proved require kept_check
+
+    kept_waiting = tx.keeps_rule(
+      "news waits just if it's written under the check",
+      rules.checked_news_waits(before, after),
+    )
+    proved require kept_waiting
+
+    kept_holds = tx.keeps_rule(
+      "news is held back for as long as it's there",
+      rules.holds_are_kept(before, after),
+    )
+    proved require kept_holds
   }
 
   // These run after every change too, and a new release won't start on rows that break them.

@@ -445,12 +445,14 @@ test "a deleted request leaves nothing behind" {
   full.contacts.put("tom", Private("tom", "Ring"))
   full.visits.put(("tom", 0), Private("tom", visit))
   full.prayers.put(("tom", "bo"), 3)
-  left_behind = each("story", "contact", "reply", "note", "prayer", "nothing")
+  full.holds.put(("tom", 1), :waiting)
+  left_behind = each("story", "contact", "reply", "hold", "note", "prayer", "nothing")
   broken = broken_rule("ann", before: full, db => {
     db.requests.remove("tom")
     if left_behind != "story" { db.stories.remove("tom") }
     if left_behind != "contact" { db.contacts.remove("tom") }
     if left_behind != "reply" { db.replies.remove(("tom", 1)) }
+    if left_behind != "hold" { db.holds.remove(("tom", 1)) }
     if left_behind != "note" { db.visits.remove(("tom", 0)) }
     if left_behind != "prayer" { db.prayers.remove(("tom", "bo")) }
   })
@@ -513,4 +515,41 @@ test "only a pastoral visitor sets or lifts the check, with a full story that go
   })
 
   expect misnoted == rule
+}
+
+const waiting_rule = "news waits just if it's written under the check"
+
+test "news waits just if it's written under the check" {
+  (rule, kind) = (each(NewsRule.all), each(ReplyKind.all))
+  hold: Hold? = each(none, :waiting, :kept_private)
+  var sample = sample_state(each(:full_story, :first_name))
+  set_rule(edit sample, rule)
+  broken = broken_rule("ann", before: sample, db => {
+    add_reply(edit db, 9, "ann", kind)
+    if kind is :news { count_from(edit db, News { number: 9, at: now }) }
+    if hold is some(it) { db.holds.put(("tom", 9), it) }
+  })
+
+  right: Hold? = if rule is :check_first and kind is :news { :waiting } else { none }
+  expect if hold == right { broken is none } else { broken == waiting_rule }
+}
+
+// Bo's earlier news is held back.
+fn state_with_hold(hold: Hold) -> State {
+  var sample = state_with_news()
+  sample.holds.put(("tom", 2), hold)
+  sample
+}
+
+const hold_rule = "news is held back for as long as it's there"
+
+test "a hold goes with its news, and not before" {
+  held = state_with_hold(each(Hold.all))
+  expect broken_rule("bo", before: held, db => remove_reply(edit db, 2)) == waiting_rule
+  expect broken_rule("bo", before: held, db => db.holds.remove(("tom", 2))) == hold_rule
+  expect broken_rule("vi", before: held, db => db.holds.put(("tom", 9), :waiting)) == hold_rule
+  expect is_allowed("bo", before: held, db => {
+    remove_reply(edit db, 2)
+    db.holds.remove(("tom", 2))
+  })
 }

@@ -73,9 +73,12 @@ pub view ConsentForm(thread: Thread) {
       }
       <Choice answer={:nothing} on.tick={@is_full_story_ticked = false}>"It stays off the board and off Sunday's list."</Choice>
     </fieldset>
-    if @is_current and not thread.replies.is_empty() and thread.request.consent is not :full_story {
+    if @is_current and thread.replies.any(it => it.hold is none) and thread.request.consent is not :full_story {
       <p class="alert warning">
         "The full story includes the replies so far, so please read those first."
+        if thread.replies.any(it => it.hold is not none) {
+          " It leaves out news that's waiting or private."
+        }
       </p>
     }
     <Field label="Who you asked, or how (optional)" name="note" autocomplete="off"/>

@@ -4,6 +4,7 @@ import calls
 import icons { Icon }
 import page
 import widgets/dialog
+import ../../share/consent { Hold }
 import ../../share/dates
 import ../../src/access { Readers }
 import ../../src/replies
@@ -46,9 +47,13 @@ view ReplyRow(id: Text, reply: ShownReply) {
         if @is_news {
           <span class="label"><Icon name={icons.flame}/>"News"</span>
         }
+        if reply.hold is some(hold) { <HoldBadge hold={hold}/> }
         <small class="muted">{dates.in_full(reply.written_on)}</small>
       </div>
       <p>{reply.text}</p>
+      if reply.hold is not none {
+        <small class="muted">"Only for its author, the request's writer and the visitors"</small>
+      }
     </div>
     if reply.may_remove {
       <button
@@ -60,6 +65,13 @@ view ReplyRow(id: Text, reply: ShownReply) {
       </button>
     }
   </li>
+}
+
+view HoldBadge(hold: Hold) {
+  match hold {
+    :waiting => <span class="badge warning"><Icon name={icons.hourglass}/>"Waiting to be checked"</span>
+    :kept_private => <span class="badge"><Icon name={icons.lock}/>"Kept private"</span>
+  }
 }
 
 const news_warning = "The four Sundays will be counted as if this news had never come, so the request may drop off. If it has been closed before, it may close again."
@@ -101,7 +113,7 @@ view ReplyForm(request: Summary, readers: Readers) {
         on.input={if readers is :writer_and_visitors { @has_private_words = true }}
       ></textarea>
     </label>
-    <small id="readers" class="muted">{who_reads(readers, request.first_name)}</small>
+    <small id="readers" class="muted">{who_reads(readers, request)}</small>
     <div class="kinds">
       <div>
         <button name="kind" value="encouragement">
@@ -117,11 +129,15 @@ view ReplyForm(request: Summary, readers: Readers) {
   </form>
 }
 
-fn who_reads(readers: Readers, first_name: Str) -> Text {
-  if readers is :every_member {
-    "Every member can read this, and the latest news is read aloud on Sunday."
-  } else {
-    "This stays private, unless {first_name} later agrees to share the full story."
+fn who_reads(readers: Readers, request: Summary) -> Text {
+  name = request.first_name
+  private: Text = "This stays private, unless {name} later agrees to share the full story."
+  waits: Text = "waits until a visitor has checked it with {name}."
+  match (readers, request.news_rule) {
+    (:every_member, :straight_up) => "Every member can read this, and the latest news is read aloud on Sunday."
+    (:every_member, :check_first) => "Every member can read encouragement at once. News {waits}"
+    (:writer_and_visitors, :straight_up) => private
+    (:writer_and_visitors, :check_first) => "{private} Even then, news {waits}"
   }
 }
 
