@@ -52,7 +52,8 @@ pub fn checked(ann: TestClient, vi: TestClient) -> Text {
 }
 
 pub fn reply(author: TestClient, id: Str, kind: ReplyKind, text: Str) {
-  author.send(Server.replies.add(id, Seen.of(thread(author, id).readers), kind, text))
+  shown = thread(author, id)
+  author.send(Server.replies.add(id, Seen.of(shown.readers), shown.request.news_rule, kind, text))
 }
 
 pub fn reword(editor: TestClient, id: Str, story: Str) {

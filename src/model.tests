@@ -116,7 +116,7 @@ fn is_accepted(client: TestClient, shown: Thread, deed: Deed, text: Str) -> Bool
   wording = Edit.of(about("Tom", shown.request.story), about("Tom", text))
   answer = match deed {
     :answer(said) => client.post_call(Server.visiting.record_consent(seen, said, "", news_rule: :straight_up))
-    :reply(kind) => client.post_call(Server.replies.add(id, Seen.of(shown.readers), kind, text))
+    :reply(kind) => client.post_call(Server.replies.add(id, Seen.of(shown.readers), :straight_up, kind, text))
     :unsay_first =>
       client.post_call(Server.replies.remove(id, shown.replies.first()?.number else 0))
     :unsay_last => client.post_call(Server.replies.remove(id, shown.replies.last()?.number else 0))

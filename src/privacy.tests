@@ -168,7 +168,7 @@ fn known_to_bo(ann: TestClient, bo: TestClient, vi: TestClient, answer: Consent)
 // The test makes up writes of its own, but these need several inputs to agree.
 fn try_to_reach(outsider: TestClient, version: Version) {
   id = version.id
-  _ = outsider.post_call(Server.replies.add(id, Seen.of(Readers.every_member), :news, "Hello"))
+  _ = outsider.post_call(Server.replies.add(id, Seen.of(Readers.every_member), :straight_up, :news, "Hello"))
   for number in 0..=version.revision { _ = outsider.post_call(Server.replies.remove(id, number)) }
   _ = outsider.post_call(Server.managing.close(Seen.of(version)))
   _ = outsider.post_call(Server.managing.delete(Seen.of(version)))
@@ -282,11 +282,11 @@ fn skip_days_and_save(days: Int) {
 }
 
 fn replying(id: Str, kind: ReplyKind) -> ExportCall<()> {
-  Server.replies.add(id, Seen.of(Readers.writer_and_visitors), kind, "He's home.")
+  Server.replies.add(id, Seen.of(Readers.writer_and_visitors), :straight_up, kind, "He's home.")
 }
 
 fn replying_to_all(id: Str, text: Str) -> ExportCall<()> {
-  Server.replies.add(id, Seen.of(Readers.every_member), :news, text)
+  Server.replies.add(id, Seen.of(Readers.every_member), :straight_up, :news, text)
 }
 
 fn post_by_name_only(writer: TestClient, visitor: TestClient, details: Details) -> Reply {

@@ -2,6 +2,7 @@
 import calls { Seen }
 import server/backend { Tx, User }
 import server/private_rows { Private }
+import ../share/consent { NewsRule }
 import ../share/words { ReplyKind, ReplyText }
 import ./access
 import ./access { Readers }
@@ -9,13 +10,14 @@ import ./invariants { news_at }
 import ./state { News, Reply, State }
 import ./sundays
 
-// `audience` is who the author was told would read it.
+// `audience` is who the author was told would read it, and `promised` what they were told of news.
 export mutation add(
   user: User,
   edit db: State,
   edit tx: Tx,
   id: Text,
   audience: Seen<Readers>,
+  promised: NewsRule,
   kind: ReplyKind,
   text: ReplyText,
 ) {
@@ -31,11 +33,19 @@ export mutation add(
     audience.value is :every_member or not access.is_in_time(saved, sundays.day_of(tx.now))
   }
 
+  // News that was meant to wait is only ever saved as waiting.
+  claim if succeeds and kind is :news and promised is :check_first {
+    db.requests.row(id)?.latest_news is some(news) and db.holds.row((id, news.number)) == :waiting
+  }
+
   viewer = access.viewer(user, tx.now)
   var request = access.request(db, viewer, id, :read)
-  if access.readers(request, tx.now) is :every_member {
-    audience.check_unchanged(:every_member, message: now_public)
+  readers = access.readers(request, tx.now)
+  if kind is :news and promised is :check_first and request.news_rule is :straight_up {
+    fail calls.invalid(now_unchecked(readers)).with_code("check_lifted")
   }
+
+  if readers is :every_member { audience.check_unchanged(:every_member, message: now_public) }
 
   request.revision += 1
   if kind is :news {
@@ -53,6 +63,15 @@ export mutation add(
 
 const now_public =
   "Every member can now read the replies here. Send yours again if that's all right."
+
+fn now_unchecked(readers: Readers) -> Text {
+  who: Str = match readers {
+    :every_member => "every member can read it at once"
+    :writer_and_visitors => "it would be shared with the full story"
+  }
+
+  "News here is no longer checked first, so {who}. Send yours again if that's all right."
+}
 
 // A reply never changes and its number is never used again, so this needs no Seen.
 export mutation remove(user: User, edit db: State, edit tx: Tx, id: Text, number: Int) {

@@ -82,7 +82,7 @@ test "however a text is padded, no call saves more than a few pages of it" with 
       vi.new_call(Server.requests.post(about("Tom", "Word"))),
       vi.new_call(Server.visiting.record_consent(Seen.of(shown.version), :nothing, "Word")),
       vi.new_call(Server.visiting.add_note(tom, "Word")),
-      vi.new_call(Server.replies.add(tom, Seen.of(shown.readers), :news, "Word")),
+      vi.new_call(Server.replies.add(tom, Seen.of(shown.readers), :straight_up, :news, "Word")),
       vi.new_call(Server.managing.change(tom, Edit.of(about("Tom"), about("Word")))),
       vi.new_call(Server.people.invite("Word", "cy@example.com", :member)),
     ]

@@ -4,7 +4,7 @@ import calls
 import icons { Icon }
 import page
 import widgets/dialog
-import ../../share/consent { Hold }
+import ../../share/consent { Hold, NewsRule }
 import ../../share/dates
 import ../../src/access { Readers }
 import ../../src/replies
@@ -88,12 +88,18 @@ view ReplyForm(request: Summary, readers: Readers) {
   live audience =
     calls.deciding_on(if @has_private_words { Readers.writer_and_visitors } else { readers })
 
+  // The same goes for words that were typed under the check, if they're sent as news.
+  var has_words_to_check = false
+  live promised = if @has_words_to_check { NewsRule.check_first } else { request.news_rule }
+
   <form
     class="card"
     key={(request.id, @opening)}
     on.submit={
-      await Server.replies.add(request.id, @audience.seen, form) catch refusal {
-        if refusal.code == "changed_elsewhere" and readers is :every_member {
+      await Server.replies.add(request.id, @audience.seen, @promised, form) catch refusal {
+        is_check_lifted = refusal.code == "check_lifted"
+        if is_check_lifted { @has_words_to_check = false }
+        if (is_check_lifted or refusal.code == "changed_elsewhere") and readers is :every_member {
           @has_private_words = false
         }
 
@@ -101,6 +107,7 @@ view ReplyForm(request: Summary, readers: Readers) {
       }
 
       @has_private_words = false
+      @has_words_to_check = false
       form.reset()
     }
   >
@@ -110,7 +117,10 @@ view ReplyForm(request: Summary, readers: Readers) {
         name="text"
         rows="3"
         required
-        on.input={if readers is :writer_and_visitors { @has_private_words = true }}
+        on.input={
+          if readers is :writer_and_visitors { @has_private_words = true }
+          if request.news_rule is :check_first { @has_words_to_check = true }
+        }
       ></textarea>
     </label>
     <small id="readers" class="muted">{who_reads(readers, request)}</small>
