@@ -35,3 +35,11 @@ pub table NewsRule.label(self) -> Str {
 
 // Why a piece of news isn't shared with the story.
 pub type Hold = waiting | kept_private
+
+// What the person said about one piece of news.
+pub type Verdict = share | keep_private
+
+pub table Verdict.label(self) -> Str {
+  :share        => "Share it"
+  :keep_private => "Keep it private"
+}

@@ -208,7 +208,8 @@ pub fn reply(db: State, viewer: Viewer, id: Str, number: Int) -> Reply? {
   seen = sight(viewer, try db.requests.get(id))
   if seen is :nothing | :first_name { return none }
   saved = try (try db.replies.get((id, number))).read(private_rows.read_as(id))
-  is_hidden = db.holds.has((id, number)) and seen is not :everything and viewer.member_id != saved.author_id
+  is_hidden =
+    db.holds.has((id, number)) and seen is not :everything and viewer.member_id != saved.author_id
   if is_hidden { none } else { saved }
 }
 
@@ -223,7 +224,9 @@ pub fn latest_news(db: State, viewer: Viewer, id: Str) -> News? {
 
   reader = private_rows.read_as(id)
   for key in reverse db.replies.keys_in(:under(id)) {
-    if db.replies.get(key) is some(stored) and stored.read(reader) is some(saved) and saved.kind is :news {
+    if db.replies.get(key) is some(stored)
+        and stored.read(reader) is some(saved)
+        and saved.kind is :news {
       return News { number: key.1, at: saved.at }
     }
   }

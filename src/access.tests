@@ -2,8 +2,9 @@ import calls { Edit, Seen }
 import server/access_test { Customer }
 import server/scenarios { anonymous }
 import server/two_worlds
+import ../share/consent { Verdict }
 import ./account { joined, signed_in }
-import ./chapel { agreed }
+import ./chapel
 import ./main { play }
 import ./people { invited }
 import ./managing
@@ -50,8 +51,12 @@ fn set_up_users(name: Str) -> Customer {
   expect signed_out.post("/_calls/sign_out", "").status() == 204
   ((visitor, _), (leaver, leaver_id)) =
     (invited("visitor-{name}", :visitor), invited("left-{name}", :visitor))
-  id = agreed(user, visitor, name, :nothing)
+  id = chapel.post(user, name)
+  chapel.record(visitor, id, :full_story, news_rule: :check_first)
   chapel.reply(user, id, :news, "News from {name}")
+  news = chapel.thread(user, id).replies[0].number
+  for verdict in Verdict.all { chapel.decide(visitor, id, news, verdict) }
+  chapel.record(visitor, id, :nothing)
   user.send(Server.prayers.set_prayed(id, true))
   details = chapel.about(name)
   _ = user.send(Server.managing.change(id, Edit.of(details, details)))

@@ -1,13 +1,14 @@
 // The people and the steps that the scenes share. A scene starts on Monday 1 March 2027.
-import calls { Edit, Seen }
+import calls { Edit, ExportCall, Seen }
 import test_tabs { BrowserTab, css }
 import server/scenarios { TestClient, move_clock }
-import ../share/consent { Consent, NewsRule }
+import ../share/consent { Consent, NewsRule, Verdict }
 import ../share/words { Details, ReplyKind }
 import ./managing
 import ./people { invited }
 import ./replies
 import ./requests { Thread }
+import ./shown { Version }
 import ./visiting
 
 // Ann writes the requests, Bo is another member, and Vi is the pastoral visitor.
@@ -54,6 +55,17 @@ pub fn checked(ann: TestClient, vi: TestClient) -> Text {
 pub fn reply(author: TestClient, id: Str, kind: ReplyKind, text: Str) {
   shown = thread(author, id)
   author.send(Server.replies.add(id, Seen.of(shown.readers), shown.request.news_rule, kind, text))
+}
+
+pub fn decide(visitor: TestClient, id: Str, number: Int, verdict: Verdict) {
+  visitor.send(deciding(thread(visitor, id).version, number, verdict))
+}
+
+pub fn deciding(seen: Version, number: Int, verdict: Verdict) -> ExportCall<()> {
+  match verdict {
+    :share => Server.visiting.share_news(Seen.of(seen), number)
+    :keep_private => Server.visiting.keep_private(seen.id, number)
+  }
 }
 
 pub fn reword(editor: TestClient, id: Str, story: Str) {

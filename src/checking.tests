@@ -1,19 +1,21 @@
 // News that waits for the person to hear it first, or that they'd like kept private.
 import calls { Seen }
+import tasks
 import test_tabs { css }
 import server/scenarios { TestClient, stored_rows, wait }
-import ../share/consent { Consent, Hold }
+import ../share/consent { Consent, Hold, Verdict }
 import ./account { signed_in }
 import ./board
 import ./chapel {
-  Reopening, reopened, ann_bo_and_vi, checked, close_request, last_sunday, read_on_sunday, record,
-  reply, skip_days, thread,
+  Reopening, reopened, ann_bo_and_vi, checked, close_request, decide, deciding, last_sunday,
+  read_on_sunday, record, reply, skip_days, thread, tick,
 }
 import ./desk
 import ./main { play }
 import ./managing
 import ./people { invited }
 import ./replies
+import ./visiting
 
 with scenarios
 
@@ -115,6 +117,179 @@ test "news from before the check stays on Sunday's list while later news waits" 
 
     ann.send(Server.managing.delete(Seen.of(thread(ann, tom).version)))
     expect stored_rows("holds").is_empty()
+  })
+}
+
+// ## Deciding
+
+test "a visitor shares one piece and keeps another private, and nobody else can" with test_tabs {
+  play(() => {
+    (ann, bo, vi) = ann_bo_and_vi()
+    tom = checked(ann, vi)
+    skip_days(9)
+    reply(ann, tom, :news, "Home again.")
+    skip_days(7)
+    reply(bo, tom, :news, "I hear it has spread.")
+    for other in [ann, copy bo, signed_in("steward")] {
+      expect other.open_tab("/requests/{tom}").count(css(".verdicts")) == 0
+      for number in numbers(vi, tom) {
+        for verdict in Verdict.all {
+          expect decide(other, tom, number, verdict) fails e and e.kind is :forbidden
+        }
+      }
+    }
+
+    tab = vi.open_tab("/requests/{tom}")
+    tab.click("Share it: “Home again.”")
+    expect read_on_sunday(bo) == toms_story + ["News from 10 March: Home again."]
+    tab.click("Keep it private: “I hear it has spread.”")
+    expect tab.texts(css(".replies .badge")) == ["Kept private"]
+    expect tab.texts(css(".verdicts button")) == ["Keep it private", "Share it"]
+    expect tab.texts(css("#visits :is(strong, span)")) == [
+      "Recorded: Keep it private", "News from bo, 17 March 2027",
+      "Recorded: Share it", "News from ann, 10 March 2027",
+      "Recorded: Full story", "Check news first",
+    ]
+
+    expect last_sunday(bo, tom) == "2027-04-11"
+    tab.click("Remove “I hear it has spread.”")
+    tab.click("Remove")
+    expect last_sunday(bo, tom) == "2027-04-04"
+  })
+}
+
+test "the list has the latest-written news that's shared, and no decision moves the Sundays"
+    with test_tabs {
+  play(() => {
+    (ann, bo, vi) = ann_bo_and_vi()
+    tom = checked(ann, vi)
+    skip_days(2)
+    reply(ann, tom, :news, "On the ward.")
+    skip_days(7)
+    reply(ann, tom, :news, "Home again.")
+    skip_days(7)
+    (stale, pieces) = (thread(vi, tom).version, numbers(vi, tom))
+    for number in reverse pieces {
+      decide(vi, tom, number, :share)
+      expect read_on_sunday(bo) == toms_story + ["News from 10 March: Home again."]
+      expect last_sunday(bo, tom) == "2027-04-04"
+    }
+
+    vi.send(deciding(stale, pieces[1], :keep_private))
+    expect read_on_sunday(bo) == toms_story + ["News from 3 March: On the ward."]
+    expect last_sunday(bo, tom) == "2027-04-04"
+    skip_days(12)
+    reply(vi, tom, :news, "Walking well.")
+    expect replies_seen_by(vi, tom)[2] == ("Walking well.", :waiting)
+    expect replies_seen_by(bo, tom) == [("On the ward.", none)]
+  })
+}
+
+test "no later full story releases news, and any news can be kept private" with test_tabs {
+  play(() => {
+    ((ann, bo, vi), (cy, _)) = (ann_bo_and_vi(), invited("cy"))
+    tom = checked(ann, vi)
+    for text in ["One", "Two"] { reply(bo, tom, :news, text) }
+    tab = vi.open_tab("/requests/{tom}")
+    tab.click("Keep it private: “One”")
+    tick(tab, :first_name)
+    tab.click("Record their answer")
+    expect thread(bo, tom) fails e and e.kind is :forbidden
+    expect tab.texts(css(".verdicts button")) == ["Keep it private"]
+    for number in numbers(vi, tom) {
+      expect decide(vi, tom, number, :share) fails e and e.message.contains("only be shared while")
+    }
+
+    tick(tab, :full_story)
+    tab.click("Record their answer")
+    expect replies_seen_by(cy, tom).is_empty()
+    expect replies_seen_by(bo, tom) == [("One", :kept_private), ("Two", :waiting)]
+    reply(bo, tom, :news, "Three")
+    expect replies_seen_by(cy, tom) == [("Three", none)]
+    wait(3s)
+    tab.click("Keep it private: “Three”")
+    expect replies_seen_by(cy, tom).is_empty()
+  })
+}
+
+test "off the board, news can be kept private and can't be shared" {
+  is_closed = each(true, false)
+  play(() => {
+    (ann, bo, vi) = ann_bo_and_vi()
+    tom = checked(ann, vi)
+    reply(bo, tom, :news, "Home again.")
+    reply(bo, tom, :encouragement, "Well done.")
+    if is_closed { close_request(ann, tom) } else { skip_days(28) }
+    (pieces, standing) = (numbers(vi, tom), thread(vi, tom).request.standing)
+    expect decide(vi, tom, pieces[0], :share) fails e and e.message.contains("only be shared while")
+    expect decide(vi, tom, pieces[1], :keep_private) fails e and e.message.contains("not news")
+    expect decide(vi, tom, 99, :keep_private) fails e and e.message.contains("removed")
+    decide(vi, tom, pieces[0], :keep_private)
+    expect replies_seen_by(ann, tom) == [("Home again.", :kept_private), ("Well done.", none)]
+    expect thread(vi, tom).request.standing == standing
+  })
+}
+
+test "“Share it” needs a second look if the request has changed, but not after one's own decision"
+    with test_tabs {
+  is_following = each(true, false)
+  play(() => {
+    (ann, bo, vi) = ann_bo_and_vi()
+    tom = checked(ann, vi)
+    for text in ["One", "Two"] { reply(ann, tom, :news, text) }
+    tab = vi.open_tab("/requests/{tom}")
+    if not is_following { tab.set_network(:offline) }
+    decide(invited("wyn", :visitor).0, tom, numbers(vi, tom)[0], :keep_private)
+    wait(3s)
+    tab.set_network(:ok)
+    tab.click("Share it: “One”")
+    wait(10s)
+    expect replies_seen_by(bo, tom).is_empty() and tab.is_visible("Kept private")
+    tab.click("Share it: “One”")
+    tab.click("Share it: “Two”")
+    expect replies_seen_by(bo, tom) == [("One", none), ("Two", none)]
+  })
+}
+
+test "if two visitors' decisions cross, the news stays private" {
+  play(() => {
+    ((ann, bo, vi), (wyn, _)) = (ann_bo_and_vi(), invited("wyn", :visitor))
+    tom = checked(ann, vi)
+    reply(ann, tom, :news, "I hear it has spread.")
+    (seen, number) = (thread(vi, tom).version, numbers(vi, tom)[0])
+    simulate(only: [], () => {
+      crossing = [
+        vi.new_call(deciding(seen, number, :share)),
+        wyn.new_call(deciding(seen, number, :keep_private)),
+      ]
+
+      expect tasks.map_index(2, i => crossing[i].send().status())[1] == 200
+      expect replies_seen_by(bo, tom).is_empty()
+    })
+  })
+}
+
+test "if news crosses the lifting of the check, it either waits or is refused" {
+  play(() => {
+    (ann, bo, vi) = ann_bo_and_vi()
+    tom = checked(ann, vi)
+    shown = thread(vi, tom)
+    simulate(only: [], () => {
+      crossing = [
+        ann.new_call(Server.replies.add(tom, Seen.of(shown.readers), :check_first, :news, "Home.")),
+        vi.new_call(
+          Server.visiting.record_consent(
+            Seen.of(shown.version),
+            :full_story,
+            "",
+            news_rule: :straight_up,
+          )
+        ),
+      ]
+
+      are_saved = tasks.map_index(2, i => crossing[i].send().status() == 200)
+      expect are_saved[0] != are_saved[1] and replies_seen_by(bo, tom).is_empty()
+    })
   })
 }
 

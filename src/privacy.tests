@@ -3,11 +3,11 @@
 import calls { Edit, ExportCall, Seen }
 import server/scenarios { Reply, TestClient, anonymous }
 import server/two_worlds
-import ../share/consent { Consent }
+import ../share/consent { Consent, Verdict }
 import ../share/words { Details, ReplyKind }
 import ./access { Readers }
 import ./account { signed_in }
-import ./chapel { about, agreed, ann_bo_and_vi, checked, record, reply, skip_days, thread }
+import ./chapel { about, agreed, ann_bo_and_vi, checked, deciding, record, reply, skip_days, thread }
 import ./main { play }
 import ./managing
 import ./people { invited }
@@ -169,7 +169,11 @@ fn known_to_bo(ann: TestClient, bo: TestClient, vi: TestClient, answer: Consent)
 fn try_to_reach(outsider: TestClient, version: Version) {
   id = version.id
   _ = outsider.post_call(Server.replies.add(id, Seen.of(Readers.every_member), :straight_up, :news, "Hello"))
-  for number in 0..=version.revision { _ = outsider.post_call(Server.replies.remove(id, number)) }
+  for number in 0..=version.revision {
+    for verdict in Verdict.all { _ = outsider.post_call(deciding(version, number, verdict)) }
+    _ = outsider.post_call(Server.replies.remove(id, number))
+  }
+
   _ = outsider.post_call(Server.managing.close(Seen.of(version)))
   _ = outsider.post_call(Server.managing.delete(Seen.of(version)))
 }
@@ -242,6 +246,30 @@ test "another member or a steward can't tell waiting news from any other change"
     )
 
     record(vi, tom, :full_story, news_rule: :straight_up)
+    try_to_reach(cy, thread(vi, tom).version)
+  })
+}
+
+test "nor can they tell private news from waiting news, or who wrote it" {
+  set_time_limit(5m)
+  two_worlds.run(play, worlds => {
+    ((ann, bo, vi), (cy, _)) = (ann_bo_and_vi(), invited("cy"))
+    tom = checked(ann, vi)
+    reply(cy, tom, :news, "He's on the ward.")
+    vi.send(deciding(thread(vi, tom).version, 2, :share))
+    _ = worlds.secretly_either(
+      owner: ann,
+      outsiders: [copy cy],
+      () => {
+        bo.send(replying_to_all(tom, "I hear it has spread."))
+        vi.post_call(deciding(thread(vi, tom).version, 4, :keep_private))
+      },
+      () => {
+        ann.send(replying_to_all(tom, "He's home."))
+        ann.post_call(replying_to_all(tom, "He's walking."))
+      },
+    )
+
     try_to_reach(cy, thread(vi, tom).version)
   })
 }

@@ -82,6 +82,7 @@ pub fn only_visitors_set_the_check(before: State, after: State, tx: Tx) -> Bool 
 pub fn changes_raise_the_revision(before: State, after: State) -> Bool {
   after.requests.all_changes(before.requests, (id, _, _) => is_revised(before, after, id))
     and after.stories.all_changes(before.stories, (id, _, _) => is_revised(before, after, id))
+    and after.holds.all_changes(before.holds, ((id, _), _, _) => is_revised(before, after, id))
     and after.replies.all_changes(before.replies, ((id, number), old_reply, _) => {
       is_revised(before, after, id)
         and (old_reply is not none or number > (before.requests.get(id)?.revision else 0))
@@ -205,11 +206,21 @@ pub fn checked_news_waits(before: State, after: State) -> Bool {
   })
 }
 
-// A hold only comes with a new reply, and only goes with it.
-pub fn holds_are_kept(before: State, after: State) -> Bool {
+// While its news is there, a hold is only lifted by a "Share it" for that very piece.
+pub fn only_visitors_decide_on_news(before: State, after: State, tx: Tx) -> Bool {
   after.holds.all_changes(before.holds, (key, _, new_hold) => {
-    if not after.replies.has(key) { return new_hold is none }
-    not before.replies.has(key)
+    (id, number) = key
+    stored = after.replies.get(key) else return new_hold is none
+    if not before.replies.has(key) { return true }
+    request = before.requests.get(id) else return false
+    some(:decision(decision)) = new_note(before, after, id)?.detail else return false
+    roles.is_visitor(tx.role)
+      and opened(id, stored)?.kind == :news
+      and decision.news.number == number
+      and match decision.verdict {
+        :share => new_hold is none and is_open_to_all(request, tx)
+        :keep_private => new_hold == :kept_private
+      }
   })
 }
 

@@ -4,7 +4,7 @@ import server/members
 import server/private_rows { Private }
 import server/saved_state
 import server/store
-import ../share/consent { Consent, Hold, NewsRule }
+import ../share/consent { Consent, Hold, NewsRule, Verdict }
 import ../share/words { Contact, FirstName, Note, ReplyKind, ReplyText, StoryText, Surname }
 import ./invariants
 import ./roles { Role }
@@ -78,8 +78,11 @@ pub data Visit {
   detail: Detail? = none,
 }
 
-// What else a line in the notes records.
-pub type Detail = news_rule(NewsRule)
+// What else a line in the notes records. It quotes nothing, since the notes are never rewritten,
+// and words that have been removed mustn't linger here.
+pub type Detail = news_rule(NewsRule) | decision(Decision)
+
+pub data Decision { news: News, author_id: Text, verdict: Verdict }
 
 // The owner of each private row is its request's id. Only access.stet can look inside one.
 pub type State {
@@ -272,8 +275,8 @@ pub State is saved_state.Stored {
     proved require kept_waiting
 
     kept_holds = tx.keeps_rule(
-      "news is held back for as long as it's there",
-      rules.holds_are_kept(before, after),
+      "only a pastoral visitor decides on news, a piece at a time, and that goes in the notes",
+      rules.only_visitors_decide_on_news(before, after, tx),
     )
     proved require kept_holds
   }

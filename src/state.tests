@@ -541,15 +541,62 @@ fn state_with_hold(hold: Hold) -> State {
   sample
 }
 
-const hold_rule = "news is held back for as long as it's there"
+const hold_rule =
+  "only a pastoral visitor decides on news, a piece at a time, and that goes in the notes"
+
+fn set_hold(edit db: State, number: Int, hold: Hold?) {
+  if hold is some(it) {
+    db.holds.put(("tom", number), it)
+  } else {
+    db.holds.remove(("tom", number))
+  }
+
+  change(edit db, _ => {})
+}
 
 test "a hold goes with its news, and not before" {
   held = state_with_hold(each(Hold.all))
   expect broken_rule("bo", before: held, db => remove_reply(edit db, 2)) == waiting_rule
-  expect broken_rule("bo", before: held, db => db.holds.remove(("tom", 2))) == hold_rule
-  expect broken_rule("vi", before: held, db => db.holds.put(("tom", 9), :waiting)) == hold_rule
+  expect broken_rule(each("ann", "bo", "stu", "vi"), before: held, db => set_hold(edit db, 2, none))
+    == hold_rule
+  expect broken_rule("vi", before: held, db => set_hold(edit db, 9, :waiting)) == hold_rule
   expect is_allowed("bo", before: held, db => {
     remove_reply(edit db, 2)
     db.holds.remove(("tom", 2))
   })
 }
+
+fn note_decision(edit db: State, number: Int, verdict: Verdict) {
+  decision = Decision { news: News { number, at: now }, author_id: "bo", verdict }
+  write_note(edit db, Visit { ..visit, detail: :decision(decision) })
+}
+
+test "a hold only changes as its line in the notes says, and is only lifted for a full story" {
+  hold: Hold? = each(none, :kept_private)
+  (verdict, noted, consent) = (each(Verdict.all), each(2, 3), each(Consent.full_story, :first_name))
+  var held = state_with_hold(:waiting)
+  set_consent(edit held, consent)
+  broken = broken_rule("vi", before: held, db => {
+    set_hold(edit db, 2, hold)
+    note_decision(edit db, noted, verdict)
+  })
+
+  is_right = noted == 2
+    and if verdict is :share { hold is none and consent is :full_story } else { hold is not none }
+  expect if is_right { broken is none } else { broken == hold_rule }
+}
+
+test "encouragement can't be held back, and a decision raises the revision" {
+  (number, is_revised) = each((1, true), (3, false))
+  broken = broken_rule("vi", before: state_with_news(), db => {
+    db.holds.put(("tom", number), :kept_private)
+    note_decision(edit db, number, :keep_private)
+    if is_revised {
+      change(edit db, _ => {})
+    }
+  })
+
+  expect broken == if is_revised { hold_rule } else { revision_rule }
+}
+
+const revision_rule = "a change to a request, its story or its replies raises its revision"

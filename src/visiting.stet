@@ -3,12 +3,13 @@ import calls { Seen }
 import time
 import server/backend { Now, Tx, User }
 import server/private_rows { Private }
-import ../share/consent { Consent, NewsRule }
+import ../share/consent { Consent, NewsRule, Verdict }
 import ../share/words { Note }
 import ./access { Viewer }
 import ./account
+import ./invariants { news_at }
 import ./shown { Version }
-import ./state { Detail, Request, State, Visit }
+import ./state { Decision, Detail, News, Request, State, Visit }
 import ./sundays
 
 // `news_rule` is needed for the full story, and means nothing with any other answer.
@@ -83,6 +84,62 @@ const no_news_rule = "Choose whether news is checked first."
 
 const changed_meanwhile = "This request has just changed. Please read it again before you share it."
 
+// ## Deciding on news
+
+export mutation share_news(user: User, edit db: State, edit tx: Tx, seen: Seen<Version>, number: Int) {
+  spec found = old db.requests.row(seen.value.id)
+  claim if succeeds { db.holds.row((seen.value.id, number)) is none }
+  claim if succeeds {
+    found is some(was)
+      and was.revision == seen.value.revision
+      and was.consent is :full_story
+      and access.is_in_time(was, sundays.day_of(old tx.now))
+      and db.requests.row(seen.value.id) == Request { ..was, revision: was.revision + 1 }
+  }
+
+  id = seen.value.id
+  viewer = access.viewer(user, tx.now)
+  request = access.request(db, viewer, id, :visit)
+  if access.readers(request, tx.now) is not :every_member {
+    fail calls.invalid("News can only be shared while the full story is on the board.")
+  }
+
+  seen.check_unchanged(Version { id, revision: request.revision }, message: changed_meanwhile)
+  detail = decision(db, viewer, id, number, :share)
+  db.holds.remove((id, number))
+  note_change(edit db, id, Visit { visitor_id: user.id, at: tx.now, answer: none, note: "", detail })
+}
+
+// This can only share less, so it needs no Seen.
+export mutation keep_private(user: User, edit db: State, edit tx: Tx, id: Text, number: Int) {
+  spec found = old db.requests.row(id)
+  claim succeeds == (user.role == 1 and found is not none and news_at(old db, id, number) is not none)
+  claim if succeeds { db.holds.row((id, number)) == :kept_private }
+  claim if succeeds {
+    found is some(was) and db.requests.row(id) == Request { ..was, revision: was.revision + 1 }
+  }
+
+  viewer = access.viewer(user, tx.now)
+  _ = access.request(db, viewer, id, :visit)
+  detail = decision(db, viewer, id, number, :keep_private)
+  db.holds.put((id, number), :kept_private)
+  note_change(edit db, id, Visit { visitor_id: user.id, at: tx.now, answer: none, note: "", detail })
+}
+
+fn decision(db: State, visitor: Viewer, id: Str, number: Int, verdict: Verdict) -> Detail {
+  reply = access.reply(db, visitor, id, number) else fail calls.invalid("That news has been removed.")
+  if reply.kind is not :news { fail calls.invalid("That's encouragement, and not news.") }
+  :decision(Decision { news: News { number, at: reply.at }, author_id: reply.author_id, verdict })
+}
+
+// ## The notes
+
+// Also raises the revision, so that nothing is shared from a screen that hasn't shown the change.
+fn note_change(edit db: State, id: Str, visit: Visit) {
+  _ = db.requests.update(id, request => { request.revision += 1 })
+  add_visit(edit db, id, visit)
+}
+
 export mutation add_note(user: User, edit db: State, edit tx: Tx, id: Text, note: Note) {
   _ = access.request(db, access.viewer(user, tx.now), id, :visit)
   if note.is_blank() { fail calls.invalid("Write a note first.", field: "note") }
@@ -102,7 +159,7 @@ pub data ShownVisit {
   detail: ShownDetail?,
 }
 
-pub type ShownDetail = news_rule(NewsRule)
+pub type ShownDetail = news_rule(NewsRule) | decision(verdict: Verdict, author: Text, written_on: time.Date)
 
 export query log(user: User, now: Now, db: State, id: Text) -> List<ShownVisit> {
   viewer = access.viewer(user, now)
@@ -117,12 +174,13 @@ pub fn shown_visits(db: State, viewer: Viewer, id: Str) -> List<ShownVisit> {
     made_on: sundays.date_at(visit.at),
     answer: visit.answer,
     note: visit.note.trim(),
-    detail: visit.detail.map(detail => shown_detail(detail)),
+    detail: visit.detail.map(detail => shown_detail(db, detail)),
   })
 }
 
-fn shown_detail(detail: Detail) -> ShownDetail {
+fn shown_detail(db: State, detail: Detail) -> ShownDetail {
   match detail {
     :news_rule(rule) => :news_rule(rule)
+    :decision(it) => :decision(it.verdict, account.name_of(db, it.author_id), sundays.date_at(it.news.at))
   }
 }

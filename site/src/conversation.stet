@@ -4,25 +4,49 @@ import calls
 import icons { Icon }
 import page
 import widgets/dialog
-import ../../share/consent { Hold, NewsRule }
+import ../../share/consent { Hold, NewsRule, Verdict }
 import ../../share/dates
 import ../../src/access { Readers }
 import ../../src/replies
 import ../../src/requests { Thread }
 import ../../src/shown { ShownReply, Summary }
+import ../../src/visiting
 
 pub view Conversation(thread: Thread) {
+  live decision = calls.deciding_on(thread.version)
+
   <section class="stack">
     <h2>"News and encouragement"</h2>
     if thread.replies.is_empty() { <p class="muted">"Nobody has replied yet."</p> }
     <ol class="replies" tabindex="-1">
-      for reply in thread.replies { <ReplyRow id={thread.request.id} reply={reply}/> }
+      for reply in thread.replies {
+        <ReplyRow id={thread.request.id} reply={reply}>
+          if thread.may_visit and reply.kind is :news {
+            <div class="row verdicts">
+              if reply.hold is not none and thread.readers is :every_member {
+                <VerdictButton
+                  verdict={:share}
+                  news={reply}
+                  on.click={await Server.visiting.share_news(@decision.seen, reply.number)}
+                />
+              }
+              if reply.hold != :kept_private {
+                <VerdictButton
+                  verdict={:keep_private}
+                  news={reply}
+                  on.click={await Server.visiting.keep_private(thread.request.id, reply.number)}
+                />
+              }
+            </div>
+          }
+        </ReplyRow>
+      }
     </ol>
     <ReplyForm request={thread.request} readers={thread.readers}/>
   </section>
 }
 
-view ReplyRow(id: Text, reply: ShownReply) {
+view ReplyRow(id: Text, reply: ShownReply, children: view()) {
   live is_news = reply.kind is :news
 
   action remove() {
@@ -54,6 +78,7 @@ view ReplyRow(id: Text, reply: ShownReply) {
       if reply.hold is not none {
         <small class="muted">"Only for its author, the request's writer and the visitors"</small>
       }
+      children()
     </div>
     if reply.may_remove {
       <button
@@ -65,6 +90,12 @@ view ReplyRow(id: Text, reply: ShownReply) {
       </button>
     }
   </li>
+}
+
+view VerdictButton(verdict: Verdict, news: ShownReply, ...button) {
+  <button class="small" aria-label="{verdict.label()}: “{news.text.first_bytes(40)}”" ...>
+    {verdict.label()}
+  </button>
 }
 
 view HoldBadge(hold: Hold) {

@@ -39,6 +39,10 @@ pub view VisitText(visit: ShownVisit) {
     if visit.detail is some(detail) {
       match detail {
         :news_rule(rule) => <span>{rule.label()}</span>
+        :decision(verdict, author, written_on) => {
+          <strong>"Recorded: {verdict.label()}"</strong>
+          <span>"News from {author}, {dates.in_full(written_on)}"</span>
+        }
       }
     }
     if not visit.note.is_empty() { <p>{visit.note}</p> }
