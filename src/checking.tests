@@ -30,6 +30,10 @@ fn numbers(visitor: TestClient, id: Str) -> List<Int> {
   thread(visitor, id).replies.map(it => it.number)
 }
 
+fn names_to_check(visitor: TestClient) -> List<Text> {
+  visitor.send(Server.desk.errands()).to_check.map(it => it.request.name)
+}
+
 test "under the check, news is seen only by its author, the writer and the visitors"
     with test_tabs {
   play(() => {
@@ -58,6 +62,7 @@ test "under the check, news is seen only by its author, the writer and the visit
     board = vi.open_tab("/")
     expect board.is_visible("Reply") and board.count(css(".latest-news")) == 0
     expect read_on_sunday(vi) == toms_story and last_sunday(cy, tom) == "2027-04-11"
+    expect names_to_check(vi) == ["Tom Pugh"] and board.texts(css("nav .badge")) == ["1"]
 
     guess = cy.post_call(Server.replies.remove(tom, numbers(vi, tom)[0]))
     never_was = cy.post_call(Server.replies.remove(tom, 99))
@@ -78,7 +83,7 @@ test "waiting news brings a request back, and still waits after a later full sto
     close_request(vi, tom)
     skip_days(1)
     reply(ann, tom, :news, "Home again.")
-    expect vi.send(Server.desk.errands()).to_ask.size == 1
+    expect vi.send(Server.desk.errands()).to_ask.size == 1 and names_to_check(vi).is_empty()
 
     record(vi, tom, :full_story, news_rule: :straight_up)
     expect bo.send(Server.board.current()).stories is [story] and story.latest_news is none
@@ -142,7 +147,9 @@ test "a visitor shares one piece and keeps another private, and nobody else can"
     tab = vi.open_tab("/requests/{tom}")
     tab.click("Share it: “Home again.”")
     expect read_on_sunday(bo) == toms_story + ["News from 10 March: Home again."]
+    expect names_to_check(vi) == ["Tom Pugh"]
     tab.click("Keep it private: “I hear it has spread.”")
+    expect names_to_check(vi).is_empty()
     expect tab.texts(css(".replies .badge")) == ["Kept private"]
     expect tab.texts(css(".verdicts button")) == ["Keep it private", "Share it"]
     expect tab.texts(css("#visits :is(strong, span)")) == [
@@ -196,13 +203,14 @@ test "no later full story releases news, and any news can be kept private" with 
     tab.click("Record their answer")
     expect thread(bo, tom) fails e and e.kind is :forbidden
     expect tab.texts(css(".verdicts button")) == ["Keep it private"]
+      and names_to_check(vi).is_empty()
     for number in numbers(vi, tom) {
       expect decide(vi, tom, number, :share) fails e and e.message.contains("only be shared while")
     }
 
     tick(tab, :full_story)
     tab.click("Record their answer")
-    expect replies_seen_by(cy, tom).is_empty()
+    expect replies_seen_by(cy, tom).is_empty() and names_to_check(vi) == ["Tom Pugh"]
     expect replies_seen_by(bo, tom) == [("One", :kept_private), ("Two", :waiting)]
     reply(bo, tom, :news, "Three")
     expect replies_seen_by(cy, tom) == [("Three", none)]

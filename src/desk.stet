@@ -2,24 +2,37 @@
 import time
 import server/backend { Now, User }
 import ./access { Viewer }
-import ./shown { Summary }
+import ./shown { ShownReply, Summary }
 import ./state { Request, State }
 import ./sundays { Day }
 import ./visiting { ShownVisit }
 
 // A request, with what a visitor needs in order to pick up the phone.
-pub data Errand { request: Summary, contact: Text, last_visit: ShownVisit? }
+pub data Errand {
+  request: Summary,
+  contact: Text,
+  last_visit: ShownVisit?,
+  waiting_news: List<ShownReply> = [],  // only in the list of news to check
+}
 
-// A request that nobody has asked about by its last week is in both of the first two lists.
+// A request in its last week may also be waiting to be asked about, or have news to check.
 pub data Desk {
   sunday: time.Date,
   to_ask: List<Errand>,
+  to_check: List<Errand>,
   about_to_drop: List<Errand>,
   just_dropped: List<Errand>,
 }
 
 pub fn needs_asking(request: Request, today: Day) -> Bool {
   request.consent is :not_asked and request.is_current(today)
+}
+
+// Under any other consent, news couldn't be shared whatever the person said of it.
+pub fn has_news_to_check(db: State, id: Str, request: Request, today: Day) -> Bool {
+  request.consent is :full_story
+    and request.is_current(today)
+    and db.holds.keys_in(:under(id)).any(key => db.holds.get(key) == :waiting)
 }
 
 pub fn is_about_to_drop(request: Request, today: Day) -> Bool {
@@ -65,12 +78,31 @@ export query errands(user: User, now: Now, db: State) -> Desk {
     }
   }
 
+  // No news waits on a story that's on the board without the visitor being told.
+  claim if succeeds {
+    every id: Text {
+      if db.requests.row(id) is some(request)
+          and access.saved_story(db, id) is not none
+          and request.consent is :full_story
+          and access.is_in_time(request, today)
+          and (any number: Int { db.holds.row((id, number)) == :waiting }) {
+        result.to_check.any(it => it.request.id == id)
+      }
+    }
+  }
+
   visitor = access.visitor(user, now)
+  day = visitor.today
+  to_check = errands_where(db, visitor, (id, request) => has_news_to_check(db, id, request, day))
   Desk {
-    sunday: sundays.date_of(sundays.coming_sunday(visitor.today)),
-    to_ask: errands_where(db, visitor, needs_asking),
-    about_to_drop: errands_where(db, visitor, is_about_to_drop),
-    just_dropped: errands_where(db, visitor, has_just_dropped),
+    sunday: sundays.date_of(sundays.coming_sunday(day)),
+    to_ask: errands_where(db, visitor, (_, request) => needs_asking(request, day)),
+    to_check: to_check.map(it => Errand {
+      ..it,
+      waiting_news: shown.waiting_news(db, visitor, it.request.id),
+    }),
+    about_to_drop: errands_where(db, visitor, (_, request) => is_about_to_drop(request, day)),
+    just_dropped: errands_where(db, visitor, (_, request) => has_just_dropped(request, day)),
   }
 }
 
@@ -78,18 +110,18 @@ export query errands(user: User, now: Now, db: State) -> Desk {
 fn errands_where(
   db: State,
   visitor: Viewer,
-  is_wanted: pure fn(Request, Day) -> Bool,
+  is_wanted: pure fn(Str, Request) -> Bool,
 ) -> List<Errand> {
   proved require visitor.is_visitor
   claim every id: Text {
     if db.requests.row(id) is some(request)
         and access.saved_story(db, id) is not none
-        and is_wanted(request, visitor.today) {
+        and is_wanted(id, request) {
       result.any(it => it.request.id == id)
     }
   }
 
-  wanted = access.requests(db, visitor).filter(((_, request)) => is_wanted(request, visitor.today))
+  wanted = access.requests(db, visitor).filter(((id, request)) => is_wanted(id, request))
   wanted.reversed().filter_map(((id, request)) => Errand {
     request: try shown.summary(db, visitor, id, request),
     contact: (access.contact(db, visitor, id) else "").trim(),
@@ -97,11 +129,13 @@ fn errands_where(
   })
 }
 
-// How many requests are waiting to be asked about, or are about to drop off.
+// How many requests are waiting to be asked about, have news to check, or are about to drop off.
 export query count(user: User, now: Now, db: State) -> Int {
   visitor = access.visitor(user, now)
-  access.requests(db, visitor).count(((_, request)) => {
-    needs_asking(request, visitor.today) or is_about_to_drop(request, visitor.today)
+  access.requests(db, visitor).count(((id, request)) => {
+    needs_asking(request, visitor.today)
+      or has_news_to_check(db, id, request, visitor.today)
+      or is_about_to_drop(request, visitor.today)
   })
 }
 

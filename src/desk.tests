@@ -2,7 +2,7 @@ import calls { Seen }
 import test_tabs { css }
 import server/scenarios
 import ./account { signed_in }
-import ./chapel { agreed, ann_bo_and_vi, post, reply, skip_days, thread }
+import ./chapel { agreed, ann_bo_and_vi, decide, post, record, reply, skip_days, thread }
 import ./main { play }
 import ./managing
 import ./replies
@@ -26,7 +26,8 @@ test "the desk says whom to ask, and who is about to drop off" with test_tabs {
     vi.send(Server.visiting.add_note(tom, "Rang, no answer."))
 
     tab = vi.open_tab("/visiting")
-    expect tab.texts(css("h2")) == ["To ask (2)", "About to drop off (3)", "Just dropped off (1)"]
+    expect tab.texts(css("h2"))
+      == ["To ask (2)", "News to check (0)", "About to drop off (3)", "Just dropped off (1)"]
     expect tab.texts(css("#to-ask h3")) == ["Wyn Pugh", "Zoe Pugh"]
     expect tab.texts(css("#about-to-drop h3")) == ["Tom Pugh", "Una Pugh", "Wyn Pugh"]
     expect tab.has_text(css("#about-to-drop"), "These go after Sunday 4 April")
@@ -66,11 +67,43 @@ test "a request that drops off because its news is removed stays on the desk for
   })
 }
 
+test "news to check is listed oldest request first, and each request is counted once"
+    with test_tabs {
+  play(() => {
+    (ann, bo, vi) = ann_bo_and_vi()
+    ids = ["Tom", "Una", "Di", "Sid"].map(name => post(ann, name))
+    for id in reverse ids {
+      record(vi, id, :full_story, news_rule: :check_first)
+      reply(bo, id, :news, "On the ward.")
+    }
+
+    reply(ann, ids[0], :news, "Home again.")
+    reply(ann, ids[1], :news, "Worse.")
+    decide(vi, ids[1], thread(vi, ids[1]).replies[0].number, :keep_private)
+    decide(vi, ids[2], thread(vi, ids[2]).replies[0].number, :share)
+    record(vi, ids[3], :first_name)
+
+    tab = vi.open_tab("/visiting")
+    expect tab.texts(css("#to-check :is(h2, h3, .waiting-news > *, .contact)")) == [
+      "News to check (2)",
+      "Tom Pugh", "News from bo, 1 March", "On the ward.", "News from ann, 1 March", "Home again.",
+      "Ring the farm.",
+      "Una Pugh", "News from ann, 1 March", "Worse.", "Ring the farm.",
+    ]
+    expect tab.texts(css("nav .badge")) == ["2"]
+    for (days, to_check, counted) in [(27, 2, 4), (1, 0, 0)] {
+      skip_days(days)
+      expect vi.send(Server.desk.errands()).to_check.size == to_check
+      expect vi.send(Server.desk.count()) == counted
+    }
+  })
+}
+
 test "an empty desk says so" with test_tabs {
   play(() => {
     tab = ann_bo_and_vi().2.open_tab("/visiting")
     expect tab.texts(css(".all-done"))
-      == ["Everyone has been asked.", "Nothing drops off this Sunday."]
+      == ["Everyone has been asked.", "No news is waiting.", "Nothing drops off this Sunday."]
     expect tab.count(css("nav .badge")) == 0
   })
 }

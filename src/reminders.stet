@@ -35,17 +35,22 @@ fn is_serving(member: Member) -> Bool {
   roles.is_visitor(member.role) and not member.disabled and not member.invited
 }
 
-// Someone who is waiting to be asked is mentioned every day. Those who are about to drop off are
-// mentioned on Monday, which leaves a week for calling, and again on Friday. A mail that has been
-// held up since `due_on` stands in for those of the days between.
+// Someone who is waiting to be asked, or has news to check, is mentioned every day. Those who are
+// about to drop off are mentioned on Monday, which leaves a week for calling, and again on Friday.
+// A mail that has been held up since `due_on` stands in for those of the days between.
 fn reasons(db: State, due_on: Day, today: Day) -> List<Text> {
-  requests = db.requests.all().values()
-  to_ask = requests.count(request => desk.needs_asking(request, today))
-  to_call = requests.count(request => desk.is_about_to_drop(request, today))
+  requests = db.requests.all().to_list()
+  to_ask = requests.count(((_, request)) => desk.needs_asking(request, today))
+  to_check = requests.count(((id, request)) => desk.has_news_to_check(db, id, request, today))
+  to_call = requests.count(((_, request)) => desk.is_about_to_drop(request, today))
 
   var lines = List<Text>()
   if to_ask > 0 {
     lines.push("{to_ask.with_noun("request is", "requests are")} waiting for consent.")
+  }
+
+  if to_check > 0 {
+    lines.push("{to_check.with_noun("request has", "requests have")} news to check.")
   }
 
   if to_call > 0 and has_warning_day(due_on, today) {

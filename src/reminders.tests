@@ -1,6 +1,6 @@
 import server/scenarios { checkpoint, set_peer, wait }
 import ./account { signed_in }
-import ./chapel { agreed, ann_bo_and_vi, post, record, skip_days }
+import ./chapel { agreed, ann_bo_and_vi, checked, decide, post, record, reply, thread, skip_days }
 import ./main { play }
 import ./people { invited }
 
@@ -26,6 +26,23 @@ test "the visitors are told each morning, with no names, until everyone has been
     record(vi, tom, :full_story)
     expect next_days_mail()[0].starts_with("1 request is waiting")
     record(vi, una, :nothing)
+    expect next_days_mail().is_empty()
+  })
+}
+
+test "they're told each morning how many requests have news to check, with no names" {
+  play(() => {
+    (ann, bo, vi) = ann_bo_and_vi()
+    (tom, other) = (checked(ann, vi), checked(ann, vi))
+    skip_days(15)
+    expect next_days_mail().is_empty()
+    for _ in 0..2 { reply(bo, tom, :news, "I hear it has spread.") }
+    expect next_days_mail()
+      == ["1 request has news to check. See who they are at https://app.example/visiting"]
+    reply(bo, other, :news, "Home again.")
+    expect next_days_mail()[0].starts_with("2 requests have news to check.")
+    for news in thread(vi, tom).replies { decide(vi, tom, news.number, :keep_private) }
+    record(vi, other, :first_name)
     expect next_days_mail().is_empty()
   })
 }

@@ -100,5 +100,10 @@ pub fn replies(db: State, viewer: Viewer, id: Str) -> List<ShownReply> {
   db.replies.all().under(id).keys().filter_map(((_, number)) => reply(db, viewer, id, number))
 }
 
+pub fn waiting_news(db: State, viewer: Viewer, id: Str) -> List<ShownReply> {
+  waiting = db.holds.keys_in(:under(id)).filter(key => db.holds.get(key) == :waiting)
+  waiting.filter_map(((_, number)) => reply(db, viewer, id, number))
+}
+
 // What a decision about a request is made on. If the revision has moved on, so has the request.
 pub data Version { id: Text, revision: Int }

@@ -20,6 +20,9 @@ view DeskScreen() at "/visiting" in Shell {
   <Errands id="to-ask" title="To ask" errands={@errands.to_ask} if_empty="Everyone has been asked.">
     "Nothing is shared until you've recorded what they'd like. Their Sundays are already counting."
   </Errands>
+  <Errands id="to-check" title="News to check" errands={@errands.to_check} if_empty="No news is waiting.">
+    "Ask them about each piece, and record their answer on the request's page."
+  </Errands>
   <Errands
     id="about-to-drop"
     title="About to drop off"
@@ -47,6 +50,12 @@ view Errands(title: Str, errands: List<Errand>, if_empty: Str = "", children: vi
     <ul class="requests">
       for errand in errands key errand.request.id {
         <RequestRow request={errand.request}>
+          for news in errand.waiting_news {
+            <div class="waiting-news">
+              <small>"News from {news.author}, {dates.day_and_month(news.written_on)}"</small>
+              <p>{news.text}</p>
+            </div>
+          }
           if not errand.contact.is_empty() {
             <p class="contact"><Icon name={icons.phone}/>{errand.contact}</p>
           }
