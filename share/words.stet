@@ -25,6 +25,9 @@ pub type ReplyText = Text
 
 pub type Note = Text where it.char_count() <= 500, "Keep the note to 500 characters."
 
+// What's read on Sunday in place of the story.
+pub type SundayWords = Text where it.char_count() <= 300, "Keep these words to 300 characters."
+
 fn is_one_name(text: Str) -> Bool {
   if not 1 <= text.char_count() <= 30 { return false }
   for letter in text.chars {

@@ -4,7 +4,7 @@ import calls
 import server/backend { User }
 import server/private_rows
 import ../share/consent { Consent }
-import ../share/words { Contact }
+import ../share/words { Contact, SundayWords }
 import ./invariants { news_at }
 import ./roles
 import ./rules
@@ -186,6 +186,20 @@ pub fn story(db: State, viewer: Viewer, id: Str) -> Story? {
 
   if sight(viewer, try db.requests.get(id)) is :nothing | :first_name { return none }
   (try db.stories.get(id)).read(private_rows.read_as(id))
+}
+
+pub spec fn saved_words(db: State, id: Str) -> SundayWords? {
+  rules.opened(id, try db.sunday_words.row(id))
+}
+
+pub fn sunday_words(db: State, viewer: Viewer, id: Str) -> SundayWords? {
+  claim if result is not none {
+    db.requests.row(id) is some(it) and may_know_story(viewer, it)
+  }
+
+  stored = try db.sunday_words.get(id)
+  if sight(viewer, try db.requests.get(id)) is :nothing | :first_name { return none }
+  stored.read(private_rows.read_as(id))
 }
 
 pub fn contact(db: State, viewer: Viewer, id: Str) -> Contact? {

@@ -56,6 +56,7 @@ fn set_up_users(name: Str) -> Customer {
   chapel.reply(user, id, :news, "News from {name}")
   news = chapel.thread(user, id).replies[0].number
   for verdict in Verdict.all { chapel.decide(visitor, id, news, verdict) }
+  chapel.set_words(visitor, id, "Words for {name}")
   chapel.record(visitor, id, :nothing)
   user.send(Server.prayers.set_prayed(id, true))
   details = chapel.about(name)

@@ -31,6 +31,7 @@ export query current(_user: User, now: Now, db: State) -> Board {
       and access.saved_story(db, told.id) is some(story)
       and told.name == story.full_name()
       and told.story == story.text.trim()
+      and told.sunday_words == access.saved_words(db, told.id)
   }
 
   // Any news is the request's own, and isn't waiting or private.

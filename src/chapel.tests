@@ -68,6 +68,10 @@ pub fn deciding(seen: Version, number: Int, verdict: Verdict) -> ExportCall<()> 
   }
 }
 
+pub fn set_words(visitor: TestClient, id: Str, words: Str) {
+  visitor.send(Server.visiting.set_sunday_words(Seen.of(thread(visitor, id).version), words))
+}
+
 pub fn reword(editor: TestClient, id: Str, story: Str) {
   saved = editor.send(Server.managing.editable(id)).details
   _ = editor.send(Server.managing.change(id, Edit.of(saved, Details { ..saved, story })))

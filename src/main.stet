@@ -24,6 +24,7 @@ import ./state { database }
 claim never uses private_rows.read_as except [
   access.first_name,
   access.story,
+  access.sunday_words,
   access.contact,
   access.reply,
   access.latest_news,

@@ -38,7 +38,7 @@ export mutation change(
   if Story(details) != Story(saved) {
     request.ask_again()
     request.revision += 1
-    db.requests.put(id, request)
+    db.save_request(id, request)
     db.stories.put(id, Private(id, Story(details)))
 
     // This tells the prover that it's the new words that have cost the request its consent.
@@ -62,7 +62,7 @@ export mutation close(user: User, edit db: State, edit tx: Tx, seen: Seen<Versio
   seen.check_unchanged(Version { id, revision: request.revision })
   request.is_closed = true
   request.revision += 1
-  db.requests.put(id, request)
+  db.save_request(id, request)
 }
 
 export mutation delete(user: User, edit db: State, edit tx: Tx, seen: Seen<Version>) {
@@ -72,6 +72,7 @@ export mutation delete(user: User, edit db: State, edit tx: Tx, seen: Seen<Versi
   db.requests.remove(id)
   db.stories.remove(id)
   db.contacts.remove(id)
+  db.sunday_words.remove(id)
   _ = db.replies.remove_range(:under(id))
   _ = db.holds.remove_range(:under(id))
   _ = db.visits.remove_range(:under(id))

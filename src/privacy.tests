@@ -7,7 +7,7 @@ import ../share/consent { Consent, Verdict }
 import ../share/words { Details, ReplyKind }
 import ./access { Readers }
 import ./account { signed_in }
-import ./chapel { about, agreed, ann_bo_and_vi, checked, deciding, record, reply, skip_days, thread }
+import ./chapel { about, agreed, ann_bo_and_vi, checked, deciding, record, reply, set_words, skip_days, thread }
 import ./main { play }
 import ./managing
 import ./people { invited }
@@ -161,6 +161,7 @@ fn known_to_bo(ann: TestClient, bo: TestClient, vi: TestClient, answer: Consent)
   tom = agreed(ann, vi, "Tom", :full_story)
   reply(bo, tom, :news, "He's on the ward.")
   bo.send(Server.prayers.set_prayed(tom, true))
+  set_words(vi, tom, "Recovering at home.")
   record(vi, tom, answer)
   tom
 }
@@ -174,6 +175,7 @@ fn try_to_reach(outsider: TestClient, version: Version) {
     _ = outsider.post_call(Server.replies.remove(id, number))
   }
 
+  _ = outsider.post_call(Server.visiting.set_sunday_words(Seen.of(version), "Hello"))
   _ = outsider.post_call(Server.managing.close(Seen.of(version)))
   _ = outsider.post_call(Server.managing.delete(Seen.of(version)))
 }

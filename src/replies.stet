@@ -58,7 +58,7 @@ export mutation add(
 
   reply = Reply { author_id: user.id, kind, text, at: tx.now }
   db.replies.insert((id, request.revision), Private(id, reply))
-  db.requests.put(id, request)
+  db.save_request(id, request)
 }
 
 const now_public =
@@ -107,5 +107,5 @@ export mutation remove(user: User, edit db: State, edit tx: Tx, id: Text, number
   // If the clock was once fast, what it goes back to may have a later date.
   if not was_current and request.is_current(viewer.today) { request.ask_again() }
   request.revision += 1
-  db.requests.put(id, request)
+  db.save_request(id, request)
 }

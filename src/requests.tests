@@ -75,12 +75,14 @@ test "however a text is padded, no call saves more than a few pages of it" with 
     (ann, _, vi) = ann_bo_and_vi()
     tom = post(ann, "Tom")
     (shown, wording) = (thread(vi, tom), about("Tom"))
+    shared = thread(vi, agreed(ann, vi, "Una", :full_story))
     calls = [
       vi.new_call(Server.requests.post(Details { ..wording, first_name: "Word" })),
       vi.new_call(Server.requests.post(Details { ..wording, surname: "Word" })),
       vi.new_call(Server.requests.post(Details { ..wording, contact: "Word" })),
       vi.new_call(Server.requests.post(about("Tom", "Word"))),
       vi.new_call(Server.visiting.record_consent(Seen.of(shown.version), :nothing, "Word")),
+      vi.new_call(Server.visiting.set_sunday_words(Seen.of(shared.version), "Word")),
       vi.new_call(Server.visiting.add_note(tom, "Word")),
       vi.new_call(Server.replies.add(tom, Seen.of(shown.readers), :straight_up, :news, "Word")),
       vi.new_call(Server.managing.change(tom, Edit.of(about("Tom"), about("Word")))),

@@ -5,7 +5,7 @@ import server/saved_state { Tx }
 import ./desk
 import ./roles
 import ./roles { Role }
-import ./state { News, Request, State, Visit }
+import ./state { Detail, News, Request, State, Visit }
 import ./sundays
 
 // Whoever could change their name could write under another's. A visitor may still correct or
@@ -77,11 +77,29 @@ pub fn only_visitors_set_the_check(before: State, after: State, tx: Tx) -> Bool 
   })
 }
 
+// Anyone else can only cause them to go, along with the full story.
+pub fn only_visitors_record_words(before: State, after: State, tx: Tx) -> Bool {
+  after.sunday_words.all_changes(before.sunday_words, (id, _, new_words) => {
+    request = after.requests.get(id) else return new_words is none
+    if request.consent is not :full_story { return new_words is none }
+    roles.is_visitor(tx.role)
+      and is_open_to_all(request, tx)
+      and new_note(before, after, id)?.detail == if new_words is none { Detail.no_words } else { Detail.new_words }
+  })
+}
+
+pub fn words_go_with_their_consent(before: State, after: State) -> Bool {
+  after.requests.all_changes(before.requests, (id, _, new_request) => {
+    new_request?.consent == :full_story or not after.sunday_words.has(id)
+  })
+}
+
 // A "yes" is refused unless the revision is the one that the visitor saw, so it mustn't stand
 // still.
 pub fn changes_raise_the_revision(before: State, after: State) -> Bool {
   after.requests.all_changes(before.requests, (id, _, _) => is_revised(before, after, id))
     and after.stories.all_changes(before.stories, (id, _, _) => is_revised(before, after, id))
+    and after.sunday_words.all_changes(before.sunday_words, (id, _, _) => is_revised(before, after, id))
     and after.holds.all_changes(before.holds, ((id, _), _, _) => is_revised(before, after, id))
     and after.replies.all_changes(before.replies, ((id, number), old_reply, _) => {
       is_revised(before, after, id)
@@ -156,6 +174,7 @@ pub fn nothing_is_left(before: State, after: State) -> Bool {
     if new_request is not none { return true }
     not after.stories.has(id)
       and not after.contacts.has(id)
+      and not after.sunday_words.has(id)
       and after.replies.count_under(id) == 0
       and after.holds.count_under(id) == 0
       and after.visits.count_under(id) == 0

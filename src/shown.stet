@@ -15,6 +15,7 @@ pub data Summary {
   first_name: Text,
   name: Text,
   story: Text,
+  sunday_words: Text?,
   writer: Text,
   posted_on: time.Date,
   consent: Consent,
@@ -34,6 +35,7 @@ pub fn summary(db: State, viewer: Viewer, id: Str, request: Request) -> Summary?
     first_name: story.first_name.trim(),
     name: story.full_name(),
     story: story.text.trim(),
+    sunday_words: access.sunday_words(db, viewer, id),
     writer: account.name_of(db, request.writer_id),
     posted_on: sundays.date_at(request.posted_at),
     consent: request.consent,

@@ -5,7 +5,9 @@ import server/private_rows { Private }
 import server/saved_state
 import server/store
 import ../share/consent { Consent, Hold, NewsRule, Verdict }
-import ../share/words { Contact, FirstName, Note, ReplyKind, ReplyText, StoryText, Surname }
+import ../share/words {
+  Contact, FirstName, Note, ReplyKind, ReplyText, StoryText, SundayWords, Surname,
+}
 import ./invariants
 import ./roles { Role }
 import ./rules
@@ -80,7 +82,7 @@ pub data Visit {
 
 // What else a line in the notes records. It quotes nothing, since the notes are never rewritten,
 // and words that have been removed mustn't linger here.
-pub type Detail = news_rule(NewsRule) | decision(Decision)
+pub type Detail = news_rule(NewsRule) | decision(Decision) | new_words | no_words
 
 pub data Decision { news: News, author_id: Text, verdict: Verdict }
 
@@ -91,6 +93,7 @@ pub type State {
   pub requests: store.Table<Text, Request> = store.Table(),
   pub stories: store.Table<Text, Private<Story>> = store.Table(),
   pub contacts: store.Table<Text, Private<Contact>> = store.Table(),
+  pub sunday_words: store.Table<Text, Private<SundayWords>> = store.Table(),
 
   // By request and number. A reply's number is the revision that it brought the request to.
   pub replies: store.Table<(Text, Int), Private<Reply>> = store.Table(),
@@ -106,6 +109,13 @@ pub type State {
 }
 
 pub State is store.Tables
+
+// Saves a request whose consent may have changed. Words for Sunday go with the "Full story" that
+// they were agreed under, so that a later one can't bring them back.
+pub fn State.save_request(edit self, id: Str, take request: Request) {
+  if request.consent is not :full_story { @sunday_words.remove(id) }
+  @requests.put(id, request)
+}
 
 pub const database = saved_state.Database<State>.new()
 
@@ -136,6 +146,7 @@ pub State is saved_state.Stored {
       requests: _,
       stories: _,
       contacts: _,
+      sunday_words: _,
       replies: _,
       holds: _,
       visits: _,
@@ -279,6 +290,18 @@ pub State is saved_state.Stored {
       rules.only_visitors_decide_on_news(before, after, tx),
     )
     proved require kept_holds
+
+    kept_words = tx.keeps_rule(
+      "only a pastoral visitor changes the words for Sunday, and that goes in the notes",
+      rules.only_visitors_record_words(before, after, tx),
+    )
+    proved require kept_words
+
+    kept_agreed = tx.keeps_rule(
+      "words for Sunday go with the full story that they were agreed under",
+      rules.words_go_with_their_consent(before, after),
+    )
+    proved require kept_agreed
   }
 
   // These run after every change too, and a new release won't start on rows that break them.

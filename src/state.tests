@@ -445,12 +445,14 @@ test "a deleted request leaves nothing behind" {
   full.contacts.put("tom", Private("tom", "Ring"))
   full.visits.put(("tom", 0), Private("tom", visit))
   full.prayers.put(("tom", "bo"), 3)
+  full.sunday_words.put("tom", Private("tom", "Home"))
   full.holds.put(("tom", 1), :waiting)
-  left_behind = each("story", "contact", "reply", "hold", "note", "prayer", "nothing")
+  left_behind = each("story", "contact", "words", "reply", "hold", "note", "prayer", "nothing")
   broken = broken_rule("ann", before: full, db => {
     db.requests.remove("tom")
     if left_behind != "story" { db.stories.remove("tom") }
     if left_behind != "contact" { db.contacts.remove("tom") }
+    if left_behind != "words" { db.sunday_words.remove("tom") }
     if left_behind != "reply" { db.replies.remove(("tom", 1)) }
     if left_behind != "hold" { db.holds.remove(("tom", 1)) }
     if left_behind != "note" { db.visits.remove(("tom", 0)) }
@@ -600,3 +602,60 @@ test "encouragement can't be held back, and a decision raises the revision" {
 }
 
 const revision_rule = "a change to a request, its story or its replies raises its revision"
+
+// ## Words for Sunday
+
+fn set_words(edit db: State, words: Text?) {
+  if words is some(it) {
+    db.sunday_words.put("tom", Private("tom", it))
+  } else {
+    db.sunday_words.remove("tom")
+  }
+
+  change(edit db, _ => {})
+}
+
+fn state_with_words(days_ago: Int = 1) -> State {
+  var sample = sample_state(:full_story, days_ago: days_ago)
+  set_words(edit sample, "Home")
+  sample
+}
+
+fn record_words(edit db: State, words: Text?) {
+  set_words(edit db, words)
+  write_note(edit db, Visit { ..visit, detail: if words is none { :no_words } else { :new_words } })
+}
+
+test "only a pastoral visitor changes the words for Sunday, and that goes in the notes" {
+  rule = "only a pastoral visitor changes the words for Sunday, and that goes in the notes"
+  words: Text? = each("Walking", none)
+  (worded, lapsed) = (state_with_words(), state_with_words(days_ago: 30))
+  expect is_allowed("vi", before: worded, db => record_words(edit db, words))
+  expect broken_rule("vi", before: lapsed, db => record_words(edit db, words)) == rule
+  expect broken_rule("vi", before: sample_state(:first_name), db => record_words(edit db, "Home"))
+    == rule
+  expect broken_rule(
+    each("ann", "bo", "stu", "vi"),
+    before: worded,
+    db => set_words(edit db, words),
+  ) == rule
+
+  unrevised = broken_rule("vi", before: worded, db => {
+    record_words(edit db, words)
+    change(edit db, it => { it.revision = worded.requests.get("tom")?.revision else 0 })
+  })
+
+  expect unrevised == revision_rule
+}
+
+test "words for Sunday go with the full story that they were agreed under" {
+  rule = "words for Sunday go with the full story that they were agreed under"
+  (answer, are_kept) = (each(Consent.not_asked, :first_name, :nothing), each(true, false))
+  broken = broken_rule("vi", before: state_with_words(), db => {
+    if answer is :not_asked { reword(edit db) }
+    record(edit db, answer)
+    if not are_kept { set_words(edit db, none) }
+  })
+
+  expect if are_kept { broken == rule } else { broken is none }
+}

@@ -4,7 +4,7 @@ import time
 import server/backend { Now, Tx, User }
 import server/private_rows { Private }
 import ../share/consent { Consent, NewsRule, Verdict }
-import ../share/words { Note }
+import ../share/words { Note, SundayWords }
 import ./access { Viewer }
 import ./account
 import ./invariants { news_at }
@@ -70,7 +70,7 @@ export mutation record_consent(
 
   request.consent = answer
   request.revision += 1
-  db.requests.put(id, request)
+  db.save_request(id, request)
   add_visit(edit db, id, Visit { visitor_id: user.id, at: tx.now, answer, note, detail })
 }
 
@@ -132,6 +132,39 @@ fn decision(db: State, visitor: Viewer, id: Str, number: Int, verdict: Verdict) 
   :decision(Decision { news: News { number, at: reply.at }, author_id: reply.author_id, verdict })
 }
 
+// ## Words for Sunday
+
+// Blank words clear them. That has the story read again, so it needs the Seen just as much.
+export mutation set_sunday_words(user: User, edit db: State, edit tx: Tx, seen: Seen<Version>, words: SundayWords) {
+  spec found = old db.requests.row(seen.value.id)
+  claim if succeeds {
+    access.saved_words(db, seen.value.id) == if words.is_blank() { none } else { some(words.trim()) }
+  }
+
+  // It's for what the visitor saw, and leaves the consent and the Sundays alone.
+  claim if succeeds {
+    found is some(was)
+      and was.revision == seen.value.revision
+      and db.requests.row(seen.value.id) is some(saved)
+      and saved == Request { ..was, revision: saved.revision }
+  }
+
+  id = seen.value.id
+  viewer = access.viewer(user, tx.now)
+  request = access.request(db, viewer, id, :visit)
+  if access.readers(request, tx.now) is not :every_member {
+    fail calls.invalid("Words for Sunday are only for a full story that's on the board.")
+  }
+
+  seen.check_unchanged(Version { id, revision: request.revision }, message: changed_meanwhile)
+  agreed: SundayWords? = if words.is_blank() { none } else { words.trim() }
+  if agreed == access.sunday_words(db, viewer, id) { return }
+  if agreed is some(it) { db.sunday_words.put(id, Private(id, it)) } else { db.sunday_words.remove(id) }
+
+  detail: Detail = if agreed is none { :no_words } else { :new_words }
+  note_change(edit db, id, Visit { visitor_id: user.id, at: tx.now, answer: none, note: "", detail })
+}
+
 // ## The notes
 
 // Also raises the revision, so that nothing is shared from a screen that hasn't shown the change.
@@ -159,7 +192,7 @@ pub data ShownVisit {
   detail: ShownDetail?,
 }
 
-pub type ShownDetail = news_rule(NewsRule) | decision(verdict: Verdict, author: Text, written_on: time.Date)
+pub type ShownDetail = news_rule(NewsRule) | decision(verdict: Verdict, author: Text, written_on: time.Date) | new_words | no_words
 
 export query log(user: User, now: Now, db: State, id: Text) -> List<ShownVisit> {
   viewer = access.viewer(user, now)
@@ -182,5 +215,7 @@ fn shown_detail(db: State, detail: Detail) -> ShownDetail {
   match detail {
     :news_rule(rule) => :news_rule(rule)
     :decision(it) => :decision(it.verdict, account.name_of(db, it.author_id), sundays.date_at(it.news.at))
+    :new_words => :new_words
+    :no_words => :no_words
   }
 }

@@ -27,6 +27,12 @@ view RequestScreen(id: Text) at "/requests/{id}" in Shell {
         if @thread.may_manage { <RequestMenu thread={@thread}/> }
       </div>
       <p class="story">{@request.story}</p>
+      if @request.sunday_words is some(words) {
+        <div class="sunday-words">
+          <small>"Words for Sunday, which are read in place of the story"</small>
+          <p>{words}</p>
+        </div>
+      }
       if @thread.contact is some(contact) and not contact.is_blank() {
         <p class="contact">
           <Icon name={icons.phone}/>

@@ -31,7 +31,7 @@ view Petitions(shared: Board) {
   for request in shared.stories {
     <div class="petition">
       <p>"We pray for " <strong>{request.name}</strong> "."</p>
-      <p>{request.story}</p>
+      <p>{request.sunday_words else request.story}</p>
       if request.latest_news is some(news) {
         <p><em>"News from {dates.day_and_month(news.written_on)}: "</em>{news.text}</p>
       }

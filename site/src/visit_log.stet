@@ -43,6 +43,8 @@ pub view VisitText(visit: ShownVisit) {
           <strong>"Recorded: {verdict.label()}"</strong>
           <span>"News from {author}, {dates.in_full(written_on)}"</span>
         }
+        :new_words => <strong>"Recorded: Words for Sunday"</strong>
+        :no_words => <strong>"Cleared: Words for Sunday"</strong>
       }
     }
     if not visit.note.is_empty() { <p>{visit.note}</p> }

@@ -1,0 +1,144 @@
+// Words that the person has agreed may be read on Sunday in place of their story.
+import calls { Edit, ExportCall, Seen }
+import tasks
+import test_tabs { css }
+import server/scenarios { TestClient, stored_rows }
+import ../share/words { Details }
+import ./account { signed_in }
+import ./chapel {
+  ann_bo_and_vi, checked, close_request, decide, last_sunday, read_on_sunday, record, reply, reword,
+  set_words, skip_days, thread,
+}
+import ./main { play }
+import ./managing
+import ./people { invited }
+import ./visiting
+
+with scenarios
+
+const story = "Goes in on Thursday for a new hip."
+
+fn words_of(reader: TestClient, id: Str) -> Text? { thread(reader, id).request.sunday_words }
+
+test "Sunday's list reads the words in place of the story, until they're left blank"
+    with test_tabs {
+  blank = each("", " \n")
+  play(() => {
+    (ann, bo, vi) = ann_bo_and_vi()
+    tom = checked(ann, vi)
+    skip_days(16)
+    set_words(vi, tom, "Recovering at home.")
+    expect read_on_sunday(bo) == ["We pray for Tom Pugh.", "Recovering at home."]
+    expect bo.open_tab("/").texts(css(".story-card .story")) == [story]
+    expect bo.open_tab("/requests/{tom}").texts(css(".story, .sunday-words p"))
+      == [story, "Recovering at home."]
+    expect last_sunday(bo, tom) == "2027-03-28" and thread(bo, tom).request.consent is :full_story
+
+    set_words(vi, tom, blank)
+    expect read_on_sunday(bo) == ["We pray for Tom Pugh.", story]
+    expect vi.open_tab("/requests/{tom}").texts(css("#visits strong"))
+      == ["Cleared: Words for Sunday", "Recorded: Words for Sunday", "Recorded: Full story"]
+  })
+}
+
+test "the latest shared news follows the words" with test_tabs {
+  play(() => {
+    (ann, bo, vi) = ann_bo_and_vi()
+    tom = checked(ann, vi)
+    for text in ["Walking well.", "I hear it has spread."] { reply(bo, tom, :news, text) }
+    decide(vi, tom, thread(vi, tom).replies[0].number, :share)
+    set_words(vi, tom, "Recovering at home.")
+    expect read_on_sunday(vi)
+      == ["We pray for Tom Pugh.", "Recovering at home.", "News from 1 March: Walking well."]
+  })
+}
+
+test "only a visitor records words, of up to 300 characters" {
+  play(() => {
+    (ann, _, vi) = ann_bo_and_vi()
+    tom = checked(ann, vi)
+    for other in [ann, signed_in("steward")] {
+      expect set_words(other, tom, "Home.") fails e and e.kind is :forbidden
+    }
+
+    for (letters, status) in [(300, 200), (301, 400)] {
+      var call = vi.new_call(wording(vi, tom, "Word"))
+      call.body = call.body.replace("Word", "é".repeat(letters))
+      expect call.send().status() == status and words_of(vi, tom) == "é".repeat(300)
+    }
+  })
+}
+
+fn wording(visitor: TestClient, id: Str, words: Str) -> ExportCall<()> {
+  Server.visiting.set_sunday_words(Seen.of(thread(visitor, id).version), words)
+}
+
+test "they outlast another full story, new contact details and saving them again" {
+  play(() => {
+    (ann, bo, vi) = ann_bo_and_vi()
+    tom = checked(ann, vi)
+    for words in ["Recovering at home.", " Recovering at home.\n"] { set_words(vi, tom, words) }
+    expect vi.send(Server.visiting.log(tom)).size == 2
+    record(vi, tom, :full_story)
+    saved = ann.send(Server.managing.editable(tom)).details
+    moved = Details { ..saved, contact: "Ring Ward 4." }
+    _ = ann.send(Server.managing.change(tom, Edit.of(saved, moved)))
+    expect words_of(bo, tom) == "Recovering at home."
+    ann.send(Server.managing.delete(Seen.of(thread(ann, tom).version)))
+    expect stored_rows("sunday_words").is_empty()
+  })
+}
+
+test "they're gone for good once the full story is set aside or gives way" with test_tabs {
+  way = each("reworded", "first name", "nothing", "dropped", "closed")
+  play(() => {
+    (ann, bo, vi) = ann_bo_and_vi()
+    tom = checked(ann, vi)
+    set_words(vi, tom, "Recovering at home.")
+    match way {
+      "reworded" => reword(ann, tom, "Has a new hip.")
+      "first name" => record(vi, tom, :first_name)
+      "nothing" => record(vi, tom, :nothing)
+      "dropped" => skip_days(28)
+      else => close_request(ann, tom)
+    }
+
+    if way is "dropped" | "closed" {
+      expect set_words(vi, tom, "Home.") fails e and e.message.contains("only for a full story")
+      reply(ann, tom, :news, "He's had a fall.")
+    }
+
+    expect words_of(bo, tom) fails _
+    expect set_words(vi, tom, "Home.") fails e and e.message.contains("only for a full story")
+    expect stored_rows().all(row => not row.value.contains("Recovering"))
+    record(vi, tom, :full_story)
+    expect read_on_sunday(bo)
+      == ["We pray for Tom Pugh.", if way == "reworded" { "Has a new hip." } else { story }]
+  })
+}
+
+test "a screen that's out of date can't change or clear them" {
+  play(() => {
+    (ann, _, vi) = ann_bo_and_vi()
+    tom = checked(ann, vi)
+    stale = wording(vi, tom, each("Home.", ""))
+    set_words(invited("wyn", :visitor).0, tom, "Recovering at home.")
+    expect vi.send(stale) fails e and e.code == "changed_elsewhere"
+    expect words_of(vi, tom) == "Recovering at home."
+  })
+}
+
+test "if words and a rewording cross, the words don't outlast it" {
+  play(() => {
+    (ann, _, vi) = ann_bo_and_vi()
+    tom = checked(ann, vi)
+    (saved, words) = (ann.send(Server.managing.editable(tom)).details, wording(vi, tom, "Home."))
+    rewording = Server.managing.change(tom, Edit.of(saved, Details { ..saved, story: "Is ill." }))
+    simulate(only: [], () => {
+      crossing = [vi.new_call(words), ann.new_call(rewording)]
+      _ = tasks.map_index(2, i => crossing[i].send())
+      record(vi, tom, :full_story)
+      expect words_of(vi, tom) is none
+    })
+  })
+}
