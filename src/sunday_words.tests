@@ -2,12 +2,12 @@
 import calls { Edit, ExportCall, Seen }
 import tasks
 import test_tabs { css }
-import server/scenarios { TestClient, stored_rows }
+import server/scenarios { TestClient, stored_rows, wait }
 import ../share/words { Details }
 import ./account { signed_in }
 import ./chapel {
-  ann_bo_and_vi, checked, close_request, decide, last_sunday, read_on_sunday, record, reply, reword,
-  set_words, skip_days, thread,
+  Reopening, ann_bo_and_vi, checked, close_request, decide, last_sunday, read_on_sunday, record,
+  reopened, reply, reword, set_words, skip_days, thread,
 }
 import ./main { play }
 import ./managing
@@ -140,5 +140,90 @@ test "if words and a rewording cross, the words don't outlast it" {
       record(vi, tom, :full_story)
       expect words_of(vi, tom) is none
     })
+  })
+}
+
+// ## Through the page
+
+const field = css("textarea[name=words]")
+
+test "a visitor records, changes and clears the words, and nobody else has the form"
+    with test_tabs {
+  play(() => {
+    (ann, bo, vi) = ann_bo_and_vi()
+    tom = checked(ann, vi)
+    expect ann.open_tab("/requests/{tom}").count(field) == 0
+    tab = vi.open_tab("/requests/{tom}")
+    tab.type(field, "é".repeat(301))
+    tab.click("Save the words")
+    expect tab.is_visible("Keep these words to 300 characters.") and words_of(bo, tom) is none
+    for words in ["é".repeat(300), "Recovering at home.", ""] {
+      tab.type(field, words)
+      tab.click("Save the words")
+      expect (words_of(bo, tom) else "") == words and tab.value(field) == words
+    }
+
+    expect tab.count(css(".sunday-words")) == 0
+    record(vi, tom, :first_name)
+    wait(3s)
+    expect tab.count(field) == 0
+  })
+}
+
+test "whatever the visitor does meanwhile, words need a second look once the request has changed"
+    with test_tabs {
+  set_time_limit(2m)
+  (pause, is_following, has_errand) = (each(3s, 11m), each(true, false), each(true, false))
+  play(() => {
+    (ann, _, vi) = ann_bo_and_vi()
+    tom = checked(ann, vi)
+    tab = vi.open_tab("/requests/{tom}")
+    tab.type(field, "Recovering at home.")
+    if not is_following { tab.set_network(:offline) }
+    set_words(invited("wyn", :visitor).0, tom, "Has gone home.")
+    wait(pause)
+    tab.set_network(:ok)
+    if has_errand {
+      tab.type("Your reply", "Get well soon.")
+      tab.click("Send encouragement")
+    }
+
+    tab.click("Save the words")
+    wait(10s)
+    expect words_of(ann, tom) == "Has gone home." and tab.is_visible("Has gone home.")
+    tab.click("Save the words")
+    expect words_of(ann, tom) == "Recovering at home."
+  })
+}
+
+test "unsaved words aren't put back under a later full story" with test_tabs {
+  set_time_limit(2m)
+  ways: List<Reopening?> = [none] + Reopening.all.map(it => some(it))
+  way = each(ways)
+  play(() => {
+    (ann, _, vi) = ann_bo_and_vi()
+    tom = checked(ann, vi)
+    var tab = vi.open_tab("/requests/{tom}")
+    tab.type(field, "Recovering at home.")
+    reword(ann, tom, "Has cancer.")
+    wait(3s)
+    record(vi, tom, :full_story)
+    wait(3s)
+    if way is some(how) { tab = reopened(vi, tab, how) }
+    expect tab.value(field) == ""
+    tab.click("Save the words")
+    expect words_of(ann, tom) is none
+  })
+}
+
+test "after a reload, unsaved words can still be read" with test_tabs {
+  play(() => {
+    (ann, _, vi) = ann_bo_and_vi()
+    tom = checked(ann, vi)
+    set_words(vi, tom, "On the ward.")
+    tab = vi.open_tab("/requests/{tom}")
+    tab.type(field, "Recovering at home.")
+    tab.reload()
+    expect tab.value(field) == "On the ward." and tab.screen().contains("Recovering at home.")
   })
 }

@@ -9,6 +9,7 @@ import ./conversation { Conversation }
 import ./layout { Shell }
 import ./prayed { PrayedButton, PrayedCount }
 import ./request_menu { RequestMenu }
+import ./sunday_words_form { SundayWordsForm }
 import ./visit_log { VisitLog }
 
 view RequestScreen(id: Text) at "/requests/{id}" in Shell {
@@ -48,6 +49,7 @@ view RequestScreen(id: Text) at "/requests/{id}" in Shell {
       <Audience request={@request}/>
       if @thread.may_visit {
         <ConsentForm thread={@thread}/>
+        if @thread.readers is :every_member { <SundayWordsForm thread={@thread}/> }
         <VisitLog id={id}/>
       }
     </aside>
