@@ -86,7 +86,13 @@ const changed_meanwhile = "This request has just changed. Please read it again b
 
 // ## Deciding on news
 
-export mutation share_news(user: User, edit db: State, edit tx: Tx, seen: Seen<Version>, number: Int) {
+export mutation share_news(
+  user: User,
+  edit db: State,
+  edit tx: Tx,
+  seen: Seen<Version>,
+  number: Int,
+) {
   spec found = old db.requests.row(seen.value.id)
   claim if succeeds { db.holds.row((seen.value.id, number)) is none }
   claim if succeeds {
@@ -107,13 +113,20 @@ export mutation share_news(user: User, edit db: State, edit tx: Tx, seen: Seen<V
   seen.check_unchanged(Version { id, revision: request.revision }, message: changed_meanwhile)
   detail = decision(db, viewer, id, number, :share)
   db.holds.remove((id, number))
-  note_change(edit db, id, Visit { visitor_id: user.id, at: tx.now, answer: none, note: "", detail })
+  note_change(edit db, id, Visit {
+    visitor_id: user.id,
+    at: tx.now,
+    answer: none,
+    note: "",
+    detail,
+  })
 }
 
 // This can only share less, so it needs no Seen.
 export mutation keep_private(user: User, edit db: State, edit tx: Tx, id: Text, number: Int) {
   spec found = old db.requests.row(id)
-  claim succeeds == (user.role == 1 and found is not none and news_at(old db, id, number) is not none)
+  claim succeeds
+    == (user.role == 1 and found is not none and news_at(old db, id, number) is not none)
   claim if succeeds { db.holds.row((id, number)) == :kept_private }
   claim if succeeds {
     found is some(was) and db.requests.row(id) == Request { ..was, revision: was.revision + 1 }
@@ -123,11 +136,18 @@ export mutation keep_private(user: User, edit db: State, edit tx: Tx, id: Text, 
   _ = access.request(db, viewer, id, :visit)
   detail = decision(db, viewer, id, number, :keep_private)
   db.holds.put((id, number), :kept_private)
-  note_change(edit db, id, Visit { visitor_id: user.id, at: tx.now, answer: none, note: "", detail })
+  note_change(edit db, id, Visit {
+    visitor_id: user.id,
+    at: tx.now,
+    answer: none,
+    note: "",
+    detail,
+  })
 }
 
 fn decision(db: State, visitor: Viewer, id: Str, number: Int, verdict: Verdict) -> Detail {
-  reply = access.reply(db, visitor, id, number) else fail calls.invalid("That news has been removed.")
+  reply =
+    access.reply(db, visitor, id, number) else fail calls.invalid("That news has been removed.")
   if reply.kind is not :news { fail calls.invalid("That's encouragement, and not news.") }
   :decision(Decision { news: News { number, at: reply.at }, author_id: reply.author_id, verdict })
 }
@@ -135,10 +155,17 @@ fn decision(db: State, visitor: Viewer, id: Str, number: Int, verdict: Verdict) 
 // ## Words for Sunday
 
 // Blank words clear them. That has the story read again, so it needs the Seen just as much.
-export mutation set_sunday_words(user: User, edit db: State, edit tx: Tx, seen: Seen<Version>, words: SundayWords) {
+export mutation set_sunday_words(
+  user: User,
+  edit db: State,
+  edit tx: Tx,
+  seen: Seen<Version>,
+  words: SundayWords,
+) {
   spec found = old db.requests.row(seen.value.id)
   claim if succeeds {
-    access.saved_words(db, seen.value.id) == if words.is_blank() { none } else { some(words.trim()) }
+    access.saved_words(db, seen.value.id)
+      == if words.is_blank() { none } else { some(words.trim()) }
   }
 
   // It's for what the visitor saw, and leaves the consent and the Sundays alone.
@@ -159,10 +186,20 @@ export mutation set_sunday_words(user: User, edit db: State, edit tx: Tx, seen: 
   seen.check_unchanged(Version { id, revision: request.revision }, message: changed_meanwhile)
   agreed: SundayWords? = if words.is_blank() { none } else { words.trim() }
   if agreed == access.sunday_words(db, viewer, id) { return }
-  if agreed is some(it) { db.sunday_words.put(id, Private(id, it)) } else { db.sunday_words.remove(id) }
+  if agreed is some(it) {
+    db.sunday_words.put(id, Private(id, it))
+  } else {
+    db.sunday_words.remove(id)
+  }
 
   detail: Detail = if agreed is none { :no_words } else { :new_words }
-  note_change(edit db, id, Visit { visitor_id: user.id, at: tx.now, answer: none, note: "", detail })
+  note_change(edit db, id, Visit {
+    visitor_id: user.id,
+    at: tx.now,
+    answer: none,
+    note: "",
+    detail,
+  })
 }
 
 // ## The notes
@@ -192,7 +229,11 @@ pub data ShownVisit {
   detail: ShownDetail?,
 }
 
-pub type ShownDetail = news_rule(NewsRule) | decision(verdict: Verdict, author: Text, written_on: time.Date) | new_words | no_words
+pub type ShownDetail =
+  | news_rule(NewsRule)
+  | decision(verdict: Verdict, author: Text, written_on: time.Date)
+  | new_words
+  | no_words
 
 export query log(user: User, now: Now, db: State, id: Text) -> List<ShownVisit> {
   viewer = access.viewer(user, now)
@@ -214,7 +255,8 @@ pub fn shown_visits(db: State, viewer: Viewer, id: Str) -> List<ShownVisit> {
 fn shown_detail(db: State, detail: Detail) -> ShownDetail {
   match detail {
     :news_rule(rule) => :news_rule(rule)
-    :decision(it) => :decision(it.verdict, account.name_of(db, it.author_id), sundays.date_at(it.news.at))
+    :decision(it) =>
+      :decision(it.verdict, account.name_of(db, it.author_id), sundays.date_at(it.news.at))
     :new_words => :new_words
     :no_words => :no_words
   }

@@ -269,7 +269,8 @@ test "the full story needs a choice about news, and neither is ticked beforehand
     expect thread(vi, tom).request.news_rule == rule
     expect tab.texts(css("#visits li:first-child :is(strong, span)"))
       == ["Recorded: Full story", rule.label()]
-    expect tab.is_visible("News is checked with Tom before it's shared.") == (rule is :check_first)
+    expect tab.is_visible("Further news is checked with Tom before it's shared.")
+      == (rule is :check_first)
   })
 }
 

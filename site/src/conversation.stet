@@ -92,8 +92,9 @@ view ReplyRow(id: Text, reply: ShownReply, children: view()) {
   </li>
 }
 
+// Each keeps to its own side, so that a double tap on one can't land on the other.
 view VerdictButton(verdict: Verdict, news: ShownReply, ...button) {
-  <button class="small" aria-label="{verdict.label()}: “{news.text.first_bytes(40)}”" ...>
+  <button class="small" class.end={verdict is :keep_private} aria-label="{verdict.label()}: “{news.text.first_bytes(40)}”" ...>
     {verdict.label()}
   </button>
 }

@@ -65,7 +65,7 @@ view Audience(request: Summary) {
     </div>
     <p id="audience">{audience(request)}</p>
     if request.news_rule is :check_first {
-      <p id="check">"News is checked with {request.first_name} before it's shared."</p>
+      <p id="check">"Further news is checked with {request.first_name} before it's shared."</p>
     }
     <Candles standing={request.standing}/>
   </section>
