@@ -2,11 +2,11 @@
 // code with it. They have to agree on what's accepted, and on what everyone then sees.
 import calls { Edit, Seen }
 import server/scenarios { TestClient, kill, start }
-import ../share/consent { Consent }
+import ../share/consent { Consent, Hold, Verdict }
 import ../share/words { ReplyKind }
 import ./account { signed_in }
 import ./board
-import ./chapel { about, agreed, ann_bo_and_vi, skip_days, thread }
+import ./chapel { about, agreed, ann_bo_and_vi, deciding, skip_days, thread }
 import ./desk
 import ./main { play }
 import ./managing
@@ -18,7 +18,20 @@ with scenarios
 
 type Person = ann | bo | vi | steward
 type Answer = Consent where it is not :not_asked
-type Deed = answer(Answer) | reply(ReplyKind) | unsay_first | unsay_last | reword | close | delete
+
+type Deed =
+  | answer(Answer)  // The full story lets news go straight up.
+  | answer_with_check
+  | reply(ReplyKind)
+  | unsay_first
+  | unsay_last
+  | decide_first(Verdict)
+  | decide_last(Verdict)
+  | set_words
+  | clear_words
+  | reword
+  | close
+  | delete
 
 table Pause   | days: Int {
   a_day       | 1
@@ -30,12 +43,21 @@ table Pause   | days: Int {
 type Step = act(Person, Deed) | pause(Pause) | crash
 type Steps = List<Step> where it.size <= 24
 
-data Said { author: Person, kind: ReplyKind, text: Text, day: Int, closings_before: Int }
+data Said {
+  author: Person,
+  kind: ReplyKind,
+  text: Text,
+  day: Int,
+  closings_before: Int,
+  hold: Hold?,
+}
 
 // Day 0 is the Monday on which it was posted.
 data Model {
   consent: Consent,
   story: Text = "Has a new hip.",
+  is_checked: Bool = false,
+  words: Text? = none,
   replies: List<Said> = [],
   closings: Int = 0,
   is_deleted: Bool = false,
@@ -44,6 +66,14 @@ data Model {
 }
 
 fn Model.latest_news(self) -> Said? { @replies.last_where(it => it.kind is :news) }
+
+fn Model.latest_shared_news(self) -> Said? {
+  @replies.last_where(it => it.kind is :news and it.hold is none)
+}
+
+fn Said.is_seen_by(self, person: Person) -> Bool {
+  @hold is none or person is :ann | :vi or person == @author
+}
 
 fn Model.is_closed(self) -> Bool {
   @closings > 0 and not @replies.any(it => it.kind is :news and it.closings_before == @closings)
@@ -79,31 +109,63 @@ fn Model.has_just_dropped(self) -> Bool {
 
 fn Model.ask_again(edit self) {
   if @consent is not :nothing { @consent = :not_asked }
+  @words = none
 }
 
 // Returns whether it's accepted.
 fn Model.act(edit self, person: Person, deed: Deed, text: Str) -> Bool {
   if not @may_read(person) { return false }
   if deed is :reword | :close | :delete and person is :bo | :steward { return false }
+  if deed is :decide_first(_) | :decide_last(_) | :set_words | :clear_words and person is not :vi {
+    return false
+  }
+
   is_current = @sundays_left() > 0
   match deed {
-    :answer(answer) if person is :vi and (is_current or answer is :nothing) => @consent = answer
+    :answer(answer) if person is :vi and (is_current or answer is :nothing) => {
+      @consent = answer
+      if answer is :full_story { @is_checked = false } else { @words = none }
+    }
+    :answer_with_check if person is :vi and is_current => {
+      @consent = :full_story
+      @is_checked = true
+    }
     :reply(kind) => {
       if kind is :news and not is_current { @ask_again() }
-      @replies.push(Said { author: person, kind, text, day: @today, closings_before: @closings })
+      hold: Hold? = if kind is :news and @is_checked { :waiting } else { none }
+      @replies.push(Said {
+        author: person,
+        kind,
+        text,
+        day: @today,
+        closings_before: @closings,
+        hold,
+      })
     }
     :unsay_first | :unsay_last => if not @replies.is_empty() {
       at = if deed is :unsay_first { 0 } else { @replies.size - 1 }
+      if not @replies[at].is_seen_by(person) { return true }  // as for a reply that never was
       if person is not :vi and person != @replies[at].author { return false }
       _ = @replies.remove(at)
     }
+    :decide_first(verdict) | :decide_last(verdict) => {
+      if @replies.is_empty() or (verdict is :share and not @is_on_board_as(:full_story)) {
+        return false
+      }
+
+      at = if deed is :decide_first(_) { 0 } else { @replies.size - 1 }
+      if @replies[at].kind is not :news { return false }
+      @replies[at].hold = if verdict is :share { none } else { :kept_private }
+    }
+    :set_words if @is_on_board_as(:full_story) => @words = text
+    :clear_words if @is_on_board_as(:full_story) => @words = none
     :reword => {
       @story = text
       @ask_again()
     }
     :close if is_current => @closings += 1
     :delete if person is :vi or @consent is not :nothing => @is_deleted = true
-    :answer(_) | :close | :delete => return false
+    :answer(_) | :answer_with_check | :set_words | :clear_words | :close | :delete => return false
   }
 
   if is_current and @sundays_left() == 0 { @dropped_on = @today }
@@ -114,12 +176,22 @@ fn Model.act(edit self, person: Person, deed: Deed, text: Str) -> Bool {
 fn is_accepted(client: TestClient, shown: Thread, deed: Deed, text: Str) -> Bool {
   (id, seen) = (shown.version.id, Seen.of(shown.version))
   wording = Edit.of(about("Tom", shown.request.story), about("Tom", text))
+  (first, last) = (shown.replies.first()?.number else 0, shown.replies.last()?.number else 0)
   answer = match deed {
-    :answer(said) => client.post_call(Server.visiting.record_consent(seen, said, "", news_rule: :straight_up))
-    :reply(kind) => client.post_call(Server.replies.add(id, Seen.of(shown.readers), :straight_up, kind, text))
-    :unsay_first =>
-      client.post_call(Server.replies.remove(id, shown.replies.first()?.number else 0))
-    :unsay_last => client.post_call(Server.replies.remove(id, shown.replies.last()?.number else 0))
+    :answer_with_check => client.post_call(
+      Server.visiting.record_consent(seen, :full_story, "", news_rule: :check_first)
+    )
+    :answer(said) =>
+      client.post_call(Server.visiting.record_consent(seen, said, "", news_rule: :straight_up))
+    :reply(kind) => client.post_call(
+      Server.replies.add(id, Seen.of(shown.readers), shown.request.news_rule, kind, text)
+    )
+    :unsay_first => client.post_call(Server.replies.remove(id, first))
+    :unsay_last => client.post_call(Server.replies.remove(id, last))
+    :decide_first(verdict) => client.post_call(deciding(shown.version, first, verdict))
+    :decide_last(verdict) => client.post_call(deciding(shown.version, last, verdict))
+    :set_words => client.post_call(Server.visiting.set_sunday_words(seen, text))
+    :clear_words => client.post_call(Server.visiting.set_sunday_words(seen, ""))
     :reword => client.post_call(Server.managing.change(id, wording))
     :close => client.post_call(Server.managing.close(seen))
     :delete => client.post_call(Server.managing.delete(seen))
@@ -131,9 +203,10 @@ fn is_accepted(client: TestClient, shown: Thread, deed: Deed, text: Str) -> Bool
 
 fn expect_to_see(model: Model, person: Person, client: TestClient, id: Str) {
   shared = client.send(Server.board.current())
-  stories = shared.stories.map(it => (it.story, it.latest_news?.text))
+  stories = shared.stories.map(it => (it.story, it.sunday_words, it.latest_news?.text))
   expect stories.size == Int(model.is_on_board_as(:full_story))
-  expect stories.all(it => it == (model.story, model.latest_news()?.text))
+  expect stories.all(it => it == (model.story, model.words, model.latest_shared_news()?.text))
+  expect shared.stories.all(it => it.reply_count == model.replies.count(said => said.hold is none))
   expect shared.names.size == Int(model.is_on_board_as(:first_name))
 
   if not model.may_read(person) {
@@ -146,7 +219,11 @@ fn expect_to_see(model: Model, person: Person, client: TestClient, id: Str) {
   expect (shown.request.story, shown.request.consent) == (model.story, model.consent)
   expect shown.request.standing.sundays_left == model.sundays_left()
   expect shown.request.standing.is_closed == model.is_closed()
-  expect shown.replies.map(it => it.text) == model.replies.map(it => it.text)
+  expect shown.request.sunday_words == model.words
+  expect (shown.request.news_rule is :check_first) == model.is_checked
+  readable = model.replies.filter(it => it.is_seen_by(person))
+  expect shown.replies.map(it => (it.text, it.hold)) == readable.map(it => (it.text, it.hold))
+  expect shown.request.reply_count == readable.size
   expect (shown.contact is not none) == (person is :ann | :vi)
   expect (shown.readers is :every_member) == model.is_on_board_as(:full_story)
   if person is :vi {
@@ -154,6 +231,12 @@ fn expect_to_see(model: Model, person: Person, client: TestClient, id: Str) {
     expect errands.to_ask.size == Int(model.is_on_board_as(:not_asked))
     expect errands.about_to_drop.size == Int(model.sundays_left() == 1)
     expect errands.just_dropped.size == Int(model.has_just_dropped())
+    waiting = model.replies.filter(it => it.hold == :waiting).map(it => it.text)
+    has_news_to_check = model.is_on_board_as(:full_story) and not waiting.is_empty()
+    expect errands.to_check.size == Int(has_news_to_check)
+    expect errands.to_check.all(errand => errand.waiting_news.map(it => it.text) == waiting)
+    expect client.send(Server.desk.count())
+      == Int(model.is_on_board_as(:not_asked) or model.sundays_left() == 1 or has_news_to_check)
   }
 }
 
@@ -218,4 +301,34 @@ test "the model agrees on every short run of closings, replies and removals" {
   }
 
   play_history(:full_story, steps)
+}
+
+// Nor does it often have a visitor decide on news that's waiting.
+test "the model agrees on every short run of answers, decisions and removals under the check" {
+  set_time_limit(5m)
+  var steps: List<Step> = [
+    :act(:vi, :answer_with_check),
+    :act(:vi, :set_words),
+    :act(:steward, :reply(:news)),
+    :pause(:three_weeks),
+    :act(:bo, :reply(:news)),
+  ]
+
+  for _ in 0..2 {
+    steps.push(
+      each(
+        Step.act(:vi, :decide_first(:share)),
+        :act(:vi, :decide_last(:share)),
+        :act(:vi, :decide_last(:keep_private)),
+        :act(:vi, :answer(:full_story)),
+        :act(:vi, :answer(:first_name)),
+        :act(:bo, :unsay_first),
+        :act(:bo, :unsay_last),
+        :act(:ann, :reword),
+        :act(:ann, :close),
+      )
+    )
+  }
+
+  play_history(:full_story, steps + [:act(:ann, :reply(:news)), :act(:vi, :answer(:full_story))])
 }
