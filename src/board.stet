@@ -6,7 +6,6 @@ import server/backend { Now, User }
 import ../share/consent { Consent }
 import ./access
 import ./access { Viewer }
-import ./invariants { news_at }
 import ./rules
 import ./shown { Summary }
 import ./state { State }
@@ -34,7 +33,7 @@ export query current(_user: User, now: Now, db: State) -> Board {
       and told.sunday_words == access.saved_words(db, told.id)
   }
 
-  // Any news is the request's own, and isn't waiting or private.
+  // Any news is the request's own, and is the latest that isn't waiting or private.
   claim succeeds and every told in result.stories {
     if told.latest_news is some(news) {
       db.holds.row((told.id, news.number)) is none
@@ -44,9 +43,8 @@ export query current(_user: User, now: Now, db: State) -> Board {
     }
   }
 
-  // It's the latest, or else all the news after it is waiting or private.
   claim succeeds and every told in result.stories {
-    if told.latest_news is some(news) { is_latest_shared(db, told.id, news.number) }
+    if told.latest_news is some(news) { shown.is_latest_shared(db, told.id, news.number) }
   }
 
   claim succeeds and every told in result.names {
@@ -78,14 +76,6 @@ spec fn is_on_board(db: State, id: Str, consent: Consent, today: Day) -> Bool {
     and request.consent == consent
     and access.is_in_time(request, today)
     and access.saved_story(db, id) is not none
-}
-
-spec fn is_latest_shared(db: State, id: Str, number: Int) -> Bool {
-  latest = db.requests.row(id)?.latest_news else return false
-  if db.holds.row((id, latest.number)) is none { return number == latest.number }
-  news_at(db, id, number) is not none and every later: Int {
-    later <= number or news_at(db, id, later) is none or db.holds.row((id, later)) is not none
-  }
 }
 
 // These are in alphabetical order, since an order by date would tell something more.

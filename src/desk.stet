@@ -30,6 +30,11 @@ pub fn needs_asking(request: Request, today: Day) -> Bool {
 
 // Under any other consent, news couldn't be shared whatever the person said of it.
 pub fn has_news_to_check(db: State, id: Str, request: Request, today: Day) -> Bool {
+  claim result
+    == (request.consent is :full_story
+      and access.is_in_time(request, today)
+      and any number: Int { db.holds.row((id, number)) == :waiting })
+
   request.consent is :full_story
     and request.is_current(today)
     and db.holds.keys_in(:under(id)).any(key => db.holds.get(key) == :waiting)

@@ -7,7 +7,9 @@ import ../share/consent { Consent, Verdict }
 import ../share/words { Details, ReplyKind }
 import ./access { Readers }
 import ./account { signed_in }
-import ./chapel { about, agreed, ann_bo_and_vi, checked, deciding, record, reply, set_words, skip_days, thread }
+import ./chapel {
+  about, agreed, ann_bo_and_vi, checked, deciding, record, reply, set_words, skip_days, thread,
+}
 import ./main { play }
 import ./managing
 import ./people { invited }
@@ -169,7 +171,9 @@ fn known_to_bo(ann: TestClient, bo: TestClient, vi: TestClient, answer: Consent)
 // The test makes up writes of its own, but these need several inputs to agree.
 fn try_to_reach(outsider: TestClient, version: Version) {
   id = version.id
-  _ = outsider.post_call(Server.replies.add(id, Seen.of(Readers.every_member), :straight_up, :news, "Hello"))
+  _ = outsider.post_call(
+    Server.replies.add(id, Seen.of(Readers.every_member), :straight_up, :news, "Hello")
+  )
   for number in 0..=version.revision {
     for verdict in Verdict.all { _ = outsider.post_call(deciding(version, number, verdict)) }
     _ = outsider.post_call(Server.replies.remove(id, number))

@@ -35,7 +35,8 @@ test "any member's news on the last Sunday brings four more" {
     skip_days(28)
     expect sundays_left(bo, tom) == 1
     skip_days(1)
-    late = Server.replies.add(tom, Seen.of(Readers.every_member), :straight_up, :news, "He's walking.")
+    late =
+      Server.replies.add(tom, Seen.of(Readers.every_member), :straight_up, :news, "He's walking.")
     expect bo.send(late) fails e and e.message == "That request isn't on the board."
   })
 }
@@ -57,7 +58,13 @@ test "under first-name consent, only the writer and the visitor reply" {
     (ann, bo, vi) = ann_bo_and_vi()
     una = agreed(ann, vi, "Una", :first_name)
     skip_days(21)
-    news = Server.replies.add(una, Seen.of(Readers.writer_and_visitors), :straight_up, :news, "She's better.")
+    news = Server.replies.add(
+      una,
+      Seen.of(Readers.writer_and_visitors),
+      :straight_up,
+      :news,
+      "She's better.",
+    )
     expect bo.send(news) fails e and e.kind is :forbidden
     vi.send(news)
     skip_days(21)
@@ -76,8 +83,13 @@ test "words that were written in private aren't shared without a second look" {
     ) fails _
 
     record(vi, tom, :full_story)
-    aside =
-      Server.replies.add(tom, Seen.of(Readers.writer_and_visitors), :straight_up, :news, "Between ourselves…")
+    aside = Server.replies.add(
+      tom,
+      Seen.of(Readers.writer_and_visitors),
+      :straight_up,
+      :news,
+      "Between ourselves…",
+    )
     expect ann.send(aside) fails e and e.message == now_public
   })
 }
@@ -123,7 +135,8 @@ test "replies that are sent at the same moment are all kept" {
       (ann, bo, vi) = ann_bo_and_vi()
       tom = agreed(ann, vi, "Tom", :full_story)
       authors = [ann, copy bo, vi]
-      news = Server.replies.add(tom, Seen.of(Readers.every_member), :straight_up, :news, "He's home.")
+      news =
+        Server.replies.add(tom, Seen.of(Readers.every_member), :straight_up, :news, "He's home.")
       _ = tasks.map_index(authors.size, i => authors[i].post_call(news))
       expect thread(bo, tom).replies.map(it => it.author).sorted() == ["ann", "bo", "vi"]
     })

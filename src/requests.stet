@@ -4,6 +4,7 @@ import server/backend { After, Now, Tx, User }
 import server/private_rows { Private }
 import ../share/words { Details }
 import ./access { Readers }
+import ./rules
 import ./shown { ShownReply, Summary, Version }
 import ./state { Request, State, Story }
 
@@ -52,6 +53,18 @@ pub data Thread {
 }
 
 export query thread(user: User, now: Now, db: State, id: Text) -> Thread {
+  // Nobody else is sent news that's waiting or private, and whoever is sent it is told which it is.
+  claim if succeeds {
+    every told in result.replies {
+      told.hold == db.holds.row((id, told.number))
+        and (told.hold is none
+          or user.role == 1
+          or db.requests.row(id)?.writer_id == user.id
+          or (db.replies.row((id, told.number)) is some(stored)
+            and rules.opened(id, stored)?.author_id == user.id))
+    }
+  }
+
   viewer = access.viewer(user, now)
   request = access.request(db, viewer, id, :read)
   Thread {

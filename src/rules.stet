@@ -84,14 +84,19 @@ pub fn only_visitors_record_words(before: State, after: State, tx: Tx) -> Bool {
     if request.consent is not :full_story { return new_words is none }
     roles.is_visitor(tx.role)
       and is_open_to_all(request, tx)
-      and new_note(before, after, id)?.detail == if new_words is none { Detail.no_words } else { Detail.new_words }
+      and new_note(before, after, id)?.detail
+        == if new_words is none { Detail.no_words } else { Detail.new_words }
   })
 }
 
 pub fn words_go_with_their_consent(before: State, after: State) -> Bool {
-  after.requests.all_changes(before.requests, (id, _, new_request) => {
-    new_request?.consent == :full_story or not after.sunday_words.has(id)
+  after.requests.all_changes(before.requests, (id, _, _) => {
+    not has_stray_words(after, id) or has_stray_words(before, id)
   })
+}
+
+fn has_stray_words(db: State, id: Str) -> Bool {
+  db.sunday_words.has(id) and db.requests.get(id)?.consent != :full_story
 }
 
 // A "yes" is refused unless the revision is the one that the visitor saw, so it mustn't stand
@@ -99,7 +104,10 @@ pub fn words_go_with_their_consent(before: State, after: State) -> Bool {
 pub fn changes_raise_the_revision(before: State, after: State) -> Bool {
   after.requests.all_changes(before.requests, (id, _, _) => is_revised(before, after, id))
     and after.stories.all_changes(before.stories, (id, _, _) => is_revised(before, after, id))
-    and after.sunday_words.all_changes(before.sunday_words, (id, _, _) => is_revised(before, after, id))
+    and after.sunday_words.all_changes(
+      before.sunday_words,
+      (id, _, _) => is_revised(before, after, id),
+    )
     and after.holds.all_changes(before.holds, ((id, _), _, _) => is_revised(before, after, id))
     and after.replies.all_changes(before.replies, ((id, number), old_reply, _) => {
       is_revised(before, after, id)
@@ -220,7 +228,7 @@ pub fn checked_news_waits(before: State, after: State) -> Bool {
     if is_checked and opened(key.0, stored)?.kind == :news {
       after.holds.get(key) == :waiting
     } else {
-      not after.holds.has(key)
+      after.holds.get(key) == before.holds.get(key)
     }
   })
 }

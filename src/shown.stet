@@ -6,6 +6,8 @@ import ../share/standing { Standing }
 import ../share/words { ReplyKind }
 import ./access { Viewer }
 import ./account
+import ./invariants { news_at }
+import ./rules
 import ./state { Request, State }
 import ./sundays
 
@@ -51,16 +53,37 @@ pub fn summary(db: State, viewer: Viewer, id: Str, request: Request) -> Summary?
   }
 }
 
+// Either it's the request's latest news, or all the news after it is waiting or private.
+pub spec fn is_latest_shared(db: State, id: Str, number: Int) -> Bool {
+  latest = db.requests.row(id)?.latest_news else return false
+  if db.holds.row((id, latest.number)) is none { return number == latest.number }
+  news_at(db, id, number) is not none and every later: Int {
+    later <= number or news_at(db, id, later) is none or db.holds.row((id, later)) is not none
+  }
+}
+
 fn latest_shared_news(db: State, viewer: Viewer, id: Str, request: Request) -> ShownReply? {
+  claim if result is some(news) and db.requests.row(id) == request {
+    is_latest_shared(db, id, news.number)
+  }
+
+  claim if result is some(news) {
+    db.holds.row((id, news.number)) is none
+      and db.replies.row((id, news.number)) is some(stored)
+      and rules.opened(id, stored) is some(saved)
+      and news.text == saved.text.trim()
+  }
+
   latest = try request.latest_news
   if not db.holds.has((id, latest.number)) { return reply(db, viewer, id, latest.number) }
 
-  keys = db.replies.keys_in(:under(id))
-  shared = try keys.last_where(key => {
-    not db.holds.has(key) and access.reply(db, viewer, id, key.1)?.kind == :news
-  })
+  for (_, number) in reverse db.replies.keys_in(:under(id)) {
+    if not db.holds.has((id, number)) and access.reply(db, viewer, id, number)?.kind == :news {
+      return reply(db, viewer, id, number)
+    }
+  }
 
-  reply(db, viewer, id, shared.1)
+  none
 }
 
 // News that's held back from the viewer isn't counted.

@@ -69,11 +69,17 @@ pub view ConsentForm(thread: Thread) {
           "Members see the name, story and replies. The story and latest news are read on Sunday."
         </Choice>
         if @is_full_story_ticked { <NewsChoices name={@name}/> }
-        <Choice answer={:first_name} on.tick={@is_full_story_ticked = false}>"Members see and hear “{@name}”, and no more."</Choice>
+        <Choice answer={:first_name} on.tick={@is_full_story_ticked = false}>
+          "Members see and hear “{@name}”, and no more."
+        </Choice>
       }
-      <Choice answer={:nothing} on.tick={@is_full_story_ticked = false}>"It stays off the board and off Sunday's list."</Choice>
+      <Choice answer={:nothing} on.tick={@is_full_story_ticked = false}>
+        "It stays off the board and off Sunday's list."
+      </Choice>
     </fieldset>
-    if @is_current and thread.replies.any(it => it.hold is none) and thread.request.consent is not :full_story {
+    if @is_current
+        and thread.replies.any(it => it.hold is none)
+        and thread.request.consent is not :full_story {
       <p class="alert warning">
         "The full story includes the replies so far, so please read those first."
         if thread.replies.any(it => it.hold is not none) {
@@ -93,7 +99,14 @@ fn reads_alike(a: Summary, b: Summary) -> Bool {
 // None is ticked to begin with, so that nothing is shared by a slip.
 view Choice(answer: Consent, children: view(), on.tick) {
   <label class="choice">
-    <input type="radio" name="answer" value={answer.name} aria-label={answer.label()} required on.change={on.tick()}/>
+    <input
+      type="radio"
+      name="answer"
+      value={answer.name}
+      aria-label={answer.label()}
+      required
+      on.change={on.tick()}
+    />
     <span><strong>{answer.label()}</strong><small>children()</small></span>
   </label>
 }

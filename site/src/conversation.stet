@@ -94,14 +94,21 @@ view ReplyRow(id: Text, reply: ShownReply, children: view()) {
 
 // Each keeps to its own side, so that a double tap on one can't land on the other.
 view VerdictButton(verdict: Verdict, news: ShownReply, ...button) {
-  <button class="small" class.end={verdict is :keep_private} aria-label="{verdict.label()}: “{news.text.first_bytes(40)}”" ...>
+  <button
+    class="small"
+    class.end={verdict is :keep_private}
+    aria-label="{verdict.label()}: “{news.text.first_bytes(40)}”"
+    ...
+  >
     {verdict.label()}
   </button>
 }
 
 view HoldBadge(hold: Hold) {
   match hold {
-    :waiting => <span class="badge warning"><Icon name={icons.hourglass}/>"Waiting to be checked"</span>
+    :waiting => <span class="badge warning">
+      <Icon name={icons.hourglass}/>"Waiting to be checked"
+    </span>
     :kept_private => <span class="badge"><Icon name={icons.lock}/>"Kept private"</span>
   }
 }
@@ -176,7 +183,8 @@ fn who_reads(readers: Readers, request: Summary) -> Text {
   private: Text = "This stays private, unless {name} later agrees to share the full story."
   waits: Text = "waits until a visitor has checked it with {name}."
   match (readers, request.news_rule) {
-    (:every_member, :straight_up) => "Every member can read this, and the latest news is read aloud on Sunday."
+    (:every_member, :straight_up) =>
+      "Every member can read this, and the latest news is read aloud on Sunday."
     (:every_member, :check_first) => "Every member can read encouragement at once. News {waits}"
     (:writer_and_visitors, :straight_up) => private
     (:writer_and_visitors, :check_first) => "{private} Even then, news {waits}"

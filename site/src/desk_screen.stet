@@ -20,7 +20,12 @@ view DeskScreen() at "/visiting" in Shell {
   <Errands id="to-ask" title="To ask" errands={@errands.to_ask} if_empty="Everyone has been asked.">
     "Nothing is shared until you've recorded what they'd like. Their Sundays are already counting."
   </Errands>
-  <Errands id="to-check" title="News to check" errands={@errands.to_check} if_empty="No news is waiting.">
+  <Errands
+    id="to-check"
+    title="News to check"
+    errands={@errands.to_check}
+    if_empty="No news is waiting."
+  >
     "Ask them about each piece, and record their answer on the request's page."
   </Errands>
   <Errands

@@ -93,7 +93,9 @@ view RequestFields(edit details: Draft<Details>) {
         value={edit @details.story}
         required
       ></textarea>
-      <small>"If they agree to the full story, these words are read out as you write them, unless they choose others for Sunday."</small>
+      <small>
+        "If they agree to the full story, these words are read out as you write them, unless they choose others for Sunday."
+      </small>
     </label>
   </div>
   <div>
