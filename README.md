@@ -1,6 +1,6 @@
 # The Chapel Prayer List
 
-A chapel's prayer board, where the person being prayed for decides how much is said. Members post requests, and reply with encouragement or news. A pastoral visitor asks the person, and records whether the full story, only a first name or nothing may be shared. Sunday's spoken list is built from those answers. A request drops off after four Sundays without news, and the visitor is told a week ahead, so that someone can call.
+A chapel's prayer board, where the person being prayed for decides how much is said. Members post requests, and reply with encouragement or news. A pastoral visitor asks the person, and records whether the full story, only a first name or nothing may be shared. With the full story, they can also ask to hear any news before it's shared, and agree other words for Sunday. Sunday's spoken list is built from those answers. A request drops off after four Sundays without news, and the visitor is told a week ahead, so that someone can call.
 
 [NOTES.md](NOTES.md) has the rules, and the questions that the brief left open.
 
@@ -12,7 +12,8 @@ It's written in Stet, and needs Node 22.15 or later to run this way.
 Open http://127.0.0.1:8080 and sign in with those, as the steward. Under People, invite a pastoral visitor and some members. Until mail is set up, their links are printed in the terminal. The server also starts with no settings, but then nobody can sign in.
 
 ## Worth knowing
-- After a reload, or on coming back to a request, the page can't tell whom an unsent reply was written for. So it shows the words in a notice, and never puts them back ready to send. Copy them before you dismiss that or leave the screen. The note with a visitor's answer is shown in the same way, and no answer is ticked.
+- After a reload, or on coming back to a request, the page can't tell whom an unsent reply was written for. So it shows the words in a notice, and never puts them back ready to send. Copy them before you dismiss that or leave the screen. Unsaved words for Sunday and the note with a visitor's answer are shown in the same way, and no answer is ticked.
+- The check is only for news. Encouragement always shows at once, whatever it says, though a visitor can remove it.
 - Two requests about the same person aren't matched. A "nothing" stands for its own request, so if another is posted, it's up to the visitor to notice before asking again.
 
 ## What's proved
@@ -22,14 +23,27 @@ Open http://127.0.0.1:8080 and sign in with those, as the steward. Under People,
 - Only a pastoral visitor records consent, and always with a line in the notes in their own name. A "yes" is only recorded for a request that's current. The writer can only cause a "yes" to be asked for again.
 - Only a pastoral visitor sets aside a "nothing", or deletes a request while one stands.
 - The answer that's saved is the one that the visitor gave. It never reopens a request, or changes its Sundays or its fortnight on the desk.
-- A "nothing" is always accepted, even for a closed or dropped request. For a current one, so is a first name in place of the full story. Any other "yes" is refused if the story, the replies or the consent have changed from those that the page says it's for. That the page says so truly is only tested.
+- A "nothing" is always accepted, even for a closed or dropped request. For a current one, so is a first name in place of the full story, or adding the check to it. Any other "yes" is refused if the story, the replies or the consent have changed from those that the page says it's for. That the page says so truly is only tested.
 - A change to the name or the story never leaves a request shared. While a request is current, nothing else has the person asked again, and spaces round the words don't count as a change.
 - A reply is refused if every member could read it and the page says that it was written to be private. That the page says so truly is only tested.
+
+**Checking news first**
+- Only a pastoral visitor sets or lifts the check, by recording "Full story" with a line in the notes. The choice that's saved is the one that they gave, and nothing else changes it.
+- News that's written under the check always waits, and no other reply does. News is only ever saved as waiting if the page says that it was typed under the check. That the page says so truly is only tested.
+- Waiting or private news stays so until it's removed, or a visitor records "Share it" for that very piece. Only a visitor decides on news, and always with a line in the notes.
+- "Share it" is refused unless the full story is current, and the request is as the page says that the visitor saw it. "Keep it private" is accepted for any news that's still there. Neither changes the consent or the Sundays.
+- Waiting or private news can be read only by the visitors, the request's writer, and its author while they can read the story. It's never the news on the board. That others aren't given a count of it, and can't find it by trying to remove it, is only tested.
+- The desk lists every current full story that has news waiting. The news that it shows there, the order, the visitor's count and the email are only tested.
+
+**Words for Sunday**
+- Only a pastoral visitor records, changes or clears them, for a current full story, and with a line in the notes. That's refused unless the request is as the page says that they saw it, and leaves the consent and the Sundays alone.
+- They're erased by any change that takes away "Full story", or deletes the request.
+- They can be read only by those who can read the story, and the board is sent each request's own. That Sunday's list then reads them in place of the story is only tested.
 
 **Who sees what**
 - A story or a reply can be read by its request's writer and the visitors, and by others only while the request is current with full-story consent. A first name needs one of the two consents. Contact details are only for the writer and the visitors, and the notes only for visitors. This is proved of the only functions that can read those words for a query.
 - The list that every screen's list is made from has exactly the requests that the viewer may know of.
-- The board, from which Sunday's list is printed, has every current request that was agreed to and no other, whoever asks. Each has its own saved story, or under first-name consent its own first name, and any news beside it is its own latest. That news is shown whenever there is some, the other details on a story's card, and the order are only tested.
+- The board, from which Sunday's list is printed, has every current request that was agreed to and no other, whoever asks. Each has its own saved story, or under first-name consent its own first name, and any news beside it is its own latest that isn't waiting or private. That news is shown whenever there is some, the other details on a story's card, and the order are only tested.
 - A member's own requests are all theirs, and their list of prayers names no hidden request.
 - Contact details make no difference to any answer or refusal that another member or a steward gets. Nor do the notes, even for the writer. Nor does a story that isn't shared in full, apart from an agreed first name, though that proof leaves out the board and a member's own requests, which have the claims above.
 - Opening a hidden request, its edit form or its notes is refused exactly as if it had never been posted.
@@ -37,7 +51,7 @@ Open http://127.0.0.1:8080 and sign in with those, as the steward. Under People,
 Those last two cover the queries that src/secrets.stet lists, which today are all that read a request. They don't cover what a mutation answers.
 
 **The four Sundays**
-- They're always counted from the latest news that's still there, or from the posting if there's none. News always restarts them, and encouragement never does.
+- They're always counted from the latest news that's still there, shared or not, or from the posting if there's none. News always restarts them, and encouragement never does.
 - A request drops off exactly when four whole Sundays have passed. No change ends it sooner, except closing it, deleting it or removing its latest news.
 - Only new news reopens a closed request, and it's closed again once all the news since its latest closing has gone. Removing a reply closes no other request. That leaves out a request that an earlier release reopened, which stays open.
 - No change brings back a closed or dropped request with its "yes" still standing. A server's clock that's set back can.
@@ -58,7 +72,7 @@ The claims about the board and the desk take it that each request has its story.
 ## What's only tested
 `stet test` runs the real page against the real server, as several people.
 
-- That nothing else gives a secret away, such as a count, an order or a mutation's refusal. src/privacy.tests plays each scene with the secret and without it, and compares all that outsiders are sent. Its secrets are a request that's waiting, refused, reworded, closed, dropped off or brought back; the surname, story, writer, date, news and prayers under first-name consent; contact details; the notes; and who prayed. It doesn't compare how long a reply takes.
+- That nothing else gives a secret away, such as a count, an order or a mutation's refusal. src/privacy.tests plays each scene with the secret and without it, and compares all that outsiders are sent. Its secrets are a request that's waiting, refused, reworded, closed, dropped off or brought back; the surname, story, writer, date, news and prayers under first-name consent; news that's waiting or private; words for Sunday once the full story isn't shared; contact details; the notes; and who prayed. It doesn't compare how long a reply takes.
 - That what should be accepted is. src/model.tests compares generated histories of a request with a plain model.
 - All that the screens show, including the wording of Sunday's list, and the emails, even when the mail relay is down.
 - That no call can save an overlong text.
