@@ -29,7 +29,7 @@ Open http://127.0.0.1:8080 and sign in with those, as the steward. Under People,
 
 **Checking news first**
 - Only a pastoral visitor sets or lifts the check, by recording "Full story" with a line in the notes. The choice that's saved is the one that they gave, and nothing else changes it.
-- News that's written under the check always waits, and no other reply does. News is only ever saved as waiting if the page says that it was typed under the check. That the page says so truly is only tested.
+- News that's written under the check always waits, and no other reply does. If the page says that news was typed under the check, it either waits or is refused. That the page says so truly is only tested.
 - Waiting or private news stays so until it's removed, or a visitor records "Share it" for that very piece. Only a visitor decides on news, and always with a line in the notes.
 - "Share it" is refused unless the full story is current, and the request is as the page says that the visitor saw it. "Keep it private" is accepted for any news that's still there. Neither changes the consent or the Sundays.
 - Waiting or private news can be read only by the visitors, the request's writer, and its author while they can read the story. It's never the news on the board. That others aren't given a count of it, and can't find it by trying to remove it, is only tested.
