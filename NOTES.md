@@ -3,8 +3,8 @@
 ## Open questions
 The brief and the tickets are silent on these. Each says what the app does today.
 
-- **Should the visitors' notes quote the words for Sunday, or the news that was decided on?** They don't, since a note is never rewritten, and those words have to be able to go for good. A line says that the words were recorded or cleared, or gives the author and the date of the news.
-- **Should adding the check hold back news that's already there?** It doesn't, even for news that was written before the person was first asked. A visitor can keep any piece private, before or after recording "Full story".
+- **Should the hint about a name point out a request that the reader can't open?** It doesn't, since rules 1 and 2 outrank it. An entry would tell a member that someone is waiting to be asked or has said no. Under first-name consent it would give the writer and the date, and trying surnames would find the right one. So a second member may still post for Tom before he's been asked, and it's the visitor who is shown both, on either request's page.
+- **Are O’Brien and O'Brien the same name?** They are, since a phone types one and a computer the other. So are Æ and AE, and ß and ss.
 
 ## Who may see and do what
 Nobody joins without an invitation, and nobody sees anything without signing in.
@@ -31,6 +31,8 @@ Nobody joins without an invitation, and nobody sees anything without signing in.
 14. News that's waiting or private reaches nobody but the visitors, the request's writer and its author, until a visitor shares that very piece. Others get no text, author or count, and nor does its author once they can't read the story.
 15. Only a pastoral visitor sets or lifts the check, decides on news, or records words for Sunday.
 16. Words for Sunday reach the chapel only under the full-story consent that they were agreed with.
+17. The hint about a name never stops anyone posting, and never changes a request.
+18. Whatever the hint lists matches the name, as that request now has it. It lists and counts only requests whose story the reader may read.
 
 ## Other rules that you'd notice
 - The four Sundays are those after the day of the posting or the news, so news on a Sunday doesn't use one up. A request stays through the whole of its fourth Sunday.
@@ -43,6 +45,7 @@ Nobody joins without an invitation, and nobody sees anything without signing in.
 - Replies that were written in private are shown to everyone if the person later agrees to the full story, apart from news that's waiting or private. The reply form says so. Words typed under "This stays private" and not yet sent then need a second look, however often the readers have changed, and whoever changed them.
 - A "yes" is refused if the request has changed since the visitor saw it. An answer that shares less never is.
 - After a reload, or on coming back to a request, no answer is ticked. The words of its note are quoted in a notice.
+- On a phone, a request's page has the story, "Who can see this" and the replies, and then a visitor's forms.
 - A member can only remove their reply while they can read the story.
 - The board and Sunday's list are the same for everyone. Stories come newest first, and first names in alphabetical order. On a phone, the board has the first names before the stories. Both give the latest-written news that's shared, with the date on which it was written. Sunday's list has no encouragement.
 - "I've prayed" lasts until Sunday is over. Those who can read the story see how many have, and never who.
@@ -61,9 +64,15 @@ Nobody joins without an invitation, and nobody sees anything without signing in.
 - The desk's "News to check" has the current full-story requests with waiting news, oldest request first, with that news and the contact details. The visitor's count has each request once, however many lists it's on.
 
 ### Words for Sunday
-- For a current full story, a visitor can record up to 300 characters, agreed with the person. Sunday's list reads them in place of the story. The board keeps the story, and whoever can read that sees the words on its page.
+- For a current full story, a visitor can record up to 300 characters, agreed with the person. Sunday's list reads them in place of the story. The board keeps the story, and whoever can read that sees the words on its page. "Who can see this" then says that the story is on the board and the agreed words are read on Sunday.
 - A visitor can change them, or clear them by leaving them blank. Each change goes in the notes, and is refused if the request has changed since the visitor saw it. Saving the same words again isn't a change.
 - They're gone for good once "Full story" is set aside or gives way to a lesser answer. They outlast another "Full story", and a change to the contact details.
+
+### Requests for the same name
+- As a name is typed on "Ask for prayer", a hint lists the requests for it, and suggests sharing news on one instead. A request's page lists the others for its name, under the story. With none, nothing is shown. README.md says which names match.
+- Each entry has the name, who posted it and when, the consent, and its Sundays left or how it ended, and links to the request.
+- Current requests come first and then past ones, each with the latest posted first, whatever news they've had. Five are shown, and the rest are counted.
+- Requests are never merged. Each keeps its own consent and Sundays.
 
 ### Settled by the owner
 - The Sundays count from the posting, and not from consent. A request that's never asked about drops off unread.
@@ -77,3 +86,5 @@ Nobody joins without an invitation, and nobody sees anything without signing in.
 - A day on which the server is off needs no email.
 - A member who reads a story may tell how often it has changed.
 - Only a steward withdraws a disabled invitation, though a visitor can still invite that person at another address.
+- The visitors' notes quote neither the words for Sunday nor the news that was decided on, so that those can go for good. A line says that the words were recorded or cleared, or gives the author and the date of the news.
+- Adding the check doesn't hold back news that's already there. A visitor can keep any piece private.
