@@ -53,6 +53,22 @@ test "the latest shared news follows the words" with test_tabs {
   })
 }
 
+test "“Who can see this” says whether it's the story or the words that are read" with test_tabs {
+  play(() => {
+    (ann, bo, vi) = ann_bo_and_vi()
+    tom = checked(ann, vi)
+    set_words(vi, tom, "Recovering at home.")
+    for reader in [ann, bo, copy vi] {
+      expect reader.open_tab("/requests/{tom}").texts(css("#audience"))
+        == ["Every member. The story is on the board, and the agreed words are read on Sunday."]
+    }
+
+    set_words(vi, tom, "")
+    expect vi.open_tab("/requests/{tom}").texts(css("#audience"))
+      == ["Every member. Tom is happy for the story to be told here and on Sunday."]
+  })
+}
+
 test "only a visitor records words, of up to 300 characters" {
   play(() => {
     (ann, _, vi) = ann_bo_and_vi()
