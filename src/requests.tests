@@ -1,9 +1,9 @@
 import calls { Edit, Seen }
 import json
-import test_tabs { css }
+import test_tabs { browser_only, css }
 import server/scenarios { Call, stored_rows }
 import ./account { joined }
-import ./chapel { about, agreed, ann_bo_and_vi, post, skip_days, thread }
+import ./chapel { about, agreed, ann_bo_and_vi, post, reply, reword, set_words, skip_days, thread }
 import ./main { play }
 import ./managing
 import ./people
@@ -107,5 +107,43 @@ test "each screen says who posted a request" with scenarios, test_tabs {
     expect ann.open_tab("/requests/{una}").is_visible("Posted by ann on 1 March 2027")
     expect vi.open_tab("/visiting").is_visible("Posted by ann on 1 March 2027")
     expect vi.open_tab("/visiting/register").has_text(css("thead"), "Posted by")
+  })
+}
+
+test "a visitor has who can see a request, then its news, and then their forms"
+    with scenarios, test_tabs {
+  play(() => {
+    (ann, _, vi) = ann_bo_and_vi()
+    tom = agreed(ann, vi, "Tom", :full_story)
+    reply(ann, tom, :news, "He's home.")
+    set_words(vi, tom, "Recovering at home.")
+    expect vi.open_tab("/requests/{tom}").texts(css("main h2, main legend, .replies p")) == [
+      "Who can see this", "News and encouragement", "He's home.", "Has Tom had a change of mind?",
+      "Words for Sunday", "Visitors' notes",
+    ]
+  })
+}
+
+test "a phone keeps to that order, and a wide screen has the forms beside even a long story"
+    with scenarios, test_tabs {
+  browser_only()
+  play(() => {
+    (ann, _, vi) = ann_bo_and_vi()
+    tom = post(ann, "Tom")
+    reword(ann, tom, "Has a new hip. ".repeat(100))
+    tab = vi.open_tab("/requests/{tom}")
+    parts = [css("article"), css(".audience"), css(".conversation"), css(".visitor-forms")]
+    tab.resize(390, 800)
+    stacked = parts.map(part => tab.bounding_box(part))
+    for at in 1..4 {
+      expect stacked[at].y >= stacked[at - 1].y + stacked[at - 1].height
+    }
+
+    tab.resize(1280, 800)
+    [story, audience, conversation, forms] =
+      parts.map(part => tab.bounding_box(part)) else panic("there are four")
+    expect conversation.x == story.x and forms.x == audience.x > story.x + story.width
+    expect 0.0 < forms.y - (audience.y + audience.height) < 40.0
+    expect 0.0 < conversation.y - (story.y + story.height) < 40.0
   })
 }

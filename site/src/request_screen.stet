@@ -45,15 +45,15 @@ view RequestScreen(id: Text) at "/requests/{id}" in Shell {
         <PrayedCount count={@request.prayed_count}/>
       </div>
     </article>
-    <aside class="stack">
-      <Audience request={@request}/>
-      if @thread.may_visit {
+    <aside class="audience"><Audience request={@request}/></aside>
+    <div class="conversation"><Conversation thread={@thread}/></div>
+    if @thread.may_visit {
+      <aside class="stack visitor-forms" aria-label="For visitors">
         <ConsentForm thread={@thread}/>
         if @thread.readers is :every_member { <SundayWordsForm thread={@thread}/> }
         <VisitLog id={id}/>
-      }
-    </aside>
-    <Conversation thread={@thread}/>
+      </aside>
+    }
   </div>
 }
 
