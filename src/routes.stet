@@ -6,6 +6,7 @@ import ./account_mail
 import ./board
 import ./desk
 import ./managing
+import ./namesakes
 import ./people
 import ./prayers
 import ./reminders
@@ -28,6 +29,7 @@ pub fn add(edit router: backend.Router) {
   board.add_routes(edit router)
   desk.add_routes(edit router)
   managing.add_routes(edit router)
+  namesakes.add_routes(edit router)
   people.add_routes(edit router)
   prayers.add_routes(edit router)
   replies.add_routes(edit router)

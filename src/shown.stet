@@ -9,7 +9,7 @@ import ./account
 import ./invariants { news_at }
 import ./rules
 import ./state { Request, State }
-import ./sundays
+import ./sundays { Day }
 
 // For someone who may read the whole story.
 pub data Summary {
@@ -42,14 +42,18 @@ pub fn summary(db: State, viewer: Viewer, id: Str, request: Request) -> Summary?
     posted_on: sundays.date_at(request.posted_at),
     consent: request.consent,
     news_rule: request.news_rule,
-    standing: Standing {
-      sundays_left: request.sundays_left(viewer.today),
-      last_sunday: sundays.date_of(sundays.last_sunday(request.heard_on())),
-      is_closed: request.is_closed,
-    },
+    standing: standing_of(request, viewer.today),
     latest_news: latest_shared_news(db, viewer, id, request),
     reply_count: reply_count(db, viewer, id),
     prayed_count: db.prayers.all().under(id).values().count(it => it == this_week),
+  }
+}
+
+pub fn standing_of(request: Request, today: Day) -> Standing {
+  Standing {
+    sundays_left: request.sundays_left(today),
+    last_sunday: sundays.date_of(sundays.last_sunday(request.heard_on())),
+    is_closed: request.is_closed,
   }
 }
 
