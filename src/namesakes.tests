@@ -1,9 +1,14 @@
 // The hint that there's already a request for a name.
-import server/scenarios { TestClient }
+import calls { Edit, Seen }
+import test_tabs { BrowserTab, becomes_true, css }
+import server/scenarios { TestClient, stored_rows, wait }
 import ../share/words { Details }
 import ./account { signed_in }
-import ./chapel { about, agreed, ann_bo_and_vi, close_request, post, record, reply, skip_days }
+import ./chapel {
+  about, agreed, ann_bo_and_vi, close_request, post, record, reply, skip_days, thread,
+}
 import ./main { play }
+import ./managing
 import ./requests
 
 with scenarios
@@ -15,6 +20,8 @@ fn ids_for(reader: TestClient, first_name: Str, surname: Str) -> List<Text> {
 fn post_for(writer: TestClient, first_name: Str, surname: Str) -> Text {
   writer.send(Server.requests.post(Details { ..about(first_name), surname }))
 }
+
+// ## What's found
 
 test "first names have to be the same, and so do surnames unless one is blank" {
   play(() => {
@@ -119,5 +126,145 @@ test "a request that a member can't open is neither listed nor counted for them"
       found = keeper.send(Server.namesakes.of_name("Tom", "Pugh"))
       expect found.listed.size == 5 and found.more == 1
     }
+  })
+}
+
+// ## On "Ask for prayer"
+
+fn typing(writer: TestClient, first_name: Str, surname: Str) -> BrowserTab {
+  tab = writer.open_tab("/new")
+  tab.type("Their first name", first_name)
+  tab.type("Surname (optional)", surname)
+  tab
+}
+
+// The parts of each entry, one entry after another.
+fn entries(tab: BrowserTab) -> List<Text> {
+  tab.texts(css(".namesakes a, .namesakes small, .namesakes .badge, .namesakes .candles"))
+}
+
+fn has_hint(tab: BrowserTab) -> Bool { tab.count(css(".namesakes")) > 0 }
+
+fn anns_entry(standing: Str) -> List<Text> {
+  ["Tom Pugh", "Posted by ann on 1 March 2027", "Full story", standing]
+}
+
+test "typing a name points out its request, links to it, and saves nothing" with test_tabs {
+  play(() => {
+    (ann, bo, vi) = ann_bo_and_vi()
+    tom = agreed(ann, vi, "Tom", :full_story)
+    tab = bo.open_tab("/new")
+    saved = stored_rows()
+    expect not has_hint(tab)
+    tab.type("Their first name", "Tom")
+    tab.type("Surname (optional)", "Pugh")
+    expect entries(tab) == anns_entry("4 Sundays left") and tab.count(css(".more")) == 0
+    expect tab.has_text(css(".namesakes"), "share news there instead")
+    tab.click("Tom Pugh")
+    expect tab.address() == "/requests/{tom}" and stored_rows() == saved
+  })
+}
+
+test "the hint follows the typing, and a name that's half typed is no error" with test_tabs {
+  play(() => {
+    (ann, bo, vi) = ann_bo_and_vi()
+    _ = agreed(ann, vi, "Tom", :full_story)
+    tab = bo.open_tab("/new")
+    for (first_name, surname, is_shown) in [
+      (" tom ", "PUGH", true), ("Thomas", "Pugh", false), ("Tom", "", true), ("To", "", false),
+      ("", "Pugh", false), ("Tom Pugh", "", false), ("Tom", "Pugh", true), ("Tom", "Price", false),
+    ] {
+      tab.type("Their first name", first_name)
+      tab.type("Surname (optional)", surname)
+      expect entries(tab) == if is_shown { anns_entry("4 Sundays left") } else { [] }
+      expect has_hint(tab) == is_shown and tab.count(css("[role=alert]")) == 0
+    }
+  })
+}
+
+test "a closed request comes after a current one, even if it's newer" with test_tabs {
+  play(() => {
+    (ann, _, vi) = ann_bo_and_vi()
+    _ = agreed(ann, vi, "Tom", :full_story)
+    skip_days(1)
+    close_request(ann, post(ann, "Tom"))
+    closed: List<Text> = ["Tom Pugh", "Posted by ann on 2 March 2027", "Not asked yet", "Closed"]
+    expect entries(typing(ann, "Tom", "Pugh")) == anns_entry("4 Sundays left") + closed
+  })
+}
+
+test "the newest five are shown, and the rest are counted" with test_tabs {
+  (last_day, said) = each((5, ""), (6, "There is 1 more."), (7, "There are 2 more."))
+  play(() => {
+    (ann, bo, vi) = ann_bo_and_vi()
+    for day in 1..=last_day {
+      _ = agreed(ann, vi, "Tom", :full_story)
+      if day < last_day { skip_days(1) }
+    }
+
+    tab = typing(bo, "Tom", "Pugh")
+    expect tab.texts(css(".namesakes small"))
+      == [0, 1, 2, 3, 4].map(ago => Text("Posted by ann on {last_day - ago} March 2027"))
+    expect tab.texts(css(".more")).join("") == said
+  })
+}
+
+test "a request is found by the name that it has now, until it's deleted" with test_tabs {
+  play(() => {
+    (ann, bo, vi) = ann_bo_and_vi()
+    tom = agreed(ann, vi, "Tom", :full_story)
+    (pugh, price) = (typing(bo, "Tom", "Pugh"), typing(bo, "Tom", "Price"))
+    renamed = Details { ..about("Tom"), surname: "Price" }
+    _ = ann.send(Server.managing.change(tom, Edit.of(about("Tom"), renamed)))
+    record(vi, tom, :full_story)
+    expect becomes_true(5s, () => entries(price).first() == "Tom Price" and not has_hint(pugh))
+
+    ann.send(Server.managing.delete(Seen.of(thread(ann, tom).version)))
+    expect becomes_true(5s, () => not has_hint(price) and not has_hint(pugh))
+  })
+}
+
+test "what's typed outlasts the hint's link and a reload, until it's sent" with test_tabs {
+  play(() => {
+    (ann, bo, vi) = ann_bo_and_vi()
+    _ = agreed(ann, vi, "Tom", :full_story)
+    tab = typing(bo, "Tom", "")
+    tab.type("What shall we pray for?", "Has lost his job.")
+    tab.click("Tom Pugh")
+    tab.back()
+    expect tab.value("What shall we pray for?") == "Has lost his job." and has_hint(tab)
+    tab.reload()
+    expect tab.value("What shall we pray for?") == "Has lost his job." and has_hint(tab)
+
+    tab.type("How can the visitor reach them?", "Ring Ward 4.")
+    tab.click("Send to the pastoral visitor")
+    expect bo.send(Server.managing.editable(bo.send(Server.requests.mine())[0].id)).details
+      == Details {
+        first_name: "Tom",
+        surname: "",
+        story: "Has lost his job.",
+        contact: "Ring Ward 4.",
+      }
+
+    tab.back()
+    expect tab.value("What shall we pray for?") == "" and not has_hint(tab)
+  })
+}
+
+test "a request is sent at the first press, even if the hint is still loading or has failed"
+    with test_tabs {
+  pause = each(0s, 1m)
+  play(() => {
+    (ann, bo, vi) = ann_bo_and_vi()
+    _ = agreed(ann, vi, "Tom", :full_story)
+    tab = bo.open_tab("/new")
+    tab.set_network(:lost_request(1_000), only: "of_name")
+    tab.type("Their first name", "Tom")
+    tab.type("What shall we pray for?", "Is in hospital.")
+    wait(pause)
+    expect not tab.screen().contains("couldn't be brought up to date")
+    tab.click("Send to the pastoral visitor")
+    expect bo.send(Server.requests.mine()).size == 1
+    expect tab.is_visible("Only bo and the pastoral visitors, until Tom has been asked.")
   })
 }

@@ -5,6 +5,7 @@ import ../../share/words { Details }
 import ../../src/managing
 import ../../src/requests
 import ./layout { Field, Shell }
+import ./namesake_list { NameHint }
 
 view NewRequestScreen() at "/new" in Shell {
   var draft = Draft<Details>.blank()
@@ -15,16 +16,18 @@ view NewRequestScreen() at "/new" in Shell {
     <p>"For someone you know, or for yourself."</p>
   </hgroup>
   <div class="with-aside">
+    // This is read by its fields' names. If it said `edits`, it couldn't be sent while the hint loads.
     <form
       class="card"
-      edits={edit @draft}
       key={1}
       on.submit={
         id = await Server.requests.post(form)
         router.push("/requests/{id}")
       }
     >
-      <RequestFields details={edit @draft}/>
+      <RequestFields details={edit @draft}>
+        <NameHint first_name={@draft.first_name.text()} surname={@draft.surname.text()}/>
+      </RequestFields>
       <footer><button class="primary">"Send to the pastoral visitor"</button></footer>
     </form>
     <WhatHappensNext/>
@@ -80,16 +83,30 @@ view EditRequestScreen(id: Text) at "/requests/{id}/edit" in Shell {
   </div>
 }
 
-view RequestFields(edit details: Draft<Details>) {
+// Any children go between the name and the story.
+view RequestFields(edit details: Draft<Details>, children: view()) {
   <div class="side-by-side">
-    <Field label="Their first name" value={edit @details.first_name} required autocomplete="off"/>
-    <Field label="Surname (optional)" value={edit @details.surname} autocomplete="off"/>
+    <Field
+      label="Their first name"
+      name="first_name"
+      value={edit @details.first_name}
+      required
+      autocomplete="off"
+    />
+    <Field
+      label="Surname (optional)"
+      name="surname"
+      value={edit @details.surname}
+      autocomplete="off"
+    />
   </div>
+  children()
   <div>
     <label>
       "What shall we pray for?"
       <textarea
         aria-label="What shall we pray for?"
+        name="story"
         value={edit @details.story}
         required
       ></textarea>
@@ -103,6 +120,7 @@ view RequestFields(edit details: Draft<Details>) {
       "How can the visitor reach them? (optional)"
       <input
         aria-label="How can the visitor reach them?"
+        name="contact"
         value={edit @details.contact}
         autocomplete="off"
       />
