@@ -35,6 +35,14 @@ export query of_name(
   first_few(matching(db, access.viewer(user, now), Name(first_name, surname)))
 }
 
+// The other requests for this one's name.
+export query of_request(user: User, now: Now, db: State, id: Text) -> Namesakes {
+  viewer = access.viewer(user, now)
+  _ = access.request(db, viewer, id, :read)
+  story = access.story(db, viewer, id) else panic("they may read it")
+  first_few(matching(db, viewer, Name(story.first_name, story.surname)).filter(it => it.id != id))
+}
+
 // A name without its capitals, its accents or the spaces round it.
 data Name { first: Text, last: Text }
 

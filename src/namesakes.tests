@@ -5,10 +5,13 @@ import server/scenarios { TestClient, stored_rows, wait }
 import ../share/words { Details }
 import ./account { signed_in }
 import ./chapel {
-  about, agreed, ann_bo_and_vi, close_request, post, record, reply, skip_days, thread,
+  about, agreed, ann_bo_and_vi, close_request, last_sunday, post, record, reply, skip_days, thread,
+  tick,
 }
+import ./desk
 import ./main { play }
 import ./managing
+import ./people { invited }
 import ./requests
 
 with scenarios
@@ -266,5 +269,75 @@ test "a request is sent at the first press, even if the hint is still loading or
     tab.click("Send to the pastoral visitor")
     expect bo.send(Server.requests.mine()).size == 1
     expect tab.is_visible("Only bo and the pastoral visitors, until Tom has been asked.")
+  })
+}
+
+// ## On a request's page
+
+fn link(tab: BrowserTab) -> Text? { tab.attribute(css(".namesakes a"), "href") }
+
+test "a second request is accepted, and each one's page points out the other" with test_tabs {
+  play(() => {
+    ((ann, bo, vi), (cy, _)) = (ann_bo_and_vi(), invited("cy"))
+    first = agreed(ann, vi, "Tom", :full_story)
+    expect not has_hint(vi.open_tab("/requests/{first}"))
+    skip_days(9)
+    before = thread(vi, first)
+    tab = typing(bo, "Tom", "Pugh")
+    tab.type("What shall we pray for?", "Is in hospital.")
+    expect has_hint(tab)
+    tab.click("Send to the pastoral visitor")
+    [asking] = vi.send(Server.desk.errands()).to_ask else panic("one is waiting")
+    second = asking.request.id
+    expect tab.address() == "/requests/{second}"
+
+    // Until Tom has been asked, nobody else can tell that there's a second.
+    for other in [ann, copy cy] { expect not has_hint(other.open_tab("/requests/{first}")) }
+
+    office = vi.open_tab("/requests/{second}")
+    expect entries(office) == anns_entry("3 Sundays left")
+    tick(office, :full_story)
+    office.click("Record their answer")
+
+    (on_first, on_second) = (cy.open_tab("/requests/{first}"), cy.open_tab("/requests/{second}"))
+    expect entries(on_first)
+      == ["Tom Pugh", "Posted by bo on 10 March 2027", "Full story", "4 Sundays left"]
+    expect entries(on_second) == anns_entry("3 Sundays left")
+    expect link(on_first) == "/requests/{second}" and link(on_second) == "/requests/{first}"
+    expect thread(vi, first) == before and last_sunday(cy, first) == "2027-03-28"
+  })
+}
+
+test "a visitor is shown an old “nothing” before ringing again" with test_tabs {
+  play(() => {
+    (ann, bo, vi) = ann_bo_and_vi()
+    _ = agreed(ann, vi, "Tom", :nothing)
+    skip_days(28)
+    again = post(bo, "Tom")
+    expect entries(vi.open_tab("/requests/{again}")) == [
+      "Tom Pugh",
+      "Posted by ann on 1 March 2027",
+      "Nothing shared",
+      "Dropped off after 28 March 2027",
+    ]
+    expect not has_hint(bo.open_tab("/requests/{again}"))
+  })
+}
+
+test "a request is neither one of its own five nor counted with the rest" {
+  play(() => {
+    (ann, _, _) = ann_bo_and_vi()
+    for id in List.filled_by(7, _ => post(ann, "Tom")) {
+      found = ann.send(Server.namesakes.of_request(id))
+      expect found.listed.size == 5 and found.more == 1 and found.listed.all(it => it.id != id)
+    }
+  })
+}
+
+test "a first name's id can't be used to find out its surname" {
+  play(() => {
+    (ann, bo, vi) = ann_bo_and_vi()
+    (tom, _) = (agreed(ann, vi, "Tom", :first_name), post(bo, "Tom"))
+    expect bo.send(Server.namesakes.of_request(tom)) fails e and e.kind == :forbidden
   })
 }

@@ -17,7 +17,7 @@ pub view NameHint(first_name: Text, surname: Text) {
   </div>
 }
 
-view NamesakeList(found: Namesakes, heading: Str, children: view()) {
+pub view NamesakeList(found: Namesakes, heading: Str, children: view()) {
   if not found.listed.is_empty() {
     <section class="namesakes" aria-label={heading}>
       <h2>{heading}</h2>

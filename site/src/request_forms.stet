@@ -16,7 +16,8 @@ view NewRequestScreen() at "/new" in Shell {
     <p>"For someone you know, or for yourself."</p>
   </hgroup>
   <div class="with-aside">
-    // This is read by its fields' names. If it said `edits`, it couldn't be sent while the hint loads.
+    // This is read by its fields' names. If it said `edits`, it couldn't be sent while the hint
+    // loads.
     <form
       class="card"
       key={1}

@@ -1,12 +1,14 @@
 // One request, for someone who may read its story.
 import icons { Icon }
 import ../../share/dates
+import ../../src/namesakes
 import ../../src/requests
 import ../../src/shown { Summary }
 import ./badges { Candles, ConsentBadge }
 import ./consent_form { ConsentForm }
 import ./conversation { Conversation }
 import ./layout { Shell }
+import ./namesake_list { NamesakeList }
 import ./prayed { PrayedButton, PrayedCount }
 import ./request_menu { RequestMenu }
 import ./sunday_words_form { SundayWordsForm }
@@ -14,6 +16,7 @@ import ./visit_log { VisitLog }
 
 view RequestScreen(id: Text) at "/requests/{id}" in Shell {
   live thread = await Server.requests.thread(id)
+  live others = await Server.namesakes.of_request(id)
   live request = @thread.request
 
   // A name in the title would stay in the browser's history after consent had been taken back.
@@ -34,6 +37,10 @@ view RequestScreen(id: Text) at "/requests/{id}" in Shell {
           <p>{words}</p>
         </div>
       }
+      // This comes before the phone number, so that it's noticed before anyone rings.
+      <NamesakeList found={@others} heading="Also posted for this name">
+        "This may be the same person. Each request has its own consent and Sundays."
+      </NamesakeList>
       if @thread.contact is some(contact) and not contact.is_blank() {
         <p class="contact">
           <Icon name={icons.phone}/>
