@@ -8,10 +8,12 @@ import ../share/words { Details, ReplyKind }
 import ./access { Readers }
 import ./account { signed_in }
 import ./chapel {
-  about, agreed, ann_bo_and_vi, checked, deciding, record, reply, set_words, skip_days, thread,
+  about, agreed, ann_bo_and_vi, checked, deciding, post, record, reply, set_words, skip_days,
+  thread,
 }
 import ./main { play }
 import ./managing
+import ./namesakes
 import ./people { invited }
 import ./prayers
 import ./requests
@@ -182,6 +184,8 @@ fn try_to_reach(outsider: TestClient, version: Version) {
   _ = outsider.post_call(Server.visiting.set_sunday_words(Seen.of(version), "Hello"))
   _ = outsider.post_call(Server.managing.close(Seen.of(version)))
   _ = outsider.post_call(Server.managing.delete(Seen.of(version)))
+  _ = outsider.post_call(Server.namesakes.of_request(id))
+  look_up_tom(outsider)
 }
 
 test "a member can't tell a request that has dropped off from one that was deleted" {
@@ -302,6 +306,52 @@ test "under first-name consent, a member can't tell that anyone else has prayed"
     (ann, bo, vi) = ann_bo_and_vi()
     praying = Server.prayers.set_prayed(agreed(ann, vi, "Tom", :first_name), true)
     _ = worlds.secretly(owner: ann, outsiders: [bo], () => ann.post_call(praying))
+  })
+}
+
+// ## The hint about a name
+
+fn look_up_tom(outsider: TestClient) {
+  for surname in ["Pugh", "Rees", ""] {
+    _ = outsider.send(Server.namesakes.of_name("Tom", surname))
+  }
+}
+
+// Bo has enough requests of his own for Tom that another would be counted, if not listed.
+fn post_and_look_up_tom(bo: TestClient) {
+  for _ in 0..6 {
+    look_up_tom(bo)
+    _ = bo.send(Server.namesakes.of_request(post(bo, "Tom")))
+  }
+}
+
+test "the hint doesn't tell a member that a request is waiting, or that someone has said no" {
+  set_time_limit(5m)
+  is_refused = each(false, true)
+  two_worlds.run(play, worlds => {
+    (ann, bo, vi) = ann_bo_and_vi()
+    _ = worlds.secretly(owner: ann, outsiders: [bo], () => {
+      posted = ann.post_call(Server.requests.post(about("Tom")))
+      if is_refused { record(vi, ann.send(Server.requests.mine())[0].id, :nothing) }
+      posted
+    })
+
+    post_and_look_up_tom(bo)
+  })
+}
+
+test "nor can they use it to try surnames against a first name on the board" {
+  set_time_limit(5m)
+  two_worlds.run(play, worlds => {
+    (ann, bo, vi) = ann_bo_and_vi()
+    _ = worlds.secretly_either(
+      owner: ann,
+      outsiders: [bo],
+      () => post_by_name_only(ann, vi, about("Tom")),
+      () => post_by_name_only(ann, vi, Details { ..about("Tom"), surname: "Rees" }),
+    )
+
+    post_and_look_up_tom(bo)
   })
 }
 
