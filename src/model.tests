@@ -3,13 +3,14 @@
 import calls { Edit, Seen }
 import server/scenarios { TestClient, kill, start }
 import ../share/consent { Consent, Hold, Verdict }
-import ../share/words { ReplyKind }
+import ../share/words { Details, ReplyKind }
 import ./account { signed_in }
 import ./board
-import ./chapel { about, agreed, ann_bo_and_vi, deciding, skip_days, thread }
+import ./chapel { about, agreed, ann_bo_and_vi, close_request, deciding, record, skip_days, thread }
 import ./desk
 import ./main { play }
 import ./managing
+import ./namesakes
 import ./replies
 import ./requests { Thread }
 import ./visiting
@@ -209,6 +210,13 @@ fn expect_to_see(model: Model, person: Person, client: TestClient, id: Str) {
   expect shared.stories.all(it => it.reply_count == model.replies.count(said => said.hold is none))
   expect shared.names.size == Int(model.is_on_board_as(:first_name))
 
+  hint = client.send(Server.namesakes.of_name("Tom", "Pugh"))
+  expect hint.listed.size == Int(model.may_read(person)) and hint.more == 0
+  expect hint.listed.all(
+    it => (it.consent, it.standing.sundays_left, it.standing.is_closed)
+      == (model.consent, model.sundays_left(), model.is_closed())
+  )
+
   if not model.may_read(person) {
     expect thread(client, id) fails e
       and e.kind == if model.is_on_board_as(:first_name) { :forbidden } else { :not_found }
@@ -331,4 +339,101 @@ test "the model agrees on every short run of answers, decisions and removals und
   }
 
   play_history(:full_story, steps + [:act(:ann, :reply(:news)), :act(:vi, :answer(:full_story))])
+}
+
+// ## Several requests for a name
+
+// Each spelling says which names it stands for, so that the model needn't compare any text.
+table Spelling | first_name: Str | surname: Str | given: Int | family: Int? {
+  plain        | "Sian"          | "Pugh"       | 1          | 1
+  accented     | "Siân"          | "PUGH "      | 1          | 1
+  no_surname   | " SIAN"         | ""           | 1          | none
+  other        | "Sian"          | "Price"      | 1          | 2
+  longer       | "Siana"         | "Pugh"       | 2          | 1
+}
+
+fn Spelling.matches(self, other: Spelling) -> Bool {
+  @given == other.given and (@family is none or other.family is none or @family == other.family)
+}
+
+data Posting { name: Spelling, is_bos: Bool, consent: Consent, is_closed: Bool, wait: Pause }
+type Postings = List<Posting> where it.size <= 12
+
+data Posted { id: Text, posting: Posting, model: Model }
+
+fn Posted.is_open_to(self, person: Person) -> Bool {
+  writer: Person = if @posting.is_bos { :bo } else { :ann }
+  person is :vi or person == writer or @model.is_on_board_as(:full_story)
+}
+
+// The ids of all that should be listed or counted, in order.
+fn hinted(all: [Posted], person: Person, name: Spelling) -> List<Text> {
+  var ids = List<Text>()
+  for is_current in [true, false] {
+    for _, it in reverse all {
+      if it.is_open_to(person)
+          and it.posting.name.matches(name)
+          and (it.model.sundays_left() > 0) == is_current {
+        ids.push(it.id)
+      }
+    }
+  }
+
+  ids
+}
+
+fn expect_hint(found: namesakes.Namesakes, ids: [Text]) {
+  expect found.listed.map(it => it.id) == ids[..min(5, ids.size)]
+  expect found.more == max(0, ids.size - 5)
+}
+
+test "the hint agrees with a plain model" (postings: Postings) {
+  set_time_limit(5m)
+  play(() => {
+    _ = ann_bo_and_vi()
+    var all = List<Posted>()
+    for posting in postings {
+      skip_days(posting.wait.days)
+      for edit earlier in all { earlier.model.today += posting.wait.days }
+
+      writer = signed_in(if posting.is_bos { "bo" } else { "ann" })
+      details = Details { ..about(posting.name.first_name), surname: posting.name.surname }
+      id = writer.send(Server.requests.post(details))
+      if posting.consent is not :not_asked { record(signed_in("vi"), id, posting.consent) }
+      if posting.is_closed { close_request(writer, id) }
+
+      // A Model's days count from a Monday, so news on the day stands in for the posting.
+      today = all.last()?.model.today else posting.wait.days
+      news = Said {
+        author: :ann,
+        kind: :news,
+        text: "",
+        day: today,
+        closings_before: 0,
+        hold: none,
+      }
+
+      model = Model {
+        consent: posting.consent,
+        replies: [news],
+        closings: Int(posting.is_closed),
+        today,
+      }
+
+      all.push(Posted { id, posting, model })
+    }
+
+    for person in Person.all {
+      client = signed_in(person.name)
+      for name in Spelling.all {
+        found = client.send(Server.namesakes.of_name(name.first_name, name.surname))
+        expect_hint(found, hinted(all, person, name))
+      }
+
+      for own in all.filter(it => it.is_open_to(person)) {
+        others = hinted(all, person, own.posting.name).filter(id => id != own.id)
+        expect_hint(client.send(Server.namesakes.of_request(own.id)), others)
+      }
+    }
+  })
 }
