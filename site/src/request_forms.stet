@@ -16,12 +16,13 @@ view NewRequestScreen() at "/new" in Shell {
     <p>"For someone you know, or for yourself."</p>
   </hgroup>
   <div class="with-aside">
-    // This is read by its fields' names. If it said `edits`, it couldn't be sent while the hint
-    // loads.
+    // A form that says `edits` can't be sent while the hint is loading, so this one's fields are
+    // read by their names.
     <form
       class="card"
       key={1}
       on.submit={
+        // allow(unchecked-edit): the draft starts blank, and posting replaces nothing.
         id = await Server.requests.post(form)
         router.push("/requests/{id}")
       }
