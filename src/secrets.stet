@@ -6,9 +6,11 @@ import server/backend { Now, User }
 import server/private_rows { Private }
 import ../share/consent { Consent }
 import ../share/words { Contact }
+import ./access
 import ./board { Board }
 import ./desk { Desk }
 import ./managing { Editable }
+import ./namesakes { Namesakes }
 import ./prayers
 import ./requests { Thread }
 import ./rules
@@ -28,6 +30,8 @@ pub type Query =
   | errands
   | errand_count
   | register
+  | namesakes(first_name: Text, surname: Text)
+  | other_requests(id: Text)
 
 type Answer =
   | board(Board)
@@ -38,6 +42,7 @@ type Answer =
   | notes(List<ShownVisit>)
   | desk(Desk)
   | count(Int)
+  | namesakes(Namesakes)
   | refused(CallError)
   | failed(error.Error)
 
@@ -52,6 +57,9 @@ fn answer(db: State, user: User, now: Now, query: Query) -> Answer {
     :errands => :desk(desk.errands(user, now, db))
     :errand_count => :count(desk.count(user, now, db))
     :register => :summaries(desk.register(user, now, db))
+    :namesakes(first_name, surname) =>
+      :namesakes(namesakes.of_name(user, now, db, first_name, surname))
+    :other_requests(id) => :namesakes(namesakes.of_request(user, now, db, id))
   } catch failure {
     match failure {
       CallError(refusal) => :refused(refusal)
@@ -120,6 +128,9 @@ pub fn stories_are_hidden(
   // The prover can't follow two runs of these lists, so each has claims about what's in it instead.
   if query is :board | :my_requests { return proof_only(true) }
 
+  // These have the next two proofs.
+  if query is :namesakes(_, _) | :other_requests(_) { return proof_only(true) }
+
   request = db.requests.get(id) else return proof_only(true)
   if not is_outsider(user, request) or is_shared_as(:full_story, request, now) {
     return proof_only(true)
@@ -136,6 +147,55 @@ pub fn stories_are_hidden(
   proof_only(identical(before, after))
 }
 
+// The hint doesn't go by even an agreed first name, so no surname can be tried against one.
+pub fn names_are_hidden_from_typing(
+  edit db: State,
+  user: User,
+  now: Now,
+  first_name: Text,
+  surname: Text,
+  id: Text,
+  other: Story,
+) -> ProofOnly<Bool> fails nothing {
+  claim result
+
+  request = db.requests.get(id) else return proof_only(true)
+  if not is_outsider(user, request) or is_shared_as(:full_story, request, now) {
+    return proof_only(true)
+  }
+
+  before = answer(db, user, now, :namesakes(first_name, surname))
+  db.stories.put(id, Private(id, other))
+  after = answer(db, user, now, :namesakes(first_name, surname))
+  proof_only(identical(before, after))
+}
+
+// Nor by posting a request for it. One proof for both queries takes too long.
+pub fn names_are_hidden_from_other_requests(
+  edit db: State,
+  user: User,
+  now: Now,
+  opened_id: Text,
+  id: Text,
+  other: Story,
+) -> ProofOnly<Bool> fails nothing {
+  claim result
+
+  request = db.requests.get(id) else return proof_only(true)
+  if not is_outsider(user, request) or is_shared_as(:full_story, request, now) {
+    return proof_only(true)
+  }
+
+  before = answer(db, user, now, :other_requests(opened_id))
+  spec opened = access.story(db, access.viewer(user, now), opened_id)
+  db.stories.put(id, Private(id, other))
+
+  // The name that's looked for is the same in both runs.
+  prove identical(opened, access.story(db, access.viewer(user, now), opened_id))
+  after = answer(db, user, now, :other_requests(opened_id))
+  proof_only(identical(before, after))
+}
+
 // Asking for a hidden request by its id gets the same refusal as if it had never been posted.
 pub fn requests_are_hidden(
   edit db: State,
@@ -146,7 +206,10 @@ pub fn requests_are_hidden(
 ) -> ProofOnly<Bool> fails nothing {
   claim result
 
-  if query != :thread(id) and query != :editable(id) and query != :notes(id) {
+  if query != :thread(id)
+      and query != :editable(id)
+      and query != :notes(id)
+      and query != :other_requests(id) {
     return proof_only(true)
   }
 
