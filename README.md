@@ -1,6 +1,6 @@
 # The Chapel Prayer List
 
-A chapel's prayer board, where the person being prayed for decides how much is said. Members post requests, and reply with encouragement or news. A pastoral visitor asks the person, and records whether the full story, only a first name or nothing may be shared. With the full story, they can also ask to hear any news before it's shared, and agree other words for Sunday. Sunday's spoken list is built from those answers. A request drops off after four Sundays without news, and the visitor is told a week ahead, so that someone can call.
+A chapel's prayer board, where the person being prayed for decides how much is said. Members post requests, and reply with encouragement or news. A pastoral visitor asks the person, and records whether the full story, only a first name or nothing may be shared. With the full story, they can also ask to hear any news before it's shared, and agree other words for Sunday. Sunday's spoken list is built from those answers. A request drops off after four Sundays without news, and the visitor is told a week ahead, so that someone can call. A hint says when there's already a request for a name.
 
 [NOTES.md](NOTES.md) has the rules, and the questions that the brief left open.
 
@@ -14,7 +14,15 @@ Open http://127.0.0.1:8080 and sign in with those, as the steward. Under People,
 ## Worth knowing
 - After a reload, or on coming back to a request, the page can't tell whom an unsent reply was written for. So it shows the words in a notice, and never puts them back ready to send. Copy them before you dismiss that or leave the screen. Unsaved words for Sunday and the note with a visitor's answer are shown in the same way, and no answer is ticked.
 - The check is only for news. Encouragement always shows at once, whatever it says, though a visitor can remove it.
-- Two requests about the same person aren't matched. A "nothing" stands for its own request, so if another is posted, it's up to the visitor to notice before asking again.
+- Requests about the same person aren't merged. A "nothing" stands for its own request. If another is posted, the hint on its page shows the visitor the first, so long as the names match and it's among the five.
+
+## Which names match
+"Ask for prayer" and each request's page list the requests that are already there for a name. It's only a hint, since there may be two Tom Pughs.
+
+- The first names have to be the same. So do the surnames, unless either is blank. Tom matches Tom Pugh and Tom Price, but those don't match each other.
+- Capitals, accents and spaces round a name are ignored, so " sian " is Siân. So is the way that a character is typed, as with O’Brien and O'Brien, or Æ and AE.
+- Nothing looser counts. Thomas isn't Tom, and nor is "To". A misspelling, a missing hyphen or a surname alone finds nothing, and the stories aren't searched.
+- You're only told of requests that you could open. For a member, those are their own and the full stories on the board. They aren't told of anyone else's that's waiting to be asked about, shared by first name only, refused or past. A visitor is told of them all.
 
 ## What's proved
 `stet prove` shows these of the server. They take on trust Stet's store, that its sign-in says truly who is calling, and the date in London, which is only tested. None is about the page.
@@ -46,9 +54,15 @@ Open http://127.0.0.1:8080 and sign in with those, as the steward. Under People,
 - The board, from which Sunday's list is printed, has every current request that was agreed to and no other, whoever asks. Each has its own saved story, or under first-name consent its own first name, and any news beside it is its own latest that isn't waiting or private. That news is shown whenever there is some, the other details on a story's card, and the order are only tested.
 - A member's own requests are all theirs, and their list of prayers names no hidden request.
 - Contact details make no difference to any answer or refusal that another member or a steward gets. Nor do the notes, even for the writer. Nor does a story that isn't shared in full, apart from an agreed first name, though that proof leaves out the board and a member's own requests, which have the claims above.
-- Opening a hidden request, its edit form or its notes is refused exactly as if it had never been posted.
+- Opening a hidden request, its edit form, its notes or its hint is refused exactly as if it had never been posted.
 
 Those last two cover the queries that src/secrets.stet lists, which today are all that read a request. They don't cover what a mutation answers.
+
+**The hint about a name**
+- Whatever is listed matches the name as that request now has it, and is shown with its own name and consent. The reader may read its story, and it's never the request whose page it's on. Taking off capitals, accents and spaces is left to Stet's libraries, and is only tested.
+- At most five are listed. None that matches and may be read is left out, unless five are listed and it says that there are more. The order, the number of others, and each entry's writer, date and Sundays are only tested.
+- The name in a story that someone may not read makes no difference to their hint, even if its first name is shared.
+- The server accepts a new request whatever is already there, and the hint is only a query, which can't change anything. That the form is sent at the first press, even while the hint is loading or has failed, is only tested.
 
 **The four Sundays**
 - They're always counted from the latest news that's still there, shared or not, or from the posting if there's none. News always restarts them, and encouragement never does.
@@ -73,8 +87,8 @@ The claims about the board and the desk take it that each request has its story.
 `stet test` runs the real page against the real server, as several people.
 
 - That nothing else gives a secret away, such as a count, an order or a mutation's refusal. src/privacy.tests plays each scene with the secret and without it, and compares all that outsiders are sent. Its secrets are a request that's waiting, refused, reworded, closed, dropped off or brought back; the surname, story, writer, date, news and prayers under first-name consent; news that's waiting or private; words for Sunday once the full story isn't shared; contact details; the notes; and who prayed. It doesn't compare how long a reply takes.
-- That what should be accepted is. src/model.tests compares generated histories of a request with a plain model.
-- All that the screens show, including the wording of Sunday's list, and the emails, even when the mail relay is down.
+- That what should be accepted is. src/model.tests compares generated histories of a request, and the hints for generated lists of requests, with a plain model.
+- All that the screens show, including the wording of Sunday's list, and the emails, even when the mail relay is down. Where the parts of a request's page land at each width is only tried by `stet test --browser`.
 - That no call can save an overlong text.
 - Accounts, screens that are out of date or reloaded, people acting at once, lost replies, crashes and restarts.
 
@@ -85,7 +99,7 @@ The claims about the board and the desk take it that each request has its story.
 ## Finding your way
 - src/ is the server. Start with state.stet (what's saved), rules.stet (how it may change), invariants.stet (how its rows agree), access.stet (who sees what) and sundays.stet (the counting).
 - site/ is the page, which starts in site/src/app.stet. share/ is what both use.
-- The page uses Stet's look, icons, avatars, dialogs, menus, toasts and data table. It leaves out tabs, so that a visitor sees all their lists at once, and relative times, since the chapel counts in dates and Sundays. It has no tooltips, since hints are written out for people on tablets.
+- The page uses Stet's look, icons, avatars, dialogs, menus, toasts and data table. It leaves out tabs, so that a visitor sees all their lists at once, and relative times, since the chapel counts in dates and Sundays. It has no tooltips, since hints are written out for people on tablets. The hint about a name is a list of links and not a combobox, since nothing is picked to fill the field.
 
 ## Putting it online
 Stet's pages are experimental, and `stet doc KNOWN.pages` lists their known bugs.
