@@ -25,58 +25,63 @@ Open http://127.0.0.1:8080 and sign in with those, as the steward. Under People,
 - You're only told of requests that you could open. For a member, those are their own and the full stories on the board. They aren't told of anyone else's that's waiting to be asked about, shared by first name only, refused or past. A visitor is told of them all.
 
 ## What's proved
-`stet prove` shows these of the server. They take on trust Stet's store, that its sign-in says truly who is calling, and the date in London, which is only tested. None is about the page.
+`stet prove` shows these of the server. They take on trust Stet's store, that its sign-in says truly who is calling, and the date in London, which is only tested. That only a steward can make someone a pastoral visitor is only tested too.
+
+None is about the page. Several rules go by what the page reports: how the request stood when the visitor saw it, and whether a reply was typed in private or under the check. That it reports those truly is only tested, and [REVIEWS.md](REVIEWS.md) has a case in which a "yes" gets through for a request that has changed.
 
 **Consent**
 - Only a pastoral visitor records consent, and always with a line in the notes in their own name. A "yes" is only recorded for a request that's current. The writer can only cause a "yes" to be asked for again.
-- Only a pastoral visitor sets aside a "nothing", or deletes a request while one stands.
+- Only a pastoral visitor sets aside a "nothing", or deletes a request while one stands. But it stands for the request and not the person, so the writer can still change the name on it, or post again.
 - The answer that's saved is the one that the visitor gave. It never reopens a request, or changes its Sundays or its fortnight on the desk.
-- A "nothing" is always accepted, even for a closed or dropped request. For a current one, so is a first name in place of the full story, or adding the check to it. Any other "yes" is refused if the story, the replies or the consent have changed from those that the page says it's for. That the page says so truly is only tested.
-- A change to the name or the story never leaves a request shared. While a request is current, nothing else has the person asked again, and spaces round the words don't count as a change.
-- A reply is refused if every member could read it and the page says that it was written to be private. That the page says so truly is only tested.
+- A "nothing" is always accepted, even for a closed or dropped request. For a current full story, so is "First name only" or "Check news first".
+- Any other "yes" is refused if the story, the replies or the consent have changed since the visitor saw them.
+- A change to the name or the story never leaves a request shared. While a request is current, nothing else has the person asked again, and spaces round the words don't count as a change. That's proved of ordinary spaces, and a no-break space does count.
+- A reply that was written to be private is refused if every member could read it by the time it's sent.
 
 **Checking news first**
 - Only a pastoral visitor sets or lifts the check, by recording "Full story" with a line in the notes. The choice that's saved is the one that they gave, and nothing else changes it.
-- News that's written under the check always waits, and no other reply does. If the page says that news was typed under the check, it either waits or is refused. That the page says so truly is only tested.
+- News that's sent under the check always waits. Encouragement and earlier news don't. News that was typed under the check either waits or is refused, even if the check has since been lifted.
 - Waiting or private news stays so until it's removed, or a visitor records "Share it" for that very piece. Only a visitor decides on news, and always with a line in the notes.
-- "Share it" is refused unless the full story is current, and the request is as the page says that the visitor saw it. "Keep it private" is accepted for any news that's still there. Neither changes the consent or the Sundays.
+- "Share it" is refused unless the full story is current, and the request is as the visitor saw it. "Keep it private" is accepted for any news that's still there. Neither changes the consent or the Sundays.
 - Waiting or private news can be read only by the visitors, the request's writer, and its author while they can read the story. It's never the news on the board. That others aren't given a count of it, and can't find it by trying to remove it, is only tested.
 - The desk lists every current full story that has news waiting. The news that it shows there, the order, the visitor's count and the email are only tested.
 
 **Words for Sunday**
-- Only a pastoral visitor records, changes or clears them, for a current full story, and with a line in the notes. That's refused unless the request is as the page says that they saw it, and leaves the consent and the Sundays alone.
+- Only a pastoral visitor records, changes or clears them, for a current full story, and with a line in the notes. That's refused unless the request is as they saw it. It leaves the consent and the Sundays alone.
 - They're erased by any change that takes away "Full story", or deletes the request.
 - They can be read only by those who can read the story, and the board is sent each request's own. That Sunday's list then reads them in place of the story is only tested.
 
 **Who sees what**
-- A story or a reply can be read by its request's writer and the visitors, and by others only while the request is current with full-story consent. A first name needs one of the two consents. Contact details are only for the writer and the visitors, and the notes only for visitors. This is proved of the only functions that can read those words for a query.
-- The list that every screen's list is made from has exactly the requests that the viewer may know of.
-- The board, from which Sunday's list is printed, has every current request that was agreed to and no other, whoever asks. Each has its own saved story, or under first-name consent its own first name, and any news beside it is its own latest that isn't waiting or private. That news is shown whenever there is some, the other details on a story's card, and the order are only tested.
-- A member's own requests are all theirs, and their list of prayers names no hidden request.
-- Contact details make no difference to any answer or refusal that another member or a steward gets. Nor do the notes, even for the writer. Nor does a story that isn't shared in full, apart from an agreed first name, though that proof leaves out the board and a member's own requests, which have the claims above.
-- Opening a hidden request, its edit form, its notes or its hint is refused exactly as if it had never been posted.
+- Nobody but a request's writer and the visitors can read its story or replies, unless it's current with full-story consent. Nobody else gets its first name, unless it's current with one of the two consents. Contact details are only for the writer and the visitors, and the notes only for visitors. That they're all shown to those who may read them is only tested.
+- The board, from which Sunday's list is printed, has every current request that was agreed to and no other, whoever asks. Each has its own saved story, or under first-name consent its own first name.
+- Any news on the board is that request's latest that isn't waiting or private. It's only tested that no such news is missing, and that the order and the rest of each card are right.
+- "Mine" lists only requests that the member wrote. That it lists them all is only tested. The list of what they've prayed for has no hidden request.
+- Contact details make no difference to anything that another member or a steward can look up. Nor do the notes, even for the writer.
+- Nor do the name and the words of a story that isn't shared in full, apart from an agreed first name. That proof leaves out the board and "Mine", which have the rules above.
+- Opening a hidden request, its edit form, its notes or its hint is refused exactly as if it had never been posted. That no count or order gives one away is only tested.
 
-Those last two cover the queries that src/secrets.stet lists, which today are all that read a request. They don't cover what a mutation answers.
+Those last three cover the lookups in src/secrets.stet, which today are all that read a request. They don't cover what someone is told when they try to change something.
 
 **The hint about a name**
 - Whatever is listed matches the name as that request now has it, and is shown with its own name and consent. The reader may read its story, and it's never the request whose page it's on. Taking off capitals, accents and spaces is left to Stet's libraries, and is only tested.
 - At most five are listed. None that matches and may be read is left out, unless five are listed and it says that there are more. The order, the number of others, and each entry's writer, date and Sundays are only tested.
 - The name in a story that someone may not read makes no difference to their hint, even if its first name is shared.
-- The server accepts a new request whatever is already there, and the hint is only a query, which can't change anything. That the form is sent at the first press, even while the hint is loading or has failed, is only tested.
+- The server accepts a new request whatever is already there, and the hint can't change anything. That the form is sent at the first press, even while the hint is loading or has failed, is only tested.
 
 **The four Sundays**
 - They're always counted from the latest news that's still there, shared or not, or from the posting if there's none. News always restarts them, and encouragement never does.
-- A request drops off exactly when four whole Sundays have passed. No change ends it sooner, except closing it, deleting it or removing its latest news.
+- A request drops off exactly when four whole Sundays have passed. No change ends it sooner, except closing it, deleting it or removing its latest news. The number of Sundays left that's shown is only tested.
 - Only new news reopens a closed request, and it's closed again once all the news since its latest closing has gone. Removing a reply closes no other request. That leaves out a request that an earlier release reopened, which stays open.
 - No change brings back a closed or dropped request with its "yes" still standing. A server's clock that's set back can.
 - A request counts as about to drop off for just its last week. The visitor's desk lists every one of those, and every one that's waiting to be asked about. One that drops off because its news is removed goes on the desk's list of those that have just dropped off. That the desk lists no others, and keeps those for a fortnight, is only tested.
 
 **Who does what**
 - Nobody posts, replies or prays from another's account, or replies to a story that they may not read.
-- Only its writer or a visitor changes, closes or deletes a request, though an old closing stands whoever removes the news. Deleting one removes all its rows. Only its author or a visitor removes a single reply.
+- Only its writer or a visitor changes, closes or deletes a request. The exception is one that news reopened, which closes again whoever removes the last of that news.
+- Deleting a request removes its replies, its notes and all else that belongs to it. Only its author or a visitor removes a single reply.
 - Only a steward enables a disabled account. That a visitor can't get round this with a new invitation to the same address is only tested.
 
-The claims about the board and the desk take it that each request has its story. It's proved that each is posted with one, and that no change loses it.
+The rules about the board and the desk rely on each request having its story. It's proved that each is posted with one, and that no change loses it.
 
 ## What's checked as it runs
 - Only a steward changes a name, though a visitor may correct an invitation. This isn't proved, but a change that breaks it is refused.
