@@ -1,8 +1,11 @@
 // A visitor's "yes", "Share it" or words for Sunday wait for a second look once someone else has
 // changed the request.
-import test_tabs { BrowserTab }
+import test_tabs { BrowserTab, css }
 import server/scenarios { TestClient, wait }
-import ./chapel { ann_bo_and_vi, decide, post, read_on_sunday, record, reply, reword, thread, tick }
+import ./chapel {
+  ann_bo_and_vi, checked, decide, post, read_on_sunday, record, reply, reword, set_words, thread,
+  tick,
+}
 import ./main { play }
 import ./people { invited }
 
@@ -112,4 +115,142 @@ test "a “Keep it private” that she missed with no signal stops her “Share 
     tab.click("Share it: “It's cancer.”")
     expect read_on_sunday(bo).last() == "News from 1 March: It's cancer."
   })
+}
+
+// ## Any run of changes, errands and presses
+
+// What someone else does. Each is possible whatever the consent, or else is left out.
+type Change = reword | nothing | full_story | news | keep_private | words
+
+// What the visitor does on her own screen, apart from the presses that share more.
+type Errand = note | prayer | reply | removal | keep_private | nothing | tick | typing
+
+table Press | button: Str {
+  yes       | "Record their answer"
+  share     | "Share it: “Home.”"
+  words     | "Save the words"
+}
+
+type Step =
+  | change(Change)
+  | missed(change: Change, is_noted: Bool)  // with no signal, in which she may save a note
+  | errand(Errand)
+  | pause
+  | press(Press)
+
+type Steps = List<Step> where it.size <= 8
+
+data Scene { ann: TestClient, wyn: TestClient, tom: Text, tab: BrowserTab }
+
+fn Scene.revision(self) -> Int { thread(@wyn, @tom).version.revision }
+
+fn Scene.make(self, change: Change) {
+  shown = thread(@wyn, @tom)
+  text: Text = "Change {shown.version.revision}"
+  match change {
+    :reword => reword(@ann, @tom, text)
+    :nothing => record(@wyn, @tom, :nothing)
+    :full_story => record(@wyn, @tom, :full_story, news_rule: :check_first)
+    :news => reply(@ann, @tom, :news, text)
+    :keep_private => decide(@wyn, @tom, shown.replies[0].number, :keep_private)
+    :words => if shown.readers is :every_member { set_words(@wyn, @tom, text) }
+  }
+}
+
+const words_field = css("textarea[name=words]")
+
+fn Scene.run(self, errand: Errand) {
+  match errand {
+    :note => save_a_note(@tab)
+    :prayer => @tab.click("I've prayed for Tom Pugh")
+    :reply => {
+      send_reply(@tab, "Send encouragement")
+      if @tab.value("Your reply") != "" { @tab.click("Send encouragement") }  // for new readers
+    }
+    :removal => if @tab.count("Remove “Get well soon.”") == 1 {
+      @tab.click("Remove “Get well soon.”")
+      @tab.click("Remove")
+    }
+    :keep_private => if @tab.count("Keep it private: “Home.”") == 1 {
+      @tab.click("Keep it private: “Home.”")
+    }
+    :nothing => {
+      tick(@tab, :nothing)
+      @tab.click("Record their answer")
+      expect thread(@wyn, @tom).request.consent is :nothing
+    }
+    :tick => tick(@tab, :full_story)
+    :typing => if @tab.count(words_field) == 1 { @tab.type(words_field, "Recovering") }
+  }
+}
+
+// Returns whether it's saved.
+fn Scene.press(self, press: Press) -> Bool {
+  before = @revision()
+  if press is :yes { tick(@tab, :full_story) }
+  if press is :words { @tab.type(words_field, "Words {before}") }
+  @tab.click(press.button)
+  @revision() > before
+}
+
+// Each button is stopped just if someone else has changed the request since the page was opened,
+// and that button hasn't been stopped since.
+fn expect_second_looks(steps: [Step]) {
+  play(() => {
+    (ann, bo, vi, wyn) = ann_bo_vi_and_wyn()
+    tom = checked(ann, vi)
+    reply(bo, tom, :news, "Home.")
+    reply(bo, tom, :encouragement, "Get well soon.")
+    scene = Scene { ann, wyn, tom, tab: vi.open_tab("/requests/{tom}") }
+    var to_stop = List<Press>(), has_looked = true
+    for step in steps {
+      before = scene.revision()
+      match step {
+        :change(change) => scene.make(change)
+        :missed(change, is_noted) => {
+          scene.tab.set_network(:offline)
+          scene.make(change)
+          wait(5s)
+          if is_noted { save_a_note(scene.tab) }
+          scene.tab.set_network(:ok)
+          wait(20s)
+        }
+        :errand(errand) => scene.run(errand)
+        :pause => wait(11m)
+        :press(press) => if scene.tab.count(press.button) == 1 {
+          is_stopped = to_stop.has(press)
+          expect scene.press(press) == not is_stopped
+          expect not is_stopped or is_told_of_a_change(scene.tab)
+          to_stop.retain(it => it != press)
+          has_looked = has_looked or is_stopped
+        }
+      }
+
+      wait(3s)
+      if step is :change(_) | :missed(_, _) and scene.revision() > before {
+        to_stop = Press.all
+        has_looked = false
+      }
+
+      // A form that isn't there yet needs no look of its own at what she has read again.
+      if has_looked and scene.tab.count(words_field) == 0 { to_stop.retain(it => it is not :words) }
+    }
+  })
+}
+
+const every_press_twice: List<Step> =
+  [Press.share, :words, :yes].flat_map(it => [Step.press(it), :press(it)])
+
+test "a press is stopped once for someone else's change, and never for her own" (steps: Steps)
+    with test_tabs {
+  set_time_limit(5m)
+  expect_second_looks(steps + every_press_twice)
+}
+
+// A generated run may not put each errand after a change, or try it with none.
+test "no errand makes a difference to whether a press is stopped" with test_tabs {
+  set_time_limit(5m)
+  change: List<Step> = each([], [Step.change(:news), :pause], [Step.missed(:news, true)])
+  errand = each(Errand.all)
+  expect_second_looks([Step.errand(:typing)] + change + [Step.errand(errand)] + every_press_twice)
 }
