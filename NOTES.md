@@ -33,6 +33,7 @@ Nobody joins without an invitation, and nobody sees anything without signing in.
 16. Words for Sunday reach the chapel only under the full-story consent that they were agreed with.
 17. The hint about a name never stops anyone posting, and never changes a request.
 18. Whatever the hint lists matches the name, as that request now has it. It lists and counts only requests whose story the reader may read.
+19. No "yes", "Share it" or words for Sunday are saved past someone else's change without a second look, whatever the visitor has done since, and however long ago it was. An answer that shares less is never held up.
 
 ## Other rules that you'd notice
 - The four Sundays are those after the day of the posting or the news, so news on a Sunday doesn't use one up. A request stays through the whole of its fourth Sunday.
@@ -43,7 +44,7 @@ Nobody joins without an invitation, and nobody sees anything without signing in.
 - A visitor may record consent for a request that they wrote, since a small chapel may have only one.
 - For a closed or dropped request, a visitor can record "Nothing shared", and no other answer. That doesn't reopen it, or change its Sundays or its fortnight on the desk, and later news leaves it standing. A "yes" has to wait until news has brought the request back.
 - Replies that were written in private are shown to everyone if the person later agrees to the full story, apart from news that's waiting or private. The reply form says so. Words typed under "This stays private" and not yet sent then need a second look, however often the readers have changed, and whoever changed them.
-- A "yes" is refused if the request has changed since the visitor saw it. An answer that shares less never is.
+- A "yes", a "Share it" and words for Sunday are each stopped once for any change since the visitor opened the page, even one that it has drawn, and accepted at the next press. What she does on that page never stops her, though a change from another of her tabs or devices does. Notes, prayers and contact details aren't changes.
 - After a reload, or on coming back to a request, no answer is ticked. The words of its note are quoted in a notice.
 - On a phone, a request's page has the story, "Who can see this" and the replies, and then a visitor's forms.
 - A member can only remove their reply while they can read the story.
@@ -59,13 +60,13 @@ Nobody joins without an invitation, and nobody sees anything without signing in.
 - Adding the check to a current full story shares less, so it's never refused.
 - Under the check, all new news waits, even a visitor's, and encouragement doesn't. The reply form says so. Words typed then need a second look as news if the check has since been lifted.
 - A visitor records "Share it" or "Keep it private" for each piece. That goes in the notes, and can be changed. No later "Full story" releases a piece.
-- "Keep it private" is accepted for any news that's still there, even without the check or off the board. "Share it" needs a current full story, and is refused if the request has changed since the visitor saw it.
+- "Keep it private" is accepted for any news that's still there, even without the check or off the board. "Share it" needs a current full story.
 - Waiting or private news is marked as such. It brings a request back, and is removed, like any other. Someone who can't see it and tries to remove it is answered as for a reply that never was, though they may notice that the Sundays or the request changed.
 - The desk's "News to check" has the current full-story requests with waiting news, oldest request first, with that news and the contact details. The visitor's count has each request once, however many lists it's on.
 
 ### Words for Sunday
 - For a current full story, a visitor can record up to 300 characters, agreed with the person. Sunday's list reads them in place of the story. The board keeps the story, and whoever can read that sees the words on its page. "Who can see this" then says that the story is on the board and the agreed words are read on Sunday.
-- A visitor can change them, or clear them by leaving them blank. Each change goes in the notes, and is refused if the request has changed since the visitor saw it. Saving the same words again isn't a change.
+- A visitor can change them, or clear them by leaving them blank. Each change goes in the notes. Saving the same words again isn't a change.
 - They're gone for good once "Full story" is set aside or gives way to a lesser answer. They outlast another "Full story", and a change to the contact details.
 
 ### Requests for the same name

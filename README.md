@@ -27,7 +27,7 @@ Open http://127.0.0.1:8080 and sign in with those, as the steward. Under People,
 ## What's proved
 `stet prove` shows these of the server. They take on trust Stet's store, that its sign-in says truly who is calling, and the date in London, which is only tested. That only a steward can make someone a pastoral visitor is only tested too.
 
-None is about the page. Several rules go by what the page reports: how the request stood when the visitor saw it, and whether a reply was typed in private or under the check. That it reports those truly is only tested, and [REVIEWS.md](REVIEWS.md) has a case in which a "yes" gets through for a request that has changed.
+Several rules go by what the page reports: how the request stood when the visitor saw it, and whether a reply was typed in private or under the check. That it reports those truly is only tested, apart from how it tells her own changes from other people's.
 
 **Consent**
 - Only a pastoral visitor records consent, and always with a line in the notes in their own name. A "yes" is only recorded for a request that's current. The writer can only cause a "yes" to be asked for again.
@@ -35,6 +35,7 @@ None is about the page. Several rules go by what the page reports: how the reque
 - The answer that's saved is the one that the visitor gave. It never reopens a request, or changes its Sundays or its fortnight on the desk.
 - A "nothing" is always accepted, even for a closed or dropped request. For a current full story, so is "First name only" or "Check news first".
 - Any other "yes" is refused if the story, the replies or the consent have changed since the visitor saw them.
+- Each answer, decision, reply, removal, closing or change to the words for Sunday tells the page exactly which change it made. Counting on from the visitor's last look, the page passes over those and no other. That each form uses that count, and takes a new look only when it's stopped, is only tested.
 - A change to the name or the story never leaves a request shared. While a request is current, nothing else has the person asked again, and spaces round the words don't count as a change. That's proved of ordinary spaces, and a no-break space does count.
 - A reply that was written to be private is refused if every member could read it by the time it's sent.
 
@@ -93,6 +94,7 @@ The rules about the board and the desk rely on each request having its story. It
 
 - That nothing else gives a secret away, such as a count, an order or a mutation's refusal. src/privacy.tests plays each scene with the secret and without it, and compares all that outsiders are sent. Its secrets are a request that's waiting, refused, reworded, closed, dropped off or brought back; the surname, story, writer, date, news and prayers under first-name consent; news that's waiting or private; words for Sunday once the full story isn't shared; contact details; the notes; and who prayed. It doesn't compare how long a reply takes.
 - That what should be accepted is. src/model.tests compares generated histories of a request, and the hints for generated lists of requests, with a plain model.
+- That a visitor is stopped for a second look just when she should be. src/second_look.tests plays generated runs of other people's changes, her own, pauses and lost signal.
 - All that the screens show, including the wording of Sunday's list, and the emails, even when the mail relay is down. Where the parts of a request's page land at each width is only tried by `stet test --browser`.
 - That no call can save an overlong text.
 - Accounts, screens that are out of date or reloaded, people acting at once, lost replies, crashes and restarts.

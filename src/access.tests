@@ -62,7 +62,7 @@ fn set_up_users(name: Str) -> Customer {
   details = chapel.about(name)
   _ = user.send(Server.managing.change(id, Edit.of(details, details)))
   spare = chapel.post(user, name)
-  user.send(Server.managing.close(Seen.of(chapel.thread(user, spare).version)))
+  _ = user.send(Server.managing.close(Seen.of(chapel.thread(user, spare).version)))
   user.send(Server.managing.delete(Seen.of(chapel.thread(user, spare).version)))
   Customer {
     people: [user],

@@ -29,7 +29,7 @@ pub fn thread(reader: TestClient, id: Str) -> Thread { reader.send(Server.reques
 
 pub fn record(visitor: TestClient, id: Str, answer: Consent, news_rule: NewsRule = :straight_up) {
   seen = Seen.of(thread(visitor, id).version)
-  visitor.send(Server.visiting.record_consent(seen, answer, "", news_rule: news_rule))
+  _ = visitor.send(Server.visiting.record_consent(seen, answer, "", news_rule: news_rule))
 }
 
 // Ticks an answer on a visitor's screen, and for the full story lets news go straight up.
@@ -54,14 +54,16 @@ pub fn checked(ann: TestClient, vi: TestClient) -> Text {
 
 pub fn reply(author: TestClient, id: Str, kind: ReplyKind, text: Str) {
   shown = thread(author, id)
-  author.send(Server.replies.add(id, Seen.of(shown.readers), shown.request.news_rule, kind, text))
+  _ = author.send(
+    Server.replies.add(id, Seen.of(shown.readers), shown.request.news_rule, kind, text)
+  )
 }
 
 pub fn decide(visitor: TestClient, id: Str, number: Int, verdict: Verdict) {
-  visitor.send(deciding(thread(visitor, id).version, number, verdict))
+  _ = visitor.send(deciding(thread(visitor, id).version, number, verdict))
 }
 
-pub fn deciding(seen: Version, number: Int, verdict: Verdict) -> ExportCall<()> {
+pub fn deciding(seen: Version, number: Int, verdict: Verdict) -> ExportCall<Version> {
   match verdict {
     :share => Server.visiting.share_news(Seen.of(seen), number)
     :keep_private => Server.visiting.keep_private(seen.id, number)
@@ -69,7 +71,7 @@ pub fn deciding(seen: Version, number: Int, verdict: Verdict) -> ExportCall<()> 
 }
 
 pub fn set_words(visitor: TestClient, id: Str, words: Str) {
-  visitor.send(Server.visiting.set_sunday_words(Seen.of(thread(visitor, id).version), words))
+  _ = visitor.send(Server.visiting.set_sunday_words(Seen.of(thread(visitor, id).version), words))
 }
 
 pub fn reword(editor: TestClient, id: Str, story: Str) {
@@ -78,7 +80,7 @@ pub fn reword(editor: TestClient, id: Str, story: Str) {
 }
 
 pub fn close_request(keeper: TestClient, id: Str) {
-  keeper.send(Server.managing.close(Seen.of(thread(keeper, id).version)))
+  _ = keeper.send(Server.managing.close(Seen.of(thread(keeper, id).version)))
 }
 
 pub fn sundays_left(reader: TestClient, id: Str) -> Int {

@@ -88,7 +88,7 @@ test "waiting news brings a request back, and still waits after a later full sto
     record(vi, tom, :full_story, news_rule: :straight_up)
     expect bo.send(Server.board.current()).stories is [story] and story.latest_news is none
     expect replies_seen_by(ann, tom) == [("Home again.", :waiting)]
-    ann.send(Server.replies.remove(tom, numbers(vi, tom)[0]))
+    _ = ann.send(Server.replies.remove(tom, numbers(vi, tom)[0]))
     expect thread(ann, tom).request.standing.is_closed and stored_rows("holds").is_empty()
   })
 }
@@ -102,7 +102,7 @@ test "when a member removes news, the Sundays go back to news that they can't se
       reply(author, tom, :news, "Home again.")
     }
 
-    bo.send(Server.replies.remove(tom, numbers(vi, tom)[1]))
+    _ = bo.send(Server.replies.remove(tom, numbers(vi, tom)[1]))
     expect replies_seen_by(bo, tom).is_empty() and last_sunday(bo, tom) == "2027-04-04"
   })
 }
@@ -182,7 +182,7 @@ test "the list has the latest-written news that's shared, and no decision moves 
       expect last_sunday(bo, tom) == "2027-04-04"
     }
 
-    vi.send(deciding(stale, pieces[1], :keep_private))
+    _ = vi.send(deciding(stale, pieces[1], :keep_private))
     expect read_on_sunday(bo) == toms_story + ["News from 3 March: On the ward."]
     expect last_sunday(bo, tom) == "2027-04-04"
     skip_days(12)

@@ -10,7 +10,7 @@ with scenarios
 
 fn unsay(remover: TestClient, id: Str, text: Str) {
   said = thread(remover, id).replies.filter(it => it.text == text)
-  remover.send(Server.replies.remove(id, said[0].number))
+  _ = remover.send(Server.replies.remove(id, said[0].number))
 }
 
 // How many are to ask, about to drop off, and just dropped off.

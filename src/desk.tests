@@ -13,11 +13,11 @@ test "the desk says whom to ask, and who is about to drop off" with test_tabs {
   play(() => {
     (ann, bo, vi) = ann_bo_and_vi()
     _ = agreed(ann, vi, "Gone", :full_story)
-    ann.send(Server.managing.close(Seen.of(thread(ann, post(ann, "Done")).version)))
+    _ = ann.send(Server.managing.close(Seen.of(thread(ann, post(ann, "Done")).version)))
     skip_days(7)
     (tom, di) = (agreed(ann, vi, "Tom", :full_story), agreed(ann, vi, "Di", :full_story))
     _ = (agreed(ann, vi, "Una", :first_name), post(bo, "Wyn"))
-    ann.send(Server.managing.close(Seen.of(thread(ann, post(ann, "Shut")).version)))
+    _ = ann.send(Server.managing.close(Seen.of(thread(ann, post(ann, "Shut")).version)))
     skip_days(7)
     _ = (agreed(ann, vi, "Later", :full_story), post(ann, "Zoe"))
     skip_days(14)
@@ -59,7 +59,7 @@ test "a request that drops off because its news is removed stays on the desk for
     skip_days(27)
     reply(bo, tom, :news, "He's home.")
     skip_days(18)
-    bo.send(Server.replies.remove(tom, thread(bo, tom).replies[0].number))
+    _ = bo.send(Server.replies.remove(tom, thread(bo, tom).replies[0].number))
     for (days, just_dropped) in [(0, 1), (13, 1), (1, 0)] {
       skip_days(days)
       expect vi.send(Server.desk.errands()).just_dropped.size == just_dropped

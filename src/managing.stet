@@ -5,7 +5,7 @@ import server/private_rows { Private }
 import ../share/consent { Consent }
 import ../share/words { Details }
 import ./access { Viewer }
-import ./shown { Version }
+import ./shown { Version, is_what_it_made }
 import ./state { State, Story }
 
 pub data Editable { details: Details, consent: Consent }
@@ -51,7 +51,12 @@ export mutation change(
   saved_details(db, viewer, id)
 }
 
-export mutation close(user: User, edit db: State, edit tx: Tx, seen: Seen<Version>) {
+export mutation close(user: User, edit db: State, edit tx: Tx, seen: Seen<Version>) -> Version {
+  spec found = old db.requests.row(seen.value.id)
+  claim if succeeds {
+    is_what_it_made(result, seen.value.id, found, db.requests.row(seen.value.id))
+  }
+
   id = seen.value.id
   viewer = access.viewer(user, tx.now)
   var request = access.request(db, viewer, id, :manage)
@@ -63,6 +68,7 @@ export mutation close(user: User, edit db: State, edit tx: Tx, seen: Seen<Versio
   request.is_closed = true
   request.revision += 1
   db.save_request(id, request)
+  Version { id, revision: request.revision }
 }
 
 export mutation delete(user: User, edit db: State, edit tx: Tx, seen: Seen<Version>) {

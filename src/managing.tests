@@ -102,7 +102,7 @@ test "a closed request leaves the board, and only news brings it back" {
   play(() => {
     (ann, bo, vi) = ann_bo_and_vi()
     tom = agreed(ann, vi, "Tom", :full_story)
-    ann.send(Server.managing.close(Seen.of(thread(ann, tom).version)))
+    _ = ann.send(Server.managing.close(Seen.of(thread(ann, tom).version)))
     expect thread(bo, tom) fails e and e.kind is :not_found
     expect record(vi, tom, :full_story) fails e and e.message.contains("Share news first")
     reply(ann, tom, :encouragement, "Thank you all.")
@@ -131,7 +131,9 @@ test "while a nothing stands, only a visitor can delete the request" {
   play(() => {
     (ann, bo, vi) = ann_bo_and_vi()
     tom = post(ann, "Tom")
-    vi.send(Server.visiting.record_consent(Seen.of(thread(vi, tom).version), :nothing, "Rang him."))
+    _ = vi.send(
+      Server.visiting.record_consent(Seen.of(thread(vi, tom).version), :nothing, "Rang him.")
+    )
     for step in 0..3 {
       if step == 1 { reword(ann, tom, "Is a bit low.") }
       if step == 2 { close_request(ann, tom) }

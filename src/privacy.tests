@@ -266,16 +266,16 @@ test "nor can they tell private news from waiting news, or who wrote it" {
     ((ann, bo, vi), (cy, _)) = (ann_bo_and_vi(), invited("cy"))
     tom = checked(ann, vi)
     reply(cy, tom, :news, "He's on the ward.")
-    vi.send(deciding(thread(vi, tom).version, 2, :share))
+    _ = vi.send(deciding(thread(vi, tom).version, 2, :share))
     _ = worlds.secretly_either(
       owner: ann,
       outsiders: [copy cy],
       () => {
-        bo.send(replying_to_all(tom, "I hear it has spread."))
+        _ = bo.send(replying_to_all(tom, "I hear it has spread."))
         vi.post_call(deciding(thread(vi, tom).version, 4, :keep_private))
       },
       () => {
-        ann.send(replying_to_all(tom, "He's home."))
+        _ = ann.send(replying_to_all(tom, "He's home."))
         ann.post_call(replying_to_all(tom, "He's walking."))
       },
     )
@@ -365,11 +365,11 @@ fn skip_days_and_save(days: Int) {
   _ = invited("newcomer")
 }
 
-fn replying(id: Str, kind: ReplyKind) -> ExportCall<()> {
+fn replying(id: Str, kind: ReplyKind) -> ExportCall<Version> {
   Server.replies.add(id, Seen.of(Readers.writer_and_visitors), :straight_up, kind, "He's home.")
 }
 
-fn replying_to_all(id: Str, text: Str) -> ExportCall<()> {
+fn replying_to_all(id: Str, text: Str) -> ExportCall<Version> {
   Server.replies.add(id, Seen.of(Readers.every_member), :straight_up, :news, text)
 }
 

@@ -7,6 +7,7 @@ import ../share/words { ReplyKind, ReplyText }
 import ./access
 import ./access { Readers }
 import ./invariants { news_at }
+import ./shown { Version, is_what_it_made }
 import ./state { News, Reply, State }
 import ./sundays
 
@@ -20,8 +21,9 @@ export mutation add(
   promised: NewsRule,
   kind: ReplyKind,
   text: ReplyText,
-) {
+) -> Version {
   spec found = old db.requests.row(id)
+  claim if succeeds { is_what_it_made(result, id, found, db.requests.row(id)) }
   claim if succeeds and kind is :encouragement {
     db.requests.row(id)?.latest_news == found?.latest_news
   }
@@ -59,6 +61,7 @@ export mutation add(
   reply = Reply { author_id: user.id, kind, text, at: tx.now }
   db.replies.insert((id, request.revision), Private(id, reply))
   db.save_request(id, request)
+  Version { id, revision: request.revision }
 }
 
 const now_public =
@@ -74,9 +77,11 @@ fn now_unchecked(readers: Readers) -> Text {
 }
 
 // A reply never changes and its number is never used again, so this needs no Seen.
-export mutation remove(user: User, edit db: State, edit tx: Tx, id: Text, number: Int) {
-  // It closes only a request that had been reopened, and has no news left from then on.
+export mutation remove(user: User, edit db: State, edit tx: Tx, id: Text, number: Int) -> Version? {
   spec found = old db.requests.row(id)
+  claim if succeeds { is_what_it_made(result, id, found, db.requests.row(id)) }
+
+  // It closes only a request that had been reopened, and has no news left from then on.
   claim if succeeds
       and found is some(was)
       and not was.is_closed
@@ -87,7 +92,7 @@ export mutation remove(user: User, edit db: State, edit tx: Tx, id: Text, number
 
   viewer = access.viewer(user, tx.now)
   var request = access.request(db, viewer, id, :read)
-  reply = access.reply(db, viewer, id, number) else return
+  reply = access.reply(db, viewer, id, number) else return none
   access.check_may_remove(viewer, reply)
 
   db.replies.remove((id, number))
@@ -108,4 +113,5 @@ export mutation remove(user: User, edit db: State, edit tx: Tx, id: Text, number
   if not was_current and request.is_current(viewer.today) { request.ask_again() }
   request.revision += 1
   db.save_request(id, request)
+  Version { id, revision: request.revision }
 }

@@ -66,7 +66,7 @@ test "under first-name consent, only the writer and the visitor reply" {
       "She's better.",
     )
     expect bo.send(news) fails e and e.kind is :forbidden
-    vi.send(news)
+    _ = vi.send(news)
     skip_days(21)
     expect bo.send(Server.board.current()).names.size == 1
   })
@@ -106,9 +106,9 @@ test "removing the latest news goes back to the news before it, and then to the 
 
     numbers = thread(bo, tom).replies.map(it => it.number)
     expect ann.send(Server.replies.remove(tom, numbers[3])) fails e and e.kind is :forbidden
-    bo.send(Server.replies.remove(tom, numbers[3]))
+    _ = bo.send(Server.replies.remove(tom, numbers[3]))
     expect sundays_left(bo, tom) == 2
-    for number in numbers[..2] { vi.send(Server.replies.remove(tom, number)) }
+    for number in numbers[..2] { _ = vi.send(Server.replies.remove(tom, number)) }
     expect sundays_left(bo, tom) == 1
   })
 }
@@ -123,7 +123,7 @@ test "removing news can't share a request again, even if older news came while t
     reply(ann, tom, :news, "He's home.")
     skip_days(28)
     expect thread(bo, tom) fails e and e.kind is :not_found
-    ann.send(Server.replies.remove(tom, thread(ann, tom).replies[1].number))
+    _ = ann.send(Server.replies.remove(tom, thread(ann, tom).replies[1].number))
     expect thread(bo, tom) fails e and e.kind is :not_found
     expect thread(ann, tom).request.consent is :not_asked
   })
@@ -151,7 +151,7 @@ test "news is saved once, even if the server crashes or its disk fails" {
     same_call = bo.with_header("idempotency-key", "the-news")
     news = Server.replies.add(tom, Seen.of(Readers.every_member), :straight_up, :news, "He's home.")
     _ = simulate(() => same_call.post_call(news))
-    same_call.send(news)
+    _ = same_call.send(news)
     kill()
     start([])
     expect thread(ann, tom).replies.size == 1 and sundays_left(ann, tom) == 4
@@ -245,7 +245,7 @@ test "whatever was typed under “This stays private” needs a second look befo
     tom = agreed(ann, vi, "Tom", answer)
     if since == "dropped" { skip_days(28) }
     if since == "closed" {
-      vi.send(Server.managing.close(Seen.of(thread(vi, tom).version)))
+      _ = vi.send(Server.managing.close(Seen.of(thread(vi, tom).version)))
     }
 
     tab = ann.open_tab("/requests/{tom}")

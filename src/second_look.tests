@@ -1,5 +1,6 @@
 // A visitor's "yes", "Share it" or words for Sunday wait for a second look once someone else has
 // changed the request.
+import test_server { NetworkMode }
 import test_tabs { BrowserTab, css }
 import server/scenarios { TestClient, wait }
 import ./chapel {
@@ -114,6 +115,53 @@ test "a “Keep it private” that she missed with no signal stops her “Share 
     expect thread(vi, tom).replies[0].hold == :kept_private and is_told_of_a_change(tab)
     tab.click("Share it: “It's cancer.”")
     expect read_on_sunday(bo).last() == "News from 1 March: It's cancer."
+  })
+}
+
+test "her own reply doesn't stop her if its answer is lost, or hide a change that crosses it"
+    with test_tabs {
+  fault: NetworkMode = each(:lost_reply(1), :late_request(1s), :late_reply(1s))
+  is_reworded = each(true, false)
+  play(() => {
+    (ann, _, vi) = ann_bo_and_vi()
+    tom = post(ann, "Tom")
+    tab = vi.open_tab("/requests/{tom}")
+    tab.set_network(fault, only: "/_calls/replies/add")
+    send_reply(tab, "Share news")
+    if is_reworded { reword(ann, tom, "Has cancer.") }
+    wait(20s)
+    tick(tab, :full_story)
+    tab.click("Record their answer")
+    expect thread(vi, tom).request.consent == if is_reworded { :not_asked } else { :full_story }
+  })
+}
+
+test "nor does her own rewording, closing or news that brings it back" with test_tabs {
+  play(() => {
+    (ann, _, vi) = ann_bo_and_vi()
+    tom = post(ann, "Tom")
+    tab = vi.open_tab("/requests/{tom}")
+    for target in ["Manage", "Change the wording"] { tab.click(target) }
+    tab.type("What shall we pray for?", "Has two new hips.")
+    for target in ["Save", "Manage", "Close the request", "Close it"] { tab.click(target) }
+    send_reply(tab, "Share news")
+    tick(tab, :full_story)
+    tab.click("Record their answer")
+    expect thread(vi, tom).request.consent is :full_story
+  })
+}
+
+test "her nothing from another device stops an old tick, and a double tap isn't a second look"
+    with test_tabs {
+  play(() => {
+    (ann, _, vi) = ann_bo_and_vi()
+    tom = post(ann, "Tom")
+    tab = vi.open_tab("/requests/{tom}")
+    tick(tab, :full_story)
+    record(vi, tom, :nothing)
+    wait(11m)
+    tab.double_click("Record their answer")
+    expect thread(vi, tom).request.consent is :nothing and is_told_of_a_change(tab)
   })
 }
 
@@ -245,6 +293,14 @@ test "a press is stopped once for someone else's change, and never for her own" 
     with test_tabs {
   set_time_limit(5m)
   expect_second_looks(steps + every_press_twice)
+}
+
+test "the form for words doesn't pass over the change that brought it back" with test_tabs {
+  expect_second_looks([Step.change(:reword), :change(:full_story)] + every_press_twice)
+}
+
+test "but it doesn't stop her for a change that she had read before it came" with test_tabs {
+  expect_second_looks([:change(:reword), :press(:yes), :press(:yes), :press(:words)])
 }
 
 // A generated run may not put each errand after a change, or try it with none.

@@ -12,6 +12,7 @@ import ./chapel {
 import ./main { play }
 import ./managing
 import ./people { invited }
+import ./shown { Version }
 import ./visiting
 
 with scenarios
@@ -85,7 +86,7 @@ test "only a visitor records words, of up to 300 characters" {
   })
 }
 
-fn wording(visitor: TestClient, id: Str, words: Str) -> ExportCall<()> {
+fn wording(visitor: TestClient, id: Str, words: Str) -> ExportCall<Version?> {
   Server.visiting.set_sunday_words(Seen.of(thread(visitor, id).version), words)
 }
 

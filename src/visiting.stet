@@ -8,7 +8,7 @@ import ../share/words { Note, SundayWords }
 import ./access { Viewer }
 import ./account
 import ./invariants { news_at }
-import ./shown { Version }
+import ./shown { Version, is_what_it_made }
 import ./state { Decision, Detail, News, Request, State, Visit }
 import ./sundays
 
@@ -21,8 +21,12 @@ export mutation record_consent(
   answer: Consent,
   note: Note,
   news_rule: NewsRule? = none,
-) {
+) -> Version {
   spec found = old db.requests.row(seen.value.id)
+  claim if succeeds {
+    is_what_it_made(result, seen.value.id, found, db.requests.row(seen.value.id))
+  }
+
   claim if succeeds { db.requests.row(seen.value.id)?.consent == answer }
   claim if succeeds {
     db.requests.row(seen.value.id)?.news_rule
@@ -72,6 +76,7 @@ export mutation record_consent(
   request.revision += 1
   db.save_request(id, request)
   add_visit(edit db, id, Visit { visitor_id: user.id, at: tx.now, answer, note, detail })
+  Version { id, revision: request.revision }
 }
 
 // This doesn't ask `takes_back`, or one slip there would change both the code and its claims.
@@ -82,7 +87,7 @@ spec fn says_less(answer: Consent, news_rule: NewsRule?, was: Consent?) -> Bool 
 
 const no_news_rule = "Choose whether news is checked first."
 
-const changed_meanwhile = "This request has just changed. Please read it again before you share it."
+const changed_meanwhile = "This request has changed. Please read it again before you share it."
 
 // ## Deciding on news
 
@@ -92,8 +97,12 @@ export mutation share_news(
   edit tx: Tx,
   seen: Seen<Version>,
   number: Int,
-) {
+) -> Version {
   spec found = old db.requests.row(seen.value.id)
+  claim if succeeds {
+    is_what_it_made(result, seen.value.id, found, db.requests.row(seen.value.id))
+  }
+
   claim if succeeds { db.holds.row((seen.value.id, number)) is none }
   claim if succeeds {
     found is some(was)
@@ -123,8 +132,15 @@ export mutation share_news(
 }
 
 // This can only share less, so it needs no Seen.
-export mutation keep_private(user: User, edit db: State, edit tx: Tx, id: Text, number: Int) {
+export mutation keep_private(
+  user: User,
+  edit db: State,
+  edit tx: Tx,
+  id: Text,
+  number: Int,
+) -> Version {
   spec found = old db.requests.row(id)
+  claim if succeeds { is_what_it_made(result, id, found, db.requests.row(id)) }
   claim succeeds
     == (user.role == 1 and found is not none and news_at(old db, id, number) is not none)
   claim if succeeds { db.holds.row((id, number)) == :kept_private }
@@ -161,8 +177,12 @@ export mutation set_sunday_words(
   edit tx: Tx,
   seen: Seen<Version>,
   words: SundayWords,
-) {
+) -> Version? {
   spec found = old db.requests.row(seen.value.id)
+  claim if succeeds {
+    is_what_it_made(result, seen.value.id, found, db.requests.row(seen.value.id))
+  }
+
   claim if succeeds {
     access.saved_words(db, seen.value.id)
       == if words.is_blank() { none } else { some(words.trim()) }
@@ -185,7 +205,7 @@ export mutation set_sunday_words(
 
   seen.check_unchanged(Version { id, revision: request.revision }, message: changed_meanwhile)
   agreed: SundayWords? = if words.is_blank() { none } else { words.trim() }
-  if agreed == access.sunday_words(db, viewer, id) { return }
+  if agreed == access.sunday_words(db, viewer, id) { return none }
   if agreed is some(it) {
     db.sunday_words.put(id, Private(id, it))
   } else {
@@ -205,9 +225,12 @@ export mutation set_sunday_words(
 // ## The notes
 
 // Also raises the revision, so that nothing is shared from a screen that hasn't shown the change.
-fn note_change(edit db: State, id: Str, visit: Visit) {
-  _ = db.requests.update(id, request => { request.revision += 1 })
+fn note_change(edit db: State, id: Str, visit: Visit) -> Version {
+  var request = db.requests.get(id) else panic("the visitor has just opened it")
+  request.revision += 1
+  db.requests.put(id, request)
   add_visit(edit db, id, visit)
+  Version { id, revision: request.revision }
 }
 
 export mutation add_note(user: User, edit db: State, edit tx: Tx, id: Text, note: Note) {

@@ -62,7 +62,7 @@ test "a screen that's out of date can't share a story, but can always hide one" 
     expect vi.send(
       Server.visiting.record_consent(stale, :full_story, "", news_rule: :straight_up)
     ) fails e and e.message == changed_meanwhile
-    vi.send(Server.visiting.record_consent(stale, :nothing, ""))
+    _ = vi.send(Server.visiting.record_consent(stale, :nothing, ""))
     expect thread(vi, tom).request.consent is :nothing
   })
 }
@@ -371,7 +371,7 @@ test "only a visitor records a nothing for a closed request, which stays closed"
     recording = Server.visiting.record_consent(Seen.of(thread(vi, tom).version), :nothing, "")
     expect ann.send(recording) fails e and e.kind is :forbidden
     expect signed_in("steward").send(recording) fails e and e.kind is :not_found
-    vi.send(recording)
+    _ = vi.send(recording)
     request = thread(ann, tom).request
     expect request.consent is :nothing and request.standing.is_closed
   })

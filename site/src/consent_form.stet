@@ -1,49 +1,28 @@
 // Where a visitor records what the person said.
-import calls { Seen }
 import page
 import widgets/toasts
 import ../../share/consent { Consent, NewsRule }
 import ../../share/words { Note }
 import ../../src/requests { Thread }
-import ../../src/shown { Summary }
 import ../../src/visiting
 import ./layout { Field }
+import ./looks { second_look, watching }
 
-pub view ConsentForm(thread: Thread) {
+pub view ConsentForm(thread: Thread, watch: watching) {
   // A reload or Back forgets what a tick was for. With this in the form's key, the tick isn't put
   // back, and the note is quoted.
   var opening = page.uuid()
 
-  // `deciding_on` can forget a change after ten minutes. So once the words or the check are
-  // different, a tick is sent with its own version, until a refusal has prompted a second look.
-  var ticked_for: Thread? = none
-  live decision = calls.deciding_on(
-    if @ticked_for is some(heard) and not reads_alike(heard.request, thread.request) {
-      heard.version
-    } else {
-      thread.version
-    }
-  )
-
+  live look = second_look(watch)
   var is_full_story_ticked = false
   live name = thread.request.first_name
   live is_current = thread.request.standing.is_current()
   live is_first_time = thread.request.consent is :not_asked
 
   fn record(answer: Consent, note: Note, news_rule: NewsRule?) {
-    seen = if answer.takes_back(news_rule, thread.request.consent) {
-      // allow(unchecked-edit): stopping this answer would leave a withdrawn story on the board.
-      Seen.of(thread.version)
-    } else {
-      @decision.seen
-    }
-
-    await Server.visiting.record_consent(seen, answer, note, news_rule: news_rule) catch refusal {
-      if refusal.code == "changed_elsewhere" { @ticked_for = thread }
-      fail refusal
-    }
-
-    @ticked_for = none
+    await @look.decide(
+      seen => await Server.visiting.record_consent(seen, answer, note, news_rule: news_rule)
+    )
     @is_full_story_ticked = false
   }
 
@@ -56,11 +35,7 @@ pub view ConsentForm(thread: Thread) {
       toasts.show("Their answer has been recorded.", kind: :success)
     }
   >
-    <fieldset
-      name="answer"
-      class="choices"
-      on.change={if @ticked_for is none { @ticked_for = thread }}
-    >
+    <fieldset name="answer" class="choices">
       <legend>
         if @is_first_time { "What did {@name} say?" } else { "Has {@name} had a change of mind?" }
       </legend>
@@ -90,10 +65,6 @@ pub view ConsentForm(thread: Thread) {
     <Field label="Who you asked, or how (optional)" name="note" autocomplete="off"/>
     <button class.primary={@is_first_time and @is_current}>"Record their answer"</button>
   </form>
-}
-
-fn reads_alike(a: Summary, b: Summary) -> Bool {
-  a.name == b.name and a.story == b.story and a.news_rule == b.news_rule
 }
 
 // None is ticked to begin with, so that nothing is shared by a slip.

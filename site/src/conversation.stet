@@ -11,30 +11,35 @@ import ../../src/replies
 import ../../src/requests { Thread }
 import ../../src/shown { ShownReply, Summary }
 import ../../src/visiting
+import ./looks { second_look, watching }
 
-pub view Conversation(thread: Thread) {
-  live decision = calls.deciding_on(thread.version)
+pub view Conversation(thread: Thread, watch: watching) {
+  live look = second_look(watch)
 
   <section class="stack">
     <h2>"News and encouragement"</h2>
     if thread.replies.is_empty() { <p class="muted">"Nobody has replied yet."</p> }
     <ol class="replies" tabindex="-1">
       for reply in thread.replies {
-        <ReplyRow id={thread.request.id} reply={reply}>
+        <ReplyRow id={thread.request.id} reply={reply} watch={watch}>
           if thread.may_visit and reply.kind is :news {
             <div class="row verdicts">
               if reply.hold is not none and thread.readers is :every_member {
                 <VerdictButton
                   verdict={:share}
                   news={reply}
-                  on.click={await Server.visiting.share_news(@decision.seen, reply.number)}
+                  on.click={
+                    await @look.decide(seen => await Server.visiting.share_news(seen, reply.number))
+                  }
                 />
               }
               if reply.hold != :kept_private {
                 <VerdictButton
                   verdict={:keep_private}
                   news={reply}
-                  on.click={await Server.visiting.keep_private(thread.request.id, reply.number)}
+                  on.click={watch.add_own(
+                    await Server.visiting.keep_private(thread.request.id, reply.number)
+                  )}
                 />
               }
             </div>
@@ -42,11 +47,11 @@ pub view Conversation(thread: Thread) {
         </ReplyRow>
       }
     </ol>
-    <ReplyForm request={thread.request} readers={thread.readers}/>
+    <ReplyForm request={thread.request} readers={thread.readers} watch={watch}/>
   </section>
 }
 
-view ReplyRow(id: Text, reply: ShownReply, children: view()) {
+view ReplyRow(id: Text, reply: ShownReply, watch: watching, children: view()) {
   live is_news = reply.kind is :news
 
   action remove() {
@@ -59,7 +64,7 @@ view ReplyRow(id: Text, reply: ShownReply, children: view()) {
       accept: "Remove",
       is_destructive: true,
     ) {
-      await Server.replies.remove(id, reply.number)
+      watch.add_own(await Server.replies.remove(id, reply.number))
     }
   }
 
@@ -116,7 +121,7 @@ view HoldBadge(hold: Hold) {
 const news_warning = "The four Sundays will be counted as if this news had never come, so the request may drop off. If it has been closed before, it may close again."
 
 // The two kinds have a button each, so that neither can be sent by default.
-view ReplyForm(request: Summary, readers: Readers) {
+view ReplyForm(request: Summary, readers: Readers, watch: watching) {
   // After a reload or Back, the page can't tell whom any words were for. With this in the form's
   // key, they're quoted, and never put back ready to send.
   var opening = page.uuid()
@@ -135,7 +140,7 @@ view ReplyForm(request: Summary, readers: Readers) {
     class="card"
     key={(request.id, @opening)}
     on.submit={
-      await Server.replies.add(request.id, @audience.seen, @promised, form) catch refusal {
+      made = await Server.replies.add(request.id, @audience.seen, @promised, form) catch refusal {
         is_check_lifted = refusal.code == "check_lifted"
         if is_check_lifted { @has_words_to_check = false }
         if (is_check_lifted or refusal.code == "changed_elsewhere") and readers is :every_member {
@@ -145,6 +150,7 @@ view ReplyForm(request: Summary, readers: Readers) {
         fail refusal
       }
 
+      watch.add_own(made)
       @has_private_words = false
       @has_words_to_check = false
       form.reset()

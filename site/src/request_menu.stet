@@ -7,8 +7,9 @@ import widgets/menus
 import widgets/toasts
 import ../../src/managing
 import ../../src/requests { Thread }
+import ./looks { watching }
 
-pub view RequestMenu(thread: Thread) {
+pub view RequestMenu(thread: Thread, watch: watching) {
   live decision = calls.deciding_on(thread.version)
 
   action close() {
@@ -17,7 +18,7 @@ pub view RequestMenu(thread: Thread) {
     detail =
       "It leaves the board and Sunday's list now. Its writer and the visitors can still read it."
     if await dialog.confirm("Close this request?", detail: detail, accept: "Close it") {
-      await Server.managing.close(@decision.seen)
+      watch.add_own(await Server.managing.close(@decision.seen))
     }
   }
 

@@ -11,6 +11,7 @@ import ./layout { Shell }
 import ./namesake_list { NamesakeList }
 import ./prayed { PrayedButton, PrayedCount }
 import ./request_menu { RequestMenu }
+import ./looks
 import ./sunday_words_form { SundayWordsForm }
 import ./visit_log { VisitLog }
 
@@ -18,6 +19,7 @@ view RequestScreen(id: Text) at "/requests/{id}" in Shell {
   live thread = await Server.requests.thread(id)
   live others = await Server.namesakes.of_request(id)
   live request = @thread.request
+  live watch = looks.watching(@thread.version)
 
   // A name in the title would stay in the browser's history after consent had been taken back.
   <title>"A prayer request"</title>
@@ -28,7 +30,7 @@ view RequestScreen(id: Text) at "/requests/{id}" in Shell {
           <h1>{@request.name}</h1>
           <p>"Posted by {@request.writer} on {dates.in_full(@request.posted_on)}"</p>
         </hgroup>
-        if @thread.may_manage { <RequestMenu thread={@thread}/> }
+        if @thread.may_manage { <RequestMenu thread={@thread} watch={@watch}/> }
       </div>
       <p class="story">{@request.story}</p>
       if @request.sunday_words is some(words) {
@@ -53,11 +55,11 @@ view RequestScreen(id: Text) at "/requests/{id}" in Shell {
       </div>
     </article>
     <aside class="audience"><Audience request={@request}/></aside>
-    <div class="conversation"><Conversation thread={@thread}/></div>
+    <div class="conversation"><Conversation thread={@thread} watch={@watch}/></div>
     if @thread.may_visit {
       <aside class="stack visitor-forms" aria-label="For visitors">
-        <ConsentForm thread={@thread}/>
-        if @thread.readers is :every_member { <SundayWordsForm thread={@thread}/> }
+        <ConsentForm thread={@thread} watch={@watch}/>
+        if @thread.readers is :every_member { <SundayWordsForm thread={@thread} watch={@watch}/> }
         <VisitLog id={id}/>
       </aside>
     }
