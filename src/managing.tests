@@ -238,3 +238,41 @@ test "under a nothing, the writer is told to ask a visitor, who is offered delet
     }
   })
 }
+
+// ## Whose "nothing" it is
+
+test "a writer can't give a nothing to someone else, and none of that edit is saved"
+    with test_tabs {
+  set_time_limit(2m)
+  when = each("current", "form opened first", "dropped")
+  (field, name) =
+    each(("Their first name", "Una"), ("Surname (optional)", "Rees"), ("Surname (optional)", ""))
+  play(() => {
+    (ann, _, vi) = ann_bo_and_vi()
+    tom = post(ann, "Tom")
+    if when != "form opened first" { record(vi, tom, :nothing) }
+    if when == "dropped" { skip_days(28) }
+    tab = ann.open_tab("/requests/{tom}/edit")
+    tab.type(field, name)
+    tab.type("What shall we pray for?", "Has flu.")
+    tab.type("How can the visitor reach them?", "Ring Ward 4.")
+    if when == "form opened first" { record(vi, tom, :nothing) }
+    tab.click("Save")
+    expect vi.send(Server.managing.editable(tom))
+      == Editable { details: about("Tom"), consent: :nothing }
+    expect tab.has_text(css("form"), "ask a pastoral visitor to change the name")
+  })
+}
+
+test "she can change the story and the contact details, and a visitor can correct the name" {
+  play(() => {
+    (ann, _, vi) = ann_bo_and_vi()
+    tom = agreed(ann, vi, "Tom", :nothing)
+    skip_days(each(0, 28))
+    flu = Details { ..about("Tom", "Has flu."), contact: "Ring Ward 4." }
+    for (editor, details) in [(ann, flu), (vi, Details { ..flu, surname: "Pughe" })] {
+      change_to(editor, tom, details)
+      expect editor.send(Server.managing.editable(tom)) == Editable { details, consent: :nothing }
+    }
+  })
+}
