@@ -31,6 +31,7 @@ type Deed =
   | set_words
   | clear_words
   | reword
+  | rename
   | close
   | delete
 
@@ -56,6 +57,7 @@ data Said {
 // Day 0 is the Monday on which it was posted.
 data Model {
   consent: Consent,
+  surname: Text = "Pugh",
   story: Text = "Has a new hip.",
   is_checked: Bool = false,
   words: Text? = none,
@@ -116,7 +118,7 @@ fn Model.ask_again(edit self) {
 // Returns whether it's accepted.
 fn Model.act(edit self, person: Person, deed: Deed, text: Str) -> Bool {
   if not @may_read(person) { return false }
-  if deed is :reword | :close | :delete and person is :bo | :steward { return false }
+  if deed is :reword | :rename | :close | :delete and person is :bo | :steward { return false }
   if deed is :decide_first(_) | :decide_last(_) | :set_words | :clear_words and person is not :vi {
     return false
   }
@@ -164,9 +166,13 @@ fn Model.act(edit self, person: Person, deed: Deed, text: Str) -> Bool {
       @story = text
       @ask_again()
     }
+    :rename if person is :vi or @consent is not :nothing => {
+      @surname = text
+      @ask_again()
+    }
     :close if is_current => @closings += 1
     :delete if person is :vi or @consent is not :nothing => @is_deleted = true
-    :answer(_) | :answer_with_check | :set_words | :clear_words | :close | :delete => return false
+    :answer(_) | :answer_with_check | :set_words | :clear_words | :rename | :close | :delete => return false
   }
 
   if is_current and @sundays_left() == 0 { @dropped_on = @today }
@@ -176,7 +182,8 @@ fn Model.act(edit self, person: Person, deed: Deed, text: Str) -> Bool {
 // Each call is made as if from an up-to-date screen, whether or not this person could have one.
 fn is_accepted(client: TestClient, shown: Thread, deed: Deed, text: Str) -> Bool {
   (id, seen) = (shown.version.id, Seen.of(shown.version))
-  wording = Edit.of(about("Tom", shown.request.story), about("Tom", text))
+  surname = shown.request.name.strip_prefix("Tom ") else panic("only the surname changes")
+  saved = Details { ..about("Tom", shown.request.story), surname }
   (first, last) = (shown.replies.first()?.number else 0, shown.replies.last()?.number else 0)
   answer = match deed {
     :answer_with_check => client.post_call(
@@ -193,7 +200,8 @@ fn is_accepted(client: TestClient, shown: Thread, deed: Deed, text: Str) -> Bool
     :decide_last(verdict) => client.post_call(deciding(shown.version, last, verdict))
     :set_words => client.post_call(Server.visiting.set_sunday_words(seen, text))
     :clear_words => client.post_call(Server.visiting.set_sunday_words(seen, ""))
-    :reword => client.post_call(Server.managing.change(id, wording))
+    :reword => client.post_call(Server.managing.change(id, Edit.of(saved, Details { ..saved, story: text })))
+    :rename => client.post_call(Server.managing.change(id, Edit.of(saved, Details { ..saved, surname: text })))
     :close => client.post_call(Server.managing.close(seen))
     :delete => client.post_call(Server.managing.delete(seen))
   }
@@ -210,7 +218,7 @@ fn expect_to_see(model: Model, person: Person, client: TestClient, id: Str) {
   expect shared.stories.all(it => it.reply_count == model.replies.count(said => said.hold is none))
   expect shared.names.size == Int(model.is_on_board_as(:first_name))
 
-  hint = client.send(Server.namesakes.of_name("Tom", "Pugh"))
+  hint = client.send(Server.namesakes.of_name("Tom", model.surname))
   expect hint.listed.size == Int(model.may_read(person)) and hint.more == 0
   expect hint.listed.all(
     it => (it.consent, it.standing.sundays_left, it.standing.is_closed)
@@ -225,6 +233,7 @@ fn expect_to_see(model: Model, person: Person, client: TestClient, id: Str) {
 
   shown = thread(client, id)
   expect (shown.request.story, shown.request.consent) == (model.story, model.consent)
+  expect shown.request.name == "Tom {model.surname}"
   expect shown.request.standing.sundays_left == model.sundays_left()
   expect shown.request.standing.is_closed == model.is_closed()
   expect shown.request.sunday_words == model.words
@@ -297,6 +306,12 @@ test "a request is closed, brought back by news, agreed to again, and loses that
     :act(:vi, :unsay_first),
     :act(:ann, :reply(:encouragement)),
   ])
+}
+
+test "the model agrees on who may change the name, under each answer and once it's past" {
+  set_time_limit(2m)
+  renaming = Step.act(each(Person.all), :rename)
+  play_history(each(:full_story, :first_name, :nothing), [renaming, :act(:ann, :close), renaming])
 }
 
 // A generated history seldom closes a request twice.

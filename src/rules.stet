@@ -5,7 +5,7 @@ import server/saved_state { Tx }
 import ./desk
 import ./roles
 import ./roles { Role }
-import ./state { Detail, News, Request, State, Visit }
+import ./state { Detail, News, Request, State, Story, Visit }
 import ./sundays
 
 // Whoever could change their name could write under another's. A visitor may still correct or
@@ -44,6 +44,16 @@ pub fn only_visitors_erase_a_nothing(before: State, after: State, tx: Tx) -> Boo
     old_request?.consent != :nothing
       or new_request?.consent == :nothing
       or roles.is_visitor(tx.role)
+  })
+}
+
+// Under another name it would be that person's answer, and nothing would say who had given it.
+pub fn only_visitors_move_a_nothing(before: State, after: State, tx: Tx) -> Bool {
+  after.stories.all_changes(before.stories, (id, old_row, new_row) => {
+    if before.requests.get(id)?.consent != :nothing or roles.is_visitor(tx.role) { return true }
+    (some(old_story), some(new_story)) = (old_row, new_row) else return true
+    (some(was), some(story)) = (opened(id, old_story), opened(id, new_story)) else return false
+    has_the_same_name(was, story)
   })
 }
 
@@ -140,9 +150,11 @@ pub fn consent_is_not_lost(before: State, after: State, tx: Tx) -> Bool {
 fn reads_the_same(before: State, after: State, id: Str) -> Bool {
   (some(old_row), some(new_row)) = (before.stories.get(id), after.stories.get(id)) else return true
   (some(was), some(story)) = (opened(id, old_row), opened(id, new_row)) else return true
-  was.first_name.trim() == story.first_name.trim()
-    and was.surname.trim() == story.surname.trim()
-    and was.text.trim() == story.text.trim()
+  has_the_same_name(was, story) and was.text.trim() == story.text.trim()
+}
+
+fn has_the_same_name(was: Story, story: Story) -> Bool {
+  was.first_name.trim() == story.first_name.trim() and was.surname.trim() == story.surname.trim()
 }
 
 // All that another member can do to a request's own row is bring news of it or remove that, which

@@ -179,6 +179,12 @@ pub State is saved_state.Stored {
     )
     proved require kept_nothing
 
+    kept_whose = tx.keeps_rule(
+      "only a pastoral visitor changes whose a nothing is",
+      rules.only_visitors_move_a_nothing(before, after, tx),
+    )
+    proved require kept_whose
+
     kept_notes = tx.keeps_rule(
       "only a visitor adds to the notes, in their own name, and nobody rewrites them",
       rules.notes_are_kept(before, after, tx),

@@ -422,6 +422,18 @@ test "only a pastoral visitor sets aside or erases a nothing" {
     == "only a pastoral visitor sets aside or erases a nothing"
 }
 
+test "only a pastoral visitor changes whose a nothing is" {
+  (user_id, consent) = (each("ann", "vi", "bo", "stu"), each(Consent.nothing, :not_asked))
+  (first_name, surname) = each(("Una", ""), ("Tom", "Rees"), ("Tom ", " "))
+  broken = broken_rule(user_id, before: sample_state(consent, days_ago: each(1, 30)), db => {
+    db.stories.put("tom", Private("tom", Story { first_name, surname, text: "Worse" }))
+    change(edit db, _ => {})
+  })
+
+  expect (broken == "only a pastoral visitor changes whose a nothing is")
+    == (consent is :nothing and user_id != "vi" and first_name != "Tom ")
+}
+
 test "a request always has its story" {
   (user_id, how) = (each("ann", "vi"), each("never saved", "removed", "misfiled"))
   broken = broken_rule(user_id, db => {
