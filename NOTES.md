@@ -10,14 +10,14 @@ The brief and the tickets are silent on these. Each says what the app does today
 Nobody joins without an invitation, and nobody sees anything without signing in.
 
 - **A member** posts requests, reads the board and Sunday's list, and replies where the full story is shared.
-- **A request's writer** always sees it and its replies. They can change or close it. They can delete it too, unless a "nothing" stands, when they're told to ask a visitor.
+- **A request's writer** always sees it and its replies. They can change, close or delete it. But while a "nothing" stands, they're told to ask a visitor if they try to delete it or change either name, and none of that edit is saved.
 - **A pastoral visitor** sees every request, and can do all that its writer can. Only visitors record what the person said, about the story, its news and the words for Sunday, and only they see the visitors' notes. They can invite members, and disable them. There may be several.
 - **A steward** looks after the accounts and gives out the roles. Only a steward can change a name, though a visitor can correct one by inviting again someone who hasn't yet accepted. On the board, a steward is an ordinary member.
 
 ## Rules that always hold
 1. Until consent is recorded, only the writer and the pastoral visitors see a request, or can tell that there is one. The same goes if the person says that nothing may be shared.
 2. With first-name consent, everyone else gets the first name alone: no surname, story, replies, dates or writer.
-3. Only a pastoral visitor records consent. Nobody else can set aside or erase a "nothing", so while one stands, only a visitor can delete the request.
+3. Only a pastoral visitor records consent. Nobody else can set aside or erase a "nothing", or change whose it is. So while one stands, even on a past request, only a visitor can delete the request or change the first name or the surname. Their correction leaves it standing.
 4. Nobody's story is shared in words that they weren't asked about. Changing the name or the story takes a request off the board until they're asked again.
 5. Sunday's list says only what any member may read, whoever prints it.
 6. A request drops off after four Sundays without news, and never sooner unless it's closed or deleted. News that has been removed doesn't count.

@@ -31,7 +31,7 @@ Several rules go by what the page reports: how the request stood when the visito
 
 **Consent**
 - Only a pastoral visitor records consent, and always with a line in the notes in their own name. A "yes" is only recorded for a request that's current. The writer can only cause a "yes" to be asked for again.
-- Only a pastoral visitor sets aside a "nothing", or deletes a request while one stands. But it stands for the request and not the person, so the writer can still change the name on it, or post again.
+- Only a pastoral visitor sets aside a "nothing", or deletes a request or changes the name on it while one stands. But it stands for the request and not the person, so the writer can still post again.
 - The answer that's saved is the one that the visitor gave. It never reopens a request, or changes its Sundays or its fortnight on the desk.
 - A "nothing" is always accepted, even for a closed or dropped request. For a current full story, so is "First name only" or "Check news first".
 - Any other "yes" is refused if the story, the replies or the consent have changed since the visitor saw them.

@@ -94,19 +94,20 @@ pub spec fn may_know_name(viewer: Viewer, request: Request) -> Bool {
 // ## What they may do with it
 
 // Whoever may read a story may reply to it.
-pub type Action = pray | read | manage | delete | visit
+pub type Action = pray | read | manage | rename | delete | visit
 
 // Returns why someone who can see a request may not do `action` to it, or none if they may. The
 // first row that matches wins.
 table refusal(action: Action, seen: Sight, consent: Consent, is_visitor: Bool) -> Str? {
-  _                  | _                          | _        | true => none
-  :pray              | _                          | _        | _    => none
-  :visit             | _                          | _        | _    => "Only a pastoral visitor can do that."
-  :delete            | :everything                | :nothing | _    => "They'd rather that nothing were shared, so ask a pastoral visitor to delete this."
-  :manage or :delete | :everything                | _        | _    => none
-  :manage or :delete | _                          | _        | _    => "Only its writer or a pastoral visitor can do that."
-  :read              | :full_story or :everything | _        | _    => none
-  :read              | _                          | _        | _    => "Only a first name is shared for that request."
+  _                             | _                          | _        | true => none
+  :pray                         | _                          | _        | _    => none
+  :visit                        | _                          | _        | _    => "Only a pastoral visitor can do that."
+  :delete                       | :everything                | :nothing | _    => "They'd rather that nothing were shared, so ask a pastoral visitor to delete this."
+  :rename                       | :everything                | :nothing | _    => "They'd rather that nothing were shared, so ask a pastoral visitor to change the name."
+  :manage or :rename or :delete | :everything                | _        | _    => none
+  :manage or :rename or :delete | _                          | _        | _    => "Only its writer or a pastoral visitor can do that."
+  :read                         | :full_story or :everything | _        | _    => none
+  :read                         | _                          | _        | _    => "Only a first name is shared for that request."
 }
 
 // The page asks this too, so it offers only what the server would allow.
@@ -125,7 +126,8 @@ pub fn request(db: State, viewer: Viewer, id: Str, action: Action) -> Request {
       :pray => may_know_name(viewer, it)
       :read => may_know_story(viewer, it)
       :manage => is_trusted(viewer, it)
-      :delete => viewer.is_visitor or (is_trusted(viewer, it) and it.consent is not :nothing)
+      :rename | :delete =>
+        viewer.is_visitor or (is_trusted(viewer, it) and it.consent is not :nothing)
       :visit => viewer.is_visitor
     })
 

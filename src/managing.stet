@@ -32,6 +32,7 @@ export mutation change(
   var request = access.request(db, viewer, id, :manage)
   saved = saved_details(db, viewer, id)
   details = typed.over(saved)
+  if not Story(details).has_name_of(Story(saved)) { _ = access.request(db, viewer, id, :rename) }
   db.contacts.put(id, Private(id, details.contact))
 
   // The person agreed to the old words, and not to these.

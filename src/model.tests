@@ -172,7 +172,8 @@ fn Model.act(edit self, person: Person, deed: Deed, text: Str) -> Bool {
     }
     :close if is_current => @closings += 1
     :delete if person is :vi or @consent is not :nothing => @is_deleted = true
-    :answer(_) | :answer_with_check | :set_words | :clear_words | :rename | :close | :delete => return false
+    :answer(_) | :answer_with_check | :set_words | :clear_words | :rename | :close | :delete =>
+      return false
   }
 
   if is_current and @sundays_left() == 0 { @dropped_on = @today }
@@ -200,8 +201,12 @@ fn is_accepted(client: TestClient, shown: Thread, deed: Deed, text: Str) -> Bool
     :decide_last(verdict) => client.post_call(deciding(shown.version, last, verdict))
     :set_words => client.post_call(Server.visiting.set_sunday_words(seen, text))
     :clear_words => client.post_call(Server.visiting.set_sunday_words(seen, ""))
-    :reword => client.post_call(Server.managing.change(id, Edit.of(saved, Details { ..saved, story: text })))
-    :rename => client.post_call(Server.managing.change(id, Edit.of(saved, Details { ..saved, surname: text })))
+    :reword =>
+      client.post_call(Server.managing.change(id, Edit.of(saved, Details { ..saved, story: text })))
+    :rename => client.post_call(Server.managing.change(id, Edit.of(saved, Details {
+      ..saved,
+      surname: text,
+    })))
     :close => client.post_call(Server.managing.close(seen))
     :delete => client.post_call(Server.managing.delete(seen))
   }

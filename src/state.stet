@@ -67,6 +67,10 @@ pub fn Story.new(details: words.Details) -> Story {
   }
 }
 
+pub fn Story.has_name_of(self, other: Story) -> Bool {
+  @first_name.trim() == other.first_name.trim() and @surname.trim() == other.surname.trim()
+}
+
 pub fn Story.full_name(self) -> Text { Text("{@first_name.trim()} {@surname.trim()}".trim()) }
 
 pub data Reply { author_id: Text, kind: ReplyKind, text: ReplyText, at: Moment }
