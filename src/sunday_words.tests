@@ -54,18 +54,29 @@ test "the latest shared news follows the words" with test_tabs {
   })
 }
 
-test "“Who can see this” says whether it's the story or the words that are read" with test_tabs {
+const full_story_choice = css(".choice:has([value=full_story]) small")
+
+test "“Who can see this” and the “Full story” choice say what's read on Sunday" with test_tabs {
   play(() => {
     (ann, bo, vi) = ann_bo_and_vi()
     tom = checked(ann, vi)
-    set_words(vi, tom, "Recovering at home.")
+    set_words(vi, tom, "Tom is unwell.")
+    tab = vi.open_tab("/requests/{tom}")
+    expect tab.texts(full_story_choice) == [
+      "Members see the name, story and replies. The agreed words and the latest news are read on Sunday.",
+    ]
+
     for reader in [ann, bo, copy vi] {
-      expect reader.open_tab("/requests/{tom}").texts(css("#audience"))
-        == ["Every member. The story is on the board, and the agreed words are read on Sunday."]
+      expect reader.open_tab("/requests/{tom}").texts(css("#audience")) == [
+        "Every member. The story is on the board, and the agreed words and the latest news are read on Sunday.",
+      ]
     }
 
-    set_words(vi, tom, "")
-    expect vi.open_tab("/requests/{tom}").texts(css("#audience"))
+    tab.type(field, "")
+    tab.click("Save the words")
+    expect tab.texts(full_story_choice)
+      == ["Members see the name, story and replies. The story and latest news are read on Sunday."]
+    expect tab.texts(css("#audience"))
       == ["Every member. Tom is happy for the story to be told here and on Sunday."]
   })
 }
