@@ -6,8 +6,8 @@ import server/scenarios { TestClient, stored_rows, wait }
 import ../share/words { Details }
 import ./account { signed_in }
 import ./chapel {
-  Reopening, ann_bo_and_vi, checked, close_request, decide, last_sunday, read_on_sunday, record,
-  reopened, reply, reword, set_words, skip_days, thread,
+  Reopening, agreed, ann_bo_and_vi, checked, close_request, decide, last_sunday, read_on_sunday,
+  record, reopened, reply, reword, set_words, skip_days, thread,
 }
 import ./main { play }
 import ./managing
@@ -78,6 +78,45 @@ test "“Who can see this” and the “Full story” choice say what's read on 
       == ["Members see the name, story and replies. The story and latest news are read on Sunday."]
     expect tab.texts(css("#audience"))
       == ["Every member. Tom is happy for the story to be told here and on Sunday."]
+  })
+}
+
+type Happening = words | no_words | news | new_story | first_name | full_story
+type Happenings = List<Happening> where it.size <= 6
+
+// This goes by the list itself, so it fails if either that or a description of it changes alone.
+test "what a visitor's open page says of Sunday is what the list reads" (happenings: Happenings)
+    with test_tabs {
+  set_time_limit(2m)
+  play(() => {
+    (ann, bo, vi) = ann_bo_and_vi()
+    tom = agreed(ann, vi, "Tom", :full_story)
+    reply(bo, tom, :news, "Home again.")
+    tab = vi.open_tab("/requests/{tom}")
+    for number, happening in happenings + [Happening.words] {
+      match happening {
+        :words => set_words(vi, tom, "Words {number}")
+        :no_words => set_words(vi, tom, "")
+        :news => reply(bo, tom, :news, "News {number}")
+        :new_story => reword(ann, tom, "Story {number}")
+        :first_name => record(vi, tom, :first_name)
+        :full_story => record(vi, tom, :full_story)
+      }
+
+      // The choice has to say beforehand what will be read once she has recorded it.
+      wait(3s)
+      offer = tab.texts(full_story_choice).join("")
+      record(vi, tom, :full_story)
+      wait(3s)
+      [_, spoken, news] = read_on_sunday(bo) else panic("Tom is on the list, with news")
+      is_story_read = spoken == thread(bo, tom).request.story
+      expect offer.contains("The story and latest news are read") == is_story_read
+      for said in [offer, tab.texts(css("#audience")).join("")] {
+        expect said.contains("agreed words and the latest news are read") == not is_story_read
+      }
+
+      expect news.starts_with("News from")
+    }
   })
 }
 
