@@ -65,7 +65,7 @@ Nobody joins without an invitation, and nobody sees anything without signing in.
 - The desk's "News to check" has the current full-story requests with waiting news, oldest request first, with that news and the contact details. The visitor's count has each request once, however many lists it's on.
 
 ### Words for Sunday
-- For a current full story, a visitor can record up to 300 characters, agreed with the person. Sunday's list reads them in place of the story. The board keeps the story, and whoever can read that sees the words on its page. "Who can see this" then says that the story is on the board and the agreed words are read on Sunday.
+- For a current full story, a visitor can record up to 300 characters, agreed with the person. Sunday's list reads them in place of the story. The board keeps the story, and whoever can read that sees the words on its page. "Who can see this" and the visitor's "Full story" choice then say that the agreed words and the latest news are read on Sunday.
 - A visitor can change them, or clear them by leaving them blank. Each change goes in the notes. Saving the same words again isn't a change.
 - They're gone for good once "Full story" is set aside or gives way to a lesser answer. They outlast another "Full story", and a change to the contact details.
 

@@ -41,7 +41,12 @@ pub view ConsentForm(thread: Thread, watch: watching) {
       </legend>
       if @is_current {
         <Choice answer={:full_story} on.tick={@is_full_story_ticked = true}>
-          "Members see the name, story and replies. The story and latest news are read on Sunday."
+          "Members see the name, story and replies. "
+          if thread.request.sunday_words is none {
+            "The story and latest news are read on Sunday."
+          } else {
+            "The agreed words and the latest news are read on Sunday."
+          }
         </Choice>
         if @is_full_story_ticked { <NewsChoices name={@name}/> }
         <Choice answer={:first_name} on.tick={@is_full_story_ticked = false}>
