@@ -1,4 +1,4 @@
-import server/scenarios { checkpoint, set_peer, wait }
+import server/scenarios { OutgoingCall, checkpoint, set_peer, wait }
 import ./account { signed_in }
 import ./chapel { agreed, ann_bo_and_vi, checked, decide, post, record, reply, thread, skip_days }
 import ./main { play }
@@ -13,7 +13,11 @@ fn next_days_mail() -> List<Text> {
   wait(1m)
   to_vi = since.outgoing_calls("MAIL vi@example.com")
   expect since.outgoing_calls("MAIL").size == to_vi.size
-  to_vi.map(sent => sent.body.lines().filter(line => not line.is_blank()).join(" "))
+  to_vi.map(text_of)
+}
+
+fn text_of(sent: OutgoingCall) -> Text {
+  sent.body.lines().filter(line => not line.is_blank()).join(" ")
 }
 
 test "the visitors are told each morning, with no names, until everyone has been asked" {
@@ -106,5 +110,25 @@ test "an outage only delays a warning, whichever days it covers, and adds none" 
       expect warnings == Int(is_owed and not is_down)
       is_owed = is_owed and is_down
     }
+  })
+}
+
+test "Friday's warning arrives that afternoon, though the relay has been down since Monday" {
+  is_someone_waiting = each(true, false)
+  play(() => {
+    (ann, _, vi) = ann_bo_and_vi()
+    _ = agreed(ann, vi, "Tom", :full_story)
+    skip_days(21)
+    wait(1m)
+    if is_someone_waiting { _ = post(ann, "Una") }
+    set_peer("smtp", :down)
+    wait(99h)
+    set_peer("smtp", :ok)
+    since = checkpoint()
+    wait(6h)
+    waiting: Str = if is_someone_waiting { "1 request is waiting for consent. " } else { "" }
+    expect since.outgoing_calls("MAIL").map(text_of) == [
+      "{waiting}1 request will drop off after Sunday without news. See who they are at https://app.example/visiting",
+    ]
   })
 }
