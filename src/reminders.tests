@@ -1,7 +1,9 @@
+import calls { Seen }
 import server/scenarios { OutgoingCall, checkpoint, set_peer, wait }
 import ./account { signed_in }
 import ./chapel { agreed, ann_bo_and_vi, checked, decide, post, record, reply, thread, skip_days }
 import ./main { play }
+import ./managing
 import ./people { invited }
 
 with scenarios
@@ -131,4 +133,67 @@ test "Friday's warning arrives that afternoon, though the relay has been down si
       "{waiting}1 request will drop off after Sunday without news. See who they are at https://app.example/visiting",
     ]
   })
+}
+
+// How things stand from one noon until the next.
+data Noon { is_down: Bool, is_someone_waiting: Bool }
+
+// Plays the noons from Saturday 20 March. Tom's last Sunday is the 28th. Whenever the relay comes
+// back, one email goes if the latest that was held up is under three days old. It has the warning
+// if it's within three days of one that had.
+fn expect_each_email_to_get_three_days(noons: [Noon]) {
+  play(() => {
+    (ann, _, vi) = ann_bo_and_vi()
+    _ = agreed(ann, vi, "Tom", :first_name)
+    skip_days(19)
+    wait(3h)
+
+    var held = List<Int>(), una: Text? = none
+    for days, noon in noons {
+      today = 20 + days
+      if noon.is_someone_waiting and una is none { una = post(ann, "Una") }
+      if not noon.is_someone_waiting and una.take() is some(id) {
+        _ = vi.send(Server.managing.delete(Seen.of(thread(vi, id).version)))
+      }
+
+      set_peer("smtp", if noon.is_down { :down } else { :ok }, optional: true)
+      if not noon.is_down and held.last() is some(latest) {
+        is_alive = today < latest + 3
+        has_warning = held.any(day => day is 22 | 26 and latest < day + 3)
+        expect_mail_within(1h, is_alive and noon.is_someone_waiting, is_alive and has_warning)
+        held.clear()
+      } else {
+        expect_mail_within(1h, false, false)
+      }
+
+      is_warning_day = today + 1 is 22 | 26
+      if noon.is_down and (noon.is_someone_waiting or is_warning_day) { held.push(today + 1) }
+      is_up = not noon.is_down
+      expect_mail_within(23h, is_up and noon.is_someone_waiting, is_up and is_warning_day)
+    }
+  })
+}
+
+fn expect_mail_within(time: Duration, has_waiting: Bool, has_warning: Bool) {
+  since = checkpoint()
+  wait(time)
+  sent = since.outgoing_calls("MAIL vi@example.com")
+  said = sent.map(it => (it.contains("waiting for consent"), it.contains("will drop off")))
+  expect said == if has_waiting or has_warning { [(has_waiting, has_warning)] } else { [] }
+}
+
+test "each email gets its own three days, whatever came of those before it" (noons: [Noon; 8]) {
+  set_time_limit(2m)
+  expect_each_email_to_get_three_days(noons)
+}
+
+// A generated outage is seldom long.
+test "that holds for an outage of any length" {
+  set_time_limit(5m)
+  (first, is_someone_waiting) = (each(0..7), each(true, false))
+  last = each(first..7)
+  expect_each_email_to_get_three_days(List.filled_by(8, day => Noon {
+    is_down: first <= day <= last,
+    is_someone_waiting,
+  }))
 }
