@@ -34,6 +34,7 @@ Nobody joins without an invitation, and nobody sees anything without signing in.
 17. The hint about a name never stops anyone posting, and never changes a request.
 18. Whatever the hint lists matches the name, as that request now has it. It lists and counts only requests whose story the reader may read.
 19. No "yes", "Share it" or words for Sunday are saved past someone else's change without a second look, whatever the visitor has done since, and however long ago it was. An answer that shares less is never held up.
+20. An email that's held up or given up never costs a later one its own three days of trying.
 
 ## Other rules that you'd notice
 - The four Sundays are those after the day of the posting or the news, so news on a Sunday doesn't use one up. A request stays through the whole of its fourth Sunday.
@@ -51,7 +52,7 @@ Nobody joins without an invitation, and nobody sees anything without signing in.
 - The board and Sunday's list are the same for everyone. Stories come newest first, and first names in alphabetical order. On a phone, the board has the first names before the stories. Both give the latest-written news that's shared, with the date on which it was written. Sunday's list has no encouragement.
 - "I've prayed" lasts until Sunday is over. Those who can read the story see how many have, and never who.
 - The visitor's lists include requests that aren't shared, and keep one that has dropped off for a fortnight from the day that it went, even if that was because its news was removed.
-- Visitors get an email at 8 on each morning that someone is waiting to be asked or has news to check, and on Monday and Friday if a request is about to drop off. It has the numbers of requests, and no names. One that the mail relay can't take is tried for three days.
+- Visitors get an email at 8 on each morning that someone is waiting to be asked or has news to check, and on Monday and Friday if a request is about to drop off. It has the numbers of requests, and no names. One that the mail relay can't take is tried for three days, or until there's nothing left to say. If another falls due meanwhile, the two go as one, with the numbers as they then are.
 - Deleting a request removes its replies and the visitors' notes too. Nothing is deleted just by being old.
 - A sign-in lasts six months, or three without a visit.
 

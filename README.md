@@ -95,7 +95,7 @@ The rules about the board and the desk rely on each request having its story. It
 - That nothing else gives a secret away, such as a count, an order or a mutation's refusal. src/privacy.tests plays each scene with the secret and without it, and compares all that outsiders are sent. Its secrets are a request that's waiting, refused, reworded, closed, dropped off or brought back; the surname, story, writer, date, news and prayers under first-name consent; news that's waiting or private; words for Sunday once the full story isn't shared; contact details; the notes; and who prayed. It doesn't compare how long a reply takes.
 - That what should be accepted is. src/model.tests compares generated histories of a request, and the hints for generated lists of requests, with a plain model.
 - That a visitor is stopped for a second look just when she should be. src/second_look.tests plays generated runs of other people's changes, her own, pauses and lost signal.
-- All that the screens show, including the wording of Sunday's list, and the emails, even when the mail relay is down. Where the parts of a request's page land at each width is only tried by `stet test --browser`.
+- All that the screens show, including the wording of Sunday's list, and the emails, through outages of the mail relay of up to a week. Where the parts of a request's page land at each width is only tried by `stet test --browser`.
 - That no call can save an overlong text.
 - Accounts, screens that are out of date or reloaded, people acting at once, lost replies, crashes and restarts.
 

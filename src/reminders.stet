@@ -1,6 +1,7 @@
 // A morning email that tells the visitors when they're needed. It has numbers and no names, since
 // mail gets forwarded and can't be taken back.
 import error
+import json { Json }
 import smtp
 import server/jobs
 import server/mail
@@ -12,10 +13,30 @@ import ./roles
 import ./state { database, State }
 import ./sundays { Day }
 
-// Each job holds a visitor's id.
+// `stands_in_from` is the day of the first held-up email that this one has taken the place of.
+data Reminder { visitor_id: Text, stands_in_from: Day? = none }
+
+Reminder is Json { is_saved = true }
+
 data Reminders {}
 
-Reminders is jobs.Queue { name = "reminders" }
+Reminders is jobs.Queue {
+  name = "reminders"
+  Value = Reminder
+
+  // Earlier releases saved just the visitor's id.
+  fn read(saved: jobs.SavedJson) -> Reminder {
+    if saved.text().starts_with("\{") {
+      saved.read<Reminder>()
+    } else {
+      Reminder { visitor_id: saved.text() }
+    }
+  }
+}
+
+fn first_due(job: jobs.Job<Reminder>) -> Day {
+  job.value.stands_in_from else sundays.day_of(job.added_at)
+}
 
 pub fn queue_each_morning() {
   jobs.daily(database, "remind visitors", sundays.chapel_zone, queue_if_needed, hour: 8)
@@ -25,9 +46,12 @@ fn queue_if_needed(edit db: State, edit tx: Tx) {
   today = sundays.day_of(tx.now)
   if reasons(db, today, today).is_empty() { return }
   for visitor in tx.members.list().items.filter(is_serving) {
-    if Reminders {}.count_for(tx, visitor.id) == 0 {
-      Reminders {}.add(edit tx, visitor.id, visitor.id)
-    }
+    // Today's takes the place of one that's held up, so that it has its own three days of trying
+    // and the visitor doesn't get both. It leaves out the days that have had theirs.
+    held = Reminders {}.first_for(tx, visitor.id)
+    if held is some(job) { Reminders {}.cancel(edit tx, job) }
+    stands_in_from = held.map(job => max(first_due(job), today - 2))
+    Reminders {}.add(edit tx, visitor.id, Reminder { visitor_id: visitor.id, stands_in_from })
   }
 }
 
@@ -78,9 +102,9 @@ pub fn send_queued() {
 }
 
 // If this fails, it's called again later, so it looks afresh at who they are and what there is.
-fn send(mailer: Mailer, site_url: Href, job: jobs.Job<Text>) {
-  visitor = database.members().get(job.value) else return
-  lines = reasons(database.state(), sundays.day_of(job.added_at), sundays.day_of(Clock.now()))
+fn send(mailer: Mailer, site_url: Href, job: jobs.Job<Reminder>) {
+  visitor = database.members().get(job.value.visitor_id) else return
+  lines = reasons(database.state(), first_due(job), sundays.day_of(Clock.now()))
   if lines.is_empty() or not is_serving(visitor) { return }
 
   address = smtp.Address.parse_international(visitor.name)

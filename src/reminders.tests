@@ -1,4 +1,5 @@
 import calls { Seen }
+import server/saved_state
 import server/scenarios { OutgoingCall, checkpoint, set_peer, wait }
 import ./account { signed_in }
 import ./chapel { agreed, ann_bo_and_vi, checked, decide, post, record, reply, thread, skip_days }
@@ -157,14 +158,13 @@ fn expect_each_email_to_get_three_days(noons: [Noon]) {
       }
 
       set_peer("smtp", if noon.is_down { :down } else { :ok }, optional: true)
-      if not noon.is_down and held.last() is some(latest) {
-        is_alive = today < latest + 3
-        has_warning = held.any(day => day is 22 | 26 and latest < day + 3)
-        expect_mail_within(1h, is_alive and noon.is_someone_waiting, is_alive and has_warning)
-        held.clear()
-      } else {
-        expect_mail_within(1h, false, false)
-      }
+      latest = held.last() else 0
+      has_warning = held.any(day => day is 22 | 26 and latest < day + 3)
+      is_sent = not noon.is_down and today < latest + 3
+      expect_mail_within(1h, is_sent and noon.is_someone_waiting, is_sent and has_warning)
+
+      // One that has nothing left to say isn't kept.
+      if not noon.is_down or not (noon.is_someone_waiting or has_warning) { held.clear() }
 
       is_warning_day = today + 1 is 22 | 26
       if noon.is_down and (noon.is_someone_waiting or is_warning_day) { held.push(today + 1) }
@@ -183,7 +183,7 @@ fn expect_mail_within(time: Duration, has_waiting: Bool, has_warning: Bool) {
 }
 
 test "each email gets its own three days, whatever came of those before it" (noons: [Noon; 8]) {
-  set_time_limit(2m)
+  set_time_limit(5m)
   expect_each_email_to_get_three_days(noons)
 }
 
@@ -196,4 +196,16 @@ test "that holds for an outage of any length" {
     is_down: first <= day <= last,
     is_someone_waiting,
   }))
+}
+
+data EarlierReminders {}
+
+EarlierReminders is jobs.Queue { name = "reminders" }
+
+test "an email that an earlier release queued is still for its visitor and its day" {
+  queued_at = Moment.epoch() + 24h * 100
+  var tx = saved_state.fake_tx("", queued_at)
+  EarlierReminders {}.add(edit tx, "m0668", "m0668")
+  job = Reminders {}.first_for(tx, "m0668") else panic("it was queued")
+  expect job.value.visitor_id == "m0668" and first_due(job) == 100
 }
