@@ -3,8 +3,8 @@ import test_tabs { css }
 import server/scenarios { TestClient, stored_rows }
 import ./account { signed_in }
 import ./chapel {
-  about, agreed, ann_bo_and_vi, close_request, post, record, reply, reword, skip_days, sundays_left,
-  thread,
+  about, agreed, ann_bo_and_vi, close_request, post, read_on_sunday, record, set_words, reply,
+  reword, skip_days, sundays_left, thread,
 }
 import ./main { play }
 import ./visiting
@@ -45,6 +45,26 @@ test "a stray space after a name doesn't take a request off the board" {
     tom = agreed(ann, vi, "Tom", :full_story)
     change_to(ann, tom, Details { ..about("Tom "), contact: "Ring Ward 4." })
     expect thread(bo, tom).request.name == "Tom Pugh"
+  })
+}
+
+test "nor does a no-break space round a name or the story, or erase the words for Sunday"
+    with test_tabs {
+  (field, saved) = each(
+    ("Surname (optional)", "Pugh"),
+    ("What shall we pray for?", "Has a new hip."),
+    ("Their first name", "Tom"),
+  )
+  typed = each("{saved}\u{a0}", "\u{a0}{saved}")
+  play(() => {
+    (ann, bo, vi) = ann_bo_and_vi()
+    tom = agreed(ann, vi, "Tom", :full_story)
+    set_words(vi, tom, "Tom is unwell.")
+    tab = ann.open_tab("/requests/{tom}/edit")
+    tab.type(field, typed)
+    tab.click("Save")
+    expect tab.address() == "/requests/{tom}" and thread(vi, tom).request.consent is :full_story
+    expect read_on_sunday(bo) == ["We pray for Tom Pugh.", "Tom is unwell."]
   })
 }
 
