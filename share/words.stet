@@ -28,6 +28,11 @@ pub type Note = Text where it.char_count() <= 500, "Keep the note to 500 charact
 // What's read on Sunday in place of the story.
 pub type SundayWords = Text where it.char_count() <= 300, "Keep these words to 300 characters."
 
+// Takes off every kind of space, including those with no width. `trim` only knows ASCII's.
+pub fn trimmed(text: Str) -> Str {
+  unicode.trim_where(text, it => it.is_space() or it is '\u{200b}' | '\u{2060}' | '\u{feff}')
+}
+
 fn is_one_name(text: Str) -> Bool {
   if not 1 <= text.char_count() <= 30 { return false }
   for letter in text.chars {

@@ -9,6 +9,7 @@ import ./chapel {
 import ./main { play }
 import ./visiting
 import ./board
+import ./namesakes
 import ./requests
 import ./prayers
 
@@ -65,6 +66,38 @@ test "nor does a no-break space round a name or the story, or erase the words fo
     tab.click("Save")
     expect tab.address() == "/requests/{tom}" and thread(vi, tom).request.consent is :full_story
     expect read_on_sunday(bo) == ["We pray for Tom Pugh.", "Tom is unwell."]
+  })
+}
+
+// Unicode's White_Space, and the three spaces that have no width.
+const spaces: List<Char> = "\t\n\u{b}\u{c}\r \u{85}\u{a0}\u{1680}\u{2000}\u{2001}\u{2002}\u{2003}\u{2004}\u{2005}\u{2006}\u{2007}\u{2008}\u{2009}\u{200a}\u{2028}\u{2029}\u{202f}\u{205f}\u{3000}\u{200b}\u{2060}\u{feff}".chars.list()
+
+test "any kind of space round what's typed is treated as an ordinary one is" {
+  set_time_limit(2m)
+  consent = each(Consent.full_story, :first_name, :nothing)
+  play(() => {
+    (ann, _, vi) = ann_bo_and_vi()
+    tom = agreed(ann, vi, "Tom", consent)
+    if consent is :full_story { set_words(vi, tom, "Tom is unwell.") }
+    before = thread(vi, tom)
+    for space in spaces {
+      for (front, back) in [("{space}", ""), ("", "{space}"), (" {space}", "{space} {space}")] {
+        padded = Details {
+          ..about("{front}Tom{back}", "{front}Has a new hip.{back}"),
+          surname: "{front}Pugh{back}",
+        }
+
+        change_to(ann, tom, padded)
+        if consent is :full_story { set_words(vi, tom, "{front}Tom is unwell.{back}") }
+        expect thread(vi, tom) == before
+        hint = ann.send(Server.namesakes.of_name(padded.first_name, padded.surname))
+        expect hint.listed.map(it => it.id) == [tom]
+
+        another = ann.send(Server.requests.post(padded))
+        expect ann.send(Server.managing.editable(another)).details == about("Tom")
+        ann.send(Server.managing.delete(Seen.of(thread(ann, another).version)))
+      }
+    }
   })
 }
 

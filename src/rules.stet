@@ -2,6 +2,7 @@
 // it was before the change and as it is after. A row is none before it's added and once it's gone.
 import server/private_rows { Private }
 import server/saved_state { Tx }
+import ../share/words { trimmed }
 import ./desk
 import ./roles
 import ./roles { Role }
@@ -150,11 +151,11 @@ pub fn consent_is_not_lost(before: State, after: State, tx: Tx) -> Bool {
 fn reads_the_same(before: State, after: State, id: Str) -> Bool {
   (some(old_row), some(new_row)) = (before.stories.get(id), after.stories.get(id)) else return true
   (some(was), some(story)) = (opened(id, old_row), opened(id, new_row)) else return true
-  has_the_same_name(was, story) and was.text.trim() == story.text.trim()
+  has_the_same_name(was, story) and trimmed(was.text) == trimmed(story.text)
 }
 
 fn has_the_same_name(was: Story, story: Story) -> Bool {
-  was.first_name.trim() == story.first_name.trim() and was.surname.trim() == story.surname.trim()
+  trimmed(was.first_name) == trimmed(story.first_name) and trimmed(was.surname) == trimmed(story.surname)
 }
 
 // All that another member can do to a request's own row is bring news of it or remove that, which

@@ -389,8 +389,9 @@ test "a yes is only set aside for new words, or once the request has left the bo
   (user_id, shared) = (each("ann", "vi"), sample_state(each(:full_story, :first_name)))
   expect broken_rule(user_id, before: shared, db => set_consent(edit db, :not_asked)) == rule
 
+  space = each(" ", "\n", "\u{a0}", "\u{200b}")
   respaced = broken_rule(user_id, before: shared, db => {
-    db.stories.put("tom", Private("tom", Story { first_name: "Tom ", surname: " ", text: "Ill\n" }))
+    db.stories.put("tom", Private("tom", Story { first_name: "Tom ", surname: space, text: "Ill{space}" }))
     set_consent(edit db, :not_asked)
   })
 
