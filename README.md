@@ -36,7 +36,7 @@ Several rules go by what the page reports: how the request stood when the visito
 - A "nothing" is always accepted, even for a closed or dropped request. For a current full story, so is "First name only" or "Check news first".
 - Any other "yes" is refused if the story, the replies or the consent have changed since the visitor saw them.
 - Each answer, decision, reply, removal, closing or change to the words for Sunday tells the page exactly which change it made. Counting on from the visitor's last look, the page passes over those and no other. That each form uses that count, and takes a new look only when it's stopped, is only tested.
-- A change to the name or the story never leaves a request shared. While a request is current, nothing else has the person asked again, and spaces round the words don't count as a change. That's proved of ordinary spaces, and a no-break space does count.
+- A change to the name or the story never leaves a request shared. While a request is current, nothing else has the person asked again, and spaces round the words don't count as a change. That every kind of space is taken off is only tested.
 - A reply that was written to be private is refused if every member could read it by the time it's sent.
 
 **Checking news first**

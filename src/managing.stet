@@ -30,23 +30,22 @@ export mutation change(
 ) -> Details {
   viewer = access.viewer(user, tx.now)
   var request = access.request(db, viewer, id, :manage)
-  saved = saved_details(db, viewer, id)
-  details = typed.over(saved)
-  if not Story(details).has_name_of(Story(saved)) { _ = access.request(db, viewer, id, :rename) }
+  details = typed.over(saved_details(db, viewer, id))
+  saved = access.story(db, viewer, id) else panic("they manage it")
+  story = Story(details)
+  if not story.has_name_of(saved) { _ = access.request(db, viewer, id, :rename) }
   db.contacts.put(id, Private(id, details.contact))
 
   // The person agreed to the old words, and not to these.
-  if Story(details) != Story(saved) {
+  if not story.reads_as(saved) {
     request.ask_again()
     request.revision += 1
     db.save_request(id, request)
-    db.stories.put(id, Private(id, Story(details)))
+    spec typed_story = story
+    db.stories.put(id, Private(id, story))
 
     // This tells the prover that it's the new words that have cost the request its consent.
-    prove access.saved_story(db, id) is some(new_story)
-      and new_story.first_name.trim() == Story(details).first_name.trim()
-      and new_story.surname.trim() == Story(details).surname.trim()
-      and new_story.text.trim() == Story(details).text.trim()
+    prove access.saved_story(db, id) is some(new_story) and new_story.reads_as(typed_story)
   }
 
   saved_details(db, viewer, id)

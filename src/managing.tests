@@ -1,5 +1,7 @@
 import tasks
 import test_tabs { css }
+import server/backend
+import server/saved_state
 import server/scenarios { TestClient, stored_rows }
 import ./account { signed_in }
 import ./chapel {
@@ -7,6 +9,7 @@ import ./chapel {
   reword, skip_days, sundays_left, thread,
 }
 import ./main { play }
+import ./state { Request }
 import ./visiting
 import ./board
 import ./namesakes
@@ -99,6 +102,35 @@ test "any kind of space round what's typed is treated as an ordinary one is" {
       }
     }
   })
+}
+
+// Ann's request for someone who has answered, as an earlier release may have saved it.
+fn saved_earlier(story: Story, consent: Consent) -> State {
+  var db = State {}
+  db.requests.insert("id", Request { writer_id: "ann", posted_at: Moment.epoch(), consent })
+  db.stories.insert("id", Private("id", story))
+  db.contacts.insert("id", Private("id", ""))
+  db
+}
+
+fn ann_changes(edit db: State, make_edit: fn(Details) -> Details) -> Details {
+  var tx = saved_state.fake_tx("ann", Moment.epoch())
+  (ann, before) = (backend.fake_user("ann"), copy db)
+  saved = saved_details(db, access.viewer(ann, tx.now), "id")
+  changed = change(ann, edit db, edit tx, "id", Edit.of(saved, make_edit(saved)))
+  saved_state.run_rules(before, db, edit tx)
+  expect tx.broken_rule is none
+  changed
+}
+
+test "a space that an earlier release saved makes no edit into a change" {
+  consent = each(Consent.full_story, :nothing)
+  var db =
+    saved_earlier(Story { first_name: "Tom", surname: "Pugh\u{a0}", text: "Ill\u{a0}" }, consent)
+  for surname in ["Pugh\u{a0}", "Pugh"] {
+    _ = ann_changes(edit db, saved => Details { ..saved, surname, contact: "Ring Ward 4." })
+    expect db.requests.get("id") is some(it) and it.consent == consent and it.revision == 0
+  }
 }
 
 test "rewording doesn't set aside a request for nothing to be shared" {

@@ -1,10 +1,10 @@
 // The requests that are already there for a name. It's only a hint, since two people may share one.
 import text_search
 import time
-import unicode
 import server/backend { Now, User }
 import ../share/consent { Consent }
 import ../share/standing { Standing }
+import ../share/words { trimmed }
 import ./access { Viewer }
 import ./account
 import ./shown
@@ -91,10 +91,10 @@ spec fn is_namesake(db: State, viewer: Viewer, id: Str, first_name: Str, surname
 }
 
 spec fn is_alike(a: Str, b: Str) -> Bool {
-  unicode.trim(text_search.fold(a)) == unicode.trim(text_search.fold(b))
+  trimmed(text_search.fold(a)) == trimmed(text_search.fold(b))
 }
 
-spec fn is_blank(word: Str) -> Bool { unicode.trim(text_search.fold(word)).is_empty() }
+spec fn is_blank(word: Str) -> Bool { trimmed(text_search.fold(word)).is_empty() }
 
 spec fn is_its_own(db: State, told: Namesake) -> Bool {
   access.saved_story(db, told.id)?.full_name() == told.name
@@ -108,7 +108,7 @@ fn Name.new(first_name: Str, surname: Str) -> Name {
   Name { first: plain(first_name), last: plain(surname) }
 }
 
-fn plain(word: Str) -> Text { Text(unicode.trim(text_search.fold(word))) }
+fn plain(word: Str) -> Text { Text(trimmed(text_search.fold(word))) }
 
 fn Name.matches(self, other: Name) -> Bool {
   not @first.is_empty()

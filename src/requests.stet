@@ -2,7 +2,7 @@
 import codec
 import server/backend { After, Now, Tx, User }
 import server/private_rows { Private }
-import ../share/words { Details }
+import ../share/words { Details, trimmed }
 import ./access { Readers }
 import ./rules
 import ./shown { ShownReply, Summary, Version }
@@ -21,9 +21,9 @@ Posting is backend.Change {
     // The contact details don't get into the story, where members might read them.
     claim succeeds
       and access.saved_story(db, result) is some(story)
-      and story.first_name == @details.first_name.trim()
-      and story.surname == @details.surname.trim()
-      and story.text == @details.story.trim()
+      and story.first_name == trimmed(@details.first_name)
+      and story.surname == trimmed(@details.surname)
+      and story.text == trimmed(@details.story)
 
     db.requests.insert(@id, Request { writer_id: user.id, posted_at: tx.now })
     db.stories.insert(@id, Private(@id, Story(@details)))

@@ -6,7 +6,7 @@ import server/saved_state
 import server/store
 import ../share/consent { Consent, Hold, NewsRule, Verdict }
 import ../share/words {
-  Contact, FirstName, Note, ReplyKind, ReplyText, StoryText, SundayWords, Surname,
+  Contact, FirstName, Note, ReplyKind, ReplyText, StoryText, SundayWords, Surname, trimmed,
 }
 import ./invariants
 import ./roles { Role }
@@ -61,14 +61,19 @@ pub data Story { first_name: FirstName, surname: Surname, text: StoryText }
 // Spaces round the words aren't shown, so they aren't saved, and don't make a story different.
 pub fn Story.new(details: words.Details) -> Story {
   Story {
-    first_name: details.first_name.trim(),
-    surname: details.surname.trim(),
-    text: details.story.trim(),
+    first_name: trimmed(details.first_name),
+    surname: trimmed(details.surname),
+    text: trimmed(details.story),
   }
 }
 
+// An earlier release may have saved spaces round the words.
+pub fn Story.reads_as(self, other: Story) -> Bool {
+  @has_name_of(other) and trimmed(@text) == trimmed(other.text)
+}
+
 pub fn Story.has_name_of(self, other: Story) -> Bool {
-  @first_name.trim() == other.first_name.trim() and @surname.trim() == other.surname.trim()
+  trimmed(@first_name) == trimmed(other.first_name) and trimmed(@surname) == trimmed(other.surname)
 }
 
 pub fn Story.full_name(self) -> Text { Text("{@first_name.trim()} {@surname.trim()}".trim()) }

@@ -4,7 +4,7 @@ import time
 import server/backend { Now, Tx, User }
 import server/private_rows { Private }
 import ../share/consent { Consent, NewsRule, Verdict }
-import ../share/words { Note, SundayWords }
+import ../share/words { Note, SundayWords, trimmed }
 import ./access { Viewer }
 import ./account
 import ./invariants { news_at }
@@ -185,7 +185,7 @@ export mutation set_sunday_words(
 
   claim if succeeds {
     access.saved_words(db, seen.value.id)
-      == if words.is_blank() { none } else { some(words.trim()) }
+      == if words.is_blank() { none } else { some(trimmed(words)) }
   }
 
   // It's for what the visitor saw, and leaves the consent and the Sundays alone.
@@ -204,7 +204,7 @@ export mutation set_sunday_words(
   }
 
   seen.check_unchanged(Version { id, revision: request.revision }, message: changed_meanwhile)
-  agreed: SundayWords? = if words.is_blank() { none } else { words.trim() }
+  agreed: SundayWords? = if words.is_blank() { none } else { trimmed(words) }
   if agreed == access.sunday_words(db, viewer, id) { return none }
   if agreed is some(it) {
     db.sunday_words.put(id, Private(id, it))
