@@ -61,6 +61,28 @@ test "the server itself refuses a first name that says more" with scenarios {
   })
 }
 
+test "a first name needs a letter, and can't hide a surname behind a blank filler"
+    with scenarios, test_tabs {
+  (first_name, is_accepted) = each(
+    ("-", false),
+    ("'", false),
+    ("Tom\u{3164}Pugh", false),
+    ("Siân", true),
+    ("Mary-Ann", true),
+    ("D’Arcy", true),
+  )
+  is_new = each(true, false)
+  play(() => {
+    ann = joined("ann")
+    tab = ann.open_tab(if is_new { "/new" } else { "/requests/{post(ann, "Tom")}/edit" })
+    tab.type("Their first name", first_name)
+    tab.type("What shall we pray for?", "Has flu.")
+    tab.click(if is_new { "Send to the pastoral visitor" } else { "Save" })
+    expect ann.send(Server.requests.mine()).any(it => it.story == "Has flu.") == is_accepted
+    expect tab.screen().contains("Enter just a first name") == not is_accepted
+  })
+}
+
 test "a first name can't carry a megabyte of spaces into the store" with scenarios {
   play(() => {
     ann = joined("ann")
