@@ -32,6 +32,19 @@ pub type Note = Text where it.char_count() <= 500, "Keep the note to 500 charact
 // What's read on Sunday in place of the story.
 pub type SundayWords = Text where it.char_count() <= 300, "Keep these words to 300 characters."
 
+// What a new first name needs besides. It isn't in the types, since a name that was saved without
+// it still has to open. Unicode counts its blank fillers as letters, though they read as a space.
+pub fn reads_as_a_name(text: Str) -> Bool {
+  var has_a_letter = false
+  for it in text.chars {
+    if not unicode.is_letter(it) { continue }
+    if unicode.is_default_ignorable(it) { return false }
+    has_a_letter = true
+  }
+
+  has_a_letter
+}
+
 // Takes off every kind of space, including those with no width. `trim` only knows ASCII's.
 pub fn trimmed(text: Str) -> Str {
   unicode.trim_where(text, it => it.is_space() or it is '\u{200b}' | '\u{2060}' | '\u{feff}')

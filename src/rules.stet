@@ -2,7 +2,7 @@
 // it was before the change and as it is after. A row is none before it's added and once it's gone.
 import server/private_rows { Private }
 import server/saved_state { Tx }
-import ../share/words { trimmed }
+import ../share/words { reads_as_a_name, trimmed }
 import ./desk
 import ./roles
 import ./roles { Role }
@@ -156,6 +156,17 @@ fn reads_the_same(before: State, after: State, id: Str) -> Bool {
 
 fn has_the_same_name(was: Story, story: Story) -> Bool {
   trimmed(was.first_name) == trimmed(story.first_name) and trimmed(was.surname) == trimmed(story.surname)
+}
+
+// One that an earlier release saved may stay, so that the rest of its request can be changed.
+pub fn first_names_are_names(before: State, after: State) -> Bool {
+  after.stories.all_changes(before.stories, (id, old_row, new_row) => {
+    story = opened(id, new_row else return true) else return true
+    reads_as_a_name(story.first_name)
+      or (old_row is some(row)
+        and opened(id, row) is some(was)
+        and trimmed(was.first_name) == trimmed(story.first_name))
+  })
 }
 
 // All that another member can do to a request's own row is bring news of it or remove that, which

@@ -218,6 +218,12 @@ pub State is saved_state.Stored {
     )
     proved require kept_yes
 
+    kept_names = tx.keeps_rule(
+      "a new first name has a letter, and no blank filler",
+      rules.first_names_are_names(before, after),
+    )
+    proved require kept_names
+
     kept_keepers = tx.keeps_rule(
       "only its writer or a visitor changes, closes or deletes a request",
       rules.only_its_keepers_change_a_request(before, after, tx),

@@ -391,7 +391,12 @@ test "a yes is only set aside for new words, or once the request has left the bo
 
   space = each(" ", "\n", "\u{a0}", "\u{200b}")
   respaced = broken_rule(user_id, before: shared, db => {
-    db.stories.put("tom", Private("tom", Story { first_name: "Tom ", surname: space, text: "Ill{space}" }))
+    db.stories.put("tom", Private("tom", Story {
+      first_name: "Tom ",
+      surname: space,
+      text: "Ill{space}",
+    }))
+
     set_consent(edit db, :not_asked)
   })
 
@@ -433,6 +438,40 @@ test "only a pastoral visitor changes whose a nothing is" {
 
   expect (broken == "only a pastoral visitor changes whose a nothing is")
     == (consent is :nothing and user_id != "vi" and first_name != "Tom ")
+}
+
+table NamePart     | text: Str  | is_letter: Bool | is_filler: Bool {
+  plain            | "T"        | true            | false
+  accented         | "â"        | true            | false
+  hangul           | "민"       | true            | false
+  hyphen           | "-"        | false           | false
+  apostrophe       | "'"        | false           | false
+  curly_apostrophe | "’"        | false           | false
+  accent           | "\u{302}"  | false           | false
+  initial_filler   | "\u{115f}" | false           | true
+  medial_filler    | "\u{1160}" | false           | true
+  filler           | "\u{3164}" | false           | true
+  halfwidth_filler | "\u{ffa0}" | false           | true
+}
+
+type NameParts = List<NamePart> where 1 <= it.size <= 5
+
+test "a new first name has a letter, and no blank filler" (parts: NameParts) {
+  rule = "a new first name has a letter, and no blank filler"
+  story = Story { first_name: parts.map(it => Text(it.text)).join(""), surname: "", text: "Worse" }
+  is_a_name = parts.any(it => it.is_letter) and not parts.any(it => it.is_filler)
+  var saved = sample_state()
+  is_already_saved = each(false, true)
+  if is_already_saved {
+    saved.stories.put("tom", Private("tom", Story { ..story, text: "Ill" }))
+  }
+
+  broken = broken_rule("ann", before: saved, db => {
+    db.stories.put("tom", Private("tom", story))
+    change(edit db, _ => {})
+  })
+
+  expect if is_a_name or is_already_saved { broken is none } else { broken == rule }
 }
 
 test "a request always has its story" {
