@@ -41,7 +41,7 @@ Nobody joins without an invitation, and nobody sees anything without signing in.
 - A request is "about to drop off" from the Monday before its fourth Sunday.
 - Once a request has dropped off or been closed, only its writer and the visitors see it.
 - When the last news since a closing is removed, by anyone, the request is closed again and on none of the desk's lists. A "yes" that was set aside doesn't return. The warning before news is removed says that it may close again. A request that was reopened before the app kept track of this stays open.
-- A first name is one word, so that a surname can't slip in with it. Mary Ann is written Mary-Ann.
+- A first name is one word, so that a surname can't slip in with it. Mary Ann is written Mary-Ann. It needs a letter, and can't have a blank filler such as U+3164. One that was saved before that was checked is still shown, and can stay when the rest of its request is changed.
 - Any kind of space round a name, a story or the words for Sunday is ignored, including a no-break space and one with no width.
 - A visitor may record consent for a request that they wrote, since a small chapel may have only one.
 - For a closed or dropped request, a visitor can record "Nothing shared", and no other answer. That doesn't reopen it, or change its Sundays or its fortnight on the desk, and later news leaves it standing. A "yes" has to wait until news has brought the request back.

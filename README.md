@@ -67,7 +67,7 @@ Those last three cover the lookups in src/secrets.stet, which today are all that
 - Whatever is listed matches the name as that request now has it, and is shown with its own name and consent. The reader may read its story, and it's never the request whose page it's on. Taking off capitals, accents and spaces is left to Stet's libraries, and is only tested.
 - At most five are listed. None that matches and may be read is left out, unless five are listed and it says that there are more. The order, the number of others, and each entry's writer, date and Sundays are only tested.
 - The name in a story that someone may not read makes no difference to their hint, even if its first name is shared.
-- The server accepts a new request whatever is already there, and the hint can't change anything. That the form is sent at the first press, even while the hint is loading or has failed, is only tested.
+- The server accepts a new request with a valid name whatever is already there, and the hint can't change anything. That the form is sent at the first press, even while the hint is loading or has failed, is only tested.
 
 **The four Sundays**
 - They're always counted from the latest news that's still there, shared or not, or from the posting if there's none. News always restarts them, and encouragement never does.
@@ -77,6 +77,7 @@ Those last three cover the lookups in src/secrets.stet, which today are all that
 - A request counts as about to drop off for just its last week. The visitor's desk lists every one of those, and every one that's waiting to be asked about. One that drops off because its news is removed goes on the desk's list of those that have just dropped off. That the desk lists no others, and keeps those for a fortnight, is only tested.
 
 **Who does what**
+- No first name is saved without a letter or with a blank filler, unless its request already had it. Telling those characters apart is only tested.
 - Nobody posts, replies or prays from another's account, or replies to a story that they may not read.
 - Only its writer or a visitor changes, closes or deletes a request. The exception is one that news reopened, which closes again whoever removes the last of that news.
 - Deleting a request removes its replies, its notes and all else that belongs to it. Only its author or a visitor removes a single reply.

@@ -3,8 +3,9 @@ import calls { Edit, Seen }
 import server/backend { Now, Tx, User }
 import server/private_rows { Private }
 import ../share/consent { Consent }
-import ../share/words { Details }
+import ../share/words { Details, trimmed }
 import ./access { Viewer }
+import ./requests
 import ./shown { Version, is_what_it_made }
 import ./state { State, Story }
 
@@ -34,6 +35,10 @@ export mutation change(
   saved = access.story(db, viewer, id) else panic("they manage it")
   story = Story(details)
   if not story.has_name_of(saved) { _ = access.request(db, viewer, id, :rename) }
+  if trimmed(story.first_name) != trimmed(saved.first_name) {
+    requests.check_first_name(story.first_name)
+  }
+
   db.contacts.put(id, Private(id, details.contact))
 
   // The person agreed to the old words, and not to these.

@@ -133,6 +133,17 @@ test "a space that an earlier release saved makes no edit into a change" {
   }
 }
 
+test "a first name that would now be refused is still shown, and its story can be changed" {
+  first_name = each("-", "Tom\u{3164}Pugh")
+  story = Story { first_name, surname: "", text: "Ill" }
+  chapel = access.congregation(Moment.epoch())
+  expect access.first_name(saved_earlier(story, :first_name), chapel, "id") == first_name
+
+  var db = saved_earlier(story, each(Consent.first_name, :nothing))
+  expect ann_changes(edit db, saved => Details { ..saved, story: "Has flu." })
+    == Details { first_name, surname: "", story: "Has flu.", contact: "" }
+}
+
 test "rewording doesn't set aside a request for nothing to be shared" {
   play(() => {
     (ann, _, vi) = ann_bo_and_vi()

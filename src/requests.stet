@@ -1,8 +1,9 @@
 // Posting a request, and reading one.
+import calls
 import codec
 import server/backend { After, Now, Tx, User }
 import server/private_rows { Private }
-import ../share/words { Details, trimmed }
+import ../share/words { Details, reads_as_a_name, trimmed }
 import ./access { Readers }
 import ./rules
 import ./shown { ShownReply, Summary, Version }
@@ -18,17 +19,27 @@ data Posting { id: Text, details: Details }
 
 Posting is backend.Change {
   fn save(self, user: User, edit db: State, edit tx: Tx) -> Text {
-    // The contact details don't get into the story, where members might read them.
-    claim succeeds
-      and access.saved_story(db, result) is some(story)
-      and story.first_name == trimmed(@details.first_name)
-      and story.surname == trimmed(@details.surname)
-      and story.text == trimmed(@details.story)
+    claim succeeds == reads_as_a_name(trimmed(@details.first_name))
 
+    // The contact details don't get into the story, where members might read them.
+    claim if succeeds {
+      access.saved_story(db, result) is some(story)
+        and story.first_name == trimmed(@details.first_name)
+        and story.surname == trimmed(@details.surname)
+        and story.text == trimmed(@details.story)
+    }
+
+    check_first_name(trimmed(@details.first_name))
     db.requests.insert(@id, Request { writer_id: user.id, posted_at: tx.now })
     db.stories.insert(@id, Private(@id, Story(@details)))
     db.contacts.insert(@id, Private(@id, @details.contact))
     @id
+  }
+}
+
+pub fn check_first_name(name: Str) {
+  if not reads_as_a_name(name) {
+    fail calls.invalid("Enter just a first name, in letters and as one word.", field: "first_name")
   }
 }
 
