@@ -3,8 +3,7 @@
 ## Open questions
 The brief and the tickets are silent on these. Each says what the app does today.
 
-- **Should the hint about a name point out a request that the reader can't open?** It doesn't, since rules 1 and 2 outrank it. An entry would tell a member that someone is waiting to be asked or has said no. Under first-name consent it would give the writer and the date, and trying surnames would find the right one. So a second member may still post for Tom before he's been asked, and it's the visitor who is shown both, on either request's page.
-- **Are O’Brien and O'Brien the same name?** They are, since a phone types one and a computer the other. So are Æ and AE, and ß and ss.
+- **What if the writer changes the name just before a "nothing" is recorded?** If Ann makes it Una while Vi is ringing Tom, Vi's "Nothing shared" is accepted at the first press, since rule 19 says that it's never held up. It then stands under Una's name until a visitor corrects that. Her page shows the new name, but doesn't point it out.
 
 ## Who may see and do what
 Nobody joins without an invitation, and nobody sees anything without signing in.
@@ -91,3 +90,11 @@ Nobody joins without an invitation, and nobody sees anything without signing in.
 - Only a steward withdraws a disabled invitation, though a visitor can still invite that person at another address.
 - The visitors' notes quote neither the words for Sunday nor the news that was decided on, so that those can go for good. A line says that the words were recorded or cleared, or gives the author and the date of the news.
 - Adding the check doesn't hold back news that's already there. A visitor can keep any piece private.
+- The hint points out only requests that the reader may open, so a second member may still post for Tom before he's been asked. O’Brien is O'Brien.
+- A "nothing" covers its own request, and not the person. The desk shows no hint, and the hint can leave an old "nothing" among those that it only counts.
+- A request with a "nothing" is still listed and counted as about to drop off.
+- Encouragement is never checked, and words for Sunday don't replace the news, whose date is read with no year.
+- Nothing tells the visitors when words for Sunday have been erased, and the desk shows only a request's latest note.
+- A writer reads the contact details even if a visitor typed them, and her delete takes the visitors' notes too.
+- A reply that its author couldn't remove while it was hidden is shown again with the full story.
+- Two accounts can have one name.

@@ -2,7 +2,7 @@
 
 A chapel's prayer board, where the person being prayed for decides how much is said. Members post requests, and reply with encouragement or news. A pastoral visitor asks the person, and records whether the full story, only a first name or nothing may be shared. With the full story, they can also ask to hear any news before it's shared, and agree other words for Sunday. Sunday's spoken list is built from those answers. A request drops off after four Sundays without news, and the visitor is told a week ahead, so that someone can call. A hint says when there's already a request for a name.
 
-[NOTES.md](NOTES.md) has the rules, and the questions that the brief left open.
+[NOTES.md](NOTES.md) has the rules, and any question that's still open.
 
 ## Starting it
 It's written in Stet, and needs Node 22.15 or later to run this way.
@@ -64,7 +64,7 @@ Several rules go by what the page reports: how the request stood when the visito
 Those last three cover the lookups in src/secrets.stet, which today are all that read a request. They don't cover what someone is told when they try to change something.
 
 **The hint about a name**
-- Whatever is listed matches the name as that request now has it, and is shown with its own name and consent. The reader may read its story, and it's never the request whose page it's on. Taking off capitals, accents and spaces is left to Stet's libraries, and is only tested.
+- Whatever is listed matches the name as that request now has it, and is shown with its own name and consent. The reader may read its story, and it's never the request whose page it's on. Taking off capitals, accents and spaces is only tested.
 - At most five are listed. None that matches and may be read is left out, unless five are listed and it says that there are more. The order, the number of others, and each entry's writer, date and Sundays are only tested.
 - The name in a story that someone may not read makes no difference to their hint, even if its first name is shared.
 - The server accepts a new request with a valid name whatever is already there, and the hint can't change anything. That the form is sent at the first press, even while the hint is loading or has failed, is only tested.

@@ -1,4 +1,5 @@
 # Reviews
+Bugs 1 to 5 have since been fixed, and the owner has settled all that these two reviews left to decide. NOTES.md says what holds today.
 
 ## 9 January 2027, at 4dd1c3b
 Three bugs. Ann and Bo are members, and Vi and Wyn are pastoral visitors.
