@@ -25,7 +25,7 @@ Open http://127.0.0.1:8080 and sign in with those, as the steward. Under People,
 - You're only told of requests that you could open. For a member, those are their own and the full stories on the board. They aren't told of anyone else's that's waiting to be asked about, shared by first name only, refused or past. A visitor is told of them all.
 
 ## What's proved
-`stet prove` shows these of the server. They take on trust Stet's store, that its sign-in says truly who is calling, and the date in London, which is only tested. That only a steward can make someone a pastoral visitor is only tested too.
+`stet prove` shows these, nearly all of the server. They take on trust Stet's store, that its sign-in says truly who is calling, and the date in London, which is only tested. That only a steward can make someone a pastoral visitor is only tested too.
 
 Several rules go by what the page reports: how the request stood when the visitor saw it, and whether a reply was typed in private or under the check. That it reports those truly is only tested, apart from how it tells her own changes from other people's.
 
@@ -35,7 +35,7 @@ Several rules go by what the page reports: how the request stood when the visito
 - The answer that's saved is the one that the visitor gave. It never reopens a request, or changes its Sundays or its fortnight on the desk.
 - A "nothing" is always accepted, even for a closed or dropped request. For a current full story, so is "First name only" or "Check news first".
 - Any other "yes" is refused if the story, the replies or the consent have changed since the visitor saw them.
-- Each answer, decision, reply, removal, closing or change to the words for Sunday tells the page exactly which change it made. Counting on from the visitor's last look, the page passes over those and no other. That each form uses that count, and takes a new look only when it's stopped, is only tested.
+- Each answer, decision, reply, removal, closing or change to the words for Sunday tells the page exactly which change it made. Counting on from the visitor's last look, the page passes over those and no other. That the page keeps the right ones, and that each form uses that count and takes a new look only when it's stopped, is only tested.
 - A change to the name or the story never leaves a request shared. While a request is current, nothing else has the person asked again, and spaces round the words don't count as a change. That every kind of space is taken off is only tested.
 - A reply that was written to be private is refused if every member could read it by the time it's sent.
 

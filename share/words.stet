@@ -8,7 +8,8 @@ pub type FirstName = Text
 
 // The same before it's saved, when it may have any kind of space round it.
 pub type TypedFirstName = Text
-  where is_one_name(trimmed(it)), "Enter just a first name, as one word. Write Mary Ann as Mary-Ann."
+  where is_one_name(trimmed(it)),
+    "Enter just a first name, as one word. Write Mary Ann as Mary-Ann."
 
 pub type Surname = Text where it.char_count() <= 60, "Keep the surname to 60 characters."
 
@@ -20,7 +21,12 @@ pub type StoryText = Text
 pub type Contact = Text where it.char_count() <= 500, "Keep this to 500 characters."
 
 // What a request's writer fills in.
-pub data Details { first_name: TypedFirstName, surname: Surname, story: StoryText, contact: Contact }
+pub data Details {
+  first_name: TypedFirstName,
+  surname: Surname,
+  story: StoryText,
+  contact: Contact,
+}
 
 pub type ReplyKind = encouragement | news
 

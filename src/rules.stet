@@ -155,7 +155,8 @@ fn reads_the_same(before: State, after: State, id: Str) -> Bool {
 }
 
 fn has_the_same_name(was: Story, story: Story) -> Bool {
-  trimmed(was.first_name) == trimmed(story.first_name) and trimmed(was.surname) == trimmed(story.surname)
+  trimmed(was.first_name) == trimmed(story.first_name)
+    and trimmed(was.surname) == trimmed(story.surname)
 }
 
 // One that an earlier release saved may stay, so that the rest of its request can be changed.

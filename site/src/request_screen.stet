@@ -85,8 +85,7 @@ fn audience(request: Summary) -> Text {
   if not request.standing.is_current() { return "It's off the board, so only {few}." }
   match request.consent {
     :not_asked => "Only {few}, until {name} has been asked."
-    :full_story if request.sunday_words is not none =>
-      "Every member. The story is on the board, and the agreed words and the latest news are read on Sunday."
+    :full_story if request.sunday_words is not none => "Every member. The story is on the board, and the agreed words and the latest news are read on Sunday."
     :full_story => "Every member. {name} is happy for the story to be told here and on Sunday."
     :first_name => "Members see just “{name}”. The story and replies are only for {few}."
     :nothing => "Only {few}. {name} would rather that nothing were said."
