@@ -1,6 +1,8 @@
 // The hint that there's already a request for a name.
 import calls { Edit, Seen }
 import test_tabs { BrowserTab, becomes_true, css }
+import server/backend
+import server/private_rows { Private }
 import server/scenarios { TestClient, stored_rows, wait }
 import ../share/words { Details }
 import ./account { signed_in }
@@ -13,6 +15,7 @@ import ./main { play }
 import ./managing
 import ./people { invited }
 import ./requests
+import ./state { Story }
 
 with scenarios
 
@@ -69,12 +72,18 @@ test "an apostrophe matches in either shape, but can't be left out" {
   })
 }
 
+// Such a name can't be posted any more, but an earlier release may have saved one.
 test "no first name matches nothing, not even a name that's only an accent" {
-  play(() => {
-    (ann, _, _) = ann_bo_and_vi()
-    _ = post(ann, "\u{301}")
-    expect ids_for(ann, "", "").is_empty()
-  })
+  var db = State {}
+  db.requests.insert("id", Request { writer_id: "ann", posted_at: Moment.epoch() })
+  db.stories.insert("id", Private("id", Story {
+    first_name: "\u{301}",
+    surname: "Pugh",
+    text: "Ill",
+  }))
+
+  ann = access.viewer(backend.fake_user("ann"), Moment.epoch())
+  expect access.story(db, ann, "id") is not none and matching(db, ann, "", "").is_empty()
 }
 
 test "current requests come before past ones, each by when it was posted and not by its news" {
