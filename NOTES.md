@@ -1,10 +1,5 @@
 # Notes
 
-## Open questions
-The brief and the tickets are silent on these. Each says what the app does today.
-
-- **What if the writer changes the name just before a "nothing" is recorded?** If Ann makes it Una while Vi is ringing Tom, Vi's "Nothing shared" is accepted at the first press, since rule 19 says that it's never held up. It then stands under Una's name until a visitor corrects that. Her page shows the new name, but doesn't point it out.
-
 ## Who may see and do what
 Nobody joins without an invitation, and nobody sees anything without signing in.
 
@@ -32,7 +27,7 @@ Nobody joins without an invitation, and nobody sees anything without signing in.
 16. Words for Sunday reach the chapel only under the full-story consent that they were agreed with.
 17. The hint about a name never stops anyone posting, and never changes a request.
 18. Whatever the hint lists matches the name, as that request now has it. It lists and counts only requests whose story the reader may read.
-19. No "yes", "Share it" or words for Sunday are saved past someone else's change without a second look, whatever the visitor has done since, and however long ago it was. An answer that shares less is never held up.
+19. No "yes", "Share it" or words for Sunday are saved past someone else's change without a second look, whatever the visitor has done since, and however long ago it was. An answer that shares less is never held up, so a "nothing" stands under whatever name the request has by then.
 20. An email that's held up or given up never costs a later one its own three days of trying.
 
 ## Other rules that you'd notice
