@@ -7,7 +7,7 @@ import ../share/consent { Consent, Hold, Verdict }
 import ./account { signed_in }
 import ./board
 import ./chapel {
-  Reopening, reopened, ann_bo_and_vi, checked, close_request, decide, deciding, last_sunday,
+  Reopening, post, reopened, ann_bo_and_vi, checked, close_request, decide, deciding, last_sunday,
   read_on_sunday, record, reply, skip_days, thread, tick,
 }
 import ./desk
@@ -331,6 +331,31 @@ test "words typed under the check need a second look as news once it's lifted" w
     expect tab.has_text(css(".form-error"), "News here is no longer checked first")
     tab.click("Share news")
     expect replies_seen_by(vi, tom) == [("I hear it has spread.", none)]
+  })
+}
+
+test "words typed in private and under the check are stopped just once when both have ended"
+    with test_tabs {
+  play(() => {
+    (ann, bo, vi) = ann_bo_and_vi()
+    tom = post(ann, "Tom")
+    record(vi, tom, :full_story, news_rule: :check_first)
+    record(vi, tom, :first_name)
+    tab = ann.open_tab("/requests/{tom}")
+    expect tab.texts(css("#readers")) == [
+      "This stays private, unless Tom later agrees to share the full story. Even then, news waits until a visitor has checked it with Tom.",
+    ]
+
+    tab.type("Your reply", "Home.")
+    record(vi, tom, :full_story)
+    wait(3s)
+    tab.click("Share news")
+    expect tab.is_visible(
+      "News here is no longer checked first, so every member can read it at once. Send yours again if that's all right."
+    )
+    expect thread(vi, tom).replies.is_empty()
+    tab.click("Share news")
+    expect read_on_sunday(bo).last() == "News from 1 March: Home."
   })
 }
 

@@ -2,7 +2,7 @@ import tasks
 import test_tabs { css }
 import server/backend
 import server/saved_state
-import server/scenarios { TestClient, stored_rows }
+import server/scenarios { TestClient, stored_rows, wait }
 import ./account { signed_in }
 import ./chapel {
   about, agreed, ann_bo_and_vi, close_request, post, read_on_sunday, record, set_words, reply,
@@ -306,6 +306,28 @@ test "a writer rewords a request, closes it and deletes it" with test_tabs {
   })
 }
 
+test "closing or deleting is stopped once for a reply that comes before it's confirmed"
+    with test_tabs {
+  (choice, confirmation) =
+    each(("Close the request", "Close it"), ("Delete the request", "Delete it"))
+  play(() => {
+    (ann, bo, vi) = ann_bo_and_vi()
+    tom = agreed(ann, vi, "Tom", :full_story)
+    tab = ann.open_tab("/requests/{tom}")
+    for target in ["Manage", choice] { tab.click(target) }
+    reply(bo, tom, :encouragement, "Get well soon.")
+    wait(3s)
+    tab.click(confirmation)
+    expect tab.screen().contains("changed")
+    expect read_on_sunday(bo) == ["We pray for Tom Pugh.", "Has a new hip."]
+
+    for target in ["Manage", choice, confirmation] { tab.click(target) }
+    expect read_on_sunday(bo).is_empty()
+    expect ann.send(Server.requests.mine()).map(it => it.standing.is_closed)
+      == if choice == "Close the request" { [true] } else { [] }
+  })
+}
+
 test "the writer's edit doesn't silently undo the visitor's" with test_tabs {
   play(() => {
     (ann, _, vi) = ann_bo_and_vi()
@@ -370,5 +392,26 @@ test "she can change the story and the contact details, and a visitor can correc
       change_to(editor, tom, details)
       expect editor.send(Server.managing.editable(tom)) == Editable { details, consent: :nothing }
     }
+  })
+}
+
+test "a nothing stands under a name that has just changed, and only a visitor can change that back"
+    with test_tabs {
+  play(() => {
+    (ann, _, vi) = ann_bo_and_vi()
+    tom = post(ann, "Tom")
+    tab = vi.open_tab("/requests/{tom}")
+    tab.click("Nothing shared")
+    change_to(ann, tom, about("Una"))
+    wait(3s)
+    tab.click("Record their answer")
+    expect change_to(ann, tom, about("Tom")) fails e
+      and e.message.contains("ask a pastoral visitor")
+    expect thread(vi, tom).request.name == "Una Pugh"
+      and thread(vi, tom).request.consent is :nothing
+
+    change_to(vi, tom, about("Tom"))
+    expect thread(vi, tom).request.name == "Tom Pugh"
+      and thread(vi, tom).request.consent is :nothing
   })
 }

@@ -70,6 +70,24 @@ test "they're warned on the Monday and the Friday before a request drops off" {
   })
 }
 
+test "an email gives its reasons in order, and has the warning on Monday but not Tuesday" {
+  play(() => {
+    (ann, bo, vi) = ann_bo_and_vi()
+    _ = agreed(ann, vi, "Tom", :full_story)
+    skip_days(20)
+    wait(1m)
+    (sid, _) = (post(ann, "Sid"), post(ann, "Una"))
+    record(vi, sid, :full_story, news_rule: :check_first)
+    reply(bo, sid, :news, "Home.")
+
+    daily = "1 request is waiting for consent. 1 request has news to check."
+    link = "See who they are at https://app.example/visiting"
+    expect next_days_mail() == ["{daily} 1 request will drop off after Sunday without news. {link}"]
+    expect next_days_mail() == ["{daily} {link}"]
+    expect vi.send(Server.desk.count()) == 3
+  })
+}
+
 test "Friday's warning still arrives if the mail relay is down until Saturday" {
   play(() => {
     (ann, _, vi) = ann_bo_and_vi()

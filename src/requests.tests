@@ -3,7 +3,9 @@ import json
 import test_tabs { browser_only, css }
 import server/scenarios { Call, stored_rows }
 import ./account { joined }
-import ./chapel { about, agreed, ann_bo_and_vi, post, reply, reword, set_words, skip_days, thread }
+import ./chapel {
+  about, agreed, ann_bo_and_vi, post, read_on_sunday, reply, reword, set_words, skip_days, thread,
+}
 import ./main { play }
 import ./managing
 import ./people
@@ -80,6 +82,25 @@ test "a first name needs a letter, and can't hide a surname behind a blank fille
     tab.click(if is_new { "Send to the pastoral visitor" } else { "Save" })
     expect ann.send(Server.requests.mine()).any(it => it.story == "Has flu.") == is_accepted
     expect tab.screen().contains("Enter just a first name") == not is_accepted
+  })
+}
+
+test "a refused first name is explained beside its field, and none of that edit is saved"
+    with scenarios, test_tabs {
+  (first_name, reason) = each(
+    ("Mary Ann", "Enter just a first name, as one word. Write Mary Ann as Mary-Ann."),
+    ("-", "Enter just a first name, in letters and as one word."),
+  )
+  play(() => {
+    (ann, bo, vi) = ann_bo_and_vi()
+    tom = agreed(ann, vi, "Tom", :full_story)
+    tab = ann.open_tab("/requests/{tom}/edit")
+    tab.type("Their first name", first_name)
+    tab.type("How can the visitor reach them?", "Ring Ward 4.")
+    tab.click("Save")
+    expect tab.has_text(css(".side-by-side > :first-child"), reason)
+    expect ann.send(Server.managing.editable(tom)).details == about("Tom")
+    expect read_on_sunday(bo) == ["We pray for Tom Pugh.", "Has a new hip."]
   })
 }
 

@@ -165,6 +165,29 @@ test "her nothing from another device stops an old tick, and a double tap isn't 
   })
 }
 
+test "a second look for “Share it” doesn't count as one for the words for Sunday" with test_tabs {
+  play(() => {
+    (ann, bo, vi) = ann_bo_and_vi()
+    tom = post(ann, "Tom")
+    record(vi, tom, :full_story, news_rule: :check_first)
+    reply(bo, tom, :news, "Home.")
+    tab = vi.open_tab("/requests/{tom}")
+    reply(bo, tom, :encouragement, "Get well soon.")
+    wait(3s)
+    tab.click("Share it: “Home.”")
+    expect thread(vi, tom).replies[0].hold == :waiting and is_told_of_a_change(tab)
+    tab.click("Share it: “Home.”")
+    expect thread(vi, tom).replies[0].hold is none
+
+    tab.type(words_field, "Tom is unwell.")
+    tab.click("Save the words")
+    expect thread(vi, tom).request.sunday_words is none and is_told_of_a_change(tab)
+    tab.click("Save the words")
+    expect read_on_sunday(bo)
+      == ["We pray for Tom Pugh.", "Tom is unwell.", "News from 1 March: Home."]
+  })
+}
+
 // ## Any run of changes, errands and presses
 
 // What someone else does. Each is possible whatever the consent, or else is left out.

@@ -119,6 +119,40 @@ test "visitors share their notes, which restart nothing" with test_tabs {
   })
 }
 
+test "each answer, decision, change of words and note gets one line, with the newest first"
+    with test_tabs {
+  play(() => {
+    ((ann, bo, vi), (wyn, _)) = (ann_bo_and_vi(), invited("wyn", :visitor))
+    tom = post(ann, "Tom")
+    office = vi.open_tab("/requests/{tom}")
+    for choice in ["Full story", "Check news first"] { office.click(choice) }
+    office.type(note_field, "Rang him.")
+    office.click("Record their answer")
+    reply(bo, tom, :news, "Home.")
+    skip_days(1)
+
+    tab = wyn.open_tab("/requests/{tom}")
+    for button in ["Keep it private: “Home.”", "Share it: “Home.”"] { tab.click(button) }
+    for words in ["Tom is unwell.", "Tom is unwell.", ""] {
+      tab.type(css("textarea[name=words]"), words)
+      tab.click("Save the words")
+      wait(3s)
+    }
+
+    tab.type("Add a note", "Ring on Friday.")
+    tab.click("Save the note")
+    expect tab.count(css("#visits li")) == 6
+    expect tab.texts(css("#visits :is(strong, span, p, small)")) == [
+      "Ring on Friday.", "wyn, 2 March 2027",
+      "Cleared: Words for Sunday", "wyn, 2 March 2027",
+      "Recorded: Words for Sunday", "wyn, 2 March 2027",
+      "Recorded: Share it", "News from bo, 1 March 2027", "wyn, 2 March 2027",
+      "Recorded: Keep it private", "News from bo, 1 March 2027", "wyn, 2 March 2027",
+      "Recorded: Full story", "Check news first", "Rang him.", "vi, 1 March 2027",
+    ]
+  })
+}
+
 test "a visitor who stands down sees only what a member does" {
   play(() => {
     ((ann, _), (vi, vi_id)) = (invited("ann"), invited("vi", :visitor))
