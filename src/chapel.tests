@@ -8,7 +8,7 @@ import ./managing
 import ./people { invited }
 import ./replies
 import ./requests { Thread }
-import ./shown { Version }
+import ./revisions { Version }
 import ./visiting
 
 // Ann writes the requests, Bo is another member, and Vi is the pastoral visitor.

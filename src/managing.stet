@@ -6,7 +6,7 @@ import ../share/consent { Consent }
 import ../share/words { Details, trimmed }
 import ./access { Viewer }
 import ./requests
-import ./shown { Version, is_what_it_made }
+import ./revisions { Version, is_what_it_made }
 import ./state { State, Story }
 
 pub data Editable { details: Details, consent: Consent }
@@ -44,8 +44,7 @@ export mutation change(
   // The person agreed to the old words, and not to these.
   if not story.reads_as(saved) {
     request.ask_again()
-    request.revision += 1
-    db.save_request(id, request)
+    _ = revisions.save_next(edit db, id, request)
     spec typed_story = story
     db.stories.put(id, Private(id, story))
 
@@ -71,9 +70,7 @@ export mutation close(user: User, edit db: State, edit tx: Tx, seen: Seen<Versio
 
   seen.check_unchanged(Version { id, revision: request.revision })
   request.is_closed = true
-  request.revision += 1
-  db.save_request(id, request)
-  Version { id, revision: request.revision }
+  revisions.save_next(edit db, id, request)
 }
 
 export mutation delete(user: User, edit db: State, edit tx: Tx, seen: Seen<Version>) {

@@ -16,9 +16,9 @@ import ./managing
 import ./namesakes
 import ./people { invited }
 import ./prayers
-import ./requests
 import ./replies
-import ./shown { Version }
+import ./requests
+import ./revisions { Version }
 import ./visiting
 
 with scenarios

@@ -4,10 +4,9 @@ import server/backend { Tx, User }
 import server/private_rows { Private }
 import ../share/consent { NewsRule }
 import ../share/words { ReplyKind, ReplyText }
-import ./access
 import ./access { Readers }
 import ./invariants { news_at }
-import ./shown { Version, is_what_it_made }
+import ./revisions { Version, is_what_it_made }
 import ./state { News, Reply, State }
 import ./sundays
 
@@ -49,19 +48,18 @@ export mutation add(
 
   if readers is :every_member { audience.check_unchanged(:every_member, message: now_public) }
 
-  request.revision += 1
+  number = request.revision + 1  // the revision that it brings the request to
   if kind is :news {
     if not request.is_current(viewer.today) { request.ask_again() }
-    if request.is_closed { request.reopened_by = request.revision }
+    if request.is_closed { request.reopened_by = number }
     request.is_closed = false
-    request.latest_news = News { number: request.revision, at: tx.now }
-    if request.news_rule is :check_first { db.holds.put((id, request.revision), :waiting) }
+    request.latest_news = News { number, at: tx.now }
+    if request.news_rule is :check_first { db.holds.put((id, number), :waiting) }
   }
 
   reply = Reply { author_id: user.id, kind, text, at: tx.now }
-  db.replies.insert((id, request.revision), Private(id, reply))
-  db.save_request(id, request)
-  Version { id, revision: request.revision }
+  db.replies.insert((id, number), Private(id, reply))
+  revisions.save_next(edit db, id, request)
 }
 
 const now_public =
@@ -111,7 +109,5 @@ export mutation remove(user: User, edit db: State, edit tx: Tx, id: Text, number
 
   // If the clock was once fast, what it goes back to may have a later date.
   if not was_current and request.is_current(viewer.today) { request.ask_again() }
-  request.revision += 1
-  db.save_request(id, request)
-  Version { id, revision: request.revision }
+  revisions.save_next(edit db, id, request)
 }

@@ -5,8 +5,9 @@ import server/backend { After, Now, Tx, User }
 import server/private_rows { Private }
 import ../share/words { Details, reads_as_a_name, trimmed }
 import ./access { Readers }
+import ./revisions { Version }
 import ./rules
-import ./shown { ShownReply, Summary, Version }
+import ./shown { ShownReply, Summary }
 import ./state { Request, State, Story }
 
 // Returns the request's id. That's random, since the gaps between counted ids would tell a member

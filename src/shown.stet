@@ -133,14 +133,3 @@ pub fn waiting_news(db: State, viewer: Viewer, id: Str) -> List<ShownReply> {
   waiting = db.holds.keys_in(:under(id)).filter(key => db.holds.get(key) == :waiting)
   waiting.filter_map(((_, number)) => reply(db, viewer, id, number))
 }
-
-// What a decision about a request is made on. If the revision has moved on, so has the request.
-pub data Version { id: Text, revision: Int }
-
-// A mutation on a request's screen returns the version that it made, or none if it changed nothing.
-// That's how the screen tells its own changes from other people's.
-pub spec fn is_what_it_made(made: Version?, id: Str, before: Request?, after: Request?) -> Bool {
-  (some(was), some(saved)) = (before, after) else return false
-  version = made else return saved.revision == was.revision
-  version.id == id and version.revision == saved.revision and saved.revision == was.revision + 1
-}

@@ -119,13 +119,6 @@ pub type State {
 
 pub State is store.Tables
 
-// Saves a request whose consent may have changed. Words for Sunday go with the "Full story" that
-// they were agreed under, so that a later one can't bring them back.
-pub fn State.save_request(edit self, id: Str, take request: Request) {
-  if request.consent is not :full_story { @sunday_words.remove(id) }
-  @requests.put(id, request)
-}
-
 pub const database = saved_state.Database<State>.new()
 
 // Users sign in with an email address that they've shown is theirs. Their session is in a cookie.

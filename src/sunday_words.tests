@@ -12,7 +12,7 @@ import ./chapel {
 import ./main { play }
 import ./managing
 import ./people { invited }
-import ./shown { Version }
+import ./revisions { Version }
 import ./visiting
 
 with scenarios

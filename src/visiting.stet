@@ -8,7 +8,7 @@ import ../share/words { Note, SundayWords, trimmed }
 import ./access { Viewer }
 import ./account
 import ./invariants { news_at }
-import ./shown { Version, is_what_it_made }
+import ./revisions { Version, is_what_it_made }
 import ./state { Decision, Detail, News, Request, State, Visit }
 import ./sundays
 
@@ -73,10 +73,8 @@ export mutation record_consent(
   }
 
   request.consent = answer
-  request.revision += 1
-  db.save_request(id, request)
   add_visit(edit db, id, Visit { visitor_id: user.id, at: tx.now, answer, note, detail })
-  Version { id, revision: request.revision }
+  revisions.save_next(edit db, id, request)
 }
 
 // This doesn't ask `takes_back`, or one slip there would change both the code and its claims.
@@ -226,11 +224,9 @@ export mutation set_sunday_words(
 
 // Also raises the revision, so that nothing is shared from a screen that hasn't shown the change.
 fn note_change(edit db: State, id: Str, visit: Visit) -> Version {
-  var request = db.requests.get(id) else panic("the visitor has just opened it")
-  request.revision += 1
-  db.requests.put(id, request)
+  request = db.requests.get(id) else panic("the visitor has just opened it")
   add_visit(edit db, id, visit)
-  Version { id, revision: request.revision }
+  revisions.save_next(edit db, id, request)
 }
 
 export mutation add_note(user: User, edit db: State, edit tx: Tx, id: Text, note: Note) {

@@ -2,7 +2,7 @@
 // any way that this screen didn't change it. `calls.deciding_on` won't do, since it forgets an old
 // change, and takes whatever comes with a save for the person's own.
 import calls { CallError, Seen }
-import ../../src/shown { Version }
+import ../../src/revisions { Version }
 
 // A request's screen has one of these. A change that it isn't told of counts as someone else's.
 pub helper watching(shown: Version) {
