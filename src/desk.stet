@@ -2,10 +2,9 @@
 import time
 import server/backend { Now, User }
 import ./access { Viewer }
-import ./shown { ShownReply, Summary }
+import ./shown { ShownReply, ShownVisit, Summary }
 import ./state { Request, State }
 import ./sundays { Day }
-import ./visiting { ShownVisit }
 
 // A request, with what a visitor needs in order to pick up the phone.
 pub data Errand {
@@ -130,7 +129,7 @@ fn errands_where(
   wanted.reversed().filter_map(((id, request)) => Errand {
     request: try shown.summary(db, visitor, id, request),
     contact: (access.contact(db, visitor, id) else "").trim(),
-    last_visit: visiting.shown_visits(db, visitor, id).first(),
+    last_visit: shown.visits(db, visitor, id).first(),
   })
 }
 

@@ -6,6 +6,7 @@ import ./chapel { agreed, ann_bo_and_vi, decide, post, record, reply, skip_days,
 import ./main { play }
 import ./managing
 import ./replies
+import ./visiting
 
 with scenarios
 

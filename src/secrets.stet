@@ -14,10 +14,10 @@ import ./namesakes { Namesakes }
 import ./prayers
 import ./requests { Thread }
 import ./rules
-import ./shown { Summary }
+import ./shown { ShownVisit, Summary }
 import ./state { Request, State, Story, Visit }
 import ./sundays
-import ./visiting { ShownVisit }
+import ./visiting
 
 // Every query that reads a request. Add a case for each new one.
 pub type Query =

@@ -1,14 +1,14 @@
 // A request as the page is given it. These types are kept apart from the saved ones, so that a
 // field that's saved is never sent by accident.
 import time
-import ../share/consent { Consent, Hold, NewsRule }
+import ../share/consent { Consent, Hold, NewsRule, Verdict }
 import ../share/standing { Standing }
 import ../share/words { ReplyKind }
 import ./access { Viewer }
 import ./account
 import ./invariants { news_at }
 import ./rules
-import ./state { Request, State }
+import ./state { Detail, Request, State }
 import ./sundays { Day }
 
 // For someone who may read the whole story.
@@ -132,4 +132,41 @@ pub fn replies(db: State, viewer: Viewer, id: Str) -> List<ShownReply> {
 pub fn waiting_news(db: State, viewer: Viewer, id: Str) -> List<ShownReply> {
   waiting = db.holds.keys_in(:under(id)).filter(key => db.holds.get(key) == :waiting)
   waiting.filter_map(((_, number)) => reply(db, viewer, id, number))
+}
+
+pub data ShownVisit {
+  key number: Int,
+  visitor: Text,
+  made_on: time.Date,
+  answer: Consent?,
+  note: Text,
+  detail: ShownDetail?,
+}
+
+pub type ShownDetail =
+  | news_rule(NewsRule)
+  | decision(verdict: Verdict, author: Text, written_on: time.Date)
+  | new_words
+  | no_words
+
+// The visitors' notes. The newest comes first.
+pub fn visits(db: State, viewer: Viewer, id: Str) -> List<ShownVisit> {
+  access.visits(db, viewer, id).map(((number, visit)) => ShownVisit {
+    number,
+    visitor: account.name_of(db, visit.visitor_id),
+    made_on: sundays.date_at(visit.at),
+    answer: visit.answer,
+    note: visit.note.trim(),
+    detail: visit.detail.map(detail => shown_detail(db, detail)),
+  })
+}
+
+fn shown_detail(db: State, detail: Detail) -> ShownDetail {
+  match detail {
+    :news_rule(rule) => :news_rule(rule)
+    :decision(it) =>
+      :decision(it.verdict, account.name_of(db, it.author_id), sundays.date_at(it.news.at))
+    :new_words => :new_words
+    :no_words => :no_words
+  }
 }

@@ -1,14 +1,13 @@
 // Recording what the person said, and the notes that visitors keep for one another.
 import calls { Seen }
-import time
 import server/backend { Now, Tx, User }
 import server/private_rows { Private }
 import ../share/consent { Consent, NewsRule, Verdict }
 import ../share/words { Note, SundayWords, trimmed }
 import ./access { Viewer }
-import ./account
 import ./invariants { news_at }
 import ./revisions { Version, is_what_it_made }
+import ./shown { ShownVisit }
 import ./state { Decision, Detail, News, Request, State, Visit }
 import ./sundays
 
@@ -239,44 +238,8 @@ fn add_visit(edit db: State, id: Str, visit: Visit) {
   db.visits.insert((id, db.visits.count_under(id)), Private(id, visit))
 }
 
-pub data ShownVisit {
-  key number: Int,
-  visitor: Text,
-  made_on: time.Date,
-  answer: Consent?,
-  note: Text,
-  detail: ShownDetail?,
-}
-
-pub type ShownDetail =
-  | news_rule(NewsRule)
-  | decision(verdict: Verdict, author: Text, written_on: time.Date)
-  | new_words
-  | no_words
-
 export query log(user: User, now: Now, db: State, id: Text) -> List<ShownVisit> {
   viewer = access.viewer(user, now)
   _ = access.request(db, viewer, id, :visit)
-  shown_visits(db, viewer, id)
-}
-
-pub fn shown_visits(db: State, viewer: Viewer, id: Str) -> List<ShownVisit> {
-  access.visits(db, viewer, id).map(((number, visit)) => ShownVisit {
-    number,
-    visitor: account.name_of(db, visit.visitor_id),
-    made_on: sundays.date_at(visit.at),
-    answer: visit.answer,
-    note: visit.note.trim(),
-    detail: visit.detail.map(detail => shown_detail(db, detail)),
-  })
-}
-
-fn shown_detail(db: State, detail: Detail) -> ShownDetail {
-  match detail {
-    :news_rule(rule) => :news_rule(rule)
-    :decision(it) =>
-      :decision(it.verdict, account.name_of(db, it.author_id), sundays.date_at(it.news.at))
-    :new_words => :new_words
-    :no_words => :no_words
-  }
+  shown.visits(db, viewer, id)
 }

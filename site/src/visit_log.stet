@@ -1,6 +1,7 @@
 // The visitors' own record of a request: what the person said, and each call.
 import ../../share/dates
-import ../../src/visiting { ShownVisit }
+import ../../src/shown { ShownVisit }
+import ../../src/visiting
 
 pub view VisitLog(id: Text) {
   live visits = Server.visiting.log(id)
