@@ -1,4 +1,3 @@
-// Words that the person has agreed may be read on Sunday in place of their story.
 import calls { Edit, ExportCall, Seen }
 import tasks
 import test_tabs { css }
