@@ -6,14 +6,14 @@ import ../../share/words { Note }
 import ../../src/requests { Thread }
 import ../../src/visiting
 import ./layout { Field }
-import ./looks { second_look, watching }
+import ./looks { change_tracker, second_look }
 
-pub view ConsentForm(thread: Thread, watch: watching) {
+pub view ConsentForm(thread: Thread, changes: change_tracker) {
   // A reload or Back forgets what a tick was for. With this in the form's key, the tick isn't put
   // back, and the note is quoted.
   var opening = page.uuid()
 
-  live look = second_look(watch)
+  live look = second_look(changes)
   var is_full_story_ticked = false
   live name = thread.request.first_name
   live is_current = thread.request.standing.is_current()

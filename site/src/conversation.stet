@@ -4,24 +4,24 @@ import calls
 import icons { Icon }
 import page
 import widgets/dialog
-import ../../share/consent { Hold, NewsRule, Verdict }
+import ../../share/consent { Hold, Verdict }
 import ../../share/dates
 import ../../src/access { Readers }
 import ../../src/replies
 import ../../src/requests { Thread }
 import ../../src/shown { ShownReply, Summary }
 import ../../src/visiting
-import ./looks { second_look, watching }
+import ./looks { change_tracker, reply_promise, second_look }
 
-pub view Conversation(thread: Thread, watch: watching) {
-  live look = second_look(watch)
+pub view Conversation(thread: Thread, changes: change_tracker) {
+  live look = second_look(changes)
 
   <section class="stack">
     <h2>"News and encouragement"</h2>
     if thread.replies.is_empty() { <p class="muted">"Nobody has replied yet."</p> }
     <ol class="replies" tabindex="-1">
       for reply in thread.replies {
-        <ReplyRow id={thread.request.id} reply={reply} watch={watch}>
+        <ReplyRow id={thread.request.id} reply={reply} changes={changes}>
           if thread.may_visit and reply.kind is :news {
             <div class="row verdicts">
               if reply.hold is not none and thread.readers is :every_member {
@@ -37,7 +37,7 @@ pub view Conversation(thread: Thread, watch: watching) {
                 <VerdictButton
                   verdict={:keep_private}
                   news={reply}
-                  on.click={watch.add_own(
+                  on.click={changes.add_own(
                     await Server.visiting.keep_private(thread.request.id, reply.number)
                   )}
                 />
@@ -47,11 +47,11 @@ pub view Conversation(thread: Thread, watch: watching) {
         </ReplyRow>
       }
     </ol>
-    <ReplyForm request={thread.request} readers={thread.readers} watch={watch}/>
+    <ReplyForm request={thread.request} readers={thread.readers} changes={changes}/>
   </section>
 }
 
-view ReplyRow(id: Text, reply: ShownReply, watch: watching, children: view()) {
+view ReplyRow(id: Text, reply: ShownReply, changes: change_tracker, children: view()) {
   live is_news = reply.kind is :news
 
   action remove() {
@@ -64,7 +64,7 @@ view ReplyRow(id: Text, reply: ShownReply, watch: watching, children: view()) {
       accept: "Remove",
       is_destructive: true,
     ) {
-      watch.add_own(await Server.replies.remove(id, reply.number))
+      changes.add_own(await Server.replies.remove(id, reply.number))
     }
   }
 
@@ -121,52 +121,33 @@ view HoldBadge(hold: Hold) {
 const news_warning = "The four Sundays will be counted as if this news had never come, so the request may drop off. If it has been closed before, it may close again."
 
 // The two kinds have a button each, so that neither can be sent by default.
-view ReplyForm(request: Summary, readers: Readers, watch: watching) {
+view ReplyForm(request: Summary, readers: Readers, changes: change_tracker) {
   // After a reload or Back, the page can't tell whom any words were for. With this in the form's
   // key, they're quoted, and never put back ready to send.
   var opening = page.uuid()
 
-  // Words that were typed in private are sent as private, until a refusal has prompted a second
-  // look.
-  var has_private_words = false
-  live audience =
-    calls.deciding_on(if @has_private_words { Readers.writer_and_visitors } else { readers })
+  live promise = reply_promise(readers, request.news_rule)
 
-  // The same goes for words that were typed under the check, if they're sent as news.
-  var has_words_to_check = false
-  live promised = if @has_words_to_check { NewsRule.check_first } else { request.news_rule }
+  // This goes by the readers and not the revision, so that other people's replies stop nothing.
+  live audience = calls.deciding_on(@promise.readers)
 
   <form
     class="card"
     key={(request.id, @opening)}
     on.submit={
-      made = await Server.replies.add(request.id, @audience.seen, @promised, form) catch refusal {
-        is_check_lifted = refusal.code == "check_lifted"
-        if is_check_lifted { @has_words_to_check = false }
-        if (is_check_lifted or refusal.code == "changed_elsewhere") and readers is :every_member {
-          @has_private_words = false
-        }
-
+      made = await Server.replies.add(request.id, @audience.seen, @promise.news_rule, form) catch refusal {
+        @promise.note_refusal(refusal)
         fail refusal
       }
 
-      watch.add_own(made)
-      @has_private_words = false
-      @has_words_to_check = false
+      changes.add_own(made)
+      @promise.note_sent()
       form.reset()
     }
   >
     <label>
       "Your reply"
-      <textarea
-        name="text"
-        rows="3"
-        required
-        on.input={
-          if readers is :writer_and_visitors { @has_private_words = true }
-          if request.news_rule is :check_first { @has_words_to_check = true }
-        }
-      ></textarea>
+      <textarea name="text" rows="3" required on.input={@promise.note_typing()}></textarea>
     </label>
     <small id="readers" class="muted">{who_reads(readers, request)}</small>
     <div class="kinds">

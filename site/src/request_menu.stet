@@ -7,9 +7,10 @@ import widgets/menus
 import widgets/toasts
 import ../../src/managing
 import ../../src/requests { Thread }
-import ./looks { watching }
+import ./looks { change_tracker }
 
-pub view RequestMenu(thread: Thread, watch: watching) {
+pub view RequestMenu(thread: Thread, changes: change_tracker) {
+  // Neither action shares anything, so this will do, though it can miss a change (looks.stet).
   live decision = calls.deciding_on(thread.version)
 
   action close() {
@@ -18,7 +19,7 @@ pub view RequestMenu(thread: Thread, watch: watching) {
     detail =
       "It leaves the board and Sunday's list now. Its writer and the visitors can still read it."
     if await dialog.confirm("Close this request?", detail: detail, accept: "Close it") {
-      watch.add_own(await Server.managing.close(@decision.seen))
+      changes.add_own(await Server.managing.close(@decision.seen))
     }
   }
 

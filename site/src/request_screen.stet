@@ -19,7 +19,7 @@ view RequestScreen(id: Text) at "/requests/{id}" in Shell {
   live thread = await Server.requests.thread(id)
   live others = await Server.namesakes.of_request(id)
   live request = @thread.request
-  live watch = looks.watching(@thread.version)
+  live changes = looks.change_tracker(@thread.version)
 
   // A name in the title would stay in the browser's history after consent had been taken back.
   <title>"A prayer request"</title>
@@ -30,7 +30,7 @@ view RequestScreen(id: Text) at "/requests/{id}" in Shell {
           <h1>{@request.name}</h1>
           <p>"Posted by {@request.writer} on {dates.in_full(@request.posted_on)}"</p>
         </hgroup>
-        if @thread.may_manage { <RequestMenu thread={@thread} watch={@watch}/> }
+        if @thread.may_manage { <RequestMenu thread={@thread} changes={@changes}/> }
       </div>
       <p class="story">{@request.story}</p>
       if @request.sunday_words is some(words) {
@@ -55,11 +55,11 @@ view RequestScreen(id: Text) at "/requests/{id}" in Shell {
       </div>
     </article>
     <aside class="audience"><Audience request={@request}/></aside>
-    <div class="conversation"><Conversation thread={@thread} watch={@watch}/></div>
+    <div class="conversation"><Conversation thread={@thread} changes={@changes}/></div>
     if @thread.may_visit {
       <aside class="stack visitor-forms" aria-label="For visitors">
-        <ConsentForm thread={@thread} watch={@watch}/>
-        if @thread.readers is :every_member { <SundayWordsForm thread={@thread} watch={@watch}/> }
+        <ConsentForm thread={@thread} changes={@changes}/>
+        if @thread.readers is :every_member { <SundayWordsForm thread={@thread} changes={@changes}/> }
         <VisitLog id={id}/>
       </aside>
     }

@@ -4,14 +4,14 @@ import widgets/toasts
 import ../../share/words { SundayWords }
 import ../../src/requests { Thread }
 import ../../src/visiting
-import ./looks { second_look, watching }
+import ./looks { change_tracker, second_look }
 
-pub view SundayWordsForm(thread: Thread, watch: watching) {
+pub view SundayWordsForm(thread: Thread, changes: change_tracker) {
   // A reload or Back forgets which consent any words were typed under. With this in the form's key,
   // they're quoted, and never put back ready to save.
   var opening = page.uuid()
 
-  live look = second_look(watch)
+  live look = second_look(changes)
 
   fn save(words: SundayWords) {
     await @look.decide(seen => await Server.visiting.set_sunday_words(seen, words))
