@@ -1,18 +1,15 @@
 // Where a visitor records what the person said.
-import page
 import widgets/toasts
 import ../../share/consent { Consent, NewsRule }
 import ../../share/words { Note }
 import ../../src/requests { Thread }
 import ../../src/visiting
+import ./form_keys { one_time_key }
 import ./layout { Field }
 import ./looks { change_tracker, second_look }
 
 pub view ConsentForm(thread: Thread, changes: change_tracker) {
-  // A reload or Back forgets what a tick was for. With this in the form's key, the tick isn't put
-  // back, and the note is quoted.
-  var opening = page.uuid()
-
+  live form_key = one_time_key(thread.request.id)
   live look = second_look(changes)
   var is_full_story_ticked = false
   live name = thread.request.first_name
@@ -28,7 +25,7 @@ pub view ConsentForm(thread: Thread, changes: change_tracker) {
 
   <form
     class="card"
-    key={(thread.request.id, @opening)}
+    key={@form_key.value}
     on.submit={
       await record(form)
       form.reset()

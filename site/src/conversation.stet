@@ -2,7 +2,6 @@
 import avatar { Avatar }
 import calls
 import icons { Icon }
-import page
 import widgets/dialog
 import ../../share/consent { Hold, Verdict }
 import ../../share/dates
@@ -11,6 +10,7 @@ import ../../src/replies
 import ../../src/requests { Thread }
 import ../../src/shown { ShownReply, Summary }
 import ../../src/visiting
+import ./form_keys { one_time_key }
 import ./looks { change_tracker, reply_promise, second_look }
 
 pub view Conversation(thread: Thread, changes: change_tracker) {
@@ -122,10 +122,7 @@ const news_warning = "The four Sundays will be counted as if this news had never
 
 // The two kinds have a button each, so that neither can be sent by default.
 view ReplyForm(request: Summary, readers: Readers, changes: change_tracker) {
-  // After a reload or Back, the page can't tell whom any words were for. With this in the form's
-  // key, they're quoted, and never put back ready to send.
-  var opening = page.uuid()
-
+  live form_key = one_time_key(request.id)
   live promise = reply_promise(readers, request.news_rule)
 
   // This goes by the readers and not the revision, so that other people's replies stop nothing.
@@ -133,7 +130,7 @@ view ReplyForm(request: Summary, readers: Readers, changes: change_tracker) {
 
   <form
     class="card"
-    key={(request.id, @opening)}
+    key={@form_key.value}
     on.submit={
       made = await Server.replies.add(request.id, @audience.seen, @promise.news_rule, form) catch refusal {
         @promise.note_refusal(refusal)

@@ -17,7 +17,8 @@ view NewRequestScreen() at "/new" in Shell {
   </hgroup>
   <div class="with-aside">
     // A form that says `edits` can't be sent while the hint is loading, so this one's fields are
-    // read by their names.
+    // read by their names. Its key never changes, which tells Stet to put back what was typed after
+    // a reload or Back, even if the hint has changed.
     <form
       class="card"
       key={1}

@@ -1,16 +1,13 @@
 // Where a visitor records what the person would like read on Sunday.
-import page
 import widgets/toasts
 import ../../share/words { SundayWords }
 import ../../src/requests { Thread }
 import ../../src/visiting
+import ./form_keys { one_time_key }
 import ./looks { change_tracker, second_look }
 
 pub view SundayWordsForm(thread: Thread, changes: change_tracker) {
-  // A reload or Back forgets which consent any words were typed under. With this in the form's key,
-  // they're quoted, and never put back ready to save.
-  var opening = page.uuid()
-
+  live form_key = one_time_key(thread.request.id)
   live look = second_look(changes)
 
   fn save(words: SundayWords) {
@@ -19,7 +16,7 @@ pub view SundayWordsForm(thread: Thread, changes: change_tracker) {
 
   <form
     class="card"
-    key={(thread.request.id, @opening)}
+    key={@form_key.value}
     on.submit={
       // allow(unchecked-edit): `save` sends the version that the words are for.
       await save(form)
