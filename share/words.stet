@@ -8,7 +8,7 @@ pub type FirstName = Text
 
 // The same before it's saved, when it may have any kind of space round it.
 pub type TypedFirstName = Text
-  where is_one_name(trimmed(it)),
+  where is_one_name(trim_any_space(it)),
     "Enter just a first name, as one word. Write Mary Ann as Mary-Ann."
 
 pub type Surname = Text where it.char_count() <= 60, "Keep the surname to 60 characters."
@@ -51,8 +51,9 @@ pub fn reads_as_a_name(text: Str) -> Bool {
   has_a_letter
 }
 
-// Takes off every kind of space, including those with no width. `trim` only knows ASCII's.
-pub fn trimmed(text: Str) -> Str {
+// Takes off every kind of space, including those with no width, so use it before comparing or
+// saving a name, a story or words for Sunday. Stet's `trim` only knows ASCII's.
+pub fn trim_any_space(text: Str) -> Str {
   unicode.trim_where(text, it => it.is_space() or it is '\u{200b}' | '\u{2060}' | '\u{feff}')
 }
 

@@ -3,7 +3,7 @@ import calls { Edit, Seen }
 import server/backend { Now, Tx, User }
 import server/private_rows { Private }
 import ../share/consent { Consent }
-import ../share/words { Details, trimmed }
+import ../share/words { Details, trim_any_space }
 import ./access { Viewer }
 import ./requests
 import ./revisions { Version, is_what_it_made }
@@ -35,7 +35,7 @@ export mutation change(
   saved = access.story(db, viewer, id) else panic("they manage it")
   story = Story(details)
   if not story.has_name_of(saved) { _ = access.request(db, viewer, id, :rename) }
-  if trimmed(story.first_name) != trimmed(saved.first_name) {
+  if trim_any_space(story.first_name) != trim_any_space(saved.first_name) {
     requests.check_first_name(story.first_name)
   }
 

@@ -4,7 +4,7 @@ import time
 import server/backend { Now, User }
 import ../share/consent { Consent }
 import ../share/standing { Standing }
-import ../share/words { trimmed }
+import ../share/words { trim_any_space }
 import ./access { Viewer }
 import ./account
 import ./shown
@@ -91,10 +91,10 @@ spec fn is_namesake(db: State, viewer: Viewer, id: Str, first_name: Str, surname
 }
 
 spec fn is_alike(a: Str, b: Str) -> Bool {
-  trimmed(text_search.fold(a)) == trimmed(text_search.fold(b))
+  trim_any_space(text_search.fold(a)) == trim_any_space(text_search.fold(b))
 }
 
-spec fn is_blank(word: Str) -> Bool { trimmed(text_search.fold(word)).is_empty() }
+spec fn is_blank(word: Str) -> Bool { trim_any_space(text_search.fold(word)).is_empty() }
 
 spec fn is_its_own(db: State, told: Namesake) -> Bool {
   access.saved_story(db, told.id)?.full_name() == told.name
@@ -108,7 +108,7 @@ fn Name.new(first_name: Str, surname: Str) -> Name {
   Name { first: plain(first_name), last: plain(surname) }
 }
 
-fn plain(word: Str) -> Text { Text(trimmed(text_search.fold(word))) }
+fn plain(word: Str) -> Text { Text(trim_any_space(text_search.fold(word))) }
 
 fn Name.matches(self, other: Name) -> Bool {
   not @first.is_empty()

@@ -3,7 +3,7 @@ import calls
 import codec
 import server/backend { After, Now, Tx, User }
 import server/private_rows { Private }
-import ../share/words { Details, reads_as_a_name, trimmed }
+import ../share/words { Details, reads_as_a_name, trim_any_space }
 import ./access { Readers }
 import ./revisions { Version }
 import ./rules
@@ -20,17 +20,17 @@ data Posting { id: Text, details: Details }
 
 Posting is backend.Change {
   fn save(self, user: User, edit db: State, edit tx: Tx) -> Text {
-    claim succeeds == reads_as_a_name(trimmed(@details.first_name))
+    claim succeeds == reads_as_a_name(trim_any_space(@details.first_name))
 
     // The contact details don't get into the story, where members might read them.
     claim if succeeds {
       access.saved_story(db, result) is some(story)
-        and story.first_name == trimmed(@details.first_name)
-        and story.surname == trimmed(@details.surname)
-        and story.text == trimmed(@details.story)
+        and story.first_name == trim_any_space(@details.first_name)
+        and story.surname == trim_any_space(@details.surname)
+        and story.text == trim_any_space(@details.story)
     }
 
-    check_first_name(trimmed(@details.first_name))
+    check_first_name(trim_any_space(@details.first_name))
     db.requests.insert(@id, Request { writer_id: user.id, posted_at: tx.now })
     db.stories.insert(@id, Private(@id, Story(@details)))
     db.contacts.insert(@id, Private(@id, @details.contact))

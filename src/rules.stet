@@ -2,7 +2,7 @@
 // it was before the change and as it is after. A row is none before it's added and once it's gone.
 import server/private_rows { Private }
 import server/saved_state { Tx }
-import ../share/words { reads_as_a_name, trimmed }
+import ../share/words { reads_as_a_name, trim_any_space }
 import ./desk
 import ./roles
 import ./roles { Role }
@@ -151,12 +151,12 @@ pub fn consent_is_not_lost(before: State, after: State, tx: Tx) -> Bool {
 fn reads_the_same(before: State, after: State, id: Str) -> Bool {
   (some(old_row), some(new_row)) = (before.stories.get(id), after.stories.get(id)) else return true
   (some(was), some(story)) = (opened(id, old_row), opened(id, new_row)) else return true
-  has_the_same_name(was, story) and trimmed(was.text) == trimmed(story.text)
+  has_the_same_name(was, story) and trim_any_space(was.text) == trim_any_space(story.text)
 }
 
 fn has_the_same_name(was: Story, story: Story) -> Bool {
-  trimmed(was.first_name) == trimmed(story.first_name)
-    and trimmed(was.surname) == trimmed(story.surname)
+  trim_any_space(was.first_name) == trim_any_space(story.first_name)
+    and trim_any_space(was.surname) == trim_any_space(story.surname)
 }
 
 // One that an earlier release saved may stay, so that the rest of its request can be changed.
@@ -166,7 +166,7 @@ pub fn first_names_are_names(before: State, after: State) -> Bool {
     reads_as_a_name(story.first_name)
       or (old_row is some(row)
         and opened(id, row) is some(was)
-        and trimmed(was.first_name) == trimmed(story.first_name))
+        and trim_any_space(was.first_name) == trim_any_space(story.first_name))
   })
 }
 

@@ -6,7 +6,7 @@ import server/saved_state
 import server/store
 import ../share/consent { Consent, Hold, NewsRule, Verdict }
 import ../share/words {
-  Contact, FirstName, Note, ReplyKind, ReplyText, StoryText, SundayWords, Surname, trimmed,
+  Contact, FirstName, Note, ReplyKind, ReplyText, StoryText, SundayWords, Surname, trim_any_space,
 }
 import ./invariants
 import ./roles { Role }
@@ -61,19 +61,20 @@ pub data Story { first_name: FirstName, surname: Surname, text: StoryText }
 // Spaces round the words aren't shown, so they aren't saved, and don't make a story different.
 pub fn Story.new(details: words.Details) -> Story {
   Story {
-    first_name: trimmed(details.first_name),
-    surname: trimmed(details.surname),
-    text: trimmed(details.story),
+    first_name: trim_any_space(details.first_name),
+    surname: trim_any_space(details.surname),
+    text: trim_any_space(details.story),
   }
 }
 
 // An earlier release may have saved spaces round the words.
 pub fn Story.reads_as(self, other: Story) -> Bool {
-  @has_name_of(other) and trimmed(@text) == trimmed(other.text)
+  @has_name_of(other) and trim_any_space(@text) == trim_any_space(other.text)
 }
 
 pub fn Story.has_name_of(self, other: Story) -> Bool {
-  trimmed(@first_name) == trimmed(other.first_name) and trimmed(@surname) == trimmed(other.surname)
+  trim_any_space(@first_name) == trim_any_space(other.first_name)
+    and trim_any_space(@surname) == trim_any_space(other.surname)
 }
 
 pub fn Story.full_name(self) -> Text { Text("{@first_name.trim()} {@surname.trim()}".trim()) }

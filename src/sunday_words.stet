@@ -2,7 +2,7 @@
 import calls { Seen }
 import server/backend { User }
 import server/private_rows { Private }
-import ../share/words { SundayWords, trimmed }
+import ../share/words { SundayWords, trim_any_space }
 import ./access
 import ./notes
 import ./revisions { Version }
@@ -24,7 +24,7 @@ pub fn save(
   }
 
   revisions.check_before_sharing(seen, request)
-  agreed: SundayWords? = if words.is_blank() { none } else { trimmed(words) }
+  agreed: SundayWords? = if words.is_blank() { none } else { trim_any_space(words) }
   if agreed == access.sunday_words(db, viewer, id) { return none }
   if agreed is some(it) {
     db.sunday_words.put(id, Private(id, it))

@@ -4,7 +4,7 @@
 import calls { Seen }
 import server/backend { Now, Tx, User }
 import ../share/consent { Consent, NewsRule }
-import ../share/words { Note, SundayWords, trimmed }
+import ../share/words { Note, SundayWords, trim_any_space }
 import ./access
 import ./answers
 import ./decisions
@@ -128,7 +128,7 @@ export mutation set_sunday_words(
 
   claim if succeeds {
     access.saved_words(db, seen.value.id)
-      == if words.is_blank() { none } else { some(trimmed(words)) }
+      == if words.is_blank() { none } else { some(trim_any_space(words)) }
   }
 
   // It's for what the visitor saw, and leaves the consent and the Sundays alone.
