@@ -3,9 +3,9 @@ import calls { Edit, Seen }
 import server/backend { Now, Tx, User }
 import server/private_rows { Private }
 import ../share/consent { Consent }
-import ../share/words { Details, trim_any_space }
+import ../share/first_names
+import ../share/words { Details }
 import ./access { Viewer }
-import ./requests
 import ./revisions { Version, is_what_it_made }
 import ./state { State, Story }
 
@@ -34,11 +34,7 @@ export mutation change(
   details = typed.over(saved_details(db, viewer, id))
   saved = access.story(db, viewer, id) else panic("they manage it")
   story = Story(details)
-  if not story.has_name_of(saved) { _ = access.request(db, viewer, id, :rename) }
-  if trim_any_space(story.first_name) != trim_any_space(saved.first_name) {
-    requests.check_first_name(story.first_name)
-  }
-
+  check_any_new_name(db, viewer, id, saved, story)
   db.contacts.put(id, Private(id, details.contact))
 
   // The person agreed to the old words, and not to these.
@@ -53,6 +49,13 @@ export mutation change(
   }
 
   saved_details(db, viewer, id)
+}
+
+// A name that stays as it is isn't checked, so that the rest of its request can always be changed.
+fn check_any_new_name(db: State, viewer: Viewer, id: Str, saved: Story, typed: Story) {
+  if typed.has_name_of(saved) { return }
+  _ = access.request(db, viewer, id, :rename)
+  if not typed.has_first_name_of(saved) { first_names.check_new(typed.first_name) }
 }
 
 export mutation close(user: User, edit db: State, edit tx: Tx, seen: Seen<Version>) -> Version {

@@ -1,9 +1,9 @@
 // Posting a request, and reading one.
-import calls
 import codec
 import server/backend { After, Now, Tx, User }
 import server/private_rows { Private }
-import ../share/words { Details, reads_as_a_name, trim_any_space }
+import ../share/first_names { has_a_letter_and_no_filler }
+import ../share/words { Details, trim_any_space }
 import ./access { Readers }
 import ./revisions { Version }
 import ./rules
@@ -20,7 +20,7 @@ data Posting { id: Text, details: Details }
 
 Posting is backend.Change {
   fn save(self, user: User, edit db: State, edit tx: Tx) -> Text {
-    claim succeeds == reads_as_a_name(trim_any_space(@details.first_name))
+    claim succeeds == has_a_letter_and_no_filler(trim_any_space(@details.first_name))
 
     // The contact details don't get into the story, where members might read them.
     claim if succeeds {
@@ -30,17 +30,11 @@ Posting is backend.Change {
         and story.text == trim_any_space(@details.story)
     }
 
-    check_first_name(trim_any_space(@details.first_name))
+    first_names.check_new(trim_any_space(@details.first_name))
     db.requests.insert(@id, Request { writer_id: user.id, posted_at: tx.now })
     db.stories.insert(@id, Private(@id, Story(@details)))
     db.contacts.insert(@id, Private(@id, @details.contact))
     @id
-  }
-}
-
-pub fn check_first_name(name: Str) {
-  if not reads_as_a_name(name) {
-    fail calls.invalid("Enter just a first name, in letters and as one word.", field: "first_name")
   }
 }
 

@@ -2,9 +2,9 @@
 // it was before the change and as it is after. A row is none before it's added and once it's gone.
 import server/private_rows { Private }
 import server/saved_state { Tx }
-import ../share/words { reads_as_a_name, trim_any_space }
+import ../share/first_names { has_a_letter_and_no_filler }
+import ../share/words { trim_any_space }
 import ./desk
-import ./roles
 import ./roles { Role }
 import ./state { Detail, News, Request, State, Story, Visit }
 import ./sundays
@@ -163,7 +163,7 @@ fn has_the_same_name(was: Story, story: Story) -> Bool {
 pub fn first_names_are_names(before: State, after: State) -> Bool {
   after.stories.all_changes(before.stories, (id, old_row, new_row) => {
     story = opened(id, new_row else return true) else return true
-    reads_as_a_name(story.first_name)
+    has_a_letter_and_no_filler(story.first_name)
       or (old_row is some(row)
         and opened(id, row) is some(was)
         and trim_any_space(was.first_name) == trim_any_space(story.first_name))

@@ -5,8 +5,9 @@ import server/private_rows { Private }
 import server/saved_state
 import server/store
 import ../share/consent { Consent, Hold, NewsRule, Verdict }
+import ../share/first_names { SavedFirstName }
 import ../share/words {
-  Contact, FirstName, Note, ReplyKind, ReplyText, StoryText, SundayWords, Surname, trim_any_space,
+  Contact, Note, ReplyKind, ReplyText, StoryText, SundayWords, Surname, trim_any_space,
 }
 import ./invariants
 import ./roles { Role }
@@ -56,7 +57,7 @@ pub fn Request.ask_again(edit self) {
 }
 
 // All that the person concerned is asked about.
-pub data Story { first_name: FirstName, surname: Surname, text: StoryText }
+pub data Story { first_name: SavedFirstName, surname: Surname, text: StoryText }
 
 // Spaces round the words aren't shown, so they aren't saved, and don't make a story different.
 pub fn Story.new(details: words.Details) -> Story {
@@ -73,8 +74,11 @@ pub fn Story.reads_as(self, other: Story) -> Bool {
 }
 
 pub fn Story.has_name_of(self, other: Story) -> Bool {
+  @has_first_name_of(other) and trim_any_space(@surname) == trim_any_space(other.surname)
+}
+
+pub fn Story.has_first_name_of(self, other: Story) -> Bool {
   trim_any_space(@first_name) == trim_any_space(other.first_name)
-    and trim_any_space(@surname) == trim_any_space(other.surname)
 }
 
 pub fn Story.full_name(self) -> Text { Text("{@first_name.trim()} {@surname.trim()}".trim()) }
