@@ -1,5 +1,6 @@
 // What every change to the saved data must keep to. `State.rules` runs each of these on the data as
 // it was before the change and as it is after. A row is none before it's added and once it's gone.
+// That list, this file and state.tests have the same subjects in the same order.
 import server/private_rows { Private }
 import server/saved_state { Tx }
 import ../share/first_names { has_a_letter_and_no_filler }
@@ -9,9 +10,16 @@ import ./roles { Role }
 import ./state { Detail, News, Request, State, Story, Visit }
 import ./sundays
 
+// ## The names on accounts
+
+pub fn only_staff_name_others(before: State, after: State, tx: Tx) -> Bool {
+  after.names.all_changes(before.names, (member_id, _, _) => member_id == tx.user_id)
+    or tx.role >= Role.visitor.rank()
+}
+
 // Whoever could change their name could write under another's. A visitor may still correct or
 // withdraw an invitation that hasn't been accepted.
-pub fn only_stewards_rename(before: State, after: State, tx: Tx) -> Bool {
+pub fn only_stewards_rename_accounts(before: State, after: State, tx: Tx) -> Bool {
   after.names.all_changes(before.names, (member_id, old_name, new_name) => {
     if old_name is none or tx.role >= Role.steward.rank() { return true }
     member = tx.members.get(member_id)
@@ -20,14 +28,7 @@ pub fn only_stewards_rename(before: State, after: State, tx: Tx) -> Bool {
   })
 }
 
-pub fn requests_are_signed(before: State, after: State, tx: Tx) -> Bool {
-  after.requests.all_changes(before.requests, (_, old_request, new_request) => {
-    request = new_request else return true
-    previous =
-      old_request else return request.writer_id == tx.user_id and request.posted_at == tx.now
-    request.writer_id == previous.writer_id and request.posted_at == previous.posted_at
-  })
-}
+// ## Consent
 
 // Anyone else can only cause a "yes" to be set aside, so that the person is asked again.
 pub fn only_visitors_record_consent(before: State, after: State, tx: Tx) -> Bool {
@@ -36,6 +37,16 @@ pub fn only_visitors_record_consent(before: State, after: State, tx: Tx) -> Bool
     was = old_request?.consent else :not_asked
     is_set_aside = was.is_shared() and request.consent is :not_asked
     roles.is_visitor(tx.role) or request.consent == was or is_set_aside
+  })
+}
+
+// So that nothing else that a visitor does can record an answer in passing.
+pub fn answers_are_noted(before: State, after: State, tx: Tx) -> Bool {
+  after.requests.all_changes(before.requests, (id, old_request, new_request) => {
+    request = new_request else return true
+    if request.consent is :not_asked or request.consent == old_request?.consent { return true }
+    (request.consent is :nothing or is_current(request, tx))
+      and new_note(before, after, id)?.answer == request.consent
   })
 }
 
@@ -56,80 +67,6 @@ pub fn only_visitors_move_a_nothing(before: State, after: State, tx: Tx) -> Bool
     (some(was), some(story)) = (opened(id, old_story), opened(id, new_story)) else return false
     has_the_same_name(was, story)
   })
-}
-
-// So that nothing else that a visitor does can record an answer in passing.
-pub fn answers_are_noted(before: State, after: State, tx: Tx) -> Bool {
-  after.requests.all_changes(before.requests, (id, old_request, new_request) => {
-    request = new_request else return true
-    if request.consent is :not_asked or request.consent == old_request?.consent { return true }
-    (request.consent is :nothing or is_current(request, tx))
-      and new_note(before, after, id)?.answer == request.consent
-  })
-}
-
-// The line that this change adds to a request's notes.
-fn new_note(before: State, after: State, id: Str) -> Visit? {
-  key = (Text(id), before.visits.count_under(id))
-  if before.visits.has(key) { return none }
-  opened(id, try after.visits.get(key))
-}
-
-// So the check outlasts a rewording, a closing and any other answer.
-pub fn only_visitors_set_the_check(before: State, after: State, tx: Tx) -> Bool {
-  after.requests.all_changes(before.requests, (id, old_request, new_request) => {
-    request = new_request else return true
-    if request.news_rule == (old_request?.news_rule else :straight_up) { return true }
-    roles.is_visitor(tx.role)
-      and is_open_to_all(request, tx)
-      and new_note(before, after, id) is some(note)
-      and note.answer == :full_story
-      and note.detail == :news_rule(request.news_rule)
-  })
-}
-
-// Anyone else can only cause them to go, along with the full story.
-pub fn only_visitors_record_words(before: State, after: State, tx: Tx) -> Bool {
-  after.sunday_words.all_changes(before.sunday_words, (id, _, new_words) => {
-    request = after.requests.get(id) else return new_words is none
-    if request.consent is not :full_story { return new_words is none }
-    roles.is_visitor(tx.role)
-      and is_open_to_all(request, tx)
-      and new_note(before, after, id)?.detail
-        == if new_words is none { Detail.no_words } else { Detail.new_words }
-  })
-}
-
-pub fn words_go_with_their_consent(before: State, after: State) -> Bool {
-  after.requests.all_changes(before.requests, (id, _, _) => {
-    not has_stray_words(after, id) or has_stray_words(before, id)
-  })
-}
-
-fn has_stray_words(db: State, id: Str) -> Bool {
-  db.sunday_words.has(id) and db.requests.get(id)?.consent != :full_story
-}
-
-// A "yes" is refused unless the revision is the one that the visitor saw, so it mustn't stand
-// still.
-pub fn changes_raise_the_revision(before: State, after: State) -> Bool {
-  after.requests.all_changes(before.requests, (id, _, _) => is_revised(before, after, id))
-    and after.stories.all_changes(before.stories, (id, _, _) => is_revised(before, after, id))
-    and after.sunday_words.all_changes(
-      before.sunday_words,
-      (id, _, _) => is_revised(before, after, id),
-    )
-    and after.holds.all_changes(before.holds, ((id, _), _, _) => is_revised(before, after, id))
-    and after.replies.all_changes(before.replies, ((id, number), old_reply, _) => {
-      is_revised(before, after, id)
-        and (old_reply is not none or number > (before.requests.get(id)?.revision else 0))
-    })
-}
-
-fn is_revised(before: State, after: State, id: Str) -> Bool {
-  (some(previous), some(request)) =
-    (before.requests.get(id), after.requests.get(id)) else return true
-  request.revision > previous.revision
 }
 
 pub fn new_words_are_not_shared(before: State, after: State) -> Bool {
@@ -157,6 +94,17 @@ fn reads_the_same(before: State, after: State, id: Str) -> Bool {
 fn has_the_same_name(was: Story, story: Story) -> Bool {
   trim_any_space(was.first_name) == trim_any_space(story.first_name)
     and trim_any_space(was.surname) == trim_any_space(story.surname)
+}
+
+// ## Posting, changing and deleting a request
+
+pub fn requests_are_signed(before: State, after: State, tx: Tx) -> Bool {
+  after.requests.all_changes(before.requests, (_, old_request, new_request) => {
+    request = new_request else return true
+    previous =
+      old_request else return request.writer_id == tx.user_id and request.posted_at == tx.now
+    request.writer_id == previous.writer_id and request.posted_at == previous.posted_at
+  })
 }
 
 // One that an earlier release saved may stay, so that the rest of its request can be changed.
@@ -202,7 +150,7 @@ fn has_its_story(db: State, id: Str) -> Bool {
   not db.requests.has(id) or (db.stories.get(id) is some(stored) and opened(id, stored) is not none)
 }
 
-pub fn nothing_is_left(before: State, after: State) -> Bool {
+pub fn deleting_leaves_nothing(before: State, after: State) -> Bool {
   after.requests.all_changes(before.requests, (id, _, new_request) => {
     if new_request is not none { return true }
     not after.stories.has(id)
@@ -215,19 +163,7 @@ pub fn nothing_is_left(before: State, after: State) -> Bool {
   })
 }
 
-pub fn notes_are_kept(before: State, after: State, tx: Tx) -> Bool {
-  after.visits.all_changes(before.visits, ((id, _), old_visit, new_visit) => {
-    if old_visit is not none { return not after.requests.has(id) }
-    visit = opened(id, new_visit else return true) else return false
-    roles.is_visitor(tx.role) and visit.visitor_id == tx.user_id and visit.at == tx.now
-  })
-}
-
-pub fn prayers_are_signed(before: State, after: State, tx: Tx) -> Bool {
-  after.prayers.all_changes(before.prayers, ((id, member_id), _, _) => {
-    member_id == tx.user_id or not after.requests.has(id)
-  })
-}
+// ## Replies and prayers
 
 // A reply is never edited. It goes if its author or a visitor removes it, or with its request.
 pub fn replies_are_signed(before: State, after: State, tx: Tx) -> Bool {
@@ -242,6 +178,113 @@ pub fn replies_are_signed(before: State, after: State, tx: Tx) -> Bool {
     reply.author_id == tx.user_id
       and reply.at == tx.now
       and (is_open_to_all(request, tx) or looks_after(request, tx))
+  })
+}
+
+pub fn prayers_are_signed(before: State, after: State, tx: Tx) -> Bool {
+  after.prayers.all_changes(before.prayers, ((id, member_id), _, _) => {
+    member_id == tx.user_id or not after.requests.has(id)
+  })
+}
+
+// ## The four Sundays
+
+// The Sundays are counted from the posting, whose date is fixed, or else from `latest_news`.
+pub fn only_news_restarts(before: State, after: State) -> Bool {
+  after.requests.all_changes(before.requests, (id, old_request, new_request) => {
+    request = new_request else return true
+    news = request.latest_news else return true
+    if old_request is some(previous) and previous.latest_news == news { return true }
+    stored = after.replies.get((id, news.number)) else return false
+    opened(id, stored) is some(reply) and reply.kind is :news and reply.at == news.at
+  })
+}
+
+pub fn news_restarts(before: State, after: State, tx: Tx) -> Bool {
+  after.replies.all_changes(before.replies, ((id, number), _, new_reply) => {
+    reply = opened(id, new_reply else return true) else return false
+    if reply.kind is not :news { return true }
+    (some(previous), some(request)) =
+      (before.requests.get(id), after.requests.get(id)) else return false
+    request.latest_news == News { number, at: tx.now }
+      and not request.is_closed
+      and (is_current(previous, tx) or not request.consent.is_shared())
+  })
+}
+
+// Whatever the counting does, nobody is taken off the list early by accident or by a stranger.
+pub fn nothing_drops_early(before: State, after: State, tx: Tx) -> Bool {
+  after.requests.all_changes(before.requests, (id, old_request, new_request) => {
+    (some(previous), some(request)) = (old_request, new_request) else return true
+    if not is_current(previous, tx) or is_current(request, tx) or request.is_closed { return true }
+    previous.latest_news is some(news) and not after.replies.has((id, news.number))
+  })
+}
+
+// Removing news can end a request with no last week in which to call, or put its last Sunday long
+// ago. The visitor still has to hear that it has gone.
+pub fn nothing_slips_away(before: State, after: State, tx: Tx) -> Bool {
+  after.requests.all_changes(before.requests, (_, old_request, new_request) => {
+    (some(previous), some(request)) = (old_request, new_request) else return true
+    not is_current_or_just_dropped(previous, tx)
+      or is_current_or_just_dropped(request, tx)
+      or request.is_closed
+  })
+}
+
+fn is_current_or_just_dropped(request: Request, tx: Tx) -> Bool {
+  is_current(request, tx) or desk.has_just_dropped(request, sundays.day_of(tx.now))
+}
+
+// ## Closing and coming back
+
+pub fn only_news_reopens(before: State, after: State) -> Bool {
+  after.requests.all_changes(before.requests, (id, old_request, new_request) => {
+    (some(previous), some(request)) = (old_request, new_request) else return true
+    if request.is_closed or not previous.is_closed { return true }
+    request.latest_news is some(news) and not before.replies.has((id, news.number))
+  })
+}
+
+// Replies are numbered in order, so the news since a closing is that from `reopened_by` on.
+pub fn closings_stand(before: State, after: State) -> Bool {
+  after.requests.all_changes(before.requests, (_, old_request, new_request) => {
+    request = new_request else return true
+    previous = old_request else return request.reopened_by is none
+    if previous.is_closed and not request.is_closed {
+      return request.latest_news is some(news) and request.reopened_by == news.number
+    }
+
+    has_new_news = request.latest_news is some(latest) and latest.number > previous.revision
+    request.reopened_by == previous.reopened_by
+      and (has_new_news or not is_open_without_news(request) or is_open_without_news(previous))
+  })
+}
+
+fn is_open_without_news(request: Request) -> Bool {
+  not request.is_closed and has_lost_its_news(request)
+}
+
+// However a request comes back, it isn't on the strength of a "yes" that may be months old.
+pub fn old_consent_is_not_revived(before: State, after: State, tx: Tx) -> Bool {
+  after.requests.all_changes(before.requests, (_, old_request, new_request) => {
+    (some(previous), some(request)) = (old_request, new_request) else return true
+    is_current(previous, tx) or not is_current(request, tx) or not request.consent.is_shared()
+  })
+}
+
+// ## Checking news first
+
+// So the check outlasts a rewording, a closing and any other answer.
+pub fn only_visitors_set_the_check(before: State, after: State, tx: Tx) -> Bool {
+  after.requests.all_changes(before.requests, (id, old_request, new_request) => {
+    request = new_request else return true
+    if request.news_rule == (old_request?.news_rule else :straight_up) { return true }
+    roles.is_visitor(tx.role)
+      and is_open_to_all(request, tx)
+      and new_note(before, after, id) is some(note)
+      and note.answer == :full_story
+      and note.detail == :news_rule(request.news_rule)
   })
 }
 
@@ -276,94 +319,65 @@ pub fn only_visitors_decide_on_news(before: State, after: State, tx: Tx) -> Bool
   })
 }
 
-// The Sundays are counted from the posting, whose date is fixed, or else from `latest_news`.
-pub fn only_news_restarts(before: State, after: State) -> Bool {
-  after.requests.all_changes(before.requests, (id, old_request, new_request) => {
-    request = new_request else return true
-    news = request.latest_news else return true
-    if old_request is some(previous) and previous.latest_news == news { return true }
-    stored = after.replies.get((id, news.number)) else return false
-    opened(id, stored) is some(reply) and reply.kind is :news and reply.at == news.at
+// ## Words for Sunday
+
+// Anyone else can only cause them to go, along with the full story.
+pub fn only_visitors_record_words(before: State, after: State, tx: Tx) -> Bool {
+  after.sunday_words.all_changes(before.sunday_words, (id, _, new_words) => {
+    request = after.requests.get(id) else return new_words is none
+    if request.consent is not :full_story { return new_words is none }
+    roles.is_visitor(tx.role)
+      and is_open_to_all(request, tx)
+      and new_note(before, after, id)?.detail
+        == if new_words is none { Detail.no_words } else { Detail.new_words }
   })
 }
 
-pub fn news_restarts(before: State, after: State, tx: Tx) -> Bool {
-  after.replies.all_changes(before.replies, ((id, number), _, new_reply) => {
-    reply = opened(id, new_reply else return true) else return false
-    if reply.kind is not :news { return true }
-    (some(previous), some(request)) =
-      (before.requests.get(id), after.requests.get(id)) else return false
-    request.latest_news == News { number, at: tx.now }
-      and not request.is_closed
-      and (is_current(previous, tx) or not request.consent.is_shared())
+pub fn words_go_with_their_consent(before: State, after: State) -> Bool {
+  after.requests.all_changes(before.requests, (id, _, _) => {
+    not has_stray_words(after, id) or has_stray_words(before, id)
   })
 }
 
-pub fn only_news_reopens(before: State, after: State) -> Bool {
-  after.requests.all_changes(before.requests, (id, old_request, new_request) => {
-    (some(previous), some(request)) = (old_request, new_request) else return true
-    if request.is_closed or not previous.is_closed { return true }
-    request.latest_news is some(news) and not before.replies.has((id, news.number))
+fn has_stray_words(db: State, id: Str) -> Bool {
+  db.sunday_words.has(id) and db.requests.get(id)?.consent != :full_story
+}
+
+// ## The visitors' notes
+
+pub fn notes_are_kept(before: State, after: State, tx: Tx) -> Bool {
+  after.visits.all_changes(before.visits, ((id, _), old_visit, new_visit) => {
+    if old_visit is not none { return not after.requests.has(id) }
+    visit = opened(id, new_visit else return true) else return false
+    roles.is_visitor(tx.role) and visit.visitor_id == tx.user_id and visit.at == tx.now
   })
 }
 
-// Replies are numbered in order, so the news since a closing is that from `reopened_by` on.
-pub fn closings_stand(before: State, after: State) -> Bool {
-  after.requests.all_changes(before.requests, (_, old_request, new_request) => {
-    request = new_request else return true
-    previous = old_request else return request.reopened_by is none
-    if previous.is_closed and not request.is_closed {
-      return request.latest_news is some(news) and request.reopened_by == news.number
-    }
+// ## Revisions
 
-    has_new_news = request.latest_news is some(latest) and latest.number > previous.revision
-    request.reopened_by == previous.reopened_by
-      and (has_new_news or not is_open_without_news(request) or is_open_without_news(previous))
-  })
+// A "yes" is refused unless the revision is the one that the visitor saw, so it mustn't stand
+// still.
+pub fn changes_raise_the_revision(before: State, after: State) -> Bool {
+  after.requests.all_changes(before.requests, (id, _, _) => is_revised(before, after, id))
+    and after.stories.all_changes(before.stories, (id, _, _) => is_revised(before, after, id))
+    and after.sunday_words.all_changes(
+      before.sunday_words,
+      (id, _, _) => is_revised(before, after, id),
+    )
+    and after.holds.all_changes(before.holds, ((id, _), _, _) => is_revised(before, after, id))
+    and after.replies.all_changes(before.replies, ((id, number), old_reply, _) => {
+      is_revised(before, after, id)
+        and (old_reply is not none or number > (before.requests.get(id)?.revision else 0))
+    })
 }
 
-fn is_open_without_news(request: Request) -> Bool {
-  not request.is_closed and has_lost_its_news(request)
+fn is_revised(before: State, after: State, id: Str) -> Bool {
+  (some(previous), some(request)) =
+    (before.requests.get(id), after.requests.get(id)) else return true
+  request.revision > previous.revision
 }
 
-// Whether it has been reopened, and all the news from then on has gone.
-fn has_lost_its_news(request: Request) -> Bool {
-  first = request.reopened_by else return false
-  latest = request.latest_news else return true
-  latest.number < first
-}
-
-// However a request comes back, it isn't on the strength of a "yes" that may be months old.
-pub fn old_consent_is_not_revived(before: State, after: State, tx: Tx) -> Bool {
-  after.requests.all_changes(before.requests, (_, old_request, new_request) => {
-    (some(previous), some(request)) = (old_request, new_request) else return true
-    is_current(previous, tx) or not is_current(request, tx) or not request.consent.is_shared()
-  })
-}
-
-// Whatever the counting does, nobody is taken off the list early by accident or by a stranger.
-pub fn nothing_drops_early(before: State, after: State, tx: Tx) -> Bool {
-  after.requests.all_changes(before.requests, (id, old_request, new_request) => {
-    (some(previous), some(request)) = (old_request, new_request) else return true
-    if not is_current(previous, tx) or is_current(request, tx) or request.is_closed { return true }
-    previous.latest_news is some(news) and not after.replies.has((id, news.number))
-  })
-}
-
-// Removing news can end a request with no last week in which to call, or put its last Sunday long
-// ago. The visitor still has to hear that it has gone.
-pub fn nothing_slips_away(before: State, after: State, tx: Tx) -> Bool {
-  after.requests.all_changes(before.requests, (_, old_request, new_request) => {
-    (some(previous), some(request)) = (old_request, new_request) else return true
-    not is_current_or_just_dropped(previous, tx)
-      or is_current_or_just_dropped(request, tx)
-      or request.is_closed
-  })
-}
-
-fn is_current_or_just_dropped(request: Request, tx: Tx) -> Bool {
-  is_current(request, tx) or desk.has_just_dropped(request, sundays.day_of(tx.now))
-}
+// ## Helpers for several subjects
 
 fn looks_after(request: Request, tx: Tx) -> Bool {
   request.writer_id == tx.user_id or roles.is_visitor(tx.role)
@@ -373,6 +387,20 @@ fn is_current(request: Request, tx: Tx) -> Bool { request.is_current(sundays.day
 
 fn is_open_to_all(request: Request, tx: Tx) -> Bool {
   request.consent is :full_story and is_current(request, tx)
+}
+
+// Whether it has been reopened, and all the news from then on has gone.
+fn has_lost_its_news(request: Request) -> Bool {
+  first = request.reopened_by else return false
+  latest = request.latest_news else return true
+  latest.number < first
+}
+
+// The line that this change adds to a request's notes.
+fn new_note(before: State, after: State, id: Str) -> Visit? {
+  key = (Text(id), before.visits.count_under(id))
+  if before.visits.has(key) { return none }
+  opened(id, try after.visits.get(key))
 }
 
 // Returns none if the row has been saved under another request than its own.

@@ -149,7 +149,7 @@ pub State is saved_state.Stored {
   fn rules(before: State, after: State, edit tx: saved_state.Tx) {
     // A new table won't compile until it's listed here, as a reminder to give it a rule.
     State {
-      names,
+      names: _,
       requests: _,
       stories: _,
       contacts: _,
@@ -160,167 +160,191 @@ pub State is saved_state.Stored {
       prayers: _,
     } = after
 
-    only_own_name = names.all_changes(before.names, (member_id, _, _) => member_id == tx.user_id)
+    // ## The names on accounts
+
     tx.guard_rule(
       "only a steward or a visitor can set someone else's name",
-      only_own_name or tx.role >= Role.visitor.rank(),
+      rules.only_staff_name_others(before, after, tx),
     )
 
-    tx.guard_rule("only a steward changes a name", rules.only_stewards_rename(before, after, tx))
-
-    kept_writers = tx.keeps_rule(
-      "a request keeps the name and the date that it was posted with",
-      rules.requests_are_signed(before, after, tx),
+    tx.guard_rule(
+      "only a steward changes a name",
+      rules.only_stewards_rename_accounts(before, after, tx),
     )
-    proved require kept_writers
 
-    kept_consent = tx.keeps_rule(
+    // ## Consent
+
+    only_visitors_record_consent = tx.keeps_rule(
       "only a pastoral visitor records consent",
       rules.only_visitors_record_consent(before, after, tx),
     )
-    proved require kept_consent
+    proved require only_visitors_record_consent
 
-    kept_nothing = tx.keeps_rule(
-      "only a pastoral visitor sets aside or erases a nothing",
-      rules.only_visitors_erase_a_nothing(before, after, tx),
-    )
-    proved require kept_nothing
-
-    kept_whose = tx.keeps_rule(
-      "only a pastoral visitor changes whose a nothing is",
-      rules.only_visitors_move_a_nothing(before, after, tx),
-    )
-    proved require kept_whose
-
-    kept_notes = tx.keeps_rule(
-      "only a visitor adds to the notes, in their own name, and nobody rewrites them",
-      rules.notes_are_kept(before, after, tx),
-    )
-    proved require kept_notes
-
-    kept_prayers = tx.keeps_rule(
-      "nobody prays in someone else's name",
-      rules.prayers_are_signed(before, after, tx),
-    )
-    proved require kept_prayers
-
-    kept_wording = tx.keeps_rule(
-      "nobody's story is shared in words that they weren't asked about",
-      rules.new_words_are_not_shared(before, after),
-    )
-    proved require kept_wording
-
-    kept_yes = tx.keeps_rule(
-      "a yes is only set aside for new words, or once the request has left the board",
-      rules.consent_is_not_lost(before, after, tx),
-    )
-    proved require kept_yes
-
-    kept_names = tx.keeps_rule(
-      "a new first name has a letter, and no blank filler",
-      rules.first_names_are_names(before, after),
-    )
-    proved require kept_names
-
-    kept_keepers = tx.keeps_rule(
-      "only its writer or a visitor changes, closes or deletes a request",
-      rules.only_its_keepers_change_a_request(before, after, tx),
-    )
-    proved require kept_keepers
-
-    kept_stories =
-      tx.keeps_rule("a request always has its story", rules.stories_are_kept(before, after))
-    proved require kept_stories
-
-    kept_tidy =
-      tx.keeps_rule("a deleted request leaves nothing behind", rules.nothing_is_left(before, after))
-    proved require kept_tidy
-
-    kept_replies = tx.keeps_rule(
-      "a reply is in its author's name, and on a story that they may read",
-      rules.replies_are_signed(before, after, tx),
-    )
-    proved require kept_replies
-
-    kept_sundays =
-      tx.keeps_rule("only news restarts the four Sundays", rules.only_news_restarts(before, after))
-    proved require kept_sundays
-
-    kept_news = tx.keeps_rule(
-      "news restarts the four Sundays, and a request that it brings back is asked about again",
-      rules.news_restarts(before, after, tx),
-    )
-    proved require kept_news
-
-    kept_on_board = tx.keeps_rule(
-      "a request only drops off early if it's closed or deleted, or its latest news is removed",
-      rules.nothing_drops_early(before, after, tx),
-    )
-    proved require kept_on_board
-
-    kept_in_sight = tx.keeps_rule(
-      "however a request drops off, it's kept on the visitor's desk",
-      rules.nothing_slips_away(before, after, tx),
-    )
-    proved require kept_in_sight
-
-    kept_closed =
-      tx.keeps_rule("only new news reopens a request", rules.only_news_reopens(before, after))
-    proved require kept_closed
-
-    kept_closing = tx.keeps_rule(
-      "a request that has been closed is open only while news since then is still there",
-      rules.closings_stand(before, after),
-    )
-    proved require kept_closing
-
-    kept_off_board = tx.keeps_rule(
-      "a request that has left the board isn't shared again without asking",
-      rules.old_consent_is_not_revived(before, after, tx),
-    )
-    proved require kept_off_board
-
-    kept_answers = tx.keeps_rule(
+    answers_are_noted = tx.keeps_rule(
       "an answer goes in the notes, and a yes is only recorded for a request that's current",
       rules.answers_are_noted(before, after, tx),
     )
-    proved require kept_answers
+    proved require answers_are_noted
 
-    kept_revisions = tx.keeps_rule(
-      "a change to a request, its story or its replies raises its revision",
-      rules.changes_raise_the_revision(before, after),
+    only_visitors_erase_a_nothing = tx.keeps_rule(
+      "only a pastoral visitor sets aside or erases a nothing",
+      rules.only_visitors_erase_a_nothing(before, after, tx),
     )
-    proved require kept_revisions
+    proved require only_visitors_erase_a_nothing
 
-    kept_check = tx.keeps_rule(
+    only_visitors_move_a_nothing = tx.keeps_rule(
+      "only a pastoral visitor changes whose a nothing is",
+      rules.only_visitors_move_a_nothing(before, after, tx),
+    )
+    proved require only_visitors_move_a_nothing
+
+    new_words_are_not_shared = tx.keeps_rule(
+      "nobody's story is shared in words that they weren't asked about",
+      rules.new_words_are_not_shared(before, after),
+    )
+    proved require new_words_are_not_shared
+
+    consent_is_not_lost = tx.keeps_rule(
+      "a yes is only set aside for new words, or once the request has left the board",
+      rules.consent_is_not_lost(before, after, tx),
+    )
+    proved require consent_is_not_lost
+
+    // ## Posting, changing and deleting a request
+
+    requests_are_signed = tx.keeps_rule(
+      "a request keeps the name and the date that it was posted with",
+      rules.requests_are_signed(before, after, tx),
+    )
+    proved require requests_are_signed
+
+    first_names_are_names = tx.keeps_rule(
+      "a new first name has a letter, and no blank filler",
+      rules.first_names_are_names(before, after),
+    )
+    proved require first_names_are_names
+
+    only_its_keepers_change_a_request = tx.keeps_rule(
+      "only its writer or a visitor changes, closes or deletes a request",
+      rules.only_its_keepers_change_a_request(before, after, tx),
+    )
+    proved require only_its_keepers_change_a_request
+
+    stories_are_kept =
+      tx.keeps_rule("a request always has its story", rules.stories_are_kept(before, after))
+    proved require stories_are_kept
+
+    deleting_leaves_nothing = tx.keeps_rule(
+      "a deleted request leaves nothing behind",
+      rules.deleting_leaves_nothing(before, after),
+    )
+    proved require deleting_leaves_nothing
+
+    // ## Replies and prayers
+
+    replies_are_signed = tx.keeps_rule(
+      "a reply is in its author's name, and on a story that they may read",
+      rules.replies_are_signed(before, after, tx),
+    )
+    proved require replies_are_signed
+
+    prayers_are_signed = tx.keeps_rule(
+      "nobody prays in someone else's name",
+      rules.prayers_are_signed(before, after, tx),
+    )
+    proved require prayers_are_signed
+
+    // ## The four Sundays
+
+    only_news_restarts =
+      tx.keeps_rule("only news restarts the four Sundays", rules.only_news_restarts(before, after))
+    proved require only_news_restarts
+
+    news_restarts = tx.keeps_rule(
+      "news restarts the four Sundays, and a request that it brings back is asked about again",
+      rules.news_restarts(before, after, tx),
+    )
+    proved require news_restarts
+
+    nothing_drops_early = tx.keeps_rule(
+      "a request only drops off early if it's closed or deleted, or its latest news is removed",
+      rules.nothing_drops_early(before, after, tx),
+    )
+    proved require nothing_drops_early
+
+    nothing_slips_away = tx.keeps_rule(
+      "however a request drops off, it's kept on the visitor's desk",
+      rules.nothing_slips_away(before, after, tx),
+    )
+    proved require nothing_slips_away
+
+    // ## Closing and coming back
+
+    only_news_reopens =
+      tx.keeps_rule("only new news reopens a request", rules.only_news_reopens(before, after))
+    proved require only_news_reopens
+
+    closings_stand = tx.keeps_rule(
+      "a request that has been closed is open only while news since then is still there",
+      rules.closings_stand(before, after),
+    )
+    proved require closings_stand
+
+    old_consent_is_not_revived = tx.keeps_rule(
+      "a request that has left the board isn't shared again without asking",
+      rules.old_consent_is_not_revived(before, after, tx),
+    )
+    proved require old_consent_is_not_revived
+
+    // ## Checking news first
+
+    only_visitors_set_the_check = tx.keeps_rule(
       "only a pastoral visitor sets or lifts the check, with a full story that goes in the notes",
       rules.only_visitors_set_the_check(before, after, tx),
     )
-    proved require kept_check
+    proved require only_visitors_set_the_check
 
-    kept_waiting = tx.keeps_rule(
+    checked_news_waits = tx.keeps_rule(
       "news waits just if it's written under the check",
       rules.checked_news_waits(before, after),
     )
-    proved require kept_waiting
+    proved require checked_news_waits
 
-    kept_holds = tx.keeps_rule(
+    only_visitors_decide_on_news = tx.keeps_rule(
       "only a pastoral visitor decides on news, a piece at a time, and that goes in the notes",
       rules.only_visitors_decide_on_news(before, after, tx),
     )
-    proved require kept_holds
+    proved require only_visitors_decide_on_news
 
-    kept_words = tx.keeps_rule(
+    // ## Words for Sunday
+
+    only_visitors_record_words = tx.keeps_rule(
       "only a pastoral visitor changes the words for Sunday, and that goes in the notes",
       rules.only_visitors_record_words(before, after, tx),
     )
-    proved require kept_words
+    proved require only_visitors_record_words
 
-    kept_agreed = tx.keeps_rule(
+    words_go_with_their_consent = tx.keeps_rule(
       "words for Sunday go with the full story that they were agreed under",
       rules.words_go_with_their_consent(before, after),
     )
-    proved require kept_agreed
+    proved require words_go_with_their_consent
+
+    // ## The visitors' notes
+
+    notes_are_kept = tx.keeps_rule(
+      "only a visitor adds to the notes, in their own name, and nobody rewrites them",
+      rules.notes_are_kept(before, after, tx),
+    )
+    proved require notes_are_kept
+
+    // ## Revisions
+
+    changes_raise_the_revision = tx.keeps_rule(
+      "a change to a request, its story or its replies raises its revision",
+      rules.changes_raise_the_revision(before, after),
+    )
+    proved require changes_raise_the_revision
   }
 
   // These run after every change too, and a new release won't start on rows that break them.

@@ -34,15 +34,6 @@ fn state_with_news() -> State {
 const earlier_news = News { number: 2, at: now - 24h * 10 }
 const last_news = News { number: 3, at: now - 24h }
 
-fn add_reply(edit db: State, number: Int, author_id: Str, kind: ReplyKind, at: Moment = now) {
-  db.replies.put(("tom", number), Private("tom", Reply { author_id, kind, text: "Hello", at }))
-  change(edit db, it => { it.revision = number })
-}
-
-fn count_from(edit db: State, news: News?) {
-  change(edit db, it => { it.latest_news = news })
-}
-
 // Vi is the visitor, Stu is the steward, and the rest are members.
 table role_of(user_id: Str) -> Role {
   "vi"  => :visitor
@@ -63,6 +54,60 @@ fn is_allowed(user_id: Str, before: State = sample_state(), make_edit: fn(edit S
   broken_rule(user_id, before: before, make_edit) is none
 }
 
+// ## Edits that several subjects use
+
+fn change(edit db: State, make_edit: fn(edit Request)) {
+  _ = db.requests.update("tom", request => {
+    request.revision += 1
+    make_edit(edit request)
+  })
+}
+
+fn set_consent(edit db: State, answer: Consent) {
+  change(edit db, it => { it.consent = answer })
+}
+
+fn record(edit db: State, answer: Consent) {
+  set_consent(edit db, answer)
+  write_note(edit db, Visit { ..visit, answer })
+}
+
+fn reword(edit db: State) {
+  db.stories.put("tom", Private("tom", Story { first_name: "Tom", surname: "", text: "Worse" }))
+  change(edit db, _ => {})
+}
+
+fn erase(edit db: State) {
+  db.requests.remove("tom")
+  db.stories.remove("tom")
+  db.replies.remove(("tom", 1))
+}
+
+fn add_reply(edit db: State, number: Int, author_id: Str, kind: ReplyKind, at: Moment = now) {
+  db.replies.put(("tom", number), Private("tom", Reply { author_id, kind, text: "Hello", at }))
+  change(edit db, it => { it.revision = number })
+}
+
+fn remove_reply(edit db: State, number: Int) {
+  db.replies.remove(("tom", number))
+  change(edit db, _ => {})
+}
+
+fn count_from(edit db: State, news: News?) {
+  change(edit db, it => { it.latest_news = news })
+}
+
+fn restart_with(edit db: State, kind: ReplyKind) {
+  add_reply(edit db, 2, "ann", kind)
+  count_from(edit db, News { number: 2, at: now })
+}
+
+const visit = Visit { visitor_id: "vi", at: now, answer: none, note: "Rang" }
+
+fn write_note(edit db: State, note: Visit) { db.visits.put(("tom", 0), Private("tom", note)) }
+
+// ## The names on accounts
+
 test "only a steward or a visitor can set someone else's name" {
   rule = "only a steward or a visitor can set someone else's name"
   expect is_allowed(each("ann", "vi", "stu"), db => db.names.put("ann", "Ann"))
@@ -78,31 +123,7 @@ test "only a steward changes a name" {
   expect broken_rule("ann", before: named, db => db.names.remove("ann")) == rule
 }
 
-test "a request keeps the name and the date that it was posted with" {
-  rule = "a request keeps the name and the date that it was posted with"
-  anns = Request { writer_id: "ann", posted_at: now }
-  postdated = Request { ..anns, posted_at: now + 1h }
-  expect is_allowed("ann", db => {
-    db.requests.put("new", anns)
-    db.stories.put("new", Private("new", Story { first_name: "Una", surname: "", text: "Ill" }))
-  })
-
-  expect broken_rule("bo", db => db.requests.put("new", anns)) == rule
-  expect broken_rule("ann", db => db.requests.put("new", postdated)) == rule
-  expect broken_rule("ann", db => db.requests.put("tom", anns)) == rule
-  expect broken_rule("vi", db => change(edit db, it => { it.writer_id = "bo" })) == rule
-}
-
-fn change(edit db: State, make_edit: fn(edit Request)) {
-  _ = db.requests.update("tom", request => {
-    request.revision += 1
-    make_edit(edit request)
-  })
-}
-
-fn set_consent(edit db: State, answer: Consent) {
-  change(edit db, it => { it.consent = answer })
-}
+// ## Consent
 
 const consent_rule = "only a pastoral visitor records consent"
 
@@ -115,9 +136,15 @@ test "only a pastoral visitor records consent" {
   expect broken_rule("ann", db => db.requests.put("new", ready_made)) == consent_rule
 }
 
-fn record(edit db: State, answer: Consent) {
-  set_consent(edit db, answer)
-  write_note(edit db, Visit { ..visit, answer })
+// The request has dropped off, so there's a reason to ask again.
+fn writer_changes(from: Consent, to: Consent) -> Text? {
+  broken_rule("ann", before: sample_state(from, days_ago: 30), db => set_consent(edit db, to))
+}
+
+test "anyone but a visitor can only set aside a yes" {
+  expect writer_changes(:full_story, :not_asked) is none
+  expect writer_changes(:nothing, :not_asked) == consent_rule
+  expect writer_changes(:first_name, :full_story) == consent_rule
 }
 
 test "an answer goes in the notes, and a yes is only recorded for a request that's current" {
@@ -136,41 +163,160 @@ test "an answer goes in the notes, and a yes is only recorded for a request that
   expect misnoted == rule
 }
 
-test "a change to a request, its story or its replies raises its revision" {
-  rule = "a change to a request, its story or its replies raises its revision"
-  what = each("request", "story", "new reply", "old reply")
-  unrevised = broken_rule("vi", db => {
-    match what {
-      "request" => change(edit db, it => { it.is_closed = true })
-      "story" => reword(edit db)
-      "new reply" => add_reply(edit db, 2, "vi", :encouragement)
-      else => remove_reply(edit db, 1)
+test "only a pastoral visitor sets aside or erases a nothing" {
+  refused = sample_state(:nothing, days_ago: each(1, 30))
+  expect is_allowed("vi", before: refused, db => erase(edit db))
+  expect broken_rule(each("ann", "bo", "stu"), before: refused, db => erase(edit db))
+    == "only a pastoral visitor sets aside or erases a nothing"
+}
+
+test "only a pastoral visitor changes whose a nothing is" {
+  (user_id, consent) = (each("ann", "vi", "bo", "stu"), each(Consent.nothing, :not_asked))
+  (first_name, surname) = each(("Una", ""), ("Tom", "Rees"), ("Tom ", " "))
+  broken = broken_rule(user_id, before: sample_state(consent, days_ago: each(1, 30)), db => {
+    db.stories.put("tom", Private("tom", Story { first_name, surname, text: "Worse" }))
+    change(edit db, _ => {})
+  })
+
+  expect (broken == "only a pastoral visitor changes whose a nothing is")
+    == (consent is :nothing and user_id != "vi" and first_name != "Tom ")
+}
+
+test "nobody's story is shared in words that they weren't asked about" {
+  shared = sample_state(each(:full_story, :first_name))
+  expect broken_rule(each("ann", "vi"), before: shared, db => reword(edit db))
+    == "nobody's story is shared in words that they weren't asked about"
+  expect is_allowed("ann", before: shared, db => {
+    reword(edit db)
+    set_consent(edit db, :not_asked)
+  })
+}
+
+test "a yes is only set aside for new words, or once the request has left the board" {
+  rule = "a yes is only set aside for new words, or once the request has left the board"
+  (user_id, shared) = (each("ann", "vi"), sample_state(each(:full_story, :first_name)))
+  expect broken_rule(user_id, before: shared, db => set_consent(edit db, :not_asked)) == rule
+
+  space = each(" ", "\n", "\u{a0}", "\u{200b}")
+  respaced = broken_rule(user_id, before: shared, db => {
+    db.stories.put("tom", Private("tom", Story {
+      first_name: "Tom ",
+      surname: space,
+      text: "Ill{space}",
+    }))
+
+    set_consent(edit db, :not_asked)
+  })
+
+  expect respaced == rule
+}
+
+// ## Posting, changing and deleting a request
+
+test "a request keeps the name and the date that it was posted with" {
+  rule = "a request keeps the name and the date that it was posted with"
+  anns = Request { writer_id: "ann", posted_at: now }
+  postdated = Request { ..anns, posted_at: now + 1h }
+  expect is_allowed("ann", db => {
+    db.requests.put("new", anns)
+    db.stories.put("new", Private("new", Story { first_name: "Una", surname: "", text: "Ill" }))
+  })
+
+  expect broken_rule("bo", db => db.requests.put("new", anns)) == rule
+  expect broken_rule("ann", db => db.requests.put("new", postdated)) == rule
+  expect broken_rule("ann", db => db.requests.put("tom", anns)) == rule
+  expect broken_rule("vi", db => change(edit db, it => { it.writer_id = "bo" })) == rule
+}
+
+table NamePart     | text: Str  | is_letter: Bool | is_filler: Bool {
+  plain            | "T"        | true            | false
+  accented         | "â"        | true            | false
+  hangul           | "민"       | true            | false
+  hyphen           | "-"        | false           | false
+  apostrophe       | "'"        | false           | false
+  curly_apostrophe | "’"        | false           | false
+  accent           | "\u{302}"  | false           | false
+  initial_filler   | "\u{115f}" | false           | true
+  medial_filler    | "\u{1160}" | false           | true
+  filler           | "\u{3164}" | false           | true
+  halfwidth_filler | "\u{ffa0}" | false           | true
+}
+
+type NameParts = List<NamePart> where 1 <= it.size <= 5
+
+test "a new first name has a letter, and no blank filler" (parts: NameParts) {
+  rule = "a new first name has a letter, and no blank filler"
+  story = Story { first_name: parts.map(it => Text(it.text)).join(""), surname: "", text: "Worse" }
+  is_a_name = parts.any(it => it.is_letter) and not parts.any(it => it.is_filler)
+  var saved = sample_state()
+  is_already_saved = each(false, true)
+  if is_already_saved {
+    saved.stories.put("tom", Private("tom", Story { ..story, text: "Ill" }))
+  }
+
+  broken = broken_rule("ann", before: saved, db => {
+    db.stories.put("tom", Private("tom", story))
+    change(edit db, _ => {})
+  })
+
+  expect if is_a_name or is_already_saved { broken is none } else { broken == rule }
+}
+
+test "only its writer or a visitor changes, closes or deletes a request" {
+  rule = "only its writer or a visitor changes, closes or deletes a request"
+  user_id = each("ann", "vi", "bo", "stu")
+  expected: Text? = if user_id is "ann" | "vi" { none } else { rule }
+  lapsed = sample_state(:full_story, days_ago: 30)
+  expect broken_rule(user_id, db => reword(edit db)) == expected
+  expect broken_rule(user_id, db => db.contacts.put("tom", Private("tom", "Ring"))) == expected
+  expect broken_rule(user_id, db => change(edit db, it => { it.is_closed = true })) == expected
+  expect broken_rule(user_id, before: lapsed, db => set_consent(edit db, :not_asked)) == expected
+  expect broken_rule(user_id, db => erase(edit db)) == expected
+}
+
+test "a request always has its story" {
+  (user_id, how) = (each("ann", "vi"), each("never saved", "removed", "misfiled"))
+  broken = broken_rule(user_id, db => {
+    story = Story { first_name: "Tom", surname: "", text: "Ill" }
+    match how {
+      "never saved" => db.requests.put("new", Request { writer_id: user_id, posted_at: now })
+      "removed" => db.stories.remove("tom")
+      else => db.stories.put("tom", Private("una", story))
     }
 
-    change(edit db, it => { it.revision = 1 })
+    change(edit db, _ => {})
   })
 
-  expect unrevised == rule
+  expect broken == "a request always has its story"
+}
 
-  // A reply can't be slipped in among the earlier ones, either.
-  slipped_in = broken_rule("vi", db => {
-    add_reply(edit db, 0, "vi", :encouragement)
-    change(edit db, it => { it.revision = 2 })
+test "a deleted request leaves nothing behind" {
+  var full = sample_state()
+  full.contacts.put("tom", Private("tom", "Ring"))
+  full.visits.put(("tom", 0), Private("tom", visit))
+  full.prayers.put(("tom", "bo"), 3)
+  full.sunday_words.put("tom", Private("tom", "Home"))
+  full.holds.put(("tom", 1), :waiting)
+  left_behind = each("story", "contact", "words", "reply", "hold", "note", "prayer", "nothing")
+  broken = broken_rule("ann", before: full, db => {
+    db.requests.remove("tom")
+    if left_behind != "story" { db.stories.remove("tom") }
+    if left_behind != "contact" { db.contacts.remove("tom") }
+    if left_behind != "words" { db.sunday_words.remove("tom") }
+    if left_behind != "reply" { db.replies.remove(("tom", 1)) }
+    if left_behind != "hold" { db.holds.remove(("tom", 1)) }
+    if left_behind != "note" { db.visits.remove(("tom", 0)) }
+    if left_behind != "prayer" { db.prayers.remove(("tom", "bo")) }
   })
 
-  expect slipped_in == rule
+  expect if left_behind == "nothing" {
+    broken is none
+  } else {
+    broken == "a deleted request leaves nothing behind"
+  }
 }
 
-// The request has dropped off, so there's a reason to ask again.
-fn writer_changes(from: Consent, to: Consent) -> Text? {
-  broken_rule("ann", before: sample_state(from, days_ago: 30), db => set_consent(edit db, to))
-}
-
-test "anyone else can only set aside a yes" {
-  expect writer_changes(:full_story, :not_asked) is none
-  expect writer_changes(:nothing, :not_asked) == consent_rule
-  expect writer_changes(:first_name, :full_story) == consent_rule
-}
+// ## Replies and prayers
 
 fn replying(user_id: Str, author_id: Str, before: State) -> Text? {
   broken_rule(user_id, before: before, db => add_reply(edit db, 2, author_id, :encouragement))
@@ -187,35 +333,33 @@ test "a reply is in its author's name, and on a story that they may read" {
   expect replying("bo", "bo", sample_state(:full_story, days_ago: 30)) == reply_rule
 }
 
-fn remove_reply(edit db: State, number: Int) {
-  db.replies.remove(("tom", number))
-  change(edit db, _ => {})
-}
-
 test "a reply is never edited, and only its author or a visitor removes it" {
   expect broken_rule("bo", db => add_reply(edit db, 1, "bo", :news)) == reply_rule
   expect is_allowed(each("bo", "vi"), db => remove_reply(edit db, 1))
   expect broken_rule(each("ann", "stu"), db => remove_reply(edit db, 1)) == reply_rule
 }
 
-fn restart_with(edit db: State, kind: ReplyKind) {
-  add_reply(edit db, 2, "ann", kind)
-  count_from(edit db, News { number: 2, at: now })
+test "nobody prays in someone else's name" {
+  expect is_allowed("ann", db => db.prayers.put(("tom", "ann"), 3))
+  expect broken_rule("vi", db => db.prayers.put(("tom", "ann"), 3))
+    == "nobody prays in someone else's name"
 }
 
-const news_rule =
+// ## The four Sundays
+
+const restart_rule =
   "news restarts the four Sundays, and a request that it brings back is asked about again"
 
 test "news restarts the four Sundays, and nothing else does" {
   expect is_allowed("ann", db => restart_with(edit db, :news))
   expect broken_rule("ann", db => restart_with(edit db, :encouragement))
     == "only news restarts the four Sundays"
-  expect broken_rule("ann", db => add_reply(edit db, 2, "ann", :news)) == news_rule
+  expect broken_rule("ann", db => add_reply(edit db, 2, "ann", :news)) == restart_rule
 }
 
 test "a request that news brings back is asked about again" {
   lapsed = sample_state(:full_story, days_ago: 30)
-  expect broken_rule("ann", before: lapsed, db => restart_with(edit db, :news)) == news_rule
+  expect broken_rule("ann", before: lapsed, db => restart_with(edit db, :news)) == restart_rule
   expect is_allowed("ann", before: lapsed, db => {
     restart_with(edit db, :news)
     set_consent(edit db, :not_asked)
@@ -246,6 +390,21 @@ test "news that has been removed doesn't count, and the news before it does" {
   expect is_allowed("bo", before: state_with_news(), db => remove_reply(edit db, 2))
 }
 
+test "a start checks the latest news of every request" {
+  var saved = state_with_news()
+  expect invariants.all_latest_news_is_right(saved)
+  match each("gone", "overlooked", "misdated", "past the revision") {
+    "gone" => saved.replies.remove(("tom", 3))
+    "overlooked" => count_from(edit saved, earlier_news)
+    "misdated" => count_from(edit saved, News { ..last_news, at: now })
+    else => change(edit saved, it => { it.revision = 2 })
+  }
+
+  expect not invariants.all_latest_news_is_right(saved)
+}
+
+const desk_rule = "however a request drops off, it's kept on the visitor's desk"
+
 test "however a request drops off, it's kept on the visitor's desk" {
   var old_story = sample_state(:full_story, days_ago: 60)
   add_reply(edit old_story, 2, "bo", :news, at: earlier_news.at)
@@ -262,7 +421,7 @@ test "however a request drops off, it's kept on the visitor's desk" {
   expect if is_kept { broken is none } else { broken == desk_rule }
 }
 
-const desk_rule = "however a request drops off, it's kept on the visitor's desk"
+// ## Closing and coming back
 
 fn reopen(edit db: State) {
   change(edit db, it => { it.is_closed = false })
@@ -284,7 +443,7 @@ test "only new news reopens a request, and then the person is asked again" {
   })
 
   was_shared = closed.requests.get("tom")?.consent == :full_story
-  expect if keeps_consent and was_shared { broken == news_rule } else { broken is none }
+  expect if keeps_consent and was_shared { broken == restart_rule } else { broken is none }
 }
 
 const closing_rule =
@@ -354,191 +513,6 @@ test "a request that has left the board isn't shared again without asking" {
   })
 
   expect broken == "a request that has left the board isn't shared again without asking"
-}
-
-test "a start checks the latest news of every request" {
-  var saved = state_with_news()
-  expect invariants.all_latest_news_is_right(saved)
-  match each("gone", "overlooked", "misdated", "past the revision") {
-    "gone" => saved.replies.remove(("tom", 3))
-    "overlooked" => count_from(edit saved, earlier_news)
-    "misdated" => count_from(edit saved, News { ..last_news, at: now })
-    else => change(edit saved, it => { it.revision = 2 })
-  }
-
-  expect not invariants.all_latest_news_is_right(saved)
-}
-
-fn reword(edit db: State) {
-  db.stories.put("tom", Private("tom", Story { first_name: "Tom", surname: "", text: "Worse" }))
-  change(edit db, _ => {})
-}
-
-test "nobody's story is shared in words that they weren't asked about" {
-  shared = sample_state(each(:full_story, :first_name))
-  expect broken_rule(each("ann", "vi"), before: shared, db => reword(edit db))
-    == "nobody's story is shared in words that they weren't asked about"
-  expect is_allowed("ann", before: shared, db => {
-    reword(edit db)
-    set_consent(edit db, :not_asked)
-  })
-}
-
-test "a yes is only set aside for new words, or once the request has left the board" {
-  rule = "a yes is only set aside for new words, or once the request has left the board"
-  (user_id, shared) = (each("ann", "vi"), sample_state(each(:full_story, :first_name)))
-  expect broken_rule(user_id, before: shared, db => set_consent(edit db, :not_asked)) == rule
-
-  space = each(" ", "\n", "\u{a0}", "\u{200b}")
-  respaced = broken_rule(user_id, before: shared, db => {
-    db.stories.put("tom", Private("tom", Story {
-      first_name: "Tom ",
-      surname: space,
-      text: "Ill{space}",
-    }))
-
-    set_consent(edit db, :not_asked)
-  })
-
-  expect respaced == rule
-}
-
-fn erase(edit db: State) {
-  db.requests.remove("tom")
-  db.stories.remove("tom")
-  db.replies.remove(("tom", 1))
-}
-
-test "only its writer or a visitor changes, closes or deletes a request" {
-  rule = "only its writer or a visitor changes, closes or deletes a request"
-  user_id = each("ann", "vi", "bo", "stu")
-  expected: Text? = if user_id is "ann" | "vi" { none } else { rule }
-  lapsed = sample_state(:full_story, days_ago: 30)
-  expect broken_rule(user_id, db => reword(edit db)) == expected
-  expect broken_rule(user_id, db => db.contacts.put("tom", Private("tom", "Ring"))) == expected
-  expect broken_rule(user_id, db => change(edit db, it => { it.is_closed = true })) == expected
-  expect broken_rule(user_id, before: lapsed, db => set_consent(edit db, :not_asked)) == expected
-  expect broken_rule(user_id, db => erase(edit db)) == expected
-}
-
-test "only a pastoral visitor sets aside or erases a nothing" {
-  refused = sample_state(:nothing, days_ago: each(1, 30))
-  expect is_allowed("vi", before: refused, db => erase(edit db))
-  expect broken_rule(each("ann", "bo", "stu"), before: refused, db => erase(edit db))
-    == "only a pastoral visitor sets aside or erases a nothing"
-}
-
-test "only a pastoral visitor changes whose a nothing is" {
-  (user_id, consent) = (each("ann", "vi", "bo", "stu"), each(Consent.nothing, :not_asked))
-  (first_name, surname) = each(("Una", ""), ("Tom", "Rees"), ("Tom ", " "))
-  broken = broken_rule(user_id, before: sample_state(consent, days_ago: each(1, 30)), db => {
-    db.stories.put("tom", Private("tom", Story { first_name, surname, text: "Worse" }))
-    change(edit db, _ => {})
-  })
-
-  expect (broken == "only a pastoral visitor changes whose a nothing is")
-    == (consent is :nothing and user_id != "vi" and first_name != "Tom ")
-}
-
-table NamePart     | text: Str  | is_letter: Bool | is_filler: Bool {
-  plain            | "T"        | true            | false
-  accented         | "â"        | true            | false
-  hangul           | "민"       | true            | false
-  hyphen           | "-"        | false           | false
-  apostrophe       | "'"        | false           | false
-  curly_apostrophe | "’"        | false           | false
-  accent           | "\u{302}"  | false           | false
-  initial_filler   | "\u{115f}" | false           | true
-  medial_filler    | "\u{1160}" | false           | true
-  filler           | "\u{3164}" | false           | true
-  halfwidth_filler | "\u{ffa0}" | false           | true
-}
-
-type NameParts = List<NamePart> where 1 <= it.size <= 5
-
-test "a new first name has a letter, and no blank filler" (parts: NameParts) {
-  rule = "a new first name has a letter, and no blank filler"
-  story = Story { first_name: parts.map(it => Text(it.text)).join(""), surname: "", text: "Worse" }
-  is_a_name = parts.any(it => it.is_letter) and not parts.any(it => it.is_filler)
-  var saved = sample_state()
-  is_already_saved = each(false, true)
-  if is_already_saved {
-    saved.stories.put("tom", Private("tom", Story { ..story, text: "Ill" }))
-  }
-
-  broken = broken_rule("ann", before: saved, db => {
-    db.stories.put("tom", Private("tom", story))
-    change(edit db, _ => {})
-  })
-
-  expect if is_a_name or is_already_saved { broken is none } else { broken == rule }
-}
-
-test "a request always has its story" {
-  (user_id, how) = (each("ann", "vi"), each("never saved", "removed", "misfiled"))
-  broken = broken_rule(user_id, db => {
-    story = Story { first_name: "Tom", surname: "", text: "Ill" }
-    match how {
-      "never saved" => db.requests.put("new", Request { writer_id: user_id, posted_at: now })
-      "removed" => db.stories.remove("tom")
-      else => db.stories.put("tom", Private("una", story))
-    }
-
-    change(edit db, _ => {})
-  })
-
-  expect broken == "a request always has its story"
-}
-
-const visit = Visit { visitor_id: "vi", at: now, answer: none, note: "Rang" }
-
-test "a deleted request leaves nothing behind" {
-  var full = sample_state()
-  full.contacts.put("tom", Private("tom", "Ring"))
-  full.visits.put(("tom", 0), Private("tom", visit))
-  full.prayers.put(("tom", "bo"), 3)
-  full.sunday_words.put("tom", Private("tom", "Home"))
-  full.holds.put(("tom", 1), :waiting)
-  left_behind = each("story", "contact", "words", "reply", "hold", "note", "prayer", "nothing")
-  broken = broken_rule("ann", before: full, db => {
-    db.requests.remove("tom")
-    if left_behind != "story" { db.stories.remove("tom") }
-    if left_behind != "contact" { db.contacts.remove("tom") }
-    if left_behind != "words" { db.sunday_words.remove("tom") }
-    if left_behind != "reply" { db.replies.remove(("tom", 1)) }
-    if left_behind != "hold" { db.holds.remove(("tom", 1)) }
-    if left_behind != "note" { db.visits.remove(("tom", 0)) }
-    if left_behind != "prayer" { db.prayers.remove(("tom", "bo")) }
-  })
-
-  expect if left_behind == "nothing" {
-    broken is none
-  } else {
-    broken == "a deleted request leaves nothing behind"
-  }
-}
-
-fn write_note(edit db: State, note: Visit) { db.visits.put(("tom", 0), Private("tom", note)) }
-
-test "only a visitor adds to the notes, in their own name, and nobody rewrites them" {
-  rule = "only a visitor adds to the notes, in their own name, and nobody rewrites them"
-  expect is_allowed("vi", db => write_note(edit db, visit))
-  other = each("ann", "stu")
-  expect broken_rule(other, db => write_note(edit db, Visit { ..visit, visitor_id: other })) == rule
-  expect broken_rule("vi", db => write_note(edit db, Visit { ..visit, visitor_id: other })) == rule
-  expect broken_rule("vi", db => write_note(edit db, Visit { ..visit, at: now - 24h })) == rule
-
-  var noted = sample_state()
-  write_note(edit noted, visit)
-  rewritten = Visit { ..visit, note: "Called in" }
-  expect broken_rule("vi", before: noted, db => db.visits.remove(("tom", 0))) == rule
-  expect broken_rule("vi", before: noted, db => write_note(edit db, rewritten)) == rule
-}
-
-test "nobody prays in someone else's name" {
-  expect is_allowed("ann", db => db.prayers.put(("tom", "ann"), 3))
-  expect broken_rule("vi", db => db.prayers.put(("tom", "ann"), 3))
-    == "nobody prays in someone else's name"
 }
 
 // ## Checking news first
@@ -640,20 +614,14 @@ test "a hold only changes as its line in the notes says, and is only lifted for 
   expect if is_right { broken is none } else { broken == hold_rule }
 }
 
-test "encouragement can't be held back, and a decision raises the revision" {
-  (number, is_revised) = each((1, true), (3, false))
+test "encouragement can't be held back" {
   broken = broken_rule("vi", before: state_with_news(), db => {
-    db.holds.put(("tom", number), :kept_private)
-    note_decision(edit db, number, :keep_private)
-    if is_revised {
-      change(edit db, _ => {})
-    }
+    set_hold(edit db, 1, :kept_private)
+    note_decision(edit db, 1, :keep_private)
   })
 
-  expect broken == if is_revised { hold_rule } else { revision_rule }
+  expect broken == hold_rule
 }
-
-const revision_rule = "a change to a request, its story or its replies raises its revision"
 
 // ## Words for Sunday
 
@@ -691,13 +659,6 @@ test "only a pastoral visitor changes the words for Sunday, and that goes in the
     before: worded,
     db => set_words(edit db, words),
   ) == rule
-
-  unrevised = broken_rule("vi", before: worded, db => {
-    record_words(edit db, words)
-    change(edit db, it => { it.revision = worded.requests.get("tom")?.revision else 0 })
-  })
-
-  expect unrevised == revision_rule
 }
 
 test "words for Sunday go with the full story that they were agreed under" {
@@ -710,4 +671,69 @@ test "words for Sunday go with the full story that they were agreed under" {
   })
 
   expect if are_kept { broken == rule } else { broken is none }
+}
+
+// ## The visitors' notes
+
+test "only a visitor adds to the notes, in their own name, and nobody rewrites them" {
+  rule = "only a visitor adds to the notes, in their own name, and nobody rewrites them"
+  expect is_allowed("vi", db => write_note(edit db, visit))
+  other = each("ann", "stu")
+  expect broken_rule(other, db => write_note(edit db, Visit { ..visit, visitor_id: other })) == rule
+  expect broken_rule("vi", db => write_note(edit db, Visit { ..visit, visitor_id: other })) == rule
+  expect broken_rule("vi", db => write_note(edit db, Visit { ..visit, at: now - 24h })) == rule
+
+  var noted = sample_state()
+  write_note(edit noted, visit)
+  rewritten = Visit { ..visit, note: "Called in" }
+  expect broken_rule("vi", before: noted, db => db.visits.remove(("tom", 0))) == rule
+  expect broken_rule("vi", before: noted, db => write_note(edit db, rewritten)) == rule
+}
+
+// ## Revisions
+
+const revision_rule = "a change to a request, its story or its replies raises its revision"
+
+test "a change to a request, its story or its replies raises its revision" {
+  what = each("request", "story", "new reply", "old reply")
+  unrevised = broken_rule("vi", db => {
+    match what {
+      "request" => change(edit db, it => { it.is_closed = true })
+      "story" => reword(edit db)
+      "new reply" => add_reply(edit db, 2, "vi", :encouragement)
+      else => remove_reply(edit db, 1)
+    }
+
+    change(edit db, it => { it.revision = 1 })
+  })
+
+  expect unrevised == revision_rule
+
+  // A reply can't be slipped in among the earlier ones, either.
+  slipped_in = broken_rule("vi", db => {
+    add_reply(edit db, 0, "vi", :encouragement)
+    change(edit db, it => { it.revision = 2 })
+  })
+
+  expect slipped_in == revision_rule
+}
+
+test "a decision on news raises the revision" {
+  unrevised = broken_rule("vi", before: state_with_news(), db => {
+    db.holds.put(("tom", 3), :kept_private)
+    note_decision(edit db, 3, :keep_private)
+  })
+
+  expect unrevised == revision_rule
+}
+
+test "a change to the words for Sunday raises the revision" {
+  words: Text? = each("Walking", none)
+  worded = state_with_words()
+  unrevised = broken_rule("vi", before: worded, db => {
+    record_words(edit db, words)
+    change(edit db, it => { it.revision = worded.requests.get("tom")?.revision else 0 })
+  })
+
+  expect unrevised == revision_rule
 }
