@@ -6,7 +6,7 @@ import server/private_rows
 import ../share/consent { Consent }
 import ../share/words { Contact, SundayWords }
 import ./invariants { news_at }
-import ./roles
+import ./roles { visitor_rank }
 import ./rules
 import ./state { News, Reply, Request, State, Story, Visit }
 import ./sundays { Day }
@@ -16,7 +16,7 @@ pub check Viewer { member_id: Text?, pub readonly is_visitor: Bool, pub readonly
 
 pub fn viewer(user: User, now: Moment) -> Viewer {
   // A steward outranks a visitor, but isn't one.
-  claim result.member_id == user.id and result.is_visitor == (user.role == 1)
+  claim result.member_id == user.id and result.is_visitor == (user.role == visitor_rank)
   claim result.today == sundays.day_of(now)
 
   Viewer { member_id: user.id, is_visitor: roles.is_visitor(user.role), today: sundays.day_of(now) }

@@ -11,8 +11,7 @@ import ./managing
 import ./prayers
 
 // This fails if a user can see or change what's another's, or use what's only for staff. It finds
-// each export by itself, so it covers any that's added later. If the app is meant to share
-// something, list that here.
+// each export by itself, so it covers any that's added later. The `:shared` ones are for everyone.
 test "each route keeps users apart" with scenarios {
   set_time_limit(5m)
   access_test.run(play, set_up_users, [
@@ -23,8 +22,8 @@ test "each route keeps users apart" with scenarios {
 }
 
 // The test above lets a `:shared` route send anything. This one plays a scene twice, changing only
-// a secret, and fails if any route then sends an outsider something different. Copy it for each
-// thing that your app hides, such as a private title or a bid.
+// a secret, and fails if any route then sends an outsider something different. privacy.tests does
+// the same for the secrets in a request.
 test "only staff can tell what a member's email address is" with scenarios {
   set_time_limit(5m)
   two_worlds.run(play, worlds => {
@@ -38,14 +37,14 @@ test "only staff can tell what a member's email address is" with scenarios {
   })
 }
 
-// List what a lower role may use after `except`, so that a route that's added later is refused too.
+// This names what a visitor may use, so that any export that's added later has to refuse them.
 const only_for_stewards = """
   /_calls/people/* except /_calls/people/list /_calls/people/invite /_calls/people/withdraw
   /_calls/people/set_disabled
   """
 
-// This is called for each of two users, on one server. If the test can't make an export work, it
-// prints a line to add here, and a release waits for that.
+// This is called for each of two users, on one server. It makes the calls that the test can't make
+// up for itself, since their inputs have to agree.
 fn set_up_users(name: Str) -> Customer {
   (user, signed_out, steward) = (joined(name), joined("old-{name}"), signed_in("steward"))
   expect signed_out.post("/_calls/sign_out", "").status() == 204

@@ -2,6 +2,7 @@
 import time
 import server/backend { Now, User }
 import ./access { Viewer }
+import ./roles { visitor_rank }
 import ./shown { ShownReply, ShownVisit, Summary }
 import ./state { Request, State }
 import ./sundays { Day }
@@ -57,7 +58,7 @@ pub fn has_just_dropped(request: Request, today: Day) -> Bool {
 
 export query errands(user: User, now: Now, db: State) -> Desk {
   spec today = sundays.day_of(now)
-  claim succeeds == (user.role == 1)
+  claim succeeds == (user.role == visitor_rank)
 
   // Nobody waits to be asked, or reaches their last week, without being on the visitor's list.
   claim if succeeds {

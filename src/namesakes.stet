@@ -79,8 +79,8 @@ export query of_request(user: User, now: Now, db: State, id: Text) -> Namesakes 
   first_few(found.filter(it => it.id != id))
 }
 
-// The ticket's rule again, for the claims. It shares no code with `Name`, so that one slip can't
-// change both.
+// Which requests the hint is for, as README.md says under "Which names match". This is for the
+// claims, and shares no code with `Name`, so that one slip can't change both.
 spec fn is_namesake(db: State, viewer: Viewer, id: Str, first_name: Str, surname: Str) -> Bool {
   db.requests.row(id) is some(request)
     and access.may_know_story(viewer, request)

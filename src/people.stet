@@ -8,12 +8,10 @@ import calls { Edit }
 import server/backend { After, Staff, Tx }
 import server/members
 import server/password_reset
-import ./account
 import ./account { UserName }
 import ./account_mail
-import ./roles
-import ./roles { Role }
-import ./state { database, State }
+import ./roles { Role, steward_rank }
+import ./state { State, database }
 
 // If the role went to whoever joined first, a stranger could take over a new server. If no steward
 // can sign in, a new ADMIN_EMAIL adds another, who can then disable the old ones.
@@ -101,8 +99,8 @@ export mutation set_disabled(
   id: Text,
   is_disabled: Bool,
 ) {
-  // A steward, whose rank is 5, may have had grave reasons.
-  claim if succeeds and not is_disabled { staff.role >= 5 }
+  // A steward may have had grave reasons.
+  claim if succeeds and not is_disabled { staff.role >= steward_rank }
 
   if is_disabled {
     members.disable(edit tx, id, members.as_staff(staff), database)

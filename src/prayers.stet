@@ -1,6 +1,7 @@
 // A member's quiet "I've prayed". It lasts until Sunday is over, and others only get a count.
 import server/backend { Now, Tx, User }
 import ./access
+import ./roles { visitor_rank }
 import ./state { State }
 import ./sundays
 
@@ -20,7 +21,7 @@ export query mine(user: User, now: Now, db: State) -> List<Text> {
   claim succeeds and every id in result {
     db.prayers.row((id, user.id)) is not none
       and db.requests.row(id) is some(request)
-      and (user.role == 1
+      and (user.role == visitor_rank
         or request.writer_id == user.id
         or (request.consent.is_shared() and access.is_in_time(request, today)))
   }

@@ -6,6 +6,7 @@ import ../share/first_names { has_a_letter_and_no_filler }
 import ../share/words { Details, trim_any_space }
 import ./access { Readers }
 import ./revisions { Version }
+import ./roles { visitor_rank }
 import ./rules
 import ./shown { ShownReply, Summary }
 import ./state { Request, State, Story }
@@ -64,7 +65,7 @@ export query thread(user: User, now: Now, db: State, id: Text) -> Thread {
     every told in result.replies {
       told.hold == db.holds.row((id, told.number))
         and (told.hold is none
-          or user.role == 1
+          or user.role == visitor_rank
           or db.requests.row(id)?.writer_id == user.id
           or (db.replies.row((id, told.number)) is some(stored)
             and rules.opened(id, stored)?.author_id == user.id))

@@ -12,6 +12,11 @@ pub table Role.rank(self) -> Int {
   :steward => 5
 }
 
+// The same ranks again, for the proofs alone, so that a slip in `rank` or `is_visitor` can't change
+// both the code and its claims.
+pub const visitor_rank = 1
+pub const steward_rank = 5
+
 pub fn with_rank(rank: Int) -> Role {
   Role.all.filter(role => role.rank() <= rank).max_by(role => role.rank()) else :member
 }

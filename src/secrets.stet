@@ -13,6 +13,7 @@ import ./managing { Editable }
 import ./namesakes { Namesakes }
 import ./prayers
 import ./requests { Thread }
+import ./roles { visitor_rank }
 import ./rules
 import ./shown { ShownVisit, Summary }
 import ./state { Request, State, Story, Visit }
@@ -68,9 +69,9 @@ fn answer(db: State, user: User, now: Now, query: Query) -> Answer {
   }
 }
 
-// A visitor's rank is 1. This doesn't ask access.stet, or one slip there would change both.
+// This doesn't ask access.stet, or one slip there would change both.
 fn is_outsider(user: User, request: Request) -> Bool {
-  user.role != 1 and user.id != request.writer_id
+  user.role != visitor_rank and user.id != request.writer_id
 }
 
 // Whatever the consent.
@@ -103,7 +104,7 @@ pub fn notes_are_hidden(
 ) -> ProofOnly<Bool> fails nothing {
   claim result
 
-  if user.role == 1 { return proof_only(true) }
+  if user.role == visitor_rank { return proof_only(true) }
   before = answer(db, user, now, query)
   db.visits.put(key, Private(key.0, other))
   after = answer(db, user, now, query)

@@ -11,6 +11,7 @@ import ./decisions
 import ./invariants { news_at }
 import ./notes
 import ./revisions { Version, is_what_it_made }
+import ./roles { visitor_rank }
 import ./shown { ShownVisit }
 import ./state { Request, State }
 import ./sunday_words
@@ -51,7 +52,7 @@ export mutation record_consent(
     found?.revision == seen.value.revision
   }
 
-  claim if user.role == 1 and says_less(answer, news_rule, found?.consent) {
+  claim if user.role == visitor_rank and says_less(answer, news_rule, found?.consent) {
     succeeds
       == (found is some(it) and (answer is :nothing or it.is_current(sundays.day_of(old tx.now))))
   }
@@ -102,7 +103,7 @@ export mutation keep_private(
   spec found = old db.requests.row(id)
   claim if succeeds { is_what_it_made(result, id, found, db.requests.row(id)) }
   claim succeeds
-    == (user.role == 1 and found is not none and news_at(old db, id, number) is not none)
+    == (user.role == visitor_rank and found is not none and news_at(old db, id, number) is not none)
   claim if succeeds { db.holds.row((id, number)) == :kept_private }
   claim if succeeds {
     found is some(was) and db.requests.row(id) == Request { ..was, revision: was.revision + 1 }
