@@ -1,13 +1,13 @@
-import calls { Edit, Seen }
+import calls { Edit }
 import server/access_test { Customer }
 import server/scenarios { anonymous }
 import server/two_worlds
 import ../share/consent { Verdict }
-import ./account { joined, signed_in }
+import ./account { signed_in }
 import ./chapel
 import ./main { play }
-import ./people { invited }
 import ./managing
+import ./people { account_id, invited }
 import ./prayers
 
 // This fails if a user can see or change what's another's, or use what's only for staff. It finds
@@ -27,7 +27,7 @@ test "each route keeps users apart" with scenarios {
 test "only staff can tell what a member's email address is" with scenarios {
   set_time_limit(5m)
   two_worlds.run(play, worlds => {
-    (steward, (bo, _)) = (signed_in("steward"), invited("bo"))
+    (steward, bo) = (signed_in("steward"), invited("bo"))
     _ = worlds.secretly_either(
       owner: steward,
       outsiders: [bo, anonymous()],
@@ -46,10 +46,9 @@ const only_for_stewards = """
 // This is called for each of two users, on one server. It makes the calls that the test can't make
 // up for itself, since their inputs have to agree.
 fn set_up_users(name: Str) -> Customer {
-  (user, signed_out, steward) = (joined(name), joined("old-{name}"), signed_in("steward"))
+  (user, signed_out, steward) = (invited(name), invited("old-{name}"), signed_in("steward"))
   expect signed_out.post("/_calls/sign_out", "").status() == 204
-  ((visitor, _), (leaver, leaver_id)) =
-    (invited("visitor-{name}", :visitor), invited("left-{name}", :visitor))
+  (visitor, leaver) = (invited("visitor-{name}", :visitor), invited("left-{name}", :visitor))
   id = chapel.post(user, name)
   chapel.record(visitor, id, :full_story, news_rule: :check_first)
   chapel.reply(user, id, :news, "News from {name}")
@@ -61,13 +60,15 @@ fn set_up_users(name: Str) -> Customer {
   details = chapel.about(name)
   _ = user.send(Server.managing.change(id, Edit.of(details, details)))
   spare = chapel.post(user, name)
-  _ = user.send(Server.managing.close(Seen.of(chapel.thread(user, spare).version)))
-  user.send(Server.managing.delete(Seen.of(chapel.thread(user, spare).version)))
+  chapel.close_request(user, spare)
+  chapel.delete_request(user, spare)
   Customer {
     people: [user],
     staff: [copy steward, copy visitor],  // They may see every user's data.
     staff_only: ["/_calls/people/*", "/_calls/visiting/*", "/_calls/desk/*"],
     refused: [(signed_out, "/_calls/account/me"), (visitor, only_for_stewards)],
-    leavers: [(leaver, steward.new_call(Server.people.set_disabled(leaver_id, true)))],
+    leavers: [
+      (leaver, steward.new_call(Server.people.set_disabled(account_id("left-{name}"), true))),
+    ],
   }
 }

@@ -2,12 +2,12 @@ import test_tabs { css }
 import server/scenarios { anonymous, becomes_true, wait }
 import ./account { signed_in }
 import ./chapel {
-  Reopening, agreed, ann_bo_and_vi, close_request, post, record, reopened, reply, reword, skip_days,
-  thread, tick,
+  Reopening, agreed, ann_bo_and_vi, change_request, close_request, post, record, reopened, reply,
+  skip_days, thread, tick,
 }
 import ./desk
 import ./main { play }
-import ./people { invited }
+import ./people { account_id, invited }
 import ./revisions { changed_meanwhile }
 import ./visiting
 
@@ -104,9 +104,9 @@ test "when the visitor records a change of mind, the story leaves a member's ope
 
 test "a visitor who stands down sees only what a member does" {
   play(() => {
-    ((ann, _), (vi, vi_id)) = (invited("ann"), invited("vi", :visitor))
+    (ann, vi) = (invited("ann"), invited("vi", :visitor))
     tom = agreed(ann, vi, "Tom", :nothing)
-    signed_in("steward").send(Server.people.set_role(vi_id, :member))
+    signed_in("steward").send(Server.people.set_role(account_id("vi"), :member))
     expect thread(vi, tom) fails e and e.kind is :not_found
   })
 }
@@ -156,7 +156,7 @@ test "a reload doesn't turn a yes to the old words into a yes to the new" with t
     tab = vi.open_tab("/requests/{tom}")
     tick(tab, :full_story)
     tab.type(note_field, "Rang him at home.")
-    reword(ann, tom, "Has cancer.")
+    change_request(ann, tom, story: "Has cancer.")
     tab.reload()
     expect not tab.is_checked("Full story") and tab.screen().contains("Rang him at home.")
     tab.click("Record their answer")
@@ -180,7 +180,7 @@ test "however the screen is opened again, no answer is ticked, and the note can 
     first_tab = vi.open_tab("/requests/{tom}")
     tick(first_tab, answer)
     first_tab.type(note_field, "Rang him at home.")
-    if change == "story" { reword(ann, tom, "Has cancer.") }
+    if change == "story" { change_request(ann, tom, story: "Has cancer.") }
     if change == "reply" { reply(ann, tom, :news, "It's worse than he says.") }
     wait(3s)
 
@@ -203,7 +203,7 @@ test "whatever the visitor does meanwhile, a tick for the old words needs a seco
     tab = vi.open_tab("/requests/{tom}")
     tick(tab, :full_story)
     if not is_following { tab.set_network(:offline) }
-    reword(ann, tom, "Has cancer.")
+    change_request(ann, tom, story: "Has cancer.")
     wait(pause)
     tab.set_network(:ok)
     match errand {
@@ -264,7 +264,7 @@ test "the check lasts through rewording, closing and other answers, until the ne
     record(vi, tom, :first_name, news_rule: :check_first)
     expect thread(vi, tom).request.news_rule is :straight_up
     record(vi, tom, :full_story, news_rule: :check_first)
-    reword(ann, tom, "Has two new hips.")
+    change_request(ann, tom, story: "Has two new hips.")
     for answer in [Consent.first_name, :nothing] { record(vi, tom, answer) }
     close_request(ann, tom)
     reply(ann, tom, :news, "He's home.")
@@ -304,7 +304,7 @@ test "an old tick doesn't lift a check that another visitor has added since" wit
     tom = post(ann, "Tom")
     tab = vi.open_tab("/requests/{tom}")
     tick(tab, :full_story)
-    record(invited("wyn", :visitor).0, tom, :full_story, news_rule: :check_first)
+    record(invited("wyn", :visitor), tom, :full_story, news_rule: :check_first)
     wait(11m)
     tab.type("Your reply", "Get well soon.")
     for _ in 0..2 { tab.click("Send encouragement") }

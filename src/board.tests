@@ -1,9 +1,9 @@
 import test_tabs { css }
 import server/scenarios { becomes_true }
-import ./account { joined, signed_in }
+import ./account { signed_in }
 import ./chapel { agreed, ann_bo_and_vi, post, record, reply, skip_days }
 import ./main { play }
-import ./people { invited }
+import ./people { account_id, invited }
 
 with scenarios
 
@@ -34,7 +34,7 @@ test "the first names come before the stories, so that they're seen on a phone" 
 
 test "an empty board says so" with test_tabs {
   play(() => {
-    expect joined("bo").open_tab("/").has_text(css(".empty"), "Nobody is on the board just now.")
+    expect invited("bo").open_tab("/").has_text(css(".empty"), "Nobody is on the board just now.")
   })
 }
 
@@ -94,11 +94,11 @@ test "a list that's open in the pulpit follows a change of mind" with test_tabs 
 
 test "the board leaves the screen of a member who has been disabled" with test_tabs {
   play(() => {
-    ((ann, _, vi), (cy, cy_id)) = (ann_bo_and_vi(), invited("cy"))
+    ((ann, _, vi), cy) = (ann_bo_and_vi(), invited("cy"))
     _ = agreed(ann, vi, "Tom", :full_story)
     tab = cy.open_tab("/")
     expect tab.is_visible("Tom Pugh")
-    vi.send(Server.people.set_disabled(cy_id, true))
+    vi.send(Server.people.set_disabled(account_id("cy"), true))
     expect becomes_true(5s, () => tab.is_visible("Your session has ended."))
     expect not tab.screen().contains("Pugh")
     tab.click("Start afresh")

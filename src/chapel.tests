@@ -13,16 +13,16 @@ import ./visiting
 
 // Ann writes the requests, Bo is another member, and Vi is the pastoral visitor.
 pub fn ann_bo_and_vi() -> (TestClient, TestClient, TestClient) {
-  (invited("ann").0, invited("bo").0, invited("vi", :visitor).0)
+  (invited("ann"), invited("bo"), invited("vi", :visitor))
 }
 
-pub fn about(first_name: Str, story: Str = "Has a new hip.") -> Details {
-  Details { first_name, surname: "Pugh", story, contact: "Ring the farm." }
+pub fn about(first_name: Str, story: Str = "Has a new hip.", surname: Str = "Pugh") -> Details {
+  Details { first_name, surname, story, contact: "Ring the farm." }
 }
 
 // Returns the new request's id.
-pub fn post(writer: TestClient, first_name: Str) -> Text {
-  writer.send(Server.requests.post(about(first_name)))
+pub fn post(writer: TestClient, first_name: Str, surname: Str = "Pugh") -> Text {
+  writer.send(Server.requests.post(about(first_name, surname: surname)))
 }
 
 pub fn thread(reader: TestClient, id: Str) -> Thread { reader.send(Server.requests.thread(id)) }
@@ -47,7 +47,7 @@ pub fn agreed(writer: TestClient, visitor: TestClient, first_name: Str, answer: 
 
 // Ann posts for Tom, who agrees to the full story if news is checked first.
 pub fn checked(ann: TestClient, vi: TestClient) -> Text {
-  id = ann.send(Server.requests.post(about("Tom", "Goes in on Thursday for a new hip.")))
+  id = post(ann, "Tom")
   record(vi, id, :full_story, news_rule: :check_first)
   id
 }
@@ -71,16 +71,39 @@ pub fn deciding(seen: Version, number: Int, verdict: Verdict) -> ExportCall<Vers
 }
 
 pub fn set_words(visitor: TestClient, id: Str, words: Str) {
-  _ = visitor.send(Server.visiting.set_sunday_words(Seen.of(thread(visitor, id).version), words))
+  _ = visitor.send(setting_words(thread(visitor, id).version, words))
 }
 
-pub fn reword(editor: TestClient, id: Str, story: Str) {
+pub fn setting_words(seen: Version, words: Str) -> ExportCall<Version?> {
+  Server.visiting.set_sunday_words(Seen.of(seen), words)
+}
+
+// Saves the edit form, with the fields that aren't given left as they are.
+pub fn change_request(
+  editor: TestClient,
+  id: Str,
+  first_name: Str? = none,
+  surname: Str? = none,
+  story: Str? = none,
+  contact: Str? = none,
+) {
   saved = editor.send(Server.managing.editable(id)).details
-  _ = editor.send(Server.managing.change(id, Edit.of(saved, Details { ..saved, story })))
+  typed = Details {
+    first_name: first_name else saved.first_name,
+    surname: surname else saved.surname,
+    story: story else saved.story,
+    contact: contact else saved.contact,
+  }
+
+  _ = editor.send(Server.managing.change(id, Edit.of(saved, typed)))
 }
 
 pub fn close_request(keeper: TestClient, id: Str) {
   _ = keeper.send(Server.managing.close(Seen.of(thread(keeper, id).version)))
+}
+
+pub fn delete_request(keeper: TestClient, id: Str) {
+  keeper.send(Server.managing.delete(Seen.of(thread(keeper, id).version)))
 }
 
 pub fn sundays_left(reader: TestClient, id: Str) -> Int {

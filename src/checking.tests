@@ -7,19 +7,18 @@ import ../share/consent { Consent, Hold, Verdict }
 import ./account { signed_in }
 import ./board
 import ./chapel {
-  Reopening, post, reopened, ann_bo_and_vi, checked, close_request, decide, deciding, last_sunday,
-  read_on_sunday, record, reply, skip_days, thread, tick,
+  Reopening, ann_bo_and_vi, checked, close_request, decide, deciding, delete_request, last_sunday,
+  read_on_sunday, record, reopened, reply, skip_days, thread, tick,
 }
 import ./desk
 import ./main { play }
-import ./managing
 import ./people { invited }
 import ./replies
 import ./visiting
 
 with scenarios
 
-const toms_story: List<Text> = ["We pray for Tom Pugh.", "Goes in on Thursday for a new hip."]
+const toms_story: List<Text> = ["We pray for Tom Pugh.", "Has a new hip."]
 
 fn replies_seen_by(reader: TestClient, id: Str) -> List<(Text, Hold?)> {
   thread(reader, id).replies.map(it => (it.text, it.hold))
@@ -37,7 +36,7 @@ fn names_to_check(visitor: TestClient) -> List<Text> {
 test "under the check, news is seen only by its author, the writer and the visitors"
     with test_tabs {
   play(() => {
-    ((ann, bo, vi), (cy, _)) = (ann_bo_and_vi(), invited("cy"))
+    ((ann, bo, vi), cy) = (ann_bo_and_vi(), invited("cy"))
     tom = checked(ann, vi)
     skip_days(16)
     writing = bo.open_tab("/requests/{tom}")
@@ -120,7 +119,7 @@ test "news from before the check stays on Sunday's list while later news waits" 
     expect read_on_sunday(vi) == toms_story + ["News from 1 March: On the ward."]
     expect vi.open_tab("/").is_visible("2 replies")
 
-    ann.send(Server.managing.delete(Seen.of(thread(ann, tom).version)))
+    delete_request(ann, tom)
     expect stored_rows("holds").is_empty()
   })
 }
@@ -194,7 +193,7 @@ test "the list has the latest-written news that's shared, and no decision moves 
 
 test "no later full story releases news, and any news can be kept private" with test_tabs {
   play(() => {
-    ((ann, bo, vi), (cy, _)) = (ann_bo_and_vi(), invited("cy"))
+    ((ann, bo, vi), cy) = (ann_bo_and_vi(), invited("cy"))
     tom = checked(ann, vi)
     for text in ["One", "Two"] { reply(bo, tom, :news, text) }
     tab = vi.open_tab("/requests/{tom}")
@@ -247,7 +246,7 @@ test "“Share it” needs a second look if the request has changed, but not aft
     for text in ["One", "Two"] { reply(ann, tom, :news, text) }
     tab = vi.open_tab("/requests/{tom}")
     if not is_following { tab.set_network(:offline) }
-    decide(invited("wyn", :visitor).0, tom, numbers(vi, tom)[0], :keep_private)
+    decide(invited("wyn", :visitor), tom, numbers(vi, tom)[0], :keep_private)
     wait(3s)
     tab.set_network(:ok)
     tab.click("Share it: “One”")
@@ -261,7 +260,7 @@ test "“Share it” needs a second look if the request has changed, but not aft
 
 test "if two visitors' decisions cross, the news stays private" {
   play(() => {
-    ((ann, bo, vi), (wyn, _)) = (ann_bo_and_vi(), invited("wyn", :visitor))
+    ((ann, bo, vi), wyn) = (ann_bo_and_vi(), invited("wyn", :visitor))
     tom = checked(ann, vi)
     reply(ann, tom, :news, "I hear it has spread.")
     (seen, number) = (thread(vi, tom).version, numbers(vi, tom)[0])
@@ -338,8 +337,7 @@ test "words typed in private and under the check are stopped just once when both
     with test_tabs {
   play(() => {
     (ann, bo, vi) = ann_bo_and_vi()
-    tom = post(ann, "Tom")
-    record(vi, tom, :full_story, news_rule: :check_first)
+    tom = checked(ann, vi)
     record(vi, tom, :first_name)
     tab = ann.open_tab("/requests/{tom}")
     expect tab.texts(css("#readers")) == [

@@ -1,10 +1,10 @@
-import calls { Seen }
 import test_tabs { css }
 import server/scenarios
 import ./account { signed_in }
-import ./chapel { agreed, ann_bo_and_vi, decide, post, record, reply, skip_days, thread }
+import ./chapel {
+  agreed, ann_bo_and_vi, close_request, decide, post, record, reply, skip_days, thread,
+}
 import ./main { play }
-import ./managing
 import ./replies
 import ./visiting
 
@@ -14,11 +14,11 @@ test "the desk says whom to ask, and who is about to drop off" with test_tabs {
   play(() => {
     (ann, bo, vi) = ann_bo_and_vi()
     _ = agreed(ann, vi, "Gone", :full_story)
-    _ = ann.send(Server.managing.close(Seen.of(thread(ann, post(ann, "Done")).version)))
+    close_request(ann, post(ann, "Done"))
     skip_days(7)
     (tom, di) = (agreed(ann, vi, "Tom", :full_story), agreed(ann, vi, "Di", :full_story))
     _ = (agreed(ann, vi, "Una", :first_name), post(bo, "Wyn"))
-    _ = ann.send(Server.managing.close(Seen.of(thread(ann, post(ann, "Shut")).version)))
+    close_request(ann, post(ann, "Shut"))
     skip_days(7)
     _ = (agreed(ann, vi, "Later", :full_story), post(ann, "Zoe"))
     skip_days(14)

@@ -1,6 +1,6 @@
 // Scenes run the real main on a simulated network, disk and clock.
 import server/scenarios
-import ./account { joined }  // so that stet eval has it
+import ./people { invited }  // so that stet eval has it
 
 // Starts the server, with its first steward and a simulated mail relay, and runs a scene.
 pub fn play(scene: fn()) {

@@ -2,33 +2,29 @@ import tasks
 import test_tabs { css }
 import server/backend
 import server/saved_state
-import server/scenarios { TestClient, stored_rows, wait }
+import server/scenarios { stored_rows, wait }
 import ./account { signed_in }
+import ./board
 import ./chapel {
-  about, agreed, ann_bo_and_vi, close_request, post, read_on_sunday, record, set_words, reply,
-  reword, skip_days, sundays_left, thread,
+  about, agreed, ann_bo_and_vi, change_request, close_request, delete_request, post, read_on_sunday,
+  record, reply, set_words, skip_days, sundays_left, thread,
 }
 import ./main { play }
+import ./namesakes
+import ./prayers
+import ./requests
 import ./state { Request }
 import ./visiting
-import ./board
-import ./namesakes
-import ./requests
-import ./prayers
 
 with scenarios
-
-fn change_to(editor: TestClient, id: Str, details: Details) {
-  saved = editor.send(Server.managing.editable(id)).details
-  _ = editor.send(Server.managing.change(id, Edit.of(saved, details)))
-}
 
 test "new words take a request off the board, and don't restart its Sundays" {
   play(() => {
     (ann, bo, vi) = ann_bo_and_vi()
     tom = agreed(ann, vi, "Tom", each(:full_story, :first_name))
     skip_days(14)
-    change_to(ann, tom, each(about("Tom", "Has cancer."), about("Tim")))
+    (first_name, story) = each(("Tom", "Has cancer."), ("Tim", "Has a new hip."))
+    change_request(ann, tom, first_name: first_name, story: story)
     expect thread(bo, tom) fails e and e.kind is :not_found
     expect thread(ann, tom).request.consent is :not_asked and sundays_left(ann, tom) == 2
   })
@@ -38,7 +34,7 @@ test "a new phone number needs no new consent, and members never get it" {
   play(() => {
     (ann, bo, vi) = ann_bo_and_vi()
     tom = agreed(ann, vi, "Tom", :full_story)
-    change_to(ann, tom, Details { ..about("Tom"), contact: "Ring Ward 4." })
+    change_request(ann, tom, contact: "Ring Ward 4.")
     expect thread(vi, tom).contact == "Ring Ward 4." and thread(bo, tom).contact is none
   })
 }
@@ -47,7 +43,7 @@ test "a stray space after a name doesn't take a request off the board" {
   play(() => {
     (ann, bo, vi) = ann_bo_and_vi()
     tom = agreed(ann, vi, "Tom", :full_story)
-    change_to(ann, tom, Details { ..about("Tom "), contact: "Ring Ward 4." })
+    change_request(ann, tom, first_name: "Tom ", contact: "Ring Ward 4.")
     expect thread(bo, tom).request.name == "Tom Pugh"
   })
 }
@@ -90,7 +86,13 @@ test "any kind of space round what's typed is treated as an ordinary one is" {
           surname: "{front}Pugh{back}",
         }
 
-        change_to(ann, tom, padded)
+        change_request(
+          ann,
+          tom,
+          first_name: padded.first_name,
+          surname: padded.surname,
+          story: padded.story,
+        )
         if consent is :full_story { set_words(vi, tom, "{front}Tom is unwell.{back}") }
         expect thread(vi, tom) == before
         hint = ann.send(Server.namesakes.of_name(padded.first_name, padded.surname))
@@ -98,7 +100,7 @@ test "any kind of space round what's typed is treated as an ordinary one is" {
 
         another = ann.send(Server.requests.post(padded))
         expect ann.send(Server.managing.editable(another)).details == about("Tom")
-        ann.send(Server.managing.delete(Seen.of(thread(ann, another).version)))
+        delete_request(ann, another)
       }
     }
   })
@@ -148,7 +150,7 @@ test "rewording doesn't set aside a request for nothing to be shared" {
   play(() => {
     (ann, _, vi) = ann_bo_and_vi()
     sid = agreed(ann, vi, "Sid", :nothing)
-    change_to(ann, sid, about("Sid", "Is a bit low."))
+    change_request(ann, sid, story: "Is a bit low.")
     expect thread(ann, sid).request.consent is :nothing
   })
 }
@@ -198,7 +200,7 @@ test "a closed request leaves the board, and only news brings it back" {
   play(() => {
     (ann, bo, vi) = ann_bo_and_vi()
     tom = agreed(ann, vi, "Tom", :full_story)
-    _ = ann.send(Server.managing.close(Seen.of(thread(ann, tom).version)))
+    close_request(ann, tom)
     expect thread(bo, tom) fails e and e.kind is :not_found
     expect record(vi, tom, :full_story) fails e and e.message.contains("Share news first")
     reply(ann, tom, :encouragement, "Thank you all.")
@@ -217,7 +219,7 @@ test "deleting takes the replies too, but not from a screen that hasn't shown th
     reply(bo, tom, :news, "He's home.")
     bo.send(Server.prayers.set_prayed(tom, true))
     expect ann.send(Server.managing.delete(stale)) fails e and e.code == "changed_elsewhere"
-    ann.send(Server.managing.delete(Seen.of(thread(ann, tom).version)))
+    delete_request(ann, tom)
     expect thread(vi, tom) fails e and e.kind is :not_found
     expect stored_rows("replies").size == 1 and thread(ann, una).replies.size == 1
   })
@@ -231,7 +233,7 @@ test "while a nothing stands, only a visitor can delete the request" {
       Server.visiting.record_consent(Seen.of(thread(vi, tom).version), :nothing, "Rang him.")
     )
     for step in 0..3 {
-      if step == 1 { reword(ann, tom, "Is a bit low.") }
+      if step == 1 { change_request(ann, tom, story: "Is a bit low.") }
       if step == 2 { close_request(ann, tom) }
       deleting = Server.managing.delete(Seen.of(thread(ann, tom).version))
       expect ann.send(deleting) fails e and e.message.contains("ask a pastoral visitor")
@@ -242,7 +244,7 @@ test "while a nothing stands, only a visitor can delete the request" {
 
     expect thread(vi, tom).request.consent is :nothing
     expect vi.send(Server.visiting.log(tom)).map(it => it.note) == ["Rang him."]
-    vi.send(Server.managing.delete(Seen.of(thread(vi, tom).version)))
+    delete_request(vi, tom)
     expect thread(vi, tom) fails e and e.kind is :not_found
     expect stored_rows("visits").is_empty() and stored_rows("stories").is_empty()
   })
@@ -255,7 +257,7 @@ test "a writer can delete under any other consent, and under a nothing if they'r
     writer = if consent is :nothing { vi } else { ann }
     tom = post(writer, "Tom")
     if consent is not :not_asked { record(vi, tom, consent) }
-    writer.send(Server.managing.delete(Seen.of(thread(writer, tom).version)))
+    delete_request(writer, tom)
     expect thread(vi, tom) fails e and e.kind is :not_found
   })
 }
@@ -334,7 +336,7 @@ test "the writer's edit doesn't silently undo the visitor's" with test_tabs {
     tom = post(ann, "Tom")
     tab = ann.open_tab("/requests/{tom}/edit")
     tab.type("What shall we pray for?", "Has a new left hip.")
-    change_to(vi, tom, about("Tom", "Has had an operation."))
+    change_request(vi, tom, story: "Has had an operation.")
     tab.click("Save")
     expect tab.has_text(css("body"), "while you were editing")
     expect thread(vi, tom).request.story == "Has had an operation."
@@ -389,7 +391,7 @@ test "she can change the story and the contact details, and a visitor can correc
     skip_days(each(0, 28))
     flu = Details { ..about("Tom", "Has flu."), contact: "Ring Ward 4." }
     for (editor, details) in [(ann, flu), (vi, Details { ..flu, surname: "Pughe" })] {
-      change_to(editor, tom, details)
+      change_request(editor, tom, surname: details.surname, story: flu.story, contact: flu.contact)
       expect editor.send(Server.managing.editable(tom)) == Editable { details, consent: :nothing }
     }
   })
@@ -402,15 +404,15 @@ test "a nothing stands under a name that has just changed, and only a visitor ca
     tom = post(ann, "Tom")
     tab = vi.open_tab("/requests/{tom}")
     tab.click("Nothing shared")
-    change_to(ann, tom, about("Una"))
+    change_request(ann, tom, first_name: "Una")
     wait(3s)
     tab.click("Record their answer")
-    expect change_to(ann, tom, about("Tom")) fails e
+    expect change_request(ann, tom, first_name: "Tom") fails e
       and e.message.contains("ask a pastoral visitor")
     expect thread(vi, tom).request.name == "Una Pugh"
       and thread(vi, tom).request.consent is :nothing
 
-    change_to(vi, tom, about("Tom"))
+    change_request(vi, tom, first_name: "Tom")
     expect thread(vi, tom).request.name == "Tom Pugh"
       and thread(vi, tom).request.consent is :nothing
   })

@@ -1,5 +1,4 @@
 // The hint that there's already a request for a name.
-import calls { Edit, Seen }
 import test_tabs { BrowserTab, becomes_true, css }
 import server/backend
 import server/private_rows { Private }
@@ -7,8 +6,8 @@ import server/scenarios { TestClient, stored_rows, wait }
 import ../share/words { Details }
 import ./account { signed_in }
 import ./chapel {
-  about, agreed, ann_bo_and_vi, close_request, last_sunday, post, record, reply, skip_days, thread,
-  tick,
+  agreed, ann_bo_and_vi, change_request, close_request, delete_request, last_sunday, post, record,
+  reply, skip_days, thread, tick,
 }
 import ./desk
 import ./main { play }
@@ -21,10 +20,6 @@ with scenarios
 
 fn ids_for(reader: TestClient, first_name: Str, surname: Str) -> List<Text> {
   reader.send(Server.namesakes.of_name(first_name, surname)).listed.map(it => it.id)
-}
-
-fn post_for(writer: TestClient, first_name: Str, surname: Str) -> Text {
-  writer.send(Server.requests.post(Details { ..about(first_name), surname }))
 }
 
 // ## What's found
@@ -57,7 +52,7 @@ test "a request with no surname matches any, however its accents are typed" {
   blank = each("", "\u{a0}")
   play(() => {
     (ann, bo, vi) = ann_bo_and_vi()
-    (_, sian) = (agreed(ann, vi, "Tom", :full_story), post_for(ann, "Siân", blank))
+    (_, sian) = (agreed(ann, vi, "Tom", :full_story), post(ann, "Siân", surname: blank))
     record(vi, sian, :full_story)
     for typed in ["Sian", "SIÂN", "Sia\u{302}n"] { expect ids_for(bo, typed, "Rees") == [sian] }
   })
@@ -66,7 +61,7 @@ test "a request with no surname matches any, however its accents are typed" {
 test "an apostrophe matches in either shape, but can't be left out" {
   play(() => {
     (ann, _, _) = ann_bo_and_vi()
-    mary_ann = post_for(ann, "Mary-Ann", "O’Brien")
+    mary_ann = post(ann, "Mary-Ann", surname: "O’Brien")
     expect ids_for(ann, "Mary-Ann", "O'Brien") == [mary_ann]
     expect ids_for(ann, "Mary-Ann", "OBrien").is_empty() and ids_for(ann, "Mary Ann", "").is_empty()
   })
@@ -226,12 +221,11 @@ test "a request is found by the name that it has now, until it's deleted" with t
     (ann, bo, vi) = ann_bo_and_vi()
     tom = agreed(ann, vi, "Tom", :full_story)
     (pugh, price) = (typing(bo, "Tom", "Pugh"), typing(bo, "Tom", "Price"))
-    renamed = Details { ..about("Tom"), surname: "Price" }
-    _ = ann.send(Server.managing.change(tom, Edit.of(about("Tom"), renamed)))
+    change_request(ann, tom, surname: "Price")
     record(vi, tom, :full_story)
     expect becomes_true(5s, () => entries(price).first() == "Tom Price" and not has_hint(pugh))
 
-    ann.send(Server.managing.delete(Seen.of(thread(ann, tom).version)))
+    delete_request(ann, tom)
     expect becomes_true(5s, () => not has_hint(price) and not has_hint(pugh))
   })
 }
@@ -287,7 +281,7 @@ fn link(tab: BrowserTab) -> Text? { tab.attribute(css(".namesakes a"), "href") }
 
 test "a second request is accepted, and each one's page points out the other" with test_tabs {
   play(() => {
-    ((ann, bo, vi), (cy, _)) = (ann_bo_and_vi(), invited("cy"))
+    ((ann, bo, vi), cy) = (ann_bo_and_vi(), invited("cy"))
     first = agreed(ann, vi, "Tom", :full_story)
     expect not has_hint(vi.open_tab("/requests/{first}"))
     skip_days(9)

@@ -13,7 +13,7 @@ test "visitors share their notes, which restart nothing" with test_tabs {
     (ann, _, vi) = ann_bo_and_vi()
     tom = agreed(ann, vi, "Tom", :first_name)
     skip_days(21)
-    tab = invited("wyn", :visitor).0.open_tab("/requests/{tom}")
+    tab = invited("wyn", :visitor).open_tab("/requests/{tom}")
     tab.type("Add a note", "Rang, no answer.")
     tab.click("Save the note")
     expect tab.texts(css("#visits :is(strong, p, small)"))
@@ -30,7 +30,7 @@ test "visitors share their notes, which restart nothing" with test_tabs {
 test "each answer, decision, change of words and note gets one line, with the newest first"
     with test_tabs {
   play(() => {
-    ((ann, bo, vi), (wyn, _)) = (ann_bo_and_vi(), invited("wyn", :visitor))
+    ((ann, bo, vi), wyn) = (ann_bo_and_vi(), invited("wyn", :visitor))
     tom = post(ann, "Tom")
     office = vi.open_tab("/requests/{tom}")
     for choice in ["Full story", "Check news first"] { office.click(choice) }

@@ -7,16 +7,16 @@ import ./people
 import ./reset
 import ./roles { Role }
 
-// Returns someone whom the steward has invited, and their account's id.
-pub fn invited(name: Str, role: Role = :member) -> (TestClient, Text) {
+// Returns someone whom the steward has invited, and who has chosen a password and signed in.
+pub fn invited(name: Str, role: Role = :member) -> TestClient {
   (steward, since) = (signed_in("steward"), checkpoint())
   steward.send(Server.people.invite(name, "{name}@example.com", role))
   anonymous().send(Server.reset.set_password(mailed_code(name, since), "a-password"))
-  (signed_in(name), id_of(steward, name))
+  signed_in(name)
 }
 
-fn id_of(staff: TestClient, name: Str) -> Text {
-  everyone = staff.send(Server.people.list())
+pub fn account_id(name: Str) -> Text {
+  everyone = signed_in("steward").send(Server.people.list())
   copy (everyone.first_where(it => it.email == "{name}@example.com") else panic("not listed")).id
 }
 
@@ -47,7 +47,7 @@ test "a steward invites someone as a visitor, demotes them, and disables them"
 
 test "a visitor can't give a role, or change their equals or a steward" with scenarios {
   play(() => {
-    ((ann, _), _) = (invited("ann", :visitor), invited("bo", :visitor))
+    (ann, _) = (invited("ann", :visitor), invited("bo", :visitor))
     inviting = Server.people.invite("cy", "cy@example.com", :visitor)
     expect ann.send(inviting) fails e and e.kind is :forbidden
     for person in ann.send(Server.people.list()) {
@@ -58,8 +58,8 @@ test "a visitor can't give a role, or change their equals or a steward" with sce
 
 test "a steward can disable another, even the first, but not themselves" with scenarios {
   play(() => {
-    ((ann, ann_id), first) = (invited("ann", :steward), signed_in("steward"))
-    ann.send(Server.people.set_disabled(id_of(ann, "steward"), true))
+    (ann, ann_id, first) = (invited("ann", :steward), account_id("ann"), signed_in("steward"))
+    ann.send(Server.people.set_disabled(account_id("steward"), true))
     expect first.send(Server.people.list()) fails e and e.kind is :signed_out
     expect ann.send(Server.people.set_disabled(ann_id, true)) fails e and e.kind is :forbidden
   })
@@ -67,8 +67,8 @@ test "a steward can disable another, even the first, but not themselves" with sc
 
 test "a steward can change a name, and a visitor can't" with scenarios, test_tabs {
   play(() => {
-    (vi, vi_id) = invited("vi", :visitor)
-    expect vi.send(Server.people.rename(vi_id, Edit.of("vi", "ann"))) fails e
+    vi = invited("vi", :visitor)
+    expect vi.send(Server.people.rename(account_id("vi"), Edit.of("vi", "ann"))) fails e
       and e.kind is :forbidden
     office = signed_in("steward").open_tab("/people")
     office.click("Manage Chapel steward")
@@ -85,13 +85,13 @@ test "a steward can change a name, and a visitor can't" with scenarios, test_tab
 test "a visitor can correct or withdraw an invitation, but can't rename someone who has joined"
     with scenarios {
   play(() => {
-    ((vi, _), (ann, _)) = (invited("vi", :visitor), invited("ann"))
+    (vi, ann) = (invited("vi", :visitor), invited("ann"))
     for name in ["Si", "Cy"] {
       vi.send(Server.people.invite(name, "cy@example.com", :member))
     }
 
     expect vi.send(Server.people.list()).count(it => it.name == "Cy") == 1
-    vi.send(Server.people.withdraw(id_of(vi, "cy")))
+    vi.send(Server.people.withdraw(account_id("cy")))
     expect vi.send(Server.people.list()).size == 3
 
     expect vi.send(Server.people.invite("Bo", "ann@example.com", :member)) fails e
@@ -123,7 +123,7 @@ test "the steward is warned exactly when nobody could open the visitor's desk"
     }
 
     if is_disabled {
-      steward.send(Server.people.set_disabled(id_of(steward, "vi"), true))
+      steward.send(Server.people.set_disabled(account_id("vi"), true))
     }
 
     login = anonymous().post_call(Server.account.sign_in("vi@example.com", "a-password"))
@@ -140,13 +140,13 @@ fn can_sign_in(name: Str) -> Bool {
 test "only a steward enables an account, whoever disabled it" with scenarios, test_tabs {
   is_by_the_steward = each(true, false)
   play(() => {
-    ((_, ann_id), (vi, _), steward) =
-      (invited("ann"), invited("vi", :visitor), signed_in("steward"))
+    (_, vi, steward) = (invited("ann"), invited("vi", :visitor), signed_in("steward"))
     tab = (if is_by_the_steward { steward } else { vi }).open_tab("/people")
     tab.click("Manage ann")
     tab.click("Disable the account")
     expect not vi.open_tab("/people").is_visible("Manage ann")
-    expect vi.send(Server.people.set_disabled(ann_id, false)) fails e and e.kind is :forbidden
+    expect vi.send(Server.people.set_disabled(account_id("ann"), false)) fails e
+      and e.kind is :forbidden
     expect not can_sign_in("ann")
 
     office = steward.open_tab("/people")
@@ -159,10 +159,10 @@ test "only a steward enables an account, whoever disabled it" with scenarios, te
 test "a visitor can't get round that by withdrawing a disabled invitation and sending another"
     with scenarios {
   play(() => {
-    ((vi, _), steward) = (invited("vi", :visitor), signed_in("steward"))
+    (vi, steward) = (invited("vi", :visitor), signed_in("steward"))
     inviting = Server.people.invite("cy", "cy@example.com", :member)
     vi.send(inviting)
-    cy_id = id_of(vi, "cy")
+    cy_id = account_id("cy")
     steward.send(Server.people.set_disabled(cy_id, true))
     expect vi.send(Server.people.withdraw(cy_id)) fails e and e.kind is :forbidden
     expect vi.send(inviting) fails e and e.code == "taken"

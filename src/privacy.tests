@@ -8,8 +8,8 @@ import ../share/words { Details, ReplyKind }
 import ./access { Readers }
 import ./account { signed_in }
 import ./chapel {
-  about, agreed, ann_bo_and_vi, checked, deciding, post, record, reply, set_words, skip_days,
-  thread,
+  about, agreed, ann_bo_and_vi, checked, deciding, post, record, reply, set_words, setting_words,
+  skip_days, thread,
 }
 import ./main { play }
 import ./managing
@@ -181,7 +181,7 @@ fn try_to_reach(outsider: TestClient, version: Version) {
     _ = outsider.post_call(Server.replies.remove(id, number))
   }
 
-  _ = outsider.post_call(Server.visiting.set_sunday_words(Seen.of(version), "Hello"))
+  _ = outsider.post_call(setting_words(version, "Hello"))
   _ = outsider.post_call(Server.managing.close(Seen.of(version)))
   _ = outsider.post_call(Server.managing.delete(Seen.of(version)))
   _ = outsider.post_call(Server.namesakes.of_request(id))
@@ -243,7 +243,7 @@ test "a member can't tell that news has brought a request back, until the person
 test "another member or a steward can't tell waiting news from any other change" {
   set_time_limit(5m)
   two_worlds.run(play, worlds => {
-    ((ann, bo, vi), (cy, _)) = (ann_bo_and_vi(), invited("cy"))
+    ((ann, bo, vi), cy) = (ann_bo_and_vi(), invited("cy"))
     tom = checked(ann, vi)
     seen = Seen.of(thread(vi, tom).version)
     _ = worlds.secretly_either(
@@ -263,7 +263,7 @@ test "another member or a steward can't tell waiting news from any other change"
 test "nor can they tell private news from waiting news, or who wrote it" {
   set_time_limit(5m)
   two_worlds.run(play, worlds => {
-    ((ann, bo, vi), (cy, _)) = (ann_bo_and_vi(), invited("cy"))
+    ((ann, bo, vi), cy) = (ann_bo_and_vi(), invited("cy"))
     tom = checked(ann, vi)
     reply(cy, tom, :news, "He's on the ward.")
     _ = vi.send(deciding(thread(vi, tom).version, 2, :share))
@@ -289,7 +289,7 @@ test "nor can they tell private news from waiting news, or who wrote it" {
 test "not even the writer or a visitor can tell who it was that prayed" {
   set_time_limit(5m)
   two_worlds.run(play, worlds => {
-    ((ann, bo, vi), (cy, _)) = (ann_bo_and_vi(), invited("cy"))
+    ((ann, bo, vi), cy) = (ann_bo_and_vi(), invited("cy"))
     praying = Server.prayers.set_prayed(agreed(ann, vi, "Tom", :full_story), true)
     _ = worlds.secretly_either(
       owner: bo,

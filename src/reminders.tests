@@ -1,11 +1,11 @@
-import calls { Seen }
 import server/saved_state
 import server/scenarios { OutgoingCall, checkpoint, set_peer, wait }
 import ./account { signed_in }
-import ./chapel { agreed, ann_bo_and_vi, checked, decide, post, record, reply, thread, skip_days }
+import ./chapel {
+  agreed, ann_bo_and_vi, checked, decide, delete_request, post, record, reply, skip_days, thread,
+}
 import ./main { play }
-import ./managing
-import ./people { invited }
+import ./people { account_id, invited }
 
 with scenarios
 
@@ -26,7 +26,8 @@ fn text_of(sent: OutgoingCall) -> Text {
 test "the visitors are told each morning, with no names, until everyone has been asked" {
   play(() => {
     (ann, _, vi) = ann_bo_and_vi()
-    signed_in("steward").send(Server.people.set_disabled(invited("left", :visitor).1, true))
+    _ = invited("left", :visitor)
+    signed_in("steward").send(Server.people.set_disabled(account_id("left"), true))
     (tom, una) = (post(ann, "Tom"), post(ann, "Una"))
     expect next_days_mail()
       == ["2 requests are waiting for consent. See who they are at https://app.example/visiting"]
@@ -171,9 +172,7 @@ fn expect_each_email_to_get_three_days(noons: [Noon]) {
     for days, noon in noons {
       today = 20 + days
       if noon.is_someone_waiting and una is none { una = post(ann, "Una") }
-      if not noon.is_someone_waiting and una.take() is some(id) {
-        _ = vi.send(Server.managing.delete(Seen.of(thread(vi, id).version)))
-      }
+      if not noon.is_someone_waiting and una.take() is some(id) { delete_request(vi, id) }
 
       set_peer("smtp", if noon.is_down { :down } else { :ok }, optional: true)
       latest = held.last() else 0

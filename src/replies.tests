@@ -2,13 +2,12 @@ import tasks
 import test_tabs { css }
 import server/scenarios { kill, start, wait }
 import ../share/consent { Consent }
+import ./board
 import ./chapel {
-  Reopening, agreed, ann_bo_and_vi, post, record, reopened, reply, skip_days, sundays_left, thread,
-  tick,
+  Reopening, agreed, ann_bo_and_vi, close_request, post, record, reopened, reply, skip_days,
+  sundays_left, thread, tick,
 }
 import ./main { play }
-import ./board
-import ./managing
 import ./visiting
 
 with scenarios
@@ -244,9 +243,7 @@ test "whatever was typed under “This stays private” needs a second look befo
     (ann, bo, vi) = ann_bo_and_vi()
     tom = agreed(ann, vi, "Tom", answer)
     if since == "dropped" { skip_days(28) }
-    if since == "closed" {
-      _ = vi.send(Server.managing.close(Seen.of(thread(vi, tom).version)))
-    }
+    if since == "closed" { close_request(vi, tom) }
 
     tab = ann.open_tab("/requests/{tom}")
     expect tab.has_text(css("#readers"), "This stays private")

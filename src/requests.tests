@@ -2,19 +2,19 @@ import calls { Edit, Seen }
 import json
 import test_tabs { browser_only, css }
 import server/scenarios { Call, stored_rows }
-import ./account { joined }
 import ./chapel {
-  about, agreed, ann_bo_and_vi, post, read_on_sunday, reply, reword, set_words, skip_days, thread,
+  about, agreed, ann_bo_and_vi, change_request, post, read_on_sunday, reply, set_words, skip_days,
+  thread,
 }
 import ./main { play }
 import ./managing
-import ./people
+import ./people { invited }
 import ./replies
 import ./visiting
 
 test "a member asks for prayer, and only they find it under their own" with scenarios, test_tabs {
   play(() => {
-    tab = joined("ann").open_tab("/new")
+    tab = invited("ann").open_tab("/new")
     tab.type("Their first name", "Tom Pugh")
     tab.type("What shall we pray for?", "He has a new hip.")
     tab.click("Send to the pastoral visitor")
@@ -25,7 +25,7 @@ test "a member asks for prayer, and only they find it under their own" with scen
     expect tab.is_visible("Only ann and the pastoral visitors, until Tom has been asked.")
     tab.click("Mine")
     expect tab.texts(css("#current h3")) == ["Tom Pugh"]
-    expect joined("bo").send(Server.requests.mine()).is_empty()
+    expect invited("bo").send(Server.requests.mine()).is_empty()
   })
 }
 
@@ -50,7 +50,7 @@ test "a writer sees each request's consent and Sundays, newest first" with scena
 
 test "the server itself refuses a first name that says more" with scenarios {
   play(() => {
-    ann = joined("ann")
+    ann = invited("ann")
     for (first_name, is_accepted) in [
       ("Siân", true), (" Mary-Ann ", true), ("D’Arcy", true),
       ("Tom Pugh", false), ("Tom,cancer", false), ("Tom\u{a0}Pugh", false), (" ", false),
@@ -75,7 +75,7 @@ test "a first name needs a letter, and can't hide a surname behind a blank fille
   )
   is_new = each(true, false)
   play(() => {
-    ann = joined("ann")
+    ann = invited("ann")
     tab = ann.open_tab(if is_new { "/new" } else { "/requests/{post(ann, "Tom")}/edit" })
     tab.type("Their first name", first_name)
     tab.type("What shall we pray for?", "Has flu.")
@@ -106,7 +106,7 @@ test "a refused first name is explained beside its field, and none of that edit 
 
 test "a first name can't carry a megabyte of spaces into the store" with scenarios {
   play(() => {
-    ann = joined("ann")
+    ann = invited("ann")
     tom = post(ann, "Tom" + " ".repeat(1_000_000))
     expect ann.send(Server.managing.editable(tom)).details.first_name.size == 3
   })
@@ -173,7 +173,7 @@ test "a phone keeps to that order, and a wide screen has the forms beside even a
   play(() => {
     (ann, _, vi) = ann_bo_and_vi()
     tom = post(ann, "Tom")
-    reword(ann, tom, "Has a new hip. ".repeat(100))
+    change_request(ann, tom, story: "Has a new hip. ".repeat(100))
     tab = vi.open_tab("/requests/{tom}")
     parts = [css("article"), css(".audience"), css(".conversation"), css(".visitor-forms")]
     tab.resize(390, 800)

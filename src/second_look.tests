@@ -4,8 +4,8 @@ import test_server { NetworkMode }
 import test_tabs { BrowserTab, css }
 import server/scenarios { TestClient, wait }
 import ./chapel {
-  ann_bo_and_vi, checked, decide, post, read_on_sunday, record, reply, reword, set_words, thread,
-  tick,
+  ann_bo_and_vi, change_request, checked, decide, post, read_on_sunday, record, reply, set_words,
+  thread, tick,
 }
 import ./main { play }
 import ./people { invited }
@@ -14,7 +14,7 @@ with scenarios
 
 fn ann_bo_vi_and_wyn() -> (TestClient, TestClient, TestClient, TestClient) {
   (ann, bo, vi) = ann_bo_and_vi()
-  (ann, bo, vi, invited("wyn", :visitor).0)
+  (ann, bo, vi, invited("wyn", :visitor))
 }
 
 fn send_reply(tab: BrowserTab, button: Str) {
@@ -35,7 +35,7 @@ test "her own news doesn't let a yes past a new story, however long ago that cam
     (ann, bo, vi) = ann_bo_and_vi()
     tom = post(ann, "Tom")
     tab = vi.open_tab("/requests/{tom}")
-    if is_reworded { reword(ann, tom, "Has cancer.") }
+    if is_reworded { change_request(ann, tom, story: "Has cancer.") }
     wait(pause)
     send_reply(tab, "Share news")
     tick(tab, :full_story)
@@ -79,7 +79,7 @@ test "a change that she missed with no signal stops a yes, and never a nothing" 
     match change {
       "nothing" => record(wyn, tom, :nothing)
       "news" => reply(ann, tom, :news, "It's cancer.")
-      else => reword(ann, tom, "Has cancer.")
+      else => change_request(ann, tom, story: "Has cancer.")
     }
 
     wait(5s)
@@ -100,8 +100,7 @@ test "a change that she missed with no signal stops a yes, and never a nothing" 
 test "a “Keep it private” that she missed with no signal stops her “Share it”" with test_tabs {
   play(() => {
     (ann, bo, vi, wyn) = ann_bo_vi_and_wyn()
-    tom = post(ann, "Tom")
-    record(vi, tom, :full_story, news_rule: :check_first)
+    tom = checked(ann, vi)
     reply(bo, tom, :news, "It's cancer.")
     tab = vi.open_tab("/requests/{tom}")
     tab.set_network(:offline)
@@ -128,7 +127,7 @@ test "her own reply doesn't stop her if its answer is lost, or hide a change tha
     tab = vi.open_tab("/requests/{tom}")
     tab.set_network(fault, only: "/_calls/replies/add")
     send_reply(tab, "Share news")
-    if is_reworded { reword(ann, tom, "Has cancer.") }
+    if is_reworded { change_request(ann, tom, story: "Has cancer.") }
     wait(20s)
     tick(tab, :full_story)
     tab.click("Record their answer")
@@ -168,8 +167,7 @@ test "her nothing from another device stops an old tick, and a double tap isn't 
 test "a second look for “Share it” doesn't count as one for the words for Sunday" with test_tabs {
   play(() => {
     (ann, bo, vi) = ann_bo_and_vi()
-    tom = post(ann, "Tom")
-    record(vi, tom, :full_story, news_rule: :check_first)
+    tom = checked(ann, vi)
     reply(bo, tom, :news, "Home.")
     tab = vi.open_tab("/requests/{tom}")
     reply(bo, tom, :encouragement, "Get well soon.")
@@ -219,7 +217,7 @@ fn Scene.make(self, change: Change) {
   shown = thread(@wyn, @tom)
   text: Text = "Change {shown.version.revision}"
   match change {
-    :reword => reword(@ann, @tom, text)
+    :reword => change_request(@ann, @tom, story: text)
     :nothing => record(@wyn, @tom, :nothing)
     :full_story => record(@wyn, @tom, :full_story, news_rule: :check_first)
     :news => reply(@ann, @tom, :news, text)

@@ -1,22 +1,21 @@
-import calls { Edit, ExportCall, Seen }
+import calls { Edit }
 import tasks
 import test_tabs { css }
 import server/scenarios { TestClient, stored_rows, wait }
 import ../share/words { Details }
 import ./account { signed_in }
 import ./chapel {
-  Reopening, agreed, ann_bo_and_vi, checked, close_request, decide, last_sunday, read_on_sunday,
-  record, reopened, reply, reword, set_words, skip_days, thread,
+  Reopening, agreed, ann_bo_and_vi, change_request, checked, close_request, decide, delete_request,
+  last_sunday, read_on_sunday, record, reopened, reply, set_words, setting_words, skip_days, thread,
 }
 import ./main { play }
 import ./managing
 import ./people { invited }
-import ./revisions { Version }
 import ./visiting
 
 with scenarios
 
-const story = "Goes in on Thursday for a new hip."
+const story = "Has a new hip."
 
 fn words_of(reader: TestClient, id: Str) -> Text? { thread(reader, id).request.sunday_words }
 
@@ -97,7 +96,7 @@ test "what a visitor's open page says of Sunday is what the list reads" (happeni
         :words => set_words(vi, tom, "Words {number}")
         :no_words => set_words(vi, tom, "")
         :news => reply(bo, tom, :news, "News {number}")
-        :new_story => reword(ann, tom, "Story {number}")
+        :new_story => change_request(ann, tom, story: "Story {number}")
         :first_name => record(vi, tom, :first_name)
         :full_story => record(vi, tom, :full_story)
       }
@@ -128,15 +127,11 @@ test "only a visitor records words, of up to 300 characters" {
     }
 
     for (letters, status) in [(300, 200), (301, 400)] {
-      var call = vi.new_call(wording(vi, tom, "Word"))
+      var call = vi.new_call(setting_words(thread(vi, tom).version, "Word"))
       call.body = call.body.replace("Word", "é".repeat(letters))
       expect call.send().status() == status and words_of(vi, tom) == "é".repeat(300)
     }
   })
-}
-
-fn wording(visitor: TestClient, id: Str, words: Str) -> ExportCall<Version?> {
-  Server.visiting.set_sunday_words(Seen.of(thread(visitor, id).version), words)
 }
 
 test "they outlast another full story, new contact details and saving them again" {
@@ -146,11 +141,9 @@ test "they outlast another full story, new contact details and saving them again
     for words in ["Recovering at home.", " Recovering at home.\n"] { set_words(vi, tom, words) }
     expect vi.send(Server.visiting.log(tom)).size == 2
     record(vi, tom, :full_story)
-    saved = ann.send(Server.managing.editable(tom)).details
-    moved = Details { ..saved, contact: "Ring Ward 4." }
-    _ = ann.send(Server.managing.change(tom, Edit.of(saved, moved)))
+    change_request(ann, tom, contact: "Ring Ward 4.")
     expect words_of(bo, tom) == "Recovering at home."
-    ann.send(Server.managing.delete(Seen.of(thread(ann, tom).version)))
+    delete_request(ann, tom)
     expect stored_rows("sunday_words").is_empty()
   })
 }
@@ -162,7 +155,7 @@ test "they're gone for good once the full story is set aside or gives way" with 
     tom = checked(ann, vi)
     set_words(vi, tom, "Recovering at home.")
     match way {
-      "reworded" => reword(ann, tom, "Has a new hip.")
+      "reworded" => change_request(ann, tom, story: "Has two new hips.")
       "first name" => record(vi, tom, :first_name)
       "nothing" => record(vi, tom, :nothing)
       "dropped" => skip_days(28)
@@ -179,7 +172,7 @@ test "they're gone for good once the full story is set aside or gives way" with 
     expect stored_rows().all(row => not row.value.contains("Recovering"))
     record(vi, tom, :full_story)
     expect read_on_sunday(bo)
-      == ["We pray for Tom Pugh.", if way == "reworded" { "Has a new hip." } else { story }]
+      == ["We pray for Tom Pugh.", if way == "reworded" { "Has two new hips." } else { story }]
   })
 }
 
@@ -187,8 +180,8 @@ test "a screen that's out of date can't change or clear them" {
   play(() => {
     (ann, _, vi) = ann_bo_and_vi()
     tom = checked(ann, vi)
-    stale = wording(vi, tom, each("Home.", ""))
-    set_words(invited("wyn", :visitor).0, tom, "Recovering at home.")
+    stale = setting_words(thread(vi, tom).version, each("Home.", ""))
+    set_words(invited("wyn", :visitor), tom, "Recovering at home.")
     expect vi.send(stale) fails e and e.code == "changed_elsewhere"
     expect words_of(vi, tom) == "Recovering at home."
   })
@@ -198,7 +191,10 @@ test "if words and a rewording cross, the words don't outlast it" {
   play(() => {
     (ann, _, vi) = ann_bo_and_vi()
     tom = checked(ann, vi)
-    (saved, words) = (ann.send(Server.managing.editable(tom)).details, wording(vi, tom, "Home."))
+    (saved, words) = (
+      ann.send(Server.managing.editable(tom)).details,
+      setting_words(thread(vi, tom).version, "Home."),
+    )
     rewording = Server.managing.change(tom, Edit.of(saved, Details { ..saved, story: "Is ill." }))
     simulate(only: [], () => {
       crossing = [vi.new_call(words), ann.new_call(rewording)]
@@ -246,7 +242,7 @@ test "whatever the visitor does meanwhile, words need a second look once the req
     tab = vi.open_tab("/requests/{tom}")
     tab.type(field, "Recovering at home.")
     if not is_following { tab.set_network(:offline) }
-    set_words(invited("wyn", :visitor).0, tom, "Has gone home.")
+    set_words(invited("wyn", :visitor), tom, "Has gone home.")
     wait(pause)
     tab.set_network(:ok)
     if has_errand {
@@ -271,7 +267,7 @@ test "unsaved words aren't put back under a later full story" with test_tabs {
     tom = checked(ann, vi)
     var tab = vi.open_tab("/requests/{tom}")
     tab.type(field, "Recovering at home.")
-    reword(ann, tom, "Has cancer.")
+    change_request(ann, tom, story: "Has cancer.")
     wait(3s)
     record(vi, tom, :full_story)
     wait(3s)

@@ -132,7 +132,9 @@ view ReplyForm(request: Summary, readers: Readers, changes: change_tracker) {
     class="card"
     key={@form_key.value}
     on.submit={
-      made = await Server.replies.add(request.id, @audience.seen, @promise.news_rule, form) catch refusal {
+      made = await Server.replies.add(
+        request.id, @audience.seen, @promise.news_rule, form,
+      ) catch refusal {
         @promise.note_refusal(refusal)
         fail refusal
       }

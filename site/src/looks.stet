@@ -1,8 +1,8 @@
 // A press on a request's screen may be stopped once, so that the person reads what has changed.
 // What stops it depends on what's at stake:
-// - A "yes", a "Share it" or words for Sunday share more, so `second_look` stops them for any change
-//   that this screen didn't make. `calls.deciding_on` isn't enough for those, since it forgets an
-//   old change, and takes whatever comes with a save for the person's own.
+// - A "yes", a "Share it" or words for Sunday share more, so `second_look` stops them for any
+//   change that this screen didn't make. `calls.deciding_on` isn't enough for those, since it
+//   forgets an old change, and takes whatever comes with a save for the person's own.
 // - A reply is only stopped if its readers have changed, or the check on news has been lifted. It
 //   uses `deciding_on`, with `reply_promise` to cover the changes that mustn't be missed.
 // - Closing and deleting share nothing, so they make do with `deciding_on`, and can miss a change.

@@ -59,7 +59,9 @@ view RequestScreen(id: Text) at "/requests/{id}" in Shell {
     if @thread.may_visit {
       <aside class="stack visitor-forms" aria-label="For visitors">
         <ConsentForm thread={@thread} changes={@changes}/>
-        if @thread.readers is :every_member { <SundayWordsForm thread={@thread} changes={@changes}/> }
+        if @thread.readers is :every_member {
+          <SundayWordsForm thread={@thread} changes={@changes}/>
+        }
         <VisitLog id={id}/>
       </aside>
     }
