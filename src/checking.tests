@@ -357,7 +357,8 @@ test "words typed in private and under the check are stopped just once when both
   })
 }
 
-test "a member's second press shares them, and encouragement needs only one" with test_tabs {
+test "once the check is lifted, words typed under it take two presses as news, one otherwise"
+    with test_tabs {
   button = each("Share news", "Send encouragement")
   play(() => {
     (ann, bo, vi) = ann_bo_and_vi()
@@ -380,7 +381,8 @@ test "a member's second press shares them, and encouragement needs only one" wit
   })
 }
 
-test "if the screen is opened again, they're shown and aren't ready to send" with test_tabs {
+test "on a reopened screen, words typed under the check are shown and aren't ready to send"
+    with test_tabs {
   how = each(Reopening.all)
   play(() => {
     (ann, bo, vi) = ann_bo_and_vi()

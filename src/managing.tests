@@ -48,7 +48,7 @@ test "a stray space after a name doesn't take a request off the board" {
   })
 }
 
-test "nor does a no-break space round a name or the story, or erase the words for Sunday"
+test "a no-break space round a name or the story leaves the consent and the words for Sunday"
     with test_tabs {
   (field, saved) = each(
     ("Surname (optional)", "Pugh"),
@@ -384,7 +384,7 @@ test "a writer can't give a nothing to someone else, and none of that edit is sa
   })
 }
 
-test "she can change the story and the contact details, and a visitor can correct the name" {
+test "under a nothing, the writer can change all but the name, and a visitor can correct that" {
   play(() => {
     (ann, _, vi) = ann_bo_and_vi()
     tom = agreed(ann, vi, "Tom", :nothing)

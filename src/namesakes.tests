@@ -24,7 +24,7 @@ fn ids_for(reader: TestClient, first_name: Str, surname: Str) -> List<Text> {
 
 // ## What's found
 
-test "first names have to be the same, and so do surnames unless one is blank" {
+test "to match, first names have to be the same, and so do surnames unless one is blank" {
   play(() => {
     (ann, bo, vi) = ann_bo_and_vi()
     tom = agreed(ann, vi, "Tom", :full_story)
@@ -189,7 +189,7 @@ test "the hint follows the typing, and a name that's half typed is no error" wit
   })
 }
 
-test "a closed request comes after a current one, even if it's newer" with test_tabs {
+test "in the hint, a closed request comes after a current one, even if it's newer" with test_tabs {
   play(() => {
     (ann, _, vi) = ann_bo_and_vi()
     _ = agreed(ann, vi, "Tom", :full_story)
@@ -200,7 +200,7 @@ test "a closed request comes after a current one, even if it's newer" with test_
   })
 }
 
-test "the newest five are shown, and the rest are counted" with test_tabs {
+test "the hint shows the newest five, and counts the rest" with test_tabs {
   (last_day, said) = each((5, ""), (6, "There is 1 more."), (7, "There are 2 more."))
   play(() => {
     (ann, bo, vi) = ann_bo_and_vi()
@@ -327,7 +327,7 @@ test "a visitor is shown an old “nothing” before ringing again" with test_ta
   })
 }
 
-test "a request is neither one of its own five nor counted with the rest" {
+test "the hint on a request's page neither lists nor counts that request" {
   play(() => {
     (ann, _, _) = ann_bo_and_vi()
     for id in List.filled_by(7, _ => post(ann, "Tom")) {

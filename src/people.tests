@@ -156,7 +156,7 @@ test "only a steward enables an account, whoever disabled it" with scenarios, te
   })
 }
 
-test "a visitor can't get round that by withdrawing a disabled invitation and sending another"
+test "a visitor can't undo a disabling by withdrawing the invitation and sending another"
     with scenarios {
   play(() => {
     (vi, steward) = (invited("vi", :visitor), signed_in("steward"))

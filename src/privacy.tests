@@ -77,7 +77,7 @@ test "under first-name consent, a member can't tell that there has been news" {
   })
 }
 
-test "nor can they tell that its four Sundays have been restarted" {
+test "under first-name consent, a member can't tell that the four Sundays have been restarted" {
   set_time_limit(5m)
   two_worlds.run(play, worlds => {
     (ann, bo, vi) = ann_bo_and_vi()
@@ -146,7 +146,7 @@ test "under full-story consent, a member or a steward can't tell how to reach th
   })
 }
 
-test "nor can they tell that those details have changed" {
+test "under full-story consent, a member can't tell that the contact details have changed" {
   set_time_limit(5m)
   two_worlds.run(play, worlds => {
     (ann, bo, vi) = ann_bo_and_vi()
@@ -201,7 +201,7 @@ test "a member can't tell a request that has dropped off from one that was delet
   })
 }
 
-test "nor one that was closed, reworded or withdrawn by the person" {
+test "a member can't tell a closed, reworded or withdrawn request from one that was deleted" {
   set_time_limit(5m)
   way = each("closed", "reworded", "withdrawn")
   two_worlds.run(play, worlds => {
@@ -260,7 +260,7 @@ test "another member or a steward can't tell waiting news from any other change"
   })
 }
 
-test "nor can they tell private news from waiting news, or who wrote it" {
+test "another member can't tell private news from waiting news, or who wrote it" {
   set_time_limit(5m)
   two_worlds.run(play, worlds => {
     ((ann, bo, vi), cy) = (ann_bo_and_vi(), invited("cy"))
@@ -340,7 +340,7 @@ test "the hint doesn't tell a member that a request is waiting, or that someone 
   })
 }
 
-test "nor can they use it to try surnames against a first name on the board" {
+test "a member can't use the hint to try surnames against a first name on the board" {
   set_time_limit(5m)
   two_worlds.run(play, worlds => {
     (ann, bo, vi) = ann_bo_and_vi()

@@ -38,7 +38,7 @@ test "the visitors are told each morning, with no names, until everyone has been
   })
 }
 
-test "they're told each morning how many requests have news to check, with no names" {
+test "the visitors are told each morning how many requests have news to check, with no names" {
   play(() => {
     (ann, bo, vi) = ann_bo_and_vi()
     (tom, other) = (checked(ann, vi), checked(ann, vi))
@@ -55,7 +55,7 @@ test "they're told each morning how many requests have news to check, with no na
   })
 }
 
-test "they're warned on the Monday and the Friday before a request drops off" {
+test "the visitors are warned on the Monday and the Friday before a request drops off" {
   play(() => {
     (ann, _, vi) = ann_bo_and_vi()
     _ = agreed(ann, vi, "Tom", :first_name)
@@ -205,7 +205,7 @@ test "each email gets its own three days, whatever came of those before it" (noo
 }
 
 // A generated outage is seldom long.
-test "that holds for an outage of any length" {
+test "each email gets its own three days, through an outage of any length up to a week" {
   set_time_limit(5m)
   (first, is_someone_waiting) = (each(0..7), each(true, false))
   last = each(first..7)

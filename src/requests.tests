@@ -153,7 +153,7 @@ test "each screen says who posted a request" with scenarios, test_tabs {
   })
 }
 
-test "a visitor has who can see a request, then its news, and then their forms"
+test "a request's page shows a visitor who can see it, then its news, and then their forms"
     with scenarios, test_tabs {
   play(() => {
     (ann, _, vi) = ann_bo_and_vi()
@@ -167,7 +167,7 @@ test "a visitor has who can see a request, then its news, and then their forms"
   })
 }
 
-test "a phone keeps to that order, and a wide screen has the forms beside even a long story"
+test "a request's page is stacked on a phone, and has the forms beside the story if it's wide"
     with scenarios, test_tabs {
   browser_only()
   play(() => {

@@ -29,7 +29,8 @@ fn save_a_note(tab: BrowserTab) {
 
 fn is_told_of_a_change(tab: BrowserTab) -> Bool { tab.screen().contains("has changed") }
 
-test "her own news doesn't let a yes past a new story, however long ago that came" with test_tabs {
+test "a visitor's own news doesn't let a yes past a new story, however long ago that came"
+    with test_tabs {
   (pause, is_reworded) = (each(11m, 3h), each(true, false))
   play(() => {
     (ann, bo, vi) = ann_bo_and_vi()
@@ -50,7 +51,8 @@ test "her own news doesn't let a yes past a new story, however long ago that cam
   })
 }
 
-test "nor does her encouragement let one past a nothing or private news" with test_tabs {
+test "a visitor's own encouragement doesn't let a yes past a nothing or private news"
+    with test_tabs {
   is_refused = each(true, false)
   play(() => {
     (ann, bo, vi, wyn) = ann_bo_vi_and_wyn()
@@ -66,7 +68,8 @@ test "nor does her encouragement let one past a nothing or private news" with te
   })
 }
 
-test "a change that she missed with no signal stops a yes, and never a nothing" with test_tabs {
+test "a change that a visitor missed with no signal stops a yes, and never a nothing"
+    with test_tabs {
   set_time_limit(2m)
   (change, errand) = (each("nothing", "news", "story"), each("note", "prayer"))
   (is_ticked_first, is_yes) = (each(true, false), each(true, false))
@@ -97,7 +100,8 @@ test "a change that she missed with no signal stops a yes, and never a nothing" 
   })
 }
 
-test "a “Keep it private” that she missed with no signal stops her “Share it”" with test_tabs {
+test "a “Keep it private” that a visitor missed with no signal stops her “Share it”"
+    with test_tabs {
   play(() => {
     (ann, bo, vi, wyn) = ann_bo_vi_and_wyn()
     tom = checked(ann, vi)
@@ -117,7 +121,7 @@ test "a “Keep it private” that she missed with no signal stops her “Share 
   })
 }
 
-test "her own reply doesn't stop her if its answer is lost, or hide a change that crosses it"
+test "a visitor's lost or late reply doesn't stop her yes, or hide a change that crosses it"
     with test_tabs {
   fault: NetworkMode = each(:lost_reply(1), :late_request(1s), :late_reply(1s))
   is_reworded = each(true, false)
@@ -135,7 +139,7 @@ test "her own reply doesn't stop her if its answer is lost, or hide a change tha
   })
 }
 
-test "nor does her own rewording, closing or news that brings it back" with test_tabs {
+test "a visitor's own rewording, closing and news don't stop her yes" with test_tabs {
   play(() => {
     (ann, _, vi) = ann_bo_and_vi()
     tom = post(ann, "Tom")
@@ -150,7 +154,7 @@ test "nor does her own rewording, closing or news that brings it back" with test
   })
 }
 
-test "her nothing from another device stops an old tick, and a double tap isn't a second look"
+test "a visitor's nothing from another device stops her old tick, even at a double tap"
     with test_tabs {
   play(() => {
     (ann, _, vi) = ann_bo_and_vi()
@@ -310,22 +314,26 @@ fn expect_second_looks(steps: [Step]) {
 const every_press_twice: List<Step> =
   [Press.share, :words, :yes].flat_map(it => [Step.press(it), :press(it)])
 
-test "a press is stopped once for someone else's change, and never for her own" (steps: Steps)
-    with test_tabs {
+test "a press is stopped once for someone else's change, and never for the visitor's own" (
+  steps: Steps,
+) with test_tabs {
   set_time_limit(5m)
   expect_second_looks(steps + every_press_twice)
 }
 
-test "the form for words doesn't pass over the change that brought it back" with test_tabs {
+test "the form for words for Sunday doesn't pass over the change that brought it back"
+    with test_tabs {
   expect_second_looks([Step.change(:reword), :change(:full_story)] + every_press_twice)
 }
 
-test "but it doesn't stop her for a change that she had read before it came" with test_tabs {
+test "words for Sunday aren't stopped for a change that was read before their form appeared"
+    with test_tabs {
   expect_second_looks([:change(:reword), :press(:yes), :press(:yes), :press(:words)])
 }
 
 // A generated run may not put each errand after a change, or try it with none.
-test "no errand makes a difference to whether a press is stopped" with test_tabs {
+test "nothing else that a visitor does on the page alters whether her press is stopped"
+    with test_tabs {
   set_time_limit(5m)
   change: List<Step> = each([], [Step.change(:news), :pause], [Step.missed(:news, true)])
   errand = each(Errand.all)

@@ -40,7 +40,7 @@ test "Sunday's list reads the words in place of the story, until they're left bl
   })
 }
 
-test "the latest shared news follows the words" with test_tabs {
+test "the latest shared news follows the words for Sunday" with test_tabs {
   play(() => {
     (ann, bo, vi) = ann_bo_and_vi()
     tom = checked(ann, vi)
@@ -118,7 +118,7 @@ test "what a visitor's open page says of Sunday is what the list reads" (happeni
   })
 }
 
-test "only a visitor records words, of up to 300 characters" {
+test "only a visitor records words for Sunday, of up to 300 characters" {
   play(() => {
     (ann, _, vi) = ann_bo_and_vi()
     tom = checked(ann, vi)
@@ -134,7 +134,7 @@ test "only a visitor records words, of up to 300 characters" {
   })
 }
 
-test "they outlast another full story, new contact details and saving them again" {
+test "words for Sunday outlast another full story, new contact details and being saved again" {
   play(() => {
     (ann, bo, vi) = ann_bo_and_vi()
     tom = checked(ann, vi)
@@ -148,7 +148,8 @@ test "they outlast another full story, new contact details and saving them again
   })
 }
 
-test "they're gone for good once the full story is set aside or gives way" with test_tabs {
+test "words for Sunday are gone for good once the full story is set aside or gives way"
+    with test_tabs {
   way = each("reworded", "first name", "nothing", "dropped", "closed")
   play(() => {
     (ann, bo, vi) = ann_bo_and_vi()
@@ -176,7 +177,7 @@ test "they're gone for good once the full story is set aside or gives way" with 
   })
 }
 
-test "a screen that's out of date can't change or clear them" {
+test "a screen that's out of date can't change or clear the words for Sunday" {
   play(() => {
     (ann, _, vi) = ann_bo_and_vi()
     tom = checked(ann, vi)
@@ -187,7 +188,7 @@ test "a screen that's out of date can't change or clear them" {
   })
 }
 
-test "if words and a rewording cross, the words don't outlast it" {
+test "if words for Sunday and a rewording cross, the words don't outlast it" {
   play(() => {
     (ann, _, vi) = ann_bo_and_vi()
     tom = checked(ann, vi)
@@ -209,7 +210,7 @@ test "if words and a rewording cross, the words don't outlast it" {
 
 const field = css("textarea[name=words]")
 
-test "a visitor records, changes and clears the words, and nobody else has the form"
+test "a visitor records, changes and clears the words for Sunday, and nobody else has the form"
     with test_tabs {
   play(() => {
     (ann, bo, vi) = ann_bo_and_vi()
@@ -232,7 +233,7 @@ test "a visitor records, changes and clears the words, and nobody else has the f
   })
 }
 
-test "whatever the visitor does meanwhile, words need a second look once the request has changed"
+test "whatever the visitor does meanwhile, words for Sunday need a second look after a change"
     with test_tabs {
   set_time_limit(2m)
   (pause, is_following, has_errand) = (each(3s, 11m), each(true, false), each(true, false))
@@ -258,7 +259,7 @@ test "whatever the visitor does meanwhile, words need a second look once the req
   })
 }
 
-test "unsaved words aren't put back under a later full story" with test_tabs {
+test "unsaved words for Sunday aren't put back under a later full story" with test_tabs {
   set_time_limit(2m)
   ways: List<Reopening?> = [none] + Reopening.all.map(it => some(it))
   way = each(ways)
@@ -278,7 +279,7 @@ test "unsaved words aren't put back under a later full story" with test_tabs {
   })
 }
 
-test "after a reload, unsaved words can still be read" with test_tabs {
+test "after a reload, unsaved words for Sunday can still be read" with test_tabs {
   play(() => {
     (ann, _, vi) = ann_bo_and_vi()
     tom = checked(ann, vi)
