@@ -49,6 +49,7 @@ fn set_up_users(name: Str) -> Customer {
   (user, signed_out, steward) = (invited(name), invited("old-{name}"), signed_in("steward"))
   expect signed_out.post("/_calls/sign_out", "").status() == 204
   (visitor, leaver) = (invited("visitor-{name}", :visitor), invited("left-{name}", :visitor))
+  leaver_id = account_id("left-{name}")
   id = chapel.post(user, name)
   chapel.record(visitor, id, :full_story, news_rule: :check_first)
   chapel.reply(user, id, :news, "News from {name}")
@@ -67,8 +68,6 @@ fn set_up_users(name: Str) -> Customer {
     staff: [copy steward, copy visitor],  // They may see every user's data.
     staff_only: ["/_calls/people/*", "/_calls/visiting/*", "/_calls/desk/*"],
     refused: [(signed_out, "/_calls/account/me"), (visitor, only_for_stewards)],
-    leavers: [
-      (leaver, steward.new_call(Server.people.set_disabled(account_id("left-{name}"), true))),
-    ],
+    leavers: [(leaver, steward.new_call(Server.people.set_disabled(leaver_id, true)))],
   }
 }
