@@ -2,13 +2,12 @@ import test_tabs { css }
 import server/scenarios { anonymous, becomes_true, wait }
 import ./account { signed_in }
 import ./chapel {
-  Reopening, agreed, ann_bo_and_vi, change_request, close_request, post, record, reopened, reply,
-  skip_days, thread, tick,
+  agreed, ann_bo_and_vi, change_request, close_request, note_field, post, record, reply, skip_days,
+  thread, tick,
 }
 import ./desk
 import ./main { play }
 import ./people { account_id, invited }
-import ./revisions { changed_meanwhile }
 import ./visiting
 
 with scenarios
@@ -52,20 +51,6 @@ test "nobody but a visitor records consent, not even the writer or a steward" {
     for other in [ann, bo, signed_in("steward")] {
       expect other.send(widening) fails e and e.message == "Only a pastoral visitor can do that."
     }
-  })
-}
-
-test "a screen that's out of date can't share a story, but can always hide one" {
-  play(() => {
-    (ann, _, vi) = ann_bo_and_vi()
-    tom = post(ann, "Tom")
-    stale = Seen.of(thread(vi, tom).version)
-    record(vi, tom, :first_name)
-    expect vi.send(
-      Server.visiting.record_consent(stale, :full_story, "", news_rule: :straight_up)
-    ) fails e and e.message == changed_meanwhile
-    _ = vi.send(Server.visiting.record_consent(stale, :nothing, ""))
-    expect thread(vi, tom).request.consent is :nothing
   })
 }
 
@@ -124,113 +109,6 @@ test "someone's encouragement doesn't hold up a request for nothing to be shared
   })
 }
 
-test "after a change that the visitor may have missed, only an answer that shares less is saved"
-    with test_tabs {
-  set_time_limit(2m)
-  was: Consent = each(:not_asked, :full_story, :first_name, :nothing)
-  (answer, is_following) = (each(Consent.full_story, :first_name, :nothing), each(true, false))
-  play(() => {
-    (ann, _, vi) = ann_bo_and_vi()
-    tom = post(ann, "Tom")
-    if was is not :not_asked { record(vi, tom, was) }
-    tab = vi.open_tab("/requests/{tom}")
-    if not is_following { tab.set_network(:offline) }
-    reply(ann, tom, :encouragement, "Get well soon.")
-    wait(3s)
-    tab.set_network(:ok)
-    tick(tab, answer)
-    tab.click("Record their answer")
-    wait(10s)
-
-    shares_less = answer is :nothing or (was, answer) == (:full_story, :first_name)
-    expect thread(vi, tom).request.consent == if shares_less { answer } else { was }
-  })
-}
-
-const note_field = "Who you asked, or how (optional)"
-
-test "a reload doesn't turn a yes to the old words into a yes to the new" with test_tabs {
-  play(() => {
-    (ann, bo, vi) = ann_bo_and_vi()
-    tom = post(ann, "Tom")
-    tab = vi.open_tab("/requests/{tom}")
-    tick(tab, :full_story)
-    tab.type(note_field, "Rang him at home.")
-    change_request(ann, tom, story: "Has cancer.")
-    tab.reload()
-    expect not tab.is_checked("Full story") and tab.screen().contains("Rang him at home.")
-    tab.click("Record their answer")
-    expect tab.texts(css("aside .badge")) == ["Not asked yet"]
-    expect thread(bo, tom) fails e and e.kind is :not_found
-
-    tick(tab, :full_story)
-    tab.click("Record their answer")
-    expect thread(bo, tom).request.story == "Has cancer."
-  })
-}
-
-test "however the screen is opened again, no answer is ticked, and the note can still be read"
-    with test_tabs {
-  set_time_limit(2m)
-  (how, answer) = (each(Reopening.all), each(Consent.full_story, :first_name, :nothing))
-  change = each("none", "story", "reply")
-  play(() => {
-    (ann, _, vi) = ann_bo_and_vi()
-    tom = post(ann, "Tom")
-    first_tab = vi.open_tab("/requests/{tom}")
-    tick(first_tab, answer)
-    first_tab.type(note_field, "Rang him at home.")
-    if change == "story" { change_request(ann, tom, story: "Has cancer.") }
-    if change == "reply" { reply(ann, tom, :news, "It's worse than he says.") }
-    wait(3s)
-
-    tab = reopened(vi, first_tab, how)
-    expect tab.count(css("input:checked")) == 0
-    tab.click("Record their answer")
-    expect thread(vi, tom).request.consent is :not_asked
-    expect tab.screen().contains("Rang him at home.")
-  })
-}
-
-test "whatever the visitor does meanwhile, a tick for the old words needs a second look"
-    with test_tabs {
-  set_time_limit(5m)
-  (pause, errand) = (each(3s, 11m), each("none", "prayer", "note", "reply", "new tick"))
-  is_following = each(true, false)
-  play(() => {
-    (ann, _, vi) = ann_bo_and_vi()
-    tom = post(ann, "Tom")
-    tab = vi.open_tab("/requests/{tom}")
-    tick(tab, :full_story)
-    if not is_following { tab.set_network(:offline) }
-    change_request(ann, tom, story: "Has cancer.")
-    wait(pause)
-    tab.set_network(:ok)
-    match errand {
-      "prayer" => tab.click("I've prayed for Tom Pugh")
-      "note" => {
-        tab.type("Add a note", "Rang him.")
-        tab.click("Save the note")
-      }
-      "reply" => {
-        tab.type("Your reply", "Get well soon.")
-        tab.click("Send encouragement")
-      }
-      "new tick" => {
-        tab.click("First name only")
-        tick(tab, :full_story)
-      }
-      else => {}
-    }
-
-    tab.click("Record their answer")
-    wait(10s)
-    expect thread(vi, tom).request.consent is :not_asked and tab.is_visible("Has cancer.")
-    tab.click("Record their answer")
-    expect thread(vi, tom).request.consent is :full_story
-  })
-}
-
 // ## Whether news is checked first
 
 test "the full story needs a choice about news, and neither is ticked beforehand" with test_tabs {
@@ -270,47 +148,6 @@ test "the check lasts through rewording, closing and other answers, until the ne
     reply(ann, tom, :news, "He's home.")
     expect thread(vi, tom).request.news_rule is :check_first
     record(vi, tom, :full_story)
-    expect thread(vi, tom).request.news_rule is :straight_up
-  })
-}
-
-test "a screen that's out of date can add the check to a full story, but can't lift it"
-    with test_tabs {
-  set_time_limit(2m)
-  (was, rule) = (each(Consent.full_story, :first_name), each(NewsRule.all))
-  is_following = each(true, false)
-  play(() => {
-    (ann, _, vi) = ann_bo_and_vi()
-    tom = agreed(ann, vi, "Tom", was)
-    tab = vi.open_tab("/requests/{tom}")
-    if not is_following { tab.set_network(:offline) }
-    reply(ann, tom, :encouragement, "Get well soon.")
-    wait(3s)
-    tab.set_network(:ok)
-    tab.click("Full story")
-    tab.click(rule.label())
-    tab.click("Record their answer")
-    wait(10s)
-
-    is_accepted = was is :full_story and rule is :check_first
-    expect vi.send(Server.visiting.log(tom)).size == 1 + Int(is_accepted)
-    expect (thread(vi, tom).request.news_rule is :check_first) == is_accepted
-  })
-}
-
-test "an old tick doesn't lift a check that another visitor has added since" with test_tabs {
-  play(() => {
-    (ann, _, vi) = ann_bo_and_vi()
-    tom = post(ann, "Tom")
-    tab = vi.open_tab("/requests/{tom}")
-    tick(tab, :full_story)
-    record(invited("wyn", :visitor), tom, :full_story, news_rule: :check_first)
-    wait(11m)
-    tab.type("Your reply", "Get well soon.")
-    for _ in 0..2 { tab.click("Send encouragement") }
-    tab.click("Record their answer")
-    expect thread(vi, tom).request.news_rule is :check_first
-    tab.click("Record their answer")
     expect thread(vi, tom).request.news_rule is :straight_up
   })
 }

@@ -2,7 +2,7 @@
 import calls { Edit, ExportCall, Seen }
 import test_tabs { BrowserTab, css }
 import server/scenarios { TestClient, move_clock }
-import ../share/consent { Consent, NewsRule, Verdict }
+import ../share/consent { Consent, Hold, NewsRule, Verdict }
 import ../share/words { Details, ReplyKind }
 import ./managing
 import ./people { invited }
@@ -31,6 +31,9 @@ pub fn record(visitor: TestClient, id: Str, answer: Consent, news_rule: NewsRule
   seen = Seen.of(thread(visitor, id).version)
   _ = visitor.send(Server.visiting.record_consent(seen, answer, "", news_rule: news_rule))
 }
+
+pub const note_field = "Who you asked, or how (optional)"
+pub const words_field = css("textarea[name=words]")
 
 // Ticks an answer on a visitor's screen, and for the full story lets news go straight up.
 pub fn tick(tab: BrowserTab, answer: Consent) {
@@ -105,6 +108,17 @@ pub fn close_request(keeper: TestClient, id: Str) {
 pub fn delete_request(keeper: TestClient, id: Str) {
   keeper.send(Server.managing.delete(Seen.of(thread(keeper, id).version)))
 }
+
+pub fn replies_seen_by(reader: TestClient, id: Str) -> List<(Text, Hold?)> {
+  thread(reader, id).replies.map(it => (it.text, it.hold))
+}
+
+// The numbers of all the replies, oldest first.
+pub fn reply_numbers(visitor: TestClient, id: Str) -> List<Int> {
+  thread(visitor, id).replies.map(it => it.number)
+}
+
+pub fn words_of(reader: TestClient, id: Str) -> Text? { thread(reader, id).request.sunday_words }
 
 pub fn sundays_left(reader: TestClient, id: Str) -> Int {
   thread(reader, id).request.standing.sundays_left

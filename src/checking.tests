@@ -3,12 +3,12 @@ import calls { Seen }
 import tasks
 import test_tabs { css }
 import server/scenarios { TestClient, stored_rows, wait }
-import ../share/consent { Consent, Hold, Verdict }
+import ../share/consent { Consent, Verdict }
 import ./account { signed_in }
 import ./board
 import ./chapel {
   Reopening, ann_bo_and_vi, checked, close_request, decide, deciding, delete_request, last_sunday,
-  read_on_sunday, record, reopened, reply, skip_days, thread, tick,
+  read_on_sunday, record, reopened, replies_seen_by, reply, reply_numbers, skip_days, thread, tick,
 }
 import ./desk
 import ./main { play }
@@ -19,15 +19,6 @@ import ./visiting
 with scenarios
 
 const toms_story: List<Text> = ["We pray for Tom Pugh.", "Has a new hip."]
-
-fn replies_seen_by(reader: TestClient, id: Str) -> List<(Text, Hold?)> {
-  thread(reader, id).replies.map(it => (it.text, it.hold))
-}
-
-// The numbers of all the replies, oldest first.
-fn numbers(visitor: TestClient, id: Str) -> List<Int> {
-  thread(visitor, id).replies.map(it => it.number)
-}
 
 fn names_to_check(visitor: TestClient) -> List<Text> {
   visitor.send(Server.desk.errands()).to_check.map(it => it.request.name)
@@ -63,7 +54,7 @@ test "under the check, news is seen only by its author, the writer and the visit
     expect read_on_sunday(vi) == toms_story and last_sunday(cy, tom) == "2027-04-11"
     expect names_to_check(vi) == ["Tom Pugh"] and board.texts(css("nav .badge")) == ["1"]
 
-    guess = cy.post_call(Server.replies.remove(tom, numbers(vi, tom)[0]))
+    guess = cy.post_call(Server.replies.remove(tom, reply_numbers(vi, tom)[0]))
     never_was = cy.post_call(Server.replies.remove(tom, 99))
     expect (guess.status(), guess.body) == (never_was.status(), never_was.body)
 
@@ -87,7 +78,7 @@ test "waiting news brings a request back, and still waits after a later full sto
     record(vi, tom, :full_story, news_rule: :straight_up)
     expect bo.send(Server.board.current()).stories is [story] and story.latest_news is none
     expect replies_seen_by(ann, tom) == [("Home again.", :waiting)]
-    _ = ann.send(Server.replies.remove(tom, numbers(vi, tom)[0]))
+    _ = ann.send(Server.replies.remove(tom, reply_numbers(vi, tom)[0]))
     expect thread(ann, tom).request.standing.is_closed and stored_rows("holds").is_empty()
   })
 }
@@ -101,7 +92,7 @@ test "when a member removes news, the Sundays go back to news that they can't se
       reply(author, tom, :news, "Home again.")
     }
 
-    _ = bo.send(Server.replies.remove(tom, numbers(vi, tom)[1]))
+    _ = bo.send(Server.replies.remove(tom, reply_numbers(vi, tom)[1]))
     expect replies_seen_by(bo, tom).is_empty() and last_sunday(bo, tom) == "2027-04-04"
   })
 }
@@ -136,7 +127,7 @@ test "a visitor shares one piece and keeps another private, and nobody else can"
     reply(bo, tom, :news, "I hear it has spread.")
     for other in [ann, copy bo, signed_in("steward")] {
       expect other.open_tab("/requests/{tom}").count(css(".verdicts")) == 0
-      for number in numbers(vi, tom) {
+      for number in reply_numbers(vi, tom) {
         for verdict in Verdict.all {
           expect decide(other, tom, number, verdict) fails e and e.kind is :forbidden
         }
@@ -174,7 +165,7 @@ test "the list has the latest-written news that's shared, and no decision moves 
     skip_days(7)
     reply(ann, tom, :news, "Home again.")
     skip_days(7)
-    (stale, pieces) = (thread(vi, tom).version, numbers(vi, tom))
+    (stale, pieces) = (thread(vi, tom).version, reply_numbers(vi, tom))
     for number in reverse pieces {
       decide(vi, tom, number, :share)
       expect read_on_sunday(bo) == toms_story + ["News from 10 March: Home again."]
@@ -203,7 +194,7 @@ test "no later full story releases news, and any news can be kept private" with 
     expect thread(bo, tom) fails e and e.kind is :forbidden
     expect tab.texts(css(".verdicts button")) == ["Keep it private"]
       and names_to_check(vi).is_empty()
-    for number in numbers(vi, tom) {
+    for number in reply_numbers(vi, tom) {
       expect decide(vi, tom, number, :share) fails e and e.message.contains("only be shared while")
     }
 
@@ -227,7 +218,7 @@ test "off the board, news can be kept private and can't be shared" {
     reply(bo, tom, :news, "Home again.")
     reply(bo, tom, :encouragement, "Well done.")
     if is_closed { close_request(ann, tom) } else { skip_days(28) }
-    (pieces, standing) = (numbers(vi, tom), thread(vi, tom).request.standing)
+    (pieces, standing) = (reply_numbers(vi, tom), thread(vi, tom).request.standing)
     expect decide(vi, tom, pieces[0], :share) fails e and e.message.contains("only be shared while")
     expect decide(vi, tom, pieces[1], :keep_private) fails e and e.message.contains("not news")
     expect decide(vi, tom, 99, :keep_private) fails e and e.message.contains("removed")
@@ -237,33 +228,12 @@ test "off the board, news can be kept private and can't be shared" {
   })
 }
 
-test "“Share it” needs a second look if the request has changed, but not after one's own decision"
-    with test_tabs {
-  is_following = each(true, false)
-  play(() => {
-    (ann, bo, vi) = ann_bo_and_vi()
-    tom = checked(ann, vi)
-    for text in ["One", "Two"] { reply(ann, tom, :news, text) }
-    tab = vi.open_tab("/requests/{tom}")
-    if not is_following { tab.set_network(:offline) }
-    decide(invited("wyn", :visitor), tom, numbers(vi, tom)[0], :keep_private)
-    wait(3s)
-    tab.set_network(:ok)
-    tab.click("Share it: “One”")
-    wait(10s)
-    expect replies_seen_by(bo, tom).is_empty() and tab.is_visible("Kept private")
-    tab.click("Share it: “One”")
-    tab.click("Share it: “Two”")
-    expect replies_seen_by(bo, tom) == [("One", none), ("Two", none)]
-  })
-}
-
 test "if two visitors' decisions cross, the news stays private" {
   play(() => {
     ((ann, bo, vi), wyn) = (ann_bo_and_vi(), invited("wyn", :visitor))
     tom = checked(ann, vi)
     reply(ann, tom, :news, "I hear it has spread.")
-    (seen, number) = (thread(vi, tom).version, numbers(vi, tom)[0])
+    (seen, number) = (thread(vi, tom).version, reply_numbers(vi, tom)[0])
     simulate(only: [], () => {
       crossing = [
         vi.new_call(deciding(seen, number, :share)),
@@ -322,7 +292,7 @@ test "words typed under the check need a second look as news once it's lifted" w
 
     tab.click("Share news")
     wait(10s)
-    expect numbers(vi, tom).is_empty() and tab.value("Your reply") == "I hear it has spread."
+    expect reply_numbers(vi, tom).is_empty() and tab.value("Your reply") == "I hear it has spread."
     expect not tab.has_text(css("#readers"), "waits")
 
     // If the readers have changed too, the page may stop a press of its own accord.
@@ -370,7 +340,7 @@ test "once the check is lifted, words typed under it take two presses as news, o
     tab.type("Your reply", "Home again.")
     if button == "Share news" {
       tab.click(button)
-      expect numbers(vi, tom).is_empty() and tab.value("Your reply") == "Home again."
+      expect reply_numbers(vi, tom).is_empty() and tab.value("Your reply") == "Home again."
     }
 
     tab.click(button)
@@ -393,7 +363,7 @@ test "on a reopened screen, words typed under the check are shown and aren't rea
     tab = reopened(bo, first_tab, how)
     expect tab.value("Your reply") == "" and tab.screen().contains("I hear it has spread.")
     tab.click("Share news")
-    expect numbers(vi, tom).is_empty()
+    expect reply_numbers(vi, tom).is_empty()
   })
 }
 

@@ -1,7 +1,7 @@
 import test_tabs { css }
 import server/scenarios { wait }
 import ./account { signed_in }
-import ./chapel { agreed, ann_bo_and_vi, post, reply, skip_days }
+import ./chapel { agreed, ann_bo_and_vi, note_field, post, reply, skip_days, words_field }
 import ./main { play }
 import ./people { invited }
 import ./visiting
@@ -34,7 +34,7 @@ test "each answer, decision, change of words and note gets one line, with the ne
     tom = post(ann, "Tom")
     office = vi.open_tab("/requests/{tom}")
     for choice in ["Full story", "Check news first"] { office.click(choice) }
-    office.type("Who you asked, or how (optional)", "Rang him.")
+    office.type(note_field, "Rang him.")
     office.click("Record their answer")
     reply(bo, tom, :news, "Home.")
     skip_days(1)
@@ -42,7 +42,7 @@ test "each answer, decision, change of words and note gets one line, with the ne
     tab = wyn.open_tab("/requests/{tom}")
     for button in ["Keep it private: “Home.”", "Share it: “Home.”"] { tab.click(button) }
     for words in ["Tom is unwell.", "Tom is unwell.", ""] {
-      tab.type(css("textarea[name=words]"), words)
+      tab.type(words_field, words)
       tab.click("Save the words")
       wait(3s)
     }

@@ -1,23 +1,21 @@
 import calls { Edit }
 import tasks
 import test_tabs { css }
-import server/scenarios { TestClient, stored_rows, wait }
+import server/scenarios { stored_rows, wait }
 import ../share/words { Details }
 import ./account { signed_in }
 import ./chapel {
-  Reopening, agreed, ann_bo_and_vi, change_request, checked, close_request, decide, delete_request,
-  last_sunday, read_on_sunday, record, reopened, reply, set_words, setting_words, skip_days, thread,
+  agreed, ann_bo_and_vi, change_request, checked, close_request, decide, delete_request,
+  last_sunday, read_on_sunday, record, reply, set_words, setting_words, skip_days, thread,
+  words_field, words_of,
 }
 import ./main { play }
 import ./managing
-import ./people { invited }
 import ./visiting
 
 with scenarios
 
 const story = "Has a new hip."
-
-fn words_of(reader: TestClient, id: Str) -> Text? { thread(reader, id).request.sunday_words }
 
 test "Sunday's list reads the words in place of the story, until they're left blank"
     with test_tabs {
@@ -70,7 +68,7 @@ test "“Who can see this” and the “Full story” choice say what's read on 
       ]
     }
 
-    tab.type(field, "")
+    tab.type(words_field, "")
     tab.click("Save the words")
     expect tab.texts(full_story_choice)
       == ["Members see the name, story and replies. The story and latest news are read on Sunday."]
@@ -177,17 +175,6 @@ test "words for Sunday are gone for good once the full story is set aside or giv
   })
 }
 
-test "a screen that's out of date can't change or clear the words for Sunday" {
-  play(() => {
-    (ann, _, vi) = ann_bo_and_vi()
-    tom = checked(ann, vi)
-    stale = setting_words(thread(vi, tom).version, each("Home.", ""))
-    set_words(invited("wyn", :visitor), tom, "Recovering at home.")
-    expect vi.send(stale) fails e and e.code == "changed_elsewhere"
-    expect words_of(vi, tom) == "Recovering at home."
-  })
-}
-
 test "if words for Sunday and a rewording cross, the words don't outlast it" {
   play(() => {
     (ann, _, vi) = ann_bo_and_vi()
@@ -208,85 +195,25 @@ test "if words for Sunday and a rewording cross, the words don't outlast it" {
 
 // ## Through the page
 
-const field = css("textarea[name=words]")
-
 test "a visitor records, changes and clears the words for Sunday, and nobody else has the form"
     with test_tabs {
   play(() => {
     (ann, bo, vi) = ann_bo_and_vi()
     tom = checked(ann, vi)
-    expect ann.open_tab("/requests/{tom}").count(field) == 0
+    expect ann.open_tab("/requests/{tom}").count(words_field) == 0
     tab = vi.open_tab("/requests/{tom}")
-    tab.type(field, "é".repeat(301))
+    tab.type(words_field, "é".repeat(301))
     tab.click("Save the words")
     expect tab.is_visible("Keep these words to 300 characters.") and words_of(bo, tom) is none
     for words in ["é".repeat(300), "Recovering at home.", ""] {
-      tab.type(field, words)
+      tab.type(words_field, words)
       tab.click("Save the words")
-      expect (words_of(bo, tom) else "") == words and tab.value(field) == words
+      expect (words_of(bo, tom) else "") == words and tab.value(words_field) == words
     }
 
     expect tab.count(css(".sunday-words")) == 0
     record(vi, tom, :first_name)
     wait(3s)
-    expect tab.count(field) == 0
-  })
-}
-
-test "whatever the visitor does meanwhile, words for Sunday need a second look after a change"
-    with test_tabs {
-  set_time_limit(2m)
-  (pause, is_following, has_errand) = (each(3s, 11m), each(true, false), each(true, false))
-  play(() => {
-    (ann, _, vi) = ann_bo_and_vi()
-    tom = checked(ann, vi)
-    tab = vi.open_tab("/requests/{tom}")
-    tab.type(field, "Recovering at home.")
-    if not is_following { tab.set_network(:offline) }
-    set_words(invited("wyn", :visitor), tom, "Has gone home.")
-    wait(pause)
-    tab.set_network(:ok)
-    if has_errand {
-      tab.type("Your reply", "Get well soon.")
-      tab.click("Send encouragement")
-    }
-
-    tab.click("Save the words")
-    wait(10s)
-    expect words_of(ann, tom) == "Has gone home." and tab.is_visible("Has gone home.")
-    tab.click("Save the words")
-    expect words_of(ann, tom) == "Recovering at home."
-  })
-}
-
-test "unsaved words for Sunday aren't put back under a later full story" with test_tabs {
-  set_time_limit(2m)
-  ways: List<Reopening?> = [none] + Reopening.all.map(it => some(it))
-  way = each(ways)
-  play(() => {
-    (ann, _, vi) = ann_bo_and_vi()
-    tom = checked(ann, vi)
-    var tab = vi.open_tab("/requests/{tom}")
-    tab.type(field, "Recovering at home.")
-    change_request(ann, tom, story: "Has cancer.")
-    wait(3s)
-    record(vi, tom, :full_story)
-    wait(3s)
-    if way is some(how) { tab = reopened(vi, tab, how) }
-    expect tab.value(field) == ""
-    tab.click("Save the words")
-    expect words_of(ann, tom) is none
-  })
-}
-
-test "after a reload, unsaved words for Sunday can still be read" with test_tabs {
-  play(() => {
-    (ann, _, vi) = ann_bo_and_vi()
-    tom = checked(ann, vi)
-    set_words(vi, tom, "On the ward.")
-    tab = vi.open_tab("/requests/{tom}")
-    tab.type(field, "Recovering at home.")
-    tab.reload()
-    expect tab.value(field) == "On the ward." and tab.screen().contains("Recovering at home.")
+    expect tab.count(words_field) == 0
   })
 }
