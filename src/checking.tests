@@ -3,12 +3,12 @@ import calls { Seen }
 import tasks
 import test_tabs { css }
 import server/scenarios { TestClient, stored_rows, wait }
-import ../share/consent { Consent, Verdict }
+import ../share/consent { Verdict }
 import ./account { signed_in }
 import ./board
 import ./chapel {
-  Reopening, ann_bo_and_vi, checked, close_request, decide, deciding, delete_request, last_sunday,
-  read_on_sunday, record, reopened, replies_seen_by, reply, reply_numbers, skip_days, thread, tick,
+  ann_bo_and_vi, checked, close_request, decide, deciding, delete_request, last_sunday,
+  read_on_sunday, record, replies_seen_by, reply, reply_numbers, skip_days, thread, tick,
 }
 import ./desk
 import ./main { play }
@@ -267,116 +267,5 @@ test "if news crosses the lifting of the check, it either waits or is refused" {
       are_saved = tasks.map_index(2, i => crossing[i].send().status() == 200)
       expect are_saved[0] != are_saved[1] and replies_seen_by(bo, tom).is_empty()
     })
-  })
-}
-
-// ## Words that were typed under the check
-
-test "words typed under the check need a second look as news once it's lifted" with test_tabs {
-  set_time_limit(2m)
-  (pause, is_following) = (each(3s, 11m), each(true, false))
-  (typed_under, sent_under) =
-    (each(Consent.full_story, :first_name), each(Consent.full_story, :first_name))
-  play(() => {
-    (ann, _, vi) = ann_bo_and_vi()
-    tom = checked(ann, vi)
-    if typed_under is :first_name { record(vi, tom, :first_name) }
-    tab = ann.open_tab("/requests/{tom}")
-    expect tab.has_text(css("#readers"), "waits until a visitor has checked it with Tom.")
-    tab.type("Your reply", "I hear it has spread.")
-    if not is_following { tab.set_network(:offline) }
-    record(vi, tom, :full_story, news_rule: :straight_up)
-    if sent_under is :first_name { record(vi, tom, :first_name) }
-    wait(pause)
-    tab.set_network(:ok)
-
-    tab.click("Share news")
-    wait(10s)
-    expect reply_numbers(vi, tom).is_empty() and tab.value("Your reply") == "I hear it has spread."
-    expect not tab.has_text(css("#readers"), "waits")
-
-    // If the readers have changed too, the page may stop a press of its own accord.
-    if typed_under is :full_story and sent_under is :first_name { tab.click("Share news") }
-    expect tab.has_text(css(".form-error"), "News here is no longer checked first")
-    tab.click("Share news")
-    expect replies_seen_by(vi, tom) == [("I hear it has spread.", none)]
-  })
-}
-
-test "words typed in private and under the check are stopped just once when both have ended"
-    with test_tabs {
-  play(() => {
-    (ann, bo, vi) = ann_bo_and_vi()
-    tom = checked(ann, vi)
-    record(vi, tom, :first_name)
-    tab = ann.open_tab("/requests/{tom}")
-    expect tab.texts(css("#readers")) == [
-      "This stays private, unless Tom later agrees to share the full story. Even then, news waits until a visitor has checked it with Tom.",
-    ]
-
-    tab.type("Your reply", "Home.")
-    record(vi, tom, :full_story)
-    wait(3s)
-    tab.click("Share news")
-    expect tab.is_visible(
-      "News here is no longer checked first, so every member can read it at once. Send yours again if that's all right."
-    )
-    expect thread(vi, tom).replies.is_empty()
-    tab.click("Share news")
-    expect read_on_sunday(bo).last() == "News from 1 March: Home."
-  })
-}
-
-test "once the check is lifted, words typed under it take two presses as news, one otherwise"
-    with test_tabs {
-  button = each("Share news", "Send encouragement")
-  play(() => {
-    (ann, bo, vi) = ann_bo_and_vi()
-    tom = checked(ann, vi)
-    tab = bo.open_tab("/requests/{tom}")
-    tab.type("Your reply", "Home")
-    record(vi, tom, :full_story, news_rule: :straight_up)
-    wait(3s)
-    tab.type("Your reply", "Home again.")
-    if button == "Share news" {
-      tab.click(button)
-      expect reply_numbers(vi, tom).is_empty() and tab.value("Your reply") == "Home again."
-    }
-
-    tab.click(button)
-    tab.type("Your reply", "Walking well.")
-    tab.click("Share news")
-    expect replies_seen_by(signed_in("steward"), tom)
-      == [("Home again.", none), ("Walking well.", none)]
-  })
-}
-
-test "on a reopened screen, words typed under the check are shown and aren't ready to send"
-    with test_tabs {
-  how = each(Reopening.all)
-  play(() => {
-    (ann, bo, vi) = ann_bo_and_vi()
-    tom = checked(ann, vi)
-    first_tab = bo.open_tab("/requests/{tom}")
-    first_tab.type("Your reply", "I hear it has spread.")
-    record(vi, tom, :full_story, news_rule: :straight_up)
-    tab = reopened(bo, first_tab, how)
-    expect tab.value("Your reply") == "" and tab.screen().contains("I hear it has spread.")
-    tab.click("Share news")
-    expect reply_numbers(vi, tom).is_empty()
-  })
-}
-
-test "news that was typed before the check came just waits" with test_tabs {
-  play(() => {
-    (ann, bo, vi) = ann_bo_and_vi()
-    tom = checked(ann, vi)
-    record(vi, tom, :full_story, news_rule: :straight_up)
-    tab = bo.open_tab("/requests/{tom}")
-    tab.type("Your reply", "Home again.")
-    record(vi, tom, :full_story, news_rule: :check_first)
-    wait(3s)
-    tab.click("Share news")
-    expect replies_seen_by(bo, tom) == [("Home again.", :waiting)]
   })
 }

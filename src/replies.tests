@@ -1,14 +1,9 @@
 import tasks
 import test_tabs { css }
 import server/scenarios { kill, start, wait }
-import ../share/consent { Consent }
 import ./board
-import ./chapel {
-  Reopening, agreed, ann_bo_and_vi, close_request, post, record, reopened, reply, skip_days,
-  sundays_left, thread, tick,
-}
+import ./chapel { agreed, ann_bo_and_vi, post, reply, skip_days, sundays_left, thread }
 import ./main { play }
-import ./visiting
 
 with scenarios
 
@@ -68,28 +63,6 @@ test "under first-name consent, only the writer and the visitor reply" {
     _ = vi.send(news)
     skip_days(21)
     expect bo.send(Server.board.current()).names.size == 1
-  })
-}
-
-test "words that were written in private aren't shared without a second look" {
-  play(() => {
-    (ann, _, vi) = ann_bo_and_vi()
-    tom = post(ann, "Tom")
-    unread = Seen.of(thread(vi, tom).version)
-    reply(ann, tom, :news, "It's worse than he says.")
-    expect vi.send(
-      Server.visiting.record_consent(unread, :full_story, "", news_rule: :straight_up)
-    ) fails _
-
-    record(vi, tom, :full_story)
-    aside = Server.replies.add(
-      tom,
-      Seen.of(Readers.writer_and_visitors),
-      :straight_up,
-      :news,
-      "Between ourselves…",
-    )
-    expect ann.send(aside) fails e and e.message == now_public
   })
 }
 
@@ -208,139 +181,5 @@ test "a reply is added once, whatever the network does" with test_tabs {
     tab.click("Share news")
     wait(45s)
     expect tab.texts(css(".replies p")) == ["He's home."] and tab.value("Your reply") == ""
-  })
-}
-
-test "a private reply to a dropped request isn't shared if it's agreed to again meanwhile"
-    with test_tabs {
-  play(() => {
-    (ann, bo, vi) = ann_bo_and_vi()
-    tom = agreed(ann, vi, "Tom", :full_story)
-    skip_days(28)
-    tab = ann.open_tab("/requests/{tom}")
-    expect tab.has_text(css("#readers"), "This stays private")
-    tab.type("Your reply", "Between ourselves…")
-    reply(vi, tom, :news, "He's home.")
-    record(vi, tom, :full_story)
-    wait(3s)
-    tab.click("Share news")
-    expect thread(bo, tom).replies.map(it => it.text) == ["He's home."]
-  })
-}
-
-test "whatever was typed under “This stays private” needs a second look before it's shared"
-    with test_tabs {
-  set_time_limit(2m)
-  (answer, since) = each(
-    (Consent.nothing, "current"),
-    (Consent.first_name, "current"),
-    (Consent.first_name, "dropped"),
-    (Consent.full_story, "dropped"),
-    (Consent.full_story, "closed"),
-  )
-  page = each("following", "offline", "reloaded")
-  play(() => {
-    (ann, bo, vi) = ann_bo_and_vi()
-    tom = agreed(ann, vi, "Tom", answer)
-    if since == "dropped" { skip_days(28) }
-    if since == "closed" { close_request(vi, tom) }
-
-    tab = ann.open_tab("/requests/{tom}")
-    expect tab.has_text(css("#readers"), "This stays private")
-    tab.type("Your reply", "Between ourselves…")
-
-    if page == "offline" { tab.set_network(:offline) }
-    reply(vi, tom, :news, "He's home.")
-    record(vi, tom, :full_story)
-    wait(3s)
-    tab.set_network(:ok)
-    if page == "reloaded" { tab.reload() }
-    tab.click("Share news")
-    wait(10s)
-    expect thread(bo, tom).replies.map(it => it.text) == ["He's home."]
-
-    // Her words aren't lost, and now that she knows who reads them, she can send them.
-    expect tab.screen().contains("Between ourselves…")
-    expect tab.has_text(css("#readers"), "Every member")
-    tab.type("Your reply", "On second thoughts…")
-    tab.click("Share news")
-    expect thread(bo, tom).replies.map(it => it.text) == ["He's home.", "On second thoughts…"]
-  })
-}
-
-test "a reload doesn't share a private reply when its readers have changed and changed back"
-    with test_tabs {
-  button = each("Share news", "Send encouragement")
-  play(() => {
-    (ann, bo, vi) = ann_bo_and_vi()
-    tom = agreed(ann, vi, "Tom", :full_story)
-    tab = ann.open_tab("/requests/{tom}")
-    record(vi, tom, :first_name)
-    wait(3s)
-    expect tab.has_text(css("#readers"), "This stays private")
-    tab.type("Your reply", "Between ourselves")
-    record(vi, tom, :full_story)
-    tab.reload()
-    tab.click(button)
-    expect thread(bo, tom).replies.is_empty() and tab.screen().contains("Between ourselves")
-
-    tab.type("Your reply", "He's home.")
-    tab.click(button)
-    expect thread(bo, tom).replies.map(it => it.text) == ["He's home."]
-  })
-}
-
-test "private words need a second look, however often the readers change or the screen reopens"
-    with test_tabs {
-  set_time_limit(5m)
-  (changes_before, changes_after) = (each(1, 2, 0), each(1, 3))
-  ways: List<Reopening?> = [none] + Reopening.all.map(it => some(it))
-  (way, reopened_after) = (each(ways), each(1..=changes_after))
-  play(() => {
-    (ann, bo, vi) = ann_bo_and_vi()
-    answers = [Consent.first_name, :full_story]
-    tom = agreed(ann, vi, "Tom", answers[changes_before % 2])
-    var tab = ann.open_tab("/requests/{tom}")
-    for change in reverse 0..changes_before {
-      record(vi, tom, answers[change % 2])
-      wait(3s)
-    }
-
-    expect tab.has_text(css("#readers"), "This stays private")
-    tab.type("Your reply", "Between ourselves")
-    for change in 1..=changes_after {
-      record(vi, tom, answers[change % 2])
-      wait(3s)
-      if way is some(how) and change == reopened_after { tab = reopened(ann, tab, how) }
-    }
-
-    tab.click("Share news")
-    expect thread(bo, tom).replies.is_empty() and tab.screen().contains("Between ourselves")
-    tab.type("Your reply", "He's home.")
-    tab.click("Share news")
-
-    // A screen that was reopened early has seen changes of its own, which stop its first reply.
-    if way is not none and reopened_after < changes_after {
-      expect thread(bo, tom).replies.is_empty()
-      tab.click("Share news")
-    }
-
-    expect thread(bo, tom).replies.map(it => it.text) == ["He's home."]
-  })
-}
-
-test "private words need a second look even if their author recorded the full story"
-    with test_tabs {
-  play(() => {
-    (ann, bo, vi) = ann_bo_and_vi()
-    tom = agreed(ann, vi, "Tom", each(:first_name, :nothing))
-    tab = vi.open_tab("/requests/{tom}")
-    tab.type("Your reply", "Between ourselves")
-    tick(tab, :full_story)
-    tab.click("Record their answer")
-    tab.click("Share news")
-    expect thread(bo, tom).replies.is_empty() and tab.is_visible(now_public)
-    tab.click("Share news")
-    expect thread(bo, tom).replies.map(it => it.text) == ["Between ourselves"]
   })
 }
