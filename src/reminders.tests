@@ -1,5 +1,5 @@
 import server/saved_state
-import server/scenarios { OutgoingCall, checkpoint, set_peer, wait }
+import server/scenarios { Checkpoint, checkpoint, set_peer, wait }
 import ./account { signed_in }
 import ./chapel {
   agreed, ann_bo_and_vi, checked, decide, delete_request, post, record, reply, skip_days, thread,
@@ -9,18 +9,18 @@ import ./people { account_id, invited }
 
 with scenarios
 
-// Lets a day go by, and returns the emails that were sent to vi in it. Nobody else may get any.
+// Returns the emails that have been sent to vi, each as one line. Nobody else may get any.
+fn mail_since(since: Checkpoint) -> List<Text> {
+  to_vi = since.outgoing_calls("MAIL vi@example.com")
+  expect since.outgoing_calls("MAIL").size == to_vi.size
+  to_vi.map(sent => sent.body.lines().filter(line => not line.is_blank()).join(" "))
+}
+
 fn next_days_mail() -> List<Text> {
   since = checkpoint()
   skip_days(1)
   wait(1m)
-  to_vi = since.outgoing_calls("MAIL vi@example.com")
-  expect since.outgoing_calls("MAIL").size == to_vi.size
-  to_vi.map(text_of)
-}
-
-fn text_of(sent: OutgoingCall) -> Text {
-  sent.body.lines().filter(line => not line.is_blank()).join(" ")
+  mail_since(since)
 }
 
 test "the visitors are told each morning, with no names, until everyone has been asked" {
@@ -89,6 +89,9 @@ test "an email gives its reasons in order, and has the warning on Monday but not
   })
 }
 
+// ## While the mail relay is down
+
+// In this test and the next, the clock jumps a day at a time, which skips most of the retries.
 test "Friday's warning still arrives if the mail relay is down until Saturday" {
   play(() => {
     (ann, _, vi) = ann_bo_and_vi()
@@ -127,7 +130,7 @@ test "an outage only delays a warning, whichever days it covers, and adds none" 
         wait(15m)
       }
 
-      sent = since.outgoing_calls("MAIL vi@example.com")
+      sent = mail_since(since)
       warnings = sent.count(it => it.contains("1 request will drop off"))
       expect warnings == Int(is_owed and not is_down)
       is_owed = is_owed and is_down
@@ -149,7 +152,7 @@ test "Friday's warning arrives that afternoon, though the relay has been down si
     since = checkpoint()
     wait(6h)
     waiting: Str = if is_someone_waiting { "1 request is waiting for consent. " } else { "" }
-    expect since.outgoing_calls("MAIL").map(text_of) == [
+    expect mail_since(since) == [
       "{waiting}1 request will drop off after Sunday without news. See who they are at https://app.example/visiting",
     ]
   })
@@ -194,7 +197,7 @@ fn expect_each_email_to_get_three_days(noons: [Noon]) {
 fn expect_mail_within(time: Duration, has_waiting: Bool, has_warning: Bool) {
   since = checkpoint()
   wait(time)
-  sent = since.outgoing_calls("MAIL vi@example.com")
+  sent = mail_since(since)
   said = sent.map(it => (it.contains("waiting for consent"), it.contains("will drop off")))
   expect said == if has_waiting or has_warning { [(has_waiting, has_warning)] } else { [] }
 }
@@ -214,6 +217,8 @@ test "each email gets its own three days, through an outage of any length up to 
     is_someone_waiting,
   }))
 }
+
+// ## After an upgrade
 
 data EarlierReminders {}
 
